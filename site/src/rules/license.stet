@@ -1,0 +1,24 @@
+import json { Json }
+import time
+import ./course { Course, Day, Format }
+import ./hours { Hours }
+
+pub data Minimum is Json { subject: Text, hours: Hours }
+
+pub data License is Json {
+  key id: Text,
+  name: Text,
+  starts_on: Day,
+  due_on: Day,
+  // The hours for the whole cycle, which include those of the minimums.
+  required: Hours,
+  minimums: List<Minimum> = [],
+  caps: Map<Format, Hours> = Map(),
+}
+
+// A cycle includes both its first day and its deadline.
+pub fn License.covers(self, day: time.Date) -> Bool { @starts_on <= day <= @due_on }
+
+pub fn License.accepts(self, course: Course) -> Bool {
+  @covers(course.taken_on) and not course.refused_by.has(@id)
+}

@@ -1,0 +1,14 @@
+import ./samples { course_of, day, license_for }
+
+test "a cycle includes its first and last days, and no others" {
+  days = ["2026-12-31", "2027-01-01", "2027-12-31", "2028-01-01"]
+  accepted =
+    days.map(text => license_for(40).accepts(Course { ..course_of(1), taken_on: day(text) }))
+  expect accepted == [false, true, true, false]
+}
+
+test "a course that one board refuses is still accepted by another" {
+  course = Course { ..course_of(1), refused_by: ["cpa"] }
+  expect not license_for(40).accepts(course)
+  expect License { ..license_for(40), id: "cfe" }.accepts(course)
+}

@@ -1,0 +1,30 @@
+// Short ways for tests to write licenses and courses.
+import time
+import ./course { Course, Day, Format }
+import ./hours { Hours }
+import ./license { License, Minimum }
+
+pub fn day(text: Str) -> Day { time.Date.parse(text) else panic("that isn't a date") }
+
+// A license whose cycle is the year 2027.
+pub fn license_for(
+  required: Hours,
+  minimums: [(Str, Hours)] = [],
+  caps: [(Format, Hours)] = [],
+) -> License {
+  License {
+    id: "cpa",
+    name: "CPA",
+    starts_on: day("2027-01-01"),
+    due_on: day("2027-12-31"),
+    required,
+    minimums: minimums.map(((subject, hours)) => Minimum { subject, hours }),
+    caps: Map.of(caps, cap => cap),
+  }
+}
+
+// A course that was taken early in 2027.
+pub fn course_of(hours: Hours, subjects: List<Text> = [], format: Format = :live) -> Course {
+  title = "{format.label} {subjects.join(" and ")}"
+  Course { id: title, title, taken_on: day("2027-01-04"), hours, format, subjects }
+}
