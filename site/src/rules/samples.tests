@@ -1,7 +1,7 @@
 // Short ways for tests to write licenses and courses.
 import time
 import ./course { Course, Day, Format }
-import ./hours { Hours }
+import ./hours { Figure, Hours }
 import ./license { License, Minimum }
 
 pub fn day(text: Str) -> Day { time.Date.parse(text) else panic("that isn't a date") }
@@ -27,4 +27,28 @@ pub fn license_for(
 pub fn course_of(hours: Hours, subjects: List<Text> = [], format: Format = :live) -> Course {
   title = "{format.label} {subjects.join(" and ")}"
   Course { id: title, title, taken_on: day("2027-01-04"), hours, format, subjects }
+}
+
+// Generated cases have few subjects and small hours, so that courses often compete.
+pub type Topic = ethics | tax | audit | fraud
+pub type Halves = Int where 0 <= it <= 9
+
+pub fn halves(count: Halves) -> Hours { Figure.units(count * 50) }
+
+pub data SmallCourse { length: Halves, topics: Set<Topic>, format: Format }
+
+pub fn SmallCourse.course(self) -> Course {
+  course_of(
+    halves(@length),
+    Topic.all.filter(topic => @topics.has(topic)).map(topic => topic.name),
+    @format,
+  )
+}
+
+pub data SmallLicense { electives: Halves, minimums: Map<Topic, Halves>, caps: Map<Format, Halves> }
+
+pub fn SmallLicense.license(self) -> License {
+  minimums = @minimums.map((topic, length) => (topic.name, halves(length)))
+  required = halves(@electives) + minimums.sum(minimum => minimum.1)
+  license_for(required, minimums, @caps.map((format, length) => (format, halves(length))))
 }

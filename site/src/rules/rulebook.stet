@@ -1,0 +1,46 @@
+// What a licensing board would check, written as plainly as it can be. None of this runs. The
+// claims in the other files say that the code agrees with it.
+import ./course { Course, Format }
+import ./license { License }
+import ./tally { Credit }
+
+pub spec fn is_eligible(license: License, course: Course) -> Bool {
+  license.starts_on <= course.taken_on
+    and course.taken_on <= license.due_on
+    and not course.refused_by.has(license.id)
+}
+
+pub spec fn counted(credit: Credit) -> Int { credit.placed.sum() + credit.elective }
+
+pub spec fn counted_as(credits: [Credit], format: Format) -> Int {
+  credits.sum(credit => if credit.course.format == format { counted(credit) } else { 0 })
+}
+
+pub spec fn placed_in(credits: [Credit], minimum: Int) -> Int {
+  credits.sum(credit => credit.placed[minimum])
+}
+
+// Each of the course's hours counts at most once, and only under a subject that the course covers.
+pub spec fn counts_once(license: License, credit: Credit) -> Bool {
+  credit.placed.size == license.minimums.size
+    and credit.elective >= 0
+    and counted(credit) <= credit.course.hours.units
+    and every minimum, hours in credit.placed {
+      hours == 0 or (hours > 0 and credit.course.subjects.has(license.minimums[minimum].subject))
+    }
+}
+
+pub spec fn is_within_caps(license: License, credits: [Credit]) -> Bool {
+  every format: Format {
+    if license.caps.get(format) is some(cap) { counted_as(credits, format) <= cap.units }
+  }
+}
+
+// Hours beyond a minimum are electives, so a surplus in one subject can't hide a gap in another.
+pub spec fn is_allowed(license: License, credits: [Credit]) -> Bool {
+  (every credit in credits {
+    is_eligible(license, credit.course) and counts_once(license, credit)
+  })
+    and is_within_caps(license, credits)
+    and every at, minimum in license.minimums { placed_in(credits, at) <= minimum.hours.units }
+}

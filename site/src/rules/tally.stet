@@ -1,0 +1,100 @@
+// How one license counts a log of courses. Courses and minimums are known here by their positions.
+import ./course { Course, Format }
+import ./hours { Hundredths }
+import ./license { License }
+import ./rulebook
+
+// What one course gives to one license.
+pub data Credit {
+  course: Course,
+  // The hours under each of the license's minimums.
+  placed: List<Hundredths>,
+  // The hours that only count toward the license's total.
+  elective: Hundredths = 0,
+}
+
+pub fn Credit.counted(self) -> Hundredths { @placed.sum() + @elective }
+
+// Only this file can change a Tally, so no search for a better one can break the rules.
+pub type Tally { pub readonly license: License, pub readonly credits: List<Credit> }
+  claim rulebook.is_allowed(@license, @credits)
+
+pub fn Tally.new(license: License) -> Tally { Tally { license, credits: [] } }
+
+// None of the course's hours count until they're placed.
+pub fn Tally.add(edit self, course: Course) {
+  proved require @license.accepts(course)
+
+  @credits.push(Credit { course, placed: List.filled(@license.minimums.size, 0) })
+}
+
+pub fn Tally.fits(self, course: Int, minimum: Int) -> Bool {
+  @credits[course].course.subjects.has(@license.minimums[minimum].subject)
+}
+
+// The hours of a course that don't count yet.
+pub fn Tally.spare(self, course: Int) -> Hundredths {
+  credit = @credits[course]
+  credit.course.hours.units - credit.counted()
+}
+
+pub fn Tally.missing(self, minimum: Int) -> Hundredths {
+  @license.minimums[minimum].hours.units - @credits.sum(credit => credit.placed[minimum])
+}
+
+pub fn Tally.counted_as(self, format: Format) -> Hundredths {
+  claim result == rulebook.counted_as(@credits, format)
+
+  var sum = 0
+  for credit in @credits {
+    if credit.course.format == format { sum += credit.counted() }
+  }
+
+  sum
+}
+
+// How many more hours of this format could count, or none if it has no cap.
+pub fn Tally.room(self, format: Format) -> Hundredths? {
+  cap = try @license.caps.get(format)
+  cap.units - @counted_as(format)
+}
+
+// The spare hours of a course that still fit under its cap.
+pub fn Tally.usable(self, course: Int) -> Hundredths {
+  room = @room(@credits[course].course.format) else return @spare(course)
+  min(@spare(course), room)
+}
+
+pub fn Tally.place(edit self, course: Int, minimum: Int, hours: Hundredths) {
+  require @fits(course, minimum), 0 <= hours <= min(@usable(course), @missing(minimum))
+
+  @credits[course].placed[minimum] += hours
+  proof sums_follow_change(old @credits, @credits, course)
+}
+
+// Takes hours back out of a minimum, so that they're spare again.
+pub fn Tally.withdraw(edit self, course: Int, minimum: Int, hours: Hundredths) {
+  require 0 <= hours <= @credits[course].placed[minimum]
+
+  @credits[course].placed[minimum] -= hours
+}
+
+// Counts all of a course's usable hours toward the total.
+pub fn Tally.count_as_elective(edit self, course: Int) {
+  hours = @usable(course)
+  @credits[course].elective += hours
+}
+
+proof fn sums_follow_change(before: [Credit], after: [Credit], at: Int) {
+  require 0 <= at < before.size,
+    after.size == before.size,
+    after == before.with_item_at(at, after[at])
+  require after[at].course == before[at].course
+
+  claim every format: Format {
+    added = rulebook.counted(after[at]) - rulebook.counted(before[at])
+    rulebook.counted_as(after, format)
+      == rulebook.counted_as(before, format)
+        + if format == before[at].course.format { added } else { 0 }
+  }
+}
