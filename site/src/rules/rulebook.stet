@@ -17,7 +17,7 @@ pub spec fn counted_as(credits: [Credit], format: Format) -> Int {
 }
 
 pub spec fn placed_in(credits: [Credit], minimum: Int) -> Int {
-  credits.sum(credit => credit.placed[minimum])
+  credits.sum(credit => credit.placed.get(minimum) else 0)
 }
 
 // Each of the course's hours counts at most once, and only under a subject that the course covers.
@@ -43,4 +43,26 @@ pub spec fn is_allowed(license: License, credits: [Credit]) -> Bool {
   })
     and is_within_caps(license, credits)
     and every at, minimum in license.minimums { placed_in(credits, at) <= minimum.hours.units }
+}
+
+pub spec fn missing(license: License, credits: [Credit], minimum: Int) -> Int {
+  license.minimums[minimum].hours.units - placed_in(credits, minimum)
+}
+
+pub spec fn unmet(license: License, credits: [Credit]) -> Int {
+  range_list(0, license.minimums.size).sum(minimum => missing(license, credits, minimum))
+}
+
+// The fewest hours that are still needed. An hour toward a minimum also counts toward the total.
+pub spec fn shortfall(license: License, credits: [Credit]) -> Int {
+  max(license.required.units - credits.sum(counted), unmet(license, credits))
+}
+
+pub spec fn courses_of(credits: [Credit]) -> [Course] { credits.map(credit => credit.course) }
+
+// A rival is another allowed way to count the same courses, or just the first few of them.
+pub spec fn is_rival(license: License, rival: [Credit], courses: [Course]) -> Bool {
+  is_allowed(license, rival)
+    and rival.size <= courses.size
+    and courses_of(rival) == courses[..rival.size]
 }

@@ -39,6 +39,8 @@ pub fn Tally.spare(self, course: Int) -> Hundredths {
 }
 
 pub fn Tally.missing(self, minimum: Int) -> Hundredths {
+  claim result == rulebook.missing(@license, @credits, minimum)
+
   @license.minimums[minimum].hours.units - @credits.sum(credit => credit.placed[minimum])
 }
 

@@ -1,0 +1,174 @@
+part of optimality
+
+// The hours that a credit has under the group's minimums.
+spec fn given(credit: Credit, group: [Int]) -> Int {
+  range_list(0, credit.placed.size).sum(at => if group.has(at) { credit.placed[at] } else { 0 })
+}
+
+spec fn given_as(credits: [Credit], group: [Int], format: Format) -> Int {
+  credits.sum(credit => if credit.course.format == format { given(credit, group) } else { 0 })
+}
+
+spec fn serves(license: License, course: Course, group: [Int]) -> Bool {
+  any minimum in group { fits(license, course, minimum) }
+}
+
+spec fn supply(license: License, course: Course, group: [Int], format: Format) -> Int {
+  if course.format == format and serves(license, course, group) { course.hours.units } else { 0 }
+}
+
+spec fn demand(license: License, group: [Int]) -> Int {
+  range_list(0, license.minimums.size)
+    .sum(at => if group.has(at) { license.minimums[at].hours.units } else { 0 })
+}
+
+spec fn unmet_in(license: License, credits: [Credit], group: [Int]) -> Int {
+  range_list(0, license.minimums.size)
+    .sum(at => if group.has(at) { missing(license, credits, at) } else { 0 })
+}
+
+proof fn stuck_beats(license: License, credits: [Credit], group: [Int], rival: [Credit]) {
+  require is_allowed(license, credits), is_stuck(license, credits, group)
+  require is_rival(license, rival, courses_of(credits))
+  claim unmet(license, credits) <= unmet(license, rival)
+
+  prove every format: Format {
+    given_as(rival, group, format) <= given_as(credits, group, format)
+  } by {
+    gives_at_most_supply(license, rival, group, format)
+    stuck_gives_supply(license, credits, group, format)
+    fewer_courses(rival, credits, course => supply(license, course, group, format))
+  }
+
+  sum_by_format(rival, credit => given(credit, group), format => given_as(rival, group, format))
+  sum_by_format(credits, credit => given(credit, group), format => given_as(credits, group, format))
+  unmet_by_group(license, rival, group)
+  unmet_by_group(license, credits, group)
+}
+
+proof fn unmet_by_group(license: License, credits: [Credit], group: [Int]) {
+  require is_allowed(license, credits)
+
+  spec left = demand(license, group) - credits.sum(credit => given(credit, group))
+  claim unmet(license, credits) >= left
+  claim if has_all_short(license, credits, group) { unmet(license, credits) == left }
+
+  minimums = range_list(0, license.minimums.size)
+  sum_by_rows_or_columns(
+    credits,
+    minimums,
+    (credit, at) => if group.has(at) { credit.placed.get(at) else 0 } else { 0 },
+    credit => given(credit, group),
+    at => if group.has(at) { placed_in(credits, at) } else { 0 },
+  )
+  prove unmet_in(license, credits, group)
+    == demand(license, group)
+      - minimums.sum(at => if group.has(at) { placed_in(credits, at) } else { 0 })
+  prove unmet_in(license, credits, group) <= unmet(license, credits)
+}
+
+proof fn given_is_bounded(license: License, credit: Credit, group: [Int]) {
+  require counts_once(license, credit)
+  claim 0 <= given(credit, group) <= counted(credit)
+  claim serves(license, credit.course, group) or given(credit, group) == 0
+  claim if is_devoted(credit, group) { given(credit, group) == credit.placed.sum() }
+
+  prove credit.placed.sum() == range_list(0, credit.placed.size).sum(at => credit.placed[at])
+}
+
+// The credit has no hours under a minimum that's outside the group.
+spec fn is_devoted(credit: Credit, group: [Int]) -> Bool {
+  every at, hours in credit.placed { hours == 0 or group.has(at) }
+}
+
+proof fn gives_at_most_supply(license: License, credits: [Credit], group: [Int], format: Format) {
+  require is_allowed(license, credits)
+  claim given_as(credits, group, format) <= counted_as(credits, format)
+  claim given_as(credits, group, format)
+    <= credits.sum(credit => supply(license, credit.course, group, format))
+
+  prove every credit in credits {
+    given(credit, group) <= counted(credit)
+      and (serves(license, credit.course, group) or given(credit, group) == 0)
+  } by {
+    given_is_bounded(license, credit, group)
+  }
+}
+
+proof fn stuck_gives_supply(license: License, credits: [Credit], group: [Int], format: Format) {
+  require is_allowed(license, credits), is_stuck(license, credits, group)
+  claim given_as(credits, group, format)
+      >= credits.sum(credit => supply(license, credit.course, group, format))
+    or (is_at_cap(license, credits, format)
+      and given_as(credits, group, format) == counted_as(credits, format))
+
+  if group.first_where(it => not is_used_up(license, credits, format, it)) is some(minimum) {
+    // Only the cap holds a course back, and it would have traded with any hours outside the group.
+    prove is_dead_end(license, credits, group, minimum)
+    prove every credit in credits {
+      if credit.course.format == format { given(credit, group) == counted(credit) }
+    } by {
+      prove is_devoted(credit, group)
+      given_is_bounded(license, credit, group)
+    }
+
+    prove given_as(credits, group, format) == counted_as(credits, format)
+  } else {
+    // Each course that serves the group is all counted, and would have moved its other hours there.
+    prove every credit in credits {
+      if credit.course.format == format {
+        given(credit, group) >= supply(license, credit.course, group, format)
+      }
+    } by {
+      prove if serves(license, credit.course, group) {
+        is_devoted(credit, group) and is_all_counted(credit)
+      }
+
+      given_is_bounded(license, credit, group)
+    }
+
+    prove given_as(credits, group, format)
+      >= credits.sum(credit => supply(license, credit.course, group, format))
+  }
+}
+
+spec fn hours_as(course: Course, format: Format) -> Int {
+  if course.format == format { course.hours.units } else { 0 }
+}
+
+proof fn spent_beats(license: License, credits: [Credit], rival: [Credit]) {
+  require every credit in credits { is_spent(license, credits, credit) }
+  require is_rival(license, rival, courses_of(credits))
+  claim rival.sum(counted) <= credits.sum(counted)
+
+  prove every format: Format { counted_as(rival, format) <= counted_as(credits, format) } by {
+    if not is_at_cap(license, credits, format) {
+      prove counted_as(rival, format) <= rival.sum(credit => hours_as(credit.course, format))
+      fewer_courses(rival, credits, course => hours_as(course, format))
+      prove credits.sum(credit => hours_as(credit.course, format)) <= counted_as(credits, format)
+    }
+  }
+
+  sum_by_format(rival, counted, format => counted_as(rival, format))
+  sum_by_format(credits, counted, format => counted_as(credits, format))
+}
+
+proof fn fewer_courses(fewer: [Credit], all: [Credit], worth: fn(Course) -> Int) {
+  require fewer.size <= all.size, courses_of(fewer) == courses_of(all)[..fewer.size]
+  require every credit in all { worth(credit.course) >= 0 }
+  claim fewer.sum(credit => worth(credit.course)) <= all.sum(credit => worth(credit.course))
+
+  prove every at, credit in fewer { credit.course == all[at].course }
+  prove fewer.sum(credit => worth(credit.course))
+    == all[..fewer.size].sum(credit => worth(credit.course))
+}
+
+proof fn sum_by_format(credits: [Credit], worth: fn(Credit) -> Int, subtotal: fn(Format) -> Int) {
+  require every format: Format {
+    subtotal(format)
+      == credits.sum(credit => if credit.course.format == format { worth(credit) } else { 0 })
+  }
+
+  claim credits.sum(worth)
+    == subtotal(:live) + subtotal(:webinar) + subtotal(:self_study) + subtotal(:teaching)
+}
