@@ -4,8 +4,8 @@ import ./course { Course, Format }
 import ./hours { Hundredths }
 import ./license { License }
 import ./optimality { has_no_electives }
-import ./rulebook { courses_of, is_eligible, is_rival, shortfall, unmet }
-import ./tally { Credit, Tally }
+import ./rulebook { courses_of, is_best, is_eligible, unmet }
+import ./tally { Tally }
 
 // The hours that one course has under one minimum.
 data Place { course: Int, minimum: Int }
@@ -22,13 +22,7 @@ type Search = found(chain: List<Move>) | stuck(tried: List<Int>)
 // that fills more need, and a minimum that has been met stays met.
 pub fn allocate(license: License, courses: [Course]) -> Tally {
   claim identical(result.license, license)
-  claim courses_of(result.credits) == courses.filter(course => is_eligible(license, course))
-  claim every rival: List<Credit> {
-    if is_rival(license, rival, courses_of(result.credits)) {
-      unmet(license, result.credits) <= unmet(license, rival)
-        and shortfall(license, result.credits) <= shortfall(license, rival)
-    }
-  }
+  claim is_best(license, courses, result.credits)
 
   var tally = Tally(license)
   for at, course in courses {

@@ -5,7 +5,7 @@ import ./hours { Hours }
 // The range catches a year that was mistyped, such as 0027 or 20277.
 pub type Day = time.Date where 1980 <= it.year <= 2099, "must be from 1980 to 2099"
 
-// How a course was taken. A license can cap any of these.
+// How a course was taken. A license can cap any of these but the first.
 pub table Format | label: Str {
   live           | "In person"
   webinar        | "Webinar"

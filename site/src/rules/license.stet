@@ -5,6 +5,7 @@ import ./hours { Hours }
 
 pub data Minimum is Json { subject: Text, hours: Hours }
 
+// Courses taken in person have no cap, so there's always a way to earn the hours that are missing.
 pub data License is Json {
   key id: Text,
   name: Text,
@@ -14,7 +15,7 @@ pub data License is Json {
   required: Hours,
   minimums: List<Minimum> = [],
   caps: Map<Format, Hours> = Map(),
-}
+} where not caps.has(:live)
 
 // A cycle includes both its first day and its deadline.
 pub fn License.covers(self, day: time.Date) -> Bool { @starts_on <= day <= @due_on }

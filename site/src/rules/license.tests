@@ -12,3 +12,9 @@ test "a course that one board refuses is still accepted by another" {
   expect not license_for(40).accepts(course)
   expect License { ..license_for(40), id: "cfe" }.accepts(course)
 }
+
+test "a saved license that caps courses taken in person is refused" {
+  saved = json.encode(license_for(40, [], [(:webinar, 0)]))
+  expect json.try_decode<License>(saved) is not none
+  expect json.try_decode<License>(saved.replace("webinar", "live")) is none
+}

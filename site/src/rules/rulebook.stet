@@ -66,3 +66,15 @@ pub spec fn is_rival(license: License, rival: [Credit], courses: [Course]) -> Bo
     and rival.size <= courses.size
     and courses_of(rival) == courses[..rival.size]
 }
+
+// The credits are for just the log's eligible courses, and no rival leaves less missing.
+pub spec fn is_best(license: License, log: [Course], credits: [Credit]) -> Bool {
+  is_allowed(license, credits)
+    and courses_of(credits) == log.filter(course => is_eligible(license, course))
+    and every rival: List<Credit> {
+      if is_rival(license, rival, courses_of(credits)) {
+        unmet(license, credits) <= unmet(license, rival)
+          and shortfall(license, credits) <= shortfall(license, rival)
+      }
+    }
+}

@@ -50,5 +50,6 @@ pub data SmallLicense { electives: Halves, minimums: Map<Topic, Halves>, caps: M
 pub fn SmallLicense.license(self) -> License {
   minimums = @minimums.map((topic, length) => (topic.name, halves(length)))
   required = halves(@electives) + minimums.sum(minimum => minimum.1)
-  license_for(required, minimums, @caps.map((format, length) => (format, halves(length))))
+  caps = @caps.map((format, length) => (format, halves(length)))
+  license_for(required, minimums, caps.filter(cap => cap.0 != :live))
 }
