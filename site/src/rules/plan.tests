@@ -1,0 +1,82 @@
+import ./course { Course }
+import ./hours { Figure }
+import ./samples { SmallCourse, SmallLicense, course_of, day, license_for }
+
+// Plans the first half of 2027, from January 8.
+fn plan_for(licenses: [License], busy: [Int] = [], log: [Course] = []) -> Plan {
+  calendar = pace.calendar(day("2027-01-08"), day("2027-06-30"), busy, log)
+  Plan(calendar, licenses.map(license => Standing(license, log)))
+}
+
+fn planned(plan: Plan) -> List<Int> { plan.months.map(month => month.planned) }
+
+test "the hours are spread evenly over the months that aren't busy" {
+  expect planned(plan_for([license_for(10.5)], busy: [2, 3, 4])) == [400, 0, 0, 0, 350, 300]
+}
+
+test "hours for a near deadline count toward a later one" {
+  soon = License { ..license_for(8), due_on: day("2027-02-15") }
+  expect planned(plan_for([soon, license_for(12)])) == [400, 400, 100, 100, 100, 100]
+}
+
+test "licenses share hours on the same subject, but not on different ones" {
+  ethics = license_for(4, [("Ethics", 4)])
+  expect plan_for([ethics, license_for(5, [("Ethics", 2)])]).total() == 500
+  expect plan_for([ethics, license_for(5, [("Tax", 3)])]).total() == 700
+}
+
+test "doing this month's share clears this month" {
+  expect planned(plan_for([license_for(12)], log: [course_of(2)])) == [0, 200, 200, 200, 200, 200]
+}
+
+test "nothing is planned before a cycle starts, after it ends, or if every month is busy" {
+  later = License { ..license_for(4), starts_on: day("2027-04-02") }
+  expect planned(plan_for([later])) == [0, 0, 0, 0, 200, 200]
+  expect plan_for([License { ..license_for(4), due_on: day("2027-01-07") }]).total() == 0
+  expect plan_for([License { ..license_for(4), due_on: day("2027-01-08") }]).total() == 400
+  expect plan_for([license_for(4)], busy: [1, 2, 3, 4, 5, 6]).total() == 0
+}
+
+test "a license's own pace is rounded up" {
+  months = plan_for([], busy: [2, 3, 4]).months
+  expect pace.pace_alone(months, Standing(license_for(10), []))
+    == pace.Pace { monthly: 340, months: 3 }
+}
+
+type MonthNumber = Int where 1 <= it <= 6
+data Cycle { rules: SmallLicense, from: MonthNumber, to: MonthNumber }
+
+fn Cycle.license(self) -> License {
+  License {
+    ..@rules.license(),
+    starts_on: day("2027-0{min(@from, @to)}-01"),
+    due_on: day("2027-0{max(@from, @to)}-15"),
+  }
+}
+
+fn courses_to_take(plan: Plan) -> List<Course> {
+  var courses = List<Course>()
+  for at, month in plan.months {
+    var hours_on = copy plan.earmarks[at]
+    hours_on["Anything"] = month.planned - hours_on.values().sum()
+    for subject, hours in hours_on {
+      courses.push(Course { ..course_of(Figure.units(hours), [subject]), taken_on: month.opens_on })
+    }
+  }
+
+  courses
+}
+
+test "following the plan completes every license that has a free month" (
+  cycles: [Cycle; 3],
+  taken: [SmallCourse; 2],
+  busy: [MonthNumber; 2],
+) {
+  (licenses, log) = (cycles.map(cycle => cycle.license()), taken.map(small => small.course()))
+  plan = plan_for(licenses, busy, log)
+  for license in licenses {
+    if plan.months.any(month => month.is_free_for(license)) {
+      expect Standing(license, log + courses_to_take(plan)).shortfall == 0
+    }
+  }
+}
