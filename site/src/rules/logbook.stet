@@ -1,0 +1,83 @@
+// Everything that the page saves.
+import json { Json }
+import unicode
+import ./course { Course }
+import ./license { License }
+import ./standing { Standing }
+
+const usual_subjects: List<Text> = [
+  "Accounting", "Auditing", "Ethics", "Fraud", "Taxes", "Technology",
+]
+
+pub data Logbook is Json {
+  licenses: List<License>,
+  // In the order they were logged, which decides ties between subjects.
+  courses: List<Course>,
+  // January is 1. At first these are the months of tax season.
+  busy_months: List<Int> = [2, 3, 4],
+  is_example: Bool = false,
+}
+
+pub fn Logbook.new() -> Logbook { Logbook { licenses: [], courses: [] } }
+
+pub fn Logbook.is_empty(self) -> Bool { @licenses.is_empty() and @courses.is_empty() }
+
+// The nearest deadline comes first.
+pub fn Logbook.standings(self) -> List<Standing> {
+  @licenses.sorted_by(license => license.due_on).map(license => Standing(license, @courses))
+}
+
+// Replaces the course that has this id, or else logs a new one.
+pub fn Logbook.save_course(edit self, course: Course) {
+  // This is the longer log of `promises.logging_never_grows_a_shortfall`.
+  claim if every other in old @courses { other.id != course.id } {
+    @courses == old @courses + [course]
+  }
+
+  claim identical(@licenses, old @licenses)
+
+  if @courses.find_where(other => other.id == course.id) is some(at) {
+    @courses[at] = course
+  } else {
+    @courses.push(course)
+  }
+}
+
+pub fn Logbook.save_license(edit self, license: License) {
+  if @licenses.find_where(other => other.id == license.id) is some(at) {
+    @licenses[at] = license
+  } else {
+    @licenses.push(license)
+  }
+}
+
+pub fn Logbook.set_busy(edit self, month: Int, is_busy: Bool) {
+  @busy_months.retain(other => other != month)
+  if is_busy { @busy_months.push(month) }
+}
+
+// The subjects to offer, beginning with those that some license requires.
+pub fn Logbook.subjects(self) -> List<Text> {
+  required = @licenses.flat_map(license => license.minimums.map(minimum => minimum.subject))
+  tidy_subjects(required + @courses.flat_map(course => course.subjects) + usual_subjects, [])
+}
+
+pub fn is_same_name(a: Str, b: Str) -> Bool { unicode.name_key(a) == unicode.name_key(b) }
+
+// The rules compare subjects exactly, so a typed "ethics " has to become the known "Ethics".
+pub fn spelling(typed: Str, known: [Text]) -> Text {
+  known.first_where(subject => is_same_name(subject, typed)) else unicode.trim(typed)
+}
+
+// Respells the subjects, and drops those that are blank or repeated.
+pub fn tidy_subjects(typed: [Text], known: [Text]) -> List<Text> {
+  var seen = Set<Text>(), subjects = List<Text>()
+  for subject in typed {
+    key = unicode.name_key(subject)
+    if key.is_empty() or seen.has(key) { continue }
+    seen.add(key)
+    subjects.push(spelling(subject, known))
+  }
+
+  subjects
+}
