@@ -1,0 +1,112 @@
+// What remains for one deadline.
+import icons { Icon }
+import locale
+import time { Date }
+import ../rules/hours { Hundredths, figure, in_hours }
+import ../rules/license { License }
+import ../rules/pace { Month }
+import ../rules/standing { CapUse, Progress, Standing }
+import ../state
+
+const days_that_are_soon = 60
+
+// The children are the card's buttons.
+pub view LicenseCard(standing: Standing, months: [Month], children: view()) {
+  license = standing.license
+
+  <article class="card license" aria-label={license.name}>
+    <header>
+      <h3>{license.name}</h3>
+      <Countdown standing={standing}/>
+      <small>{cycle_dates(license)}</small>
+    </header>
+    <p class="remaining">
+      if standing.shortfall == 0 {
+        <strong class="success">"Complete"</strong>
+      } else if license.due_on < state.today {
+        <strong class="danger">"{in_hours(standing.shortfall)} short"</strong>
+      } else {
+        <strong>"{in_hours(standing.shortfall)} to go"</strong>
+      }
+      <small>"{figure(standing.counted)} of {in_hours(license.required.units)} counted"</small>
+    </p>
+    <ul>
+      for at, progress in standing.subjects key at { <Subject progress={progress}/> }
+      if standing.electives().required > 0 { <Subject progress={standing.electives()}/> }
+    </ul>
+    <div class="notes">
+      for cap in standing.caps { <Cap use={cap}/> }
+      if standing.shortfall > 0 and state.today <= license.due_on {
+        <OwnPace standing={standing} months={months}/>
+      }
+    </div>
+    children()
+  </article>
+}
+
+pub fn cycle_dates(license: License) -> Text {
+  "{locale.date(license.starts_on)} to {locale.date(license.due_on)}"
+}
+
+view Countdown(standing: Standing) {
+  days = time.days_between(state.today, standing.license.due_on)
+  is_short = standing.shortfall > 0
+
+  <span
+    class="badge"
+    class.danger={is_short and days < 0}
+    class.warning={is_short and 0 <= days <= days_that_are_soon}
+  >
+    {time_left(state.today, standing.license.due_on)}
+  </span>
+}
+
+fn time_left(today: Date, deadline: Date) -> Text {
+  days = time.days_between(today, deadline)
+  if days < 0 { return "Ended" }
+  if days == 0 { return "Due today" }
+  if days <= 90 { return "{days.with_noun("day", "days")} left" }
+  "{today.months_until(deadline)} months left"
+}
+
+view Subject(progress: Progress) {
+  <li class="subject">
+    <span class="name">{progress.subject}</span>
+    <small>"{figure(progress.earned())} of {figure(progress.required)}"</small>
+    if progress.missing > 0 {
+      <b class="warning">"{in_hours(progress.missing)} left"</b>
+    } else {
+      <b class="success"><Icon name={icons.check}/>"Met"</b>
+    }
+    <div class="track">
+      <div class="fill" style.width="{percent(progress.earned(), progress.required)}%"></div>
+    </div>
+  </li>
+}
+
+fn percent(part: Hundredths, whole: Hundredths) -> Int {
+  if whole == 0 { 100 } else { part * 100 / whole }
+}
+
+view Cap(use: CapUse) {
+  <p class="cap">
+    <Icon name={icons.arrow_up_to_line}/>
+    <span>
+      "{use.format.label} cap: {figure(use.used)} of {in_hours(use.cap)} used"
+      if use.over > 0 { ", " <b>"{in_hours(use.over)} not counted"</b> }
+    </span>
+  </p>
+}
+
+view OwnPace(standing: Standing, months: [Month]) {
+  if pace.pace_alone(months, standing) is some(own) {
+    <p class="pace">
+      <Icon name={icons.footprints}/>
+      "{in_hours(own.monthly)} a month for {own.months.with_noun("free month", "free months")}"
+    </p>
+  } else {
+    <p class="pace danger">
+      <Icon name={icons.triangle_alert}/>"No free month before the deadline"
+    </p>
+  }
+}

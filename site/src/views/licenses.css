@@ -1,0 +1,2 @@
+section { outline: none }
+.cards { display: grid; grid-template-columns: repeat(auto-fill, minmax(min(20rem, 100%), 1fr)); gap: 1.1rem }

@@ -1,0 +1,33 @@
+// The first screen, which shows a license from the example.
+import ../rules/example
+import ../rules/pace
+import ../state
+import ./license_card { LicenseCard }
+
+pub view Welcome() {
+  live sample = example.logbook(state.today)
+  live standing = @sample.standings()[0]
+  live months = pace.calendar(state.today, @standing.license.due_on, @sample.busy_months, [])
+
+  <section class="welcome">
+    <div class="stack">
+      <h1>"Find the shortfall before tax season does."</h1>
+      <p class="lead">
+        "Log a course once. It counts toward every license that accepts it, under whichever subject "
+        "needs it most."
+      </p>
+      <ol>
+        <li><b>"Enter each license,"</b> " with its cycle, minimums and caps."</li>
+        <li><b>"Log courses"</b> " as you take them."</li>
+        <li><b>"Follow one monthly pace"</b> " that skips your busy months."</li>
+      </ol>
+      <div class="row">
+        <button on.click={state.replace_book(@sample)}>"Explore an example"</button>
+      </div>
+    </div>
+    <figure>
+      <LicenseCard standing={@standing} months={@months}/>
+      <figcaption>"An example, with made-up requirements."</figcaption>
+    </figure>
+  </section>
+}
