@@ -1,5 +1,7 @@
 import icons { Icon }
+import widgets/toasts
 import ./state
+import ./views/license_form { LicenseDialog }
 import ./views/licenses { Licenses }
 import ./views/welcome { Welcome }
 
@@ -18,5 +20,7 @@ view Page() {
     <footer>
       "Your log stays in this browser. Check each license's requirements with its board."
     </footer>
+    <LicenseDialog/>
+    <toasts.ToastList/>
   </div>
 }

@@ -2,6 +2,8 @@
 import locale
 import storage
 import time { Date }
+import widgets/toasts
+import ./rules/license { License }
 import ./rules/logbook { Logbook }
 import ./rules/pace
 import ./rules/plan { Plan }
@@ -31,4 +33,19 @@ task follow_the_date {
   }
 }
 
-pub fn replace_book(next: Logbook) { @saved.set(next) }
+// An Undo that's still on offer belongs to the old logbook, so it's withdrawn.
+pub fn replace_book(next: Logbook) {
+  delete_license.stop()
+  @saved.set(next)
+}
+
+pub fn save_license(license: License) { @saved.change(it => it.save_license(license)) }
+
+// Courses go on naming a deleted license that refused them, so that Undo brings all of it back.
+pub action delete_license(id: Text) {
+  overlap if running
+
+  license = copy (@book.licenses.first_where(it => it.id == id) else return)
+  @saved.change(it => it.licenses.retain(other => other.id != id))
+  if await toasts.show_with_button("Deleted {license.name}.", "Undo") { save_license(license) }
+}

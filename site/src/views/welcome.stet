@@ -3,6 +3,7 @@ import ../rules/example
 import ../rules/pace
 import ../state
 import ./license_card { LicenseCard }
+import ./license_form
 
 pub view Welcome() {
   live sample = example.logbook(state.today)
@@ -22,6 +23,7 @@ pub view Welcome() {
         <li><b>"Follow one monthly pace"</b> " that skips your busy months."</li>
       </ol>
       <div class="row">
+        <button class="primary" on.click={license_form.open_new()}>"Add a license"</button>
         <button on.click={state.replace_book(@sample)}>"Explore an example"</button>
       </div>
     </div>

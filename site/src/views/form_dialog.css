@@ -1,0 +1,6 @@
+.form-dialog { width: min(38rem, 100vw - 1.5rem); max-width: none }
+form { max-width: none }
+footer .danger { margin-inline-end: auto }
+
+form :global(.fields) { display: grid; grid-template-columns: repeat(auto-fit, minmax(8.5rem, 1fr)); gap: 0.75rem }
+form :global(.hint) { margin: 0; color: var(--muted-foreground); font-size: 0.85rem }

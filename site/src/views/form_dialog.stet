@@ -1,0 +1,28 @@
+import widgets/dialog
+
+// The frame that both forms share. A click outside it does nothing, since that would lose whatever
+// has been typed.
+pub view FormDialog(
+  title: Str,
+  problem: Str?,
+  can_delete: Bool,
+  on.save,
+  on.delete,
+  on.close,
+  children: view(),
+) {
+  <dialog.AlertDialog class="form-dialog" aria-label={title} on.close={on.close()}>
+    <form on.submit={on.save()}>
+      <h2>{title}</h2>
+      children()
+      if problem is some(message) { <p class="alert danger" role="alert">{message}</p> }
+      <footer>
+        if can_delete {
+          <button type="button" class="ghost danger" on.click={on.delete()}>"Delete"</button>
+        }
+        <button type="button" on.click={on.close()}>"Cancel"</button>
+        <button class="primary">"Save"</button>
+      </footer>
+    </form>
+  </dialog.AlertDialog>
+}

@@ -1,0 +1,114 @@
+import icons { Icon }
+import page
+import text_search
+import widgets/combobox
+import ../rules/license { License }
+import ../rules/license_draft { LicenseDraft, MinimumDraft }
+import ../state
+import ./form_dialog { FormDialog }
+
+var opened: LicenseDraft? = none
+
+pub fn open_new() { @opened = LicenseDraft(page.uuid()) }
+pub fn open_existing(license: License) { @opened = LicenseDraft.from_license(license) }
+pub fn open_next_cycle(license: License) { @opened = LicenseDraft.for_next_cycle(license) }
+
+pub view LicenseDialog() {
+  if @opened is some(first) { <LicenseForm key={first.id} first={first}/> }
+}
+
+view LicenseForm(first: LicenseDraft) {
+  var draft = first
+  var problem: Text? = none
+  live is_saved = state.book.licenses.any(license => license.id == first.id)
+
+  fn save() {
+    license = @draft.finish(state.book) catch found {
+      @problem = found.message
+      return
+    }
+
+    state.save_license(license)
+    @opened = none
+  }
+
+  fn delete() {
+    state.delete_license(first.id)
+    @opened = none
+  }
+
+  <FormDialog
+    title={if @is_saved { "Edit license" } else { "New license" }}
+    problem={@problem}
+    can_delete={@is_saved}
+    on.save={save()}
+    on.delete={delete()}
+    on.close={@opened = none}
+  >
+    <label>"Name" <input autofocus placeholder="Ohio CPA" value={edit @draft.name}/></label>
+    <div class="fields">
+      <label>"Cycle starts" <input type="date" value={edit @draft.starts_on}/></label>
+      <label>"Deadline" <input type="date" value={edit @draft.due_on}/></label>
+      <label>"Total hours" <input inputmode="decimal" value={edit @draft.required}/></label>
+    </div>
+    <Minimums rows={edit @draft.minimums}/>
+    <fieldset>
+      <legend>"Caps"</legend>
+      <p class="hint">"The most hours of each kind that count in one cycle."</p>
+      <div class="fields">
+        for at, cap in @draft.caps {
+          <label>
+            "{cap.format.label} cap"
+            <input inputmode="decimal" placeholder="No cap" value={edit @draft.caps[at].hours}/>
+          </label>
+        }
+      </div>
+    </fieldset>
+  </FormDialog>
+}
+
+view Minimums(edit rows: List<MinimumDraft>) {
+  live subjects = state.book.subjects()
+
+  fn add_row() {
+    @rows.push(MinimumDraft {})
+    Window.focus("subject-{@rows.size}")
+  }
+
+  <fieldset tabindex="-1">
+    <legend>"Subject minimums"</legend>
+    <p class="hint">"These are part of the total. The rest of it can be on any subject."</p>
+    for at, minimum in @rows key at {
+      <div class="minimum">
+        <combobox.Combobox
+          id="subject-{at + 1}"
+          aria-label="Subject {at + 1}"
+          placeholder="Subject"
+          text={minimum.subject}
+          options={@subjects.filter(subject => text_search.contains(subject, minimum.subject))}
+          on.input={@rows[at].subject = value}
+          on.pick={@rows[at].subject = value}
+        >
+          view row(subject) { {subject} }
+        </combobox.Combobox>
+        <input
+          aria-label="Hours for subject {at + 1}"
+          placeholder="Hours"
+          inputmode="decimal"
+          value={edit @rows[at].hours}
+        />
+        <button
+          type="button"
+          class="ghost icon"
+          aria-label="Remove subject {at + 1}"
+          on.click={_ = @rows.remove(at)}
+        >
+          <Icon name={icons.x}/>
+        </button>
+      </div>
+    }
+    <button type="button" class="small add" on.click={add_row()}>
+      <Icon name={icons.plus}/>"Add a minimum"
+    </button>
+  </fieldset>
+}

@@ -1,0 +1,89 @@
+import test_tabs { BrowserTab, css, open_tab }
+import ../rules/course { Course }
+import ../rules/samples { course_of, day, license_for }
+import ../visits { open_example, open_with, remaining, subjects_of }
+
+with test_tabs, Clock = visits.noon_on_january_8()
+
+fn start_license(tab: BrowserTab) {
+  tab.click("Add a license")
+  tab.type("Name", "Ohio CPA")
+  tab.type("Cycle starts", "2026-01-01")
+  tab.type("Deadline", "2028-12-31")
+  tab.type("Total hours", "120")
+}
+
+fn refusal(tab: BrowserTab) -> Text {
+  tab.click("Save")
+  tab.texts(css("form .alert")).join("")
+}
+
+test "a first license is entered with its minimums and a cap" {
+  tab = open_tab("/")
+  start_license(tab)
+  tab.type("Subject 1", " ethics")
+  tab.type("Hours for subject 1", "3")
+  tab.click("Add a minimum")
+  expect tab.is_focused("Subject 2")
+  tab.type("Self-study cap", "0")
+  tab.click("Save")
+  expect subjects_of(tab, "Ohio CPA")
+    == ["Ethics 0 of 3: 3 h left", "Any subject 0 of 117: 117 h left"]
+  expect tab.texts(css(".cap")) == ["Self-study cap: 0 of 0 h used"]
+}
+
+test "each mistake in a license is explained, and nothing is saved" {
+  tab = open_example()
+  start_license(tab)
+  tab.type("Hours for subject 1", "121")
+  expect refusal(tab) == "Each minimum needs a subject."
+  tab.type("Subject 1", "Taxes")
+  expect refusal(tab) == "The minimums add up to 121 h, which is more than the total."
+  tab.click("Add a minimum")
+  tab.type("Subject 2", "TAXES")
+  expect refusal(tab) == "Taxes is listed twice."
+  tab.type("Subject 2", "Law")
+  expect refusal(tab) == "Enter the hours for Law."
+  tab.type("Total hours", "")
+  expect refusal(tab) == "Enter the total hours for the cycle."
+  tab.type("Deadline", "2025-12-31")
+  expect refusal(tab) == "The deadline is before the cycle starts."
+  tab.type("Name", "state cpa")
+  expect refusal(tab) == "You already have a license with that name."
+  tab.type("Name", " ")
+  expect refusal(tab) == "Give the license a name."
+  tab.click("Cancel")
+  expect remaining(tab).size == 3
+}
+
+test "lifting a cap and removing a minimum recount the same courses" {
+  tab = open_example()
+  tab.click("Edit State CPA")
+  tab.type("Self-study cap", "")
+  tab.click("Remove subject 1")
+  tab.click("Save")
+  expect remaining(tab) == ["16.5 h to go", "3 h to go", "35 h to go"]
+  expect subjects_of(tab, "State CPA")[..2] == ["Auditing 16 of 16: Met", "Ethics 2 of 4: 2 h left"]
+}
+
+test "a deleted license comes back with Undo, and still refuses what it did" {
+  tab = open_example()
+  tab.click("Edit Enrolled Agent")
+  tab.click("Delete")
+  expect remaining(tab) == ["19.5 h to go", "3 h to go"]
+  tab.click("Undo")
+  expect tab.is_visible("37 of 72 h counted")
+}
+
+test "the next cycle follows an ended one, and counts only its own courses" {
+  ended = License { ..license_for(10), starts_on: day("2025-01-01"), due_on: day("2026-12-31") }
+  tab = open_with(
+    [ended],
+    [Course { ..course_of(10, ["Tax"]), taken_on: day("2026-12-31") }, course_of(3)],
+  )
+  expect remaining(tab) == ["Complete"]
+  tab.click("Start next cycle of CPA")
+  expect tab.value("Cycle starts") == "2027-01-01" and tab.value("Deadline") == "2028-12-31"
+  tab.click("Save")
+  expect remaining(tab) == ["7 h to go"]
+}
