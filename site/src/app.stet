@@ -1,6 +1,7 @@
 import icons { Icon }
 import widgets/toasts
 import ./state
+import ./views/course_form { CourseDialog }
 import ./views/license_form { LicenseDialog }
 import ./views/licenses { Licenses }
 import ./views/welcome { Welcome }
@@ -9,6 +10,11 @@ view Page() {
   <div class="page">
     <header class="row">
       <span class="wordmark"><Icon name={icons.book_open_check}/>"Credit Log"</span>
+      if not state.book.is_empty() {
+        <button class="primary" on.click={course_form.open_new()}>
+          <Icon name={icons.plus}/>"Log a course"
+        </button>
+      }
     </header>
     <main>
       if state.book.is_empty() {
@@ -21,6 +27,7 @@ view Page() {
       "Your log stays in this browser. Check each license's requirements with its board."
     </footer>
     <LicenseDialog/>
+    <CourseDialog/>
     <toasts.ToastList/>
   </div>
 }

@@ -3,6 +3,7 @@ import locale
 import storage
 import time { Date }
 import widgets/toasts
+import ./rules/course { Course }
 import ./rules/license { License }
 import ./rules/logbook { Logbook }
 import ./rules/pace
@@ -36,6 +37,7 @@ task follow_the_date {
 // An Undo that's still on offer belongs to the old logbook, so it's withdrawn.
 pub fn replace_book(next: Logbook) {
   delete_license.stop()
+  delete_course.stop()
   @saved.set(next)
 }
 
@@ -48,4 +50,17 @@ pub action delete_license(id: Text) {
   license = copy (@book.licenses.first_where(it => it.id == id) else return)
   @saved.change(it => it.licenses.retain(other => other.id != id))
   if await toasts.show_with_button("Deleted {license.name}.", "Undo") { save_license(license) }
+}
+
+pub fn save_course(course: Course) { @saved.change(it => it.save_course(course)) }
+
+pub action delete_course(id: Text) {
+  overlap if running
+
+  at = @book.courses.find_where(it => it.id == id) else return
+  course = copy @book.courses[at]
+  @saved.change(it => it.courses.retain(other => other.id != id))
+  if await toasts.show_with_button("Deleted {course.title}.", "Undo") {
+    @saved.change(it => it.put_back(course, at))
+  }
 }

@@ -32,3 +32,9 @@ pub fn subjects_of(tab: BrowserTab, license: Str) -> List<Text> {
     (tab.texts(css("{row} .name")), tab.texts(css("{row} small")), tab.texts(css("{row} b")))
   List.filled_by(names.size, at => "{names[at]} {sums[at]}: {gaps[at]}")
 }
+
+// Tries to save the open form, and returns what it says is wrong.
+pub fn refusal(tab: BrowserTab) -> Text {
+  tab.click("Save")
+  tab.texts(css("form .alert")).join("")
+}

@@ -43,6 +43,20 @@ pub fn Logbook.save_course(edit self, course: Course) {
   }
 }
 
+// Where the license would stand if the course were saved.
+pub fn Logbook.standing_with(self, license: License, course: Course) -> Standing {
+  var trial = copy self
+  trial.save_course(course)
+  Standing(license, trial.courses)
+}
+
+// A deleted course returns to its old position, so that its hours are placed as they were.
+pub fn Logbook.put_back(edit self, course: Course, at: Size) {
+  if not @courses.any(other => other.id == course.id) {
+    @courses.insert(min(at, @courses.size), course)
+  }
+}
+
 pub fn Logbook.save_license(edit self, license: License) {
   if @licenses.find_where(other => other.id == license.id) is some(at) {
     @licenses[at] = license

@@ -1,7 +1,7 @@
 import test_tabs { BrowserTab, css, open_tab }
 import ../rules/course { Course }
 import ../rules/samples { course_of, day, license_for }
-import ../visits { open_example, open_with, remaining, subjects_of }
+import ../visits { open_example, open_with, refusal, remaining, subjects_of }
 
 with test_tabs, Clock = visits.noon_on_january_8()
 
@@ -11,11 +11,6 @@ fn start_license(tab: BrowserTab) {
   tab.type("Cycle starts", "2026-01-01")
   tab.type("Deadline", "2028-12-31")
   tab.type("Total hours", "120")
-}
-
-fn refusal(tab: BrowserTab) -> Text {
-  tab.click("Save")
-  tab.texts(css("form .alert")).join("")
 }
 
 test "a first license is entered with its minimums and a cap" {

@@ -1,0 +1,92 @@
+import page
+import text_search
+import widgets/combobox
+import ../rules/course { Course, Day, Format }
+import ../rules/course_draft { CourseDraft }
+import ../rules/logbook
+import ../state
+import ./course_preview { CoursePreview }
+import ./form_dialog { FormDialog }
+
+var opened: CourseDraft? = none
+
+pub fn open_new() {
+  @opened = CourseDraft { id: page.uuid(), taken_on: Day.of(state.today) }
+}
+
+pub fn open_existing(course: Course) { @opened = CourseDraft.from_course(course) }
+
+pub view CourseDialog() {
+  if @opened is some(first) { <CourseForm key={first.id} first={first}/> }
+}
+
+view CourseForm(first: CourseDraft) {
+  var draft = first
+  var problem: Text? = none
+  live is_saved = state.book.courses.any(course => course.id == first.id)
+
+  fn save() {
+    course = @draft.finish(state.book, state.today) catch found {
+      @problem = found.message
+      return
+    }
+
+    state.save_course(course)
+    @opened = none
+  }
+
+  fn delete() {
+    state.delete_course(first.id)
+    @opened = none
+  }
+
+  <FormDialog
+    title={if @is_saved { "Edit course" } else { "New course" }}
+    problem={@problem}
+    can_delete={@is_saved}
+    on.save={save()}
+    on.delete={delete()}
+    on.close={@opened = none}
+  >
+    <div class="fields">
+      <label>"Title" <input autofocus value={edit @draft.title}/></label>
+      <label>"Sponsor" <input placeholder="Optional" value={edit @draft.sponsor}/></label>
+    </div>
+    <div class="fields">
+      <label>"Finished on" <input type="date" value={edit @draft.taken_on}/></label>
+      <label>"Credit hours" <input inputmode="decimal" value={edit @draft.hours}/></label>
+      <label>
+        "Taken as"
+        <select value={edit @draft.format}>
+          for format in Format.all { <option value={format.name}>{format.label}</option> }
+        </select>
+      </label>
+    </div>
+    <Subjects chosen={edit @draft.subjects}/>
+    if not state.standings.is_empty() { <CoursePreview draft={edit @draft}/> }
+  </FormDialog>
+}
+
+fn as_option(subject: Text) -> combobox.Option {
+  combobox.Option { value: subject, label: subject }
+}
+
+view Subjects(edit chosen: List<Text>) {
+  var typed = ""
+  live known = state.book.subjects()
+
+  <div class="stack" style.gap="0.35rem">
+    <label for="subjects">"Could count as"</label>
+    <combobox.MultiSelect
+      id="subjects"
+      allows_custom={true}
+      chosen={@chosen.map(as_option)}
+      options={@known.filter(subject => text_search.contains(subject, @typed)).map(as_option)}
+      on.search={@typed = value}
+      on.change={@chosen = logbook.tidy_subjects(value.map(option => option.value), @known)}
+    />
+    <p class="hint">
+      "Pick every subject that fits. Each license puts the hours where it needs them."
+    </p>
+  </div>
+}

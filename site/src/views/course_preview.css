@@ -1,0 +1,10 @@
+ul { margin: 0; padding: 0 0.85rem; border-radius: var(--radius); background: var(--muted) }
+
+/* Each row keeps room for its effect, so that the buttons below don't jump as it appears. */
+li { display: grid; grid-template: auto minmax(1.3rem, auto) / 1fr auto; align-items: baseline; column-gap: 0.75rem; margin: 0; padding-block: 0.55rem; overflow-wrap: anywhere }
+li + li { border-top: 1px solid var(--border) }
+
+.change { font-size: 0.9rem; font-weight: 600 }
+.change:not(.success) { color: var(--muted-foreground) }
+small { grid-column: 1 / -1; padding-inline-start: 1.5rem; color: var(--muted-foreground) }
+mark { padding: 0; background: none; color: var(--primary-text); font-weight: 600 }
