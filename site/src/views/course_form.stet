@@ -44,6 +44,7 @@ view CourseForm(first: CourseDraft) {
     title={if @is_saved { "Edit course" } else { "New course" }}
     problem={@problem}
     can_delete={@is_saved}
+    on.input={@problem = none}
     on.save={save()}
     on.delete={delete()}
     on.close={@opened = none}

@@ -43,6 +43,7 @@ test "each mistake in a course is explained, and a canceled form starts afresh" 
   start_course(tab, " ", "0")
   expect visits.refusal(tab) == "Give the course a title."
   tab.type("Title", "when to blow the whistle")
+  expect tab.count(css("form .alert")) == 0
   expect visits.refusal(tab) == "Enter the hours that it earned."
   tab.type("Credit hours", "2")
   tab.type("Finished on", "2027-01-09")

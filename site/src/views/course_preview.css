@@ -1,7 +1,7 @@
 ul { margin: 0; padding: 0 0.85rem; border-radius: var(--radius); background: var(--muted) }
 
 /* Each row keeps room for its effect, so that the buttons below don't jump as it appears. */
-li { display: grid; grid-template: auto minmax(1.3rem, auto) / 1fr auto; align-items: baseline; column-gap: 0.75rem; margin: 0; padding-block: 0.55rem; overflow-wrap: anywhere }
+li { display: grid; grid-template: auto minmax(1.3rem, auto) / 1fr auto; align-items: center; column-gap: 0.75rem; margin: 0; padding-block: 0.55rem; overflow-wrap: anywhere }
 li + li { border-top: 1px solid var(--border) }
 
 .change { font-size: 0.9rem; font-weight: 600 }

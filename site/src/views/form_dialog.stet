@@ -6,13 +6,14 @@ pub view FormDialog(
   title: Str,
   problem: Str?,
   can_delete: Bool,
+  on.input,
   on.save,
   on.delete,
   on.close,
   children: view(),
 ) {
   <dialog.AlertDialog class="form-dialog" aria-label={title} on.close={on.close()}>
-    <form on.submit={on.save()}>
+    <form on.input={on.input()} on.submit={on.save()}>
       <h2>{title}</h2>
       children()
       if problem is some(message) { <p class="alert danger" role="alert">{message}</p> }

@@ -1,3 +1,5 @@
 fieldset { outline: none }
-.minimum { display: grid; grid-template-columns: minmax(0, 1fr) 5.5rem auto; gap: 0.5rem }
+.minimum { display: flex; gap: 0.5rem }
+.minimum :global([role="combobox"]) { flex: 1; width: 0 }
+.minimum input { width: 5.5rem }
 .add { justify-self: start }

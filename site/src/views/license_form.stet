@@ -41,6 +41,7 @@ view LicenseForm(first: LicenseDraft) {
     title={if @is_saved { "Edit license" } else { "New license" }}
     problem={@problem}
     can_delete={@is_saved}
+    on.input={@problem = none}
     on.save={save()}
     on.delete={delete()}
     on.close={@opened = none}
