@@ -2,6 +2,7 @@ import icons { Icon }
 import widgets/toasts
 import ./state
 import ./views/course_form { CourseDialog }
+import ./views/courses { Courses }
 import ./views/license_form { LicenseDialog }
 import ./views/licenses { Licenses }
 import ./views/welcome { Welcome }
@@ -21,6 +22,7 @@ view Page() {
         <Welcome/>
       } else {
         <Licenses/>
+        <Courses/>
       }
     </main>
     <footer>

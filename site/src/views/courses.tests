@@ -1,0 +1,36 @@
+import test_tabs { css }
+import ../rules/samples { course_of, license_for }
+import ../visits { open_example, open_with, remaining }
+
+with test_tabs, Clock = visits.noon_on_january_8()
+
+test "the newest course is first, and one hour serves a different subject in each license" {
+  tab = open_example()
+  expect tab.texts(css("tbody .course b"))[..3]
+    == ["When to Blow the Whistle", "Taxing Digital Assets", "Red Flags in the Ledger"]
+  tab.type(css("#courses input[type=search]"), "red flags")
+  tab.press("enter")
+  expect tab.texts(css("tbody .course small")) == ["Auditing or Fraud · State Society"]
+  expect tab.texts(css("tbody tr > *"))[1..4] == ["Nov 5, 2026", "In person", "8"]
+  expect tab.texts(css(".uses li")) == ["State CPA: 8 h Auditing", "Fraud Examiner: 8 h Fraud"]
+}
+
+test "a course that's edited out of the cycle stays in the log, and counts for nothing" {
+  tab = open_with([license_for(10)], [course_of(4, ["Tax"])])
+  tab.click("Edit In person Tax")
+  tab.type("Finished on", "2026-12-31")
+  expect tab.is_visible("Outside this license's cycle.") and tab.is_visible("6 → 10 h to go")
+  tab.click("Save")
+  expect remaining(tab) == ["10 h to go"]
+  expect tab.texts(css(".uses li")) == ["No license counts this"]
+}
+
+test "Undo puts a deleted course back just as it was" {
+  tab = open_example()
+  before = tab.stored(:unsent, "logbook")
+  tab.click("Edit Red Flags in the Ledger")
+  tab.click("Delete")
+  expect remaining(tab) == ["27.5 h to go", "11 h to go", "35 h to go"]
+  tab.click("Undo")
+  expect before is not none and tab.stored(:unsent, "logbook") == before
+}
