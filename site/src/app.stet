@@ -5,6 +5,7 @@ import ./views/course_form { CourseDialog }
 import ./views/courses { Courses }
 import ./views/license_form { LicenseDialog }
 import ./views/licenses { Licenses }
+import ./views/schedule { Schedule }
 import ./views/welcome { Welcome }
 
 view Page() {
@@ -22,6 +23,7 @@ view Page() {
         <Welcome/>
       } else {
         <Licenses/>
+        if not state.schedule.months.is_empty() { <Schedule/> }
         <Courses/>
       }
     </main>

@@ -64,3 +64,5 @@ pub action delete_course(id: Text) {
     @saved.change(it => it.put_back(course, at))
   }
 }
+
+pub fn set_busy(month: Int, is_busy: Bool) { @saved.change(it => it.set_busy(month, is_busy)) }

@@ -1,0 +1,52 @@
+import test_tabs { BrowserTab, css }
+import ../rules/license { License }
+import ../rules/samples { course_of, day, license_for }
+import ../visits { open_example, open_with }
+
+with test_tabs, Clock = visits.noon_on_january_8()
+
+fn monthly(tab: BrowserTab) -> Text { tab.texts(css(".month strong")).join(", ") }
+
+fn details(tab: BrowserTab, column: Int) -> List<Text> {
+  tab.texts(css(".month:nth-child({column}) .details > *"))
+}
+
+test "the plan skips tax season, and names each month's subjects and deadlines" {
+  tab = open_example()
+  expect monthly(tab) == "7 h, Busy, Busy, Busy, 6.5 h, 6 h, 4 h, 4 h, 4 h, 4 h, 4 h, 3.5 h"
+  expect details(tab, 1) == ["6 h Auditing", "1 h Ethics"]
+  expect details(tab, 5) == ["3 h Ethics", "2 h Fraud", "1.5 h Taxes"]
+  expect details(tab, 6) == ["6 h Taxes", "Jun 30: State CPA"]
+}
+
+test "changing the busy months moves the hours, and is remembered" {
+  tab = open_with([License { ..license_for(9), due_on: day("2027-05-31") }])
+  expect monthly(tab) == "5 h, Busy, Busy, Busy, 4 h"
+  for month in ["January", "February", "April"] { tab.click(month) }
+
+  tab.reload()
+  expect monthly(tab) == "Busy, 3 h, Busy, 3 h, 3 h"
+}
+
+test "the nearest deadline is planned first, whichever license was entered first" {
+  far = License { ..license_for(8), id: "far", name: "Far", due_on: day("2027-06-30") }
+  tab = open_with([far, License { ..license_for(6), due_on: day("2027-01-31") }])
+  expect monthly(tab) == "6 h, Busy, Busy, Busy, 1 h, 1 h"
+}
+
+test "a column's parts are drawn to scale" {
+  license = License { ..license_for(20, [("Ethics", 3)]), due_on: day("2027-05-31") }
+  tab = open_with([license], [course_of(2)])
+  expect details(tab, 1) == ["3 h Ethics", "5 h any subject", "2 h logged"]
+  heights = ["logged", "on-subject", "on-anything"].map(
+    part => tab.attribute(css(".month:first-child .{part}"), "style") else ""
+  )
+  expect heights == ["height: 20%;", "height: 30%;", "height: 50%;"]
+}
+
+test "a long plan shows one year until she asks for the rest" {
+  tab = open_with([License { ..license_for(18), due_on: day("2028-12-31") }])
+  expect tab.texts(css(".when")).last() == "Dec 2027"
+  tab.click("Show all 24 months")
+  expect tab.texts(css(".when")).last() == "Dec 2028" and tab.count(css(".month.busy")) == 6
+}
