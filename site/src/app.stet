@@ -6,6 +6,7 @@ import ./views/courses { Courses }
 import ./views/license_form { LicenseDialog }
 import ./views/licenses { Licenses }
 import ./views/schedule { Schedule }
+import ./views/summary { Summary }
 import ./views/welcome { Welcome }
 
 view Page() {
@@ -22,6 +23,7 @@ view Page() {
       if state.book.is_empty() {
         <Welcome/>
       } else {
+        <Summary/>
         <Licenses/>
         if not state.schedule.months.is_empty() { <Schedule/> }
         <Courses/>

@@ -1,0 +1,76 @@
+// The top of the page: what's next, a few totals, and whatever the plan can't fix.
+import locale
+import ../rules/hours { in_hours }
+import ../rules/pace
+import ../rules/standing { Standing }
+import ../state
+
+live running = state.standings.filter(standing => standing.license.due_on >= state.today)
+live unfinished = @running.filter(standing => standing.shortfall > 0)
+
+fn is_planned(standing: Standing) -> Bool {
+  pace.pace_alone(state.schedule.months, standing) is not none
+}
+
+pub view Summary() {
+  <section class="stack">
+    <div class="summary">
+      <h1>
+        if @unfinished.first() is some(next) {
+          "{next.license.name} needs " <em>"{in_hours(next.shortfall)} more"</em>
+          " by {locale.date(next.license.due_on, :long)}."
+        } else if @running.is_empty() {
+          "No cycle is under way."
+        } else {
+          "You have the hours for every coming deadline."
+        }
+      </h1>
+      <Totals/>
+    </div>
+    for standing in state.standings key standing.license.id {
+      if standing.shortfall > 0 and not is_planned(standing) { <Warning standing={standing}/> }
+    }
+  </section>
+}
+
+view Totals() {
+  live logged = state.book.courses.sum(course => course.hours.units)
+  live counted = state.standings.sum(standing => standing.counted)
+  live covered = @unfinished.filter(it => is_planned(it)).sum(standing => standing.shortfall)
+
+  <dl>
+    if state.schedule.months.first() is some(month) {
+      <div>
+        <dt>"Left this month"</dt>
+        <dd>{in_hours(month.planned)}</dd>
+        <dd>
+          if month.is_busy { "it's a busy month" } else { "{in_hours(month.logged)} done so far" }
+        </dd>
+      </div>
+      <div>
+        <dt>"Planned in all"</dt>
+        <dd>{in_hours(state.schedule.total())}</dd>
+        <dd>"fills {in_hours(@covered)} of need"</dd>
+      </div>
+    }
+    <div>
+      <dt>"Logged"</dt>
+      <dd>{in_hours(@logged)}</dd>
+      <dd>"worth {in_hours(@counted)} of credit"</dd>
+    </div>
+  </dl>
+}
+
+view Warning(standing: Standing) {
+  (name, gap) = (standing.license.name, in_hours(standing.shortfall))
+  deadline = locale.date(standing.license.due_on)
+
+  <p class="alert danger">
+    if standing.license.due_on < state.today {
+      "{name} ended {gap} short on {deadline}. Log any courses you left out, or ask its board."
+    } else {
+      "The plan leaves out {gap} for {name}, since no month is free before {deadline}. "
+      "Free a month below, or fit them in anyway."
+    }
+  </p>
+}

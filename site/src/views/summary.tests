@@ -1,0 +1,42 @@
+import test_tabs { css }
+import ../rules/license { License }
+import ../rules/samples { course_of, day, license_for }
+import ../visits { open_example, open_with }
+
+with test_tabs, Clock = visits.noon_on_january_8()
+
+test "the summary names the next deadline, and adds up the hours" {
+  tab = open_example()
+  expect tab.texts(css("h1")) == ["State CPA needs 19.5 h more by June 30, 2027."]
+  expect tab.texts(css("dd")) == [
+    "7 h",
+    "0 h done so far",
+    "43 h",
+    "fills 57.5 h of need",
+    "63.5 h",
+    "worth 114.5 h of credit",
+  ]
+}
+
+test "a finished license isn't what's next" {
+  done = License { ..license_for(2), id: "done", name: "Done", due_on: day("2027-06-30") }
+  tab = open_with([done, license_for(5)], [course_of(2)])
+  expect tab.texts(css("h1")) == ["CPA needs 3 h more by December 31, 2027."]
+  tab.click("Edit CPA")
+  tab.click("Delete")
+  expect tab.texts(css("h1")) == ["You have the hours for every coming deadline."]
+}
+
+test "a deadline with only busy months before it gets a warning" {
+  tab = open_with([License { ..license_for(9), due_on: day("2027-03-31") }])
+  expect tab.count(css(".alert")) == 0
+  tab.click("January")
+  expect tab.has_text(css(".alert"), "The plan leaves out 9 h for CPA")
+  expect tab.is_visible("fills 0 h of need") and tab.is_visible("No free month before the deadline")
+}
+
+test "a cycle that ended short gets a warning" {
+  tab = open_with([License { ..license_for(9), due_on: day("2027-01-07") }], [course_of(2)])
+  expect tab.texts(css("h1")) == ["No cycle is under way."]
+  expect tab.has_text(css(".alert"), "CPA ended 7 h short on Jan 7, 2027.")
+}
