@@ -3,6 +3,7 @@ import widgets/toasts
 import ./state
 import ./views/course_form { CourseDialog }
 import ./views/courses { Courses }
+import ./views/ledger { LedgerDialog }
 import ./views/license_form { LicenseDialog }
 import ./views/licenses { Licenses }
 import ./views/schedule { Schedule }
@@ -34,6 +35,7 @@ view Page() {
     </footer>
     <LicenseDialog/>
     <CourseDialog/>
+    <LedgerDialog/>
     <toasts.ToastList/>
   </div>
 }

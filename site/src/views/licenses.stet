@@ -1,6 +1,7 @@
 import icons { Icon }
 import ../state
 import ./license_card { LicenseCard }
+import ./ledger
 import ./license_form
 import ../rules/license { License }
 
@@ -27,6 +28,13 @@ pub view Licenses() {
 
 view Buttons(license: License) {
   <footer class="row">
+    <button
+      class="small"
+      aria-label="Where the hours went for {license.name}"
+      on.click={ledger.open(license.id)}
+    >
+      "Where the hours went"
+    </button>
     if license.due_on < state.today {
       <button
         class="small"

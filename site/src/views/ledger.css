@@ -1,0 +1,7 @@
+.ledger { width: min(54rem, 100vw - 1.5rem); max-width: none }
+.ledger > :global(*) { flex: none }
+header { flex-wrap: nowrap; align-items: start; overflow-wrap: anywhere }
+
+@media print {
+  button { display: none }
+}

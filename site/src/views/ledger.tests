@@ -1,0 +1,53 @@
+import test_tabs { BrowserTab, css }
+import ../rules/course { Course }
+import ../rules/samples { course_of, license_for }
+import ../visits { open_with }
+
+with test_tabs, Clock = visits.noon_on_january_8()
+
+// With the hours over the cap, the bars stand for 30 hours, so each hour is 10 units high.
+fn open_ledger() -> BrowserTab {
+  license = license_for(28, [("Ethics", 4), ("Tax", 6)], [(:self_study, 3)])
+  reading = Course { ..course_of(5, [], :self_study), title: "Reading" }
+  summit = Course { ..course_of(6, ["Ethics", "Tax"]), title: "Summit", sponsor: "Guild" }
+  tab = open_with([license], [reading, summit])
+  tab.click("Where the hours went for CPA")
+  tab
+}
+
+test "the diagram's labels and bars agree with the hours" {
+  tab = open_ledger()
+  expect tab.texts(css(".source text")) == ["Summit", "6 h", "Reading", "5 h"]
+  expect tab.texts(css(".sink text")).join(" | ")
+    == "Ethics | 4 h | Tax | 2 h, 4 h left | Any subject | 3 h, 15 h left | Over a cap | 2 h"
+  tax = ".sink:nth-of-type(4)"
+  expect tab.attribute(css("{tax} .lacking"), "height") == "60"
+  expect tab.attribute(css("{tax} .minimum"), "height") == "20"
+  expect tab.attribute(css("{tax} .minimum"), "y") == "48"
+
+  // The summit's last two hours run to the top of that bar.
+  path = tab.attribute(css(".source:first-of-type path:last-of-type"), "d") else ""
+  expect path == "M232 40 C421 40 421 48 610 48 v20 C421 68 421 60 232 60 Z"
+}
+
+test "the table and its CSV account for every hour" {
+  tab = open_ledger()
+  expect tab.texts(css("dialog tbody tr > :nth-child(4)"))
+    == ["Any subject", "Over a cap", "Ethics", "Tax"]
+  expect tab.texts(css("dialog tbody tr > :nth-child(5)")) == ["3", "2", "4", "2"]
+  tab.click("Download CSV")
+  expect tab.downloads()[0].text().lines()[1..] == [
+    "2027-01-04,Reading,,Self-study,Any subject,3.00,3.00",
+    "2027-01-04,Reading,,Self-study,Over a cap,2.00,0.00",
+    "2027-01-04,Summit,Guild,In person,Ethics,4.00,4.00",
+    "2027-01-04,Summit,Guild,In person,Tax,2.00,2.00",
+  ]
+}
+
+test "a license with no courses says so" {
+  tab = open_with([license_for(10)])
+  tab.click("Where the hours went for CPA")
+  expect tab.is_visible("No course counts toward this cycle yet.")
+  tab.click("Close")
+  expect tab.count(css("dialog")) == 0
+}
