@@ -1,6 +1,8 @@
 import icons { Icon }
+import widgets/dialog
 import widgets/toasts
 import ./state
+import ./views/backup { BackupButtons, ExampleNotice }
 import ./views/course_form { CourseDialog }
 import ./views/courses { Courses }
 import ./views/ledger { LedgerDialog }
@@ -20,7 +22,13 @@ view Page() {
         </button>
       }
     </header>
+    if state.book.is_example and not state.book.is_empty() { <ExampleNotice/> }
     <main>
+      if state.is_unreadable {
+        <p class="alert danger">
+          "Your saved log couldn't be read. Restore a backup, or start again."
+        </p>
+      }
       if state.book.is_empty() {
         <Welcome/>
       } else {
@@ -30,12 +38,14 @@ view Page() {
         <Courses/>
       }
     </main>
-    <footer>
+    <footer class="row">
       "Your log stays in this browser. Check each license's requirements with its board."
+      <BackupButtons/>
     </footer>
     <LicenseDialog/>
     <CourseDialog/>
     <LedgerDialog/>
+    <dialog.ConfirmDialog/>
     <toasts.ToastList/>
   </div>
 }

@@ -15,6 +15,7 @@ live saved = storage.slot("logbook", Logbook(), area: :unsent)
 pub var today = local_today()
 
 pub live book = @saved.value
+pub live is_unreadable = @saved.is_unreadable
 pub live standings = @book.standings()
 
 live last_deadline = @book.licenses.map(license => license.due_on).max() else @today
@@ -66,3 +67,5 @@ pub action delete_course(id: Text) {
 }
 
 pub fn set_busy(month: Int, is_busy: Bool) { @saved.change(it => it.set_busy(month, is_busy)) }
+
+pub fn keep_example() { @saved.change(it => it.is_example = false) }

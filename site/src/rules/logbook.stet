@@ -20,6 +20,13 @@ pub data Logbook is Json {
 
 pub fn Logbook.new() -> Logbook { Logbook { licenses: [], courses: [] } }
 
+// A file may have been edited by hand, and a repeated id would count one course twice.
+pub fn read_backup(text: Str) -> Logbook? {
+  book = try json.try_decode<Logbook>(text)
+  ids = book.licenses.map(license => license.id) + book.courses.map(course => course.id)
+  if Set.of(ids).size == ids.size { book } else { none }
+}
+
 pub fn Logbook.is_empty(self) -> Bool { @licenses.is_empty() and @courses.is_empty() }
 
 // The nearest deadline comes first.

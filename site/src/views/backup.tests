@@ -1,0 +1,63 @@
+import test_tabs { BrowserTab, css, open_tab }
+import ../rules/samples { course_of, license_for }
+import ../visits { open_example, open_with, remaining }
+
+with test_tabs, Clock = visits.noon_on_january_8()
+
+fn choose_backup(tab: BrowserTab, text: Str) {
+  tab.add_file("backup.json", "application/json", text.bytes)
+  tab.type(css("input[type=file]"), "backup.json")
+}
+
+test "a backup brings back a log that was erased" {
+  tab = open_with([license_for(10)], [course_of(2.25)])
+  tab.click("Download a backup")
+  tab.click("Erase everything")
+  tab.click("Erase")
+  expect remaining(tab).is_empty()
+  choose_backup(tab, tab.downloads()[0].text())
+  expect remaining(tab) == ["7.75 h to go"]
+}
+
+test "a restore replaces her own work only once she agrees" {
+  tab = open_with([license_for(10)])
+  backup = json.encode(Logbook { licenses: [license_for(30)], courses: [] })
+  choose_backup(tab, backup)
+  tab.click("Cancel")
+  expect remaining(tab) == ["10 h to go"]
+  choose_backup(tab, backup)
+  tab.click("Replace")
+  expect remaining(tab) == ["30 h to go"]
+}
+
+test "a file that isn't a backup changes nothing" {
+  tab = open_with([license_for(10)])
+  doubled = json.encode(Logbook { licenses: [], courses: [course_of(1), course_of(1)] })
+  choose_backup(tab, ["", "\{}", "hello", doubled][each(0..4)])
+  expect tab.is_visible("That file isn't a Credit Log backup. Nothing was changed.")
+  expect remaining(tab) == ["10 h to go"]
+}
+
+test "leaving the example asks first only if she has changed it, and withdraws any Undo" {
+  tab = open_example()
+  tab.click("Start my own log")
+  tab.click("Explore an example")
+  tab.click("Edit State CPA")
+  tab.click("Delete")
+  expect tab.is_visible("Undo")
+  tab.click("Start my own log")
+  tab.click("Erase")
+  expect tab.is_visible("Explore an example") and not tab.is_visible("Undo")
+}
+
+test "an example that she keeps is no longer called one" {
+  tab = open_example()
+  tab.click("Keep it")
+  expect tab.count(css("aside")) == 0 and remaining(tab).size == 3
+}
+
+test "a saved log that can't be read is reported" {
+  tab = open_tab("/")
+  tab.store(:unsent, "logbook", "\{")
+  expect tab.has_text(css(".alert"), "couldn't be read")
+}
