@@ -1,4 +1,6 @@
 import test_tabs { css, wait }
+import ./rules/course { Course }
+import ./rules/hours { Hours }
 import ./rules/license { License }
 import ./rules/samples { course_of, day, license_for }
 import ./visits { open_example, open_with, remaining, subjects_of }
@@ -42,4 +44,30 @@ test "a deadline arrives and passes while the tab is open" {
   expect tab.texts(css(".license .badge")) == ["Due today"] and remaining(tab) == ["4 h to go"]
   wait(24h)
   expect tab.texts(css(".license .badge")) == ["Ended"] and remaining(tab) == ["4 h short"]
+}
+
+test "the page fits a phone" {
+  tab = open_example()
+  tab.resize(360, 740)
+  expect not tab.overflows_horizontally(css("html"))
+  tab.click(each("Log a course", "Edit State CPA", "Where the hours went for State CPA"))
+  expect not tab.overflows_horizontally(css("dialog"))
+}
+
+test "clicking and typing at random breaks nothing" {
+  set_time_limit(120s)
+  open_example().run_random_steps(120)
+}
+
+test "a whole cycle of ten-minute courses is counted" {
+  set_time_limit(120s)
+  subjects: List<Text> = ["Ethics", "Tax", "Audit", "Fraud"]
+  courses = List.filled_by(600, at => {
+    pair = [subjects[at % 4], subjects[(at + 1) % 4]]
+    Course { ..course_of(0.2, pair, if at % 3 == 0 { :webinar } else { :self_study }), id: "{at}" }
+  })
+
+  minimums: List<(Str, Hours)> = [("Ethics", 4), ("Tax", 40), ("Audit", 40), ("Fraud", 30)]
+  tab = open_with([license_for(120, minimums, [(:self_study, 60)])], courses)
+  expect remaining(tab) == ["20 h to go"]
 }
