@@ -26,9 +26,9 @@ test "each card shows what remains for its deadline, after a reload too" {
   expect tab.texts(css(".cap"))
     == ["Self-study cap: 16 of 16 h used, 3 h not counted", "Self-study cap: 7 of 10 h used"]
   expect tab.texts(css(".pace")) == [
-    "6.5 h a month for 3 free months",
-    "0.5 h a month for 6 free months",
-    "3.9 h a month for 9 free months",
+    "By itself, 6.5 h a month for 3 free months",
+    "By itself, 0.5 h a month for 6 free months",
+    "By itself, 3.9 h a month for 9 free months",
   ]
 }
 

@@ -77,10 +77,14 @@ pub fn Logbook.set_busy(edit self, month: Int, is_busy: Bool) {
   if is_busy { @busy_months.push(month) }
 }
 
+pub fn Logbook.required_subjects(self) -> List<Text> {
+  @licenses.flat_map(license => license.minimums.map(minimum => minimum.subject))
+}
+
 // The subjects to offer, beginning with those that some license requires.
 pub fn Logbook.subjects(self) -> List<Text> {
-  required = @licenses.flat_map(license => license.minimums.map(minimum => minimum.subject))
-  tidy_subjects(required + @courses.flat_map(course => course.subjects) + usual_subjects, [])
+  logged = @courses.flat_map(course => course.subjects)
+  tidy_subjects(@required_subjects() + logged + usual_subjects, [])
 }
 
 pub fn is_same_name(a: Str, b: Str) -> Bool { unicode.name_key(a) == unicode.name_key(b) }

@@ -76,6 +76,9 @@ view Subjects(edit chosen: List<Text>) {
   var typed = ""
   live known = state.book.subjects()
 
+  // This is how she finds out that her "Tax" isn't her license's "Taxes".
+  live unmatched = @chosen.filter(subject => not state.book.required_subjects().has(subject))
+
   <div class="stack" style.gap="0.35rem">
     <label for="subjects">"Could count as"</label>
     <combobox.MultiSelect
@@ -87,7 +90,11 @@ view Subjects(edit chosen: List<Text>) {
       on.change={@chosen = logbook.tidy_subjects(value.map(option => option.value), @known)}
     />
     <p class="hint">
-      "Pick every subject that fits. Each license puts the hours where it needs them."
+      if @unmatched.is_empty() {
+        "Pick every subject that fits. Each license puts the hours where it needs them."
+      } else {
+        "None of your licenses has a minimum in “{@unmatched.join("” or “")}”."
+      }
     </p>
   </div>
 }

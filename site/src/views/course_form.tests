@@ -72,3 +72,24 @@ test "two tabs that log courses at the same time keep both" {
   second.click("Save")
   expect remaining(first)[0] == "16.5 h to go" and remaining(second)[0] == "16.5 h to go"
 }
+
+test "a subject can be picked from the list, and a new one is pointed out" {
+  tab = open_example()
+  start_course(tab, "Circular 230", "2")
+  tab.type("Could count as", "tax")
+  tab.press("down")
+  tab.press("enter")
+  tab.type("Could count as", "Practice Rules")
+  tab.focus("Title")
+  expect tab.is_visible("None of your licenses has a minimum in “Practice Rules”.")
+  tab.click("Save")
+  expect tab.texts(css("tbody .course small"))[0] == "Taxes or Practice Rules"
+}
+
+test "a subject that's left in its field is saved with the course" {
+  tab = open_example()
+  start_course(tab, "Independence", "2")
+  tab.type("Could count as", "ethics")
+  tab.click("Save")
+  expect subjects_of(tab, "State CPA")[2] == "Ethics 4 of 4: Met"
+}

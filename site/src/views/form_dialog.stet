@@ -16,7 +16,7 @@ pub view FormDialog(
     <form on.input={on.input()} on.submit={on.save()}>
       <h2>{title}</h2>
       children()
-      if problem is some(message) { <p class="alert danger" role="alert">{message}</p> }
+      if problem is some(message) { <Complaint message={message}/> }
       <footer>
         if can_delete {
           <button type="button" class="ghost danger" on.click={on.delete()}>"Delete"</button>
@@ -26,4 +26,11 @@ pub view FormDialog(
       </footer>
     </form>
   </dialog.AlertDialog>
+}
+
+view Complaint(message: Str) {
+  // A long form may have been sent with Enter, from a field far above.
+  task come_into_view { Window.scroll_into_view("complaint") }
+
+  <p id="complaint" class="alert danger" role="alert">{message}</p>
 }

@@ -102,7 +102,7 @@ view OwnPace(standing: Standing, months: [Month]) {
   if pace.pace_alone(months, standing) is some(own) {
     <p class="pace">
       <Icon name={icons.footprints}/>
-      "{in_hours(own.monthly)} a month for {own.months.with_noun("free month", "free months")}"
+      "By itself, {in_hours(own.monthly)} a month for {own.months.with_noun("free month", "free months")}"
     </p>
   } else {
     <p class="pace danger">

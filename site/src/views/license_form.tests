@@ -82,3 +82,12 @@ test "the next cycle follows an ended one, and counts only its own courses" {
   tab.click("Save")
   expect remaining(tab) == ["7 h to go"]
 }
+
+test "a complaint is scrolled into view on a small screen" {
+  tab = open_example()
+  tab.resize(360, 600)
+  tab.click("Add a license")
+  tab.press_in("Name", "enter")
+  test_tabs.wait(1s)
+  expect tab.bounding_box(css("#complaint")).y < 560.0
+}

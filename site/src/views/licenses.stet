@@ -27,6 +27,14 @@ pub view Licenses() {
 }
 
 view Buttons(license: License) {
+  if license.due_on < state.today {
+    <button
+      aria-label="Start next cycle of {license.name}"
+      on.click={license_form.open_next_cycle(license)}
+    >
+      "Start next cycle"
+    </button>
+  }
   <footer class="row">
     <button
       class="small"
@@ -35,15 +43,6 @@ view Buttons(license: License) {
     >
       "Where the hours went"
     </button>
-    if license.due_on < state.today {
-      <button
-        class="small"
-        aria-label="Start next cycle of {license.name}"
-        on.click={license_form.open_next_cycle(license)}
-      >
-        "Start next cycle"
-      </button>
-    }
     <button
       class="ghost small end"
       aria-label="Edit {license.name}"

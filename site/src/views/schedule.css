@@ -23,7 +23,7 @@ strong { font: 700 1.25rem var(--font-heading) }
 .deadline { margin-top: 0.35rem; padding: 0.25rem; border-radius: 0.3rem; background: var(--selected); color: var(--primary-text); font-weight: 600 }
 .deadline :global(svg) { display: inline; margin-inline-end: 0.2rem; vertical-align: -0.2em }
 
-footer { --gap: 0.4rem 1.1rem; color: var(--muted-foreground); font-size: 0.8rem }
+footer { justify-content: start; margin: 0; gap: 0.4rem 1.1rem; color: var(--muted-foreground); font-size: 0.8rem }
 i { display: inline-block; width: 0.7rem; height: 0.7rem; margin-inline-end: 0.35rem; border-radius: 2px }
 
 @media (max-width: 40rem) {

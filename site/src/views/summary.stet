@@ -28,7 +28,13 @@ pub view Summary() {
       <Totals/>
     </div>
     for standing in state.standings key standing.license.id {
-      if standing.shortfall > 0 and not is_planned(standing) { <Warning standing={standing}/> }
+      if standing.shortfall > 0 and not is_planned(standing) {
+        <Warning standing={standing}/>
+      } else if standing.license.due_on < state.today {
+        <p class="alert warning">
+          "{standing.license.name} is complete, but its next cycle isn't being counted yet."
+        </p>
+      }
     }
   </section>
 }

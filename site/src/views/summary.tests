@@ -40,3 +40,9 @@ test "a cycle that ended short gets a warning" {
   expect tab.texts(css("h1")) == ["No cycle is under way."]
   expect tab.has_text(css(".alert"), "CPA ended 7 h short on Jan 7, 2027.")
 }
+
+test "a cycle that ended complete reminds her of the next" {
+  tab = open_with([License { ..license_for(2), due_on: day("2027-01-07") }], [course_of(2)])
+  expect tab.texts(css(".alert"))
+    == ["CPA is complete, but its next cycle isn't being counted yet."]
+}
