@@ -51,7 +51,7 @@ fn worst_gap(license: License, courses: [Course]) -> Int {
     }
 
     useful = courses.filter(course => course.subjects.any(subject => subjects.has(subject)))
-    for format in Format.all {
+    for format in course.Format.all {
       supply = useful.filter(course => course.format == format).sum(course => course.hours.units)
       gap -= min(supply, license.caps.get(format)?.units else supply)
     }
