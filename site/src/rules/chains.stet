@@ -1,6 +1,9 @@
 // Looks for a chain of moves that would give more hours to a minimum that's short.
 import ./course { Format }
-import ./optimality { has_all_short, has_no_electives, has_no_spare_hours, has_no_trade, is_dead_end, is_stuck, is_used_up }
+import ./optimality {
+  has_all_short, has_no_electives, has_no_spare_hours, has_no_trade, is_dead_end, is_stuck,
+  is_used_up,
+}
 import ./tally { Tally }
 
 // The hours that one course has under one minimum.
@@ -29,18 +32,14 @@ pub fn search(tally: Tally) -> Search {
   while next < tried.size {
     invariant 0 <= next <= tried.size
     invariant has_all_short(tally.license, tally.credits, tried)
-    invariant every at in 0..next {
-      is_dead_end(tally.license, tally.credits, tried, tried[at])
-    }
+    invariant every at in 0..next { is_dead_end(tally.license, tally.credits, tried, tried[at]) }
 
     minimum = tried[next]
     if find_spare_hours(tally, minimum) is some(move) { return :found(chains[minimum] + [move]) }
     for other in 0..count {
       invariant next < tried.size, tried[next] == minimum
       invariant has_all_short(tally.license, tally.credits, tried)
-      invariant every at in 0..next {
-        is_dead_end(tally.license, tally.credits, tried, tried[at])
-      }
+      invariant every at in 0..next { is_dead_end(tally.license, tally.credits, tried, tried[at]) }
 
       invariant every giver in 0..other {
         tried.has(giver) or has_no_trade(tally.license, tally.credits, giver, minimum)
@@ -60,9 +59,7 @@ pub fn search(tally: Tally) -> Search {
 
 // Finds hours for a minimum that aren't counted yet, and that no cap holds back.
 fn find_spare_hours(tally: Tally, minimum: Int) -> Move? {
-  claim if result is none {
-    has_no_spare_hours(tally.license, tally.credits, minimum)
-  }
+  claim if result is none { has_no_spare_hours(tally.license, tally.credits, minimum) }
 
   for format in Format.all {
     if find_course(tally, format, minimum) is some(course) and tally.room(format) != 0 {
@@ -76,9 +73,7 @@ fn find_spare_hours(tally: Tally, minimum: Int) -> Move? {
 // Finds a way to pass hours from one minimum to another. Either a course covers both subjects, or
 // it gives up its room under a cap to a course that covers the other.
 fn find_trade(tally: Tally, giver: Int, taker: Int) -> Move? {
-  claim if result is none {
-    has_no_trade(tally.license, tally.credits, giver, taker)
-  }
+  claim if result is none { has_no_trade(tally.license, tally.credits, giver, taker) }
 
   for at, credit in tally.credits {
     if credit.placed[giver] == 0 { continue }
@@ -97,9 +92,7 @@ fn find_trade(tally: Tally, giver: Int, taker: Int) -> Move? {
 
 // Finds a course of this format that has spare hours, and covers the minimum's subject.
 fn find_course(tally: Tally, format: Format, minimum: Int) -> Int? {
-  claim if result is none {
-    is_used_up(tally.license, tally.credits, format, minimum)
-  }
+  claim if result is none { is_used_up(tally.license, tally.credits, format, minimum) }
 
   for at, credit in tally.credits {
     if credit.course.format == format and tally.fits(at, minimum) and tally.spare(at) > 0 {

@@ -17,6 +17,8 @@ pub data Month {
 
 // Whether hours in this month can be planned for the license.
 pub fn Month.is_free_for(self, license: License) -> Bool {
+  claim result == (not @is_busy and license.starts_on <= @opens_on <= license.due_on)
+
   not @is_busy and license.covers(@opens_on)
 }
 

@@ -21,9 +21,11 @@ pub data Standing {
 }
 
 pub fn Standing.new(license: License, courses: [Course]) -> Standing {
+  claim identical(result.license, license)
   claim rulebook.is_best(license, courses, result.credits)
   claim result.counted == result.credits.sum(rulebook.counted)
   claim result.shortfall == rulebook.shortfall(license, result.credits)
+  claim lists_each_gap(license, result.credits, result.subjects)
 
   tally = allocate(license, courses)
   subjects = progress_by_subject(tally)
@@ -34,7 +36,15 @@ pub fn Standing.new(license: License, courses: [Course]) -> Standing {
   Standing { license, credits: tally.credits, subjects, caps: cap_uses(tally), counted, shortfall }
 }
 
+spec fn lists_each_gap(license: License, credits: [Credit], subjects: [Progress]) -> Bool {
+  subjects.size == license.minimums.size and every at, progress in subjects {
+    progress.subject == license.minimums[at].subject
+      and progress.missing == rulebook.missing(license, credits, at)
+  }
+}
+
 fn progress_by_subject(tally: Tally) -> List<Progress> {
+  claim lists_each_gap(tally.license, tally.credits, result)
   claim result.sum(progress => progress.missing) == rulebook.unmet(tally.license, tally.credits)
 
   var subjects = List<Progress>()
