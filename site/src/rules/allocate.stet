@@ -39,8 +39,6 @@ fn fill_minimums(edit tally: Tally) {
   claim is_same_log(tally, old tally), optimality.fills_most(tally.license, tally.credits)
 
   loop {
-    invariant is_same_log(tally, old tally), has_no_electives(tally.credits)
-
     match search(tally) {
       :found(chain) => follow(edit tally, chain)
       :stuck(tried) => {
@@ -57,10 +55,6 @@ fn count_electives(edit tally: Tally) {
 
   for course in 0..tally.credits.size {
     invariant is_same_log(tally, old tally)
-    invariant every at, credit in tally.credits { credit.placed == (old tally).credits[at].placed }
-    invariant every at in 0..course {
-      optimality.is_spent(tally.license, tally.credits, tally.credits[at])
-    }
 
     tally.count_as_elective(course)
   }
@@ -78,8 +72,6 @@ fn follow(edit tally: Tally, chain: [Move]) {
   for move in chain { hours = min(hours, most_hours(tally, move)) }
 
   for move in chain {
-    invariant is_same_log(tally, old tally), has_no_electives(tally.credits)
-
     if move.from is some(from) { tally.withdraw(from.course, from.minimum, hours) }
 
     // allow(slow-guard): the search that found this move took far longer.

@@ -30,16 +30,14 @@ pub fn search(tally: Tally) -> Search {
 
   var chains = List.filled(count, List<Move>()), next = 0
   while next < tried.size {
-    invariant 0 <= next <= tried.size
-    invariant has_all_short(tally.license, tally.credits, tried)
+    // Each minimum that has had its turn can only get hours from others that are in `tried`.
     invariant every at in 0..next { is_dead_end(tally.license, tally.credits, tried, tried[at]) }
+    invariant 0 <= next <= tried.size
 
     minimum = tried[next]
     if find_spare_hours(tally, minimum) is some(move) { return :found(chains[minimum] + [move]) }
     for other in 0..count {
-      invariant next < tried.size, tried[next] == minimum
       invariant has_all_short(tally.license, tally.credits, tried)
-      invariant every at in 0..next { is_dead_end(tally.license, tally.credits, tried, tried[at]) }
 
       invariant every giver in 0..other {
         tried.has(giver) or has_no_trade(tally.license, tally.credits, giver, minimum)

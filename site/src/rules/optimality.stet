@@ -116,6 +116,4 @@ pub proof fn spent_counts_most(license: License, credits: [Credit]) {
 pub proof fn electives_meet_nothing(license: License, a: [Credit], b: [Credit]) {
   require a.size == b.size, every at, credit in a { credit.placed == b[at].placed }
   claim unmet(license, a) == unmet(license, b)
-
-  prove every minimum in 0..license.minimums.size { placed_in(a, minimum) == placed_in(b, minimum) }
 }

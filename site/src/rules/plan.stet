@@ -19,7 +19,6 @@ pub fn Plan.new(calendar: [Month], standings: [Standing]) -> Plan {
 
   var months: List<Month> = calendar, earmarks = List.filled(calendar.size, Earmarks())
   for at, standing in standings {
-    invariant only_adds_when_free(calendar, months)
     invariant every done in standings[..at] { reaches(months, done.license, done.shortfall) }
 
     spec before = months
@@ -84,8 +83,4 @@ fn reserve(
 proof fn still_reaches(before: [Month], after: [Month], license: License, goal: Int) {
   require only_adds_when_free(before, after), reaches(before, license, goal)
   claim reaches(after, license, goal)
-
-  prove every at, month in before { month.is_free_for(license) == after[at].is_free_for(license) }
-  prove before.sum(month => if month.is_free_for(license) { month.planned } else { 0 })
-    <= after.sum(month => if month.is_free_for(license) { month.planned } else { 0 })
 }

@@ -23,8 +23,9 @@ pub proof fn logging_never_grows_a_shortfall(license: License, log: [Course], lo
     if Standing(license, longer) returns after { after.shortfall <= before.shortfall }
   }
 
-  // The old tally is one of the rivals that the new one is at least as good as.
   prove longer == log + longer[log.size..]
+
+  // The old tally is one of the rivals that the new one is at least as good as.
   prove if Standing(license, log) returns before {
     if Standing(license, longer) returns after {
       is_rival(license, before.credits, courses_of(after.credits))
@@ -62,12 +63,10 @@ proof fn allowed_is_honest(license: License, credits: [Credit]) {
   require rulebook.is_allowed(license, credits)
   claim is_honest(license, courses_of(credits), rulebook.shortfall(license, credits))
 
-  prove credits.sum(rulebook.counted) <= credits.sum(credit => credit.course.hours.units)
   prove every at, minimum in license.minimums {
     unmet(license, credits)
       >= minimum.hours.units - credits.sum(it => hours_on(it.course, minimum.subject))
   } by {
     prove rulebook.placed_in(credits, at) <= credits.sum(it => hours_on(it.course, minimum.subject))
-    prove rulebook.missing(license, credits, at) <= unmet(license, credits)
   }
 }

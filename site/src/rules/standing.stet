@@ -49,9 +49,6 @@ fn progress_by_subject(tally: Tally) -> List<Progress> {
 
   var subjects = List<Progress>()
   for at, minimum in tally.license.minimums {
-    invariant subjects.sum(progress => progress.missing)
-      == range_list(0, at).sum(it => rulebook.missing(tally.license, tally.credits, it))
-
     subjects.push(Progress {
       subject: minimum.subject,
       required: minimum.hours.units,

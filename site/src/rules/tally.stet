@@ -71,7 +71,6 @@ pub fn Tally.place(edit self, course: Int, minimum: Int, hours: Hundredths) {
   require @fits(course, minimum), 0 <= hours <= min(@usable(course), @missing(minimum))
 
   @credits[course].placed[minimum] += hours
-  proof sums_follow_change(old @credits, @credits, course)
 }
 
 // Takes hours back out of a minimum, so that they're spare again.
@@ -85,18 +84,4 @@ pub fn Tally.withdraw(edit self, course: Int, minimum: Int, hours: Hundredths) {
 pub fn Tally.count_as_elective(edit self, course: Int) {
   hours = @usable(course)
   @credits[course].elective += hours
-}
-
-proof fn sums_follow_change(before: [Credit], after: [Credit], at: Int) {
-  require 0 <= at < before.size,
-    after.size == before.size,
-    after == before.with_item_at(at, after[at])
-  require after[at].course == before[at].course
-
-  claim every format: Format {
-    added = rulebook.counted(after[at]) - rulebook.counted(before[at])
-    rulebook.counted_as(after, format)
-      == rulebook.counted_as(before, format)
-        + if format == before[at].course.format { added } else { 0 }
-  }
 }

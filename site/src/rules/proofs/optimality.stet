@@ -22,11 +22,6 @@ spec fn demand(license: License, group: [Int]) -> Int {
     .sum(at => if group.has(at) { license.minimums[at].hours.units } else { 0 })
 }
 
-spec fn unmet_in(license: License, credits: [Credit], group: [Int]) -> Int {
-  range_list(0, license.minimums.size)
-    .sum(at => if group.has(at) { missing(license, credits, at) } else { 0 })
-}
-
 proof fn stuck_beats(license: License, credits: [Credit], group: [Int], rival: [Credit]) {
   require is_allowed(license, credits), is_stuck(license, credits, group)
   require is_rival(license, rival, courses_of(credits))
@@ -61,19 +56,6 @@ proof fn unmet_by_group(license: License, credits: [Credit], group: [Int]) {
     credit => given(credit, group),
     at => if group.has(at) { placed_in(credits, at) } else { 0 },
   )
-  prove unmet_in(license, credits, group)
-    == demand(license, group)
-      - minimums.sum(at => if group.has(at) { placed_in(credits, at) } else { 0 })
-  prove unmet_in(license, credits, group) <= unmet(license, credits)
-}
-
-proof fn given_is_bounded(license: License, credit: Credit, group: [Int]) {
-  require counts_once(license, credit)
-  claim 0 <= given(credit, group) <= counted(credit)
-  claim serves(license, credit.course, group) or given(credit, group) == 0
-  claim if is_devoted(credit, group) { given(credit, group) == credit.placed.sum() }
-
-  prove credit.placed.sum() == range_list(0, credit.placed.size).sum(at => credit.placed[at])
 }
 
 // The credit has no hours under a minimum that's outside the group.
@@ -90,8 +72,6 @@ proof fn gives_at_most_supply(license: License, credits: [Credit], group: [Int],
   prove every credit in credits {
     given(credit, group) <= counted(credit)
       and (serves(license, credit.course, group) or given(credit, group) == 0)
-  } by {
-    given_is_bounded(license, credit, group)
   }
 }
 
@@ -109,10 +89,7 @@ proof fn stuck_gives_supply(license: License, credits: [Credit], group: [Int], f
       if credit.course.format == format { given(credit, group) == counted(credit) }
     } by {
       prove is_devoted(credit, group)
-      given_is_bounded(license, credit, group)
     }
-
-    prove given_as(credits, group, format) == counted_as(credits, format)
   } else {
     // Each course that serves the group is all counted, and would have moved its other hours there.
     prove every credit in credits {
@@ -123,12 +100,7 @@ proof fn stuck_gives_supply(license: License, credits: [Credit], group: [Int], f
       prove if serves(license, credit.course, group) {
         is_devoted(credit, group) and is_all_counted(credit)
       }
-
-      given_is_bounded(license, credit, group)
     }
-
-    prove given_as(credits, group, format)
-      >= credits.sum(credit => supply(license, credit.course, group, format))
   }
 }
 
@@ -143,9 +115,7 @@ proof fn spent_beats(license: License, credits: [Credit], rival: [Credit]) {
 
   prove every format: Format { counted_as(rival, format) <= counted_as(credits, format) } by {
     if not is_at_cap(license, credits, format) {
-      prove counted_as(rival, format) <= rival.sum(credit => hours_as(credit.course, format))
       fewer_courses(rival, credits, course => hours_as(course, format))
-      prove credits.sum(credit => hours_as(credit.course, format)) <= counted_as(credits, format)
     }
   }
 
@@ -157,10 +127,6 @@ proof fn fewer_courses(fewer: [Credit], all: [Credit], worth: fn(Course) -> Int)
   require fewer.size <= all.size, courses_of(fewer) == courses_of(all)[..fewer.size]
   require every credit in all { worth(credit.course) >= 0 }
   claim fewer.sum(credit => worth(credit.course)) <= all.sum(credit => worth(credit.course))
-
-  prove every at, credit in fewer { credit.course == all[at].course }
-  prove fewer.sum(credit => worth(credit.course))
-    == all[..fewer.size].sum(credit => worth(credit.course))
 }
 
 proof fn sum_by_format(credits: [Credit], worth: fn(Credit) -> Int, subtotal: fn(Format) -> Int) {
