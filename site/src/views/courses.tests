@@ -34,3 +34,13 @@ test "Undo puts a deleted course back just as it was" {
   tab.click("Undo")
   expect before is not none and tab.stored(:unsent, "logbook") == before
 }
+
+test "correcting a course's hours keeps the rest of it" {
+  tab = open_example()
+  tab.click("Edit Red Flags in the Ledger")
+  tab.type("Credit hours", "10")
+  tab.click("Save")
+  expect remaining(tab) == ["17.5 h to go", "1 h to go", "35 h to go"]
+  expect tab.texts(css("tbody .course small"))[2] == "Auditing or Fraud · State Society"
+  expect tab.is_visible("37 of 72 h counted")
+}

@@ -50,3 +50,9 @@ test "a long plan shows one year until she asks for the rest" {
   tab.click("Show all 24 months")
   expect tab.texts(css(".when")).last() == "Dec 2028" and tab.count(css(".month.busy")) == 6
 }
+
+test "a deadline that passed earlier this month isn't flagged" {
+  past = License { ..license_for(8), id: "past", name: "Past", due_on: day("2027-01-07") }
+  tab = open_with([past, License { ..license_for(6), due_on: day("2027-01-20") }])
+  expect details(tab, 1) == ["6 h any subject", "Jan 20: CPA"]
+}

@@ -46,3 +46,9 @@ test "a cycle that ended complete reminds her of the next" {
   expect tab.texts(css(".alert"))
     == ["CPA is complete, but its next cycle isn't being counted yet."]
 }
+
+test "a license that's due today is still next, and still planned" {
+  tab = open_with([License { ..license_for(9), due_on: day("2027-01-08") }], [course_of(2)])
+  expect tab.texts(css("h1")) == ["CPA needs 7 h more by January 8, 2027."]
+  expect tab.texts(css("dd"))[..2] == ["7 h", "2 h done so far"]
+}
