@@ -50,8 +50,8 @@ pub view LedgerDialog() {
 
 view Entries(standing: Standing) {
   live columns = [
-    data_table.column("title", "Course", width: 300, cell_class: "wrap"),
-    data_table.column("date", "Finished", width: 130),
+    data_table.column("title", "Course", width: 280, cell_class: "wrap"),
+    data_table.column("date", "Finished", width: 150),
     data_table.column("format", "Format", width: 115),
     data_table.column("use", "Counts as", width: 160, cell_class: "wrap"),
     data_table.column("hours", "Hours", width: 80),
