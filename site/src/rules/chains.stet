@@ -32,7 +32,9 @@ pub fn search(tally: Tally) -> Search {
   while next < tried.size {
     // Each minimum that has had its turn can only get hours from others that are in `tried`.
     invariant every at in 0..next { is_dead_end(tally.license, tally.credits, tried, tried[at]) }
-    invariant 0 <= next <= tried.size
+
+    // The short minimums stay in `tried`, since it only grows.
+    invariant 0 <= next <= tried.size, has_all_short(tally.license, tally.credits, tried)
 
     minimum = tried[next]
     if find_spare_hours(tally, minimum) is some(move) { return :found(chains[minimum] + [move]) }
