@@ -1,10 +1,10 @@
 // A course as it's being typed, and the checks that turn it into a real one.
 import time { Date }
 import unicode
+import ./checks { Problem }
 import ./course { Course, Day, Format }
 import ./hours { Hours }
-import ./license_draft { Problem }
-import ./logbook { Logbook, is_same_name }
+import ./logbook { Logbook }
 
 pub data CourseDraft {
   id: Text,
@@ -29,12 +29,17 @@ pub fn CourseDraft.set_accepted(edit self, license_id: Str, is_accepted: Bool) {
 
 // All of the course that affects a tally, as soon as it has a date and some hours.
 pub fn CourseDraft.untitled(self) -> Course? {
-  if @hours == 0 { return none }
+  course = @as_course(try @taken_on)
+  if course.hours == 0 { none } else { Course { ..course, title: "", sponsor: "" } }
+}
+
+fn CourseDraft.as_course(self, taken_on: Day) -> Course {
   Course {
     id: @id,
-    title: "",
-    taken_on: try @taken_on,
-    hours: try @hours,
+    title: unicode.trim(@title),
+    sponsor: unicode.trim(@sponsor),
+    taken_on,
+    hours: @hours else 0,
     format: @format,
     subjects: @subjects,
     refused_by: @refused_by,
@@ -42,17 +47,17 @@ pub fn CourseDraft.untitled(self) -> Course? {
 }
 
 pub fn CourseDraft.finish(self, book: Logbook, today: Date) -> Course {
-  title = unicode.trim(@title)
-  if title.is_empty() { fail Problem { message: "Give the course a title." } }
+  claim if succeeds {
+    checks.is_valid_course(result, book.courses) and result.taken_on <= today
+  }
+
+  checks.check_title(@title)
   day = @taken_on else fail Problem { message: "Enter the day that you finished it." }
   if day > today {
     fail Problem { message: "That day hasn't come. Log the course once you've taken it." }
   }
 
-  if book.courses.any(it => it.id != @id and it.taken_on == day and is_same_name(it.title, title)) {
-    fail Problem { message: "You've already logged that course on that day." }
-  }
-
-  course = @untitled() else fail Problem { message: "Enter the hours that it earned." }
-  Course { ..course, title, sponsor: unicode.trim(@sponsor) }
+  course = @as_course(day)
+  checks.check_course(course, book.courses)
+  course
 }

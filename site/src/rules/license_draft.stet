@@ -1,12 +1,10 @@
 // A license as it's being typed, and the checks that turn it into a real one.
 import unicode
+import ./checks { Problem }
 import ./course { Day, Format }
-import ./hours { Hours, in_hours }
+import ./hours { Hours }
 import ./license { License, Minimum }
-import ./logbook { Logbook, is_same_name }
-
-// What's wrong with a form, as a sentence for the person who's filling it in.
-pub data Problem { message: Text }
+import ./logbook { Logbook }
 
 pub data MinimumDraft { subject: Text = "", hours: Hours? = none }
 pub data CapDraft { key format: Format, hours: Hours? }
@@ -54,50 +52,24 @@ fn cap_drafts(caps: Map<Format, Hours>) -> List<CapDraft> {
 }
 
 pub fn LicenseDraft.finish(self, book: Logbook) -> License {
-  name = unicode.trim(@name)
-  if name.is_empty() { fail Problem { message: "Give the license a name." } }
-  if book.licenses.any(other => other.id != @id and is_same_name(other.name, name)) {
-    fail Problem { message: "You already have a license with that name." }
-  }
+  claim if succeeds { checks.is_valid_license(result, book.licenses) }
 
+  name = unicode.trim(@name)
+  checks.check_name(@id, name, book.licenses)
   starts_on = @starts_on else fail Problem { message: "Enter the day that the cycle starts." }
   due_on = @due_on else fail Problem { message: "Enter the deadline." }
-  if due_on < starts_on {
-    fail Problem { message: "The deadline is before the cycle starts." }
-  }
-
-  required = @required else 0
-  if required == 0 {
-    fail Problem { message: "Enter the total hours for the cycle." }
-  }
-
   minimums = finish_minimums(@minimums, book.subjects())
-  claimed = minimums.sum(minimum => minimum.hours.units)
-  if claimed > required.units {
-    fail Problem {
-      message: "The minimums add up to {in_hours(claimed)}, which is more than the total.",
-    }
-  }
-
   caps = Map.of(@caps.filter_map(cap => (cap.format, try cap.hours)), cap => cap)
-  License { id: @id, name, starts_on, due_on, required, minimums, caps }
+  license = License { id: @id, name, starts_on, due_on, required: @required else 0, minimums, caps }
+  checks.check_terms(license)
+  license
 }
 
 // A row that's wholly blank is left out.
 fn finish_minimums(rows: [MinimumDraft], known: [Text]) -> List<Minimum> {
-  var minimums = List<Minimum>()
-  for row in rows {
+  rows.filter_map(row => {
     subject = logbook.spelling(row.subject, known)
-    if subject.is_empty() and row.hours is none { continue }
-    if subject.is_empty() { fail Problem { message: "Each minimum needs a subject." } }
-    if minimums.any(other => is_same_name(other.subject, subject)) {
-      fail Problem { message: "{subject} is listed twice." }
-    }
-
-    least = row.hours else 0
-    if least == 0 { fail Problem { message: "Enter the hours for {subject}." } }
-    minimums.push(Minimum { subject, hours: least })
-  }
-
-  minimums
+    if subject.is_empty() and row.hours is none { return none }
+    Minimum { subject, hours: row.hours else 0 }
+  })
 }

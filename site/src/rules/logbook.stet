@@ -3,6 +3,7 @@ import json { Json }
 import unicode
 import ./course { Course }
 import ./license { License }
+import ./names { is_same_name }
 import ./standing { Standing }
 
 const usual_subjects: List<Text> = [
@@ -86,8 +87,6 @@ pub fn Logbook.subjects(self) -> List<Text> {
   logged = @courses.flat_map(course => course.subjects)
   tidy_subjects(@required_subjects() + logged + usual_subjects, [])
 }
-
-pub fn is_same_name(a: Str, b: Str) -> Bool { unicode.name_key(a) == unicode.name_key(b) }
 
 // The rules compare subjects exactly, so a typed "ethics " has to become the known "Ethics".
 pub fn spelling(typed: Str, known: [Text]) -> Text {
