@@ -3,6 +3,7 @@ import widgets/dialog
 import widgets/toasts
 import ./state
 import ./views/backup { BackupButtons, ExampleNotice }
+import ./views/corrections { Corrections, PostdatedCourses }
 import ./views/course_form { CourseDialog }
 import ./views/courses { Courses }
 import ./views/ledger { LedgerDialog }
@@ -31,7 +32,10 @@ view Page() {
       }
       if state.book.is_empty() {
         <Welcome/>
+      } else if not state.faults.is_empty() {
+        <Corrections/>
       } else {
+        <PostdatedCourses/>
         <Summary/>
         <Licenses/>
         if not state.schedule.months.is_empty() { <Schedule/> }

@@ -64,7 +64,8 @@ test "a whole cycle of ten-minute courses is counted" {
   subjects: List<Text> = ["Ethics", "Tax", "Audit", "Fraud"]
   courses = List.filled_by(600, at => {
     pair = [subjects[at % 4], subjects[(at + 1) % 4]]
-    Course { ..course_of(0.2, pair, if at % 3 == 0 { :webinar } else { :self_study }), id: "{at}" }
+    course = course_of(0.2, pair, if at % 3 == 0 { :webinar } else { :self_study })
+    Course { ..course, id: "{at}", title: "Lesson {at}" }
   })
 
   minimums: List<(Str, Hours)> = [("Ethics", 4), ("Tax", 40), ("Audit", 40), ("Fraud", 30)]

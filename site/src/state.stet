@@ -4,6 +4,7 @@ import storage
 import time { Date }
 import widgets/toasts
 import ./rules/course { Course }
+import ./rules/faults { faults_in }
 import ./rules/license { License }
 import ./rules/logbook { Logbook }
 import ./rules/pace
@@ -16,6 +17,7 @@ pub var today = local_today()
 
 pub live book = @saved.value
 pub live is_unreadable = @saved.is_unreadable
+pub live faults = faults_in(@book)
 pub live standings = @book.standings()
 
 live last_deadline = @book.licenses.map(license => license.due_on).max() else @today

@@ -39,6 +39,11 @@ pub spec fn is_valid_course(course: Course, others: [Course]) -> Bool {
   }
 }
 
+pub spec fn all_pass(licenses: [License], courses: [Course]) -> Bool {
+  (every license in licenses { is_valid_license(license, licenses) })
+    and every course in courses { is_valid_course(course, courses) }
+}
+
 pub fn check_license(license: License, others: [License]) {
   claim succeeds == is_valid_license(license, others)
 

@@ -1,0 +1,41 @@
+// Asks her to correct what the forms would have refused.
+import locale
+import ../rules/faults { Fault }
+import ../state
+import ./course_form
+import ./license_form
+
+// This takes the place of the figures, which can't be trusted until the faults are gone.
+pub view Corrections() {
+  <section id="corrections" class="stack">
+    <h1>"Your log needs correcting."</h1>
+    <p>"Nothing has been lost. Correct or delete each of these, and your hours will be counted."</p>
+    for at, fault in state.faults key at { <Correction fault={fault}/> }
+  </section>
+}
+
+pub view PostdatedCourses() {
+  for course in faults.postdated(state.book, state.today) {
+    message = "It's dated {locale.date(course.taken_on)}, which hasn't come. The figures below treat it as taken."
+    <Correction fault={Fault { item: :course(course), message }}/>
+  }
+}
+
+view Correction(fault: Fault) {
+  live name = match fault.item {
+    :license(license) => "License “{license.name}”"
+    :course(course) => "Course “{course.title}”"
+  }
+
+  fn open() {
+    match fault.item {
+      :license(license) => license_form.open_existing(license)
+      :course(course) => course_form.open_existing(course)
+    }
+  }
+
+  <div class="alert danger correction">
+    <span><b>"{@name}: "</b>{fault.message}</span>
+    <button class="small" aria-label="Correct {@name}" on.click={open()}>"Correct"</button>
+  </div>
+}

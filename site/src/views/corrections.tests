@@ -1,0 +1,53 @@
+import test_tabs { BrowserTab, css, wait }
+import ../rules/course { Course }
+import ../rules/license { License }
+import ../rules/samples { course_of, day, license_for }
+import ../visits { open_with, refusal, remaining }
+
+with test_tabs, Clock = visits.noon_on_january_8()
+
+fn complaints(tab: BrowserTab) -> List<Text> { tab.texts(css(".correction span")) }
+
+test "a saved license that ends before it starts, and asks for nothing, isn't called complete" {
+  tab = open_with([License { ..license_for(0), due_on: day("2026-12-31") }], [course_of(2)])
+  expect complaints(tab) == ["License “CPA”: The deadline is before the cycle starts."]
+  expect remaining(tab).is_empty()
+  tab.click("Correct License “CPA”")
+  tab.type("Deadline", "2027-12-31")
+  expect refusal(tab) == "Enter the total hours for the cycle."
+  tab.type("Total hours", "10")
+  tab.click("Save")
+  expect complaints(tab).is_empty() and remaining(tab) == ["8 h to go"]
+}
+
+test "each fault is listed, and the figures wait for the last" {
+  course = course_of(2, ["Ethics"])
+  tab = open_with(
+    [license_for(5, [("Ethics", 4), ("Ethics", 4)])],
+    [course, Course { ..course, id: "again" }],
+  )
+  expect complaints(tab) == [
+    "License “CPA”: Ethics is listed twice.",
+    "Course “In person Ethics”: You've already logged that course on that day.",
+  ]
+  tab.click("Correct Course “In person Ethics”")
+  tab.click("Delete")
+  expect complaints(tab).size == 1 and remaining(tab).is_empty()
+  tab.click("Correct License “CPA”")
+  tab.click("Remove subject 2")
+  tab.click("Save")
+  expect remaining(tab) == ["3 h to go"]
+}
+
+test "a course that's dated in the future is pointed out until its day comes" {
+  tab = open_with(
+    [license_for(10)],
+    [Course { ..course_of(2, ["Tax"]), taken_on: day("2027-01-09") }],
+  )
+  expect complaints(tab) == [
+    "Course “In person Tax”: It's dated Jan 9, 2027, which hasn't come. The figures below treat it as taken.",
+  ]
+  expect remaining(tab) == ["8 h to go"]
+  wait(24h)
+  expect complaints(tab).is_empty()
+}
