@@ -3,6 +3,7 @@ import locale
 import storage
 import time { Date }
 import widgets/toasts
+import ./rules/checks { Problem }
 import ./rules/course { Course }
 import ./rules/faults { faults_in }
 import ./rules/license { License }
@@ -11,7 +12,7 @@ import ./rules/pace
 import ./rules/plan { Plan }
 
 // A training record should outlast a browser's crash, which is what this area is for.
-live saved = storage.slot("logbook", Logbook(), area: :unsent)
+live saved = storage.slot("logbook", Logbook(), from_text: logbook.read, area: :unsent)
 
 pub var today = local_today()
 
@@ -46,13 +47,14 @@ pub fn replace_book(next: Logbook) {
 
 pub fn save_license(license: License) { @saved.change(it => it.save_license(license)) }
 
-// Courses go on naming a deleted license that refused them, so that Undo brings all of it back.
 pub action delete_license(id: Text) {
   overlap if running
 
   license = copy (@book.licenses.first_where(it => it.id == id) else return)
-  @saved.change(it => it.licenses.retain(other => other.id != id))
-  if await toasts.show_with_button("Deleted {license.name}.", "Undo") { save_license(license) }
+  @saved.change(it => it.delete_license(id))
+  if await toasts.show_with_button("Deleted {license.name}.", "Undo") {
+    save_license(license) catch problem { refuse_undo(problem) }
+  }
 }
 
 pub fn save_course(course: Course) { @saved.change(it => it.save_course(course)) }
@@ -62,12 +64,16 @@ pub action delete_course(id: Text) {
 
   at = @book.courses.find_where(it => it.id == id) else return
   course = copy @book.courses[at]
-  @saved.change(it => it.courses.retain(other => other.id != id))
+  @saved.change(it => it.delete_course(id))
   if await toasts.show_with_button("Deleted {course.title}.", "Undo") {
-    @saved.change(it => it.put_back(course, at))
+    @saved.change(it => it.put_back(course, at)) catch problem { refuse_undo(problem) }
   }
+}
+
+fn refuse_undo(problem: Problem) {
+  toasts.show("That can't be undone. {problem.message}", kind: :error)
 }
 
 pub fn set_busy(month: Int, is_busy: Bool) { @saved.change(it => it.set_busy(month, is_busy)) }
 
-pub fn keep_example() { @saved.change(it => it.is_example = false) }
+pub fn keep_example() { @saved.change(it => it.set_example(false)) }

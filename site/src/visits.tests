@@ -1,11 +1,9 @@
 // Ways for page tests to open the page and read it.
 import clock { FakeClock }
-import json
 import test_tabs { BrowserTab, css, open_tab, wait }
 import ./rules/course { Course }
 import ./rules/license { License }
-import ./rules/logbook { Logbook }
-import ./rules/samples { day }
+import ./rules/samples { day, saved_log }
 
 pub fn noon_on_january_8() -> FakeClock {
   FakeClock { ms: (day("2027-01-08").start_of_day() + 12h).ms() }
@@ -19,7 +17,7 @@ pub fn open_example() -> BrowserTab {
 
 pub fn open_with(licenses: List<License>, courses: List<Course> = []) -> BrowserTab {
   tab = open_tab("/")
-  tab.store(:unsent, "logbook", json.encode(Logbook { licenses, courses }))
+  tab.store(:unsent, "logbook", saved_log(licenses, courses))
   tab
 }
 

@@ -6,11 +6,17 @@ import ./license { License, Minimum }
 import ./logbook { Logbook }
 
 pub fn logbook(today: Date) -> Logbook {
-  Logbook {
-    licenses: licenses(today),
-    courses: Taken.all.map(taken => taken.course(today)),
-    is_example: true,
+  var book = Logbook()
+  for license in licenses(today) {
+    book.save_license(license) catch _ { panic("the example's licenses are valid") }
   }
+
+  for taken in Taken.all {
+    book.save_course(taken.course(today)) catch _ { panic("the example's courses are valid") }
+  }
+
+  book.set_example(true)
+  book
 }
 
 fn month_from(today: Date, months: Int) -> YearMonth {

@@ -1,6 +1,7 @@
 // Everything that the page saves.
 import json { Json }
 import unicode
+import ./checks { is_valid_course, is_valid_license }
 import ./course { Course }
 import ./license { License }
 import ./names { is_same_name }
@@ -10,22 +11,61 @@ const usual_subjects: List<Text> = [
   "Accounting", "Auditing", "Ethics", "Fraud", "Taxes", "Technology",
 ]
 
-pub data Logbook is Json {
-  licenses: List<License>,
+// Only this file can change a Logbook.
+pub type Logbook {
+  pub readonly licenses: List<License>,
   // In the order they were logged, which decides ties between subjects.
-  courses: List<Course>,
+  pub readonly courses: List<Course>,
   // January is 1. At first these are the months of tax season.
-  busy_months: List<Int> = [2, 3, 4],
-  is_example: Bool = false,
+  pub readonly busy_months: List<Int> = [2, 3, 4],
+  pub readonly is_example: Bool = false,
+}
+  // No change brings in what a form would refuse, whether it comes from Undo or another tab. A
+  // saved log may have faults already, and has to be read so that she can correct them.
+  claim every method {
+    if checks.all_pass(old @licenses, old @courses) { checks.all_pass(@licenses, @courses) }
+  }
+  claim every method {
+    if has_unique_ids(old self) { has_unique_ids(self) }
+  }
+
+pub Logbook is Json
+
+pub spec fn has_unique_ids(book: Logbook) -> Bool {
+  (every at, license in book.licenses {
+    every earlier in 0..at { book.licenses[earlier].id != license.id }
+  })
+    and every at, course in book.courses {
+      every earlier in 0..at { book.courses[earlier].id != course.id }
+    }
 }
 
 pub fn Logbook.new() -> Logbook { Logbook { licenses: [], courses: [] } }
 
-// A file may have been edited by hand, and a repeated id would count one course twice.
-pub fn read_backup(text: Str) -> Logbook? {
+// Reads a backup, or what the browser has saved. Either may have been edited by hand, and a
+// repeated id would count one course twice.
+pub fn read(text: Str) -> Logbook? {
+  claim if result is some(book) { has_unique_ids(book) }
+
   book = try json.try_decode<Logbook>(text)
-  ids = book.licenses.map(license => license.id) + book.courses.map(course => course.id)
-  if Set.of(ids).size == ids.size { book } else { none }
+  if has_repeat(book.licenses.map(it => it.id)) or has_repeat(book.courses.map(it => it.id)) {
+    return none
+  }
+
+  book
+}
+
+fn has_repeat(ids: [Text]) -> Bool {
+  claim result == any at, id in ids {
+    any earlier in 0..at { ids[earlier] == id }
+  }
+
+  var seen = Set<Text>()
+  for id in ids {
+    if not seen.add(id) { return true }
+  }
+
+  false
 }
 
 pub fn Logbook.is_empty(self) -> Bool { @licenses.is_empty() and @courses.is_empty() }
@@ -37,35 +77,50 @@ pub fn Logbook.standings(self) -> List<Standing> {
 
 // Replaces the course that has this id, or else logs a new one.
 pub fn Logbook.save_course(edit self, course: Course) {
+  claim succeeds == is_valid_course(course, old @courses)
+  claim if fails { identical(self, old self) }
+
   // This is the longer log of `promises.logging_never_grows_a_shortfall`.
-  claim if every other in old @courses { other.id != course.id } {
+  claim if succeeds and every other in old @courses { other.id != course.id } {
     @courses == old @courses + [course]
   }
 
   claim identical(@licenses, old @licenses)
 
-  if @courses.find_where(other => other.id == course.id) is some(at) {
-    @courses[at] = course
+  checks.check_course(course, @courses)
+  put(edit @courses, course)
+}
+
+fn put(edit courses: List<Course>, course: Course) {
+  if courses.find_where(other => other.id == course.id) is some(at) {
+    courses[at] = course
   } else {
-    @courses.push(course)
+    courses.push(course)
   }
 }
 
 // Where the license would stand if the course were saved.
 pub fn Logbook.standing_with(self, license: License, course: Course) -> Standing {
-  var trial = copy self
-  trial.save_course(course)
-  Standing(license, trial.courses)
+  var trial = copy @courses
+  put(edit trial, course)
+  Standing(license, trial)
 }
 
-// A deleted course returns to its old position, so that its hours are placed as they were.
+pub fn Logbook.delete_course(edit self, id: Str) { @courses.retain(course => course.id != id) }
+
+// A deleted course returns to its old position, so that its hours are placed as they were. It's
+// refused if she has logged it again meanwhile.
 pub fn Logbook.put_back(edit self, course: Course, at: Size) {
-  if not @courses.any(other => other.id == course.id) {
-    @courses.insert(min(at, @courses.size), course)
-  }
+  if @courses.any(other => other.id == course.id) { return }
+  checks.check_course(course, @courses)
+  @courses.insert(min(at, @courses.size), course)
 }
 
 pub fn Logbook.save_license(edit self, license: License) {
+  claim succeeds == is_valid_license(license, old @licenses)
+  claim if fails { identical(self, old self) }
+
+  checks.check_license(license, @licenses)
   if @licenses.find_where(other => other.id == license.id) is some(at) {
     @licenses[at] = license
   } else {
@@ -73,10 +128,15 @@ pub fn Logbook.save_license(edit self, license: License) {
   }
 }
 
+// Courses go on naming a deleted license that refused them, so that Undo brings all of it back.
+pub fn Logbook.delete_license(edit self, id: Str) { @licenses.retain(license => license.id != id) }
+
 pub fn Logbook.set_busy(edit self, month: Int, is_busy: Bool) {
   @busy_months.retain(other => other != month)
   if is_busy { @busy_months.push(month) }
 }
+
+pub fn Logbook.set_example(edit self, is_example: Bool) { @is_example = is_example }
 
 pub fn Logbook.required_subjects(self) -> List<Text> {
   @licenses.flat_map(license => license.minimums.map(minimum => minimum.subject))

@@ -1,4 +1,5 @@
 // Short ways for tests to write licenses and courses.
+import json { Json }
 import time
 import ./course { Course, Day, Format }
 import ./hours { Figure, Hours }
@@ -27,6 +28,13 @@ pub fn license_for(
 pub fn course_of(hours: Hours, subjects: List<Text> = [], format: Format = :live) -> Course {
   title = "{format.label} {subjects.join(" and ")}"
   Course { id: title, title, taken_on: day("2027-01-04"), hours, format, subjects }
+}
+
+data SavedLog is Json { licenses: List<License>, courses: List<Course> }
+
+// A log as it's saved, with none of the logbook's checks.
+pub fn saved_log(licenses: List<License>, courses: List<Course> = []) -> Text {
+  json.encode(SavedLog { licenses, courses })
 }
 
 // Generated cases have few subjects and small hours, so that courses often compete.

@@ -27,7 +27,7 @@ action restore(file: File) {
   skip if running
 
   text = await Files.read_text(file)
-  book = logbook.read_backup(text else "") else {
+  book = logbook.read(text else "") else {
     toasts.show("That file isn't a Credit Log backup. Nothing was changed.", kind: :error)
     return
   }

@@ -1,5 +1,5 @@
 import test_tabs { BrowserTab, css, open_tab }
-import ../rules/samples { course_of, license_for }
+import ../rules/samples { course_of, license_for, saved_log }
 import ../visits { open_example, open_with, remaining }
 
 with test_tabs, Clock = visits.noon_on_january_8()
@@ -21,7 +21,7 @@ test "a backup brings back a log that was erased" {
 
 test "a restore replaces her own work only once she agrees" {
   tab = open_with([license_for(10)])
-  backup = json.encode(Logbook { licenses: [license_for(30)], courses: [] })
+  backup = saved_log([license_for(30)])
   choose_backup(tab, backup)
   tab.click("Cancel")
   expect remaining(tab) == ["10 h to go"]
@@ -32,7 +32,7 @@ test "a restore replaces her own work only once she agrees" {
 
 test "a file that isn't a backup changes nothing" {
   tab = open_with([license_for(10)])
-  doubled = json.encode(Logbook { licenses: [], courses: [course_of(1), course_of(1)] })
+  doubled = saved_log([], [course_of(1), course_of(1)])
   choose_backup(tab, ["", "\{}", "hello", doubled][each(0..4)])
   expect tab.is_visible("That file isn't a Credit Log backup. Nothing was changed.")
   expect remaining(tab) == ["10 h to go"]
@@ -58,6 +58,7 @@ test "an example that she keeps is no longer called one" {
 
 test "a saved log that can't be read is reported" {
   tab = open_tab("/")
-  tab.store(:unsent, "logbook", "\{")
+  doubled = saved_log([license_for(1), license_for(2)])
+  tab.store(:unsent, "logbook", ["\{", doubled][each(0..2)])
   expect tab.has_text(css(".alert"), "couldn't be read")
 }

@@ -26,12 +26,11 @@ view CourseForm(first: CourseDraft) {
   live is_saved = state.book.courses.any(course => course.id == first.id)
 
   fn save() {
-    course = @draft.finish(state.book, state.today) catch found {
+    state.save_course(@draft.finish(state.book, state.today)) catch found {
       @problem = found.message
       return
     }
 
-    state.save_course(course)
     @opened = none
   }
 

@@ -73,6 +73,16 @@ test "two tabs that log courses at the same time keep both" {
   expect remaining(first)[0] == "16.5 h to go" and remaining(second)[0] == "16.5 h to go"
 }
 
+test "two tabs that log the same course at the same time count it once" {
+  first = open_example()
+  second = open_tab("/")
+  for tab in [first, second] { start_course(tab, "One", "1") }
+
+  first.click("Save")
+  expect visits.refusal(second) == "You've already logged that course on that day."
+  expect remaining(first)[0] == "18.5 h to go"
+}
+
 test "a subject can be picked from the list, and a new one is pointed out" {
   tab = open_example()
   start_course(tab, "Circular 230", "2")

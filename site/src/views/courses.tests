@@ -44,3 +44,17 @@ test "correcting a course's hours keeps the rest of it" {
   expect tab.texts(css("tbody .course small"))[2] == "Auditing or Fraud · State Society"
   expect tab.is_visible("37 of 72 h counted")
 }
+
+test "Undo doesn't count a course twice, if she has logged it again" {
+  tab = open_with([license_for(10)], [course_of(4, ["Tax"])])
+  tab.click("Edit In person Tax")
+  tab.click("Delete")
+  tab.click("Log a course")
+  tab.type("Title", "In person Tax")
+  tab.type("Credit hours", "4")
+  tab.type("Finished on", "2027-01-04")
+  tab.click("Save")
+  tab.click("Undo")
+  expect remaining(tab) == ["6 h to go"]
+  expect tab.is_visible("That can't be undone. You've already logged that course on that day.")
+}

@@ -23,12 +23,11 @@ view LicenseForm(first: LicenseDraft) {
   live is_saved = state.book.licenses.any(license => license.id == first.id)
 
   fn save() {
-    license = @draft.finish(state.book) catch found {
+    state.save_license(@draft.finish(state.book)) catch found {
       @problem = found.message
       return
     }
 
-    state.save_license(license)
     @opened = none
   }
 

@@ -70,6 +70,18 @@ test "a deleted license comes back with Undo, and still refuses what it did" {
   expect tab.is_visible("37 of 72 h counted")
 }
 
+test "Undo doesn't bring back a license whose name has been taken" {
+  tab = open_example()
+  tab.click("Edit Enrolled Agent")
+  tab.click("Delete")
+  tab.click("Edit State CPA")
+  tab.type("Name", "enrolled agent")
+  tab.click("Save")
+  tab.click("Undo")
+  expect remaining(tab) == ["19.5 h to go", "3 h to go"]
+  expect tab.is_visible("That can't be undone. You already have a license with that name.")
+}
+
 test "the next cycle follows an ended one, and counts only its own courses" {
   ended = License { ..license_for(10), starts_on: day("2025-01-01"), due_on: day("2026-12-31") }
   tab = open_with(
