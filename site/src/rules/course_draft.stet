@@ -19,7 +19,10 @@ pub data CourseDraft {
 
 pub fn CourseDraft.from_course(take course: Course) -> CourseDraft {
   Course { id, title, sponsor, taken_on, hours, format, subjects, refused_by } = take course
-  CourseDraft { id, title, sponsor, taken_on, hours, format, subjects, refused_by }
+
+  // A backup may list one subject twice.
+  once_each = logbook.tidy_subjects(subjects, subjects)
+  CourseDraft { id, title, sponsor, taken_on, hours, format, subjects: once_each, refused_by }
 }
 
 pub fn CourseDraft.set_accepted(edit self, license_id: Str, is_accepted: Bool) {

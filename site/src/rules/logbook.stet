@@ -5,6 +5,7 @@ import ./checks { is_valid_course, is_valid_license }
 import ./course { Course }
 import ./license { License }
 import ./names { is_same_name }
+import ./spellings { Spellings, is_respelled_course, is_respelled_license }
 import ./standing { Standing }
 
 const usual_subjects: List<Text> = [
@@ -28,6 +29,9 @@ pub type Logbook {
   claim every method {
     if has_unique_ids(old self) { has_unique_ids(self) }
   }
+  claim every method {
+    if spellings.agree(old @licenses, old @courses) { spellings.agree(@licenses, @courses) }
+  }
 
 pub Logbook is Json
 
@@ -45,14 +49,29 @@ pub fn Logbook.new() -> Logbook { Logbook { licenses: [], courses: [] } }
 // Reads a backup, or what the browser has saved. Either may have been edited by hand, and a
 // repeated id would count one course twice.
 pub fn read(text: Str) -> Logbook? {
-  claim if result is some(book) { has_unique_ids(book) }
+  claim if result is some(book) {
+    has_unique_ids(book) and spellings.agree(book.licenses, book.courses)
+  }
 
   book = try json.try_decode<Logbook>(text)
   if has_repeat(book.licenses.map(it => it.id)) or has_repeat(book.courses.map(it => it.id)) {
     return none
   }
 
-  book
+  book.respelled()
+}
+
+fn Logbook.respelled(self) -> Logbook {
+  claim spellings.agree(result.licenses, result.courses)
+  claim result.licenses.size == @licenses.size, result.courses.size == @courses.size
+  claim every at, license in result.licenses { is_respelled_license(license, @licenses[at]) }
+  claim every at, course in result.courses { is_respelled_course(course, @courses[at]) }
+
+  var known = Spellings([], []), licenses = List<License>(), courses = List<Course>()
+  for license in @licenses { licenses.push(known.respell_license(license)) }
+  for course in @courses { courses.push(known.respell_course(course)) }
+
+  Logbook { ..self, licenses, courses }
 }
 
 fn has_repeat(ids: [Text]) -> Bool {
@@ -82,13 +101,21 @@ pub fn Logbook.save_course(edit self, course: Course) {
 
   // This is the longer log of `promises.logging_never_grows_a_shortfall`.
   claim if succeeds and every other in old @courses { other.id != course.id } {
-    @courses == old @courses + [course]
+    @courses.last() is some(saved)
+      and is_respelled_course(saved, course)
+      and @courses == old @courses + [saved]
   }
 
   claim identical(@licenses, old @licenses)
 
   checks.check_course(course, @courses)
-  put(edit @courses, course)
+  saved = @respell(course)
+  put(edit @courses, saved)
+}
+
+fn Logbook.respell(self, course: Course) -> Course {
+  var known = Spellings(@licenses, @courses)
+  known.respell_course(course)
 }
 
 fn put(edit courses: List<Course>, course: Course) {
@@ -102,7 +129,7 @@ fn put(edit courses: List<Course>, course: Course) {
 // Where the license would stand if the course were saved.
 pub fn Logbook.standing_with(self, license: License, course: Course) -> Standing {
   var trial = copy @courses
-  put(edit trial, course)
+  put(edit trial, @respell(course))
   Standing(license, trial)
 }
 
@@ -113,18 +140,20 @@ pub fn Logbook.delete_course(edit self, id: Str) { @courses.retain(course => cou
 pub fn Logbook.put_back(edit self, course: Course, at: Size) {
   if @courses.any(other => other.id == course.id) { return }
   checks.check_course(course, @courses)
-  @courses.insert(min(at, @courses.size), course)
+  @courses.insert(min(at, @courses.size), @respell(course))
 }
 
 pub fn Logbook.save_license(edit self, license: License) {
   claim succeeds == is_valid_license(license, old @licenses)
   claim if fails { identical(self, old self) }
 
-  checks.check_license(license, @licenses)
+  var known = Spellings(@licenses, @courses)
+  saved = known.respell_license(license)
+  checks.check_license(saved, @licenses)
   if @licenses.find_where(other => other.id == license.id) is some(at) {
-    @licenses[at] = license
+    @licenses[at] = saved
   } else {
-    @licenses.push(license)
+    @licenses.push(saved)
   }
 }
 
@@ -148,7 +177,7 @@ pub fn Logbook.subjects(self) -> List<Text> {
   tidy_subjects(@required_subjects() + logged + usual_subjects, [])
 }
 
-// The rules compare subjects exactly, so a typed "ethics " has to become the known "Ethics".
+// In a form, a typed "ethics " becomes the known "Ethics".
 pub fn spelling(typed: Str, known: [Text]) -> Text {
   known.first_where(subject => is_same_name(subject, typed)) else unicode.trim(typed)
 }

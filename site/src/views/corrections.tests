@@ -51,3 +51,18 @@ test "a course that's dated in the future is pointed out until its day comes" {
   wait(24h)
   expect complaints(tab).is_empty()
 }
+
+test "a saved course in “ethics” counts toward a minimum in “Ethics”" {
+  tab = open_with([license_for(4, [("Ethics", 4)])], [course_of(3, ["ethics"])])
+  expect complaints(tab).is_empty() and remaining(tab) == ["1 h to go"]
+}
+
+test "a saved course that has one subject in two spellings counts once, and can be edited" {
+  course = Course { ..course_of(3, ["ethics", "ETHICS"]), title: "Conduct" }
+  tab = open_with([license_for(8, [("Ethics", 8)])], [course])
+  expect remaining(tab) == ["5 h to go"]
+  tab.click("Edit Conduct")
+  tab.type("Credit hours", "4")
+  tab.click("Save")
+  expect remaining(tab) == ["4 h to go"]
+}

@@ -82,6 +82,20 @@ test "Undo doesn't bring back a license whose name has been taken" {
   expect tab.is_visible("That can't be undone. You already have a license with that name.")
 }
 
+test "a license that comes back with Undo counts a subject that was spelled another way meanwhile" {
+  tab = open_with([license_for(4, [("Yellow Book", 4)])], [course_of(1)])
+  tab.click("Edit CPA")
+  tab.click("Delete")
+  tab.click("Log a course")
+  tab.type("Title", "Government Audits")
+  tab.type("Credit hours", "4")
+  tab.type("Could count as", "yellow book")
+  tab.focus("Title")
+  tab.click("Save")
+  tab.click("Undo")
+  expect remaining(tab) == ["Complete"]
+}
+
 test "the next cycle follows an ended one, and counts only its own courses" {
   ended = License { ..license_for(10), starts_on: day("2025-01-01"), due_on: day("2026-12-31") }
   tab = open_with(

@@ -1,0 +1,99 @@
+// The rules compare subjects exactly, so a logbook has to spell each in just one way.
+import ./course { Course }
+import ./license { License, Minimum }
+import ./names { is_same_name }
+
+pub spec fn mentions(licenses: [License], courses: [Course], subject: Text) -> Bool {
+  (any license in licenses {
+    any minimum in license.minimums { minimum.subject == subject }
+  }) or any course in courses { course.subjects.has(subject) }
+}
+
+pub spec fn agree(licenses: [License], courses: [Course]) -> Bool {
+  every a: Text {
+    every b: Text {
+      if mentions(licenses, courses, a) and mentions(licenses, courses, b) and is_same_name(a, b) {
+        a == b
+      }
+    }
+  }
+}
+
+// The first spelling of each subject that it has been shown.
+pub type Spellings { pub readonly known: List<Text> }
+  claim every a in @known {
+    every b in @known {
+      if is_same_name(a, b) { a == b }
+    }
+  }
+
+pub fn Spellings.new(licenses: [License], courses: [Course]) -> Spellings {
+  claim if agree(licenses, courses) {
+    every subject: Text {
+      result.known.has(subject) == mentions(licenses, courses, subject)
+    }
+  }
+
+  var spellings = Spellings { known: [] }
+  for subject in subjects_in(licenses, courses) { _ = spellings.settle(subject) }
+
+  spellings
+}
+
+fn subjects_in(licenses: [License], courses: [Course]) -> List<Text> {
+  claim every subject: Text { result.has(subject) == mentions(licenses, courses, subject) }
+
+  licenses.flat_map(license => license.minimums.map(minimum => minimum.subject))
+    + courses.flat_map(course => course.subjects)
+}
+
+fn Spellings.settle(edit self, subject: Text) -> Text {
+  claim is_same_name(result, subject), (old @known).has(result) or result == subject
+  claim every other: Text {
+    @known.has(other) == ((old @known).has(other) or other == result)
+  }
+
+  if @known.has(subject) { return subject }
+  if @known.first_where(other => is_same_name(other, subject)) is some(first) { return first }
+  @known.push(subject)
+  subject
+}
+
+pub spec fn is_respelled_course(after: Course, before: Course) -> Bool {
+  identical(after, Course { ..before, subjects: after.subjects })
+    and after.subjects.size == before.subjects.size
+    and every at, subject in after.subjects { is_same_name(subject, before.subjects[at]) }
+}
+
+pub fn Spellings.respell_course(edit self, course: Course) -> Course {
+  claim is_respelled_course(result, course)
+  claim every subject in result.subjects { @known.has(subject) }
+  claim every subject in old @known { @known.has(subject) }
+
+  var subjects = List<Text>()
+  for subject in course.subjects { subjects.push(@settle(subject)) }
+
+  Course { ..course, subjects }
+}
+
+pub spec fn is_respelled_license(after: License, before: License) -> Bool {
+  identical(after, License { ..before, minimums: after.minimums })
+    and after.minimums.size == before.minimums.size
+    and every at, minimum in after.minimums {
+      minimum.hours == before.minimums[at].hours
+        and is_same_name(minimum.subject, before.minimums[at].subject)
+    }
+}
+
+pub fn Spellings.respell_license(edit self, license: License) -> License {
+  claim is_respelled_license(result, license)
+  claim every minimum in result.minimums { @known.has(minimum.subject) }
+  claim every subject in old @known { @known.has(subject) }
+
+  var minimums = List<Minimum>()
+  for minimum in license.minimums {
+    minimums.push(Minimum { ..minimum, subject: @settle(minimum.subject) })
+  }
+
+  License { ..license, minimums }
+}
