@@ -5,14 +5,14 @@ import ./course { Course }
 import ./hours { Hundredths }
 import ./license { License }
 import ./optimality { has_no_electives }
-import ./rulebook { courses_of, is_best, is_eligible, unmet }
+import ./rulebook { courses_of, is_best, is_eligible, only_caps_hold_back, unmet }
 import ./tally { Tally }
 
 // The courses go in one at a time, as they were logged. So a new course only moves earlier hours if
 // that fills more need, and a minimum that has been met stays met.
 pub fn allocate(license: License, courses: [Course]) -> Tally {
   claim identical(result.license, license)
-  claim is_best(license, courses, result.credits)
+  claim is_best(license, courses, result.credits), only_caps_hold_back(license, result.credits)
 
   var tally = Tally(license)
   for at, course in courses {
@@ -52,6 +52,7 @@ fn fill_minimums(edit tally: Tally) {
 fn count_electives(edit tally: Tally) {
   claim is_same_log(tally, old tally), optimality.counts_most(tally.license, tally.credits)
   claim unmet(tally.license, tally.credits) == unmet(tally.license, old tally.credits)
+  claim only_caps_hold_back(tally.license, tally.credits)
 
   for course in 0..tally.credits.size {
     invariant is_same_log(tally, old tally)

@@ -16,6 +16,10 @@ pub spec fn counted_as(credits: [Credit], format: Format) -> Int {
   credits.sum(credit => if credit.course.format == format { counted(credit) } else { 0 })
 }
 
+pub spec fn taken_as(credits: [Credit], format: Format) -> Int {
+  credits.sum(credit => if credit.course.format == format { credit.course.hours.units } else { 0 })
+}
+
 pub spec fn placed_in(credits: [Credit], minimum: Int) -> Int {
   credits.sum(credit => credit.placed.get(minimum) else 0)
 }
@@ -33,6 +37,15 @@ pub spec fn counts_once(license: License, credit: Credit) -> Bool {
 pub spec fn is_within_caps(license: License, credits: [Credit]) -> Bool {
   every format: Format {
     if license.caps.get(format) is some(cap) { counted_as(credits, format) <= cap.units }
+  }
+}
+
+// An hour only goes uncounted if its format's cap is full.
+pub spec fn only_caps_hold_back(license: License, credits: [Credit]) -> Bool {
+  every credit in credits {
+    counted(credit) == credit.course.hours.units
+      or (license.caps.get(credit.course.format) is some(cap)
+        and counted_as(credits, credit.course.format) == cap.units)
   }
 }
 

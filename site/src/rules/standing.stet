@@ -1,5 +1,6 @@
 // Where a license stands: every figure that its card shows.
 import ./allocate { allocate }
+import ./checks
 import ./course { Course, Format }
 import ./hours { Hundredths }
 import ./license { License }
@@ -11,21 +12,22 @@ pub data Progress { subject: Text, required: Hundredths, missing: Hundredths }
 // `over` is the hours that were taken, but that the cap keeps from counting.
 pub data CapUse { key format: Format, cap: Hundredths, used: Hundredths, over: Hundredths }
 
-pub data Standing {
-  license: License,
-  credits: List<Credit>,
-  subjects: List<Progress>,
-  caps: List<CapUse>,
-  counted: Hundredths,
-  shortfall: Hundredths,
+pub type Standing {
+  pub readonly license: License,
+  pub readonly credits: List<Credit>,
+  pub readonly subjects: List<Progress>,
+  pub readonly caps: List<CapUse>,
+  pub readonly counted: Hundredths,
+  pub readonly shortfall: Hundredths,
 }
+  claim rulebook.is_allowed(@license, @credits), rulebook.only_caps_hold_back(@license, @credits)
+  claim @counted == @credits.sum(rulebook.counted)
+  claim @shortfall == rulebook.shortfall(@license, @credits)
+  claim lists_each_gap(@license, @credits, @subjects), lists_each_cap(@license, @credits, @caps)
 
 pub fn Standing.new(license: License, courses: [Course]) -> Standing {
   claim identical(result.license, license)
   claim rulebook.is_best(license, courses, result.credits)
-  claim result.counted == result.credits.sum(rulebook.counted)
-  claim result.shortfall == rulebook.shortfall(license, result.credits)
-  claim lists_each_gap(license, result.credits, result.subjects)
 
   tally = allocate(license, courses)
   subjects = progress_by_subject(tally)
@@ -39,6 +41,7 @@ pub fn Standing.new(license: License, courses: [Course]) -> Standing {
 spec fn lists_each_gap(license: License, credits: [Credit], subjects: [Progress]) -> Bool {
   subjects.size == license.minimums.size and every at, progress in subjects {
     progress.subject == license.minimums[at].subject
+      and progress.required == license.minimums[at].hours.units
       and progress.missing == rulebook.missing(license, credits, at)
   }
 }
@@ -59,17 +62,66 @@ fn progress_by_subject(tally: Tally) -> List<Progress> {
   subjects
 }
 
+// Each cap is listed once, and any hours that it doesn't count are beyond it.
+spec fn lists_each_cap(license: License, credits: [Credit], caps: [CapUse]) -> Bool {
+  caps.map(use => use.format) == Format.all.filter(format => license.caps.has(format))
+    and every use in caps { is_true_of_cap(license, credits, use) }
+}
+
+spec fn is_true_of_cap(license: License, credits: [Credit], use: CapUse) -> Bool {
+  taken = rulebook.taken_as(credits, use.format)
+  license.caps.get(use.format)?.units == use.cap
+    and use.used == rulebook.counted_as(credits, use.format)
+    and use.used == min(taken, use.cap)
+    and use.over == taken - use.used
+}
+
 fn cap_uses(tally: Tally) -> List<CapUse> {
-  Format.all.filter_map(format => {
-    cap = try tally.license.caps.get(format)
-    credits = tally.credits.filter(credit => credit.course.format == format)
-    used = tally.counted_as(format)
-    CapUse { format, cap: cap.units, used, over: credits.sum(it => it.course.hours.units) - used }
-  })
+  proved require rulebook.only_caps_hold_back(tally.license, tally.credits)
+  claim lists_each_cap(tally.license, tally.credits, result)
+
+  var caps = List<CapUse>()
+  for format in Format.all {
+    if cap_use(tally, format) is some(use) { caps.push(use) }
+  }
+
+  caps
+}
+
+fn cap_use(tally: Tally, format: Format) -> CapUse? {
+  proved require rulebook.only_caps_hold_back(tally.license, tally.credits)
+  claim (result is not none) == tally.license.caps.has(format)
+  claim if result is some(use) {
+    use.format == format and is_true_of_cap(tally.license, tally.credits, use)
+  }
+
+  cap = try tally.license.caps.get(format)
+  taken =
+    tally.credits.sum(it => if it.course.format == format { it.course.hours.units } else { 0 })
+  used = tally.counted_as(format)
+  CapUse { format, cap: cap.units, used, over: taken - used }
+}
+
+// The rows of a license's card.
+pub fn Standing.rows(self) -> List<Progress> {
+  claim result.sum(row => row.missing) == @shortfall
+  claim every row in result { 0 <= row.missing <= row.required }
+  claim if checks.has_valid_terms(@license) {
+    result.sum(row => row.required) == @license.required.units
+  }
+
+  electives = @electives()
+  if electives.required > 0 { @subjects + [electives] } else { @subjects }
 }
 
 // The part of the total that no minimum claims.
 pub fn Standing.electives(self) -> Progress {
+  claim result.required
+    == max(@license.required.units - @license.minimums.sum(it => it.hours.units), 0)
+  claim result.missing == max(result.required - @credits.sum(credit => credit.elective), 0)
+  claim result.missing + @subjects.sum(progress => progress.missing) == @shortfall
+
+  proof counted_by_subject(@license, @credits)
   Progress {
     subject: "Any subject",
     required: max(@license.required.units - @subjects.sum(progress => progress.required), 0),
@@ -78,3 +130,26 @@ pub fn Standing.electives(self) -> Progress {
 }
 
 pub fn Progress.earned(self) -> Hundredths { @required - @missing }
+
+proof fn counted_by_subject(license: License, credits: [Credit]) {
+  require rulebook.is_allowed(license, credits)
+  claim credits.sum(rulebook.counted) - credits.sum(credit => credit.elective)
+    == license.minimums.sum(it => it.hours.units) - rulebook.unmet(license, credits)
+
+  prove credits.sum(rulebook.counted)
+    == credits.sum(it => it.placed.sum()) + credits.sum(it => it.elective)
+
+  minimums = range_list(0, license.minimums.size)
+  prove minimums.sum(at => license.minimums[at].hours.units)
+    == license.minimums.sum(it => it.hours.units)
+  prove rulebook.unmet(license, credits)
+    == minimums.sum(at => license.minimums[at].hours.units)
+      - minimums.sum(at => rulebook.placed_in(credits, at))
+  sum_by_rows_or_columns(
+    credits,
+    minimums,
+    (credit, at) => credit.placed.get(at) else 0,
+    credit => credit.placed.sum(),
+    at => rulebook.placed_in(credits, at),
+  )
+}

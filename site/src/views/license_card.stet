@@ -31,8 +31,7 @@ pub view LicenseCard(standing: Standing, months: [Month], children: view()) {
       <small>"{figure(standing.counted)} of {in_hours(license.required.units)} counted"</small>
     </p>
     <ul>
-      for at, progress in standing.subjects key at { <Subject progress={progress}/> }
-      if standing.electives().required > 0 { <Subject progress={standing.electives()}/> }
+      for at, progress in standing.rows() key at { <Subject progress={progress}/> }
     </ul>
     <div class="notes">
       for cap in standing.caps { <Cap use={cap}/> }
