@@ -2,12 +2,18 @@
 import csv
 import fields
 import time { Date }
+import ./checks
+import ./course { Course, Format }
 import ./hours { Figure }
-import ./shares
+import ./license { License }
+import ./rulebook
+import ./shares { hours_for }
 import ./standing { Standing }
+import ./tally { Credit }
 
 pub data Entry {
   id: Text,
+  course_id: Text,
   date: Date,
   title: Text,
   sponsor: Text,
@@ -19,25 +25,136 @@ pub data Entry {
 
 pub Entry is fields.Fields
 
+pub spec fn listed_for(entries: [Entry], course_id: Text) -> Int {
+  entries.sum(entry => if entry.course_id == course_id { entry.hours.units } else { 0 })
+}
+
+pub spec fn earned_by(credits: [Credit], course_id: Text) -> Int {
+  credits.sum(credit => if credit.course.id == course_id { credit.course.hours.units } else { 0 })
+}
+
+pub spec fn counted_as(entries: [Entry], format: Format) -> Int {
+  entries.sum(entry => if entry.format == format.label { entry.counted.units } else { 0 })
+}
+
+pub spec fn counted_under(entries: [Entry], subject: Text) -> Int {
+  entries.sum(entry => if entry.use == subject { entry.counted.units } else { 0 })
+}
+
+// A minimum that she has given one of these names would share its label with another use.
+pub spec fn is_subject(label: Text) -> Bool { label != "Any subject" and label != "Over a cap" }
+
+// The entry describes this course, and counts its hours under no subject that it doesn't cover.
+pub spec fn is_true_of(entry: Entry, course: Course) -> Bool {
+  entry.course_id == course.id
+    and entry.date == course.taken_on
+    and entry.title == course.title
+    and entry.sponsor == course.sponsor
+    and entry.format == course.format.label
+    and entry.hours > 0
+    and if entry.counted == 0 {
+      entry.use == "Over a cap"
+    } else {
+      entry.counted == entry.hours
+        and (entry.use == "Any subject" or course.subjects.has(entry.use))
+    }
+}
+
 // A course has an entry for each use of its hours. The oldest comes first.
 pub fn entries(standing: Standing) -> List<Entry> {
-  var all = List<Entry>()
-  for credit in standing.credits.sorted_by(it => it.course.taken_on) {
-    course = credit.course
-    for at, share in shares.shares(standing.license, credit) {
-      all.push(Entry {
-        id: "{course.id} {at}",
-        date: course.taken_on,
-        title: course.title,
-        sponsor: course.sponsor,
-        format: course.format.label,
-        use: share.use.label(),
-        hours: Figure.units(share.hours),
-        counted: Figure.units(if share.use is :over_cap { 0 } else { share.hours }),
-      })
+  // Each hour is listed once, and nothing else is.
+  claim every id: Text { listed_for(result, id) == earned_by(standing.credits, id) }
+  claim every entry in result {
+    any credit in standing.credits { is_true_of(entry, credit.course) }
+  }
+
+  // What's counted adds up to the card's figure, and is within each cap.
+  claim result.sum(entry => entry.counted.units) == standing.counted
+  claim every use in standing.caps { counted_as(result, use.format) == use.used }
+  claim every format, cap in standing.license.caps { counted_as(result, format) <= cap.units }
+
+  // Each subject has the hours that the card says it has earned.
+  claim if checks.has_valid_terms(standing.license) {
+    every row in standing.subjects {
+      if is_subject(row.subject) {
+        counted_under(result, row.subject) == row.required - row.missing
+      }
     }
   }
 
+  prove if checks.has_valid_terms(standing.license) {
+    every row in standing.subjects {
+      standing.credits.sum(it => hours_for(standing.license, it, :minimum(row.subject)))
+        == row.required - row.missing
+    }
+  } by {
+    shares.subjects_are_minimums(standing.license, standing.credits)
+  }
+
+  var all = List<Entry>()
+  credits = standing.credits.sorted_by(it => it.course.taken_on)
+  for at, credit in credits {
+    invariant adds_up(all, standing.license, credits[..at])
+    invariant every entry in all {
+      any it in standing.credits { is_true_of(entry, it.course) }
+    }
+
+    all.append(entries_of(standing.license, credit))
+  }
+
+  all
+}
+
+spec fn adds_up(entries: [Entry], license: License, credits: [Credit]) -> Bool {
+  entries.sum(entry => entry.counted.units) == credits.sum(rulebook.counted)
+    and (every id: Text { listed_for(entries, id) == earned_by(credits, id) })
+    and (every subject: Text {
+      if is_subject(subject) {
+        counted_under(entries, subject)
+          == credits.sum(it => hours_for(license, it, :minimum(subject)))
+      }
+    })
+    and every format: Format {
+      counted_as(entries, format) == rulebook.counted_as(credits, format)
+    }
+}
+
+fn entries_of(license: License, credit: Credit) -> List<Entry> {
+  proved require rulebook.counts_once(license, credit)
+  claim every entry in result { is_true_of(entry, credit.course) }
+  claim adds_up(result, license, [credit])
+
+  course = credit.course
+  var all = List<Entry>()
+  parts = shares.shares(license, credit)
+  for at, share in parts {
+    invariant all.sum(entry => entry.hours.units) == parts[..at].sum(it => it.hours)
+    invariant all.sum(entry => entry.counted.units)
+      == parts[..at].sum(it => it.hours)
+        - parts[..at].sum(it => if it.use == :over_cap { it.hours } else { 0 })
+    invariant every subject: Text {
+      if is_subject(subject) {
+        counted_under(all, subject)
+          == parts[..at].sum(it => if it.use == :minimum(subject) { it.hours } else { 0 })
+      }
+    }
+
+    all.push(Entry {
+      id: "{course.id} {at}",
+      course_id: course.id,
+      date: course.taken_on,
+      title: course.title,
+      sponsor: course.sponsor,
+      format: course.format.label,
+      use: share.use.label(),
+      hours: Figure.units(share.hours),
+      counted: Figure.units(if share.use is :over_cap { 0 } else { share.hours }),
+    })
+  }
+
+  prove parts.sum(it => if it.use == :over_cap { it.hours } else { 0 })
+    == hours_for(license, credit, :over_cap)
+  proof all_of_one_course(all, course)
   all
 }
 
@@ -58,4 +175,19 @@ pub fn to_csv(standing: Standing) -> Text {
 
   // Excel needs this mark to read the file as UTF-8.
   "\u{feff}{sheet.take_text()}"
+}
+
+proof fn all_of_one_course(all: [Entry], course: Course) {
+  require every entry in all {
+    entry.course_id == course.id and entry.format == course.format.label
+  }
+
+  claim every id: Text {
+    listed_for(all, id) == if course.id == id { all.sum(entry => entry.hours.units) } else { 0 }
+  }
+
+  claim every format: Format {
+    counted_as(all, format)
+      == if course.format == format { all.sum(entry => entry.counted.units) } else { 0 }
+  }
 }

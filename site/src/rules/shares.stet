@@ -1,6 +1,8 @@
 // Where a course's hours went within one license, in terms that can be shown.
+import ./checks
 import ./hours { Hundredths, in_hours }
 import ./license { License }
+import ./rulebook
 import ./standing { Standing }
 import ./tally { Credit }
 
@@ -16,8 +18,36 @@ pub fn Use.label(self) -> Text {
 
 pub data Share { use: Use, hours: Hundredths }
 
+// The hours that a credit has under one use.
+pub spec fn hours_for(license: License, credit: Credit, use: Use) -> Int {
+  match use {
+    :minimum(subject) => range_list(0, license.minimums.size)
+      .sum(at => if license.minimums[at].subject == subject {
+        credit.placed.get(at) else 0
+      } else {
+        0
+      })
+    :elective => credit.elective
+    :over_cap => credit.course.hours.units - rulebook.counted(credit)
+  }
+}
+
 // The shares add up to the course's hours, and none is empty.
 pub fn shares(license: License, credit: Credit) -> List<Share> {
+  claim every share in result { share.hours > 0 }
+  claim if rulebook.counts_once(license, credit) {
+    result.sum(share => share.hours) == credit.course.hours.units and every use: Use {
+      result.sum(share => if share.use == use { share.hours } else { 0 })
+        == hours_for(license, credit, use)
+    }
+  }
+
+  claim if rulebook.counts_once(license, credit) {
+    every share in result {
+      if share.use is :minimum(subject) { credit.course.subjects.has(subject) }
+    }
+  }
+
   var all = List<Share>()
   for at, minimum in license.minimums {
     all.push(Share { use: :minimum(minimum.subject), hours: credit.placed[at] })
@@ -60,4 +90,29 @@ pub fn shifts(before: Standing, after: Standing, saved_id: Str) -> List<Shift> {
   }
 
   found
+}
+
+// Where no subject has two minimums, a subject's hours are those of its one minimum.
+pub proof fn subjects_are_minimums(license: License, credits: [Credit]) {
+  require checks.has_valid_terms(license)
+  claim every at, minimum in license.minimums {
+    credits.sum(it => hours_for(license, it, :minimum(minimum.subject)))
+      == rulebook.placed_in(credits, at)
+  } by {
+    prove every it in credits {
+      hours_for(license, it, :minimum(minimum.subject)) == (it.placed.get(at) else 0)
+    } by {
+      is_only_minimum(license, it, at)
+    }
+  }
+}
+
+proof fn is_only_minimum(license: License, credit: Credit, at: Int) {
+  require checks.has_valid_terms(license), 0 <= at < license.minimums.size
+  claim hours_for(license, credit, :minimum(license.minimums[at].subject))
+    == (credit.placed.get(at) else 0)
+
+  prove every other, minimum in license.minimums {
+    (minimum.subject == license.minimums[at].subject) == (other == at)
+  }
 }
