@@ -5,6 +5,7 @@ import ./checks { is_valid_course, is_valid_license }
 import ./course { Course }
 import ./license { License }
 import ./names { is_same_name }
+import ./rulebook
 import ./spellings { Spellings, is_respelled_course, is_respelled_license }
 import ./standing { Standing }
 
@@ -89,8 +90,15 @@ fn has_repeat(ids: [Text]) -> Bool {
 
 pub fn Logbook.is_empty(self) -> Bool { @licenses.is_empty() and @courses.is_empty() }
 
-// The nearest deadline comes first.
+// Each license appears once, and is given the whole log. The nearest deadline comes first.
 pub fn Logbook.standings(self) -> List<Standing> {
+  claim is_permutation(result.map(standing => standing.license), @licenses)
+  claim every standing in result {
+    rulebook.is_best(standing.license, @courses, standing.credits)
+  }
+
+  claim every at in 1..result.size { result[at - 1].license.due_on <= result[at].license.due_on }
+
   @licenses.sorted_by(license => license.due_on).map(license => Standing(license, @courses))
 }
 
@@ -99,18 +107,17 @@ pub fn Logbook.save_course(edit self, course: Course) {
   claim succeeds == is_valid_course(course, old @courses)
   claim if fails { identical(self, old self) }
 
-  // This is the longer log of `promises.logging_never_grows_a_shortfall`.
-  claim if succeeds and every other in old @courses { other.id != course.id } {
-    @courses.last() is some(saved)
-      and is_respelled_course(saved, course)
-      and @courses == old @courses + [saved]
+  claim if succeeds {
+    any saved in @courses {
+      is_respelled_course(saved, course) and @courses == with_course(old @courses, saved)
+    }
   }
 
-  claim identical(@licenses, old @licenses)
+  claim if succeeds { identical(@courses, (old self).courses_with(course)) }
+  claim identical(self, Logbook { ..old self, courses: @courses })
 
   checks.check_course(course, @courses)
-  saved = @respell(course)
-  put(edit @courses, saved)
+  @courses = @courses_with(course)
 }
 
 fn Logbook.respell(self, course: Course) -> Course {
@@ -118,22 +125,36 @@ fn Logbook.respell(self, course: Course) -> Course {
   known.respell_course(course)
 }
 
-fn put(edit courses: List<Course>, course: Course) {
-  if courses.find_where(other => other.id == course.id) is some(at) {
-    courses[at] = course
+spec fn with_course(courses: [Course], course: Course) -> [Course] {
+  at = courses.find_where(other => other.id == course.id) else return courses + [course]
+  courses.with_item_at(at, course)
+}
+
+fn Logbook.courses_with(self, course: Course) -> List<Course> {
+  saved = @respell(course)
+  var courses = @courses
+  if courses.find_where(other => other.id == saved.id) is some(at) {
+    courses[at] = saved
   } else {
-    courses.push(course)
+    courses.push(saved)
   }
+
+  courses
 }
 
 // Where the license would stand if the course were saved.
 pub fn Logbook.standing_with(self, license: License, course: Course) -> Standing {
-  var trial = copy @courses
-  put(edit trial, @respell(course))
-  Standing(license, trial)
+  claim identical(result, Standing(license, @courses_with(course)))
+
+  Standing(license, @courses_with(course))
 }
 
-pub fn Logbook.delete_course(edit self, id: Str) { @courses.retain(course => course.id != id) }
+pub fn Logbook.delete_course(edit self, id: Str) {
+  claim @courses == (old @courses).filter(course => course.id != id)
+  claim identical(self, Logbook { ..old self, courses: @courses })
+
+  @courses.retain(course => course.id != id)
+}
 
 // A deleted course returns to its old position, so that its hours are placed as they were. It's
 // refused if she has logged it again meanwhile.
@@ -146,6 +167,15 @@ pub fn Logbook.put_back(edit self, course: Course, at: Size) {
 pub fn Logbook.save_license(edit self, license: License) {
   claim succeeds == is_valid_license(license, old @licenses)
   claim if fails { identical(self, old self) }
+  claim if succeeds {
+    any saved in @licenses { is_respelled_license(saved, license) }
+  }
+
+  claim every at, other in old @licenses {
+    other.id == license.id or identical(@licenses[at], other)
+  }
+
+  claim identical(self, Logbook { ..old self, licenses: @licenses })
 
   var known = Spellings(@licenses, @courses)
   saved = known.respell_license(license)
@@ -158,7 +188,12 @@ pub fn Logbook.save_license(edit self, license: License) {
 }
 
 // Courses go on naming a deleted license that refused them, so that Undo brings all of it back.
-pub fn Logbook.delete_license(edit self, id: Str) { @licenses.retain(license => license.id != id) }
+pub fn Logbook.delete_license(edit self, id: Str) {
+  claim identical(@licenses, (old @licenses).filter(license => license.id != id))
+  claim identical(self, Logbook { ..old self, licenses: @licenses })
+
+  @licenses.retain(license => license.id != id)
+}
 
 pub fn Logbook.set_busy(edit self, month: Int, is_busy: Bool) {
   @busy_months.retain(other => other != month)

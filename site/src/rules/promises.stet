@@ -1,6 +1,8 @@
-// The specification's rules, stated of the standings that the page shows.
+// The specification's rules, stated of any license and log, and then of the logbook's standings,
+// which are what the page shows.
 import ./course { Course }
 import ./license { License }
+import ./logbook { Logbook }
 import ./rulebook { counts_once, courses_of, is_eligible, is_rival, is_within_caps, unmet }
 import ./standing { Standing }
 import ./tally { Credit }
@@ -45,6 +47,77 @@ pub proof fn no_false_comfort(license: License, log: [Course]) {
     }
   } by {
     allowed_is_honest(license, credits)
+  }
+}
+
+pub proof fn every_card_keeps_the_rules(book: Logbook) {
+  claim if book.standings() returns standings {
+    every standing in standings { keeps_the_rules(standing, book.courses) }
+  }
+
+  prove every standing: Standing {
+    is_honest(standing.license, courses_of(standing.credits), standing.shortfall)
+  } by {
+    allowed_is_honest(standing.license, standing.credits)
+  }
+}
+
+spec fn keeps_the_rules(standing: Standing, log: [Course]) -> Bool {
+  license = standing.license
+  taken = log.filter(course => is_eligible(license, course))
+  courses_of(standing.credits) == taken
+    and (every credit in standing.credits { counts_once(license, credit) })
+    and is_within_caps(license, standing.credits)
+    and is_honest(license, taken, standing.shortfall)
+}
+
+// A claim can't call a method that edits, so this and the next make the calls themselves. They're
+// never run.
+pub fn saving_a_new_course_grows_no_shortfall(book: Logbook, course: Course) -> ProofOnly<Bool> {
+  require not book.courses.any(other => other.id == course.id)
+  claim if succeeds { result }
+
+  var next = copy book
+  next.save_course(course)
+  (before, after) = (book.standings(), next.standings())
+  proof longer_is_no_worse(book.courses, next.courses, before, after)
+  proof_only(is_no_worse(before, after))
+}
+
+pub fn the_preview_is_what_gets_saved(
+  book: Logbook,
+  license: License,
+  course: Course,
+) -> ProofOnly<Bool> {
+  claim if succeeds { result }
+
+  var next = copy book
+  next.save_course(course)
+  (preview, saved) = (book.standing_with(license, course), Standing(license, next.courses))
+  proof_only(identical(preview, saved))
+}
+
+spec fn is_no_worse(before: [Standing], after: [Standing]) -> Bool {
+  after.size == before.size and every at, standing in after {
+    identical(standing.license, before[at].license) and standing.shortfall <= before[at].shortfall
+  }
+}
+
+proof fn longer_is_no_worse(
+  log: [Course],
+  longer: [Course],
+  before: [Standing],
+  after: [Standing],
+) {
+  require log.size <= longer.size, longer[..log.size] == log, after.size == before.size
+  require every at, standing in after { identical(standing.license, before[at].license) }
+  require every standing in before { rulebook.is_best(standing.license, log, standing.credits) }
+  require every standing in after { rulebook.is_best(standing.license, longer, standing.credits) }
+  claim is_no_worse(before, after)
+
+  prove longer == log + longer[log.size..]
+  prove every at, standing in after {
+    is_rival(standing.license, before[at].credits, courses_of(standing.credits))
   }
 }
 
