@@ -8,8 +8,6 @@ import ./rules/course { Course }
 import ./rules/faults { faults_in }
 import ./rules/license { License }
 import ./rules/logbook { Logbook }
-import ./rules/pace
-import ./rules/plan { Plan }
 
 // A training record should outlast a browser's crash, which is what this area is for.
 live saved = storage.slot("logbook", Logbook(), from_text: logbook.read, area: :unsent)
@@ -20,11 +18,7 @@ pub live book = @saved.value
 pub live is_unreadable = @saved.is_unreadable
 pub live faults = faults_in(@book)
 pub live standings = @book.standings()
-
-live last_deadline = @book.licenses.map(license => license.due_on).max() else @today
-
-pub live schedule =
-  Plan(pace.calendar(@today, @last_deadline, @book.busy_months, @book.courses), @standings)
+pub live schedule = @book.plan(@today, @standings)
 
 fn local_today() -> Date {
   locale.local_date(Clock.now()) else panic("the clock has a date")

@@ -1,10 +1,13 @@
 // Everything that the page saves.
 import json { Json }
+import time { Date }
 import unicode
 import ./checks { is_valid_course, is_valid_license }
 import ./course { Course }
 import ./license { License }
 import ./names { is_same_name }
+import ./pace
+import ./plan { Plan }
 import ./rulebook
 import ./spellings { Spellings, is_respelled_course, is_respelled_license }
 import ./standing { Standing }
@@ -102,6 +105,31 @@ pub fn Logbook.standings(self) -> List<Standing> {
   @licenses.sorted_by(license => license.due_on).map(license => Standing(license, @courses))
 }
 
+// It's today if there are no licenses.
+pub fn Logbook.last_deadline(self, today: Date) -> Date {
+  claim every license in @licenses { license.due_on <= result }
+  claim if @licenses.is_empty() {
+    result == today
+  } else {
+    any license in @licenses { license.due_on == result }
+  }
+
+  @licenses.map(license => license.due_on).max() else today
+}
+
+// Pass the logbook's own standings, which the page has already worked out.
+pub fn Logbook.plan(self, today: Date, standings: [Standing]) -> Plan {
+  claim pace.lists_each_month(result.months, today, @last_deadline(today), @busy_months)
+  claim every month in result.months { month.logged == pace.logged_in(month, @courses) }
+
+  // She's never asked for hours in a month that she chose as busy.
+  claim every month in result.months {
+    if @busy_months.has(month.opens_on.month) { month.planned == 0 }
+  }
+
+  Plan(pace.calendar(today, @last_deadline(today), @busy_months, @courses), standings)
+}
+
 // Replaces the course that has this id, or else logs a new one.
 pub fn Logbook.save_course(edit self, course: Course) {
   claim succeeds == is_valid_course(course, old @courses)
@@ -196,6 +224,12 @@ pub fn Logbook.delete_license(edit self, id: Str) {
 }
 
 pub fn Logbook.set_busy(edit self, month: Int, is_busy: Bool) {
+  claim every it: Int {
+    @busy_months.has(it) == if it == month { is_busy } else { (old @busy_months).has(it) }
+  }
+
+  claim identical(self, Logbook { ..old self, busy_months: @busy_months })
+
   @busy_months.retain(other => other != month)
   if is_busy { @busy_months.push(month) }
 }

@@ -26,18 +26,52 @@ pub fn planned_for(months: [Month], license: License) -> Hundredths {
   months.sum(month => if month.is_free_for(license) { month.planned } else { 0 })
 }
 
+pub spec fn month_count(day: Date) -> Int { Int(day.year) * 12 + day.month }
+
+// Each month from today's to the last day's is listed once, in order, and is busy just if she chose
+// it. There are none if that day has passed.
+pub spec fn lists_each_month(months: [Month], today: Date, last: Date, busy: [Int]) -> Bool {
+  months.size == (if last < today { 0 } else { month_count(last) - month_count(today) + 1 })
+    and every at, month in months { is_month_ahead(month, today, at, busy) }
+}
+
+spec fn is_month_ahead(month: Month, today: Date, ahead: Int, busy: [Int]) -> Bool {
+  month_count(month.opens_on) == month_count(today) + ahead
+    and (if ahead == 0 { month.opens_on == today } else { month.opens_on.day == 1 })
+    and month.is_busy == busy.has(month.opens_on.month)
+}
+
+pub spec fn logged_in(month: Month, courses: [Course]) -> Int {
+  courses.sum(course => if month_count(course.taken_on) == month_count(month.opens_on) {
+    course.hours.units
+  } else {
+    0
+  })
+}
+
 // The months from today through the last deadline, with nothing planned. `busy` has the numbers of
 // the months to skip each year.
 pub fn calendar(today: Date, last_deadline: Date, busy: [Int], courses: [Course]) -> List<Month> {
+  claim lists_each_month(result, today, last_deadline, busy)
+  claim every month in result {
+    month.planned == 0 and month.logged == logged_in(month, courses)
+  }
+
   if last_deadline < today { return [] }
-  today.year_month().through(last_deadline.year_month()).map(month => {
-    taken = courses.filter(course => course.taken_on.year_month() == month)
-    Month {
-      opens_on: max(month.first_day(), today),
-      is_busy: busy.has(month.month),
-      logged: taken.sum(course => course.hours.units),
-    }
-  })
+  count = today.year_month().months_until(last_deadline.year_month()) + 1
+  List.filled_by(count, ahead => month_ahead(today, ahead, busy, courses))
+}
+
+fn month_ahead(today: Date, ahead: Size, busy: [Int], courses: [Course]) -> Month {
+  claim is_month_ahead(result, today, ahead, busy)
+  claim result.planned == 0, result.logged == logged_in(result, courses)
+
+  month = today.year_month().plus_months(ahead) else panic("it's no later than a deadline")
+  Month {
+    opens_on: if ahead == 0 { today } else { month.first_day() },
+    is_busy: busy.has(month.month),
+    logged: courses.sum(it => if it.taken_on.year_month() == month { it.hours.units } else { 0 }),
+  }
 }
 
 // Nothing was taken out of any month, and nothing was added to a busy one.
