@@ -7,12 +7,30 @@ import ./standing { Standing }
 
 const one_hour = 100
 
-pub data Month {
+// A month's planned hours that are set aside for subjects. The rest can be on anything.
+pub type Earmarks = Map<Text, Hundredths>
+
+pub type Month {
   // The first of the month, or today in the present one.
-  key opens_on: Date,
-  is_busy: Bool,
-  logged: Hundredths = 0,
-  planned: Hundredths = 0,
+  pub readonly key opens_on: Date,
+  pub readonly is_busy: Bool,
+  pub readonly logged: Hundredths = 0,
+  pub readonly planned: Hundredths = 0,
+  pub readonly earmarks: Earmarks = Map(),
+}
+  claim if @is_busy { @planned == 0 }
+  // No planned hour is set aside for two subjects.
+  claim every _, hours in @earmarks { hours > 0 }
+  claim 0 <= @earmarks.values().sum() <= @planned
+
+pub fn Month.hours_on(self, subject: Str) -> Hundredths { @earmarks.get(subject) else 0 }
+
+pub fn Month.on_anything(self) -> Hundredths { @planned - @earmarks.values().sum() }
+
+pub fn Month.set_aside(edit self, subject: Str, hours: Hundredths) {
+  proved require 0 < hours <= @planned - @earmarks.values().sum()
+
+  @earmarks.get_or_insert(subject, 0) += hours
 }
 
 // Whether hours in this month can be planned for the license.
@@ -77,7 +95,9 @@ fn month_ahead(today: Date, ahead: Size, busy: [Int], courses: [Course]) -> Mont
 // Nothing was taken out of any month, and nothing was added to a busy one.
 pub spec fn only_adds_when_free(before: [Month], after: [Month]) -> Bool {
   after.size == before.size and every at, month in before {
-    identical(after[at], Month { ..month, planned: after[at].planned })
+    after[at].opens_on == month.opens_on
+      and after[at].is_busy == month.is_busy
+      and after[at].logged == month.logged
       and if month.is_busy {
         after[at].planned == month.planned
       } else {

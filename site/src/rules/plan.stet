@@ -6,10 +6,7 @@ import ./license { License }
 import ./pace { Month, only_adds_when_free, reaches }
 import ./standing { Standing }
 
-// A month's planned hours that are set aside for subjects. The rest can be on anything.
-pub type Earmarks = Map<Text, Hundredths>
-
-pub data Plan { months: List<Month>, earmarks: List<Earmarks> }
+pub data Plan { months: List<Month> }
 
 // Pass the standings with the nearest deadline first, so that each builds on the hours that the
 // more urgent ones need anyway.
@@ -17,64 +14,57 @@ pub fn Plan.new(calendar: [Month], standings: [Standing]) -> Plan {
   claim only_adds_when_free(calendar, result.months)
   claim every standing in standings { reaches(result.months, standing.license, standing.shortfall) }
 
-  var months: List<Month> = calendar, earmarks = List.filled(calendar.size, Earmarks())
+  var months: List<Month> = calendar
   for at, standing in standings {
+    invariant only_adds_when_free(calendar, months)
     invariant every done in standings[..at] { reaches(months, done.license, done.shortfall) }
 
     spec before = months
-    reserved = reserved_for(standing.license, months, earmarks)
-    wanted = unreserved_gaps(standing, reserved)
-    goal = max(standing.shortfall, reserved.values().sum() + wanted.values().sum())
-    pace.spread(edit months, standing.license, goal)
-    for subject, hours in wanted {
-      reserve(edit earmarks, months, standing.license, subject, hours)
-    }
-
+    cover(edit months, standing)
     prove every done in standings[..at] { reaches(months, done.license, done.shortfall) } by {
       still_reaches(before, months, done.license, done.shortfall)
     }
   }
 
-  Plan { months, earmarks }
+  Plan { months }
 }
 
 pub fn Plan.total(self) -> Hundredths { @months.sum(month => month.planned) }
 
-// The hours of each subject that are already set aside in the license's months.
-fn reserved_for(license: License, months: [Month], earmarks: [Earmarks]) -> Earmarks {
-  var reserved = Earmarks()
-  for at, month in months {
-    if not month.is_free_for(license) { continue }
-    for subject, hours in earmarks[at] { reserved.get_or_insert(subject, 0) += hours }
+// Adds what one license needs beyond the hours that are already planned in its months.
+fn cover(edit months: List<Month>, standing: Standing) {
+  claim only_adds_when_free(old months, months),
+    reaches(months, standing.license, standing.shortfall)
+
+  license = standing.license
+  wanted =
+    standing.subjects.map(it => max(it.missing - reserved_for(months, license, it.subject), 0))
+  reserved = months.sum(it => if it.is_free_for(license) { it.earmarks.values().sum() } else { 0 })
+  pace.spread(edit months, license, max(standing.shortfall, reserved + wanted.sum()))
+  spec spread = months
+  for at, progress in standing.subjects {
+    invariant only_adds_when_free(spread, months)
+
+    reserve(edit months, license, progress.subject, wanted[at])
   }
 
-  reserved
+  proof still_reaches(spread, months, license, standing.shortfall)
 }
 
-fn unreserved_gaps(standing: Standing, reserved: Earmarks) -> Earmarks {
-  var gaps = Earmarks()
-  for progress in standing.subjects { gaps.get_or_insert(progress.subject, 0) += progress.missing }
-
-  for subject, hours in reserved {
-    if edit gaps.get(subject) is some(gap) { gap = max(gap - hours, 0) }
-  }
-
-  gaps
+// The hours that are already set aside for the subject in the license's months.
+fn reserved_for(months: [Month], license: License, subject: Str) -> Hundredths {
+  months.sum(month => if month.is_free_for(license) { month.hours_on(subject) } else { 0 })
 }
 
 // Subjects go in the earliest months, since a course on one is harder to find at the last minute.
-fn reserve(
-  edit earmarks: List<Earmarks>,
-  months: [Month],
-  license: License,
-  subject: Str,
-  hours: Hundredths,
-) {
+fn reserve(edit months: List<Month>, license: License, subject: Str, hours: Hundredths) {
+  claim only_adds_when_free(old months, months)
+
   var left = hours
-  for at, month in months {
-    share = min(left, month.planned - earmarks[at].values().sum())
-    if share > 0 and month.is_free_for(license) {
-      earmarks[at].get_or_insert(subject, 0) += share
+  for at in 0..months.size {
+    share = min(left, months[at].on_anything())
+    if share > 0 and months[at].is_free_for(license) {
+      months[at].set_aside(subject, share)
       left -= share
     }
   }

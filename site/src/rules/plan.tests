@@ -56,8 +56,8 @@ fn Cycle.license(self) -> License {
 
 fn courses_to_take(plan: Plan) -> List<Course> {
   var courses = List<Course>()
-  for at, month in plan.months {
-    var hours_on = copy plan.earmarks[at]
+  for month in plan.months {
+    var hours_on = copy month.earmarks
     hours_on["Anything"] = month.planned - hours_on.values().sum()
     for subject, hours in hours_on {
       courses.push(Course { ..course_of(Figure.units(hours), [subject]), taken_on: month.opens_on })

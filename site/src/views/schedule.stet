@@ -3,7 +3,6 @@ import icons { Icon }
 import locale
 import ../rules/hours { Hundredths, in_hours }
 import ../rules/pace { Month }
-import ../rules/plan { Earmarks }
 import ../state
 
 const months_at_first = 12
@@ -19,8 +18,8 @@ pub view Schedule() {
     <div class="card stack">
       <BusyMonths/>
       <ol class="months">
-        for at, month in @months[..@shown] {
-          <Column month={month} earmarks={state.schedule.earmarks[at]} tallest={@tallest}/>
+        for month in @months[..@shown] {
+          <Column month={month} tallest={@tallest}/>
         }
       </ol>
       <footer class="row">
@@ -57,10 +56,10 @@ view BusyMonths() {
   </div>
 }
 
-view Column(month: Month, earmarks: Earmarks, tallest: Hundredths) {
+view Column(month: Month, tallest: Hundredths) {
   day = month.opens_on
-  on_subject = earmarks.values().sum()
-  on_anything = month.planned - on_subject
+  on_anything = month.on_anything()
+  on_subject = month.planned - on_anything
 
   <li class="month" class.busy={month.is_busy}>
     <div class="plot" aria-hidden="true">
@@ -73,7 +72,7 @@ view Column(month: Month, earmarks: Earmarks, tallest: Hundredths) {
       if month.is_busy { "Busy" } else { "{in_hours(month.planned)}" }
     </strong>
     <div class="details">
-      for subject, hours in earmarks { <span>"{in_hours(hours)} {subject}"</span> }
+      for subject, hours in month.earmarks { <span>"{in_hours(hours)} {subject}"</span> }
       if on_anything > 0 { <span>"{in_hours(on_anything)} any subject"</span> }
       if month.logged > 0 {
         <span class="success">"{in_hours(month.logged)} logged"</span>
