@@ -8,6 +8,7 @@ import ./license { License }
 import ./names { is_same_name }
 import ./pace
 import ./plan { Plan }
+import ./planbook { all_planned, is_all_needed, is_covered }
 import ./rulebook
 import ./spellings { Spellings, is_respelled_course, is_respelled_license }
 import ./standing { Standing }
@@ -126,6 +127,10 @@ pub fn Logbook.plan(self, today: Date, standings: [Standing]) -> Plan {
   claim every month in result.months {
     if @busy_months.has(month.opens_on.month) { month.planned == 0 }
   }
+
+  claim every standing in standings { is_covered(result.months, standing) }
+  claim is_all_needed(result.months, standings)
+  claim all_planned(result.months) <= standings.sum(standing => standing.shortfall)
 
   Plan(pace.calendar(today, @last_deadline(today), @busy_months, @courses), standings)
 }

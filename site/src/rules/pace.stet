@@ -29,6 +29,11 @@ pub fn Month.on_anything(self) -> Hundredths { @planned - @earmarks.values().sum
 
 pub fn Month.set_aside(edit self, subject: Str, hours: Hundredths) {
   proved require 0 < hours <= @planned - @earmarks.values().sum()
+  claim identical(self, Month { ..old self, earmarks: @earmarks })
+  claim @earmarks.values().sum() == (old @earmarks).values().sum() + hours
+  claim every other: Text {
+    @hours_on(other) == old @hours_on(other) + if other == subject { hours } else { 0 }
+  }
 
   @earmarks.get_or_insert(subject, 0) += hours
 }
@@ -106,20 +111,41 @@ pub spec fn only_adds_when_free(before: [Month], after: [Month]) -> Bool {
   }
 }
 
+pub spec fn has_free_month(months: [Month], license: License) -> Bool {
+  any month in months { month.is_free_for(license) }
+}
+
+pub spec fn planned_in(months: [Month], license: License) -> Int {
+  months.sum(month => if month.is_free_for(license) { month.planned } else { 0 })
+}
+
 pub spec fn reaches(months: [Month], license: License, goal: Int) -> Bool {
-  if any month in months { month.is_free_for(license) } {
-    months.sum(month => if month.is_free_for(license) { month.planned } else { 0 }) >= goal
+  if has_free_month(months, license) { planned_in(months, license) >= goal }
+}
+
+// No subject has changed, and nor has any month but the license's free ones.
+pub spec fn only_spreads(before: [Month], after: [Month], license: License) -> Bool {
+  only_adds_when_free(before, after) and every at, month in before {
+    identical(after[at].earmarks, month.earmarks)
+      and (month.is_free_for(license) or after[at].planned == month.planned)
   }
 }
 
 // Adds an hour at a time to the lightest of the license's free months, until they hold the goal.
 // What's already logged weighs on a month too, so doing this month's share clears it.
 pub fn spread(edit months: List<Month>, license: License, goal: Hundredths) {
-  claim only_adds_when_free(old months, months), reaches(months, license, goal)
+  claim only_spreads(old months, months, license), reaches(months, license, goal)
+  claim planned_in(months, license) <= max(goal, planned_in(old months, license))
+  claim if goal <= planned_in(old months, license) { identical(months, old months) }
 
   var left = goal - planned_for(months, license)
   while left > 0 {
-    invariant only_adds_when_free(old months, months), reaches(months, license, goal - left)
+    invariant only_spreads(old months, months, license), planned_in(months, license) == goal - left
+    invariant if goal <= planned_in(old months, license) {
+      identical(months, old months)
+    } else {
+      left >= 0
+    }
 
     at = lightest(months, license) else return
     hours = min(left, one_hour)
@@ -151,6 +177,9 @@ pub data Pace { monthly: Hundredths, months: Int }
 // has no free month left.
 pub fn pace_alone(months: [Month], standing: Standing) -> Pace? {
   claim if result is some(pace) { pace.monthly * pace.months >= standing.shortfall }
+  claim if result is some(pace) { (pace.monthly - 10) * pace.months < standing.shortfall }
+  claim (result?.months else 0) == months.count(month => month.is_free_for(standing.license))
+  claim (result is not none) == has_free_month(months, standing.license)
 
   free = months.count(month => month.is_free_for(standing.license))
   if free == 0 { return none }

@@ -3,8 +3,13 @@
 // usually far less than the sum of their shortfalls.
 import ./hours { Hundredths }
 import ./license { License }
-import ./pace { Month, only_adds_when_free, reaches }
-import ./standing { Standing }
+import ./pace { Month, has_free_month, only_adds_when_free, only_spreads, planned_in }
+import ./planbook {
+  all_planned, is_all_needed, is_covered, needs_hours, needs_subject, reserved_in, reserved_on,
+}
+import ./standing { Progress, Standing }
+
+part proofs/plan
 
 pub data Plan { months: List<Month> }
 
@@ -12,65 +17,124 @@ pub data Plan { months: List<Month> }
 // more urgent ones need anyway.
 pub fn Plan.new(calendar: [Month], standings: [Standing]) -> Plan {
   claim only_adds_when_free(calendar, result.months)
-  claim every standing in standings { reaches(result.months, standing.license, standing.shortfall) }
+  claim every standing in standings { is_covered(result.months, standing) }
+  claim if is_all_needed(calendar, standings) { is_all_needed(result.months, standings) }
+  claim all_planned(result.months) <= all_planned(calendar) + standings.sum(it => it.shortfall)
 
   var months: List<Month> = calendar
   for at, standing in standings {
     invariant only_adds_when_free(calendar, months)
-    invariant every done in standings[..at] { reaches(months, done.license, done.shortfall) }
+    invariant every done in standings[..at] { is_covered(months, done) }
+    invariant if is_all_needed(calendar, standings) { is_all_needed(months, standings) }
+    invariant all_planned(months) <= all_planned(calendar) + standings[..at].sum(it => it.shortfall)
 
     spec before = months
     cover(edit months, standing)
-    prove every done in standings[..at] { reaches(months, done.license, done.shortfall) } by {
-      still_reaches(before, months, done.license, done.shortfall)
+    prove every done in standings[..at] { is_covered(months, done) } by {
+      still_covered(before, months, standing, done)
     }
+
+    proof still_needed(before, months, standings, at)
   }
 
   Plan { months }
 }
 
-pub fn Plan.total(self) -> Hundredths { @months.sum(month => month.planned) }
+pub fn Plan.total(self) -> Hundredths {
+  claim result == all_planned(@months)
+
+  @months.sum(month => month.planned)
+}
 
 // Adds what one license needs beyond the hours that are already planned in its months.
 fn cover(edit months: List<Month>, standing: Standing) {
-  claim only_adds_when_free(old months, months),
-    reaches(months, standing.license, standing.shortfall)
+  claim only_adds_for(old months, months, standing), is_covered(months, standing)
+  claim all_planned(months) <= all_planned(old months) + standing.shortfall
 
-  license = standing.license
-  wanted =
-    standing.subjects.map(it => max(it.missing - reserved_for(months, license, it.subject), 0))
-  reserved = months.sum(it => if it.is_free_for(license) { it.earmarks.values().sum() } else { 0 })
-  pace.spread(edit months, license, max(standing.shortfall, reserved + wanted.sum()))
-  spec spread = months
-  for at, progress in standing.subjects {
-    invariant only_adds_when_free(spread, months)
-
-    reserve(edit months, license, progress.subject, wanted[at])
+  // It adds no more than it must. With any less, its months would miss its shortfall, or have no
+  // room for their subjects.
+  claim planned_in(months, standing.license) <= max(
+    planned_in(old months, standing.license),
+    max(standing.shortfall, reserved_in(months, standing.license)),
+  )
+  claim every subject: Text {
+    reserved_on(months, standing.license, subject)
+      <= max(reserved_on(old months, standing.license, subject), gap_in(standing.subjects, subject))
   }
 
-  proof still_reaches(spread, months, license, standing.shortfall)
+  license = standing.license
+  if not months.any(month => month.is_free_for(license)) { return }
+  wanted = unreserved_gaps(months, standing)
+  reserved = months.sum(it => if it.is_free_for(license) { it.earmarks.values().sum() } else { 0 })
+  prove reserved == reserved_in(months, license)
+  proof within_planned(months, license)
+  pace.spread(edit months, license, max(standing.shortfall, reserved + wanted.sum()))
+  proof after_spreading(old months, months, license)
+  spec spread = months
+  prove only_adds_for(old months, months, standing)
+  reserve_each(edit months, standing, wanted)
+  proof same_hours(spread, months, license)
 }
 
-// The hours that are already set aside for the subject in the license's months.
-fn reserved_for(months: [Month], license: License, subject: Str) -> Hundredths {
+// What each of the license's minimums lacks, beyond the hours already set aside in its months.
+fn unreserved_gaps(months: [Month], standing: Standing) -> List<Hundredths> {
+  claim are_unreserved_gaps(result, months, standing), 0 <= result.sum() <= standing.shortfall
+
+  gaps = standing.subjects.map(
+    it => max(it.missing - reserved_for(months, standing.license, it.subject), 0)
+  )
+  proof gaps_within_shortfall(gaps, months, standing)
+  gaps
+}
+
+fn reserved_for(months: [Month], license: License, subject: Text) -> Hundredths {
+  claim result == reserved_on(months, license, subject)
+
   months.sum(month => if month.is_free_for(license) { month.hours_on(subject) } else { 0 })
 }
 
+fn reserve_each(edit months: List<Month>, standing: Standing, wanted: [Hundredths]) {
+  proved require are_unreserved_gaps(wanted, months, standing)
+  proved require has_room(months, standing.license, wanted.sum())
+  claim has_same_hours(old months, months), only_adds_for(old months, months, standing)
+  claim reserved_in(months, standing.license)
+    == reserved_in(old months, standing.license) + wanted.sum()
+  claim fills(old months, months, standing.license, standing.subjects)
+
+  license = standing.license
+  for at, progress in standing.subjects {
+    invariant has_same_hours(old months, months), only_adds_for(old months, months, standing)
+    invariant reserved_in(months, license) == reserved_in(old months, license) + wanted[..at].sum()
+    invariant fills(old months, months, license, standing.subjects[..at])
+
+    proof same_hours(old months, months, license)
+    proof within_planned(old months, license)
+    prove wanted[..at].sum() + wanted[at] <= wanted.sum()
+    spec before = months
+    reserve(edit months, license, progress.subject, wanted[at])
+    proof fills_one_more(old months, before, months, standing, at)
+  }
+}
+
 // Subjects go in the earliest months, since a course on one is harder to find at the last minute.
-fn reserve(edit months: List<Month>, license: License, subject: Str, hours: Hundredths) {
-  claim only_adds_when_free(old months, months)
+fn reserve(edit months: List<Month>, license: License, subject: Text, hours: Hundredths) {
+  proved require hours >= 0, has_room(months, license, hours)
+  claim only_reserves(old months, months, license, subject)
+  claim has_reserved(old months, months, license, subject, hours)
+  claim if hours == 0 { identical(months, old months) }
 
   var left = hours
+  proof room_is_by_month(months, license)
   for at in 0..months.size {
+    invariant only_reserves(old months, months, license, subject)
+    invariant has_reserved(old months, months, license, subject, hours - left)
+    invariant every later in at..months.size { identical(months[later], (old months)[later]) }
+    invariant left == max(hours - (old months)[..at].sum(it => room_in(it, license)), 0)
+
     share = min(left, months[at].on_anything())
     if share > 0 and months[at].is_free_for(license) {
       months[at].set_aside(subject, share)
       left -= share
     }
   }
-}
-
-proof fn still_reaches(before: [Month], after: [Month], license: License, goal: Int) {
-  require only_adds_when_free(before, after), reaches(before, license, goal)
-  claim reaches(after, license, goal)
 }

@@ -37,6 +37,13 @@ test "nothing is planned before a cycle starts, after it ends, or if every month
   expect plan_for([license_for(4)], busy: [1, 2, 3, 4, 5, 6]).total() == 0
 }
 
+test "nothing is planned for a license that's complete, beside one that isn't" {
+  (done, log) = (license_for(2, [("Ethics", 2)]), [course_of(2, ["Ethics"])])
+  expect plan_for([done], log: log).total() == 0
+  later = License { ..license_for(2), starts_on: day("2027-06-01") }
+  expect planned(plan_for([done, later], log: log)) == [0, 0, 0, 0, 0, 200]
+}
+
 test "a license's own pace is rounded up" {
   months = plan_for([], busy: [2, 3, 4]).months
   expect pace.pace_alone(months, Standing(license_for(10), []))
