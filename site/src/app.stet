@@ -13,6 +13,11 @@ import ./views/schedule { Schedule }
 import ./views/summary { Summary }
 import ./views/welcome { Welcome }
 
+// No handler replaces a log that holds her own work, unless she has agreed to that.
+claim before state.replace_book(_) {
+  dialog.confirm returned true or backup.has_own_work returned false
+}
+
 view Page() {
   <div class="page">
     <header class="row">

@@ -23,6 +23,10 @@ fn has_own_work() -> Bool {
   not state.book.is_empty() and state.book != example.logbook(state.today)
 }
 
+pub fn explore_example() {
+  if not has_own_work() { state.replace_book(example.logbook(state.today)) }
+}
+
 action restore(file: File) {
   skip if running
 

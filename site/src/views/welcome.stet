@@ -2,6 +2,7 @@
 import ../rules/example
 import ../rules/pace
 import ../state
+import ./backup
 import ./license_card { LicenseCard }
 import ./license_form
 
@@ -24,7 +25,7 @@ pub view Welcome() {
       </ol>
       <div class="row">
         <button class="primary" on.click={license_form.open_new()}>"Add a license"</button>
-        <button on.click={state.replace_book(@sample)}>"Explore an example"</button>
+        <button on.click={backup.explore_example()}>"Explore an example"</button>
       </div>
     </div>
     <figure>
