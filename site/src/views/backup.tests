@@ -38,6 +38,14 @@ test "a file that isn't a backup changes nothing" {
   expect remaining(tab) == ["10 h to go"]
 }
 
+test "a backup that has a fault is restored, and she's asked to correct it" {
+  tab = open_tab("/")
+  choose_backup(tab, saved_log([license_for(0)]))
+  expect tab.texts(css(".correction span"))
+    == ["License “CPA”: Enter the total hours for the cycle."]
+  expect remaining(tab).is_empty()
+}
+
 test "leaving the example asks first only if she has changed it, and withdraws any Undo" {
   tab = open_example()
   tab.click("Start my own log")
