@@ -46,6 +46,27 @@ test "a deadline arrives and passes while the tab is open" {
   expect tab.texts(css(".license .badge")) == ["Ended"] and remaining(tab) == ["4 h short"]
 }
 
+test "a deadline is highlighted from 60 days before, and has a pace to its last day" {
+  (due_on, badge, paces) = [
+    ("2027-03-10", "badge", 1),
+    ("2027-03-09", "badge warning", 1),
+    ("2027-01-08", "badge warning", 1),
+    ("2027-01-07", "badge danger", 0),
+  ][each(0..4)]
+  tab = open_with([License { ..license_for(4), due_on: day(due_on) }])
+  expect tab.attribute(css(".license .badge"), "class") == badge
+    and tab.count(css(".pace")) == paces
+}
+
+test "today is the date where she is" {
+  tab = test_tabs.open_blank_tab()
+  tab.set_time_zone("Pacific/Auckland")
+  tab.visit("/")
+  tab.click("Explore an example")
+  tab.click("Log a course")
+  expect tab.value("Finished on") == "2027-01-09"
+}
+
 test "the page fits a phone" {
   tab = open_example()
   tab.resize(360, 740)

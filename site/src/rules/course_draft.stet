@@ -26,6 +26,11 @@ pub fn CourseDraft.from_course(take course: Course) -> CourseDraft {
 }
 
 pub fn CourseDraft.set_accepted(edit self, license_id: Str, is_accepted: Bool) {
+  claim every id: Text {
+    @refused_by.has(id)
+      == if id == license_id { not is_accepted } else { (old @refused_by).has(id) }
+  }
+
   @refused_by.retain(id => id != license_id)
   if not is_accepted { @refused_by.push(license_id) }
 }

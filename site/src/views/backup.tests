@@ -50,7 +50,7 @@ test "leaving the example asks first only if she has changed it, and withdraws a
   tab = open_example()
   tab.click("Start my own log")
   tab.click("Explore an example")
-  tab.click("Edit State CPA")
+  tab.click(each("Edit State CPA", "Edit Red Flags in the Ledger"))
   tab.click("Delete")
   expect tab.is_visible("Undo")
   tab.click("Start my own log")

@@ -58,3 +58,13 @@ test "Undo doesn't count a course twice, if she has logged it again" {
   expect remaining(tab) == ["6 h to go"]
   expect tab.is_visible("That can't be undone. You've already logged that course on that day.")
 }
+
+test "a course that a board had refused counts once she ticks it" {
+  tab = open_example()
+  tab.click("Edit Red Flags in the Ledger")
+  expect tab.is_checked("Accepted by State CPA")
+    and not tab.is_checked("Accepted by Enrolled Agent")
+  tab.click("Accepted by Enrolled Agent")
+  tab.click("Save")
+  expect tab.is_visible("45 of 72 h counted")
+}

@@ -44,6 +44,15 @@ test "the table and its CSV account for every hour" {
   ]
 }
 
+test "the ledger is for the license that she chose, with its dates and its total" {
+  tab = visits.open_example()
+  tab.click("Where the hours went for Fraud Examiner")
+  expect tab.texts(css("dialog hgroup > *"))
+    == ["Fraud Examiner", "17 h counted from Oct 1, 2026 to Sep 30, 2027"]
+  expect tab.texts(css("dialog tbody tr > :nth-child(2)"))
+    == ["Nov 5, 2026", "Nov 24, 2026", "Dec 6, 2026"]
+}
+
 test "a license with no courses says so" {
   tab = open_with([license_for(10)])
   tab.click("Where the hours went for CPA")

@@ -26,6 +26,7 @@ test "changing the busy months moves the hours, and is remembered" {
 
   tab.reload()
   expect monthly(tab) == "Busy, 3 h, Busy, 3 h, 3 h"
+  expect tab.texts(css(".busy-months [aria-pressed=true]")) == ["Jan", "Mar"]
 }
 
 test "the nearest deadline is planned first, whichever license was entered first" {
