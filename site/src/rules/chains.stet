@@ -39,6 +39,7 @@ pub fn search(tally: Tally) -> Search {
     minimum = tried[next]
     if find_spare_hours(tally, minimum) is some(move) { return :found(chains[minimum] + [move]) }
     for other in 0..count {
+      // Without this, the proof needs the longer search.
       invariant has_all_short(tally.license, tally.credits, tried)
 
       invariant every giver in 0..other {

@@ -101,10 +101,13 @@ pub fn Logbook.standings(self) -> List<Standing> {
     rulebook.is_best(standing.license, @courses, standing.credits)
   }
 
+  claim identical(result.map(it => it.license), by_deadline(@licenses))
   claim every at in 1..result.size { result[at - 1].license.due_on <= result[at].license.due_on }
 
-  @licenses.sorted_by(license => license.due_on).map(license => Standing(license, @courses))
+  by_deadline(@licenses).map(license => Standing(license, @courses))
 }
+
+fn by_deadline(licenses: [License]) -> List<License> { licenses.sorted_by(it => it.due_on) }
 
 // It's today if there are no licenses.
 pub fn Logbook.last_deadline(self, today: Date) -> Date {

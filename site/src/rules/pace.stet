@@ -141,11 +141,6 @@ pub fn spread(edit months: List<Month>, license: License, goal: Hundredths) {
   var left = goal - planned_for(months, license)
   while left > 0 {
     invariant only_spreads(old months, months, license), planned_in(months, license) == goal - left
-    invariant if goal <= planned_in(old months, license) {
-      identical(months, old months)
-    } else {
-      left >= 0
-    }
 
     at = lightest(months, license) else return
     hours = min(left, one_hour)

@@ -23,7 +23,6 @@ pub fn Plan.new(calendar: [Month], standings: [Standing]) -> Plan {
 
   var months: List<Month> = calendar
   for at, standing in standings {
-    invariant only_adds_when_free(calendar, months)
     invariant every done in standings[..at] { is_covered(months, done) }
     invariant if is_all_needed(calendar, standings) { is_all_needed(months, standings) }
     invariant all_planned(months) <= all_planned(calendar) + standings[..at].sum(it => it.shortfall)
@@ -33,8 +32,6 @@ pub fn Plan.new(calendar: [Month], standings: [Standing]) -> Plan {
     prove every done in standings[..at] { is_covered(months, done) } by {
       still_covered(before, months, standing, done)
     }
-
-    proof still_needed(before, months, standings, at)
   }
 
   Plan { months }
@@ -105,9 +102,10 @@ fn reserve_each(edit months: List<Month>, standing: Standing, wanted: [Hundredth
   for at, progress in standing.subjects {
     invariant has_same_hours(old months, months), only_adds_for(old months, months, standing)
     invariant reserved_in(months, license) == reserved_in(old months, license) + wanted[..at].sum()
+
+    // The subjects so far have what they lack, and no more.
     invariant fills(old months, months, license, standing.subjects[..at])
 
-    proof same_hours(old months, months, license)
     proof within_planned(old months, license)
     prove wanted[..at].sum() + wanted[at] <= wanted.sum()
     spec before = months

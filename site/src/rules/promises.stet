@@ -80,6 +80,9 @@ pub fn saving_a_new_course_grows_no_shortfall(book: Logbook, course: Course) -> 
   var next = copy book
   next.save_course(course)
   (before, after) = (book.standings(), next.standings())
+
+  // The licenses haven't changed, so their cards are in the same order.
+  prove identical(after.map(it => it.license), before.map(it => it.license))
   proof longer_is_no_worse(book.courses, next.courses, before, after)
   proof_only(is_no_worse(before, after))
 }
@@ -115,6 +118,7 @@ proof fn longer_is_no_worse(
   require every standing in after { rulebook.is_best(standing.license, longer, standing.credits) }
   claim is_no_worse(before, after)
 
+  // Each old tally is one of the rivals that the new one is at least as good as.
   prove longer == log + longer[log.size..]
   prove every at, standing in after {
     is_rival(standing.license, before[at].credits, courses_of(standing.credits))

@@ -132,7 +132,6 @@ proof fn fills_one_more(
 
   within_planned(first, standing.license)
   prove every it in standing.subjects { it.missing >= 0 }
-  prove every subject: Text { gap_in(standing.subjects[..at], subject) >= 0 }
 }
 
 proof fn still_covered(before: [Month], after: [Month], added: Standing, done: Standing) {
@@ -140,13 +139,4 @@ proof fn still_covered(before: [Month], after: [Month], added: Standing, done: S
   claim is_covered(after, done)
 
   prove has_free_month(after, done.license) == has_free_month(before, done.license)
-  prove planned_in(after, done.license) >= planned_in(before, done.license)
-  prove every subject: Text {
-    reserved_on(after, done.license, subject) >= reserved_on(before, done.license, subject)
-  }
-}
-
-proof fn still_needed(before: [Month], after: [Month], standings: [Standing], at: Int) {
-  require 0 <= at < standings.size, only_adds_for(before, after, standings[at])
-  claim if is_all_needed(before, standings) { is_all_needed(after, standings) }
 }
