@@ -1,5 +1,6 @@
 // What's wrong with a log that didn't come through the forms, such as a backup edited by hand.
 import time { Date }
+import unicode
 import ./checks
 import ./course { Course }
 import ./license { License }
@@ -19,8 +20,16 @@ pub fn faults_in(book: Logbook) -> List<Fault> {
     }
   }
 
+  var seen = Set<(Date, Text)>()
   for at, course in book.courses {
-    checks.check_course(course, book.courses[..at]) catch problem {
+    invariant every it in book.courses[..at] { seen.has((it.taken_on, unicode.name_key(it.title))) }
+
+    // This runs after every change, so a course is only compared with the others if it may clash.
+    is_new = seen.add((course.taken_on, unicode.name_key(course.title)))
+    others = book.courses[..if is_new { 0 } else { at }]
+    prove checks.is_valid_course(course, others)
+      == checks.is_valid_course(course, book.courses[..at])
+    checks.check_course(course, others) catch problem {
       faults.push(Fault { item: :course(course), message: problem.message })
     }
   }
