@@ -23,26 +23,56 @@ The log is kept only in this browser, so download a backup now and then.
 
 These are proved for any license and any log. [promises.stet](site/src/rules/promises.stet) has the main ones, in the terms of [rulebook.stet](site/src/rules/rulebook.stet).
 
-- **An hour may serve several licenses, but only one subject within each,** and only a subject that its course covers. A license considers all the courses in its cycle that it hasn't refused, and no others.
-- **Hours beyond a cap never count** toward that license.
-- **Logging another course never makes a license's shortfall larger.**
+- **Each license appears once, and is given the whole log.** It considers all the courses in its cycle that it hasn't refused, and no others.
+- **An hour may serve several licenses, but only one subject within each,** and only a subject that its course covers.
+- **Hours beyond a cap never count** toward that license. Nothing but a full cap keeps an accepted course's hours from counting.
+- **Saving a new course makes none of the logbook's shortfalls larger.** A course's preview is the standing that saving that course gives.
 - **The hours go where they fill the most need.** No other placement that keeps these rules leaves a smaller shortfall, or fewer hours missing from the minimums.
-- **There's no false comfort.** The shortfall is never less than what the total, or any one minimum, asks beyond the courses that were taken for it.
-- **The plan puts no hours in a month that's marked busy,** and gives each license at least its shortfall in its free months, if it has any. Listing the months and marking the busy ones is only tested.
+- **There's no false comfort.** The shortfall is never less than what the total, or any one minimum, asks beyond the courses that are logged for it.
 
-The proofs cover any answer that's returned. That the search for a placement always ends with one is only tested, on generated logs against a brute-force answer, and on a log of 600 courses.
+The card and the audit report ([standing.stet](site/src/rules/standing.stet), [report.stet](site/src/rules/report.stet)):
 
-These are only tested too:
+- **The hours left in a card's rows add up to its shortfall,** "Any subject" included. A cap's "used" is the smaller of the cap and the hours taken, and its "not counted" is the rest.
+- **The report lists each hour of the license's courses once,** with its course's title, date, sponsor and format. Its counted hours add up to the card's, in all and for each cap, so none is over a cap. They do for each subject too, unless the license fails the form's checks, or a subject is itself named "Any subject" or "Over a cap".
 
-- A new course leaves no single minimum emptier than it was.
-- The plan's subjects are right, so that following it completes every license that has a free month. It isn't always the smallest possible plan.
-- All that's drawn or downloaded, the forms' checks, the matching of "ethics" to "Ethics", saving, Undo, backups, and two tabs at once.
+The plan (`Logbook.plan`, in the terms of [planbook.stet](site/src/rules/planbook.stet)):
+
+- **Each month from this one to the last deadline appears once,** in order. The busy ones are just those that you chose, and they get no hours.
+- **It's enough.** If a license has free months, they hold its shortfall, and the hours that each of its minimums lacks. No hour is set aside for two subjects.
+- **It asks only for what some license lacks.** A month has hours, or a subject, only if it's free for a license that lacks them, so nothing is planned once every license is complete. The total is at most the sum of the shortfalls, and each license in its turn adds the fewest hours that it can to those already planned. That isn't always the smallest plan overall.
+
+The logbook ([logbook.stet](site/src/rules/logbook.stet), [checks.stet](site/src/rules/checks.stet)):
+
+- **It saves a license or a course just if it passes the checks.** A license needs a name of its own, a deadline that isn't before its start, and a total above 0. Its minimums each need a different subject and some hours, and have to fit in the total. A course needs hours, and a title that no other has on that day.
+- **No change gives a sound log a fault,** a repeated id, or two spellings of one subject. That includes Undo.
+- **A log that's read has no repeated id, and one spelling of each subject.** Faults are found in it just if something fails the checks.
+- **The course form never accepts a day that hasn't come.**
+- **No handler replaces the whole log** unless you've said yes in a dialog, or it has found none of your own work there. What counts as your own work is only tested, and this proof assumes Stet's model of a page.
+
+### Where the proofs stop
+
+They cover any answer that's returned, and don't rule out a panic. That the search for a placement always ends with an answer is only tested, on generated logs against a brute-force answer, and on a log of 600 courses.
+
+These are checked at run time: that each move of the search is allowed, that hours and dates are in range, and that no license caps courses taken in person.
+
+These are only tested:
+
+- A new course leaves no single minimum emptier than it was, and one that Undo puts back makes no shortfall larger.
+- Taking the plan's courses, in person, completes every license that has a free month. The plan spreads its hours evenly, and shares them between licenses.
+- Which names are the same, such as "ethics" and "Ethics", and which are blank. The proofs take that from [names.stet](site/src/rules/names.stet).
+- The page gives the rules its saved log, that log's standings and today's local date. A form gives them what was typed.
+- All that's drawn or downloaded: the cards, the list of faults, the diagram, and the report's order and CSV.
+- Saving, that a backup reads back whole, what Undo restores, and two tabs at once.
 
 ## What the brief left open
 
 - A license's minimums are part of its total. Its shortfall is the larger of the hours missing from the total and those missing from the minimums.
 - A course's hours may be split between subjects. If two placements fill the same need, earlier hours stay where they are.
 - A cycle includes its first day and its deadline. A course counts on the day that it was finished, which can't be in the future. The same title can't be logged twice on one day.
+- A saved log or a backup that fails the checks is still opened, so that nothing is lost. The page lists what to correct in place of the cards and the plan. One with a repeated id can't be read.
+- A saved course that's dated in the future gets a warning, but still counts, since it may be the clock that's wrong.
+- A subject keeps the spelling that the log already has for it. In a backup with several, the first wins, and licenses come before courses.
+- Undo is refused, with the reason, if what it would bring back fails the checks, as when you've logged that course again.
 - Courses taken in person can't be capped, so there's always a way to earn what's missing.
 - If every month before a deadline is busy, the page warns you, and doesn't plan in one.
 - The plan works in whole months. This month and a deadline's month each get a full share, however few days they have, and a future cycle that starts mid-month is planned from the next.
@@ -51,7 +81,7 @@ These are only tested too:
 
 ## The code
 
-- site/src/rules has the rules, with no vars or views. Start at tally.stet, whose type keeps the first two rules, and go on to allocate.stet, standing.stet and plan.stet.
+- site/src/rules has the rules, with no vars or views. Start at tally.stet, whose type keeps the first two rules, and go on to allocate.stet, standing.stet, plan.stet and logbook.stet.
 - site/src/state.stet has the saved logbook, and what follows from it.
 - site/src/views has each part of the page, with its styles and its tests.
 
