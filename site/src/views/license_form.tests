@@ -117,3 +117,12 @@ test "a complaint is scrolled into view on a small screen" {
   test_tabs.wait(1s)
   expect tab.bounding_box(css("#complaint")).y < 560.0
 }
+
+test "a cap that's typed as “4 h” isn't saved as no cap" {
+  tab = open_with([license_for(10, [], [(:self_study, 2)])], [course_of(10, [], :self_study)])
+  tab.click("Edit CPA")
+  tab.type("Self-study cap", "4 h")
+  tab.click("Add a minimum")
+  tab.click("Save")
+  expect remaining(tab) == ["8 h to go"]
+}
