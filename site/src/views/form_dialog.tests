@@ -1,0 +1,29 @@
+// What both forms have to do, in each of their fields.
+import test_tabs { BrowserTab, css }
+import ../visits { open_example }
+
+with test_tabs, Clock = visits.noon_on_january_8()
+
+// The button that opens a form, another that changes it, and a field for hours.
+const hours_fields: List<(Text, Text, Text)> = [
+  ("Edit State CPA", "Add a minimum", "Total hours"),
+  ("Edit State CPA", "Add a minimum", "Hours for subject 1"),
+  ("Edit State CPA", "Add a minimum", "Webinar cap"),
+  ("Edit State CPA", "Add a minimum", "Self-study cap"),
+  ("Edit State CPA", "Add a minimum", "Teaching cap"),
+  ("Edit Auditing Revenue", "Accepted by State CPA", "Credit hours"),
+]
+
+test "a form with hours that can't be read isn't saved, whatever she clicks first" {
+  set_time_limit(120s)
+  (opener, other, field) = hours_fields[each(0..hours_fields.size)]
+  tab = open_example()
+  before = tab.stored(:unsent, "logbook")
+  tab.click(opener)
+  for typo in ["4 h", "50%", "-1", "1001", "1.234"] {
+    tab.type(field, typo)
+    tab.click(other)
+    tab.click("Save")
+    expect tab.count(css("dialog")) == 1 and tab.stored(:unsent, "logbook") == before
+  }
+}
