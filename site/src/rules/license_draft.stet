@@ -2,12 +2,15 @@
 import unicode
 import ./checks { Problem }
 import ./course { Day, Format }
-import ./hours { Hours }
+import ./hours { Hours, figure, read_hours }
 import ./license { License, Minimum }
 import ./logbook { Logbook }
+import ./names { is_blank }
 
 pub data MinimumDraft { subject: Text = "", hours: Hours? = none }
-pub data CapDraft { key format: Format, hours: Hours? }
+
+// A blank cap means that there's none, so the text is kept to tell that from a mistake.
+pub data CapDraft { key format: Format, typed: Text }
 
 pub data LicenseDraft {
   id: Text,
@@ -46,9 +49,10 @@ pub fn LicenseDraft.for_next_cycle(license: License) -> LicenseDraft {
 }
 
 fn cap_drafts(caps: Map<Format, Hours>) -> List<CapDraft> {
-  Format.all
-    .filter(format => format != :live)
-    .map(format => CapDraft { format, hours: caps.get(format) })
+  Format.all.filter(format => format != :live).map(format => CapDraft {
+    format,
+    typed: caps.get(format).map(cap => figure(cap.units)) else "",
+  })
 }
 
 pub fn LicenseDraft.finish(self, book: Logbook) -> License {
@@ -59,7 +63,7 @@ pub fn LicenseDraft.finish(self, book: Logbook) -> License {
   starts_on = @starts_on else fail Problem { message: "Enter the day that the cycle starts." }
   due_on = @due_on else fail Problem { message: "Enter the deadline." }
   minimums = finish_minimums(@minimums, book.subjects())
-  caps = Map.of(@caps.filter_map(cap => (cap.format, try cap.hours)), cap => cap)
+  caps = finish_caps(@caps)
   license = License { id: @id, name, starts_on, due_on, required: @required else 0, minimums, caps }
   checks.check_terms(license)
   license
@@ -72,4 +76,16 @@ fn finish_minimums(rows: [MinimumDraft], known: [Text]) -> List<Minimum> {
     if subject.is_empty() and row.hours is none { return none }
     Minimum { subject, hours: row.hours else 0 }
   })
+}
+
+fn finish_caps(rows: [CapDraft]) -> Map<Format, Hours> {
+  var caps = Map<Format, Hours>()
+  for row in rows {
+    if is_blank(row.typed) { continue }
+    caps[row.format] = read_hours(row.typed) else fail Problem {
+      message: "{row.format.label} cap: enter hours from 0 to 1000, such as 12.25, or leave it blank.",
+    }
+  }
+
+  caps
 }

@@ -59,7 +59,7 @@ view LicenseForm(first: LicenseDraft) {
         for at, cap in @draft.caps {
           <label>
             "{cap.format.label} cap"
-            <input inputmode="decimal" placeholder="No cap" value={edit @draft.caps[at].hours}/>
+            <input inputmode="decimal" placeholder="No cap" value={edit @draft.caps[at].typed}/>
           </label>
         }
       </div>

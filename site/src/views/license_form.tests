@@ -123,6 +123,7 @@ test "a cap that's typed as “4 h” isn't saved as no cap" {
   tab.click("Edit CPA")
   tab.type("Self-study cap", "4 h")
   tab.click("Add a minimum")
-  tab.click("Save")
+  expect refusal(tab)
+    == "Self-study cap: enter hours from 0 to 1000, such as 12.25, or leave it blank."
   expect remaining(tab) == ["8 h to go"]
 }
