@@ -103,3 +103,15 @@ test "a subject that's left in its field is saved with the course" {
   tab.click("Save")
   expect subjects_of(tab, "State CPA")[2] == "Ethics 4 of 4: Met"
 }
+
+test "a form that was left open doesn't undo another tab's correction" {
+  first = open_example()
+  second = open_tab("/")
+  for tab in [first, second] { tab.click("Edit Red Flags in the Ledger") }
+
+  second.type("Credit hours", "1")
+  second.click("Save")
+  first.type("Sponsor", "Guild")
+  first.click("Save")
+  expect remaining(second)[0] == "26.5 h to go"
+}

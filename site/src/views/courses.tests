@@ -68,3 +68,13 @@ test "a course that a board had refused counts once she ticks it" {
   tab.click("Save")
   expect tab.is_visible("45 of 72 h counted")
 }
+
+test "Undo brings back what was deleted, even in a tab that had missed a change to it" {
+  tab = open_with([license_for(10)], [course_of(4, ["Tax"])])
+  newer = samples.saved_log([license_for(40)], [course_of(1, ["Tax"])])
+  tab.store(:unsent, "logbook", newer, is_heard: false)
+  tab.click(each("Edit CPA", "Edit In person Tax"))
+  tab.click("Delete")
+  tab.click("Undo")
+  expect remaining(tab) == ["39 h to go"]
+}

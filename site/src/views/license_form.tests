@@ -127,3 +127,15 @@ test "a cap that's typed as “4 h” isn't saved as no cap" {
     == "Self-study cap: enter hours from 0 to 1000, such as 12.25, or leave it blank."
   expect remaining(tab) == ["8 h to go"]
 }
+
+test "Undo doesn't replace a license that another tab has saved since" {
+  first = open_with([license_for(10)], [course_of(4)])
+  second = open_tab("/")
+  for tab in [first, second] { tab.click("Edit CPA") }
+
+  first.click("Delete")
+  second.type("Total hours", "40")
+  second.click("Save")
+  first.click("Undo")
+  expect remaining(second) == ["36 h to go"]
+}
