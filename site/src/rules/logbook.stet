@@ -138,8 +138,12 @@ pub fn Logbook.plan(self, today: Date, standings: [Standing]) -> Plan {
   Plan(pace.calendar(today, @last_deadline(today), @busy_months, @courses), standings)
 }
 
-// Replaces the course that has this id, or else logs a new one.
-pub fn Logbook.save_course(edit self, course: Course) {
+// Replaces the course that has this id, or else logs a new one. For an edit, `seen` is the course
+// as it was when she opened it.
+pub fn Logbook.save_course(edit self, course: Course, seen: Course? = none) {
+  // Nothing that she hasn't seen is overwritten.
+  claim every at, other in old @courses { other == seen or identical(@courses[at], other) }
+
   claim succeeds == is_valid_course(course, old @courses)
   claim if fails { identical(self, old self) }
 
@@ -200,7 +204,10 @@ pub fn Logbook.put_back(edit self, course: Course, at: Size) {
   @courses.insert(min(at, @courses.size), @respell(course))
 }
 
-pub fn Logbook.save_license(edit self, license: License) {
+pub fn Logbook.save_license(edit self, license: License, seen: License? = none) {
+  // Nothing that she hasn't seen is overwritten.
+  claim every at, other in old @licenses { other == seen or identical(@licenses[at], other) }
+
   claim succeeds == is_valid_license(license, old @licenses)
   claim if fails { identical(self, old self) }
   claim if succeeds {
