@@ -39,26 +39,27 @@ pub fn replace_book(next: Logbook) {
   @saved.set(next)
 }
 
-pub fn save_license(license: License) { @saved.change(it => it.save_license(license)) }
+pub fn save_license(license: License, seen: License?) {
+  @saved.change(it => it.save_license(license, seen: seen))
+}
 
 pub action delete_license(id: Text) {
   overlap if running
 
-  license = copy (@book.licenses.first_where(it => it.id == id) else return)
-  @saved.change(it => it.delete_license(id))
+  license = @saved.change(it => it.delete_license(id)) else return
   if await toasts.show_with_button("Deleted {license.name}.", "Undo") {
-    save_license(license) catch problem { refuse_undo(problem) }
+    save_license(license, none) catch problem { refuse_undo(problem) }
   }
 }
 
-pub fn save_course(course: Course) { @saved.change(it => it.save_course(course)) }
+pub fn save_course(course: Course, seen: Course?) {
+  @saved.change(it => it.save_course(course, seen: seen))
+}
 
 pub action delete_course(id: Text) {
   overlap if running
 
-  at = @book.courses.find_where(it => it.id == id) else return
-  course = copy @book.courses[at]
-  @saved.change(it => it.delete_course(id))
+  (course, at) = @saved.change(it => it.delete_course(id)) else return
   if await toasts.show_with_button("Deleted {course.title}.", "Undo") {
     @saved.change(it => it.put_back(course, at)) catch problem { refuse_undo(problem) }
   }

@@ -15,14 +15,26 @@ pub data CourseDraft {
   format: Format = :live,
   subjects: List<Text> = [],
   refused_by: List<Text> = [],
+  // The saved course, as it was when she opened it.
+  seen: Course? = none,
 }
 
-pub fn CourseDraft.from_course(take course: Course) -> CourseDraft {
-  Course { id, title, sponsor, taken_on, hours, format, subjects, refused_by } = take course
+pub fn CourseDraft.from_course(course: Course) -> CourseDraft {
+  Course { id, title, sponsor, taken_on, hours, format, subjects, refused_by } = course
 
   // A backup may list one subject twice.
   once_each = logbook.tidy_subjects(subjects, subjects)
-  CourseDraft { id, title, sponsor, taken_on, hours, format, subjects: once_each, refused_by }
+  CourseDraft {
+    id,
+    title,
+    sponsor,
+    taken_on,
+    hours,
+    format,
+    subjects: once_each,
+    refused_by,
+    seen: course,
+  }
 }
 
 pub fn CourseDraft.set_accepted(edit self, license_id: Str, is_accepted: Bool) {

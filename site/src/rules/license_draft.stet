@@ -20,6 +20,8 @@ pub data LicenseDraft {
   required: Hours? = none,
   minimums: List<MinimumDraft> = [MinimumDraft {}],
   caps: List<CapDraft>,
+  // The saved license, as it was when she opened it.
+  seen: License? = none,
 }
 
 pub fn LicenseDraft.new(id: Str) -> LicenseDraft { LicenseDraft { id, caps: cap_drafts(Map()) } }
@@ -33,6 +35,7 @@ pub fn LicenseDraft.from_license(license: License) -> LicenseDraft {
     required: license.required,
     minimums: license.minimums.map(it => MinimumDraft { subject: it.subject, hours: it.hours }),
     caps: cap_drafts(license.caps),
+    seen: license,
   }
 }
 

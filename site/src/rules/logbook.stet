@@ -2,7 +2,7 @@
 import json { Json }
 import time { Date }
 import unicode
-import ./checks { is_valid_course, is_valid_license }
+import ./checks { Problem, is_valid_course, is_valid_license }
 import ./course { Course }
 import ./license { License }
 import ./names { is_same_name }
@@ -144,7 +144,8 @@ pub fn Logbook.save_course(edit self, course: Course, seen: Course? = none) {
   // Nothing that she hasn't seen is overwritten.
   claim every at, other in old @courses { other == seen or identical(@courses[at], other) }
 
-  claim succeeds == is_valid_course(course, old @courses)
+  spec is_current = every other in old @courses { other.id != course.id or other == seen }
+  claim succeeds == (is_current and is_valid_course(course, old @courses))
   claim if fails { identical(self, old self) }
 
   claim if succeeds {
@@ -156,8 +157,13 @@ pub fn Logbook.save_course(edit self, course: Course, seen: Course? = none) {
   claim if succeeds { identical(@courses, (old self).courses_with(course)) }
   claim identical(self, Logbook { ..old self, courses: @courses })
 
+  if @courses.any(other => other.id == course.id and other != seen) { fail out_of_date("course") }
   checks.check_course(course, @courses)
   @courses = @courses_with(course)
+}
+
+fn out_of_date(noun: Str) -> Problem {
+  Problem { message: "Another tab has changed this {noun}. Open it again to see what's saved." }
 }
 
 fn Logbook.respell(self, course: Course) -> Course {
@@ -189,11 +195,16 @@ pub fn Logbook.standing_with(self, license: License, course: Course) -> Standing
   Standing(license, @courses_with(course))
 }
 
-pub fn Logbook.delete_course(edit self, id: Str) {
+// Returns the course and its position, for Undo.
+pub fn Logbook.delete_course(edit self, id: Str) -> (Course, Size)? {
+  claim result?.0 == (old @courses).first_where(course => course.id == id)
   claim @courses == (old @courses).filter(course => course.id != id)
   claim identical(self, Logbook { ..old self, courses: @courses })
 
+  at = try @courses.find_where(course => course.id == id)
+  deleted = copy @courses[at]
   @courses.retain(course => course.id != id)
+  (deleted, at)
 }
 
 // A deleted course returns to its old position, so that its hours are placed as they were. It's
@@ -208,7 +219,8 @@ pub fn Logbook.save_license(edit self, license: License, seen: License? = none) 
   // Nothing that she hasn't seen is overwritten.
   claim every at, other in old @licenses { other == seen or identical(@licenses[at], other) }
 
-  claim succeeds == is_valid_license(license, old @licenses)
+  spec is_current = every other in old @licenses { other.id != license.id or other == seen }
+  claim succeeds == (is_current and is_valid_license(license, old @licenses))
   claim if fails { identical(self, old self) }
   claim if succeeds {
     any saved in @licenses { is_respelled_license(saved, license) }
@@ -219,6 +231,10 @@ pub fn Logbook.save_license(edit self, license: License, seen: License? = none) 
   }
 
   claim identical(self, Logbook { ..old self, licenses: @licenses })
+
+  if @licenses.any(other => other.id == license.id and other != seen) {
+    fail out_of_date("license")
+  }
 
   var known = Spellings(@licenses, @courses)
   saved = known.respell_license(license)
@@ -231,11 +247,14 @@ pub fn Logbook.save_license(edit self, license: License, seen: License? = none) 
 }
 
 // Courses go on naming a deleted license that refused them, so that Undo brings all of it back.
-pub fn Logbook.delete_license(edit self, id: Str) {
+pub fn Logbook.delete_license(edit self, id: Str) -> License? {
+  claim result == (old @licenses).first_where(license => license.id == id)
   claim identical(@licenses, (old @licenses).filter(license => license.id != id))
   claim identical(self, Logbook { ..old self, licenses: @licenses })
 
+  deleted = copy @licenses.first_where(license => license.id == id)
   @licenses.retain(license => license.id != id)
+  deleted
 }
 
 pub fn Logbook.set_busy(edit self, month: Int, is_busy: Bool) {

@@ -3,10 +3,9 @@ import ./samples { SmallCourse, SmallLicense, course_of, license_for, saved_log 
 
 test "saving a course again replaces it where it was" {
   var book = Logbook()
-  for course in [course_of(1, ["Tax"]), course_of(2, ["Ethics"]), course_of(3, ["Tax"])] {
-    book.save_course(course)
-  }
+  for course in [course_of(1, ["Tax"]), course_of(2, ["Ethics"])] { book.save_course(course) }
 
+  book.save_course(course_of(3, ["Tax"]), seen: course_of(1, ["Tax"]))
   expect book.courses == [course_of(3, ["Tax"]), course_of(2, ["Ethics"])]
 }
 
@@ -58,15 +57,15 @@ fn take_step(edit book: Logbook, edit deleted: List<(Course, Size)>, step: Step)
     :save_course(id, title, small, is_shouted) => {
       course = small.course()
       subjects = course.subjects.map(it => if is_shouted { it.upper_ascii() } else { it })
-      book.save_course(Course { ..course, id: id.name, title: title.name, subjects })
+      seen = copy book.courses.first_where(it => it.id == id.name)
+      book.save_course(Course { ..course, id: id.name, title: title.name, subjects }, seen: seen)
     }
-    :save_license(id, name, rules) =>
-      book.save_license(License { ..rules.license(), id: id.name, name: name.name })
-    :delete_course(id) => if book.courses.find_where(it => it.id == id.name) is some(at) {
-      deleted.push((book.courses[at], at))
-      book.delete_course(id.name)
+    :save_license(id, name, rules) => {
+      seen = copy book.licenses.first_where(it => it.id == id.name)
+      book.save_license(License { ..rules.license(), id: id.name, name: name.name }, seen: seen)
     }
-    :delete_license(id) => book.delete_license(id.name)
+    :delete_course(id) => if book.delete_course(id.name) is some(gone) { deleted.push(gone) }
+    :delete_license(id) => _ = book.delete_license(id.name)
     :undo => if deleted.pop() is some((course, at)) { book.put_back(course, at) }
   }
 }

@@ -91,11 +91,12 @@ pub fn the_preview_is_what_gets_saved(
   book: Logbook,
   license: License,
   course: Course,
+  seen: Course?,
 ) -> ProofOnly<Bool> {
   claim if succeeds { result }
 
   var next = copy book
-  next.save_course(course)
+  next.save_course(course, seen: seen)
   (preview, saved) = (book.standing_with(license, course), Standing(license, next.courses))
   proof_only(identical(preview, saved))
 }

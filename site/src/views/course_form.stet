@@ -26,7 +26,7 @@ view CourseForm(first: CourseDraft) {
   live is_saved = state.book.courses.any(course => course.id == first.id)
 
   fn save() {
-    state.save_course(@draft.finish(state.book, state.today)) catch found {
+    state.save_course(@draft.finish(state.book, state.today), @draft.seen) catch found {
       @problem = found.message
       return
     }

@@ -112,6 +112,7 @@ test "a form that was left open doesn't undo another tab's correction" {
   second.type("Credit hours", "1")
   second.click("Save")
   first.type("Sponsor", "Guild")
-  first.click("Save")
+  expect visits.refusal(first)
+    == "Another tab has changed this course. Open it again to see what's saved."
   expect remaining(second)[0] == "26.5 h to go"
 }

@@ -23,7 +23,7 @@ view LicenseForm(first: LicenseDraft) {
   live is_saved = state.book.licenses.any(license => license.id == first.id)
 
   fn save() {
-    state.save_license(@draft.finish(state.book)) catch found {
+    state.save_license(@draft.finish(state.book), @draft.seen) catch found {
       @problem = found.message
       return
     }

@@ -139,3 +139,15 @@ test "Undo doesn't replace a license that another tab has saved since" {
   first.click("Undo")
   expect remaining(second) == ["36 h to go"]
 }
+
+test "a tab that had missed a change to a license can edit it once she has opened it again" {
+  tab = open_with([license_for(10)])
+  tab.store(:unsent, "logbook", samples.saved_log([license_for(40)]), is_heard: false)
+  tab.click("Edit CPA")
+  expect refusal(tab) == "Another tab has changed this license. Open it again to see what's saved."
+  tab.click("Cancel")
+  tab.click("Edit CPA")
+  tab.type("Name", "Ohio CPA")
+  tab.click("Save")
+  expect subjects_of(tab, "Ohio CPA") == ["Any subject 0 of 40: 40 h left"]
+}
