@@ -70,3 +70,18 @@ test "a saved log that can't be read is reported" {
   tab.store(:unsent, "logbook", ["\{", doubled][each(0..2)])
   expect tab.has_text(css(".alert"), "couldn't be read")
 }
+
+test "the example doesn't replace a log that this tab hadn't heard of" {
+  tab = open_tab("/")
+  tab.store(:unsent, "logbook", saved_log([license_for(10)]), is_heard: false)
+  tab.click("Explore an example")
+  expect remaining(tab) == ["10 h to go"]
+}
+
+test "a restore asks before it replaces a log that can't be read" {
+  tab = open_with([license_for(10)], [course_of(1), course_of(1)])
+  choose_backup(tab, saved_log([license_for(30)]))
+  expect remaining(tab).is_empty()
+  tab.click("Replace")
+  expect remaining(tab) == ["30 h to go"]
+}
