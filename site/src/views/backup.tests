@@ -85,3 +85,35 @@ test "a restore asks before it replaces a log that can't be read" {
   tab.click("Replace")
   expect remaining(tab) == ["30 h to go"]
 }
+
+fn click_if_shown(tab: BrowserTab, label: Str) {
+  if tab.count(css("button", text: label)) > 0 { tab.click(label) }
+}
+
+// When her log is stored, if it isn't the one that the tab began with.
+type Arrival = heard | unheard | during_the_question
+
+test "her log is replaced only if she agrees to a question about that log" {
+  set_time_limit(120s)
+  hers = [saved_log([license_for(10)]), saved_log([license_for(1), license_for(2)])][each(0..2)]
+  arrival = Arrival.all[each(0..3)]
+  tab = if each(true, false) { open_example() } else { open_tab("/") }
+  if each(true, false) { tab.store(:unsent, "logbook", saved_log([license_for(20)])) }
+  if arrival != :during_the_question {
+    tab.store(:unsent, "logbook", hers, is_heard: arrival == :heard)
+  }
+
+  control = each("Restore", "Explore an example", "Start my own log", "Erase everything")
+  if control == "Restore" {
+    choose_backup(tab, saved_log([license_for(30)]))
+  } else {
+    click_if_shown(tab, control)
+  }
+
+  if arrival == :during_the_question { tab.store(:unsent, "logbook", hers) }
+
+  // She declines a question about her log, and agrees to one about the log before it.
+  answers: List<Text> = if arrival == :heard { ["Cancel"] } else { ["Replace", "Erase"] }
+  for answer in answers { click_if_shown(tab, answer) }
+  expect tab.stored(:unsent, "logbook") == hers
+}
