@@ -2,7 +2,7 @@ import icons { Icon }
 import widgets/dialog
 import widgets/toasts
 import ./state
-import ./views/backup { BackupButtons, ExampleNotice }
+import ./views/backup { BackupButtons, ExampleNotice, UnreadableLog }
 import ./views/corrections { Corrections, PostdatedCourses }
 import ./views/course_form { CourseDialog }
 import ./views/courses { Courses }
@@ -14,9 +14,12 @@ import ./views/summary { Summary }
 import ./views/welcome { Welcome }
 
 // No handler replaces a log that holds her own work, unless she has agreed to that.
-claim before state.replace_book(_) {
+claim before state.replace_book(_, _) {
   dialog.confirm returned true or backup.has_own_work returned false
 }
+
+// That's decided of the log that's stored, and not of what this tab last heard.
+claim before backup.has_own_work() { state.catch_up called }
 
 view Page() {
   <div class="page">
@@ -31,11 +34,8 @@ view Page() {
     if state.book.is_example and not state.book.is_empty() { <ExampleNotice/> }
     <main>
       if state.is_unreadable {
-        <p class="alert danger">
-          "Your saved log couldn't be read. Restore a backup, or start again."
-        </p>
-      }
-      if state.book.is_empty() {
+        <UnreadableLog/>
+      } else if state.book.is_empty() {
         <Welcome/>
       } else if not state.faults.is_empty() {
         <Corrections/>

@@ -9,8 +9,10 @@ import ./rules/faults { faults_in }
 import ./rules/license { License }
 import ./rules/logbook { Logbook }
 
+const log_key = "logbook"
+
 // A training record should outlast a browser's crash, which is what this area is for.
-live saved = storage.slot("logbook", Logbook(), from_text: logbook.read, area: :unsent)
+live saved = storage.slot(log_key, Logbook(), from_text: logbook.read, area: :unsent)
 
 pub var today = local_today()
 
@@ -32,11 +34,29 @@ task follow_the_date {
   }
 }
 
-// An Undo that's still on offer belongs to the old logbook, so it's withdrawn.
-pub fn replace_book(next: Logbook) {
+pub fn stored_text() -> Text? { Storage.get(:unsent, log_key) }
+
+// A tab that was asleep may have missed another's saves. Returns the text that's stored now.
+pub fn catch_up() -> Text? {
+  @saved.read_again()
+  stored_text()
+}
+
+// `seen` is what catch_up gave before she was asked. Returns false if the log has changed since.
+pub fn replace_book(next: Logbook, seen: Text?) -> Bool {
+  if stored_text() != seen {
+    toasts.show("Another tab has just changed your log, so it was kept.", kind: :error)
+    return false
+  }
+
+  // An Undo that's still on offer belongs to the old logbook, so it's withdrawn.
   delete_license.stop()
   delete_course.stop()
   @saved.set(next)
+
+  // The slot doesn't write its default over text that it can't read.
+  if @is_unreadable and next == Logbook() { _ = Storage.set(:unsent, log_key, none) }
+  true
 }
 
 pub fn save_license(license: License, seen: License?) {

@@ -20,11 +20,16 @@ fn contents(book: Logbook) -> Text {
 
 // An empty log can be replaced without asking, and so can an example that hasn't been touched.
 fn has_own_work() -> Bool {
-  not state.book.is_empty() and state.book != example.logbook(state.today)
+  state.is_unreadable or (not state.book.is_empty() and state.book != example.logbook(state.today))
+}
+
+fn own_work() -> Text {
+  if state.is_unreadable { "your unreadable log" } else { "your {contents(state.book)}" }
 }
 
 pub fn explore_example() {
-  if not has_own_work() { state.replace_book(example.logbook(state.today)) }
+  seen = state.catch_up()
+  if not has_own_work() { _ = state.replace_book(example.logbook(state.today), seen) }
 }
 
 action restore(file: File) {
@@ -36,8 +41,9 @@ action restore(file: File) {
     return
   }
 
+  seen = state.catch_up()
   if has_own_work() {
-    detail = "Its {contents(book)} will take the place of your {contents(state.book)}."
+    detail = "Its {contents(book)} will take the place of {own_work()}."
     if not await dialog.confirm(
       "Restore this backup?",
       detail,
@@ -48,15 +54,15 @@ action restore(file: File) {
     }
   }
 
-  state.replace_book(book)
-  toasts.show("Restored {contents(book)}.", kind: :success)
+  if state.replace_book(book, seen) { toasts.show("Restored {contents(book)}.", kind: :success) }
 }
 
 action erase() {
   skip if running
 
+  seen = state.catch_up()
   if has_own_work() {
-    detail = "This removes {contents(state.book)} from this browser, and can't be undone."
+    detail = "This removes {own_work()} from this browser, and can't be undone."
     if not await dialog.confirm(
       "Erase the whole log?",
       detail,
@@ -67,7 +73,7 @@ action erase() {
     }
   }
 
-  state.replace_book(Logbook())
+  _ = state.replace_book(Logbook(), seen)
 }
 
 pub view BackupButtons() {
@@ -87,6 +93,28 @@ pub view BackupButtons() {
       <button class="ghost small danger" on.click={erase()}>"Erase everything"</button>
     }
   </div>
+}
+
+// This takes the place of the first screen, where anything that she added would replace the log.
+pub view UnreadableLog() {
+  fn download_text() {
+    text = state.stored_text() else return
+    Files.download(File([text], "credit-log-{state.today}-unreadable.json"))
+  }
+
+  <section class="stack">
+    <h1>"Your log needs repair."</h1>
+    <p class="alert danger">
+      "Your saved log couldn't be read. Download it before you restore a backup or start again, "
+      "since someone may be able to repair it."
+    </p>
+    <div class="row">
+      <button class="primary" on.click={download_text()}>
+        <Icon name={icons.download}/>"Download it as it is"
+      </button>
+      <button on.click={erase()}>"Start again"</button>
+    </div>
+  </section>
 }
 
 pub view ExampleNotice() {

@@ -95,15 +95,23 @@ type Arrival = heard | unheard | during_the_question
 
 test "her log is replaced only if she agrees to a question about that log" {
   set_time_limit(120s)
-  hers = [saved_log([license_for(10)]), saved_log([license_for(1), license_for(2)])][each(0..2)]
+  hers = [
+    saved_log([license_for(10)], [course_of(1)]),
+    saved_log([license_for(1), license_for(2)]),
+  ][each(0..2)]
   arrival = Arrival.all[each(0..3)]
-  tab = if each(true, false) { open_example() } else { open_tab("/") }
-  if each(true, false) { tab.store(:unsent, "logbook", saved_log([license_for(20)])) }
+  tab = match each(0..3) {
+    0 => open_tab("/")
+    1 => open_example()
+    else => open_with([license_for(20)])
+  }
+
   if arrival != :during_the_question {
     tab.store(:unsent, "logbook", hers, is_heard: arrival == :heard)
   }
 
-  control = each("Restore", "Explore an example", "Start my own log", "Erase everything")
+  control =
+    each("Restore", "Explore an example", "Start my own log", "Erase everything", "Start again")
   if control == "Restore" {
     choose_backup(tab, saved_log([license_for(30)]))
   } else {
@@ -113,7 +121,31 @@ test "her log is replaced only if she agrees to a question about that log" {
   if arrival == :during_the_question { tab.store(:unsent, "logbook", hers) }
 
   // She declines a question about her log, and agrees to one about the log before it.
-  answers: List<Text> = if arrival == :heard { ["Cancel"] } else { ["Replace", "Erase"] }
+  is_about_hers =
+    ["1 course", "unreadable"].any(words => tab.count(css("dialog"), showing: words) > 0)
+  answers: List<Text> = if is_about_hers { ["Cancel"] } else { ["Replace", "Erase"] }
   for answer in answers { click_if_shown(tab, answer) }
   expect tab.stored(:unsent, "logbook") == hers
+}
+
+test "a log that can't be read can be downloaded, and is kept until she agrees to start again" {
+  tab = open_tab("/")
+  tab.store(:unsent, "logbook", "half a log")
+  expect not tab.is_visible("Add a license")
+  tab.click("Download it as it is")
+  expect tab.downloads()[0].text() == "half a log"
+  tab.click("Start again")
+  tab.click("Erase")
+  expect tab.is_visible("Add a license")
+}
+
+test "work that the browser had no room for is kept if she decides not to erase it" {
+  tab = open_with([license_for(10)])
+  tab.set_storage_full(true)
+  tab.click("Edit CPA")
+  tab.type("Total hours", "40")
+  tab.click("Save")
+  tab.click("Erase everything")
+  tab.click("Cancel")
+  expect remaining(tab) == ["40 h to go"]
 }
