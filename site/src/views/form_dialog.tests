@@ -27,3 +27,24 @@ test "a form with hours that can't be read isn't saved, whatever she clicks firs
     expect tab.count(css("dialog")) == 1 and tab.stored(:unsent, "logbook") == before
   }
 }
+
+test "one Escape too many, to close the list of subjects, doesn't lose a new license" {
+  tab = open_example()
+  tab.click("Add a license")
+  tab.type("Name", "Ohio CPA")
+  tab.type("Subject 1", "eth")
+  tab.press("escape")
+  tab.press("escape")
+  expect tab.count(css("dialog.form-dialog")) == 1
+}
+
+test "the browser asks before a reload loses a course that it had no room to save" {
+  tab = open_example()
+  tab.set_storage_full(true)
+  tab.click("Log a course")
+  tab.type("Title", "Leases")
+  tab.type("Credit hours", "2")
+  tab.click("Save")
+  tab.reload()
+  expect tab.browser_messages() == ["Leave site?"]
+}
