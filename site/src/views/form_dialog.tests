@@ -48,3 +48,41 @@ test "the browser asks before a reload loses a course that it had no room to sav
   tab.reload()
   expect tab.browser_messages() == ["Leave site?"]
 }
+
+// The button that opens a form, one of its controls, and what to type there if it isn't clicked.
+const changes: List<(Text, Text, Text?)> = [
+  ("Add a license", "Name", "Ohio CPA"),
+  ("Add a license", "Deadline", "2027-12-31"),
+  ("Edit State CPA", "Subject 1", "Law"),
+  ("Edit State CPA", "Webinar cap", "4"),
+  ("Edit State CPA", "Remove subject 1", none),
+  ("Log a course", "Credit hours", "2"),
+  ("Log a course", "Could count as", "Ethics,"),
+  ("Edit Auditing Revenue", "Taken as", "Webinar"),
+  ("Edit Auditing Revenue", "Accepted by State CPA", none),
+]
+
+test "no change in a form is lost to Escape or a reload without a question" {
+  set_time_limit(120s)
+  (opener, control, typed) = changes[each(0..changes.size)]
+  tab = open_example()
+  tab.click(opener)
+  if typed is some(text) { tab.type(control, text) } else { tab.click(control) }
+  tab.press_in("Save", "escape")
+  expect tab.is_visible("Discard your changes?")
+  tab.click("Keep editing")
+  expect tab.is_visible("Save")
+  tab.reload()
+  expect tab.browser_messages() == ["Leave site?"]
+}
+
+test "nothing is asked if there's nothing to lose" {
+  tab = open_example()
+  opener = each("Add a license", "Edit State CPA", "Log a course", "Edit Auditing Revenue")
+  tab.click(opener)
+  tab.press("escape")
+  expect tab.count(css("dialog")) == 0
+  tab.click(opener)
+  tab.reload()
+  expect tab.browser_messages().is_empty()
+}
