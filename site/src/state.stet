@@ -1,5 +1,6 @@
 // The saved logbook, today's date, and what follows from them.
 import locale
+import router
 import storage
 import time { Date }
 import widgets/toasts
@@ -32,6 +33,13 @@ task follow_the_date {
     await sleep(1m)
     if local_today() != @today { @today = local_today() }
   }
+}
+
+// After a save has failed, the newest log is only in this tab.
+task guard_unsaved_log {
+  run while @saved.has_failed
+
+  await router.ask_before_leaving("Your latest changes couldn't be saved. Leave anyway?")
 }
 
 pub fn stored_text() -> Text? { Storage.get(:unsent, log_key) }

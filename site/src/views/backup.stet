@@ -32,9 +32,7 @@ pub fn explore_example() {
   if not has_own_work() { _ = state.replace_book(example.logbook(state.today), seen) }
 }
 
-action restore(file: File) {
-  skip if running
-
+fn restore(file: File) {
   text = await Files.read_text(file)
   book = logbook.read(text else "") else {
     toasts.show("That file isn't a Credit Log backup. Nothing was changed.", kind: :error)
@@ -77,12 +75,23 @@ action erase() {
 }
 
 pub view BackupButtons() {
+  var chosen: File? = none
+
+  // On a page that imports router, Stet declines a question that a FileButton's handler asks,
+  // saying that the page has changed. So a task asks it.
+  task restore_chosen {
+    run while @chosen is not none
+
+    await restore(@chosen else return)
+    @chosen = none
+  }
+
   <div class="row end">
     <uploads.FileButton
       class="ghost small"
       accept=".json"
       multiple={false}
-      on.files={for file in value { restore(file) }}
+      on.files={for file in value { @chosen = file }}
     >
       <Icon name={icons.upload}/>"Restore a backup"
     </uploads.FileButton>

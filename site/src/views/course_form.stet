@@ -43,6 +43,7 @@ view CourseForm(first: CourseDraft) {
     title={if @is_saved { "Edit course" } else { "New course" }}
     problem={@problem}
     can_delete={@is_saved}
+    is_changed={@draft != first}
     on.input={@problem = none}
     on.save={save()}
     on.delete={delete()}

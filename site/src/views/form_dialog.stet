@@ -1,18 +1,40 @@
+import router
 import widgets/dialog
 
-// The frame that both forms share. A click outside it does nothing, since that would lose whatever
-// has been typed.
+// The frame that both forms share. Only Cancel drops her changes without a question, so a click
+// outside it does nothing, and Escape or a reload asks first.
 pub view FormDialog(
   title: Str,
   problem: Str?,
   can_delete: Bool,
+  is_changed: Bool,
   on.input,
   on.save,
   on.delete,
   on.close,
   children: view(),
 ) {
-  <dialog.AlertDialog class="form-dialog" aria-label={title} on.close={on.close()}>
+  task guard_changes {
+    run while is_changed
+
+    await router.ask_before_leaving("Leave without saving?")
+  }
+
+  action escape() {
+    skip if running
+
+    if not is_changed
+        or await dialog.confirm(
+          "Discard your changes?",
+          accept: "Discard",
+          decline: "Keep editing",
+          is_destructive: true,
+        ) {
+      await on.close()
+    }
+  }
+
+  <dialog.AlertDialog class="form-dialog" aria-label={title} on.close={escape()}>
     <form on.input={on.input()} on.submit={on.save()}>
       <h2>{title}</h2>
       children()

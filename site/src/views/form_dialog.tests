@@ -36,6 +36,14 @@ test "one Escape too many, to close the list of subjects, doesn't lose a new lic
   tab.press("escape")
   tab.press("escape")
   expect tab.count(css("dialog.form-dialog")) == 1
+
+  // More of them only decline the question and ask it again.
+  for _ in 0..4 { tab.press("escape") }
+  tab.click("Keep editing")
+  expect tab.value("Name") == "Ohio CPA"
+  tab.press_in("Name", "escape")
+  tab.click("Discard")
+  expect tab.count(css("dialog")) == 0
 }
 
 test "the browser asks before a reload loses a course that it had no room to save" {

@@ -40,6 +40,7 @@ view LicenseForm(first: LicenseDraft) {
     title={if @is_saved { "Edit license" } else { "New license" }}
     problem={@problem}
     can_delete={@is_saved}
+    is_changed={@draft != first}
     on.input={@problem = none}
     on.save={save()}
     on.delete={delete()}
