@@ -151,3 +151,13 @@ test "a tab that had missed a change to a license can edit it once she has opene
   tab.click("Save")
   expect subjects_of(tab, "Ohio CPA") == ["Any subject 0 of 40: 40 h left"]
 }
+
+test "a minimum can't be called “Any subject”, which only courses of that name would fill" {
+  tab = open_with([license_for(8)], [course_of(8, ["Tax"])])
+  tab.click("Edit CPA")
+  tab.click("Add a minimum")
+  tab.type("Subject 1", "any subject")
+  tab.type("Hours for subject 1", "8")
+  tab.click("Save")
+  expect remaining(tab) == ["Complete"]
+}
