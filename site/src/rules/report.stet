@@ -76,9 +76,7 @@ pub fn entries(standing: Standing) -> List<Entry> {
   // Each subject has the hours that the card says it has earned.
   claim if checks.has_valid_terms(standing.license) {
     every row in standing.subjects {
-      if is_subject(row.subject) {
-        counted_under(result, row.subject) == row.required - row.missing
-      }
+      counted_under(result, row.subject) == row.required - row.missing
     }
   }
 
