@@ -2,7 +2,7 @@
 import ./course { Course }
 import ./hours { in_hours }
 import ./license { License }
-import ./names { is_blank, is_same_name }
+import ./names { elective_label, is_blank, is_same_name, over_cap_label }
 
 // What's wrong with a license or a course, as a sentence for the person who can correct it.
 pub data Problem { message: Text }
@@ -17,6 +17,8 @@ pub spec fn has_valid_terms(license: License) -> Bool {
 spec fn is_valid_minimum(license: License, at: Int) -> Bool {
   minimum = license.minimums[at]
   not is_blank(minimum.subject)
+    and not is_same_name(minimum.subject, elective_label)
+    and not is_same_name(minimum.subject, over_cap_label)
     and minimum.hours > 0
     and every other in license.minimums[..at] { not is_same_name(other.subject, minimum.subject) }
 }
@@ -74,6 +76,12 @@ pub fn check_terms(license: License) {
   for at, minimum in license.minimums {
     subject = minimum.subject
     if is_blank(subject) { fail Problem { message: "Each minimum needs a subject." } }
+    if is_same_name(subject, elective_label) or is_same_name(subject, over_cap_label) {
+      fail Problem {
+        message: "“{subject}” can't be a minimum. The page works those hours out, so remove that row.",
+      }
+    }
+
     if license.minimums[..at].any(other => is_same_name(other.subject, subject)) {
       fail Problem { message: "{subject} is listed twice." }
     }

@@ -41,7 +41,7 @@ pub spec fn counted_under(entries: [Entry], subject: Text) -> Int {
   entries.sum(entry => if entry.use == subject { entry.counted.units } else { 0 })
 }
 
-// A minimum that she has given one of these names would share its label with another use.
+// The checks keep a minimum from having the label of another use.
 pub spec fn is_subject(label: Text) -> Bool { label != "Any subject" and label != "Over a cap" }
 
 // The entry describes this course, and counts its hours under no subject that it doesn't cover.

@@ -2,6 +2,7 @@
 import ./checks
 import ./hours { Hundredths, in_hours }
 import ./license { License }
+import ./names
 import ./rulebook
 import ./standing { Standing }
 import ./tally { Credit }
@@ -11,8 +12,8 @@ pub type Use = minimum(subject: Text) | elective | over_cap
 pub fn Use.label(self) -> Text {
   match self {
     :minimum(subject) => subject
-    :elective => "Any subject"
-    :over_cap => "Over a cap"
+    :elective => names.elective_label
+    :over_cap => names.over_cap_label
   }
 }
 

@@ -4,6 +4,7 @@ import ./checks
 import ./course { Course, Format }
 import ./hours { Hundredths }
 import ./license { License }
+import ./names
 import ./rulebook
 import ./tally { Credit, Tally }
 
@@ -123,7 +124,7 @@ pub fn Standing.electives(self) -> Progress {
 
   proof counted_by_subject(@license, @credits)
   Progress {
-    subject: "Any subject",
+    subject: names.elective_label,
     required: max(@license.required.units - @subjects.sum(progress => progress.required), 0),
     missing: @shortfall - @subjects.sum(progress => progress.missing),
   }

@@ -158,6 +158,6 @@ test "a minimum can't be called “Any subject”, which only courses of that na
   tab.click("Add a minimum")
   tab.type("Subject 1", "any subject")
   tab.type("Hours for subject 1", "8")
-  tab.click("Save")
+  expect refusal(tab).starts_with("“any subject” can't be a minimum.")
   expect remaining(tab) == ["Complete"]
 }
