@@ -1,3 +1,4 @@
+import clock { FakeClock }
 import test_tabs { BrowserTab, css, open_tab }
 import ../rules/samples { course_of, license_for, saved_log }
 import ../visits { open_example, open_with, remaining }
@@ -148,4 +149,12 @@ test "work that the browser had no room for is kept if she decides not to erase 
   tab.click("Erase everything")
   tab.click("Cancel")
   expect remaining(tab) == ["40 h to go"]
+}
+
+test "she can erase her log and start again while the clock is reset to 1970"
+    with Clock = FakeClock { ms: 0 } {
+  tab = open_with([license_for(10)])
+  tab.click("Erase everything")
+  tab.click("Erase")
+  expect tab.is_visible("Add a license")
 }
