@@ -5,7 +5,11 @@ import ./hours { Hours }
 import ./license { License, Minimum }
 import ./logbook { Logbook }
 
-pub fn logbook(today: Date) -> Logbook {
+pub fn logbook(clock_date: Date) -> Logbook {
+  // The dates reach two years back and one ahead, and have to be Days even if the clock is wrong.
+  year = clock_date.year.clamp(1982, 2098)
+  today = if year == clock_date.year { clock_date } else { Date { year, month: 1, day: 1 } }
+
   var book = Logbook()
   for license in licenses(today) {
     book.save_license(license) catch _ { panic("the example's licenses are valid") }
