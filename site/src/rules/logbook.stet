@@ -58,6 +58,11 @@ pub fn read(text: Str) -> Logbook? {
     has_unique_ids(book) and spellings.agree(book.licenses, book.courses)
   }
 
+  // A log that decodes is refused only for a repeated id, and only its spellings are changed.
+  claim if json.try_decode<Logbook>(text) is some(stored) and has_unique_ids(stored) {
+    result is some(book) and identical(book, stored.respelled())
+  }
+
   book = try json.try_decode<Logbook>(text)
   if has_repeat(book.licenses.map(it => it.id)) or has_repeat(book.courses.map(it => it.id)) {
     return none
@@ -68,6 +73,7 @@ pub fn read(text: Str) -> Logbook? {
 
 fn Logbook.respelled(self) -> Logbook {
   claim spellings.agree(result.licenses, result.courses)
+  claim result.busy_months == @busy_months, result.is_example == @is_example
   claim result.licenses.size == @licenses.size, result.courses.size == @courses.size
   claim every at, license in result.licenses { is_respelled_license(license, @licenses[at]) }
   claim every at, course in result.courses { is_respelled_course(course, @courses[at]) }
@@ -210,6 +216,21 @@ pub fn Logbook.delete_course(edit self, id: Str) -> (Course, Size)? {
 // A deleted course returns to its old position, so that its hours are placed as they were. It's
 // refused if she has logged it again meanwhile.
 pub fn Logbook.put_back(edit self, course: Course, at: Size) {
+  spec is_gone = every other in old @courses { other.id != course.id }
+  claim succeeds == (not is_gone or is_valid_course(course, old @courses))
+  claim if succeeds and is_gone {
+    @courses.size == (old @courses).size + 1
+      and is_respelled_course(@courses[min(at, (old @courses).size)], course)
+  } else {
+    identical(self, old self)
+  }
+
+  claim every index, other in old @courses {
+    identical(@courses[if succeeds and is_gone and index >= at { index + 1 } else { index }], other)
+  }
+
+  claim identical(self, Logbook { ..old self, courses: @courses })
+
   if @courses.any(other => other.id == course.id) { return }
   checks.check_course(course, @courses)
   @courses.insert(min(at, @courses.size), @respell(course))
@@ -225,6 +246,8 @@ pub fn Logbook.save_license(edit self, license: License, seen: License? = none) 
   claim if succeeds {
     any saved in @licenses { is_respelled_license(saved, license) }
   }
+
+  claim every at, saved in @licenses { at < (old @licenses).size or saved.id == license.id }
 
   claim every at, other in old @licenses {
     other.id == license.id or identical(@licenses[at], other)
