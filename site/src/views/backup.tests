@@ -130,9 +130,9 @@ test "her log is replaced only if she agrees to a question about that log" {
 }
 
 test "a log that can't be read can be downloaded, and is kept until she agrees to start again" {
-  tab = open_tab("/")
+  tab = if each(true, false) { open_tab("/") } else { open_with([license_for(10)]) }
   tab.store(:unsent, "logbook", "half a log")
-  expect not tab.is_visible("Add a license")
+  expect not tab.is_visible("Add a license") and not tab.is_visible("Log a course")
   tab.click("Download it as it is")
   expect tab.downloads()[0].text() == "half a log"
   tab.click("Start again")
