@@ -25,7 +25,7 @@ view Page() {
   <div class="page">
     <header class="row">
       <span class="wordmark"><Icon name={icons.book_open_check}/>"Credit Log"</span>
-      if not state.book.is_empty() {
+      if not state.book.is_empty() and not state.is_unreadable {
         <button class="primary" on.click={course_form.open_new()}>
           <Icon name={icons.plus}/>"Log a course"
         </button>
