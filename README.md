@@ -9,6 +9,16 @@ It runs in the browser, with no server. It's written in Stet, whose pages are ex
     stet prove
     stet release        # writes the site to site/dist
 
+## Questions for the owner
+
+The brief doesn't settle these, and each can do harm as it stands.
+
+1. **Should part of a month get a smaller share?** 40 h due on May 1, with February to April busy, is planned as 20 h in January and 20 h in May, which has one day. And a cycle from January 9 to April 30 gets no plan on January 8, but a warning that no month is free. The alternative is to plan by days.
+2. **Should the plan be the smallest one?** A 4 h course in Ethics or Taxes may fill one license's Ethics, while another that can't count it lacks Ethics. The plan then asks for 4 h of each, though 4 h of Ethics would complete both. The alternative is to place hours with every license in view, so that a change to one could rearrange another's card.
+3. **Should an ended cycle be kept?** Start next cycle replaces its dates, so its audit report, and any warning that it ended short, are gone until you type them back. The alternative is to keep past cycles.
+4. **Should a saved course that's dated in the future count?** It does, under a warning, since it may be the clock that's wrong. So an edited backup can make a license "Complete" early. The alternative is to count it from its day.
+5. **Should a subject's capitals be correctable?** Once it's saved as "sec rules", typing "SEC Rules" changes nothing. The alternative is to respell it throughout the log.
+
 ## Using it
 
 1. **Add a license,** with its cycle, total hours, subject minimums, and any caps on self-study, webinars or teaching. Or explore the example, whose requirements are made up.
@@ -33,21 +43,21 @@ These are proved for any license and any log. [promises.stet](site/src/rules/pro
 The card and the audit report ([standing.stet](site/src/rules/standing.stet), [report.stet](site/src/rules/report.stet)):
 
 - **The hours left in a card's rows add up to its shortfall,** "Any subject" included. A cap's "used" is the smaller of the cap and the hours taken, and its "not counted" is the rest.
-- **The report lists each hour of the license's courses once,** with its course's title, date, sponsor and format. Its counted hours add up to the card's, in all and for each cap, so none is over a cap. They do for each subject too, unless the license fails the form's checks, or a subject is itself named "Any subject" or "Over a cap".
+- **The report lists each hour of the license's courses once,** with its course's title, date, sponsor and format. Its counted hours add up to the card's, in all and for each cap, so none is over a cap. They do for each subject too, unless the license fails the form's checks. Only the CSV shows the sponsor.
 
 The plan (`Logbook.plan`, in the terms of [planbook.stet](site/src/rules/planbook.stet)):
 
 - **Each month from this one to the last deadline appears once,** in order. The busy ones are just those that you chose, and they get no hours.
 - **It's enough.** If a license has free months, they hold its shortfall, and the hours that each of its minimums lacks. No hour is set aside for two subjects.
-- **It asks only for what some license lacks.** A month has hours, or a subject, only if it's free for a license that lacks them, so nothing is planned once every license is complete. The total is at most the sum of the shortfalls, and each license in its turn adds the fewest hours that it can to those already planned. That isn't always the smallest plan overall.
+- **It asks only for what some license lacks.** A month has hours, or a subject, only if it's free for a license that lacks them, so nothing is planned once every license is complete. The total is at most the sum of the shortfalls, and each license in its turn adds just enough to cover the rows on its card. That isn't always the smallest plan (question 2).
 
 The logbook ([logbook.stet](site/src/rules/logbook.stet), [checks.stet](site/src/rules/checks.stet)):
 
-- **It saves a license or a course just if it passes the checks.** A license needs a name of its own, a deadline that isn't before its start, and a total above 0. Its minimums each need a different subject and some hours, and have to fit in the total. A course needs hours, and a title that no other has on that day.
-- **No change gives a sound log a fault,** a repeated id, or two spellings of one subject. That includes Undo.
-- **A log that's read has no repeated id, and one spelling of each subject.** Faults are found in it just if something fails the checks.
+- **It saves a license or a course just if it passes the checks, and would overwrite only the version that you opened.** A license needs a name of its own, a deadline that isn't before its start, and a total above 0. Its minimums each need a different subject and some hours, and have to fit in the total. None may be named "Any subject" or "Over a cap". A course needs hours, and a title that no other has on that day.
+- **No change gives a sound log a fault,** a repeated id, or two spellings of one subject. That includes Undo, which puts a course back where it was and keeps the others.
+- **A log that's read has no repeated id, and one spelling of each subject.** Nothing else in the decoded log is changed. Faults are found in it just if something fails the checks.
 - **The course form never accepts a day that hasn't come.**
-- **No handler replaces the whole log** unless you've said yes in a dialog, or it has found none of your own work there. What counts as your own work is only tested, and this proof assumes Stet's model of a page.
+- **No handler calls `replace_book`,** as Restore, Erase and the example do, unless you've said yes in a dialog, or it has read the stored log and found none of your own work. What counts as your own work is only tested, as is keeping a log that changes while you're asked. This proof assumes Stet's model of a page, and wouldn't cover a new way to write the log from state.stet.
 
 ### Where the proofs stop
 
@@ -58,25 +68,28 @@ These are checked at run time: that each move of the search is allowed, that hou
 These are only tested:
 
 - A new course leaves no single minimum emptier than it was, and one that Undo puts back makes no shortfall larger.
-- Taking the plan's courses, in person, completes every license that has a free month. The plan spreads its hours evenly, and shares them between licenses.
+- Taking the plan's courses, in person and on each month's first day (or today), completes every license that has a free month. The plan spreads its hours evenly, and shares them between licenses.
 - Which names are the same, such as "ethics" and "Ethics", and which are blank. The proofs take that from [names.stet](site/src/rules/names.stet).
-- The page gives the rules its saved log, that log's standings and today's local date. A form gives them what was typed.
+- The page gives the rules its saved log, that log's standings and today's local date. A form gives them what was typed, and the version that it opened.
 - All that's drawn or downloaded: the cards, the list of faults, the diagram, and the report's order and CSV.
-- Saving, that a backup reads back whole, what Undo restores, and two tabs at once.
+- Saving, that a backup reads back whole, what Undo is given to restore, two tabs at once, and asking before unsaved work is lost.
 
 ## What the brief left open
 
 - A license's minimums are part of its total. Its shortfall is the larger of the hours missing from the total and those missing from the minimums.
 - A course's hours may be split between subjects. If two placements fill the same need, earlier hours stay where they are.
 - A cycle includes its first day and its deadline. A course counts on the day that it was finished, which can't be in the future. The same title can't be logged twice on one day.
-- A saved log or a backup that fails the checks is still opened, so that nothing is lost. The page lists what to correct in place of the cards and the plan. One with a repeated id can't be read.
-- A saved course that's dated in the future gets a warning, but still counts, since it may be the clock that's wrong.
+- A saved log or a backup that fails the checks is still opened, so that nothing is lost. The page lists what to correct in place of the cards and the plan.
+- A log that's damaged, or has a repeated id, can't be read. If it's the saved one, the page offers it as a download, and asks before replacing it, unless you save a form or press an Undo that was already open. A log with no licenses or courses is replaced without a question, busy months and all.
 - A subject keeps the spelling that the log already has for it. In a backup with several, the first wins, and licenses come before courses.
 - Undo is refused, with the reason, if what it would bring back fails the checks, as when you've logged that course again.
+- An edit is refused if another tab has changed that license or course since you opened it. If that tab deleted it, it's saved anew.
+- Cancel drops a form's changes, while Escape and a reload ask first. A reload also asks if the browser had no room for the last save.
+- In a course's subjects, a comma ends each one. Pick a subject that has a comma in it from the list.
 - Courses taken in person can't be capped, so there's always a way to earn what's missing.
 - If every month before a deadline is busy, the page warns you, and doesn't plan in one.
 - The plan works in whole months. This month and a deadline's month each get a full share, however few days they have, and a future cycle that starts mid-month is planned from the next.
-- Hours have two decimal places, and go up to 1,000. Dates run from 1980 to 2099.
+- Hours have two decimal places, and go up to 1,000. A blank cap means no cap, and one that can't be read is refused. Dates run from 1980 to 2099.
 - No hours carry over between cycles. For a yearly minimum within a longer cycle, add the year as a license of its own.
 
 ## The code
