@@ -21,6 +21,10 @@ pub fn open_with(licenses: List<License>, courses: List<Course> = []) -> Browser
   tab
 }
 
+pub fn click_if_shown(tab: BrowserTab, label: Str) {
+  if tab.count(css("button", text: label)) > 0 { tab.click(label) }
+}
+
 pub fn remaining(tab: BrowserTab) -> List<Text> { tab.texts(css("#licenses .remaining strong")) }
 
 // Each of a license's subjects, as in "Ethics 1 of 4: 3 h left".

@@ -1,7 +1,7 @@
 import clock { FakeClock }
 import test_tabs { BrowserTab, css, open_tab }
 import ../rules/samples { course_of, license_for, saved_log }
-import ../visits { open_example, open_with, remaining }
+import ../visits { click_if_shown, open_example, open_with, remaining }
 
 with test_tabs, Clock = visits.noon_on_january_8()
 
@@ -85,10 +85,6 @@ test "a restore asks before it replaces a log that can't be read" {
   expect remaining(tab).is_empty()
   tab.click("Replace")
   expect remaining(tab) == ["30 h to go"]
-}
-
-fn click_if_shown(tab: BrowserTab, label: Str) {
-  if tab.count(css("button", text: label)) > 0 { tab.click(label) }
 }
 
 // When her log is stored, if it isn't the one that the tab began with.

@@ -1,0 +1,56 @@
+import test_tabs { BrowserTab, css }
+import ./rules/samples { course_of, license_for, saved_log }
+import ./visits { click_if_shown, open_example, open_with, refusal, remaining }
+
+with test_tabs, Clock = visits.noon_on_january_8()
+
+const half_a_log = "half a log"
+
+fn fill_in_course(tab: BrowserTab, title: Str) {
+  tab.click("Log a course")
+  tab.type("Title", title)
+  tab.type("Credit hours", "2")
+}
+
+fn expect_half_a_log(tab: BrowserTab) {
+  expect tab.stored(:unsent, log_key) == half_a_log
+  click_if_shown(tab, "Cancel")
+  tab.click("Download it as it is")
+  expect tab.downloads().last()?.text() == half_a_log
+}
+
+test "a course form isn't saved over a log that has turned unreadable" {
+  tab = open_with([license_for(10)])
+  fill_in_course(tab, "Leases")
+  tab.store(:unsent, log_key, half_a_log)
+  expect refusal(tab).contains("can't be read")
+  expect tab.value("Title") == "Leases" and tab.value("Credit hours") == "2"
+  expect_half_a_log(tab)
+}
+
+test "a license form is refused while the log is unreadable, and saved once it's repaired" {
+  tab = open_with([license_for(10)])
+  tab.click("Edit CPA")
+  tab.type("Total hours", "40")
+  tab.store(:unsent, log_key, half_a_log)
+  expect refusal(tab).contains("can't be read") and tab.stored(:unsent, log_key) == half_a_log
+  tab.store(:unsent, log_key, saved_log([license_for(10)], [course_of(3)]))
+  expect refusal(tab) == "" and remaining(tab) == ["37 h to go"]
+}
+
+test "Undo doesn't write over a log that has turned unreadable" {
+  tab = open_with([license_for(10)], [Course { ..course_of(3), title: "Leases" }])
+  tab.click("Edit Leases")
+  tab.click("Delete")
+  tab.store(:unsent, log_key, half_a_log)
+  tab.click("Undo")
+  expect_half_a_log(tab)
+}
+
+test "the example can't be kept in place of a log that has turned unreadable" {
+  tab = open_example()
+  expect tab.is_visible("Keep it")
+  tab.store(:unsent, log_key, half_a_log)
+  expect not tab.is_visible("Keep it")
+  expect_half_a_log(tab)
+}
