@@ -1,4 +1,5 @@
-import test_tabs { BrowserTab, css }
+import json
+import test_tabs { BrowserTab, css, open_tab }
 import ./rules/samples { course_of, license_for, saved_log }
 import ./visits { click_if_shown, open_example, open_with, refusal, remaining }
 
@@ -52,5 +53,56 @@ test "the example can't be kept in place of a log that has turned unreadable" {
   expect tab.is_visible("Keep it")
   tab.store(:unsent, log_key, half_a_log)
   expect not tab.is_visible("Keep it")
+  expect_half_a_log(tab)
+}
+
+// Each way to change a part of the log. She presses `first`, and then `last` makes the change.
+table Writer     | first: Str           | last: Str {
+  save_license   | "Edit CPA"           | "Save"
+  delete_license | "Edit CPA"           | "Delete"
+  undo_license   | "Edit CPA,Delete"    | "Undo"
+  save_course    | "Edit Leases"        | "Save"
+  delete_course  | "Edit Leases"        | "Delete"
+  undo_course    | "Edit Leases,Delete" | "Undo"
+  set_busy       | ""                   | "July"
+  keep_example   | ""                   | "Keep it"
+}
+
+// It began as the example, but all that's in it is now hers.
+fn her_log() -> Logbook {
+  var log = Logbook()
+  log.save_license(License { ..license_for(20), id: "ea", name: "Agent" })
+  log.save_license(license_for(10))
+  for title in ["Leases", "Trusts"] { log.save_course(Course { ..course_of(3), id: title, title }) }
+  log.set_busy(10, true)
+  log.set_example(true)
+  log
+}
+
+fn open_ready_for(writer: Writer) -> BrowserTab {
+  tab = open_tab("/")
+  tab.store(:unsent, log_key, json.encode(her_log()))
+  for label in writer.first.split(',') {
+    if not label.is_empty() { tab.click(label) }
+  }
+
+  if writer == :save_license { tab.type("Total hours", "40") }
+  if writer == :save_course { tab.type("Credit hours", "4") }
+  tab
+}
+
+test "each change to an unreadable log is withdrawn, or refused with the reason" {
+  set_time_limit(120s)
+  writer = Writer.all[each(0..Writer.all.size)]
+  tab = open_ready_for(writer)
+  forms = tab.count(css("dialog form"))
+  tab.store(:unsent, log_key, half_a_log, is_heard: each(true, false))
+  if tab.is_visible(writer.last) {
+    tab.click(writer.last)
+    expect tab.stored(:unsent, log_key) == half_a_log
+    expect tab.has_text(css("form .alert, .toast"), "can't be read")
+  }
+
+  expect tab.count(css("dialog form")) == forms
   expect_half_a_log(tab)
 }
