@@ -80,7 +80,7 @@ These are only tested:
 - A course's hours may be split between subjects. If two placements fill the same need, earlier hours stay where they are.
 - A cycle includes its first day and its deadline. A course counts on the day that it was finished, which can't be in the future. The same title can't be logged twice on one day.
 - A saved log or a backup that fails the checks is still opened, so that nothing is lost. The page lists what to correct in place of the cards and the plan.
-- A log that's damaged, or has a repeated id, can't be read. If it's the saved one, the page offers it as a download, and asks before replacing it, unless you save a form or press an Undo that was already open. A log with no licenses or courses is replaced without a question, busy months and all.
+- A log that's damaged, or has a repeated id, can't be read. If it's the saved one, the page offers it as a download, and asks before replacing it. Until then Save, Delete, Undo and every other change is withdrawn, or refused with the reason. A refused form keeps what you typed. A log with no licenses or courses is replaced without a question, busy months and all.
 - A subject keeps the spelling that the log already has for it. In a backup with several, the first wins, and licenses come before courses.
 - Undo is refused, with the reason, if what it would bring back fails the checks, as when you've logged that course again.
 - An edit is refused if another tab has changed that license or course since you opened it. If that tab deleted it, it's saved anew.

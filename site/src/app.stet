@@ -31,7 +31,9 @@ view Page() {
         </button>
       }
     </header>
-    if state.book.is_example and not state.book.is_empty() { <ExampleNotice/> }
+    if state.book.is_example and not state.book.is_empty() and not state.is_unreadable {
+      <ExampleNotice/>
+    }
     <main>
       if state.is_unreadable {
         <UnreadableLog/>

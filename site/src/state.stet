@@ -58,8 +58,8 @@ pub fn replace_book(next: Logbook, seen: Text?) -> Bool {
   }
 
   // An Undo that's still on offer belongs to the old logbook, so it's withdrawn.
-  delete_license.stop()
-  delete_course.stop()
+  offer_license_back.stop()
+  offer_course_back.stop()
   @saved.set(next)
 
   // The slot doesn't write its default over text that it can't read.
@@ -67,29 +67,47 @@ pub fn replace_book(next: Logbook, seen: Text?) -> Bool {
   true
 }
 
-pub fn save_license(license: License, seen: License?) {
-  @saved.change(it => it.save_license(license, seen: seen))
+// Every other write goes through here. An unreadable log may hold her newest courses, and the slot
+// would replace it with the last one that it could read.
+fn change_book<R: Owned>(change: pure fn(edit Logbook) -> R fails Problem) -> R {
+  @saved.read_again()
+  if @is_unreadable {
+    fail Problem { message: "Your saved log can't be read, so nothing was changed." }
+  }
+
+  @saved.change(change)
 }
 
-pub action delete_license(id: Text) {
+pub fn save_license(license: License, seen: License?) {
+  change_book(it => it.save_license(license, seen: seen))
+}
+
+pub fn delete_license(id: Text) {
+  offer_license_back(change_book(it => it.delete_license(id)) else return)
+}
+
+action offer_license_back(license: License) {
   overlap if running
 
-  license = @saved.change(it => it.delete_license(id)) else return
   if await toasts.show_with_button("Deleted {license.name}.", "Undo") {
     save_license(license, none) catch problem { refuse_undo(problem) }
   }
 }
 
 pub fn save_course(course: Course, seen: Course?) {
-  @saved.change(it => it.save_course(course, seen: seen))
+  change_book(it => it.save_course(course, seen: seen))
 }
 
-pub action delete_course(id: Text) {
+pub fn delete_course(id: Text) {
+  (course, at) = change_book(it => it.delete_course(id)) else return
+  offer_course_back(course, at)
+}
+
+action offer_course_back(course: Course, at: Size) {
   overlap if running
 
-  (course, at) = @saved.change(it => it.delete_course(id)) else return
   if await toasts.show_with_button("Deleted {course.title}.", "Undo") {
-    @saved.change(it => it.put_back(course, at)) catch problem { refuse_undo(problem) }
+    change_book(it => it.put_back(course, at)) catch problem { refuse_undo(problem) }
   }
 }
 
@@ -97,6 +115,12 @@ fn refuse_undo(problem: Problem) {
   toasts.show("That can't be undone. {problem.message}", kind: :error)
 }
 
-pub fn set_busy(month: Int, is_busy: Bool) { @saved.change(it => it.set_busy(month, is_busy)) }
+fn refuse(problem: Problem) { toasts.show(problem.message, kind: :error) }
 
-pub fn keep_example() { @saved.change(it => it.set_example(false)) }
+pub fn set_busy(month: Int, is_busy: Bool) {
+  change_book(it => it.set_busy(month, is_busy)) catch problem { refuse(problem) }
+}
+
+pub fn keep_example() {
+  change_book(it => it.set_example(false)) catch problem { refuse(problem) }
+}

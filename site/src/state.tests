@@ -106,3 +106,17 @@ test "each change to an unreadable log is withdrawn, or refused with the reason"
   expect tab.count(css("dialog form")) == forms
   expect_half_a_log(tab)
 }
+
+test "looking at the stored log before a change keeps the work that there was no room for" {
+  tab = open_with([license_for(10)])
+  tab.set_storage_full(true)
+  for title in ["Leases", "Trusts"] {
+    fill_in_course(tab, title)
+    tab.click("Save")
+  }
+
+  tab.set_storage_full(false)
+  tab.click("July")
+  tab.reload()
+  expect remaining(tab) == ["6 h to go"]
+}

@@ -35,7 +35,11 @@ view CourseForm(first: CourseDraft) {
   }
 
   fn delete() {
-    state.delete_course(first.id)
+    state.delete_course(first.id) catch found {
+      @problem = found.message
+      return
+    }
+
     @opened = none
   }
 

@@ -32,7 +32,11 @@ view LicenseForm(first: LicenseDraft) {
   }
 
   fn delete() {
-    state.delete_license(first.id)
+    state.delete_license(first.id) catch found {
+      @problem = found.message
+      return
+    }
+
     @opened = none
   }
 
