@@ -147,6 +147,24 @@ test "work that the browser had no room for is kept if she decides not to erase 
   expect remaining(tab) == ["40 h to go"]
 }
 
+fn open_unsaved_example() -> BrowserTab {
+  tab = open_tab("/")
+  tab.set_storage_full(true)
+  tab.click("Explore an example")
+  tab.set_storage_full(false)
+  tab
+}
+
+test "a tab whose last save failed still notices that the log has turned unreadable" {
+  tab = open_unsaved_example()
+  tab.store(:unsent, "logbook", "half a log")
+  click_if_shown(tab, "Start my own log")
+  expect tab.stored(:unsent, "logbook") == "half a log"
+  tab.click("Start again")
+  tab.click("Erase")
+  expect tab.is_visible("Add a license")
+}
+
 test "she can erase her log and start again while the clock is reset to 1970"
     with Clock = FakeClock { ms: 0 } {
   tab = open_with([license_for(10)])
