@@ -79,22 +79,25 @@ fn her_log() -> Logbook {
   log
 }
 
-fn open_ready_for(writer: Writer) -> BrowserTab {
+fn open_ready_for(writer: Writer, was_full: Bool = false) -> BrowserTab {
   tab = open_tab("/")
   tab.store(:unsent, log_key, json.encode(her_log()))
+  tab.set_storage_full(was_full)
+  if was_full { tab.click("June") }
   for label in writer.first.split(',') {
     if not label.is_empty() { tab.click(label) }
   }
 
   if writer == :save_license { tab.type("Total hours", "40") }
   if writer == :save_course { tab.type("Credit hours", "4") }
+  tab.set_storage_full(false)
   tab
 }
 
 test "each change to an unreadable log is withdrawn, or refused with the reason" {
   set_time_limit(120s)
   writer = Writer.all[each(0..Writer.all.size)]
-  tab = open_ready_for(writer)
+  tab = open_ready_for(writer, was_full: each(false, true))
   forms = tab.count(css("dialog form"))
   tab.store(:unsent, log_key, half_a_log, is_heard: each(true, false))
   if tab.is_visible(writer.last) {

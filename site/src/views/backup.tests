@@ -87,6 +87,18 @@ test "a restore asks before it replaces a log that can't be read" {
   expect remaining(tab) == ["30 h to go"]
 }
 
+const replacers: List<Text> = [
+  "Restore", "Explore an example", "Start my own log", "Erase everything", "Start again",
+]
+
+fn start_replacing(tab: BrowserTab, control: Str) {
+  if control == "Restore" {
+    choose_backup(tab, saved_log([license_for(30)]))
+  } else {
+    click_if_shown(tab, control)
+  }
+}
+
 // When her log is stored, if it isn't the one that the tab began with.
 type Arrival = heard | unheard | during_the_question
 
@@ -107,14 +119,7 @@ test "her log is replaced only if she agrees to a question about that log" {
     tab.store(:unsent, "logbook", hers, is_heard: arrival == :heard)
   }
 
-  control =
-    each("Restore", "Explore an example", "Start my own log", "Erase everything", "Start again")
-  if control == "Restore" {
-    choose_backup(tab, saved_log([license_for(30)]))
-  } else {
-    click_if_shown(tab, control)
-  }
-
+  start_replacing(tab, replacers[each(0..replacers.size)])
   if arrival == :during_the_question { tab.store(:unsent, "logbook", hers) }
 
   // She declines a question about her log, and agrees to one about the log before it.
@@ -163,6 +168,22 @@ test "a tab whose last save failed still notices that the log has turned unreada
   tab.click("Start again")
   tab.click("Erase")
   expect tab.is_visible("Add a license")
+}
+
+test "after a failed save, it's still the stored log that she's asked about" {
+  set_time_limit(120s)
+  (hers, words) = [
+    (saved_log([license_for(10)], [course_of(1)]), "your 1 license and 1 course"),
+    (Text("half a log"), "your unreadable log"),
+  ][each(0..2)]
+  tab = open_unsaved_example()
+  tab.store(:unsent, "logbook", hers, is_heard: each(true, false))
+  for control in replacers {
+    start_replacing(tab, control)
+    expect tab.texts(css("dialog")).all(question => question.contains(words))
+    click_if_shown(tab, "Cancel")
+    expect tab.stored(:unsent, "logbook") == hers
+  }
 }
 
 test "she can erase her log and start again while the clock is reset to 1970"
