@@ -15,10 +15,15 @@ const log_key = "logbook"
 // A training record should outlast a browser's crash, which is what this area is for.
 live saved = storage.slot(log_key, Logbook(), from_text: logbook.read, area: :unsent)
 
+// After a failed save the slot keeps this tab's log, and no longer says if the stored one can be
+// read. So catch_up finds that out.
+var was_found_unreadable = false
+live other_tabs = storage.watch(log_key, on.outside_change: _ = catch_up())
+
 pub var today = local_today()
 
 pub live book = @saved.value
-pub live is_unreadable = @saved.is_unreadable
+pub live is_unreadable = @saved.is_unreadable or @was_found_unreadable
 pub live faults = faults_in(@book)
 pub live standings = @book.standings()
 pub live schedule = @book.plan(@today, @standings)
@@ -44,9 +49,13 @@ task guard_unsaved_log {
 
 pub fn stored_text() -> Text? { Storage.get(:unsent, log_key) }
 
+// It's none if the stored log can't be read.
+pub fn stored_book() -> Logbook? { logbook.read(stored_text() else return Logbook()) }
+
 // A tab that was asleep may have missed another's saves. Returns the text that's stored now.
 pub fn catch_up() -> Text? {
   @saved.read_again()
+  @was_found_unreadable = @saved.has_failed and stored_book() is none
   stored_text()
 }
 
@@ -64,13 +73,14 @@ pub fn replace_book(next: Logbook, seen: Text?) -> Bool {
 
   // The slot doesn't write its default over text that it can't read.
   if @is_unreadable and next == Logbook() { _ = Storage.set(:unsent, log_key, none) }
+  @was_found_unreadable = false
   true
 }
 
 // Every other write goes through here. An unreadable log may hold her newest courses, and the slot
 // would replace it with the last one that it could read.
 fn change_book<R: Owned>(change: pure fn(edit Logbook) -> R fails Problem) -> R {
-  @saved.read_again()
+  _ = catch_up()
   if @is_unreadable {
     fail Problem { message: "Your saved log can't be read, so nothing was changed." }
   }

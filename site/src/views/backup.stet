@@ -19,12 +19,20 @@ fn contents(book: Logbook) -> Text {
 }
 
 // An empty log can be replaced without asking, and so can an example that hasn't been touched.
-fn has_own_work() -> Bool {
-  state.is_unreadable or (not state.book.is_empty() and state.book != example.logbook(state.today))
+// After a failed save, this tab's log isn't the stored one, and either may be hers.
+fn own_book() -> Logbook? {
+  books = [state.book, state.stored_book() else Logbook()]
+  books.first_where(book => not book.is_empty() and book != example.logbook(state.today))
 }
 
+fn has_own_work() -> Bool { state.is_unreadable or own_book() is not none }
+
 fn own_work() -> Text {
-  if state.is_unreadable { "your unreadable log" } else { "your {contents(state.book)}" }
+  if not state.is_unreadable and own_book() is some(book) {
+    "your {contents(book)}"
+  } else {
+    "your unreadable log"
+  }
 }
 
 pub fn explore_example() {
