@@ -56,6 +56,16 @@ test "the example can't be kept in place of a log that has turned unreadable" {
   expect_half_a_log(tab)
 }
 
+test "keeping the example keeps a course that she added to it" {
+  tab = open_example()
+  fill_in_course(tab, "My own course")
+  tab.click("Save")
+  tab.click("Keep it")
+  expect tab.is_visible("My own course")
+  tab.reload()
+  expect tab.is_visible("My own course") and not tab.is_visible("Keep it")
+}
+
 // Each way to change a part of the log. She presses `first`, and then `last` makes the change.
 table Writer     | first: Str           | last: Str {
   save_license   | "Edit CPA"           | "Save"
