@@ -21,6 +21,9 @@ claim before state.replace_book(_, _) {
 // That's decided of the log that's stored, and not of what this tab last heard.
 claim before backup.has_own_work() { state.catch_up called }
 
+// The only other way to write the log is the one that leaves an unreadable log alone.
+claim never uses Storage.set except [state.replace_book, state.change_book]
+
 view Page() {
   <div class="page">
     <header class="row">

@@ -104,6 +104,26 @@ fn open_ready_for(writer: Writer, was_full: Bool = false) -> BrowserTab {
   tab
 }
 
+test "each change stores her log with just that part changed" {
+  set_time_limit(120s)
+  writer = Writer.all[each(0..Writer.all.size)]
+  var log = her_log()
+  (cpa, leases) = (copy log.licenses[1], copy log.courses[0])
+  match writer {
+    :save_license => log.save_license(License { ..cpa, required: 40 }, seen: cpa)
+    :delete_license => _ = log.delete_license(cpa.id)
+    :save_course => log.save_course(Course { ..leases, hours: 4 }, seen: leases)
+    :delete_course => _ = log.delete_course(leases.id)
+    :undo_license | :undo_course => {}
+    :set_busy => log.set_busy(7, true)
+    :keep_example => log.set_example(false)
+  }
+
+  tab = open_ready_for(writer)
+  tab.click(writer.last)
+  expect tab.stored(:unsent, log_key) == json.encode(log)
+}
+
 test "each change to an unreadable log is withdrawn, or refused with the reason" {
   set_time_limit(120s)
   writer = Writer.all[each(0..Writer.all.size)]
