@@ -24,6 +24,11 @@ pub fn license_for(
   }
 }
 
+// A license whose cycle began with 2026.
+pub fn license_due(required: Hours, due_on: Str, name: Str = "CPA") -> License {
+  License { id: name, name, starts_on: day("2026-01-01"), due_on: day(due_on), required }
+}
+
 // A course that was taken early in 2027.
 pub fn course_of(hours: Hours, subjects: List<Text> = [], format: Format = :live) -> Course {
   title = "{format.label} {subjects.join(" and ")}"

@@ -1,6 +1,7 @@
 import test_tabs { BrowserTab, css }
+import ../rules/course { Course }
 import ../rules/license { License }
-import ../rules/samples { course_of, day, license_for }
+import ../rules/samples { course_of, day, license_due, license_for }
 import ../visits { open_example, open_with }
 
 with test_tabs, Clock = visits.noon_on_january_8()
@@ -56,4 +57,32 @@ test "a deadline that passed earlier this month isn't flagged" {
   past = License { ..license_for(8), id: "past", name: "Past", due_on: day("2027-01-07") }
   tab = open_with([past, License { ..license_for(6), due_on: day("2027-01-20") }])
   expect details(tab, 1) == ["6 h any subject", "Jan 20: CPA"]
+}
+
+test "a deadline on the first of a month gives that month one day's share" {
+  tab = open_with([license_due(40, "2027-05-01")])
+  expect monthly(tab) == "39 h, Busy, Busy, Busy, 1 h" and tab.count(css(".alert")) == 0
+  expect tab.texts(css(".pace")) == ["By itself, 38.8 h a month for 1 free month and 1 day"]
+}
+
+test "half a month gets half a share, and doing January's leaves the others as they were" {
+  license = license_due(25, "2027-06-15")
+  tab = open_with([license])
+  expect monthly(tab) == "10 h, Busy, Busy, Busy, 10 h, 5 h"
+  expect tab.texts(css(".pace")) == ["By itself, 10 h a month for 2 free months and 15 days"]
+  course = Course { ..course_of(10), taken_on: day("2027-01-05") }
+  expect monthly(open_with([license], [course])) == "0 h, Busy, Busy, Busy, 10 h, 5 h"
+}
+
+test "a month that's a part for one license is whole for another" {
+  tab = open_with([license_due(40, "2027-05-01", "A"), license_due(60, "2027-06-30", "B")])
+  expect monthly(tab) == "39 h, Busy, Busy, Busy, 11 h, 10 h"
+  expect tab.texts(css(".pace"))[1] == "By itself, 20 h a month for 3 free months"
+}
+
+test "a license with only a part month free is given its deadline in place of a pace" {
+  tab = open_with([license_due(40, "2027-05-01")])
+  tab.click("January")
+  expect monthly(tab) == "Busy, Busy, Busy, Busy, 40 h"
+  expect tab.texts(css(".pace")) == ["By itself, 40 h by May 1"]
 }
