@@ -131,10 +131,34 @@ pub spec fn only_spreads(before: [Month], after: [Month], license: License) -> B
   }
 }
 
+// Shares are counted in days of the deadline's month. So for May 1, May has 1 and the others 31.
+spec fn whole_share(license: License) -> Int {
+  time.days_in_month(license.due_on.year, license.due_on.month)
+}
+
+spec fn share_of(month: Month, license: License) -> Int {
+  if not month.is_free_for(license) { return 0 }
+  if month_count(month.opens_on) == month_count(license.due_on) { return license.due_on.day }
+  whole_share(license)
+}
+
+// No month that was given hours is fuller, for its share, than another would be with an hour more.
+spec fn spreads_by_share(before: [Month], after: [Month], license: License) -> Bool {
+  after.size == before.size and every at, month in after {
+    month.planned == before[at].planned or every other in after {
+      if other.is_free_for(license) {
+        (month.logged + month.planned) * share_of(other, license)
+          <= (other.logged + other.planned + one_hour) * share_of(month, license)
+      }
+    }
+  }
+}
+
 // Adds an hour at a time to the lightest of the license's free months, until they hold the goal.
 // What's already logged weighs on a month too, so doing this month's share clears it.
 pub fn spread(edit months: List<Month>, license: License, goal: Hundredths) {
   claim only_spreads(old months, months, license), reaches(months, license, goal)
+  claim spreads_by_share(old months, months, license)
   claim planned_in(months, license) <= max(goal, planned_in(old months, license))
   claim if goal <= planned_in(old months, license) { identical(months, old months) }
 
@@ -171,8 +195,12 @@ pub data Pace { monthly: Hundredths, months: Int }
 // The pace for one license by itself, rounded up to a tenth of an hour. It's none if the license
 // has no free month left.
 pub fn pace_alone(months: [Month], standing: Standing) -> Pace? {
-  claim if result is some(pace) { pace.monthly * pace.months >= standing.shortfall }
-  claim if result is some(pace) { (pace.monthly - 10) * pace.months < standing.shortfall }
+  spec all_shares = months.sum(month => share_of(month, standing.license))
+  spec owed = standing.shortfall * whole_share(standing.license)
+  claim if result is some(pace) {
+    pace.monthly % 10 == 0 and (pace.monthly - 10) * all_shares < owed <= pace.monthly * all_shares
+  }
+
   claim (result?.months else 0) == months.count(month => month.is_free_for(standing.license))
   claim (result is not none) == has_free_month(months, standing.license)
 

@@ -1,6 +1,10 @@
+import time { Date, YearMonth }
 import ./course { Course }
 import ./hours { Figure }
-import ./samples { SmallCourse, SmallLicense, course_of, day, license_for }
+import ./samples {
+  AnyMonth, DaysOn, Halves, SmallCourse, SmallLicense, WinterCycle, course_of, day, halves,
+  license_for, winter_day,
+}
 
 // Plans the first half of 2027, from January 8.
 fn plan_for(licenses: [License], busy: [Int] = [], log: [Course] = []) -> Plan {
@@ -85,5 +89,50 @@ test "following the plan completes every license that has a free month" (
     if plan.months.any(month => month.is_free_for(license)) {
       expect Standing(license, log + courses_to_take(plan)).shortfall == 0
     }
+  }
+}
+
+// A slow model of the plan for licenses with no minimums, which finds their months day by day.
+fn plain_plan(standings: [Standing], today: Date, busy: [Int], logged: Int) -> Map<YearMonth, Int> {
+  var hours = Map<YearMonth, Int>()
+  for standing in standings {
+    due_on = standing.license.due_on
+    free = today.through(due_on)
+      .filter(it => (it == today or it.day == 1) and it >= standing.license.starts_on)
+      .filter(it => not busy.has(it.month))
+      .map(it => it.year_month())
+    var left = standing.shortfall - free.sum(month => hours.get(month) else 0)
+    while left > 0 {
+      piece = min(left, 100)
+      emptiest = free.min_by(month => {
+        load = (hours.get(month) else 0)
+          + piece
+          + if month == today.year_month() { logged } else { 0 }
+        days = month.first_day().through(month.last_day())
+
+        // Thousandths are fine enough to make no false tie.
+        (load * 1000 * days.size / days.count(it => it <= due_on), month)
+      }) else break
+
+      hours.get_or_insert(emptiest, 0) += piece
+      left -= piece
+    }
+  }
+
+  hours
+}
+
+test "each hour goes to the month that would then be least full for its share" (
+  cycles: [WinterCycle; 3],
+  days_on: DaysOn,
+  busy: [AnyMonth; 2],
+  length: Halves,
+) {
+  today = winter_day(days_on / 2)
+  course = Course { ..course_of(halves(length)), taken_on: today }
+  standings = cycles.map(it => Standing(it.license(), [course])).sorted_by(it => it.license.due_on)
+  expected = plain_plan(standings, today, busy, course.hours.units)
+  for month in Plan(pace.calendar(today, winter_day(160), busy, [course]), standings).months {
+    expect month.planned == (expected.get(month.opens_on.year_month()) else 0)
   }
 }

@@ -48,6 +48,25 @@ pub type Halves = Int where 0 <= it <= 9
 
 pub fn halves(count: Halves) -> Hours { Figure.units(count * 50) }
 
+// These run over a year's end and a leap day.
+pub type DaysOn = Int where 0 <= it <= 160
+
+pub fn winter_day(days: DaysOn) -> Day {
+  day("2027-11-25").plus_days(days) else panic("it's in 2027 or 2028")
+}
+
+pub data WinterCycle { from: DaysOn, to: DaysOn, quarter_hours: u8 }
+
+pub fn WinterCycle.license(self) -> License {
+  License {
+    ..license_for(Figure.units(Int(@quarter_hours) * 25)),
+    starts_on: winter_day(min(@from, @to)),
+    due_on: winter_day(max(@from, @to)),
+  }
+}
+
+pub type AnyMonth = Int where 1 <= it <= 12
+
 pub data SmallCourse { length: Halves, topics: Set<Topic>, format: Format }
 
 pub fn SmallCourse.course(self) -> Course {
