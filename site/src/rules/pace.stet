@@ -1,4 +1,4 @@
-// Spreads hours evenly over the months that are free.
+// Spreads hours over the months that are free, by the share that each has.
 import time { Date }
 import ./course { Course }
 import ./hours { Hundredths }
@@ -154,7 +154,7 @@ spec fn spreads_by_share(before: [Month], after: [Month], license: License) -> B
   }
 }
 
-// Adds an hour at a time to the lightest of the license's free months, until they hold the goal.
+// Adds an hour at a time to the least full of the license's free months, until they hold the goal.
 // What's already logged weighs on a month too, so doing this month's share clears it.
 pub fn spread(edit months: List<Month>, license: License, goal: Hundredths) {
   claim only_spreads(old months, months, license), reaches(months, license, goal)
@@ -165,46 +165,91 @@ pub fn spread(edit months: List<Month>, license: License, goal: Hundredths) {
   var left = goal - planned_for(months, license)
   while left > 0 {
     invariant only_spreads(old months, months, license), planned_in(months, license) == goal - left
+    invariant spreads_by_share(old months, months, license)
 
-    at = lightest(months, license) else return
     hours = min(left, one_hour)
+    at = least_full(months, license, hours) else return
     months[at].planned += hours
     left -= hours
   }
 }
 
-// A tie goes to the earlier month.
-fn lightest(months: [Month], license: License) -> Int? {
+spec fn is_no_fuller(month: Month, other: Month, license: License, added: Int) -> Bool {
+  if other.is_free_for(license) {
+    (month.logged + month.planned + added) * share_of(other, license)
+      <= (other.logged + other.planned + added) * share_of(month, license)
+  }
+}
+
+// The month that would be least full for its share, with these hours. A tie goes to the earlier.
+fn least_full(months: [Month], license: License, hours: Hundredths) -> Int? {
   claim if result is some(at) { 0 <= at < months.size and months[at].is_free_for(license) }
   claim if result is none {
     every month in months { not month.is_free_for(license) }
   }
 
+  claim if result is some(at) {
+    every other in months { is_no_fuller(months[at], other, license, hours) }
+  }
+
   var best = try months.find_where(month => month.is_free_for(license))
   for at, month in months {
-    if month.is_free_for(license) and month.load() < months[best].load() { best = at }
+    invariant every other in months[..at] { is_no_fuller(months[best], other, license, hours) }
+
+    if not month.is_free_for(license) { continue }
+    (share, best_share) = (month.share_for(license), months[best].share_for(license))
+    if (month.load() + hours) * best_share < (months[best].load() + hours) * share {
+      prove every other in months[..at] { is_no_fuller(month, other, license, hours) } by {
+        no_fuller_is_transitive(month, months[best], other, license, hours)
+      }
+
+      best = at
+    }
   }
 
   best
 }
 
+proof fn no_fuller_is_transitive(a: Month, b: Month, c: Month, license: License, added: Int) {
+  require a.is_free_for(license), b.is_free_for(license)
+  require is_no_fuller(a, b, license, added), is_no_fuller(b, c, license, added)
+  claim is_no_fuller(a, c, license, added)
+}
+
 pub fn Month.load(self) -> Hundredths { @logged + @planned }
 
-pub data Pace { monthly: Hundredths, months: Int }
+fn Month.share_for(self, license: License) -> Int {
+  claim result == share_of(self, license)
+
+  if not @is_free_for(license) { return 0 }
+  due_on = license.due_on
+  if @opens_on.year_month() == due_on.year_month() { due_on.day } else { days_in_month(due_on) }
+}
+
+fn days_in_month(day: Date) -> Int { time.days_in_month(day.year, day.month) }
+
+// The hours to take each month, for so many whole months and the days of a part month.
+pub data Pace { monthly: Hundredths, months: Int, days: Int = 0 }
 
 // The pace for one license by itself, rounded up to a tenth of an hour. It's none if the license
 // has no free month left.
 pub fn pace_alone(months: [Month], standing: Standing) -> Pace? {
+  spec whole = whole_share(standing.license)
   spec all_shares = months.sum(month => share_of(month, standing.license))
-  spec owed = standing.shortfall * whole_share(standing.license)
   claim if result is some(pace) {
-    pace.monthly % 10 == 0 and (pace.monthly - 10) * all_shares < owed <= pace.monthly * all_shares
+    pace.monthly % 10 == 0
+      and (pace.monthly - 10) * all_shares < standing.shortfall * whole <= pace.monthly * all_shares
   }
 
-  claim (result?.months else 0) == months.count(month => month.is_free_for(standing.license))
+  claim if result is some(pace) {
+    0 <= pace.days < whole and pace.months * whole + pace.days == all_shares
+  }
+
   claim (result is not none) == has_free_month(months, standing.license)
 
-  free = months.count(month => month.is_free_for(standing.license))
-  if free == 0 { return none }
-  Pace { monthly: standing.shortfall.ceil_div(free * 10) * 10, months: free }
+  days = months.sum(month => month.share_for(standing.license))
+  if days == 0 { return none }
+  length = days_in_month(standing.license.due_on)
+  monthly = (standing.shortfall * length).ceil_div(days * 10) * 10
+  Pace { monthly, months: days / length, days: days % length }
 }

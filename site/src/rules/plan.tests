@@ -20,7 +20,7 @@ test "the hours are spread evenly over the months that aren't busy" {
 
 test "hours for a near deadline count toward a later one" {
   soon = License { ..license_for(8), due_on: day("2027-02-15") }
-  expect planned(plan_for([soon, license_for(12)])) == [400, 400, 100, 100, 100, 100]
+  expect planned(plan_for([soon, license_for(12)])) == [500, 300, 100, 100, 100, 100]
 }
 
 test "licenses share hours on the same subject, but not on different ones" {

@@ -4,7 +4,7 @@ import locale
 import time { Date }
 import ../rules/hours { Hundredths, figure, in_hours }
 import ../rules/license { License }
-import ../rules/pace { Month }
+import ../rules/pace { Month, Pace }
 import ../rules/standing { CapUse, Progress, Standing }
 import ../state
 
@@ -101,11 +101,21 @@ view OwnPace(standing: Standing, months: [Month]) {
   if pace.pace_alone(months, standing) is some(own) {
     <p class="pace">
       <Icon name={icons.footprints}/>
-      "By itself, {in_hours(own.monthly)} a month for {own.months.with_noun("free month", "free months")}"
+      "By itself, {describe(own, standing)}"
     </p>
   } else {
     <p class="pace danger">
       <Icon name={icons.triangle_alert}/>"No free month before the deadline"
     </p>
   }
+}
+
+fn describe(own: Pace, standing: Standing) -> Text {
+  if own.months == 0 {
+    deadline = locale.date(standing.license.due_on, :month_and_day)
+    return "{in_hours(standing.shortfall)} by {deadline}"
+  }
+
+  whole = "{in_hours(own.monthly)} a month for {own.months.with_noun("free month", "free months")}"
+  if own.days == 0 { whole } else { "{whole} and {own.days.with_noun("day", "days")}" }
 }
