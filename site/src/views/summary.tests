@@ -52,3 +52,14 @@ test "a license that's due today is still next, and still planned" {
   expect tab.texts(css("h1")) == ["CPA needs 7 h more by January 8, 2027."]
   expect tab.texts(css("dd"))[..2] == ["7 h", "2 h done so far"]
 }
+
+test "a cycle that starts later in its only free month is given the days to take its hours" {
+  license = License { ..license_for(10), starts_on: day("2027-01-15"), due_on: day("2027-04-30") }
+  tab = open_with([license])
+  expect tab.texts(css(".pace")) == ["Take 10 h from Jan 15 to Jan 31"]
+  expect tab.texts(css(".alert"))
+    == ["The plan leaves out CPA until its cycle starts. Take 10 h from Jan 15 to Jan 31."]
+  tab.click("January")
+  expect tab.texts(css(".pace")) == ["No free month before the deadline"]
+  expect tab.has_text(css(".alert"), "10 h for CPA, since no month is free before Apr 30, 2027.")
+}
