@@ -1,4 +1,5 @@
 import test_tabs { css }
+import zone
 import ../rules/license { License }
 import ../rules/samples { course_of, day, license_for }
 import ../visits { open_example, open_with }
@@ -62,4 +63,26 @@ test "a cycle that starts later in its only free month is given the days to take
   tab.click("January")
   expect tab.texts(css(".pace")) == ["No free month before the deadline"]
   expect tab.has_text(css(".alert"), "10 h for CPA, since no month is free before Apr 30, 2027.")
+}
+
+const turning_days: List<Text> = [
+  "2027-01-08", "2027-01-09", "2027-01-31", "2027-02-01", "2027-04-30", "2027-05-01", "2027-05-02",
+  "2027-05-20", "2027-06-01",
+]
+
+test "a cycle is planned, or is given its first and last free day, unless it has none" {
+  set_time_limit(120s)
+  from = each(0..turning_days.size)
+  (starts_on, due_on) = (day(turning_days[from]), day(turning_days[each(from..turning_days.size)]))
+  free = starts_on.through(due_on)
+    .filter(it => it.month is not 2..=4)
+    .map(it => zone.format("%b %-d", it.start_of_day()))
+  tab = open_with([License { ..license_for(5), starts_on, due_on }])
+  (card, warning) = (tab.texts(css(".pace")).join(""), tab.texts(css(".alert")).join(""))
+  expect card.contains("No free month") == free.is_empty()
+  expect warning.contains("no month is free") == free.is_empty()
+  if not free.is_empty() and not tab.is_visible("fills 5 h of need") {
+    advice = "Take 5 h from {free[0]} to {free[free.size - 1]}"
+    expect card == advice and warning.ends_with("{advice}.")
+  }
 }
