@@ -2,6 +2,7 @@
 import icons { Icon }
 import locale
 import time { Date }
+import ../rules/free_days { FreeDays, free_days }
 import ../rules/hours { Hundredths, figure, in_hours }
 import ../rules/license { License }
 import ../rules/pace { Month, Pace }
@@ -103,6 +104,8 @@ view OwnPace(standing: Standing, months: [Month]) {
       <Icon name={icons.footprints}/>
       "By itself, {describe(own, standing)}"
     </p>
+  } else if free_days(months, standing.license) is some(free) {
+    <p class="pace"><Icon name={icons.footprints}/>{when_to_take(standing, free)}</p>
   } else {
     <p class="pace danger">
       <Icon name={icons.triangle_alert}/>"No free month before the deadline"
@@ -118,4 +121,11 @@ fn describe(own: Pace, standing: Standing) -> Text {
 
   whole = "{in_hours(own.monthly)} a month for {own.months.with_noun("free month", "free months")}"
   if own.days == 0 { whole } else { "{whole} and {own.days.with_noun("day", "days")}" }
+}
+
+// For a license that isn't in the plan yet, whose free days are all in one month.
+pub fn when_to_take(standing: Standing, free: FreeDays) -> Text {
+  first = locale.date(free.first, :month_and_day)
+  last = locale.date(free.last, if free.last.year == state.today.year { :month_and_day } else { :medium })
+  "Take {in_hours(standing.shortfall)} from {first} to {last}"
 }

@@ -1,9 +1,11 @@
 // The top of the page: what's next, a few totals, and whatever the plan can't fix.
 import locale
+import ../rules/free_days { free_days }
 import ../rules/hours { in_hours }
 import ../rules/pace
 import ../rules/standing { Standing }
 import ../state
+import ./license_card { when_to_take }
 
 live running = state.standings.filter(standing => standing.license.due_on >= state.today)
 live unfinished = @running.filter(standing => standing.shortfall > 0)
@@ -74,6 +76,8 @@ view Warning(standing: Standing) {
   <p class="alert danger">
     if standing.license.due_on < state.today {
       "{name} ended {gap} short on {deadline}. Log any courses you left out, or ask its board."
+    } else if free_days(state.schedule.months, standing.license) is some(free) {
+      "The plan leaves out {name} until its cycle starts. {when_to_take(standing, free)}."
     } else {
       "The plan leaves out {gap} for {name}, since no month is free before {deadline}. "
       "Free a month below, or fit them in anyway."

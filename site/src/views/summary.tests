@@ -65,6 +65,11 @@ test "a cycle that starts later in its only free month is given the days to take
   expect tab.has_text(css(".alert"), "10 h for CPA, since no month is free before Apr 30, 2027.")
 }
 
+test "days in another year are given with that year" {
+  license = License { ..license_for(10), starts_on: day("2028-01-15"), due_on: day("2028-04-30") }
+  expect open_with([license]).texts(css(".pace")) == ["Take 10 h from Jan 15 to Jan 31, 2028"]
+}
+
 const turning_days: List<Text> = [
   "2027-01-08", "2027-01-09", "2027-01-31", "2027-02-01", "2027-04-30", "2027-05-01", "2027-05-02",
   "2027-05-20", "2027-06-01",

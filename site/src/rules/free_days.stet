@@ -1,0 +1,43 @@
+// The days that she has for a license: those of its cycle, from today on, outside her busy months.
+import time { Date }
+import ./license { License }
+import ./pace { Month, month_count }
+
+pub data FreeDays { first: Date, last: Date }
+
+spec fn is_free_day(day: Date, month: Month, license: License) -> Bool {
+  license.starts_on <= day <= license.due_on
+    and not month.is_busy
+    and month.opens_on <= day
+    and month_count(day) == month_count(month.opens_on)
+}
+
+// These include the rest of a month that its cycle starts in, which the plan doesn't use yet.
+pub fn free_days(months: [Month], license: License) -> FreeDays? {
+  claim every month in months {
+    every day: Date {
+      if is_free_day(day, month, license) { result is some(free) and free.first <= day <= free.last }
+    }
+  }
+
+  claim if result is some(free) {
+    (any month in months { is_free_day(free.first, month, license) })
+      and any month in months { is_free_day(free.last, month, license) }
+  }
+
+  parts = months.filter_map(month => free_days_in(month, license))
+  FreeDays { first: try parts.map(it => it.first).min(), last: try parts.map(it => it.last).max() }
+}
+
+fn free_days_in(month: Month, license: License) -> FreeDays? {
+  claim every day: Date {
+    is_free_day(day, month, license) == (result is some(free) and free.first <= day <= free.last)
+  }
+
+  claim if result is some(free) { free.first <= free.last }
+
+  first = max(month.opens_on, license.starts_on)
+  last = min(month.opens_on.year_month().last_day(), license.due_on)
+  if month.is_busy or last < first { return none }
+  FreeDays { first, last }
+}
