@@ -1,7 +1,8 @@
 import test_tabs { css }
 import zone
+import ../rules/hours { Hours }
 import ../rules/license { License }
-import ../rules/samples { course_of, day, license_for }
+import ../rules/samples { course_of, day, license_due, license_for }
 import ../visits { open_example, open_with }
 
 with test_tabs, Clock = visits.noon_on_january_8()
@@ -90,4 +91,15 @@ test "a cycle is planned, or is given its first and last free day, unless it has
     advice = "Take 5 h from {free[0]} to {free[free.size - 1]}"
     expect card == advice and warning.ends_with("{advice}.")
   }
+}
+
+fn warnings_for_may_1(required: Hours) -> List<Text> {
+  tab = open_with([license_due(required, "2027-05-01")])
+  tab.click("January")
+  tab.texts(css(".alert"))
+}
+
+test "more than 8 h on her one free day gets a warning" {
+  expect warnings_for_may_1(40) == ["CPA needs 40 h in 1 free day, which is more than 8 h a day."]
+  expect warnings_for_may_1(8).is_empty() and warnings_for_may_1(8.01).size == 1
 }
