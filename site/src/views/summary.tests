@@ -1,6 +1,6 @@
 import test_tabs { css }
 import zone
-import ../rules/hours { Hours }
+import ../rules/hours { Figure, Hours }
 import ../rules/license { License }
 import ../rules/samples { course_of, day, license_due, license_for }
 import ../visits { open_example, open_with }
@@ -102,4 +102,25 @@ fn warnings_for_may_1(required: Hours) -> List<Text> {
 test "more than 8 h on her one free day gets a warning" {
   expect warnings_for_may_1(40) == ["CPA needs 40 h in 1 free day, which is more than 8 h a day."]
   expect warnings_for_may_1(8).is_empty() and warnings_for_may_1(8.01).size == 1
+}
+
+test "a planned license gets a warning just if it lacks more than 8 h for each free day" {
+  set_time_limit(120s)
+  starts_on = day(each("2026-01-01", "2027-01-15", "2027-03-10"))
+  due_on = day(each("2027-05-01", "2027-05-31", "2027-06-15"))
+  days = starts_on.through(due_on).count(it => it >= day("2027-01-08") and it.month is not 2..=4)
+  earned = if starts_on < day("2027-01-04") { 300 } else { 0 }
+  licenses = [("Full", 0), ("Over", 1)].map(((name, extra)) => {
+    License {
+      id: name,
+      name,
+      starts_on,
+      due_on,
+      required: Figure.units(earned + days * 800 + extra),
+    }
+  })
+
+  expect open_with(licenses, [course_of(3)]).texts(css(".alert")) == [
+    "Over needs {days * 8}.01 h in {days.with_noun("free day", "free days")}, which is more than 8 h a day.",
+  ]
 }
