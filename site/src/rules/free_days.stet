@@ -1,9 +1,14 @@
 // The days that she has for a license: those of its cycle, from today on, outside her busy months.
 import time { Date }
+import ./hours { Hundredths }
 import ./license { License }
 import ./pace { Month, month_count }
 
-pub data FreeDays { first: Date, last: Date }
+pub const full_day: Hundredths = 800
+
+pub data FreeDays { first: Date, last: Date, count: Int }
+
+pub fn FreeDays.can_hold(self, hours: Hundredths) -> Bool { hours <= @count * full_day }
 
 spec fn is_free_day(day: Date, month: Month, license: License) -> Bool {
   license.starts_on <= day <= license.due_on
@@ -26,7 +31,7 @@ pub fn free_days(months: [Month], license: License) -> FreeDays? {
   }
 
   parts = months.filter_map(month => free_days_in(month, license))
-  FreeDays { first: try parts.map(it => it.first).min(), last: try parts.map(it => it.last).max() }
+  FreeDays { first: try parts.map(it => it.first).min(), last: try parts.map(it => it.last).max(), count: parts.sum(it => it.count) }
 }
 
 fn free_days_in(month: Month, license: License) -> FreeDays? {
@@ -39,5 +44,5 @@ fn free_days_in(month: Month, license: License) -> FreeDays? {
   first = max(month.opens_on, license.starts_on)
   last = min(month.opens_on.year_month().last_day(), license.due_on)
   if month.is_busy or last < first { return none }
-  FreeDays { first, last }
+  FreeDays { first, last, count: Int(last.day) - first.day + 1 }
 }

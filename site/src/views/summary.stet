@@ -1,6 +1,6 @@
 // The top of the page: what's next, a few totals, and whatever the plan can't fix.
 import locale
-import ../rules/free_days { free_days }
+import ../rules/free_days { free_days, full_day }
 import ../rules/hours { in_hours }
 import ../rules/pace
 import ../rules/standing { Standing }
@@ -36,6 +36,8 @@ pub view Summary() {
         <p class="alert warning">
           "{standing.license.name} is complete, but its next cycle isn't being counted yet."
         </p>
+      } else {
+        <TooFewDays standing={standing}/>
       }
     }
   </section>
@@ -83,4 +85,16 @@ view Warning(standing: Standing) {
       "Free a month below, or fit them in anyway."
     }
   </p>
+}
+
+view TooFewDays(standing: Standing) {
+  free = free_days(state.schedule.months, standing.license) else return
+
+  if not free.can_hold(standing.shortfall) {
+    <p class="alert danger">
+      "{standing.license.name} needs {in_hours(standing.shortfall)} "
+      "in {free.count.with_noun("free day", "free days")}, "
+      "which is more than {in_hours(full_day)} a day."
+    </p>
+  }
 }
