@@ -60,3 +60,16 @@ test "a license with no courses says so" {
   tab.click("Close")
   expect tab.count(css("dialog")) == 0
 }
+
+const texas_society = "Texas Society of Certified Public Accountants"
+
+test "a row names its course's sponsor, if it has one, on screen and in print" {
+  leases = Course { ..course_of(3), id: "leases", title: "Leases", sponsor: texas_society }
+  tab = open_with([license_for(10)], [leases, Course { ..course_of(2), title: "Trusts" }])
+  tab.click("Where the hours went for CPA")
+  tab.set_printing(each(false, true))
+  expect tab.texts(css("dialog tbody tr")) == [
+    "Leases {texas_society} Jan 4, 2027 In person Any subject 3",
+    "Trusts Jan 4, 2027 In person Any subject 2",
+  ]
+}
