@@ -1,5 +1,5 @@
 import test_tabs { BrowserTab, css }
-import ../rules/course { Course }
+import ../rules/course { Course, Format }
 import ../rules/samples { course_of, license_for }
 import ../visits { open_with }
 
@@ -72,4 +72,30 @@ test "a row names its course's sponsor, if it has one, on screen and in print" {
     "Leases {texas_society} Jan 4, 2027 In person Any subject 3",
     "Trusts Jan 4, 2027 In person Any subject 2",
   ]
+}
+
+test "each row says all that its entry does, with nothing cut off, on a screen or on paper" {
+  set_time_limit(120s)
+  names: List<Text> = [texas_society, "{texas_society} and the {texas_society}", "W".repeat(70)]
+  courses = List.filled_by(9, at => Course {
+    ..course_of(10.25, [names[0]], Format.all[at % 4]),
+    id: "{at}",
+    title: "{at}{names[at / 3]}",
+    sponsor: names[at % 3],
+  })
+
+  license = license_for(100, [(names[0], 20)])
+  tab = open_with([license], courses)
+  tab.click("Where the hours went for CPA")
+
+  // An A4 sheet has 718 pixels between its margins.
+  (width, is_printing) = each((1280, false), (360, false), (718, true))
+  tab.resize(width, 4000)
+  tab.set_printing(is_printing)
+  rows = report.entries(Standing(license, courses)).map(it => {
+    "{it.title} {it.sponsor} Jan 4, 2027 {it.format} {it.use} {figure(it.hours.units)}"
+  })
+
+  expect tab.texts(css("dialog tbody tr")) == rows
+  expect not tab.overflows_horizontally(css("dialog, dialog div:has(table), dialog tbody *"))
 }
