@@ -50,7 +50,7 @@ pub view LedgerDialog() {
 
 view Entries(standing: Standing) {
   live columns = [
-    data_table.column("title", "Course", width: 280, cell_class: "wrap"),
+    data_table.column("title", "Course and sponsor", width: 280, cell_class: "wrap"),
     data_table.column("date", "Finished", width: 150),
     data_table.column("format", "Format", width: 115),
     data_table.column("use", "Counts as", width: 160, cell_class: "wrap"),
@@ -67,6 +67,9 @@ view Entries(standing: Standing) {
   <data_table.Table table={@table} label="Hours by course">
     view cell(entry, field) {
       match field {
+        "title" => <div class="course">
+          <span>{entry.title}</span><small>{entry.sponsor}</small>
+        </div>
         "date" => "{locale.date(entry.date)}"
         "hours" => "{figure(entry.hours.units)}"
         else => "{@table.cell_text(entry, field)}"
