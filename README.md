@@ -9,22 +9,12 @@ It runs in the browser, with no server. It's written in Stet, whose pages are ex
     stet prove
     stet release        # writes the site to site/dist
 
-## Questions for the owner
-
-The brief doesn't settle these, and each can do harm as it stands.
-
-1. **Should part of a month get a smaller share?** 40 h due on May 1, with February to April busy, is planned as 20 h in January and 20 h in May, which has one day. And a cycle from January 9 to April 30 gets no plan on January 8, but a warning that no month is free. The alternative is to plan by days.
-2. **Should the plan be the smallest one?** A 4 h course in Ethics or Taxes may fill one license's Ethics, while another that can't count it lacks Ethics. The plan then asks for 4 h of each, though 4 h of Ethics would complete both. The alternative is to place hours with every license in view, so that a change to one could rearrange another's card.
-3. **Should an ended cycle be kept?** Start next cycle replaces its dates, so its audit report, and any warning that it ended short, are gone until you type them back. The alternative is to keep past cycles.
-4. **Should a saved course that's dated in the future count?** It does, under a warning, since it may be the clock that's wrong. So an edited backup can make a license "Complete" early. The alternative is to count it from its day.
-5. **Should a subject's capitals be correctable?** Once it's saved as "sec rules", typing "SEC Rules" changes nothing. The alternative is to respell it throughout the log.
-
 ## Using it
 
 1. **Add a license,** with its cycle, total hours, subject minimums, and any caps on self-study, webinars or teaching. Or explore the example, whose requirements are made up.
 2. **Log a course,** with every subject that it could count as. Before you save, the form shows what it does for each license, and which earlier hours it moves. Untick any license whose board won't accept it.
 3. **Mark your busy months,** which start out as February to April. The plan says how many hours to take in each of the others, and on what.
-4. **Where the hours went** draws a license's hours from courses to subjects. Print it, or download it as a CSV for an audit.
+4. **Where the hours went** draws a license's hours from courses to subjects, and lists each course with its sponsor. Print it, or download it as a CSV for an audit.
 5. After a deadline, **Start next cycle** moves the license's dates on. Your courses stay in the log.
 
 The log is kept only in this browser, so download a backup now and then.
@@ -43,13 +33,19 @@ These are proved for any license and any log. [promises.stet](site/src/rules/pro
 The card and the audit report ([standing.stet](site/src/rules/standing.stet), [report.stet](site/src/rules/report.stet)):
 
 - **The hours left in a card's rows add up to its shortfall,** "Any subject" included. A cap's "used" is the smaller of the cap and the hours taken, and its "not counted" is the rest.
-- **The report lists each hour of the license's courses once,** with its course's title, date, sponsor and format. Its counted hours add up to the card's, in all and for each cap, so none is over a cap. They do for each subject too, unless the license fails the form's checks. Only the CSV shows the sponsor.
+- **The report lists each hour of the license's courses once,** with its course's title, date, sponsor and format. Its counted hours add up to the card's, in all and for each cap, so none is over a cap. They do for each subject too, unless the license fails the form's checks.
 
 The plan (`Logbook.plan`, in the terms of [planbook.stet](site/src/rules/planbook.stet)):
 
 - **Each month from this one to the last deadline appears once,** in order. The busy ones are just those that you chose, and they get no hours.
 - **It's enough.** If a license has free months, they hold its shortfall, and the hours that each of its minimums lacks. No hour is set aside for two subjects.
-- **It asks only for what some license lacks.** A month has hours, or a subject, only if it's free for a license that lacks them, so nothing is planned once every license is complete. The total is at most the sum of the shortfalls, and each license in its turn adds just enough to cover the rows on its card. That isn't always the smallest plan (question 2).
+- **It asks only for what some license lacks.** A month has hours, or a subject, only if it's free for a license that lacks them, so nothing is planned once every license is complete. The total is at most the sum of the shortfalls, and each license in its turn adds just enough to cover the rows on its card.
+
+Shares and free days ([pace.stet](site/src/rules/pace.stet), [free_days.stet](site/src/rules/free_days.stet)), which "How the plan is made" explains:
+
+- **Hours are spread by share.** When a license's hours are spread, no month that gets some is left fuller, for its share, than another of its free months would be with one hour more.
+- **A card's pace** is its shortfall over the sum of its shares, rounded up to a tenth. Its months and days add up to those shares.
+- **A license's first and last free day** are free, and no day of the plan's months before or after them is. It's found to have none only if no day is free.
 
 The logbook ([logbook.stet](site/src/rules/logbook.stet), [checks.stet](site/src/rules/checks.stet)):
 
@@ -57,7 +53,8 @@ The logbook ([logbook.stet](site/src/rules/logbook.stet), [checks.stet](site/src
 - **No change gives a sound log a fault,** a repeated id, or two spellings of one subject. That includes Undo, which puts a course back where it was and keeps the others.
 - **A log that's read has no repeated id, and one spelling of each subject.** Nothing else in the decoded log is changed. Faults are found in it just if something fails the checks.
 - **The course form never accepts a day that hasn't come.**
-- **No handler calls `replace_book`,** as Restore, Erase and the example do, unless you've said yes in a dialog, or it has read the stored log and found none of your own work. What counts as your own work is only tested, as is keeping a log that changes while you're asked. This proof assumes Stet's model of a page, and wouldn't cover a new way to write the log from state.stet.
+- **No handler calls `replace_book`,** as Restore, Erase and the example do, unless you've said yes in a dialog, or it has read the stored log and found none of your own work. What counts as your own work is only tested, as is keeping a log that changes while you're asked. This proof assumes Stet's model of a page.
+- **Only `replace_book` and `change_book` write the log.** It's only tested that `change_book` refuses an unreadable log, and that each control which uses it changes just its own part. So add any new one to `Writer` in state.tests.
 
 ### Where the proofs stop
 
@@ -68,11 +65,28 @@ These are checked at run time: that each move of the search is allowed, that hou
 These are only tested:
 
 - A new course leaves no single minimum emptier than it was, and one that Undo puts back makes no shortfall larger.
-- Taking the plan's courses, in person and on each month's first day (or today), completes every license that has a free month. The plan spreads its hours evenly, and shares them between licenses.
+- Taking the plan's courses, in person and on each month's first day (or today), completes every license that has a free month.
+- Just which month each hour goes to, ties and hours that licenses share included, and how many days are free. Both are compared with slow models.
 - Which names are the same, such as "ethics" and "Ethics", and which are blank. The proofs take that from [names.stet](site/src/rules/names.stet).
 - The page gives the rules its saved log, that log's standings and today's local date. A form gives them what was typed, and the version that it opened.
-- All that's drawn or downloaded: the cards, the list of faults, the diagram, and the report's order and CSV.
+- All that's drawn or downloaded: the cards, the warnings, the list of faults, the diagram, and the report's table, printout and CSV.
 - Saving, that a backup reads back whole, what Undo is given to restore, two tabs at once, and asking before unsaved work is lost.
+
+## How the plan is made
+
+- A deadline's month gets a part share of that license's hours: the deadline's day, over the days in that month. Its other free months get a whole share. That includes this month, so that your target doesn't shift from day to day.
+- Each hour, and any last fraction of one, goes to the month that would then be least full for its share, and a tie to the earlier. Logged hours weigh on their month, and the nearest deadline comes first.
+- A card's pace gives a part month in days. If the plan has only that part for it, the card gives the shortfall and the deadline instead.
+- A free day is a day of the license's cycle, from today on, outside your busy months. The page warns you if a planned license lacks more than 8 h for each.
+- Until it starts, a cycle that starts mid-month is planned from the next month, though its earlier days are free days. If it has no others, it's left out of the plan, and its card and its warning give the hours and the first and last day to take them, with the year if it isn't this one.
+- If no day is free, the page warns that no month is, and doesn't plan in a busy one.
+
+## Limits
+
+- The plan errs toward enough, and isn't always the smallest, since one license never rearranges another's card. It may ask for 4 h of Ethics and 4 h of Taxes where 4 h of Ethics would do.
+- An ended cycle isn't kept. Start next cycle replaces its dates, so print its report first.
+- A saved course that's dated in the future still counts, under a warning, since it may be the clock that's wrong.
+- A subject's capitals stay as they were first saved.
 
 ## What the brief left open
 
@@ -87,8 +101,6 @@ These are only tested:
 - Cancel drops a form's changes, while Escape and a reload ask first. A reload also asks if the browser had no room for the last save.
 - In a course's subjects, a comma ends each one. Pick a subject that has a comma in it from the list.
 - Courses taken in person can't be capped, so there's always a way to earn what's missing.
-- If every month before a deadline is busy, the page warns you, and doesn't plan in one.
-- The plan works in whole months. This month and a deadline's month each get a full share, however few days they have, and a future cycle that starts mid-month is planned from the next.
 - Hours have two decimal places, and go up to 1,000. A blank cap means no cap, and one that can't be read is refused. Dates run from 1980 to 2099.
 - No hours carry over between cycles. For a yearly minimum within a longer cycle, add the year as a license of its own.
 

@@ -112,7 +112,7 @@ pub view BackupButtons() {
   </div>
 }
 
-// This takes the place of the first screen, where anything that she added would replace the log.
+// This takes the place of the first screen, since nothing that she added could be saved.
 pub view UnreadableLog() {
   fn download_text() {
     text = state.stored_text() else return
