@@ -21,7 +21,9 @@ spec fn is_free_day(day: Date, month: Month, license: License) -> Bool {
 pub fn free_days(months: [Month], license: License) -> FreeDays? {
   claim every month in months {
     every day: Date {
-      if is_free_day(day, month, license) { result is some(free) and free.first <= day <= free.last }
+      if is_free_day(day, month, license) {
+        result is some(free) and free.first <= day <= free.last
+      }
     }
   }
 
@@ -31,7 +33,11 @@ pub fn free_days(months: [Month], license: License) -> FreeDays? {
   }
 
   parts = months.filter_map(month => free_days_in(month, license))
-  FreeDays { first: try parts.map(it => it.first).min(), last: try parts.map(it => it.last).max(), count: parts.sum(it => it.count) }
+  FreeDays {
+    first: try parts.map(it => it.first).min(),
+    last: try parts.map(it => it.last).max(),
+    count: parts.sum(it => it.count),
+  }
 }
 
 fn free_days_in(month: Month, license: License) -> FreeDays? {

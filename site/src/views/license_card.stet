@@ -126,6 +126,9 @@ fn describe(own: Pace, standing: Standing) -> Text {
 // For a license that isn't in the plan yet, whose free days are all in one month.
 pub fn when_to_take(standing: Standing, free: FreeDays) -> Text {
   first = locale.date(free.first, :month_and_day)
-  last = locale.date(free.last, if free.last.year == state.today.year { :month_and_day } else { :medium })
+  last = locale.date(
+    free.last,
+    if free.last.year == state.today.year { :month_and_day } else { :medium },
+  )
   "Take {in_hours(standing.shortfall)} from {first} to {last}"
 }
