@@ -11,11 +11,11 @@ It runs in the browser, with no server. It's written in Stet, whose pages are ex
 
 ## Using it
 
-1. **Add a license,** with its cycle, total hours, subject minimums, and any caps on self-study, webinars or teaching. Or explore the example, whose requirements are made up.
+1. **Add a license,** with its cycle, total hours, subject minimums, any caps on self-study, webinars or teaching, and the most hours that its board lets you carry in. Or explore the example, whose requirements are made up.
 2. **Log a course,** with every subject that it could count as. Before you save, the form shows what it does for each license, and which earlier hours it moves. Untick any license whose board won't accept it.
 3. **Mark your busy months,** which start out as February to April. The plan says how many hours to take in each of the others, and on what.
-4. **Where the hours went** draws a license's hours from courses to subjects, and lists each course with its sponsor. Print it, or download it as a CSV for an audit.
-5. After a deadline, **Start next cycle** moves the license's dates on. Your courses stay in the log.
+4. **Where the hours went** lists each course of a cycle with its sponsor, and draws its hours from courses to subjects. Print it, or download it as a CSV for an audit.
+5. After a deadline, **Start next cycle** keeps the ended one on the license's card, with its own report, and carries its spare hours into the new one.
 
 The log is kept only in this browser, so download a backup now and then.
 
@@ -72,6 +72,30 @@ These are only tested:
 - All that's drawn or downloaded: the cards, the warnings, the list of faults, the diagram, and the report's table, printout and CSV.
 - Saving, that a backup reads back whole, what Undo is given to restore, two tabs at once, and asking before unsaved work is lost.
 
+## Kept cycles and carry-over
+
+Three rules always hold:
+
+- An hour carries only if its own cycle counted it and didn't need it. It carries once, and never fills a subject minimum.
+- Nothing in a later cycle changes an earlier one's counted hours or shortfall.
+- Logging another course never makes any cycle's shortfall larger.
+
+Kept cycles:
+
+- Each cycle has its own dates, total, minimums, caps and "Most hours carried in". The name is the license's, and unticking a license covers all its cycles. Only the current cycle is planned.
+- A course counts in the cycle that its date falls in, even if it's logged late.
+- A license's cycles stay in order and never overlap, though there may be a gap between them. A form that breaks this is refused. A backup that does is opened for correction, with both cycles listed, since either may be the wrong one.
+- You can correct a kept cycle, but its deadline has to stay in the past.
+- "Remove this cycle", in a cycle's form, removes any but a license's only one. Removing the current one makes the newest kept one current. Undo puts the cycle back by its dates, and is refused if it no longer fits. "Delete license" takes all the cycles.
+- A kept cycle that's short has a warning until you mark it "Settled with the board", which changes no figure. The warning returns, and the mark shows as unticked, while the shortfall is larger than the one that you settled. A cycle that becomes current again has its warning, and its mark applies again once it's kept.
+
+Carry-over:
+
+- Hours carry only from a complete cycle, into one that starts the day after its deadline. Its spare hours are those it counted, including any carried in, beyond its total.
+- The hours carried are the least of the spare hours, the new cycle's "Most hours carried in", and its total less its minimums. If that field is blank, none are.
+- They count as "Any subject", ahead of the new cycle's own courses, and use none of its caps. They aren't saved, so they follow every change to a course or a cycle.
+- The report lists them first, as "Carried over", with their cycle's dates under "Finished". The credit at the top of the page counts them only in the cycle that earned them.
+
 ## How the plan is made
 
 - A deadline's month gets a part share of that license's hours: the deadline's day, over the days in that month. Its other free months get a whole share. That includes this month, so that your target doesn't shift from day to day.
@@ -84,7 +108,8 @@ These are only tested:
 ## Limits
 
 - The plan errs toward enough, and isn't always the smallest, since one license never rearranges another's card. It may ask for 4 h of Ethics and 4 h of Taxes where 4 h of Ethics would do.
-- An ended cycle isn't kept. Start next cycle replaces its dates, so print its report first.
+- A cycle that starts mid-month is planned from the next month until it starts. So on Jan 8, one from Jan 15 to May 1 has all its hours in May, if February to April are busy.
+- A refused form covers the repair screen. To keep what you typed, restore the log in another tab, and press Save again.
 - A saved course that's dated in the future still counts, under a warning, since it may be the clock that's wrong.
 - A subject's capitals stay as they were first saved.
 
@@ -101,8 +126,8 @@ These are only tested:
 - Cancel drops a form's changes, while Escape and a reload ask first. A reload also asks if the browser had no room for the last save.
 - In a course's subjects, a comma ends each one. Pick a subject that has a comma in it from the list.
 - Courses taken in person can't be capped, so there's always a way to earn what's missing.
-- Hours have two decimal places, and go up to 1,000. A blank cap means no cap, and one that can't be read is refused. Dates run from 1980 to 2099.
-- No hours carry over between cycles. For a yearly minimum within a longer cycle, add the year as a license of its own.
+- Hours have two decimal places, and go up to 1,000. A blank cap means no cap. A cap or a limit on hours carried in that can't be read is refused. Dates run from 1980 to 2099.
+- For a yearly minimum within a longer cycle, add the year as a license of its own.
 
 ## The code
 
