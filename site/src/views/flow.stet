@@ -19,7 +19,7 @@ table tone(use: Use) -> Literal {
 pub view Flow(standing: Standing) {
   live diagram = Diagram(standing)
 
-  <svg viewBox="0 0 {width} {@diagram.height}" role="img" aria-label="A diagram of the table below">
+  <svg viewBox="0 0 {width} {@diagram.height}" role="img" aria-label="A diagram of the table above">
     for source in @diagram.sources { <CourseBar source={source}/> }
     for at, sink in @diagram.sinks key at { <UseBar sink={sink}/> }
   </svg>

@@ -1,4 +1,4 @@
-// Where each hour went within one license, as a diagram and as a table.
+// Where each hour went within one license, as a table and as a diagram.
 import browser
 import icons { Icon }
 import locale
@@ -35,14 +35,14 @@ pub view LedgerDialog() {
       if standing.credits.is_empty() {
         <p class="empty">"No course counts toward this cycle yet."</p>
       } else {
-        <Flow standing={standing}/>
-        <Entries standing={standing}/>
-        <footer class="row">
+        <div class="row">
           <button on.click={Window.print()}><Icon name={icons.printer}/>"Print"</button>
           <button on.click={Files.download(File([report.to_csv(standing)], "{license.name}.csv"))}>
             <Icon name={icons.download}/>"Download CSV"
           </button>
-        </footer>
+        </div>
+        <Entries standing={standing}/>
+        <Flow standing={standing}/>
       }
     </dialog.Dialog>
   }

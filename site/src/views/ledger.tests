@@ -99,3 +99,34 @@ test "each row says all that its entry does, with nothing cut off, on a screen o
   expect tab.texts(css("dialog tbody tr")) == rows
   expect not tab.overflows_horizontally(css("dialog, dialog div:has(table), dialog tbody *"))
 }
+
+// This is how a log was saved before cycles were kept.
+fn old_log_of_45_courses() -> Text {
+  courses = List.filled_by(45, at => {
+    `{"id":"#","title":"Lesson #","sponsor":"Guild","taken_on":"2026-03-02","hours":1.50,`.replace(
+      "#",
+      "{at}",
+    ) + `"format":"webinar","subjects":["Ethics"],"refused_by":[]}`
+  })
+
+  `{"licenses":[{"id":"cpa","name":"CPA","starts_on":"2026-01-01","due_on":"2027-12-31",`
+    + `"required":80.00,"minimums":[{"subject":"Ethics","hours":4.00}],"caps":[["webinar",60.00]]}],`
+    + `"courses":[`
+    + courses.join(",")
+    + `],"busy_months":[2,3,4],"is_example":false}`
+}
+
+test "an old log of 45 courses has its figures, and its report starts with the buttons and table" {
+  tab = test_tabs.open_tab("/")
+  tab.resize(1280, 800)
+  tab.store(:unsent, "logbook", old_log_of_45_courses())
+  expect tab.texts(css(".remaining > *")) == ["20 h to go", "60 of 80 h counted"]
+  tab.click("Where the hours went for CPA")
+  rows = tab.bounding_boxes(css("dialog tbody .course"))
+  for box in [tab.bounding_box("Print"), tab.bounding_box("Download CSV"), rows[0]] {
+    expect 0.0 < box.y and box.y + box.height < 400.0
+  }
+
+  // One course is split between two subjects.
+  expect rows.size == 46 and rows[45].y < tab.bounding_box(css("dialog > svg")).y
+}
