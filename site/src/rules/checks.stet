@@ -1,31 +1,43 @@
-// The checks on a license and on a course. The forms make them, and so does the logbook.
+// The checks on a license, its cycles and a course. The forms make them, and so does the logbook.
 import ./course { Course }
 import ./hours { in_hours }
-import ./license { License }
+import ./license { Cycle, License }
 import ./names { elective_label, is_blank, is_same_name, over_cap_label }
 
 // What's wrong with a license or a course, as a sentence for the person who can correct it.
 pub data Problem { message: Text }
 
-pub spec fn has_valid_terms(license: License) -> Bool {
-  license.starts_on <= license.due_on
-    and license.required > 0
-    and license.minimums.sum(minimum => minimum.hours.units) <= license.required.units
-    and every at in 0..license.minimums.size { is_valid_minimum(license, at) }
+pub spec fn has_valid_terms(cycle: Cycle) -> Bool {
+  cycle.starts_on <= cycle.due_on
+    and cycle.required > 0
+    and cycle.minimums.sum(minimum => minimum.hours.units) <= cycle.required.units
+    and every at in 0..cycle.minimums.size { is_valid_minimum(cycle, at) }
 }
 
-spec fn is_valid_minimum(license: License, at: Int) -> Bool {
-  minimum = license.minimums[at]
+spec fn is_valid_minimum(cycle: Cycle, at: Int) -> Bool {
+  minimum = cycle.minimums[at]
   not is_blank(minimum.subject)
     and not is_same_name(minimum.subject, elective_label)
     and not is_same_name(minimum.subject, over_cap_label)
     and minimum.hours > 0
-    and every other in license.minimums[..at] { not is_same_name(other.subject, minimum.subject) }
+    and every other in cycle.minimums[..at] { not is_same_name(other.subject, minimum.subject) }
+}
+
+// The cycle passes the checks, and is clear of the ones on each side of it.
+pub spec fn is_valid_cycle(license: License, at: Int) -> Bool {
+  cycle = license.cycle(at)
+  has_valid_terms(cycle)
+    and (at == 0 or license.cycle(at - 1).due_on < cycle.starts_on)
+    and (at == license.kept.size or cycle.due_on < license.cycle(at + 1).starts_on)
+}
+
+pub spec fn has_valid_cycles(license: License) -> Bool {
+  every at in 0..=license.kept.size { is_valid_cycle(license, at) }
 }
 
 // One of the others may be the license itself, as it was before an edit.
 pub spec fn is_valid_license(license: License, others: [License]) -> Bool {
-  is_free_name(license.id, license.name, others) and has_valid_terms(license)
+  is_free_name(license.id, license.name, others) and has_valid_cycles(license)
 }
 
 spec fn is_free_name(id: Str, name: Str, others: [License]) -> Bool {
@@ -50,7 +62,7 @@ pub fn check_license(license: License, others: [License]) {
   claim succeeds == is_valid_license(license, others)
 
   check_name(license.id, license.name, others)
-  check_terms(license)
+  for at in 0..=license.kept.size { check_cycle(license, at) }
 }
 
 pub fn check_name(id: Str, name: Str, others: [License]) {
@@ -62,18 +74,37 @@ pub fn check_name(id: Str, name: Str, others: [License]) {
   }
 }
 
-pub fn check_terms(license: License) {
-  claim succeeds == has_valid_terms(license)
+pub fn check_cycle(license: License, at: Int) {
+  require 0 <= at <= license.kept.size
+  claim succeeds == is_valid_cycle(license, at)
 
-  if license.due_on < license.starts_on {
+  cycle = license.cycle(at)
+  check_terms(cycle)
+  if at > 0 and cycle.starts_on <= license.cycle(at - 1).due_on {
+    fail Problem {
+      message: "This cycle has to start after {license.cycle(at - 1).due_on}, when the one before it ends.",
+    }
+  }
+
+  if at < license.kept.size and license.cycle(at + 1).starts_on <= cycle.due_on {
+    fail Problem {
+      message: "This cycle has to end before {license.cycle(at + 1).starts_on}, when the next one starts.",
+    }
+  }
+}
+
+fn check_terms(cycle: Cycle) {
+  claim succeeds == has_valid_terms(cycle)
+
+  if cycle.due_on < cycle.starts_on {
     fail Problem { message: "The deadline is before the cycle starts." }
   }
 
-  if license.required == 0 {
+  if cycle.required == 0 {
     fail Problem { message: "Enter the total hours for the cycle." }
   }
 
-  for at, minimum in license.minimums {
+  for at, minimum in cycle.minimums {
     subject = minimum.subject
     if is_blank(subject) { fail Problem { message: "Each minimum needs a subject." } }
     if is_same_name(subject, elective_label) or is_same_name(subject, over_cap_label) {
@@ -82,15 +113,15 @@ pub fn check_terms(license: License) {
       }
     }
 
-    if license.minimums[..at].any(other => is_same_name(other.subject, subject)) {
+    if cycle.minimums[..at].any(other => is_same_name(other.subject, subject)) {
       fail Problem { message: "{subject} is listed twice." }
     }
 
     if minimum.hours == 0 { fail Problem { message: "Enter the hours for {subject}." } }
   }
 
-  claimed = license.minimums.sum(minimum => minimum.hours.units)
-  if claimed > license.required.units {
+  claimed = cycle.minimums.sum(minimum => minimum.hours.units)
+  if claimed > cycle.required.units {
     fail Problem {
       message: "The minimums add up to {in_hours(claimed)}, which is more than the total.",
     }

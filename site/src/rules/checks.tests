@@ -1,4 +1,4 @@
-import ./samples { course_of, day, license_for }
+import ./samples { course_of, day, license_for, license_with, year_of }
 
 test "a cycle may last one day, and its minimums may be all of its total" {
   license = License { ..license_for(5, [("Ethics", 4), ("Tax", 1)]), due_on: day("2027-01-01") }
@@ -16,4 +16,26 @@ test "a course may be taken again, but not on the same day" {
 
 test "a title of unusual spaces is blank" {
   expect check_title("\u{a0}\u{3000}") fails Problem { .. }
+}
+
+test "cycles may have a gap between them, but can't overlap or be out of order" {
+  (first, second) = (year_of(2025, 20), year_of(2026, 20))
+  expect check_license(license_with([first, second, year_of(2028, 20)]), []) succeeds
+  expect check_license(license_with([second, first]), []) fails Problem { .. }
+
+  overlapping = license_with([first, Cycle { ..second, starts_on: first.due_on }])
+  expect check_cycle(overlapping, 0) fails Problem {
+    message: "This cycle has to end before 2025-12-31, when the next one starts.",
+  }
+
+  expect check_cycle(overlapping, 1) fails Problem {
+    message: "This cycle has to start after 2025-12-31, when the one before it ends.",
+  }
+}
+
+test "a kept cycle has the usual checks" {
+  license = license_with([year_of(2025, 3, [("Ethics", 4)]), year_of(2026, 20)])
+  expect check_license(license, []) fails Problem {
+    message: "The minimums add up to 4 h, which is more than the total.",
+  }
 }

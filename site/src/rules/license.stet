@@ -5,6 +5,16 @@ import ./hours { Hours }
 
 pub data Minimum is Json { subject: Text, hours: Hours }
 
+// One cycle's terms, apart from its license.
+pub data Cycle is Json {
+  starts_on: Day,
+  due_on: Day,
+  required: Hours,
+  minimums: List<Minimum> = [],
+  caps: Map<Format, Hours> = Map(),
+} where not caps.has(:live)
+
+// A license has its current cycle's terms, and keeps the cycles before that.
 // Courses taken in person have no cap, so there's always a way to earn the hours that are missing.
 pub data License is Json {
   key id: Text,
@@ -15,7 +25,27 @@ pub data License is Json {
   required: Hours,
   minimums: List<Minimum> = [],
   caps: Map<Format, Hours> = Map(),
+  // The oldest comes first.
+  kept: List<Cycle> = [],
 } where not caps.has(:live)
+
+pub fn License.new(id: Str, name: Str, kept: [Cycle], current: Cycle) -> License {
+  claim result.id == id, result.name == name
+  claim identical(result.kept, kept), identical(result.current(), current)
+
+  Cycle { starts_on, due_on, required, minimums, caps } = current
+  License { id, name, starts_on, due_on, required, minimums, caps, kept }
+}
+
+pub fn License.current(self) -> Cycle {
+  License { starts_on, due_on, required, minimums, caps, .. } = self
+  Cycle { starts_on, due_on, required, minimums, caps }
+}
+
+// A cycle is known by its position. The oldest is 0, and the current one comes after the kept ones.
+pub fn License.cycle(self, at: Int) -> Cycle {
+  if at == @kept.size { @current() } else { @kept[at] }
+}
 
 // A cycle includes both its first day and its deadline.
 pub fn License.covers(self, day: time.Date) -> Bool { @starts_on <= day <= @due_on }

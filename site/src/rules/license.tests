@@ -1,4 +1,4 @@
-import ./samples { course_of, day, license_for }
+import ./samples { course_of, day, license_for, license_with }
 
 test "a cycle includes its first and last days, and no others" {
   days = ["2026-12-31", "2027-01-01", "2027-12-31", "2028-01-01"]
@@ -14,7 +14,8 @@ test "a course that one board refuses is still accepted by another" {
 }
 
 test "a saved license that caps courses taken in person is refused" {
-  saved = json.encode(license_for(40, [], [(:webinar, 0)]))
+  capped = license_for(40, [], [(:webinar, 0)])
+  saved = json.encode(each(capped, license_with([capped.current(), license_for(40).current()])))
   expect json.try_decode<License>(saved) is not none
   expect json.try_decode<License>(saved.replace("webinar", "live")) is none
 }

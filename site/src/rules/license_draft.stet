@@ -68,7 +68,7 @@ pub fn LicenseDraft.finish(self, book: Logbook) -> License {
   minimums = finish_minimums(@minimums, book.subjects())
   caps = finish_caps(@caps)
   license = License { id: @id, name, starts_on, due_on, required: @required else 0, minimums, caps }
-  checks.check_terms(license)
+  checks.check_cycle(license, 0)
   license
 }
 

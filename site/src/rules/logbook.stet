@@ -294,7 +294,7 @@ pub fn Logbook.set_busy(edit self, month: Int, is_busy: Bool) {
 pub fn Logbook.set_example(edit self, is_example: Bool) { @is_example = is_example }
 
 pub fn Logbook.required_subjects(self) -> List<Text> {
-  @licenses.flat_map(license => license.minimums.map(minimum => minimum.subject))
+  @licenses.flat_map(license => spellings.subjects_of(license))
 }
 
 // The subjects to offer, beginning with those that some license requires.

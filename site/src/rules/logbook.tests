@@ -1,5 +1,7 @@
 import ./faults
-import ./samples { SmallCourse, SmallLicense, course_of, license_for, saved_log }
+import ./samples {
+  SmallCourse, SmallLicense, course_of, license_for, license_with, saved_log, year_of,
+}
 
 test "saving a course again replaces it where it was" {
   var book = Logbook()
@@ -40,6 +42,14 @@ test "a saved log takes its first license's spelling" {
   book = read(text) else panic("it can be read")
   expect book.required_subjects() == ["Ethics", "Ethics"]
   expect book.standings().map(standing => standing.shortfall) == [100, 100]
+}
+
+test "a kept cycle's subjects are offered, and have the log's one spelling" {
+  kept = year_of(2026, 9, [("ethics", 1), ("Yellow Book", 1)])
+  license = license_with([kept, year_of(2027, 9, [("Ethics", 1)])])
+  book = read(saved_log([license], [course_of(3, ["yellow book"])])) else panic("it can be read")
+  expect book.required_subjects() == ["Ethics", "Ethics", "Yellow Book"]
+  expect book.courses[0].subjects == ["Yellow Book"]
 }
 
 // With only three, ids and names often clash.

@@ -74,13 +74,13 @@ pub fn entries(standing: Standing) -> List<Entry> {
   claim every format, cap in standing.license.caps { counted_as(result, format) <= cap.units }
 
   // Each subject has the hours that the card says it has earned.
-  claim if checks.has_valid_terms(standing.license) {
+  claim if checks.has_valid_terms(standing.license.current()) {
     every row in standing.subjects {
       counted_under(result, row.subject) == row.required - row.missing
     }
   }
 
-  prove if checks.has_valid_terms(standing.license) {
+  prove if checks.has_valid_terms(standing.license.current()) {
     every row in standing.subjects {
       standing.credits.sum(it => hours_for(standing.license, it, :minimum(row.subject)))
         == row.required - row.missing

@@ -3,7 +3,7 @@ import json { Json }
 import time
 import ./course { Course, Day, Format }
 import ./hours { Figure, Hours }
-import ./license { License, Minimum }
+import ./license { Cycle, License, Minimum }
 
 pub fn day(text: Str) -> Day { time.Date.parse(text) else panic("that isn't a date") }
 
@@ -27,6 +27,20 @@ pub fn license_for(
 // A license whose cycle began with 2026.
 pub fn license_due(required: Hours, due_on: Str, name: Str = "CPA") -> License {
   License { id: name, name, starts_on: day("2026-01-01"), due_on: day(due_on), required }
+}
+
+// A cycle of one calendar year.
+pub fn year_of(year: Int, required: Hours, minimums: [(Str, Hours)] = []) -> Cycle {
+  Cycle {
+    ..license_for(required, minimums).current(),
+    starts_on: day("{year}-01-01"),
+    due_on: day("{year}-12-31"),
+  }
+}
+
+// The last of the cycles is the current one.
+pub fn license_with(cycles: [Cycle], name: Str = "CPA") -> License {
+  License(name.lower_ascii(), name, cycles[..cycles.size - 1], cycles[cycles.size - 1])
 }
 
 // A course that was taken early in 2027.

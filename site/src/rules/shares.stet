@@ -95,7 +95,7 @@ pub fn shifts(before: Standing, after: Standing, saved_id: Str) -> List<Shift> {
 
 // Where no subject has two minimums, a subject's hours are those of its one minimum.
 pub proof fn subjects_are_minimums(license: License, credits: [Credit]) {
-  require checks.has_valid_terms(license)
+  require checks.has_valid_terms(license.current())
   claim every at, minimum in license.minimums {
     credits.sum(it => hours_for(license, it, :minimum(minimum.subject)))
       == rulebook.placed_in(credits, at)
@@ -109,7 +109,7 @@ pub proof fn subjects_are_minimums(license: License, credits: [Credit]) {
 }
 
 proof fn is_only_minimum(license: License, credit: Credit, at: Int) {
-  require checks.has_valid_terms(license), 0 <= at < license.minimums.size
+  require checks.has_valid_terms(license.current()), 0 <= at < license.minimums.size
   claim hours_for(license, credit, :minimum(license.minimums[at].subject))
     == (credit.placed.get(at) else 0)
 

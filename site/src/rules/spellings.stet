@@ -1,12 +1,17 @@
 // The rules compare subjects exactly, so a logbook has to spell each in just one way.
 import ./course { Course }
-import ./license { License, Minimum }
+import ./license { Cycle, License, Minimum }
 import ./names { is_same_name }
 
 pub spec fn mentions(licenses: [License], courses: [Course], subject: Text) -> Bool {
-  (any license in licenses {
-    any minimum in license.minimums { minimum.subject == subject }
-  }) or any course in courses { course.subjects.has(subject) }
+  (any license in licenses { requires(license, subject) })
+    or any course in courses { course.subjects.has(subject) }
+}
+
+spec fn requires(license: License, subject: Text) -> Bool {
+  (any minimum in license.minimums { minimum.subject == subject }) or any cycle in license.kept {
+    any minimum in cycle.minimums { minimum.subject == subject }
+  }
 }
 
 pub spec fn agree(licenses: [License], courses: [Course]) -> Bool {
@@ -43,8 +48,15 @@ pub fn Spellings.new(licenses: [License], courses: [Course]) -> Spellings {
 fn subjects_in(licenses: [License], courses: [Course]) -> List<Text> {
   claim every subject: Text { result.has(subject) == mentions(licenses, courses, subject) }
 
-  licenses.flat_map(license => license.minimums.map(minimum => minimum.subject))
-    + courses.flat_map(course => course.subjects)
+  licenses.flat_map(license => subjects_of(license)) + courses.flat_map(course => course.subjects)
+}
+
+// The subjects of the license's minimums, in all its cycles.
+pub fn subjects_of(license: License) -> List<Text> {
+  claim every subject: Text { result.has(subject) == requires(license, subject) }
+
+  license.minimums.map(minimum => minimum.subject)
+    + license.kept.flat_map(cycle => cycle.minimums.map(minimum => minimum.subject))
 }
 
 fn Spellings.settle(edit self, subject: Text) -> Text {
@@ -76,8 +88,8 @@ pub fn Spellings.respell_course(edit self, course: Course) -> Course {
   Course { ..course, subjects }
 }
 
-pub spec fn is_respelled_license(after: License, before: License) -> Bool {
-  identical(after, License { ..before, minimums: after.minimums })
+pub spec fn is_respelled_cycle(after: Cycle, before: Cycle) -> Bool {
+  identical(after, Cycle { ..before, minimums: after.minimums })
     and after.minimums.size == before.minimums.size
     and every at, minimum in after.minimums {
       minimum.hours == before.minimums[at].hours
@@ -85,15 +97,37 @@ pub spec fn is_respelled_license(after: License, before: License) -> Bool {
     }
 }
 
-pub fn Spellings.respell_license(edit self, license: License) -> License {
-  claim is_respelled_license(result, license)
+fn Spellings.respell_cycle(edit self, cycle: Cycle) -> Cycle {
+  claim is_respelled_cycle(result, cycle)
   claim every minimum in result.minimums { @known.has(minimum.subject) }
   claim every subject in old @known { @known.has(subject) }
 
   var minimums = List<Minimum>()
-  for minimum in license.minimums {
+  for minimum in cycle.minimums {
     minimums.push(Minimum { ..minimum, subject: @settle(minimum.subject) })
   }
 
-  License { ..license, minimums }
+  Cycle { ..cycle, minimums }
+}
+
+pub spec fn is_respelled_license(after: License, before: License) -> Bool {
+  after.id == before.id
+    and after.name == before.name
+    and after.kept.size == before.kept.size
+    and every at in 0..=after.kept.size { is_respelled_cycle(after.cycle(at), before.cycle(at)) }
+}
+
+pub fn Spellings.respell_license(edit self, license: License) -> License {
+  claim is_respelled_license(result, license)
+  claim every subject: Text {
+    if requires(result, subject) { @known.has(subject) }
+  }
+
+  claim every subject in old @known { @known.has(subject) }
+
+  current = @respell_cycle(license.current())
+  var kept = List<Cycle>()
+  for cycle in license.kept { kept.push(@respell_cycle(cycle)) }
+
+  License(license.id, license.name, kept, current)
 }

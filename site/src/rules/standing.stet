@@ -107,7 +107,7 @@ fn cap_use(tally: Tally, format: Format) -> CapUse? {
 pub fn Standing.rows(self) -> List<Progress> {
   claim result.sum(row => row.missing) == @shortfall
   claim every row in result { 0 <= row.missing <= row.required }
-  claim if checks.has_valid_terms(@license) {
+  claim if checks.has_valid_terms(@license.current()) {
     result.sum(row => row.required) == @license.required.units
   }
 
