@@ -25,7 +25,10 @@ pub var today = local_today()
 pub live book = @saved.value
 pub live is_unreadable = @saved.is_unreadable or @was_found_unreadable
 pub live faults = faults_in(@book)
-pub live standings = @book.standings()
+pub live histories = @book.histories()
+
+// These are of the current cycles, which are the only ones that are planned.
+pub live standings = @histories.map(history => copy history.current())
 pub live schedule = @book.plan(@today, @standings)
 
 fn local_today() -> Date {

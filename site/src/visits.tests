@@ -40,3 +40,21 @@ pub fn refusal(tab: BrowserTab) -> Text {
   tab.click("Save")
   tab.texts(css("form .alert")).join("")
 }
+
+pub fn warnings(tab: BrowserTab) -> List<Text> { tab.texts(css("main .alert")) }
+
+// Each kept cycle, as in "Jan 1, 2026 to Dec 31, 2026: Complete, 9 of 8 h counted".
+pub fn kept_cycles(tab: BrowserTab) -> List<Text> {
+  (dates, outcomes, details) =
+    (tab.texts(css(".kept .dates")), tab.texts(css(".kept b")), tab.texts(css(".kept small")))
+  List.filled_by(dates.size, at => "{dates[at]}: {outcomes[at]}, {details[at]}")
+}
+
+// Opens a report and downloads its CSV. The name is the license's, with a kept cycle's dates.
+pub fn csv_of(tab: BrowserTab, name: Str) -> List<Text> {
+  tab.click("Where the hours went for {name}")
+  tab.click("Download CSV")
+  tab.click("Close")
+  file = tab.downloads().last() else panic("it was downloaded")
+  file.text().lines()[1..].map(line => Text(line))
+}

@@ -47,6 +47,9 @@ pub fn License.cycle(self, at: Int) -> Cycle {
   if at == @kept.size { @current() } else { @kept[at] }
 }
 
+// The license as it was while that cycle was the current one. It knows nothing of the later ones.
+pub fn License.as_of(self, at: Int) -> License { License(@id, @name, @kept[..at], @cycle(at)) }
+
 // A cycle includes both its first day and its deadline.
 pub fn License.covers(self, day: time.Date) -> Bool { @starts_on <= day <= @due_on }
 

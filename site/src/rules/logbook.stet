@@ -4,12 +4,12 @@ import time { Date }
 import unicode
 import ./checks { Problem, is_valid_course, is_valid_license }
 import ./course { Course }
+import ./history { History }
 import ./license { License }
 import ./names { is_same_name }
 import ./pace
 import ./plan { Plan }
 import ./planbook { all_planned, is_all_needed, is_covered }
-import ./rulebook
 import ./spellings { Spellings, is_respelled_course, is_respelled_license }
 import ./standing { Standing }
 
@@ -101,16 +101,14 @@ fn has_repeat(ids: [Text]) -> Bool {
 pub fn Logbook.is_empty(self) -> Bool { @licenses.is_empty() and @courses.is_empty() }
 
 // Each license appears once, and is given the whole log. The nearest deadline comes first.
-pub fn Logbook.standings(self) -> List<Standing> {
-  claim is_permutation(result.map(standing => standing.license), @licenses)
-  claim every standing in result {
-    rulebook.is_best(standing.license, @courses, standing.credits)
-  }
+pub fn Logbook.histories(self) -> List<History> {
+  claim is_permutation(result.map(it => it.license), @licenses)
+  claim every it in result { history.is_best_in_each(it, @courses) }
 
   claim identical(result.map(it => it.license), by_deadline(@licenses))
   claim every at in 1..result.size { result[at - 1].license.due_on <= result[at].license.due_on }
 
-  by_deadline(@licenses).map(license => Standing(license, @courses))
+  by_deadline(@licenses).map(license => History(license, @courses))
 }
 
 fn by_deadline(licenses: [License]) -> List<License> { licenses.sorted_by(it => it.due_on) }
@@ -127,7 +125,7 @@ pub fn Logbook.last_deadline(self, today: Date) -> Date {
   @licenses.map(license => license.due_on).max() else today
 }
 
-// Pass the logbook's own standings, which the page has already worked out.
+// Pass the standings of the logbook's current cycles, which the page has already worked out.
 pub fn Logbook.plan(self, today: Date, standings: [Standing]) -> Plan {
   claim pace.lists_each_month(result.months, today, @last_deadline(today), @busy_months)
   claim every month in result.months { month.logged == pace.logged_in(month, @courses) }

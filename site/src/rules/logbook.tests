@@ -41,7 +41,7 @@ test "a saved log takes its first license's spelling" {
   text = saved_log([license_for(4, [("Ethics", 4)]), other], [course_of(3, ["ethics"])])
   book = read(text) else panic("it can be read")
   expect book.required_subjects() == ["Ethics", "Ethics"]
-  expect book.standings().map(standing => standing.shortfall) == [100, 100]
+  expect book.histories().map(it => it.current().shortfall) == [100, 100]
 }
 
 test "a kept cycle's subjects are offered, and have the log's one spelling" {
@@ -90,8 +90,9 @@ test "whatever she does, the log has no faults, and reads back as it was" (steps
 
     // Undo logs a course in the middle, where the promise is proved for one at the end.
     if step is :undo {
-      for at, standing in book.standings() {
-        expect standing.shortfall <= before.standings()[at].shortfall
+      for at, it in book.histories() {
+        earlier = before.histories()[at].cycles
+        for cycle, standing in it.cycles { expect standing.shortfall <= earlier[cycle].shortfall }
       }
     }
   }

@@ -1,6 +1,7 @@
-// The specification's rules, stated of any license and log, and then of the logbook's standings,
+// The specification's rules, stated of any license and log, and then of the logbook's histories,
 // which are what the page shows.
 import ./course { Course }
+import ./history { History, is_best_in_each }
 import ./license { License }
 import ./logbook { Logbook }
 import ./rulebook { counts_once, courses_of, is_eligible, is_rival, is_within_caps, unmet }
@@ -51,8 +52,10 @@ pub proof fn no_false_comfort(license: License, log: [Course]) {
 }
 
 pub proof fn every_card_keeps_the_rules(book: Logbook) {
-  claim if book.standings() returns standings {
-    every standing in standings { keeps_the_rules(standing, book.courses) }
+  claim if book.histories() returns histories {
+    every history in histories {
+      every standing in history.cycles { keeps_the_rules(standing, book.courses) }
+    }
   }
 
   prove every standing: Standing {
@@ -79,12 +82,18 @@ pub fn saving_a_new_course_grows_no_shortfall(book: Logbook, course: Course) -> 
 
   var next = copy book
   next.save_course(course)
-  (before, after) = (book.standings(), next.standings())
+  (before, after) = (book.histories(), next.histories())
 
   // The licenses haven't changed, so their cards are in the same order.
   prove identical(after.map(it => it.license), before.map(it => it.license))
-  proof longer_is_no_worse(book.courses, next.courses, before, after)
-  proof_only(is_no_worse(before, after))
+  prove every at, history in after { is_no_worse(before[at].cycles, history.cycles) } by {
+    longer_is_no_worse(book.courses, next.courses, before[at].cycles, history.cycles)
+  }
+
+  proof_only(
+    after.size == before.size
+      and every at, history in after { is_no_worse(before[at].cycles, history.cycles) },
+  )
 }
 
 pub fn the_preview_is_what_gets_saved(

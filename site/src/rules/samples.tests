@@ -49,6 +49,10 @@ pub fn course_of(hours: Hours, subjects: List<Text> = [], format: Format = :live
   Course { id: title, title, taken_on: day("2027-01-04"), hours, format, subjects }
 }
 
+pub fn taken(title: Str, date: Str, hours: Hours, subjects: List<Text> = []) -> Course {
+  Course { id: title, title, taken_on: day(date), hours, format: :live, subjects }
+}
+
 data SavedLog is Json { licenses: List<License>, courses: List<Course> }
 
 // A log as it's saved, with none of the logbook's checks.

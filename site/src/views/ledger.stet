@@ -1,51 +1,74 @@
-// Where each hour went within one license, as a table and as a diagram.
+// Where each hour went within one cycle of a license, as a table and as a diagram.
 import browser
 import icons { Icon }
 import locale
+import time { Date }
 import extra/data_table
 import widgets/dialog
+import ../rules/history { History }
 import ../rules/hours { Figure, figure, in_hours }
+import ../rules/license { License }
 import ../rules/report { Entry }
 import ../rules/standing { Standing }
 import ../state
 import ./flow { Flow }
 import ./license_card { cycle_dates }
 
-var opened_id: Text? = none
+// A kept cycle is known by its first day, since another tab may remove one that's before it.
+data Opened { license_id: Text, kept_from: Date? = none }
 
-pub fn open(license_id: Str) { @opened_id = license_id }
+var opened: Opened? = none
+
+pub fn open_current(license: License) { @opened = Opened { license_id: license.id } }
+
+// Pass the license as of that cycle.
+pub fn open_kept(license: License) {
+  @opened = Opened { license_id: license.id, kept_from: license.starts_on }
+}
 
 pub view LedgerDialog() {
-  if state.standings.first_where(it => it.license.id == @opened_id) is some(standing) {
-    license = standing.license
-    <dialog.Dialog
-      class="ledger"
-      aria-label="Hours for {license.name}"
-      on.close={@opened_id = none}
-    >
-      <header class="row">
-        <hgroup>
-          <h2>{license.name}</h2>
-          <p>"{in_hours(standing.counted)} counted from {cycle_dates(license)}"</p>
-        </hgroup>
-        <button class="ghost icon end" aria-label="Close" on.click={@opened_id = none}>
-          <Icon name={icons.x}/>
-        </button>
-      </header>
-      if standing.credits.is_empty() {
-        <p class="empty">"No course counts toward this cycle yet."</p>
-      } else {
-        <div class="row">
-          <button on.click={Window.print()}><Icon name={icons.printer}/>"Print"</button>
-          <button on.click={Files.download(File([report.to_csv(standing)], "{license.name}.csv"))}>
-            <Icon name={icons.download}/>"Download CSV"
-          </button>
-        </div>
-        <Entries standing={standing}/>
-        <Flow standing={standing}/>
-      }
-    </dialog.Dialog>
+  wanted = @opened else return
+  history = state.histories.first_where(it => it.license.id == wanted.license_id) else return
+
+  if wanted.kept_from is none {
+    <Ledger history={history} at={history.license.kept.size}/>
+  } else if history.license.kept.find_where(it => it.starts_on == wanted.kept_from) is some(at) {
+    <Ledger history={history} at={at}/>
   }
+}
+
+view Ledger(history: History, at: Int) {
+  standing = history.cycles[at]
+  license = standing.license
+  file_name = if at == history.license.kept.size {
+    "{license.name}.csv"
+  } else {
+    "{license.name} {license.starts_on} to {license.due_on}.csv"
+  }
+
+  <dialog.Dialog class="ledger" aria-label="Hours for {license.name}" on.close={@opened = none}>
+    <header class="row">
+      <hgroup>
+        <h2>{license.name}</h2>
+        <p>"{in_hours(standing.counted)} counted from {cycle_dates(license.current())}"</p>
+      </hgroup>
+      <button class="ghost icon end" aria-label="Close" on.click={@opened = none}>
+        <Icon name={icons.x}/>
+      </button>
+    </header>
+    if standing.credits.is_empty() {
+      <p class="empty">"No course counts toward this cycle yet."</p>
+    } else {
+      <div class="row">
+        <button on.click={Window.print()}><Icon name={icons.printer}/>"Print"</button>
+        <button on.click={Files.download(File([report.to_csv(standing)], file_name))}>
+          <Icon name={icons.download}/>"Download CSV"
+        </button>
+      </div>
+      <Entries standing={standing}/>
+      <Flow standing={standing}/>
+    }
+  </dialog.Dialog>
 }
 
 view Entries(standing: Standing) {

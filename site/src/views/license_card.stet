@@ -4,14 +4,14 @@ import locale
 import time { Date }
 import ../rules/free_days { FreeDays, free_days }
 import ../rules/hours { Hundredths, figure, in_hours }
-import ../rules/license { License }
+import ../rules/license { Cycle }
 import ../rules/pace { Month, Pace }
 import ../rules/standing { CapUse, Progress, Standing }
 import ../state
 
 const days_that_are_soon = 60
 
-// The children are the card's buttons.
+// The children are the card's buttons, and its kept cycles.
 pub view LicenseCard(standing: Standing, months: [Month], children: view()) {
   license = standing.license
 
@@ -19,7 +19,7 @@ pub view LicenseCard(standing: Standing, months: [Month], children: view()) {
     <header>
       <h3>{license.name}</h3>
       <Countdown standing={standing}/>
-      <small>{cycle_dates(license)}</small>
+      <small>{cycle_dates(license.current())}</small>
     </header>
     <p class="remaining">
       if standing.shortfall == 0 {
@@ -44,8 +44,8 @@ pub view LicenseCard(standing: Standing, months: [Month], children: view()) {
   </article>
 }
 
-pub fn cycle_dates(license: License) -> Text {
-  "{locale.date(license.starts_on)} to {locale.date(license.due_on)}"
+pub fn cycle_dates(cycle: Cycle) -> Text {
+  "{locale.date(cycle.starts_on)} to {locale.date(cycle.due_on)}"
 }
 
 view Countdown(standing: Standing) {

@@ -1,5 +1,6 @@
 import icons { Icon }
 import ../state
+import ./kept_cycles { KeptCycles }
 import ./license_card { LicenseCard }
 import ./ledger
 import ./license_form
@@ -17,9 +18,10 @@ pub view Licenses() {
       <p class="empty">"Add a license to see what your courses count toward."</p>
     }
     <div class="cards">
-      for standing in state.standings key standing.license.id {
-        <LicenseCard standing={standing} months={state.schedule.months}>
-          <Buttons license={standing.license}/>
+      for history in state.histories key history.license.id {
+        <LicenseCard standing={history.current()} months={state.schedule.months}>
+          <Buttons license={history.license}/>
+          if not history.kept().is_empty() { <KeptCycles history={history}/> }
         </LicenseCard>
       }
     </div>
@@ -39,7 +41,7 @@ view Buttons(license: License) {
     <button
       class="small"
       aria-label="Where the hours went for {license.name}"
-      on.click={ledger.open(license.id)}
+      on.click={ledger.open_current(license)}
     >
       "Where the hours went"
     </button>

@@ -29,7 +29,11 @@ pub view Summary() {
       </h1>
       <Totals/>
     </div>
-    for standing in state.standings key standing.license.id {
+    for history in state.histories key history.license.id {
+      for at, kept in history.kept() key at {
+        if kept.shortfall > 0 { <p class="alert danger">{ended_short(kept)}</p> }
+      }
+      standing = history.current()
       if standing.shortfall > 0 and not is_planned(standing) {
         <Warning standing={standing}/>
       } else if standing.license.due_on < state.today {
@@ -45,7 +49,7 @@ pub view Summary() {
 
 view Totals() {
   live logged = state.book.courses.sum(course => course.hours.units)
-  live counted = state.standings.sum(standing => standing.counted)
+  live counted = state.histories.sum(history => history.earned())
   live covered = @unfinished.filter(it => is_planned(it)).sum(standing => standing.shortfall)
 
   <dl>
@@ -71,13 +75,19 @@ view Totals() {
   </dl>
 }
 
+fn ended_short(standing: Standing) -> Text {
+  (gap, deadline) = (in_hours(standing.shortfall), locale.date(standing.license.due_on))
+  "{standing.license.name} ended {gap} short on {deadline}. "
+    + "Log any courses you left out, or ask its board."
+}
+
 view Warning(standing: Standing) {
   (name, gap) = (standing.license.name, in_hours(standing.shortfall))
   deadline = locale.date(standing.license.due_on)
 
   <p class="alert danger">
     if standing.license.due_on < state.today {
-      "{name} ended {gap} short on {deadline}. Log any courses you left out, or ask its board."
+      {ended_short(standing)}
     } else if free_days(state.schedule.months, standing.license) is some(free) {
       "The plan leaves out {name} until its cycle starts. {when_to_take(standing, free)}."
     } else {

@@ -8,7 +8,7 @@ import ./license_form
 
 pub view Welcome() {
   live sample = example.logbook(state.today)
-  live standing = @sample.standings()[0]
+  live standing = @sample.histories()[0].current()
   live months = pace.calendar(state.today, @standing.license.due_on, @sample.busy_months, [])
 
   <section class="welcome">
