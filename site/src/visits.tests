@@ -2,8 +2,9 @@
 import clock { FakeClock }
 import test_tabs { BrowserTab, css, open_tab, wait }
 import ./rules/course { Course }
+import ./rules/hours { Hours }
 import ./rules/license { License }
-import ./rules/samples { day, saved_log }
+import ./rules/samples { day, license_for, saved_log, taken }
 
 pub fn noon_on_january_8() -> FakeClock {
   FakeClock { ms: (day("2027-01-08").start_of_day() + 12h).ms() }
@@ -19,6 +20,26 @@ pub fn open_with(licenses: List<License>, courses: List<Course> = []) -> Browser
   tab = open_tab("/")
   tab.store(:unsent, "logbook", saved_log(licenses, courses))
   tab
+}
+
+pub const ended_dates = "Jan 1, 2025 to Dec 31, 2026"
+
+// CPA's cycle has ended with 92 of 80 h counted, of which `ethics` are on its 4 h minimum.
+pub fn open_ended_cpa(ethics: Hours = 6) -> BrowserTab {
+  terms = license_for(80, [("Ethics", 4)], [(:self_study, 20)])
+  open_with(
+    [License { ..terms, starts_on: day("2025-01-01"), due_on: day("2026-12-31") }],
+    [
+      taken("Conduct", "2025-03-10", ethics, ["Ethics"]),
+      taken("Update", "2025-09-15", 72 - ethics),
+      Course { ..taken("Reading", "2026-06-01", 30), format: :self_study },
+    ],
+  )
+}
+
+pub fn choose_backup(tab: BrowserTab, text: Str) {
+  tab.add_file("backup.json", "application/json", text.bytes)
+  tab.type(css("input[type=file]"), "backup.json")
 }
 
 pub fn click_if_shown(tab: BrowserTab, label: Str) {

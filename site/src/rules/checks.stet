@@ -40,7 +40,7 @@ pub spec fn is_valid_license(license: License, others: [License]) -> Bool {
   is_free_name(license.id, license.name, others) and has_valid_cycles(license)
 }
 
-spec fn is_free_name(id: Str, name: Str, others: [License]) -> Bool {
+pub spec fn is_free_name(id: Str, name: Str, others: [License]) -> Bool {
   not is_blank(name)
     and every other in others { other.id == id or not is_same_name(other.name, name) }
 }

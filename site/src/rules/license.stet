@@ -47,6 +47,15 @@ pub fn License.cycle(self, at: Int) -> Cycle {
   if at == @kept.size { @current() } else { @kept[at] }
 }
 
+pub fn License.cycles(self) -> List<Cycle> { @kept + [@current()] }
+
+// The last of the cycles is the current one.
+pub fn License.from_cycles(id: Str, name: Str, cycles: [Cycle]) -> License {
+  require not cycles.is_empty()
+
+  License(id, name, cycles[..cycles.size - 1], cycles[cycles.size - 1])
+}
+
 // The license as it was while that cycle was the current one. It knows nothing of the later ones.
 pub fn License.as_of(self, at: Int) -> License { License(@id, @name, @kept[..at], @cycle(at)) }
 

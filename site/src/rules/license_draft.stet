@@ -1,9 +1,9 @@
-// A license as it's being typed, and the checks that turn it into a real one.
+// A license and one of its cycles as they're being typed, and the checks that make them real.
 import unicode
 import ./checks { Problem }
 import ./course { Day, Format }
 import ./hours { Hours, figure, read_hours }
-import ./license { License, Minimum }
+import ./license { Cycle, License, Minimum }
 import ./logbook { Logbook }
 import ./names { is_blank }
 
@@ -20,6 +20,8 @@ pub data LicenseDraft {
   required: Hours? = none,
   minimums: List<MinimumDraft> = [MinimumDraft {}],
   caps: List<CapDraft>,
+  // The license's cycles before this one, which the form leaves as they are.
+  earlier: List<Cycle> = [],
   // The saved license, as it was when she opened it.
   seen: License? = none,
 }
@@ -35,6 +37,7 @@ pub fn LicenseDraft.from_license(license: License) -> LicenseDraft {
     required: license.required,
     minimums: license.minimums.map(it => MinimumDraft { subject: it.subject, hours: it.hours }),
     caps: cap_drafts(license.caps),
+    earlier: license.kept,
     seen: license,
   }
 }
@@ -48,7 +51,12 @@ pub fn LicenseDraft.for_next_cycle(license: License) -> LicenseDraft {
     ..LicenseDraft.from_license(license),
     starts_on: Day.of(start),
     due_on: Day.of(end),
+    earlier: license.cycles(),
   }
+}
+
+pub fn LicenseDraft.is_next_cycle(self) -> Bool {
+  @seen is some(license) and @earlier.size > license.kept.size
 }
 
 fn cap_drafts(caps: Map<Format, Hours>) -> List<CapDraft> {
@@ -59,7 +67,10 @@ fn cap_drafts(caps: Map<Format, Hours>) -> List<CapDraft> {
 }
 
 pub fn LicenseDraft.finish(self, book: Logbook) -> License {
-  claim if succeeds { checks.is_valid_license(result, book.licenses) }
+  claim if succeeds {
+    checks.is_free_name(result.id, result.name, book.licenses)
+      and checks.is_valid_cycle(result, @earlier.size)
+  }
 
   name = unicode.trim(@name)
   checks.check_name(@id, name, book.licenses)
@@ -67,8 +78,9 @@ pub fn LicenseDraft.finish(self, book: Logbook) -> License {
   due_on = @due_on else fail Problem { message: "Enter the deadline." }
   minimums = finish_minimums(@minimums, book.subjects())
   caps = finish_caps(@caps)
-  license = License { id: @id, name, starts_on, due_on, required: @required else 0, minimums, caps }
-  checks.check_cycle(license, 0)
+  cycle = Cycle { starts_on, due_on, required: @required else 0, minimums, caps }
+  license = License(@id, name, @earlier, cycle)
+  checks.check_cycle(license, @earlier.size)
   license
 }
 

@@ -1,7 +1,13 @@
-import ./samples { license_for }
+import ./samples { license_for, license_with, year_of }
 
 test "a license that's opened and saved again keeps its minimums, and each kind of cap" {
   caps: List<(Format, Hours)> = [(:webinar, 1.5), (:self_study, 0), (:teaching, 20)]
   license = license_for(40, [("Tax", 6), ("Ethics", 0.25)], caps)
   expect LicenseDraft.from_license(license).finish(Logbook()) == license
+}
+
+test "the next cycle has the ended one's terms, and keeps it after the others" {
+  cycles = List.filled_by(3, at => year_of(2025 + at, 20, [("Ethics", 2)]))
+  draft = LicenseDraft.for_next_cycle(license_with(cycles[..2]))
+  expect draft.finish(Logbook()) == license_with(cycles)
 }

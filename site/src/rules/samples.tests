@@ -38,9 +38,8 @@ pub fn year_of(year: Int, required: Hours, minimums: [(Str, Hours)] = []) -> Cyc
   }
 }
 
-// The last of the cycles is the current one.
 pub fn license_with(cycles: [Cycle], name: Str = "CPA") -> License {
-  License(name.lower_ascii(), name, cycles[..cycles.size - 1], cycles[cycles.size - 1])
+  License.from_cycles(name.lower_ascii(), name, cycles)
 }
 
 // A course that was taken early in 2027.

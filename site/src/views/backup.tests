@@ -1,14 +1,9 @@
 import clock { FakeClock }
 import test_tabs { BrowserTab, css, open_tab }
 import ../rules/samples { course_of, license_for, saved_log }
-import ../visits { click_if_shown, open_example, open_with, remaining }
+import ../visits { choose_backup, click_if_shown, open_example, open_with, remaining }
 
 with test_tabs, Clock = visits.noon_on_january_8()
-
-fn choose_backup(tab: BrowserTab, text: Str) {
-  tab.add_file("backup.json", "application/json", text.bytes)
-  tab.type(css("input[type=file]"), "backup.json")
-}
 
 test "a backup brings back a log that was erased" {
   tab = open_with([license_for(10)], [course_of(2.25)])

@@ -7,6 +7,7 @@ pub view FormDialog(
   title: Str,
   problem: Str?,
   can_delete: Bool,
+  delete_label: Str = "Delete",
   is_changed: Bool,
   on.input,
   on.save,
@@ -41,7 +42,7 @@ pub view FormDialog(
       if problem is some(message) { <Complaint message={message}/> }
       <footer>
         if can_delete {
-          <button type="button" class="ghost danger" on.click={on.delete()}>"Delete"</button>
+          <button type="button" class="ghost danger" on.click={on.delete()}>{delete_label}</button>
         }
         <button type="button" on.click={on.close()}>"Cancel"</button>
         <button class="primary">"Save"</button>

@@ -1,6 +1,8 @@
 import test_tabs { BrowserTab, css }
 import ../rules/samples { license_with, saved_log, taken, year_of }
-import ../visits { csv_of, kept_cycles, open_with, remaining, warnings }
+import ../visits {
+  csv_of, ended_dates, kept_cycles, open_ended_cpa, open_with, refusal, remaining, warnings,
+}
 
 with test_tabs, Clock = visits.noon_on_january_8()
 
@@ -48,4 +50,65 @@ test "a kept cycle's report stays on that cycle when another tab removes an earl
   tab.click("Where the hours went for CPA, {in_2026}")
   tab.store(:unsent, "logbook", saved_log([license_with([year_of(2026, 20), year_of(2027, 30)])]))
   expect tab.texts(css("dialog hgroup p")) == ["0 h counted from {in_2026}"]
+}
+
+test "the ended cycle is kept on its own terms, after a reload or a restore too" {
+  tab = open_ended_cpa()
+  csv = csv_of(tab, "CPA")
+  expect csv.has("2026-06-01,Reading,,Self-study,Over a cap,10.00,0.00")
+  tab.click("Start next cycle of CPA")
+  expect tab.texts(css("dialog h2")) == ["Next cycle"]
+  expect tab.texts(css("dialog footer button")) == ["Cancel", "Save"]
+  tab.type("Total hours", "90")
+  tab.type("Self-study cap", "")
+  tab.click("Save")
+  match each("saved", "reloaded", "restored") {
+    "reloaded" => tab.reload()
+    "restored" => {
+      for label in ["Download a backup", "Erase everything", "Erase"] { tab.click(label) }
+      visits.choose_backup(tab, tab.downloads()[1].text())
+    }
+    else => {}
+  }
+
+  expect tab.texts(css(".license header small")) == ["Jan 1, 2027 to Dec 31, 2028"]
+  expect remaining(tab) == ["90 h to go"] and warnings(tab).is_empty()
+  expect kept_cycles(tab) == ["{ended_dates}: Complete, 92 of 80 h counted"]
+  expect csv_of(tab, "CPA, {ended_dates}") == csv
+}
+
+test "two tabs that start the next cycle keep the ended one once" {
+  first = open_ended_cpa()
+  second = test_tabs.open_tab("/")
+  for tab in [first, second] { tab.click("Start next cycle of CPA") }
+
+  first.click("Save")
+  expect refusal(second)
+    == "Another tab has changed this license. Open it again to see what's saved."
+  expect kept_cycles(first).size == 1 and kept_cycles(second).size == 1
+}
+
+test "neither the next cycle nor an edit of it can overlap the ended one" {
+  tab = open_ended_cpa()
+  for opener in ["Start next cycle of CPA", "Edit CPA"] {
+    tab.click(opener)
+    tab.type("Cycle starts", "2026-12-31")
+    expect refusal(tab) == "This cycle has to start after 2026-12-31, when the one before it ends."
+    tab.type("Cycle starts", "2027-01-01")
+    expect refusal(tab) == "" and kept_cycles(tab).size == 1
+  }
+}
+
+test "a license is renamed, deleted and brought back with all its cycles" {
+  tab = open_three_cycles()
+  kept = kept_cycles(tab)
+  tab.click("Edit CPA")
+  tab.type("Name", "Ohio CPA")
+  tab.click("Save")
+  expect warnings(tab)[0].starts_with("Ohio CPA ended 4 h short")
+  tab.click("Edit Ohio CPA")
+  tab.click("Delete license")
+  expect kept_cycles(tab).is_empty()
+  tab.click("Undo")
+  expect kept_cycles(tab) == kept
 }

@@ -21,6 +21,13 @@ view LicenseForm(first: LicenseDraft) {
   var draft = first
   var problem: Text? = none
   live is_saved = state.book.licenses.any(license => license.id == first.id)
+  live title = if first.is_next_cycle() {
+    "Next cycle"
+  } else if @is_saved {
+    "Edit license"
+  } else {
+    "New license"
+  }
 
   fn save() {
     state.save_license(@draft.finish(state.book), @draft.seen) catch found {
@@ -41,9 +48,10 @@ view LicenseForm(first: LicenseDraft) {
   }
 
   <FormDialog
-    title={if @is_saved { "Edit license" } else { "New license" }}
+    title={@title}
     problem={@problem}
-    can_delete={@is_saved}
+    can_delete={@is_saved and not first.is_next_cycle()}
+    delete_label={if first.earlier.is_empty() { "Delete" } else { "Delete license" }}
     is_changed={@draft != first}
     on.input={@problem = none}
     on.save={save()}
