@@ -1,6 +1,6 @@
 import json
 import test_tabs { BrowserTab, css, open_tab }
-import ./rules/samples { course_of, license_for, saved_log }
+import ./rules/samples { course_of, license_for, license_with, saved_log, year_of }
 import ./visits { click_if_shown, open_example, open_with, refusal, remaining }
 
 with test_tabs, Clock = visits.noon_on_january_8()
@@ -67,22 +67,23 @@ test "keeping the example keeps a course that she added to it" {
 }
 
 // Each way to change a part of the log. She presses `first`, and then `last` makes the change.
-table Writer     | first: Str           | last: Str {
-  save_license   | "Edit CPA"           | "Save"
-  delete_license | "Edit CPA"           | "Delete"
-  undo_license   | "Edit CPA,Delete"    | "Undo"
-  save_course    | "Edit Leases"        | "Save"
-  delete_course  | "Edit Leases"        | "Delete"
-  undo_course    | "Edit Leases,Delete" | "Undo"
-  set_busy       | ""                   | "July"
-  keep_example   | ""                   | "Keep it"
+table Writer     | first: Str                              | last: Str {
+  save_license   | "Edit CPA"                              | "Save"
+  delete_license | "Edit CPA"                              | "Delete license"
+  undo_license   | "Edit CPA;Delete license"               | "Undo"
+  correct_cycle  | "Edit CPA, Jan 1, 2026 to Dec 31, 2026" | "Save"
+  save_course    | "Edit Leases"                           | "Save"
+  delete_course  | "Edit Leases"                           | "Delete"
+  undo_course    | "Edit Leases;Delete"                    | "Undo"
+  set_busy       | ""                                      | "July"
+  keep_example   | ""                                      | "Keep it"
 }
 
 // It began as the example, but all that's in it is now hers.
 fn her_log() -> Logbook {
   var log = Logbook()
   log.save_license(License { ..license_for(20), id: "ea", name: "Agent" })
-  log.save_license(license_for(10))
+  log.save_license(license_with([year_of(2026, 5), year_of(2027, 10)]))
   for title in ["Leases", "Trusts"] { log.save_course(Course { ..course_of(3), id: title, title }) }
   log.set_busy(10, true)
   log.set_example(true)
@@ -94,11 +95,11 @@ fn open_ready_for(writer: Writer, was_full: Bool = false) -> BrowserTab {
   tab.store(:unsent, log_key, json.encode(her_log()))
   tab.set_storage_full(was_full)
   if was_full { tab.click("June") }
-  for label in writer.first.split(',') {
+  for label in writer.first.split(';') {
     if not label.is_empty() { tab.click(label) }
   }
 
-  if writer == :save_license { tab.type("Total hours", "40") }
+  if writer is :save_license | :correct_cycle { tab.type("Total hours", "40") }
   if writer == :save_course { tab.type("Credit hours", "4") }
   tab.set_storage_full(false)
   tab
@@ -112,6 +113,7 @@ test "each change stores her log with just that part changed" {
   match writer {
     :save_license => log.save_license(License { ..cpa, required: 40 }, seen: cpa)
     :delete_license => _ = log.delete_license(cpa.id)
+    :correct_cycle => log.save_license(License { ..cpa, kept: [year_of(2026, 40)] }, seen: cpa)
     :save_course => log.save_course(Course { ..leases, hours: 4 }, seen: leases)
     :delete_course => _ = log.delete_course(leases.id)
     :undo_license | :undo_course => {}

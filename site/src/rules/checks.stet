@@ -1,4 +1,5 @@
 // The checks on a license, its cycles and a course. The forms make them, and so does the logbook.
+import time { Date }
 import ./course { Course }
 import ./hours { in_hours }
 import ./license { Cycle, License }
@@ -40,6 +41,13 @@ pub spec fn is_valid_license(license: License, others: [License]) -> Bool {
   is_free_name(license.id, license.name, others) and has_valid_cycles(license)
 }
 
+pub spec fn is_savable(license: License, saved: [License]) -> Bool {
+  is_free_name(license.id, license.name, saved)
+    and (has_valid_cycles(license) or any it in saved {
+      it.id == license.id and it.kept.size > 0 and not has_valid_cycles(it)
+    })
+}
+
 pub spec fn is_free_name(id: Str, name: Str, others: [License]) -> Bool {
   not is_blank(name)
     and every other in others { other.id == id or not is_same_name(other.name, name) }
@@ -58,11 +66,36 @@ pub spec fn all_pass(licenses: [License], courses: [Course]) -> Bool {
     and every course in courses { is_valid_course(course, courses) }
 }
 
-pub fn check_license(license: License, others: [License]) {
+fn check_license(license: License, others: [License]) {
   claim succeeds == is_valid_license(license, others)
 
   check_name(license.id, license.name, others)
+  check_cycles(license)
+}
+
+fn check_cycles(license: License) {
+  claim succeeds == has_valid_cycles(license)
+
   for at in 0..=license.kept.size { check_cycle(license, at) }
+}
+
+// A backup may have faults in several cycles of a license, and a form corrects only one. So until
+// they're all corrected, it's the form that checks its cycle, and the others may stay as they are.
+pub fn check_save(license: License, saved: [License]) {
+  claim succeeds == is_savable(license, saved)
+
+  if saved.any(it => it.id == license.id and is_under_repair(it)) {
+    check_name(license.id, license.name, saved)
+  } else {
+    check_license(license, saved)
+  }
+}
+
+fn is_under_repair(license: License) -> Bool {
+  claim result == (license.kept.size > 0 and not has_valid_cycles(license))
+
+  check_cycles(license) catch _ { return not license.kept.is_empty() }
+  false
 }
 
 pub fn check_name(id: Str, name: Str, others: [License]) {
@@ -90,6 +123,15 @@ pub fn check_cycle(license: License, at: Int) {
     fail Problem {
       message: "This cycle has to end before {license.cycle(at + 1).starts_on}, when the next one starts.",
     }
+  }
+}
+
+// A saved log isn't held to this, since it may be the clock that's wrong.
+pub fn check_ended(due_on: Date, today: Date) {
+  claim succeeds == (due_on < today)
+
+  if due_on >= today {
+    fail Problem { message: "A kept cycle's deadline has to be in the past." }
   }
 }
 

@@ -6,19 +6,15 @@ import ./course { Course }
 import ./license { License }
 import ./logbook { Logbook }
 
-pub type Item = license(License) | course(Course)
+pub type Item = cycle(license: License, at: Int) | course(Course)
 pub data Fault { item: Item, message: Text }
 
-// Of two that clash, the later one is at fault.
+// Of two licenses or courses that clash, the later one is at fault.
 pub fn faults_in(book: Logbook) -> List<Fault> {
   claim result.is_empty() == checks.all_pass(book.licenses, book.courses)
 
   var faults = List<Fault>()
-  for at, license in book.licenses {
-    checks.check_license(license, book.licenses[..at]) catch problem {
-      faults.push(Fault { item: :license(license), message: problem.message })
-    }
-  }
+  for at, license in book.licenses { faults.append(faults_of(license, book.licenses[..at])) }
 
   var seen = Set<(Date, Text)>()
   for at, course in book.courses {
@@ -31,6 +27,23 @@ pub fn faults_in(book: Logbook) -> List<Fault> {
       == checks.is_valid_course(course, book.courses[..at])
     checks.check_course(course, others) catch problem {
       faults.push(Fault { item: :course(course), message: problem.message })
+    }
+  }
+
+  faults
+}
+
+// Two cycles that overlap are both listed, since she may have to correct either.
+fn faults_of(license: License, others: [License]) -> List<Fault> {
+  claim result.is_empty() == checks.is_valid_license(license, others)
+
+  var faults = List<Fault>()
+  for at in 0..=license.kept.size {
+    {
+      if at == license.kept.size { checks.check_name(license.id, license.name, others) }
+      checks.check_cycle(license, at)
+    } catch problem {
+      faults.push(Fault { item: :cycle(license, at), message: problem.message })
     }
   }
 

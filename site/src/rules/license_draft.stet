@@ -1,4 +1,5 @@
 // A license and one of its cycles as they're being typed, and the checks that make them real.
+import time { Date }
 import unicode
 import ./checks { Problem }
 import ./course { Day, Format }
@@ -20,8 +21,9 @@ pub data LicenseDraft {
   required: Hours? = none,
   minimums: List<MinimumDraft> = [MinimumDraft {}],
   caps: List<CapDraft>,
-  // The license's cycles before this one, which the form leaves as they are.
+  // The license's cycles before and after this one, which the form leaves as they are.
   earlier: List<Cycle> = [],
+  later: List<Cycle> = [],
   // The saved license, as it was when she opened it.
   seen: License? = none,
 }
@@ -29,15 +31,22 @@ pub data LicenseDraft {
 pub fn LicenseDraft.new(id: Str) -> LicenseDraft { LicenseDraft { id, caps: cap_drafts(Map()) } }
 
 pub fn LicenseDraft.from_license(license: License) -> LicenseDraft {
+  LicenseDraft.for_cycle(license, license.kept.size)
+}
+
+pub fn LicenseDraft.for_cycle(license: License, at: Int) -> LicenseDraft {
+  cycles = license.cycles()
+  cycle = cycles[at]
   LicenseDraft {
     id: license.id,
     name: license.name,
-    starts_on: license.starts_on,
-    due_on: license.due_on,
-    required: license.required,
-    minimums: license.minimums.map(it => MinimumDraft { subject: it.subject, hours: it.hours }),
-    caps: cap_drafts(license.caps),
-    earlier: license.kept,
+    starts_on: cycle.starts_on,
+    due_on: cycle.due_on,
+    required: cycle.required,
+    minimums: cycle.minimums.map(it => MinimumDraft { subject: it.subject, hours: it.hours }),
+    caps: cap_drafts(cycle.caps),
+    earlier: cycles[..at],
+    later: cycles[at + 1..],
     seen: license,
   }
 }
@@ -55,6 +64,8 @@ pub fn LicenseDraft.for_next_cycle(license: License) -> LicenseDraft {
   }
 }
 
+pub fn LicenseDraft.is_kept(self) -> Bool { not @later.is_empty() }
+
 pub fn LicenseDraft.is_next_cycle(self) -> Bool {
   @seen is some(license) and @earlier.size > license.kept.size
 }
@@ -66,20 +77,25 @@ fn cap_drafts(caps: Map<Format, Hours>) -> List<CapDraft> {
   })
 }
 
-pub fn LicenseDraft.finish(self, book: Logbook) -> License {
+pub fn LicenseDraft.finish(self, book: Logbook, today: Date) -> License {
   claim if succeeds {
     checks.is_free_name(result.id, result.name, book.licenses)
       and checks.is_valid_cycle(result, @earlier.size)
+  }
+
+  claim if succeeds and @earlier.size < result.kept.size {
+    result.kept[@earlier.size].due_on < today
   }
 
   name = unicode.trim(@name)
   checks.check_name(@id, name, book.licenses)
   starts_on = @starts_on else fail Problem { message: "Enter the day that the cycle starts." }
   due_on = @due_on else fail Problem { message: "Enter the deadline." }
+  if @is_kept() { checks.check_ended(due_on, today) }
   minimums = finish_minimums(@minimums, book.subjects())
   caps = finish_caps(@caps)
   cycle = Cycle { starts_on, due_on, required: @required else 0, minimums, caps }
-  license = License(@id, name, @earlier, cycle)
+  license = License.from_cycles(@id, name, @earlier + [cycle] + @later)
   checks.check_cycle(license, @earlier.size)
   license
 }

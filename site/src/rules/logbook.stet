@@ -2,7 +2,7 @@
 import json { Json }
 import time { Date }
 import unicode
-import ./checks { Problem, is_valid_course, is_valid_license }
+import ./checks { Problem, is_savable, is_valid_course }
 import ./course { Course }
 import ./history { History }
 import ./license { License }
@@ -239,7 +239,7 @@ pub fn Logbook.save_license(edit self, license: License, seen: License? = none) 
   claim every at, other in old @licenses { other == seen or identical(@licenses[at], other) }
 
   spec is_current = every other in old @licenses { other.id != license.id or other == seen }
-  claim succeeds == (is_current and is_valid_license(license, old @licenses))
+  claim succeeds == (is_current and is_savable(license, old @licenses))
   claim if fails { identical(self, old self) }
   claim if succeeds {
     any saved in @licenses { is_respelled_license(saved, license) }
@@ -259,7 +259,7 @@ pub fn Logbook.save_license(edit self, license: License, seen: License? = none) 
 
   var known = Spellings(@licenses, @courses)
   saved = known.respell_license(license)
-  checks.check_license(saved, @licenses)
+  checks.check_save(saved, @licenses)
   if @licenses.find_where(other => other.id == license.id) is some(at) {
     @licenses[at] = saved
   } else {

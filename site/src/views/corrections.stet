@@ -3,6 +3,7 @@ import locale
 import ../rules/faults { Fault }
 import ../state
 import ./course_form
+import ./license_card { cycle_dates }
 import ./license_form
 
 // This takes the place of the figures, which can't be trusted until the faults are gone.
@@ -23,13 +24,16 @@ pub view PostdatedCourses() {
 
 view Correction(fault: Fault) {
   live name = match fault.item {
-    :license(license) => "License “{license.name}”"
+    :cycle(license, at) if at < license.kept.size => {
+      "License “{license.name}”, {cycle_dates(license.kept[at])}"
+    }
+    :cycle(license, _) => "License “{license.name}”"
     :course(course) => "Course “{course.title}”"
   }
 
   fn open() {
     match fault.item {
-      :license(license) => license_form.open_existing(license)
+      :cycle(license, at) => license_form.open_cycle(license, at)
       :course(course) => course_form.open_existing(course)
     }
   }

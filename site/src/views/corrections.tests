@@ -1,7 +1,7 @@
 import test_tabs { BrowserTab, css, wait }
 import ../rules/course { Course }
-import ../rules/license { License }
-import ../rules/samples { course_of, day, license_for }
+import ../rules/license { Cycle, License }
+import ../rules/samples { course_of, day, license_for, license_with, saved_log, year_of }
 import ../visits { open_with, refusal, remaining }
 
 with test_tabs, Clock = visits.noon_on_january_8()
@@ -65,4 +65,44 @@ test "a saved course that has one subject in two spellings counts once, and can 
   tab.type("Credit hours", "4")
   tab.click("Save")
   expect remaining(tab) == ["4 h to go"]
+}
+
+test "a backup whose cycles overlap is opened for correction, and she may correct either one" {
+  tab = test_tabs.open_tab("/")
+  ended = Cycle { ..year_of(2026, 10), due_on: day("2027-01-02") }
+  visits.choose_backup(tab, saved_log([license_with([ended, year_of(2027, 20)])]))
+  kept = "License “CPA”, Jan 1, 2026 to Jan 2, 2027"
+  expect complaints(tab) == [
+    "{kept}: This cycle has to end before 2027-01-01, when the next one starts.",
+    "License “CPA”: This cycle has to start after 2027-01-02, when the one before it ends.",
+  ]
+  expect remaining(tab).is_empty()
+  if each(true, false) {
+    tab.click("Correct {kept}")
+    tab.type("Deadline", "2026-12-31")
+  } else {
+    tab.click("Correct License “CPA”")
+    tab.type("Cycle starts", "2027-01-03")
+  }
+
+  expect refusal(tab) == "" and remaining(tab) == ["20 h to go"]
+}
+
+test "faults in several cycles of one license are corrected one at a time, in any order" {
+  tab = open_with([license_with([year_of(2025, 0), year_of(2026, 0), year_of(2027, 0)])])
+  buttons: List<Text> = [
+    "Correct License “CPA”, Jan 1, 2025 to Dec 31, 2025",
+    "Correct License “CPA”, Jan 1, 2026 to Dec 31, 2026",
+    "Correct License “CPA”",
+  ]
+  first = each(0..3)
+  for done in 0..3 {
+    expect complaints(tab).size == 3 - done
+    tab.click(buttons[(first + done) % 3])
+    expect refusal(tab) == "Enter the total hours for the cycle."
+    tab.type("Total hours", "10")
+    expect refusal(tab) == ""
+  }
+
+  expect remaining(tab) == ["10 h to go"]
 }

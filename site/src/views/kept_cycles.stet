@@ -1,22 +1,27 @@
 // The ended cycles on a license's card.
+import icons { Icon }
 import ../rules/history { History }
 import ../rules/hours { figure, in_hours }
+import ../rules/license { License }
 import ../rules/standing { Standing }
 import ./ledger
 import ./license_card { cycle_dates }
+import ./license_form
 
 pub view KeptCycles(history: History) {
   <section>
     <h4>"Kept cycles"</h4>
     <ul>
-      for at, standing in reverse history.kept() key at { <KeptCycle standing={standing}/> }
+      for at, standing in reverse history.kept() key at {
+        <KeptCycle license={history.license} at={at} standing={standing}/>
+      }
     </ul>
   </section>
 }
 
-view KeptCycle(standing: Standing) {
+view KeptCycle(license: License, at: Int, standing: Standing) {
   dates = cycle_dates(standing.license.current())
-  name = "{standing.license.name}, {dates}"
+  name = "{license.name}, {dates}"
 
   <li class="kept">
     <span class="dates">{dates}</span>
@@ -33,6 +38,13 @@ view KeptCycle(standing: Standing) {
         on.click={ledger.open_kept(standing.license)}
       >
         "Where the hours went"
+      </button>
+      <button
+        class="ghost small end"
+        aria-label="Edit {name}"
+        on.click={license_form.open_cycle(license, at)}
+      >
+        <Icon name={icons.pencil}/>"Edit"
       </button>
     </div>
   </li>

@@ -112,3 +112,30 @@ test "a license is renamed, deleted and brought back with all its cycles" {
   tab.click("Undo")
   expect kept_cycles(tab) == kept
 }
+
+test "a kept cycle is corrected under the usual checks, and the others stay as they are" {
+  tab = open_three_cycles()
+  tab.click("Edit CPA, {in_2026}")
+  expect tab.texts(css("dialog h2")) == ["Edit kept cycle"]
+  expect tab.texts(css("dialog footer button")) == ["Cancel", "Save"]
+  tab.type("Total hours", "3")
+  expect refusal(tab) == "The minimums add up to 4 h, which is more than the total."
+  tab.type("Total hours", "25")
+  tab.type("Deadline", "2027-01-01")
+  expect refusal(tab) == "This cycle has to end before 2027-01-01, when the next one starts."
+  tab.type("Deadline", "2026-12-30")
+  expect refusal(tab) == "" and remaining(tab) == ["28 h to go"]
+  expect kept_cycles(tab) == [
+    "Jan 1, 2026 to Dec 30, 2026: 10 h short, 15 of 25 h counted, 4 h of Ethics missing",
+    "{in_2025}: Complete, 12 of 10 h counted",
+  ]
+}
+
+test "a kept cycle's deadline stays in the past, even if the next cycle is a year off" {
+  tab = open_with([license_with([year_of(2026, 20), year_of(2028, 20)])])
+  tab.click("Edit CPA, {in_2026}")
+  tab.type("Deadline", "2027-01-08")
+  expect refusal(tab) == "A kept cycle's deadline has to be in the past."
+  tab.type("Deadline", "2027-01-07")
+  expect refusal(tab) == ""
+}

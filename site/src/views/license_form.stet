@@ -11,6 +11,7 @@ var opened: LicenseDraft? = none
 
 pub fn open_new() { @opened = LicenseDraft(page.uuid()) }
 pub fn open_existing(license: License) { @opened = LicenseDraft.from_license(license) }
+pub fn open_cycle(license: License, at: Int) { @opened = LicenseDraft.for_cycle(license, at) }
 pub fn open_next_cycle(license: License) { @opened = LicenseDraft.for_next_cycle(license) }
 
 pub view LicenseDialog() {
@@ -23,6 +24,8 @@ view LicenseForm(first: LicenseDraft) {
   live is_saved = state.book.licenses.any(license => license.id == first.id)
   live title = if first.is_next_cycle() {
     "Next cycle"
+  } else if first.is_kept() {
+    "Edit kept cycle"
   } else if @is_saved {
     "Edit license"
   } else {
@@ -30,7 +33,7 @@ view LicenseForm(first: LicenseDraft) {
   }
 
   fn save() {
-    state.save_license(@draft.finish(state.book), @draft.seen) catch found {
+    state.save_license(@draft.finish(state.book, state.today), @draft.seen) catch found {
       @problem = found.message
       return
     }
@@ -50,7 +53,7 @@ view LicenseForm(first: LicenseDraft) {
   <FormDialog
     title={@title}
     problem={@problem}
-    can_delete={@is_saved and not first.is_next_cycle()}
+    can_delete={@is_saved and not first.is_next_cycle() and not first.is_kept()}
     delete_label={if first.earlier.is_empty() { "Delete" } else { "Delete license" }}
     is_changed={@draft != first}
     on.input={@problem = none}
