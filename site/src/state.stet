@@ -7,7 +7,7 @@ import widgets/toasts
 import ./rules/checks { Problem }
 import ./rules/course { Course }
 import ./rules/faults { faults_in }
-import ./rules/license { License }
+import ./rules/license { Cycle, License }
 import ./rules/logbook { Logbook }
 
 const log_key = "logbook"
@@ -71,6 +71,7 @@ pub fn replace_book(next: Logbook, seen: Text?) -> Bool {
 
   // An Undo that's still on offer belongs to the old logbook, so it's withdrawn.
   offer_license_back.stop()
+  offer_cycle_back.stop()
   offer_course_back.stop()
   @saved.set(next)
 
@@ -104,6 +105,23 @@ action offer_license_back(license: License) {
 
   if await toasts.show_with_button("Deleted {license.name}.", "Undo") {
     save_license(license, none) catch problem { refuse_undo(problem) }
+  }
+}
+
+pub fn remove_cycle(seen: License, at: Int) {
+  change_book(it => it.remove_cycle(seen, at))
+  offer_cycle_back(seen, seen.cycle(at))
+}
+
+action offer_cycle_back(license: License, cycle: Cycle) {
+  overlap if running
+
+  removed = "Removed the cycle of {license.name} that's due {locale.date(cycle.due_on)}."
+  if await toasts.show_with_button(removed, "Undo") {
+    day = @today
+    change_book(it => it.put_cycle_back(license.id, cycle, day)) catch problem {
+      refuse_undo(problem)
+    }
   }
 }
 

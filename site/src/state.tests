@@ -72,6 +72,8 @@ table Writer     | first: Str                              | last: Str {
   delete_license | "Edit CPA"                              | "Delete license"
   undo_license   | "Edit CPA;Delete license"               | "Undo"
   correct_cycle  | "Edit CPA, Jan 1, 2026 to Dec 31, 2026" | "Save"
+  remove_cycle   | "Edit CPA"                              | "Remove this cycle"
+  undo_cycle     | "Edit CPA;Remove this cycle"            | "Undo"
   save_course    | "Edit Leases"                           | "Save"
   delete_course  | "Edit Leases"                           | "Delete"
   undo_course    | "Edit Leases;Delete"                    | "Undo"
@@ -114,9 +116,10 @@ test "each change stores her log with just that part changed" {
     :save_license => log.save_license(License { ..cpa, required: 40 }, seen: cpa)
     :delete_license => _ = log.delete_license(cpa.id)
     :correct_cycle => log.save_license(License { ..cpa, kept: [year_of(2026, 40)] }, seen: cpa)
+    :remove_cycle => log.save_license(license_with(cpa.kept), seen: cpa)
     :save_course => log.save_course(Course { ..leases, hours: 4 }, seen: leases)
     :delete_course => _ = log.delete_course(leases.id)
-    :undo_license | :undo_course => {}
+    :undo_license | :undo_cycle | :undo_course => {}
     :set_busy => log.set_busy(7, true)
     :keep_example => log.set_example(false)
   }

@@ -62,6 +62,11 @@ pub fn refusal(tab: BrowserTab) -> Text {
   tab.texts(css("form .alert")).join("")
 }
 
+pub fn remove_cycle(tab: BrowserTab, name: Str) {
+  tab.click("Edit {name}")
+  tab.click("Remove this cycle")
+}
+
 pub fn warnings(tab: BrowserTab) -> List<Text> { tab.texts(css("main .alert")) }
 
 // Each kept cycle, as in "Jan 1, 2026 to Dec 31, 2026: Complete, 9 of 8 h counted".

@@ -5,7 +5,7 @@ import unicode
 import ./checks { Problem, is_savable, is_valid_course }
 import ./course { Course }
 import ./history { History }
-import ./license { License }
+import ./license { Cycle, License }
 import ./names { is_same_name }
 import ./pace
 import ./plan { Plan }
@@ -276,6 +276,41 @@ pub fn Logbook.delete_license(edit self, id: Str) -> License? {
   deleted = copy @licenses.first_where(license => license.id == id)
   @licenses.retain(license => license.id != id)
   deleted
+}
+
+// If the current cycle goes, the newest kept one takes its place. `seen` is the license as it was
+// when she chose the cycle.
+pub fn Logbook.remove_cycle(edit self, seen: License, at: Int) {
+  require seen.kept.size > 0, 0 <= at <= seen.kept.size
+  claim if succeeds { (old @licenses).has(seen) } else { identical(self, old self) }
+  claim identical(self, Logbook { ..old self, licenses: @licenses })
+
+  var cycles = seen.cycles()
+  _ = cycles.remove(at)
+  @save_cycles(seen, cycles)
+}
+
+// A removed cycle goes back by its dates, among the cycles that its license has by now.
+pub fn Logbook.put_cycle_back(edit self, id: Str, cycle: Cycle, today: Date) {
+  claim if fails { identical(self, old self) }
+  claim identical(self, Logbook { ..old self, licenses: @licenses })
+
+  saved = copy @licenses.first_where(license => license.id == id)
+    else fail Problem { message: "Its license has been deleted." }
+  var cycles = saved.cycles()
+  at = cycles.count(other => other.starts_on < cycle.starts_on)
+  cycles.insert(at, cycle)
+  checks.check_cycle(License.from_cycles(id, saved.name, cycles), at)
+
+  // Either this cycle is kept, or it's the newest, and the one that was current is.
+  checks.check_ended(cycles[min(at, saved.kept.size)].due_on, today)
+  @save_cycles(saved, cycles)
+}
+
+// Unlike a form's Save, this doesn't bring back a license that another tab has deleted.
+fn Logbook.save_cycles(edit self, seen: License, cycles: [Cycle]) {
+  if not @licenses.has(seen) { fail out_of_date("license") }
+  @save_license(License.from_cycles(seen.id, seen.name, cycles), seen: copy seen)
 }
 
 pub fn Logbook.set_busy(edit self, month: Int, is_busy: Bool) {

@@ -61,6 +61,10 @@ type Step =
   | delete_course(id: Label)
   | delete_license(id: Label)
   | undo
+  | add_cycle(id: Label, year: Year, rules: SmallLicense, is_shouted: Bool)
+  | remove_cycle(id: Label, at: u8)
+
+type Year = Int where 2024 <= it <= 2029
 
 fn take_step(edit book: Logbook, edit deleted: List<(Course, Size)>, step: Step) {
   match step {
@@ -77,6 +81,18 @@ fn take_step(edit book: Logbook, edit deleted: List<(Course, Size)>, step: Step)
     :delete_course(id) => if book.delete_course(id.name) is some(gone) { deleted.push(gone) }
     :delete_license(id) => _ = book.delete_license(id.name)
     :undo => if deleted.pop() is some((course, at)) { book.put_back(course, at) }
+    :add_cycle(id, year, rules, is_shouted) => {
+      var cycle = Cycle { ..year_of(year, 20), minimums: rules.license().minimums }
+      for edit it in cycle.minimums {
+        if is_shouted { it.subject = it.subject.upper_ascii() }
+      }
+
+      book.put_cycle_back(id.name, cycle, samples.day("2029-01-01"))
+    }
+    :remove_cycle(id, at) => {
+      seen = copy book.licenses.first_where(it => it.id == id.name and it.kept.size > 0) else return
+      book.remove_cycle(seen, Int(at) % (seen.kept.size + 1))
+    }
   }
 }
 
@@ -95,5 +111,31 @@ test "whatever she does, the log has no faults, and reads back as it was" (steps
         for cycle, standing in it.cycles { expect standing.shortfall <= earlier[cycle].shortfall }
       }
     }
+  }
+}
+
+fn book_with(cycles: [Cycle]) -> Logbook {
+  Logbook { licenses: [license_with(cycles)], courses: [course_of(1)] }
+}
+
+test "any two cycles can be removed, and put back in either order" {
+  cycles = List.filled_by(4, at => year_of(2024 + at, 20))
+  var book = book_with(cycles), removed = List<Cycle>()
+  for at in [each(0..4), each(0..3)] {
+    seen = copy book.licenses[0]
+    removed.push(seen.cycle(at))
+    book.remove_cycle(seen, at)
+    expect book == book_with(cycles.filter(cycle => not removed.has(cycle)))
+  }
+
+  if each(true, false) { removed.reverse() }
+  for cycle in removed { book.put_cycle_back("cpa", cycle, samples.day("2027-01-01")) }
+  expect book == book_with(cycles)
+}
+
+test "putting back a later cycle doesn't keep one that hasn't ended" {
+  var book = book_with([year_of(2027, 20)])
+  expect book.put_cycle_back("cpa", year_of(2028, 20), samples.day("2027-12-31")) fails Problem {
+    message: "A kept cycle's deadline has to be in the past.",
   }
 }

@@ -106,3 +106,10 @@ test "faults in several cycles of one license are corrected one at a time, in an
 
   expect remaining(tab) == ["10 h to go"]
 }
+
+test "a faulty cycle can be removed while another still has a fault" {
+  tab = open_with([license_with([year_of(2026, 0), year_of(2027, 0)])])
+  tab.click("Correct License “CPA”")
+  tab.click("Remove this cycle")
+  expect complaints(tab) == ["License “CPA”: Enter the total hours for the cycle."]
+}

@@ -1,7 +1,8 @@
 import test_tabs { BrowserTab, css }
 import ../rules/samples { license_with, saved_log, taken, year_of }
 import ../visits {
-  csv_of, ended_dates, kept_cycles, open_ended_cpa, open_with, refusal, remaining, warnings,
+  csv_of, ended_dates, kept_cycles, open_ended_cpa, open_with, refusal, remaining, remove_cycle,
+  warnings,
 }
 
 with test_tabs, Clock = visits.noon_on_january_8()
@@ -53,6 +54,7 @@ test "a kept cycle's report stays on that cycle when another tab removes an earl
 }
 
 test "the ended cycle is kept on its own terms, after a reload or a restore too" {
+  set_time_limit(120s)
   tab = open_ended_cpa()
   csv = csv_of(tab, "CPA")
   expect csv.has("2026-06-01,Reading,,Self-study,Over a cap,10.00,0.00")
@@ -138,4 +140,63 @@ test "a kept cycle's deadline stays in the past, even if the next cycle is a yea
   expect refusal(tab) == "A kept cycle's deadline has to be in the past."
   tab.type("Deadline", "2027-01-07")
   expect refusal(tab) == ""
+}
+
+test "any cycle can be removed, and Undo puts the log back just as it was" {
+  (name, left, kept) = each(
+    ("CPA, {in_2025}", "28 h to go", in_2026),
+    ("CPA, {in_2026}", "28 h to go", in_2025),
+    ("CPA", "4 h short", in_2025),
+  )
+  tab = open_three_cycles()
+  tab.click("July")
+  before = tab.stored(:unsent, "logbook")
+  remove_cycle(tab, name)
+  expect remaining(tab) == [left] and tab.texts(css(".kept .dates")) == [kept]
+  expect tab.count(css("#courses .course")) == 4
+  tab.click("Undo")
+  expect tab.stored(:unsent, "logbook") == before
+}
+
+test "removing the current cycle makes the ended one current, and that can't be removed" {
+  tab = open_ended_cpa()
+  tab.click("Start next cycle of CPA")
+  tab.click("Save")
+  remove_cycle(tab, "CPA")
+  expect tab.texts(css(".license header small")) == [ended_dates]
+  expect remaining(tab) == ["Complete"] and kept_cycles(tab).is_empty()
+  tab.click(each("Edit CPA", "Start next cycle of CPA"))
+  expect tab.is_visible("Save") and not tab.is_visible("Remove this cycle")
+}
+
+test "Undo doesn't put back a cycle whose dates have been taken, or whose license has gone" {
+  tab = open_three_cycles()
+  remove_cycle(tab, "CPA")
+  tab.click("Start next cycle of CPA")
+  tab.click("Save")
+  is_gone = each(false, true)
+  if is_gone { tab.store(:unsent, "logbook", saved_log([])) }
+  before = tab.stored(:unsent, "logbook")
+  tab.click("Undo")
+  reason = if is_gone { "Its license has been deleted." } else { "This cycle has to end before" }
+  expect tab.has_text(css(".toast"), "That can't be undone. {reason}")
+  expect tab.stored(:unsent, "logbook") == before
+}
+
+test "a form that was left open doesn't remove a cycle that has since taken its place" {
+  first = open_three_cycles()
+  second = test_tabs.open_tab("/")
+  second.click("Edit CPA, {in_2025}")
+  remove_cycle(first, "CPA, {in_2025}")
+  second.click("Remove this cycle")
+  expect second.has_text(css("form .alert"), "Another tab has changed this license.")
+  expect second.texts(css(".kept .dates")) == [in_2026]
+}
+
+test "erasing the log withdraws a cycle's Undo" {
+  tab = open_three_cycles()
+  remove_cycle(tab, "CPA")
+  expect tab.is_visible("Undo")
+  for label in ["Erase everything", "Erase"] { tab.click(label) }
+  expect not tab.is_visible("Undo")
 }

@@ -2,4 +2,4 @@ fieldset { outline: none }
 .minimum { display: flex; gap: 0.5rem }
 .minimum :global([role="combobox"]) { flex: 1; width: 0 }
 .minimum input { width: 5.5rem }
-.add { justify-self: start }
+.add, .remove { justify-self: start }

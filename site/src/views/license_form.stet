@@ -50,6 +50,15 @@ view LicenseForm(first: LicenseDraft) {
     @opened = none
   }
 
+  fn remove_cycle(seen: License) {
+    state.remove_cycle(seen, first.earlier.size) catch found {
+      @problem = found.message
+      return
+    }
+
+    @opened = none
+  }
+
   <FormDialog
     title={@title}
     problem={@problem}
@@ -80,6 +89,11 @@ view LicenseForm(first: LicenseDraft) {
         }
       </div>
     </fieldset>
+    if first.seen is some(seen) and seen.kept.size > 0 and not first.is_next_cycle() {
+      <button type="button" class="small danger remove" on.click={remove_cycle(seen)}>
+        "Remove this cycle"
+      </button>
+    }
   </FormDialog>
 }
 
