@@ -7,6 +7,7 @@ import widgets/toasts
 import ./rules/checks { Problem }
 import ./rules/course { Course }
 import ./rules/faults { faults_in }
+import ./rules/hours { Hours }
 import ./rules/license { Cycle, License }
 import ./rules/logbook { Logbook }
 
@@ -147,6 +148,10 @@ fn refuse_undo(problem: Problem) {
 }
 
 fn refuse(problem: Problem) { toasts.show(problem.message, kind: :error) }
+
+pub fn settle(seen: License, at: Int, settled: Hours) {
+  change_book(it => it.settle(seen, at, settled)) catch problem { refuse(problem) }
+}
 
 pub fn set_busy(month: Int, is_busy: Bool) {
   change_book(it => it.set_busy(month, is_busy)) catch problem { refuse(problem) }

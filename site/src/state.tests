@@ -74,6 +74,7 @@ table Writer     | first: Str                              | last: Str {
   correct_cycle  | "Edit CPA, Jan 1, 2026 to Dec 31, 2026" | "Save"
   remove_cycle   | "Edit CPA"                              | "Remove this cycle"
   undo_cycle     | "Edit CPA;Remove this cycle"            | "Undo"
+  settle         | ""                                      | "Settled with the board for CPA, Jan 1, 2026 to Dec 31, 2026"
   save_course    | "Edit Leases"                           | "Save"
   delete_course  | "Edit Leases"                           | "Delete"
   undo_course    | "Edit Leases;Delete"                    | "Undo"
@@ -117,6 +118,9 @@ test "each change stores her log with just that part changed" {
     :delete_license => _ = log.delete_license(cpa.id)
     :correct_cycle => log.save_license(License { ..cpa, kept: [year_of(2026, 40)] }, seen: cpa)
     :remove_cycle => log.save_license(license_with(cpa.kept), seen: cpa)
+    :settle => {
+      log.save_license(License { ..cpa, kept: [Cycle { ..cpa.kept[0], settled: 5 }] }, seen: cpa)
+    }
     :save_course => log.save_course(Course { ..leases, hours: 4 }, seen: leases)
     :delete_course => _ = log.delete_course(leases.id)
     :undo_license | :undo_cycle | :undo_course => {}

@@ -12,6 +12,8 @@ pub data Cycle is Json {
   required: Hours,
   minimums: List<Minimum> = [],
   caps: Map<Format, Hours> = Map(),
+  // The shortfall that she has settled with the board. It changes no figure.
+  settled: Hours = 0,
 } where not caps.has(:live)
 
 // A license has its current cycle's terms, and keeps the cycles before that.
@@ -25,6 +27,7 @@ pub data License is Json {
   required: Hours,
   minimums: List<Minimum> = [],
   caps: Map<Format, Hours> = Map(),
+  settled: Hours = 0,
   // The oldest comes first.
   kept: List<Cycle> = [],
 } where not caps.has(:live)
@@ -33,13 +36,13 @@ pub fn License.new(id: Str, name: Str, kept: [Cycle], current: Cycle) -> License
   claim result.id == id, result.name == name
   claim identical(result.kept, kept), identical(result.current(), current)
 
-  Cycle { starts_on, due_on, required, minimums, caps } = current
-  License { id, name, starts_on, due_on, required, minimums, caps, kept }
+  Cycle { starts_on, due_on, required, minimums, caps, settled } = current
+  License { id, name, starts_on, due_on, required, minimums, caps, settled, kept }
 }
 
 pub fn License.current(self) -> Cycle {
-  License { starts_on, due_on, required, minimums, caps, .. } = self
-  Cycle { starts_on, due_on, required, minimums, caps }
+  License { starts_on, due_on, required, minimums, caps, settled, .. } = self
+  Cycle { starts_on, due_on, required, minimums, caps, settled }
 }
 
 // A cycle is known by its position. The oldest is 0, and the current one comes after the kept ones.

@@ -21,6 +21,8 @@ pub data LicenseDraft {
   required: Hours? = none,
   minimums: List<MinimumDraft> = [MinimumDraft {}],
   caps: List<CapDraft>,
+  // The form has no field for this, and only keeps it.
+  settled: Hours = 0,
   // The license's cycles before and after this one, which the form leaves as they are.
   earlier: List<Cycle> = [],
   later: List<Cycle> = [],
@@ -45,6 +47,7 @@ pub fn LicenseDraft.for_cycle(license: License, at: Int) -> LicenseDraft {
     required: cycle.required,
     minimums: cycle.minimums.map(it => MinimumDraft { subject: it.subject, hours: it.hours }),
     caps: cap_drafts(cycle.caps),
+    settled: cycle.settled,
     earlier: cycles[..at],
     later: cycles[at + 1..],
     seen: license,
@@ -60,6 +63,7 @@ pub fn LicenseDraft.for_next_cycle(license: License) -> LicenseDraft {
     ..LicenseDraft.from_license(license),
     starts_on: Day.of(start),
     due_on: Day.of(end),
+    settled: 0,
     earlier: license.cycles(),
   }
 }
@@ -94,7 +98,7 @@ pub fn LicenseDraft.finish(self, book: Logbook, today: Date) -> License {
   if @is_kept() { checks.check_ended(due_on, today) }
   minimums = finish_minimums(@minimums, book.subjects())
   caps = finish_caps(@caps)
-  cycle = Cycle { starts_on, due_on, required: @required else 0, minimums, caps }
+  cycle = Cycle { starts_on, due_on, required: @required else 0, minimums, caps, settled: @settled }
   license = License.from_cycles(@id, name, @earlier + [cycle] + @later)
   checks.check_cycle(license, @earlier.size)
   license

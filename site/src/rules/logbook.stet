@@ -5,6 +5,7 @@ import unicode
 import ./checks { Problem, is_savable, is_valid_course }
 import ./course { Course }
 import ./history { History }
+import ./hours { Hours }
 import ./license { Cycle, License }
 import ./names { is_same_name }
 import ./pace
@@ -305,6 +306,17 @@ pub fn Logbook.put_cycle_back(edit self, id: Str, cycle: Cycle, today: Date) {
   // Either this cycle is kept, or it's the newest, and the one that was current is.
   checks.check_ended(cycles[min(at, saved.kept.size)].due_on, today)
   @save_cycles(saved, cycles)
+}
+
+// Records how much of a kept cycle's shortfall she has settled with the board. 0 unmarks it.
+pub fn Logbook.settle(edit self, seen: License, at: Int, settled: Hours) {
+  require 0 <= at < seen.kept.size
+  claim if succeeds { (old @licenses).has(seen) } else { identical(self, old self) }
+  claim identical(self, Logbook { ..old self, licenses: @licenses })
+
+  var cycles = seen.cycles()
+  cycles[at].settled = settled
+  @save_cycles(seen, cycles)
 }
 
 // Unlike a form's Save, this doesn't bring back a license that another tab has deleted.

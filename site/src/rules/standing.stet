@@ -130,6 +130,9 @@ pub fn Standing.electives(self) -> Progress {
   }
 }
 
+// Whether it's short by more than she has settled with the board.
+pub fn Standing.is_unsettled(self) -> Bool { @shortfall > @license.settled.units }
+
 pub fn Progress.earned(self) -> Hundredths { @required - @missing }
 
 proof fn counted_by_subject(license: License, credits: [Credit]) {

@@ -6,4 +6,4 @@ ul { display: grid; gap: 0.5rem; margin: 0; padding: 0 }
 .kept > :not(span, b) { grid-column: 1 / -1 }
 b { font-weight: 600; white-space: nowrap }
 small { color: var(--muted-foreground) }
-.row { margin-top: 0.35rem }
+label, .row { margin-top: 0.35rem }

@@ -1,9 +1,10 @@
 // The ended cycles on a license's card.
 import icons { Icon }
 import ../rules/history { History }
-import ../rules/hours { figure, in_hours }
+import ../rules/hours { Figure, figure, in_hours }
 import ../rules/license { License }
 import ../rules/standing { Standing }
+import ../state
 import ./ledger
 import ./license_card { cycle_dates }
 import ./license_form
@@ -31,6 +32,21 @@ view KeptCycle(license: License, at: Int, standing: Standing) {
       <b class="danger">"{in_hours(standing.shortfall)} short"</b>
     }
     <small>{details(standing)}</small>
+    if standing.shortfall > 0 {
+      <label>
+        <input
+          type="checkbox"
+          aria-label="Settled with the board for {name}"
+          checked={not standing.is_unsettled()}
+          on.change={state.settle(
+            license,
+            at,
+            Figure.units(if checked { standing.shortfall } else { 0 }),
+          )}
+        />
+        "Settled with the board"
+      </label>
+    }
     <div class="row">
       <button
         class="small"

@@ -1,4 +1,5 @@
 import test_tabs { BrowserTab, css }
+import ../rules/license { Cycle }
 import ../rules/samples { license_with, saved_log, taken, year_of }
 import ../visits {
   csv_of, ended_dates, kept_cycles, open_ended_cpa, open_with, refusal, remaining, remove_cycle,
@@ -199,4 +200,55 @@ test "erasing the log withdraws a cycle's Undo" {
   expect tab.is_visible("Undo")
   for label in ["Erase everything", "Erase"] { tab.click(label) }
   expect not tab.is_visible("Undo")
+}
+
+const settled_2026 = "Settled with the board for CPA, {in_2026}"
+
+test "settling a cycle takes away its warning and changes no figure, until she unmarks it" {
+  tab = open_three_cycles()
+  expect tab.count(css(".kept input")) == 1
+  figures = tab.texts(css("dd, .license"))
+  tab.click(settled_2026)
+  tab.reload()
+  expect tab.is_checked(settled_2026) and warnings(tab).is_empty()
+  expect tab.texts(css("dd, .license")) == figures
+  tab.click(settled_2026)
+  expect not tab.is_checked(settled_2026) and warnings(tab).size == 1
+}
+
+test "the warning returns just while the shortfall is more than was settled" {
+  tab = open_three_cycles()
+  tab.click(settled_2026)
+  for (total, count) in [("19", 0), ("20.01", 1), ("20", 0)] {
+    tab.click("Edit CPA, {in_2026}")
+    tab.type("Total hours", total)
+    tab.click("Save")
+    expect warnings(tab).size == count and tab.is_checked(settled_2026) == (count == 0)
+  }
+}
+
+test "a settlement stays with its own cycle, and applies only while that's kept" {
+  tab = open_with([license_with([Cycle { ..year_of(2025, 10), settled: 10 }])])
+  expect warnings(tab).size == 1
+  for _ in 0..2 {
+    tab.click("Start next cycle of CPA")
+    tab.click("Save")
+  }
+
+  expect warnings(tab).size == 1 and warnings(tab)[0].contains("10 h short on Dec 31, 2026")
+}
+
+test "a tab that slept settles no more than it showed, and brings back no deleted license" {
+  tab = open_three_cycles()
+  stored = tab.stored(:unsent, "logbook") else ""
+  is_deleted = each(false, true)
+  newer = if is_deleted { saved_log([]) } else { stored.replace("15.00", "14.00") }
+  tab.store(:unsent, "logbook", newer, is_heard: false)
+  tab.click(settled_2026)
+  if is_deleted {
+    expect tab.stored(:unsent, "logbook") == newer
+    expect tab.has_text(css(".toast"), "Another tab has changed this license.")
+  } else {
+    expect warnings(tab)[0].contains("5 h short") and not tab.is_checked(settled_2026)
+  }
 }

@@ -31,7 +31,7 @@ pub view Summary() {
     </div>
     for history in state.histories key history.license.id {
       for at, kept in history.kept() key at {
-        if kept.shortfall > 0 { <p class="alert danger">{ended_short(kept)}</p> }
+        if kept.is_unsettled() { <p class="alert danger">{ended_short(kept)}</p> }
       }
       standing = history.current()
       if standing.shortfall > 0 and not is_planned(standing) {
