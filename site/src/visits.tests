@@ -37,6 +37,15 @@ pub fn open_ended_cpa(ethics: Hours = 6) -> BrowserTab {
   )
 }
 
+// Then she starts the next cycle on the same terms, with a limit on the hours carried in.
+pub fn open_next_cpa(ethics: Hours = 6, limit: Str = "20") -> BrowserTab {
+  tab = open_ended_cpa(ethics: ethics)
+  tab.click("Start next cycle of CPA")
+  tab.type("Most hours carried in", limit)
+  tab.click("Save")
+  tab
+}
+
 pub fn choose_backup(tab: BrowserTab, text: Str) {
   tab.add_file("backup.json", "application/json", text.bytes)
   tab.type(css("input[type=file]"), "backup.json")

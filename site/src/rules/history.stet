@@ -1,4 +1,4 @@
-// Where a license stands in each of its cycles.
+// Where a license stands in each of its cycles, and the hours that carry from one to the next.
 import ./course { Course }
 import ./hours { Hundredths }
 import ./license { License }
@@ -9,6 +9,13 @@ import ./standing { Standing }
 pub type History { pub readonly license: License, pub readonly cycles: List<Standing> }
   claim @cycles.size == @license.kept.size + 1
   claim every at, standing in @cycles { identical(standing.license, @license.as_of(at)) }
+  claim every at, standing in @cycles { standing.carried == carried_into(@cycles, at) }
+
+pub spec fn carried_into(cycles: [Standing], at: Int) -> Int {
+  if at == 0 { return 0 }
+  ended = cycles[at - 1]
+  rulebook.carry(ended.license, ended.counted, ended.shortfall, cycles[at].license)
+}
 
 // Each cycle is given the whole log, and makes the best of the courses that fall in it.
 pub spec fn is_best_in_each(history: History, log: [Course]) -> Bool {
@@ -19,9 +26,22 @@ pub fn History.new(license: License, courses: [Course]) -> History {
   claim identical(result.license, license), is_best_in_each(result, courses)
 
   var cycles = List<Standing>()
-  for at in 0..=license.kept.size { cycles.push(Standing(license.as_of(at), courses)) }
+  for at in 0..=license.kept.size {
+    terms = license.as_of(at)
+    carried = if at == 0 { 0 } else { carry(cycles[at - 1], terms) }
+    cycles.push(Standing(terms, courses, carried: carried))
+  }
 
   History { license, cycles }
+}
+
+fn carry(ended: Standing, next: License) -> Hundredths {
+  claim result == rulebook.carry(ended.license, ended.counted, ended.shortfall, next)
+
+  limit = next.carry_limit else return 0
+  if ended.shortfall > 0 or ended.license.due_on.plus_days(1) != next.starts_on { return 0 }
+  spare = ended.counted - ended.license.required.units
+  min(spare, min(limit.units, next.any_subject()))
 }
 
 pub fn History.current(self) -> read Standing {
@@ -32,9 +52,10 @@ pub fn History.current(self) -> read Standing {
 
 pub fn History.kept(self) -> [Standing] { @cycles[..@license.kept.size] }
 
-// The hours of her courses that count, in all of the cycles.
+// The hours of her courses that count, in all of the cycles. A carried hour counts only where it
+// was earned.
 pub fn History.earned(self) -> Hundredths {
   claim result == @cycles.sum(standing => standing.credits.sum(rulebook.counted))
 
-  @cycles.sum(standing => standing.counted)
+  @cycles.sum(standing => standing.counted - standing.carried)
 }

@@ -1,7 +1,7 @@
 import json { Json }
 import time
 import ./course { Course, Day, Format }
-import ./hours { Hours }
+import ./hours { Hours, Hundredths }
 
 pub data Minimum is Json { subject: Text, hours: Hours }
 
@@ -12,6 +12,8 @@ pub data Cycle is Json {
   required: Hours,
   minimums: List<Minimum> = [],
   caps: Map<Format, Hours> = Map(),
+  // The most hours that may be carried in from the cycle before. With no limit given, none are.
+  carry_limit: Hours? = none,
   // The shortfall that she has settled with the board. It changes no figure.
   settled: Hours = 0,
 } where not caps.has(:live)
@@ -27,6 +29,7 @@ pub data License is Json {
   required: Hours,
   minimums: List<Minimum> = [],
   caps: Map<Format, Hours> = Map(),
+  carry_limit: Hours? = none,
   settled: Hours = 0,
   // The oldest comes first.
   kept: List<Cycle> = [],
@@ -36,13 +39,13 @@ pub fn License.new(id: Str, name: Str, kept: [Cycle], current: Cycle) -> License
   claim result.id == id, result.name == name
   claim identical(result.kept, kept), identical(result.current(), current)
 
-  Cycle { starts_on, due_on, required, minimums, caps, settled } = current
-  License { id, name, starts_on, due_on, required, minimums, caps, settled, kept }
+  Cycle { starts_on, due_on, required, minimums, caps, carry_limit, settled } = current
+  License { id, name, starts_on, due_on, required, minimums, caps, carry_limit, settled, kept }
 }
 
 pub fn License.current(self) -> Cycle {
-  License { starts_on, due_on, required, minimums, caps, settled, .. } = self
-  Cycle { starts_on, due_on, required, minimums, caps, settled }
+  License { starts_on, due_on, required, minimums, caps, carry_limit, settled, .. } = self
+  Cycle { starts_on, due_on, required, minimums, caps, carry_limit, settled }
 }
 
 // A cycle is known by its position. The oldest is 0, and the current one comes after the kept ones.
@@ -61,6 +64,11 @@ pub fn License.from_cycles(id: Str, name: Str, cycles: [Cycle]) -> License {
 
 // The license as it was while that cycle was the current one. It knows nothing of the later ones.
 pub fn License.as_of(self, at: Int) -> License { License(@id, @name, @kept[..at], @cycle(at)) }
+
+// The hours that no minimum claims. A saved license with a fault may have minimums over its total.
+pub fn License.any_subject(self) -> Hundredths {
+  max(@required.units - @minimums.sum(minimum => minimum.hours.units), 0)
+}
 
 // A cycle includes both its first day and its deadline.
 pub fn License.covers(self, day: time.Date) -> Bool { @starts_on <= day <= @due_on }

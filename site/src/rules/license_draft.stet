@@ -21,6 +21,7 @@ pub data LicenseDraft {
   required: Hours? = none,
   minimums: List<MinimumDraft> = [MinimumDraft {}],
   caps: List<CapDraft>,
+  carry_limit: Text = "",
   // The form has no field for this, and only keeps it.
   settled: Hours = 0,
   // The license's cycles before and after this one, which the form leaves as they are.
@@ -47,6 +48,7 @@ pub fn LicenseDraft.for_cycle(license: License, at: Int) -> LicenseDraft {
     required: cycle.required,
     minimums: cycle.minimums.map(it => MinimumDraft { subject: it.subject, hours: it.hours }),
     caps: cap_drafts(cycle.caps),
+    carry_limit: typed_limit(cycle.carry_limit),
     settled: cycle.settled,
     earlier: cycles[..at],
     later: cycles[at + 1..],
@@ -75,11 +77,12 @@ pub fn LicenseDraft.is_next_cycle(self) -> Bool {
 }
 
 fn cap_drafts(caps: Map<Format, Hours>) -> List<CapDraft> {
-  Format.all.filter(format => format != :live).map(format => CapDraft {
-    format,
-    typed: caps.get(format).map(cap => figure(cap.units)) else "",
-  })
+  Format.all
+    .filter(format => format != :live)
+    .map(format => CapDraft { format, typed: typed_limit(caps.get(format)) })
 }
+
+fn typed_limit(limit: Hours?) -> Text { limit.map(it => figure(it.units)) else "" }
 
 pub fn LicenseDraft.finish(self, book: Logbook, today: Date) -> License {
   claim if succeeds {
@@ -98,7 +101,9 @@ pub fn LicenseDraft.finish(self, book: Logbook, today: Date) -> License {
   if @is_kept() { checks.check_ended(due_on, today) }
   minimums = finish_minimums(@minimums, book.subjects())
   caps = finish_caps(@caps)
-  cycle = Cycle { starts_on, due_on, required: @required else 0, minimums, caps, settled: @settled }
+  carry_limit = finish_limit("Most hours carried in", @carry_limit)
+  required = @required else 0
+  cycle = Cycle { starts_on, due_on, required, minimums, caps, carry_limit, settled: @settled }
   license = License.from_cycles(@id, name, @earlier + [cycle] + @later)
   checks.check_cycle(license, @earlier.size)
   license
@@ -116,11 +121,16 @@ fn finish_minimums(rows: [MinimumDraft], known: [Text]) -> List<Minimum> {
 fn finish_caps(rows: [CapDraft]) -> Map<Format, Hours> {
   var caps = Map<Format, Hours>()
   for row in rows {
-    if is_blank(row.typed) { continue }
-    caps[row.format] = read_hours(row.typed) else fail Problem {
-      message: "{row.format.label} cap: enter hours from 0 to 1000, such as 12.25, or leave it blank.",
-    }
+    caps[row.format] = finish_limit("{row.format.label} cap", row.typed) else continue
   }
 
   caps
+}
+
+// It's none if the field is blank.
+fn finish_limit(label: Str, typed: Str) -> Hours? {
+  if is_blank(typed) { return none }
+  read_hours(typed) else fail Problem {
+    message: "{label}: enter hours from 0 to 1000, such as 12.25, or leave it blank.",
+  }
 }

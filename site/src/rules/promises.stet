@@ -44,7 +44,7 @@ pub proof fn no_false_comfort(license: License, log: [Course]) {
 
   prove every credits: List<Credit> {
     if rulebook.is_allowed(license, credits) {
-      is_honest(license, courses_of(credits), rulebook.shortfall(license, credits))
+      is_honest(license, courses_of(credits), rulebook.shortfall(license, credits, 0))
     }
   } by {
     allowed_is_honest(license, credits)
@@ -148,7 +148,7 @@ spec fn hours_on(course: Course, subject: Str) -> Int {
 
 proof fn allowed_is_honest(license: License, credits: [Credit]) {
   require rulebook.is_allowed(license, credits)
-  claim is_honest(license, courses_of(credits), rulebook.shortfall(license, credits))
+  claim is_honest(license, courses_of(credits), rulebook.shortfall(license, credits, 0))
 
   prove every at, minimum in license.minimums {
     unmet(license, credits)

@@ -69,7 +69,7 @@ pub fn entries(standing: Standing) -> List<Entry> {
   }
 
   // What's counted adds up to the card's figure, and is within each cap.
-  claim result.sum(entry => entry.counted.units) == standing.counted
+  claim result.sum(entry => entry.counted.units) == standing.counted - standing.carried
   claim every use in standing.caps { counted_as(result, use.format) == use.used }
   claim every format, cap in standing.license.caps { counted_as(result, format) <= cap.units }
 

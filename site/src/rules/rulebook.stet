@@ -1,5 +1,6 @@
 // What a licensing board would check, written as plainly as it can be. None of this runs. The
 // claims in the other files say that the code agrees with it.
+import time
 import ./course { Course, Format }
 import ./license { License }
 import ./tally { Credit }
@@ -67,8 +68,25 @@ pub spec fn unmet(license: License, credits: [Credit]) -> Int {
 }
 
 // The fewest hours that are still needed. An hour toward a minimum also counts toward the total.
-pub spec fn shortfall(license: License, credits: [Credit]) -> Int {
-  max(license.required.units - credits.sum(counted), unmet(license, credits))
+// Hours that were carried in count toward the total alone.
+pub spec fn shortfall(license: License, credits: [Credit], carried: Int) -> Int {
+  max(license.required.units - carried - credits.sum(counted), unmet(license, credits))
+}
+
+// The part of the total that's under no minimum. A faulty license's minimums may be more than it.
+pub spec fn any_subject(license: License) -> Int {
+  max(license.required.units - license.minimums.sum(minimum => minimum.hours.units), 0)
+}
+
+// The hours that carry from a cycle that has ended, where so many were counted and so many lacking.
+pub spec fn carry(ended: License, total: Int, lacking: Int, next: License) -> Int {
+  if lacking == 0
+      and time.days_between(ended.due_on, next.starts_on) == 1
+      and next.carry_limit is some(limit) {
+    min(total - ended.required.units, min(limit.units, any_subject(next)))
+  } else {
+    0
+  }
 }
 
 pub spec fn courses_of(credits: [Credit]) -> [Course] { credits.map(credit => credit.course) }
@@ -80,14 +98,18 @@ pub spec fn is_rival(license: License, rival: [Credit], courses: [Course]) -> Bo
     and courses_of(rival) == courses[..rival.size]
 }
 
-// The credits are for just the log's eligible courses, and no rival leaves less missing.
+// The credits are for just the log's eligible courses, and no rival counts more hours or leaves
+// less missing.
 pub spec fn is_best(license: License, log: [Course], credits: [Credit]) -> Bool {
   is_allowed(license, credits)
     and courses_of(credits) == log.filter(course => is_eligible(license, course))
     and every rival: List<Credit> {
       if is_rival(license, rival, courses_of(credits)) {
         unmet(license, credits) <= unmet(license, rival)
-          and shortfall(license, credits) <= shortfall(license, rival)
+          and credits.sum(counted) >= rival.sum(counted)
+          and every carried: Int {
+            shortfall(license, credits, carried) <= shortfall(license, rival, carried)
+          }
       }
     }
 }

@@ -38,6 +38,8 @@ pub fn year_of(year: Int, required: Hours, minimums: [(Str, Hours)] = []) -> Cyc
   }
 }
 
+pub fn carrying(cycle: Cycle, limit: Hours?) -> Cycle { Cycle { ..cycle, carry_limit: limit } }
+
 pub fn license_with(cycles: [Cycle], name: Str = "CPA") -> License {
   License.from_cycles(name.lower_ascii(), name, cycles)
 }

@@ -1,4 +1,4 @@
-// Where a license stands: every figure that its card shows.
+// Where a license stands in one cycle: every figure that its card shows.
 import ./allocate { allocate }
 import ./checks
 import ./course { Course, Format }
@@ -18,25 +18,30 @@ pub type Standing {
   pub readonly credits: List<Credit>,
   pub readonly subjects: List<Progress>,
   pub readonly caps: List<CapUse>,
+  // The hours that came from the cycle before. They're part of those counted.
+  pub readonly carried: Hundredths,
   pub readonly counted: Hundredths,
   pub readonly shortfall: Hundredths,
 }
   claim rulebook.is_allowed(@license, @credits), rulebook.only_caps_hold_back(@license, @credits)
-  claim @counted == @credits.sum(rulebook.counted)
-  claim @shortfall == rulebook.shortfall(@license, @credits)
+  claim 0 <= @carried <= rulebook.any_subject(@license)
+  claim @counted == @carried + @credits.sum(rulebook.counted)
+  claim @shortfall == rulebook.shortfall(@license, @credits, @carried)
   claim lists_each_gap(@license, @credits, @subjects), lists_each_cap(@license, @credits, @caps)
 
-pub fn Standing.new(license: License, courses: [Course]) -> Standing {
-  claim identical(result.license, license)
+pub fn Standing.new(license: License, courses: [Course], carried: Hundredths = 0) -> Standing {
+  require 0 <= carried <= license.any_subject()
+  claim identical(result.license, license), result.carried == carried
   claim rulebook.is_best(license, courses, result.credits)
 
   tally = allocate(license, courses)
   subjects = progress_by_subject(tally)
-  var counted = 0
+  var counted = carried
   for credit in tally.credits { counted += credit.counted() }
 
   shortfall = max(license.required.units - counted, subjects.sum(progress => progress.missing))
-  Standing { license, credits: tally.credits, subjects, caps: cap_uses(tally), counted, shortfall }
+  caps = cap_uses(tally)
+  Standing { license, credits: tally.credits, subjects, caps, carried, counted, shortfall }
 }
 
 spec fn lists_each_gap(license: License, credits: [Credit], subjects: [Progress]) -> Bool {
@@ -117,15 +122,15 @@ pub fn Standing.rows(self) -> List<Progress> {
 
 // The part of the total that no minimum claims.
 pub fn Standing.electives(self) -> Progress {
-  claim result.required
-    == max(@license.required.units - @license.minimums.sum(it => it.hours.units), 0)
-  claim result.missing == max(result.required - @credits.sum(credit => credit.elective), 0)
+  claim result.required == rulebook.any_subject(@license)
+  claim result.missing
+    == max(result.required - @carried - @credits.sum(credit => credit.elective), 0)
   claim result.missing + @subjects.sum(progress => progress.missing) == @shortfall
 
   proof counted_by_subject(@license, @credits)
   Progress {
     subject: names.elective_label,
-    required: max(@license.required.units - @subjects.sum(progress => progress.required), 0),
+    required: @license.any_subject(),
     missing: @shortfall - @subjects.sum(progress => progress.missing),
   }
 }

@@ -11,6 +11,7 @@ const hours_fields: List<(Text, Text, Text)> = [
   ("Edit State CPA", "Add a minimum", "Webinar cap"),
   ("Edit State CPA", "Add a minimum", "Self-study cap"),
   ("Edit State CPA", "Add a minimum", "Teaching cap"),
+  ("Edit State CPA", "Add a minimum", "Most hours carried in"),
   ("Edit Auditing Revenue", "Accepted by State CPA", "Credit hours"),
 ]
 
@@ -63,6 +64,7 @@ const changes: List<(Text, Text, Text?)> = [
   ("Add a license", "Deadline", "2027-12-31"),
   ("Edit State CPA", "Subject 1", "Law"),
   ("Edit State CPA", "Webinar cap", "4"),
+  ("Edit State CPA", "Most hours carried in", "4"),
   ("Edit State CPA", "Remove subject 1", none),
   ("Log a course", "Credit hours", "2"),
   ("Log a course", "Could count as", "Ethics,"),

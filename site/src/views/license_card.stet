@@ -35,6 +35,12 @@ pub view LicenseCard(standing: Standing, months: [Month], children: view()) {
       for at, progress in standing.rows() key at { <Subject progress={progress}/> }
     </ul>
     <div class="notes">
+      if standing.carried > 0 {
+        <p class="carried">
+          <Icon name={icons.corner_down_right}/>
+          "{in_hours(standing.carried)} carried in from the last cycle"
+        </p>
+      }
       for cap in standing.caps { <Cap use={cap}/> }
       if standing.shortfall > 0 and state.today <= license.due_on {
         <OwnPace standing={standing} months={months}/>

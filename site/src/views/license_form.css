@@ -3,3 +3,4 @@ fieldset { outline: none }
 .minimum :global([role="combobox"]) { flex: 1; width: 0 }
 .minimum input { width: 5.5rem }
 .add, .remove { justify-self: start }
+.carry-limit { width: 11rem }

@@ -89,6 +89,16 @@ view LicenseForm(first: LicenseDraft) {
         }
       </div>
     </fieldset>
+    <fieldset>
+      <legend>"Carry-over"</legend>
+      <p class="hint">
+        "Spare hours carry in from a complete cycle that ends the day before this one starts."
+      </p>
+      <label class="carry-limit">
+        "Most hours carried in"
+        <input inputmode="decimal" placeholder="None" value={edit @draft.carry_limit}/>
+      </label>
+    </fieldset>
     if first.seen is some(seen) and seen.kept.size > 0 and not first.is_next_cycle() {
       <button type="button" class="small danger remove" on.click={remove_cycle(seen)}>
         "Remove this cycle"
