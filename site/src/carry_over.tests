@@ -2,8 +2,8 @@
 import test_tabs { BrowserTab, css }
 import ./rules/samples { carrying, license_with, taken, year_of }
 import ./visits {
-  ended_dates, kept_cycles, open_next_cpa, open_with, refusal, remaining, remove_cycle, subjects_of,
-  warnings,
+  csv_of, ended_dates, kept_cycles, open_next_cpa, open_with, refusal, remaining, remove_cycle,
+  subjects_of, warnings,
 }
 
 with test_tabs, Clock = visits.noon_on_january_8()
@@ -125,4 +125,30 @@ test "they go with a cycle that's removed, and come back with Undo" {
   expect tab.is_visible("Start next cycle") == (name == "CPA")
   tab.click("Undo")
   expect remaining(tab) == ["68 h to go"]
+}
+
+test "the new cycle's table, diagram and CSV have one entry for them" {
+  tab = open_next_cpa()
+  expect csv_of(tab, "CPA") == ["2025-01-01 to 2026-12-31,Carried over,,,Any subject,12.00,12.00"]
+  tab.click("Where the hours went for CPA")
+  tab.set_printing(each(false, true))
+  expect tab.texts(css("dialog hgroup p")) == ["12 h counted from Jan 1, 2027 to Dec 31, 2028"]
+  expect tab.texts(css("dialog tbody tr")) == ["Carried over {ended_dates} Any subject 12"]
+  expect tab.texts(css(".source text")) == ["Carried over, 12 h", ended_dates]
+  expect tab.texts(css(".sink text"))
+    == ["Ethics", "0 h, 4 h left", "Any subject", "12 h, 64 h left"]
+}
+
+test "a kept cycle's report lists what came in ahead of its courses, and says what carried on" {
+  tab = open_examiner()
+  name = "Examiner, Jan 1, 2026 to Dec 31, 2026"
+  expect csv_of(tab, name) == [
+    "2025-01-01 to 2025-12-31,Carried over,,,Any subject,10.00,10.00",
+    "2026-05-05,Flags,,In person,Fraud,10.00,10.00",
+    "2026-05-05,Flags,,In person,Any subject,4.00,4.00",
+  ]
+  tab.click("Where the hours went for {name}")
+  expect tab.texts(css("dialog hgroup p"))
+    == ["24 h counted from Jan 1, 2026 to Dec 31, 2026", "4 h carried on to the next cycle"]
+  expect tab.texts(css("dialog tbody .course")) == ["Carried over", "Flags", "Flags"]
 }

@@ -52,6 +52,11 @@ pub fn History.current(self) -> read Standing {
 
 pub fn History.kept(self) -> [Standing] { @cycles[..@license.kept.size] }
 
+// The hours that went from this cycle into the next.
+pub fn History.carried_on(self, at: Int) -> Hundredths {
+  if at == @license.kept.size { 0 } else { @cycles[at + 1].carried }
+}
+
 // The hours of her courses that count, in all of the cycles. A carried hour counts only where it
 // was earned.
 pub fn History.earned(self) -> Hundredths {

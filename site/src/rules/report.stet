@@ -1,4 +1,4 @@
-// A license's hours line by line, as a board would ask for them in an audit.
+// A cycle's hours line by line, as a board would ask for them in an audit.
 import csv
 import fields
 import time { Date }
@@ -6,6 +6,7 @@ import ./checks
 import ./course { Course, Format }
 import ./hours { Figure }
 import ./license { License }
+import ./names
 import ./rulebook
 import ./shares { hours_for }
 import ./standing { Standing }
@@ -13,7 +14,9 @@ import ./tally { Credit }
 
 pub data Entry {
   id: Text,
-  course_id: Text,
+  // Hours that were carried over have no course, and are dated from `since` to `date`.
+  course_id: Text?,
+  since: Date? = none,
   date: Date,
   title: Text,
   sponsor: Text,
@@ -47,6 +50,7 @@ pub spec fn is_subject(label: Text) -> Bool { label != "Any subject" and label !
 // The entry describes this course, and counts its hours under no subject that it doesn't cover.
 pub spec fn is_true_of(entry: Entry, course: Course) -> Bool {
   entry.course_id == course.id
+    and entry.since is none
     and entry.date == course.taken_on
     and entry.title == course.title
     and entry.sponsor == course.sponsor
@@ -60,16 +64,31 @@ pub spec fn is_true_of(entry: Entry, course: Course) -> Bool {
     }
 }
 
-// A course has an entry for each use of its hours. The oldest comes first.
+// The entry has all the hours that were carried in, and the dates of the cycle before.
+spec fn is_carried_entry(entry: Entry, standing: Standing) -> Bool {
+  standing.license.kept.last() is some(ended)
+    and entry.course_id is none
+    and entry.since == ended.starts_on
+    and entry.date == ended.due_on
+    and entry.title == "Carried over"
+    and entry.use == "Any subject"
+    and entry.hours.units == standing.carried
+    and entry.counted == entry.hours
+}
+
+// Any hours that were carried in come first. Then each course, from the oldest, has an entry for
+// each use of its hours.
 pub fn entries(standing: Standing) -> List<Entry> {
   // Each hour is listed once, and nothing else is.
   claim every id: Text { listed_for(result, id) == earned_by(standing.credits, id) }
-  claim every entry in result {
-    any credit in standing.credits { is_true_of(entry, credit.course) }
+  claim if standing.carried > 0 { result.size > 0 and is_carried_entry(result[0], standing) }
+  claim every at, entry in result {
+    (at == 0 and standing.carried > 0)
+      or any credit in standing.credits { is_true_of(entry, credit.course) }
   }
 
   // What's counted adds up to the card's figure, and is within each cap.
-  claim result.sum(entry => entry.counted.units) == standing.counted - standing.carried
+  claim result.sum(entry => entry.counted.units) == standing.counted
   claim every use in standing.caps { counted_as(result, use.format) == use.used }
   claim every format, cap in standing.license.caps { counted_as(result, format) <= cap.units }
 
@@ -87,6 +106,34 @@ pub fn entries(standing: Standing) -> List<Entry> {
     }
   } by {
     shares.subjects_are_minimums(standing.license, standing.credits)
+  }
+
+  carried_entries(standing) + course_entries(standing)
+}
+
+fn carried_entries(standing: Standing) -> List<Entry> {
+  ended = standing.carried_from() else return []
+  hours = Figure.units(standing.carried)
+  [
+    Entry {
+      id: "carried",
+      course_id: none,
+      since: ended.starts_on,
+      date: ended.due_on,
+      title: names.carried_label,
+      sponsor: "",
+      format: "",
+      use: names.elective_label,
+      hours,
+      counted: hours,
+    },
+  ]
+}
+
+fn course_entries(standing: Standing) -> List<Entry> {
+  claim adds_up(result, standing.license, standing.credits)
+  claim every entry in result {
+    any credit in standing.credits { is_true_of(entry, credit.course) }
   }
 
   var all = List<Entry>()
@@ -161,7 +208,7 @@ pub fn to_csv(standing: Standing) -> Text {
   sheet.write_row(["Finished", "Course", "Sponsor", "Format", "Counts as", "Hours", "Counted"])
   for it in entries(standing) {
     sheet.write_row([
-      "{it.date}",
+      if it.since is some(since) { "{since} to {it.date}" } else { "{it.date}" },
       it.title,
       it.sponsor,
       it.format,

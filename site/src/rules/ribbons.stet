@@ -2,6 +2,8 @@
 // on the right, and a ribbon as thick as its hours joins each pair. Lengths are in the drawing's
 // units.
 import ./hours { Hundredths }
+import ./license { Cycle }
+import ./names
 import ./shares { Share, Use }
 import ./standing { Standing }
 
@@ -11,13 +13,14 @@ const gap = 8.0
 
 pub data Ribbon { share: Share, left: F64, right: F64, thickness: F64 }
 
+// A course, or the hours that were carried over from a cycle.
 pub data Source {
-  key id: Text,
   title: Text,
+  carried_from: Cycle? = none,
   hours: Hundredths,
-  top: F64,
-  height: F64,
-  ribbons: List<Ribbon>,
+  top: F64 = 0.0,
+  height: F64 = 0.0,
+  ribbons: List<Ribbon> = [],
 }
 
 // A sink's bar has the hours that reached it, and below them those that it still lacks.
@@ -63,7 +66,7 @@ fn sinks_of(standing: Standing) -> List<Sink> {
     missing: it.missing,
   })
 
-  elective = standing.credits.sum(credit => credit.elective)
+  elective = standing.carried + standing.credits.sum(credit => credit.elective)
   sinks.push(Sink { use: :elective, hours: elective, missing: standing.electives().missing })
   sinks.push(Sink { use: :over_cap, hours: standing.caps.sum(cap => cap.over), missing: 0 })
   sinks.filter(sink => sink.hours + sink.missing > 0)
@@ -72,19 +75,17 @@ fn sinks_of(standing: Standing) -> List<Sink> {
 fn sources_of(standing: Standing, sinks: [Sink], scale: F64, edit end: F64) -> List<Source> {
   var free_at = Map.of(sinks, sink => (sink.use, sink.top))
 
-  // Few ribbons cross if the courses are in the same order as their uses.
-  credits = standing.credits.sorted_by(credit => {
-    shares.shares(standing.license, credit)
-      .filter_map(share => sinks.find_where(sink => sink.use == share.use))
+  // Few ribbons cross if the sources are in the same order as their uses.
+  sorted = shares_by_source(standing).sorted_by(((_, parts)) => {
+    parts.filter_map(share => sinks.find_where(sink => sink.use == share.use))
   })
 
   var sources = List<Source>()
-  for credit in credits {
-    course = credit.course
-    height = F64(course.hours.units) * scale
+  for (source, parts) in sorted {
+    height = F64(source.hours) * scale
     top = stack(edit end, height)
     var left = top, ribbons = List<Ribbon>()
-    for share in shares.shares(standing.license, credit) {
+    for share in parts {
       thickness = F64(share.hours) * scale
       right = free_at.get(share.use) else panic("a use that has hours has a sink")
       ribbons.push(Ribbon { share, left, right, thickness })
@@ -92,15 +93,23 @@ fn sources_of(standing: Standing, sinks: [Sink], scale: F64, edit end: F64) -> L
       left += thickness
     }
 
-    sources.push(Source {
-      id: course.id,
-      title: course.title,
-      hours: course.hours.units,
-      top,
-      height,
-      ribbons,
-    })
+    sources.push(Source { ..source, top, height, ribbons })
   }
 
   sources
+}
+
+fn shares_by_source(standing: Standing) -> List<(Source, List<Share>)> {
+  var all = List<(Source, List<Share>)>()
+  if standing.carried_from() is some(cycle) {
+    source = Source { title: names.carried_label, carried_from: cycle, hours: standing.carried }
+    all.push((source, [Share { use: :elective, hours: standing.carried }]))
+  }
+
+  for credit in standing.credits {
+    source = Source { title: credit.course.title, hours: credit.course.hours.units }
+    all.push((source, shares.shares(standing.license, credit)))
+  }
+
+  all
 }

@@ -1,14 +1,19 @@
-import ./samples { SmallCourse, SmallLicense }
+import ./license { License }
+import ./samples { Halves, SmallCourse, SmallLicense, year_of }
 
 test "the diagram draws each hour once, and lacks just the shortfall" (
   rules: SmallLicense,
   log: [SmallCourse; 5],
+  spare: Halves,
 ) {
   courses = log.map(small => small.course())
-  standing = Standing(rules.license(), courses)
+  license = License { ..rules.license(), kept: [year_of(2026, 1)] }
+  carried = min(spare, rules.electives) * 50
+  standing = Standing(license, courses, carried: carried)
   diagram = Diagram(standing)
   expect diagram.sinks.sum(sink => sink.missing) == standing.shortfall
-  expect diagram.sinks.sum(sink => sink.hours) == courses.sum(course => course.hours.units)
+  expect diagram.sinks.sum(sink => sink.hours)
+    == carried + courses.sum(course => course.hours.units)
   for source in diagram.sources {
     expect source.ribbons.sum(it => it.share.hours) == source.hours
   }

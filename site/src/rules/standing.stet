@@ -3,7 +3,7 @@ import ./allocate { allocate }
 import ./checks
 import ./course { Course, Format }
 import ./hours { Hundredths }
-import ./license { License }
+import ./license { Cycle, License }
 import ./names
 import ./rulebook
 import ./tally { Credit, Tally }
@@ -24,13 +24,13 @@ pub type Standing {
   pub readonly shortfall: Hundredths,
 }
   claim rulebook.is_allowed(@license, @credits), rulebook.only_caps_hold_back(@license, @credits)
-  claim 0 <= @carried <= rulebook.any_subject(@license)
+  claim 0 <= @carried <= rulebook.any_subject(@license), @carried == 0 or @license.kept.size > 0
   claim @counted == @carried + @credits.sum(rulebook.counted)
   claim @shortfall == rulebook.shortfall(@license, @credits, @carried)
   claim lists_each_gap(@license, @credits, @subjects), lists_each_cap(@license, @credits, @caps)
 
 pub fn Standing.new(license: License, courses: [Course], carried: Hundredths = 0) -> Standing {
-  require 0 <= carried <= license.any_subject()
+  require 0 <= carried <= license.any_subject(), carried == 0 or license.kept.size > 0
   claim identical(result.license, license), result.carried == carried
   claim rulebook.is_best(license, courses, result.credits)
 
@@ -133,6 +133,11 @@ pub fn Standing.electives(self) -> Progress {
     required: @license.any_subject(),
     missing: @shortfall - @subjects.sum(progress => progress.missing),
   }
+}
+
+// It's none if no hours were carried in.
+pub fn Standing.carried_from(self) -> Cycle? {
+  if @carried == 0 { none } else { @license.kept[@license.kept.size - 1] }
 }
 
 // Whether it's short by more than she has settled with the board.

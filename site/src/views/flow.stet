@@ -3,6 +3,7 @@ import ../rules/hours { in_hours }
 import ../rules/ribbons { Diagram, Ribbon, Sink, Source }
 import ../rules/shares { Use }
 import ../rules/standing { Standing }
+import ./license_card { cycle_dates }
 
 const width = 800
 const left_edge = 232
@@ -20,20 +21,25 @@ pub view Flow(standing: Standing) {
   live diagram = Diagram(standing)
 
   <svg viewBox="0 0 {width} {@diagram.height}" role="img" aria-label="A diagram of the table above">
-    for source in @diagram.sources { <CourseBar source={source}/> }
+    for at, source in @diagram.sources key at { <SourceBar source={source}/> }
     for at, sink in @diagram.sinks key at { <UseBar sink={sink}/> }
   </svg>
 }
 
-view CourseBar(source: Source) {
+view SourceBar(source: Source) {
   (x, y) = (left_edge - bar_width * 2, source.top + source.height / 2.0)
+  (label, note) = if source.carried_from is some(cycle) {
+    ("{source.title}, {in_hours(source.hours)}", cycle_dates(cycle))
+  } else {
+    (shortened(source.title, 30), in_hours(source.hours))
+  }
 
   <g class="source">
     <title>{source.title}</title>
     for at, ribbon in source.ribbons key at { <Band ribbon={ribbon}/> }
     <rect x={left_edge - bar_width} y={source.top} width={bar_width} height={source.height}/>
-    <text x={x} y={y - 2.0}>{shortened(source.title, 30)}</text>
-    <text x={x} y={y + 12.0} class="amount">{in_hours(source.hours)}</text>
+    <text x={x} y={y - 2.0}>{label}</text>
+    <text x={x} y={y + 12.0} class="amount">{note}</text>
   </g>
 }
 

@@ -51,12 +51,15 @@ view Ledger(history: History, at: Int) {
       <hgroup>
         <h2>{license.name}</h2>
         <p>"{in_hours(standing.counted)} counted from {cycle_dates(license.current())}"</p>
+        if history.carried_on(at) > 0 {
+          <p>"{in_hours(history.carried_on(at))} carried on to the next cycle"</p>
+        }
       </hgroup>
       <button class="ghost icon end" aria-label="Close" on.click={@opened = none}>
         <Icon name={icons.x}/>
       </button>
     </header>
-    if standing.credits.is_empty() {
+    if standing.credits.is_empty() and standing.carried == 0 {
       <p class="empty">"No course counts toward this cycle yet."</p>
     } else {
       <div class="row">
@@ -93,7 +96,10 @@ view Entries(standing: Standing) {
         "title" => <div class="course">
           <span>{entry.title}</span><small>{entry.sponsor}</small>
         </div>
-        "date" => "{locale.date(entry.date)}"
+        "date" => {
+          if entry.since is some(since) { "{locale.date(since)} to " <br/> }
+          "{locale.date(entry.date)}"
+        }
         "hours" => "{figure(entry.hours.units)}"
         else => "{@table.cell_text(entry, field)}"
       }
