@@ -2,8 +2,8 @@
 import test_tabs { BrowserTab, css }
 import ./rules/samples { carrying, license_with, taken, year_of }
 import ./visits {
-  csv_of, ended_dates, kept_cycles, open_next_cpa, open_with, refusal, remaining, remove_cycle,
-  subjects_of, warnings,
+  csv_of, ended_dates, kept_cycles, open_next_cpa, open_with, preview, refusal, remaining,
+  remove_cycle, subjects_of, warnings,
 }
 
 with test_tabs, Clock = visits.noon_on_january_8()
@@ -47,10 +47,19 @@ test "nothing carries from a cycle that's short, until a late course completes i
   expect carried(tab) == "" and remaining(tab) == ["80 h to go"]
   is_in_time = each(true, false)
   log_ethics(tab, if is_in_time { "2026-12-31" } else { "2027-01-01" })
+  lines = preview(tab)
   tab.click("Save")
   if is_in_time {
+    expect lines == [
+      "80 → 67 h to go",
+      "Carried in: 0 → 13 h.",
+      "Kept cycle, {ended_dates}",
+      "1 h short → Complete",
+      "1 h Ethics.",
+    ]
     expect warnings(tab).is_empty() and carried(tab) == "13 h" and remaining(tab) == ["67 h to go"]
   } else {
+    expect lines == ["80 → 79 h to go", "1 h Ethics."]
     expect kept_cycles(tab) == [short] and remaining(tab) == ["79 h to go"]
   }
 }
@@ -151,4 +160,22 @@ test "a kept cycle's report lists what came in ahead of its courses, and says wh
   expect tab.texts(css("dialog hgroup p"))
     == ["24 h counted from Jan 1, 2026 to Dec 31, 2026", "4 h carried on to the next cycle"]
   expect tab.texts(css("dialog tbody .course")) == ["Carried over", "Flags", "Flags"]
+}
+
+test "an edit's preview follows the carried hours through every later cycle" {
+  tab = open_examiner()
+  tab.click("Edit Schemes")
+  tab.type("Credit hours", "22")
+  expect preview(tab) == [
+    "16 → 20 h to go",
+    "Carried in: 4 → 0 h.",
+    "Kept cycle, Jan 1, 2026 to Dec 31, 2026",
+    "Complete → 4 h short",
+    "Carried in: 10 → 2 h.",
+    "Kept cycle, Jan 1, 2025 to Dec 31, 2025",
+    "No change",
+    "10 h Fraud, 12 h any subject.",
+  ]
+  tab.click("Save")
+  expect remaining(tab) == ["20 h to go"] and tab.texts(css(".kept b")) == ["4 h short", "Complete"]
 }

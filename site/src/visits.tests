@@ -76,6 +76,11 @@ pub fn remove_cycle(tab: BrowserTab, name: Str) {
   tab.click("Remove this cycle")
 }
 
+// The lines of a course's preview.
+pub fn preview(tab: BrowserTab) -> List<Text> {
+  tab.texts(css("form li > :not(label)")).filter(line => not line.is_empty())
+}
+
 pub fn warnings(tab: BrowserTab) -> List<Text> { tab.texts(css("main .alert")) }
 
 // Each kept cycle, as in "Jan 1, 2026 to Dec 31, 2026: Complete, 9 of 8 h counted".

@@ -193,11 +193,11 @@ fn Logbook.courses_with(self, course: Course) -> List<Course> {
   courses
 }
 
-// Where the license would stand if the course were saved.
-pub fn Logbook.standing_with(self, license: License, course: Course) -> Standing {
-  claim identical(result, Standing(license, @courses_with(course)))
+// Where the license would stand in each cycle if the course were saved.
+pub fn Logbook.history_with(self, license: License, course: Course) -> History {
+  claim identical(result, History(license, @courses_with(course)))
 
-  Standing(license, @courses_with(course))
+  History(license, @courses_with(course))
 }
 
 // Returns the course and its position, for Undo.

@@ -106,7 +106,7 @@ pub fn the_preview_is_what_gets_saved(
 
   var next = copy book
   next.save_course(course, seen: seen)
-  (preview, saved) = (book.standing_with(license, course), Standing(license, next.courses))
+  (preview, saved) = (book.history_with(license, course), History(license, next.courses))
   proof_only(identical(preview, saved))
 }
 

@@ -1,10 +1,12 @@
 // What a course would do for each license, shown while it's still being typed.
 import ../rules/course { Course }
 import ../rules/course_draft { CourseDraft }
-import ../rules/hours { figure, in_hours }
+import ../rules/history { History }
+import ../rules/hours { Hundredths, figure, in_hours }
 import ../rules/shares
 import ../rules/standing { Standing }
 import ../state
+import ./license_card { cycle_dates }
 
 pub view CoursePreview(edit draft: CourseDraft) {
   live untitled = @draft.untitled()
@@ -12,44 +14,66 @@ pub view CoursePreview(edit draft: CourseDraft) {
   <fieldset>
     <legend>"Accepted by"</legend>
     <ul>
-      for standing in state.standings key standing.license.id {
+      for history in state.histories key history.license.id {
         <li>
           <label>
             <input
               type="checkbox"
-              aria-label="Accepted by {standing.license.name}"
-              checked={not @draft.refused_by.has(standing.license.id)}
-              on.change={@draft.set_accepted(standing.license.id, checked)}
+              aria-label="Accepted by {history.license.name}"
+              checked={not @draft.refused_by.has(history.license.id)}
+              on.change={@draft.set_accepted(history.license.id, checked)}
             />
-            {standing.license.name}
+            {history.license.name}
           </label>
-          if @untitled is some(course) { <Effect before={standing} course={course}/> }
+          if @untitled is some(course) { <Effects before={history} course={course}/> }
         </li>
       }
     </ul>
   </fieldset>
 }
 
-view Effect(before: Standing, course: Course) {
-  live after = state.book.standing_with(before.license, course)
+// This shows the cycle that the course falls in, or else the current one, and any other whose
+// shortfall or carried hours it changes.
+view Effects(before: History, course: Course) {
+  live after = state.book.history_with(before.license, course)
+  current = before.license.kept.size
+  home = before.cycles.find_where(it => it.license.covers(course.taken_on)) else current
 
-  <b class="change" class.success={@after.shortfall < before.shortfall}>
-    if @after.shortfall == before.shortfall {
-      "No change"
-    } else {
-      "{figure(before.shortfall)} → {in_hours(@after.shortfall)} to go"
+  for at, was in reverse before.cycles key at {
+    now = @after.cycles[at]
+    if at == home or now.shortfall != was.shortfall or now.carried != was.carried {
+      if at < current {
+        <span class="cycle">"Kept cycle, {cycle_dates(was.license.current())}"</span>
+      }
+      <b class="change" class.success={now.shortfall < was.shortfall}>
+        {change(was.shortfall, now.shortfall, at < current)}
+      </b>
+      <Effect before={was} after={now} course={course} is_home={at == home}/>
     }
-  </b>
+  }
+}
+
+fn change(before: Hundredths, after: Hundredths, is_kept: Bool) -> Text {
+  if after == before { return "No change" }
+  if not is_kept { return "{figure(before)} → {in_hours(after)} to go" }
+  if after == 0 { return "{in_hours(before)} short → Complete" }
+  "{if before == 0 { "Complete" } else { figure(before) }} → {in_hours(after)} short"
+}
+
+view Effect(before: Standing, after: Standing, course: Course, is_home: Bool) {
   <small>
-    if shares.credit_for(@after, course.id) is some(credit) {
+    if shares.credit_for(after, course.id) is some(credit) {
       "{shares.describe(before.license, credit)}."
     } else if before.license.covers(course.taken_on) {
       "Not counted."
-    } else {
-      "Outside this license's cycle."
+    } else if is_home {
+      "Outside this license's {if before.license.kept.is_empty() { "cycle" } else { "cycles" }}."
     }
-    for at, shift in shares.shifts(before, @after, course.id) key at {
+    for at, shift in shares.shifts(before, after, course.id) key at {
       " " <mark>"Moves {in_hours(shift.hours)} of “{shift.title}” to {shift.subject}."</mark>
+    }
+    if after.carried != before.carried {
+      " " <mark>"Carried in: {figure(before.carried)} → {in_hours(after.carried)}."</mark>
     }
   </small>
 }

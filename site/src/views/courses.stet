@@ -5,10 +5,12 @@ import locale
 import time
 import extra/data_table { DataTable }
 import ../rules/course { Course }
+import ../rules/history { History }
 import ../rules/hours { Figure, figure }
 import ../rules/shares
 import ../state
 import ./course_form
+import ./license_card { cycle_dates }
 
 data Row { id: Text, date: time.Date, title: Text, details: Text, format: Text, hours: Figure }
 Row is fields.Fields
@@ -62,10 +64,20 @@ pub view Courses() {
   </section>
 }
 
+// The license that counts the course, with the cycle if that's a kept one, and what it counts as.
+fn use_in(history: History, id: Str) -> (Text, Text)? {
+  for at, standing in history.cycles {
+    license = standing.license
+    use = shares.describe(license, shares.credit_for(standing, id) else continue)
+    if at == history.license.kept.size { return (license.name, use) }
+    return ("{license.name}, {cycle_dates(license.current())}", use)
+  }
+
+  none
+}
+
 view Uses(id: Str) {
-  live uses = state.standings.filter_map(standing => {
-    (standing.license.name, shares.describe(standing.license, try shares.credit_for(standing, id)))
-  })
+  live uses = state.histories.filter_map(history => use_in(history, id))
 
   <ul class="uses">
     for at, use in @uses key at { <li><span class="muted">"{use.0}: "</span>{use.1}</li> }

@@ -2,8 +2,8 @@ import test_tabs { BrowserTab, css }
 import ../rules/license { Cycle }
 import ../rules/samples { license_with, saved_log, taken, year_of }
 import ../visits {
-  csv_of, ended_dates, kept_cycles, open_ended_cpa, open_with, refusal, remaining, remove_cycle,
-  warnings,
+  csv_of, ended_dates, kept_cycles, open_ended_cpa, open_with, preview, refusal, remaining,
+  remove_cycle, warnings,
 }
 
 with test_tabs, Clock = visits.noon_on_january_8()
@@ -251,4 +251,32 @@ test "a tab that slept settles no more than it showed, and brings back no delete
   } else {
     expect warnings(tab)[0].contains("5 h short") and not tab.is_checked(settled_2026)
   }
+}
+
+test "the list of courses names a course's cycle if that's a kept one" {
+  expect open_three_cycles().texts(css(".uses li")) == [
+    "CPA: 2 h any subject",
+    "CPA, {in_2026}: 1 h Ethics",
+    "CPA, {in_2026}: 15 h any subject",
+    "CPA, {in_2025}: 12 h any subject",
+  ]
+}
+
+test "the preview shows the cycle that a course leaves, and the one that it falls in" {
+  tab = open_three_cycles()
+  tab.click("Edit Basis")
+  tab.type("Finished on", "2026-12-31")
+  expect preview(tab)
+    == ["28 → 30 h to go", "Kept cycle, {in_2026}", "4 → 3 h short", "2 h any subject."]
+  tab.type("Finished on", "2024-12-31")
+  expect preview(tab) == ["28 → 30 h to go", "Outside this license's cycles."]
+}
+
+test "a license has one tick, which covers its kept cycles" {
+  tab = open_three_cycles()
+  tab.click("Edit Leases")
+  tab.click("Accepted by CPA")
+  expect preview(tab) == ["Kept cycle, {in_2025}", "Complete → 10 h short", "Not counted."]
+  tab.click("Save")
+  expect kept_cycles(tab)[1] == "{in_2025}: 10 h short, 0 of 10 h counted"
 }
