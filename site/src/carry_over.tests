@@ -160,6 +160,7 @@ test "a kept cycle's report lists what came in ahead of its courses, and says wh
   expect tab.texts(css("dialog hgroup p"))
     == ["24 h counted from Jan 1, 2026 to Dec 31, 2026", "4 h carried on to the next cycle"]
   expect tab.texts(css("dialog tbody .course")) == ["Carried over", "Flags", "Flags"]
+  expect tab.texts(css(".source text:not(.amount)")) == ["Carried over, 10 h", "Flags"]
 }
 
 test "an edit's preview follows the carried hours through every later cycle" {
@@ -178,4 +179,24 @@ test "an edit's preview follows the carried hours through every later cycle" {
   ]
   tab.click("Save")
   expect remaining(tab) == ["20 h to go"] and tab.texts(css(".kept b")) == ["4 h short", "Complete"]
+}
+
+test "kept cycles, their forms and a preview of them fit a phone" {
+  set_time_limit(120s)
+  tab = open_next_cpa(ethics: 3)
+  tab.resize(360, 740)
+  expect not tab.overflows_horizontally(css("html, .kept"))
+  tab.click("Edit CPA")
+  expect not tab.overflows_horizontally(css("dialog"))
+  tab.click("Cancel")
+  log_ethics(tab, "2026-12-31")
+  expect not tab.overflows_horizontally(css("dialog"))
+  tab.click("Save")
+  tab.click("Where the hours went for CPA")
+  expect not tab.overflows_horizontally(css("dialog, dialog tbody *"))
+}
+
+test "clicking and typing at random among kept cycles breaks nothing" {
+  set_time_limit(120s)
+  open_examiner().run_random_steps(120)
 }

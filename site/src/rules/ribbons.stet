@@ -75,13 +75,8 @@ fn sinks_of(standing: Standing) -> List<Sink> {
 fn sources_of(standing: Standing, sinks: [Sink], scale: F64, edit end: F64) -> List<Source> {
   var free_at = Map.of(sinks, sink => (sink.use, sink.top))
 
-  // Few ribbons cross if the sources are in the same order as their uses.
-  sorted = shares_by_source(standing).sorted_by(((_, parts)) => {
-    parts.filter_map(share => sinks.find_where(sink => sink.use == share.use))
-  })
-
   var sources = List<Source>()
-  for (source, parts) in sorted {
+  for (source, parts) in shares_by_source(standing, sinks) {
     height = F64(source.hours) * scale
     top = stack(edit end, height)
     var left = top, ribbons = List<Ribbon>()
@@ -99,14 +94,21 @@ fn sources_of(standing: Standing, sinks: [Sink], scale: F64, edit end: F64) -> L
   sources
 }
 
-fn shares_by_source(standing: Standing) -> List<(Source, List<Share>)> {
+// Carried hours come ahead of the courses.
+fn shares_by_source(standing: Standing, sinks: [Sink]) -> List<(Source, List<Share>)> {
   var all = List<(Source, List<Share>)>()
   if standing.carried_from() is some(cycle) {
     source = Source { title: names.carried_label, carried_from: cycle, hours: standing.carried }
     all.push((source, [Share { use: :elective, hours: standing.carried }]))
   }
 
-  for credit in standing.credits {
+  // Few ribbons cross if the courses are in the same order as their uses.
+  credits = standing.credits.sorted_by(credit => {
+    shares.shares(standing.license, credit)
+      .filter_map(share => sinks.find_where(sink => sink.use == share.use))
+  })
+
+  for credit in credits {
     source = Source { title: credit.course.title, hours: credit.course.hours.units }
     all.push((source, shares.shares(standing.license, credit)))
   }

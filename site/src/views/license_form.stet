@@ -100,7 +100,7 @@ view LicenseForm(first: LicenseDraft) {
       </label>
     </fieldset>
     if first.seen is some(seen) and seen.kept.size > 0 and not first.is_next_cycle() {
-      <button type="button" class="small danger remove" on.click={remove_cycle(seen)}>
+      <button type="button" class="ghost danger remove" on.click={remove_cycle(seen)}>
         "Remove this cycle"
       </button>
     }
