@@ -111,6 +111,7 @@ Carry-over:
 - A cycle that starts mid-month is planned from the next month until it starts. So on Jan 8, one from Jan 15 to May 1 has all its hours in May, if February to April are busy.
 - A refused form covers the repair screen. To keep what you typed, restore the log in another tab, and press Save again.
 - A saved course that's dated in the future still counts, under a warning, since it may be the clock that's wrong.
+- A saved kept cycle whose deadline hasn't passed is treated as ended, under a warning, for the same reason.
 - A subject's capitals stay as they were first saved.
 
 ## What the brief left open

@@ -3,7 +3,7 @@ import widgets/dialog
 import widgets/toasts
 import ./state
 import ./views/backup { BackupButtons, ExampleNotice, UnreadableLog }
-import ./views/corrections { Corrections, PostdatedCourses }
+import ./views/corrections { Corrections, PostdatedCourses, UnendedCycles }
 import ./views/course_form { CourseDialog }
 import ./views/courses { Courses }
 import ./views/ledger { LedgerDialog }
@@ -46,6 +46,7 @@ view Page() {
         <Corrections/>
       } else {
         <PostdatedCourses/>
+        <UnendedCycles/>
         <Summary/>
         <Licenses/>
         if not state.schedule.months.is_empty() { <Schedule/> }

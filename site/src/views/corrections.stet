@@ -22,6 +22,17 @@ pub view PostdatedCourses() {
   }
 }
 
+// A kept cycle isn't planned, so she has to know if a backup has one that's still running.
+pub view UnendedCycles() {
+  for license in state.book.licenses {
+    for at, cycle in license.kept key at {
+      if cycle.due_on < state.today { continue }
+      message = "Its deadline hasn't passed. The figures below treat it as ended."
+      <Correction fault={Fault { item: :cycle(license, at), message }}/>
+    }
+  }
+}
+
 view Correction(fault: Fault) {
   live name = match fault.item {
     :cycle(license, at) if at < license.kept.size => {

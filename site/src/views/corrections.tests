@@ -113,3 +113,14 @@ test "a faulty cycle can be removed while another still has a fault" {
   tab.click("Remove this cycle")
   expect complaints(tab) == ["License “CPA”: Enter the total hours for the cycle."]
 }
+
+test "a saved kept cycle is pointed out until its deadline has passed" {
+  kept = Cycle { ..year_of(2026, 10), due_on: day("2027-01-08") }
+  tab = open_with([license_with([kept, year_of(2028, 20)])])
+  expect complaints(tab) == [
+    "License “CPA”, Jan 1, 2026 to Jan 8, 2027: Its deadline hasn't passed. The figures below treat it as ended.",
+  ]
+  expect remaining(tab) == ["20 h to go"]
+  wait(24h)
+  expect complaints(tab).is_empty()
+}
