@@ -2,13 +2,14 @@
 import time { Date }
 import ./course { Course }
 import ./hours { in_hours }
-import ./license { Cycle, License }
+import ./license { Cycle, License, cycle_of }
 import ./names { elective_label, is_blank, is_same_name, over_cap_label }
 
 // What's wrong with a license or a course, as a sentence for the person who can correct it.
 pub data Problem { message: Text }
 
 pub spec fn has_valid_terms(cycle: Cycle) -> Bool {
+  opaque
   cycle.starts_on <= cycle.due_on
     and cycle.required > 0
     and cycle.minimums.sum(minimum => minimum.hours.units) <= cycle.required.units
@@ -26,13 +27,14 @@ spec fn is_valid_minimum(cycle: Cycle, at: Int) -> Bool {
 
 // The cycle passes the checks, and is clear of the ones on each side of it.
 pub spec fn is_valid_cycle(license: License, at: Int) -> Bool {
-  cycle = license.cycle(at)
+  cycle = cycle_of(license, at)
   has_valid_terms(cycle)
-    and (at == 0 or license.cycle(at - 1).due_on < cycle.starts_on)
-    and (at == license.kept.size or cycle.due_on < license.cycle(at + 1).starts_on)
+    and (at == 0 or cycle_of(license, at - 1).due_on < cycle.starts_on)
+    and (at == license.kept.size or cycle.due_on < cycle_of(license, at + 1).starts_on)
 }
 
 pub spec fn has_valid_cycles(license: License) -> Bool {
+  opaque
   every at in 0..=license.kept.size { is_valid_cycle(license, at) }
 }
 
@@ -76,7 +78,11 @@ fn check_license(license: License, others: [License]) {
 fn check_cycles(license: License) {
   claim succeeds == has_valid_cycles(license)
 
-  for at in 0..=license.kept.size { check_cycle(license, at) }
+  for at in 0..=license.kept.size {
+    invariant every done in 0..at { is_valid_cycle(license, done) }
+
+    check_cycle(license, at)
+  }
 }
 
 // A backup may have faults in several cycles of a license, and a form corrects only one. So until

@@ -14,7 +14,11 @@ pub fn faults_in(book: Logbook) -> List<Fault> {
   claim result.is_empty() == checks.all_pass(book.licenses, book.courses)
 
   var faults = List<Fault>()
-  for at, license in book.licenses { faults.append(faults_of(license, book.licenses[..at])) }
+  for at, license in book.licenses {
+    invariant faults.is_empty() == checks.all_pass(book.licenses[..at], [])
+
+    faults.append(faults_of(license, book.licenses[..at]))
+  }
 
   var seen = Set<(Date, Text)>()
   for at, course in book.courses {
@@ -39,6 +43,10 @@ fn faults_of(license: License, others: [License]) -> List<Fault> {
 
   var faults = List<Fault>()
   for at in 0..=license.kept.size {
+    invariant faults.is_empty()
+      == ((every done in 0..at { checks.is_valid_cycle(license, done) })
+        and (at <= license.kept.size or checks.is_free_name(license.id, license.name, others)))
+
     {
       if at == license.kept.size { checks.check_name(license.id, license.name, others) }
       checks.check_cycle(license, at)

@@ -1,14 +1,14 @@
 // Where a license stands in each of its cycles, and the hours that carry from one to the next.
 import ./course { Course }
 import ./hours { Hundredths }
-import ./license { License }
+import ./license { License, is_as_of }
 import ./rulebook
 import ./standing { Standing }
 
 // The oldest cycle comes first, and the current one last.
 pub type History { pub readonly license: License, pub readonly cycles: List<Standing> }
   claim @cycles.size == @license.kept.size + 1
-  claim every at, standing in @cycles { identical(standing.license, @license.as_of(at)) }
+  claim every at, standing in @cycles { is_as_of(standing.license, @license, at) }
   claim every at, standing in @cycles { standing.carried == carried_into(@cycles, at) }
 
 pub spec fn carried_into(cycles: [Standing], at: Int) -> Int {

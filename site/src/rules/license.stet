@@ -50,7 +50,15 @@ pub fn License.current(self) -> Cycle {
 
 // A cycle is known by its position. The oldest is 0, and the current one comes after the kept ones.
 pub fn License.cycle(self, at: Int) -> Cycle {
+  require 0 <= at <= @kept.size
+  claim identical(result, cycle_of(self, at))
+
   if at == @kept.size { @current() } else { @kept[at] }
+}
+
+// Claims use this, since it can't panic.
+pub spec fn cycle_of(license: License, at: Int) -> Cycle {
+  license.kept.get(at) else license.current()
 }
 
 pub fn License.cycles(self) -> List<Cycle> { @kept + [@current()] }
@@ -63,7 +71,19 @@ pub fn License.from_cycles(id: Str, name: Str, cycles: [Cycle]) -> License {
 }
 
 // The license as it was while that cycle was the current one. It knows nothing of the later ones.
-pub fn License.as_of(self, at: Int) -> License { License(@id, @name, @kept[..at], @cycle(at)) }
+pub fn License.as_of(self, at: Int) -> License {
+  claim is_as_of(result, self, at)
+
+  License(@id, @name, @kept[..at], @cycle(at))
+}
+
+pub spec fn is_as_of(then: License, license: License, at: Int) -> Bool {
+  0 <= at <= license.kept.size
+    and then.id == license.id
+    and then.name == license.name
+    and identical(then.kept, license.kept[..at])
+    and identical(then.current(), cycle_of(license, at))
+}
 
 // The hours that no minimum claims. A saved license with a fault may have minimums over its total.
 pub fn License.any_subject(self) -> Hundredths {

@@ -6,12 +6,12 @@ import ./checks { Problem, is_savable, is_valid_course }
 import ./course { Course }
 import ./history { History }
 import ./hours { Hours }
-import ./license { Cycle, License }
+import ./license { Cycle, License, cycle_of }
 import ./names { is_same_name }
 import ./pace
 import ./plan { Plan }
 import ./planbook { all_planned, is_all_needed, is_covered }
-import ./spellings { Spellings, is_respelled_course, is_respelled_license }
+import ./spellings { Spellings, is_respelled_course, is_respelled_cycle, is_respelled_license }
 import ./standing { Standing }
 
 const usual_subjects: List<Text> = [
@@ -109,7 +109,10 @@ pub fn Logbook.histories(self) -> List<History> {
   claim identical(result.map(it => it.license), by_deadline(@licenses))
   claim every at in 1..result.size { result[at - 1].license.due_on <= result[at].license.due_on }
 
-  by_deadline(@licenses).map(license => History(license, @courses))
+  var all = List<History>()
+  for license in by_deadline(@licenses) { all.push(History(license, @courses)) }
+
+  all
 }
 
 fn by_deadline(licenses: [License]) -> List<License> { licenses.sorted_by(it => it.due_on) }
@@ -254,12 +257,13 @@ pub fn Logbook.save_license(edit self, license: License, seen: License? = none) 
 
   claim identical(self, Logbook { ..old self, licenses: @licenses })
 
-  if @licenses.any(other => other.id == license.id and other != seen) {
+  if @licenses.any(other => other.id == license.id and seen != other) {
     fail out_of_date("license")
   }
 
   var known = Spellings(@licenses, @courses)
   saved = known.respell_license(license)
+  proof spellings.respelling_keeps_cycles_valid(saved, license)
   checks.check_save(saved, @licenses)
   if @licenses.find_where(other => other.id == license.id) is some(at) {
     @licenses[at] = saved
@@ -285,6 +289,16 @@ pub fn Logbook.remove_cycle(edit self, seen: License, at: Int) {
   require seen.kept.size > 0, 0 <= at <= seen.kept.size
   claim if succeeds { (old @licenses).has(seen) } else { identical(self, old self) }
   claim identical(self, Logbook { ..old self, licenses: @licenses })
+
+  claim if succeeds {
+    any saved in @licenses {
+      saved.id == seen.id
+        and saved.kept.size == seen.kept.size - 1
+        and every it in 0..seen.kept.size {
+          is_respelled_cycle(cycle_of(saved, it), cycle_of(seen, if it < at { it } else { it + 1 }))
+        }
+    }
+  }
 
   var cycles = seen.cycles()
   _ = cycles.remove(at)

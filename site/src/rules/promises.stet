@@ -1,53 +1,63 @@
 // The specification's rules, stated of any license and log, and then of the logbook's histories,
 // which are what the page shows.
+import ./carry_promises { more_is_no_worse }
 import ./course { Course }
 import ./history { History, is_best_in_each }
 import ./license { License }
 import ./logbook { Logbook }
 import ./rulebook { counts_once, courses_of, is_eligible, is_rival, is_within_caps, unmet }
-import ./standing { Standing }
+import ./standing { Standing, can_carry_in }
 import ./tally { Credit }
 
 // Each license is given the whole log, so an hour can serve several of them.
-pub proof fn an_hour_serves_one_subject(license: License, log: [Course]) {
-  claim if Standing(license, log) returns standing {
+pub proof fn an_hour_serves_one_subject(license: License, log: [Course], carried: Int) {
+  require can_carry_in(license, carried)
+  claim if Standing(license, log, carried: carried) returns standing {
     courses_of(standing.credits) == log.filter(course => is_eligible(license, course))
       and every credit in standing.credits { counts_once(license, credit) }
   }
 }
 
-pub proof fn hours_beyond_a_cap_never_count(license: License, log: [Course]) {
-  claim if Standing(license, log) returns standing { is_within_caps(license, standing.credits) }
+pub proof fn hours_beyond_a_cap_never_count(license: License, log: [Course], carried: Int) {
+  require can_carry_in(license, carried)
+  claim if Standing(license, log, carried: carried) returns standing {
+    is_within_caps(license, standing.credits)
+  }
 }
 
 pub proof fn logging_never_grows_a_shortfall(license: License, log: [Course], longer: [Course]) {
   require log.size <= longer.size, longer[..log.size] == log
-  claim if Standing(license, log) returns before {
-    if Standing(license, longer) returns after { after.shortfall <= before.shortfall }
+  claim if History(license, log) returns before {
+    if History(license, longer) returns after { is_no_worse(before, after) }
   }
 
-  prove longer == log + longer[log.size..]
-
-  // The old tally is one of the rivals that the new one is at least as good as.
-  prove if Standing(license, log) returns before {
-    if Standing(license, longer) returns after {
-      is_rival(license, before.credits, courses_of(after.credits))
-    }
+  if History(license, log) returns before {
+    if History(license, longer) returns after { longer_is_no_worse(log, longer, before, after) }
   }
 }
 
 // The harm to avoid is false comfort. However the hours are placed, she's never told that she needs
-// less than a requirement asks beyond the courses that she really took for it.
-pub proof fn no_false_comfort(license: License, log: [Course]) {
+// less than a requirement asks beyond the courses that she really took for it. Carried hours lower
+// the total, and never a minimum.
+pub proof fn no_false_comfort(license: License, log: [Course], carried: Int) {
+  require can_carry_in(license, carried)
+
   spec taken = log.filter(course => is_eligible(license, course))
-  claim if Standing(license, log) returns standing { is_honest(license, taken, standing.shortfall) }
+  claim if Standing(license, log, carried: carried) returns standing {
+    is_honest(license, taken, carried, standing.shortfall)
+  }
 
   prove every credits: List<Credit> {
     if rulebook.is_allowed(license, credits) {
-      is_honest(license, courses_of(credits), rulebook.shortfall(license, credits, 0))
+      is_honest(
+        license,
+        courses_of(credits),
+        carried,
+        rulebook.shortfall(license, credits, carried),
+      )
     }
   } by {
-    allowed_is_honest(license, credits)
+    allowed_is_honest(license, credits, carried)
   }
 }
 
@@ -59,9 +69,9 @@ pub proof fn every_card_keeps_the_rules(book: Logbook) {
   }
 
   prove every standing: Standing {
-    is_honest(standing.license, courses_of(standing.credits), standing.shortfall)
+    is_honest(standing.license, courses_of(standing.credits), standing.carried, standing.shortfall)
   } by {
-    allowed_is_honest(standing.license, standing.credits)
+    allowed_is_honest(standing.license, standing.credits, standing.carried)
   }
 }
 
@@ -71,7 +81,7 @@ spec fn keeps_the_rules(standing: Standing, log: [Course]) -> Bool {
   courses_of(standing.credits) == taken
     and (every credit in standing.credits { counts_once(license, credit) })
     and is_within_caps(license, standing.credits)
-    and is_honest(license, taken, standing.shortfall)
+    and is_honest(license, taken, standing.carried, standing.shortfall)
 }
 
 // A claim can't call a method that edits, so this and the next make the calls themselves. They're
@@ -86,13 +96,12 @@ pub fn saving_a_new_course_grows_no_shortfall(book: Logbook, course: Course) -> 
 
   // The licenses haven't changed, so their cards are in the same order.
   prove identical(after.map(it => it.license), before.map(it => it.license))
-  prove every at, history in after { is_no_worse(before[at].cycles, history.cycles) } by {
-    longer_is_no_worse(book.courses, next.courses, before[at].cycles, history.cycles)
+  prove every at, history in after { is_no_worse(before[at], history) } by {
+    longer_is_no_worse(book.courses, next.courses, before[at], history)
   }
 
   proof_only(
-    after.size == before.size
-      and every at, history in after { is_no_worse(before[at].cycles, history.cycles) },
+    after.size == before.size and every at, history in after { is_no_worse(before[at], history) },
   )
 }
 
@@ -110,33 +119,28 @@ pub fn the_preview_is_what_gets_saved(
   proof_only(identical(preview, saved))
 }
 
-spec fn is_no_worse(before: [Standing], after: [Standing]) -> Bool {
-  after.size == before.size and every at, standing in after {
-    identical(standing.license, before[at].license) and standing.shortfall <= before[at].shortfall
-  }
+spec fn is_no_worse(before: History, after: History) -> Bool {
+  identical(after.license, before.license)
+    and every at, standing in after.cycles { standing.shortfall <= before.cycles[at].shortfall }
 }
 
-proof fn longer_is_no_worse(
-  log: [Course],
-  longer: [Course],
-  before: [Standing],
-  after: [Standing],
-) {
-  require log.size <= longer.size, longer[..log.size] == log, after.size == before.size
-  require every at, standing in after { identical(standing.license, before[at].license) }
-  require every standing in before { rulebook.is_best(standing.license, log, standing.credits) }
-  require every standing in after { rulebook.is_best(standing.license, longer, standing.credits) }
+proof fn longer_is_no_worse(log: [Course], longer: [Course], before: History, after: History) {
+  require log.size <= longer.size, longer[..log.size] == log
+  require identical(after.license, before.license)
+  require is_best_in_each(before, log), is_best_in_each(after, longer)
   claim is_no_worse(before, after)
 
   // Each old tally is one of the rivals that the new one is at least as good as.
   prove longer == log + longer[log.size..]
-  prove every at, standing in after {
-    is_rival(standing.license, before[at].credits, courses_of(standing.credits))
+  prove every at, standing in after.cycles {
+    is_rival(standing.license, before.cycles[at].credits, courses_of(standing.credits))
   }
+
+  more_is_no_worse(before, after, before.license.kept.size)
 }
 
-spec fn is_honest(license: License, taken: [Course], shortfall: Int) -> Bool {
-  shortfall >= license.required.units - taken.sum(course => course.hours.units)
+spec fn is_honest(license: License, taken: [Course], carried: Int, shortfall: Int) -> Bool {
+  shortfall >= license.required.units - carried - taken.sum(course => course.hours.units)
     and every minimum in license.minimums {
       shortfall >= minimum.hours.units - taken.sum(course => hours_on(course, minimum.subject))
     }
@@ -146,9 +150,14 @@ spec fn hours_on(course: Course, subject: Str) -> Int {
   if course.subjects.has(subject) { course.hours.units } else { 0 }
 }
 
-proof fn allowed_is_honest(license: License, credits: [Credit]) {
+proof fn allowed_is_honest(license: License, credits: [Credit], carried: Int) {
   require rulebook.is_allowed(license, credits)
-  claim is_honest(license, courses_of(credits), rulebook.shortfall(license, credits, 0))
+  claim is_honest(
+    license,
+    courses_of(credits),
+    carried,
+    rulebook.shortfall(license, credits, carried),
+  )
 
   prove every at, minimum in license.minimums {
     unmet(license, credits)

@@ -1,6 +1,7 @@
 // The rules compare subjects exactly, so a logbook has to spell each in just one way.
+import ./checks
 import ./course { Course }
-import ./license { Cycle, License, Minimum }
+import ./license { Cycle, License, Minimum, cycle_of }
 import ./names { is_same_name }
 
 pub spec fn mentions(licenses: [License], courses: [Course], subject: Text) -> Bool {
@@ -114,7 +115,9 @@ pub spec fn is_respelled_license(after: License, before: License) -> Bool {
   after.id == before.id
     and after.name == before.name
     and after.kept.size == before.kept.size
-    and every at in 0..=after.kept.size { is_respelled_cycle(after.cycle(at), before.cycle(at)) }
+    and every at in 0..=after.kept.size {
+      is_respelled_cycle(cycle_of(after, at), cycle_of(before, at))
+    }
 }
 
 pub fn Spellings.respell_license(edit self, license: License) -> License {
@@ -130,4 +133,20 @@ pub fn Spellings.respell_license(edit self, license: License) -> License {
   for cycle in license.kept { kept.push(@respell_cycle(cycle)) }
 
   License(license.id, license.name, kept, current)
+}
+
+pub proof fn respelling_keeps_cycles_valid(after: License, before: License) {
+  require is_respelled_license(after, before)
+  claim checks.has_valid_cycles(after) == checks.has_valid_cycles(before)
+
+  prove every at in 0..=after.kept.size {
+    checks.is_valid_cycle(after, at) == checks.is_valid_cycle(before, at)
+  } by {
+    respelling_keeps_terms_valid(cycle_of(after, at), cycle_of(before, at))
+  }
+}
+
+proof fn respelling_keeps_terms_valid(after: Cycle, before: Cycle) {
+  require is_respelled_cycle(after, before)
+  claim checks.has_valid_terms(after) == checks.has_valid_terms(before)
 }

@@ -29,8 +29,13 @@ pub type Standing {
   claim @shortfall == rulebook.shortfall(@license, @credits, @carried)
   claim lists_each_gap(@license, @credits, @subjects), lists_each_cap(@license, @credits, @caps)
 
+// Carried hours need a cycle to come from, and have to fit outside the minimums.
+pub fn can_carry_in(license: License, hours: Hundredths) -> Bool {
+  hours == 0 or (license.kept.size > 0 and 0 < hours <= license.any_subject())
+}
+
 pub fn Standing.new(license: License, courses: [Course], carried: Hundredths = 0) -> Standing {
-  require 0 <= carried <= license.any_subject(), carried == 0 or license.kept.size > 0
+  require can_carry_in(license, carried)
   claim identical(result.license, license), result.carried == carried
   claim rulebook.is_best(license, courses, result.credits)
 
@@ -145,7 +150,7 @@ pub fn Standing.is_unsettled(self) -> Bool { @shortfall > @license.settled.units
 
 pub fn Progress.earned(self) -> Hundredths { @required - @missing }
 
-proof fn counted_by_subject(license: License, credits: [Credit]) {
+pub proof fn counted_by_subject(license: License, credits: [Credit]) {
   require rulebook.is_allowed(license, credits)
   claim credits.sum(rulebook.counted) - credits.sum(credit => credit.elective)
     == license.minimums.sum(it => it.hours.units) - rulebook.unmet(license, credits)
