@@ -78,11 +78,7 @@ fn check_license(license: License, others: [License]) {
 fn check_cycles(license: License) {
   claim succeeds == has_valid_cycles(license)
 
-  for at in 0..=license.kept.size {
-    invariant every done in 0..at { is_valid_cycle(license, done) }
-
-    check_cycle(license, at)
-  }
+  for at in 0..=license.kept.size { check_cycle(license, at) }
 }
 
 // A backup may have faults in several cycles of a license, and a form corrects only one. So until
