@@ -2,7 +2,7 @@ import test_tabs { css, wait }
 import ./rules/course { Course }
 import ./rules/hours { Hours }
 import ./rules/license { License }
-import ./rules/samples { course_of, day, license_for }
+import ./rules/samples { carrying, course_of, day, license_for, license_with, taken, year_of }
 import ./visits { open_example, open_with, remaining, subjects_of }
 
 with test_tabs, Clock = visits.noon_on_january_8()
@@ -92,4 +92,21 @@ test "a whole cycle of ten-minute courses is counted" {
   minimums: List<(Str, Hours)> = [("Ethics", 4), ("Tax", 40), ("Audit", 40), ("Fraud", 30)]
   tab = open_with([license_for(120, minimums, [(:self_study, 60)])], courses)
   expect remaining(tab) == ["20 h to go"]
+}
+
+test "a license that has a cycle for every year since 1980 is counted" {
+  set_time_limit(120s)
+  cycles = List.filled_by(48, at => carrying(year_of(1980 + at, 20, [("Ethics", 2)]), 18))
+
+  // Each year earns a quarter of an hour more than it needs.
+  courses = List.filled_by(47 * 9, at => {
+    Course { ..taken("Lesson {at}", "{1980 + at / 9}-06-01", 2.25, ["Ethics"]), sponsor: "Guild" }
+  })
+
+  tab = open_with([license_with(cycles)], courses)
+  expect remaining(tab) == ["8.25 h to go"] and tab.count(css(".kept .success")) == 47
+  tab.click("Log a course")
+  tab.type("Finished on", "1980-01-01")
+  tab.type("Credit hours", "1")
+  expect tab.texts(css(".change"))[0] == "8.25 → 7.25 h to go" and tab.count(css("mark")) == 47
 }
