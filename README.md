@@ -21,19 +21,26 @@ The log is kept only in this browser, so download a backup now and then.
 
 ## The rules, and what's proved
 
-These are proved for any license and any log. [promises.stet](site/src/rules/promises.stet) has the main ones, in the terms of [rulebook.stet](site/src/rules/rulebook.stet).
+These are proved for each cycle of any license, kept or current, and for any log. [promises.stet](site/src/rules/promises.stet) has the main ones, in the terms of [rulebook.stet](site/src/rules/rulebook.stet).
 
-- **Each license appears once, and is given the whole log.** It considers all the courses in its cycle that it hasn't refused, and no others.
+- **Each license appears once, and is given the whole log.** Each of its cycles considers all the courses in its dates that the license hasn't refused, and no others.
 - **An hour may serve several licenses, but only one subject within each,** and only a subject that its course covers.
 - **Hours beyond a cap never count** toward that license. Nothing but a full cap keeps an accepted course's hours from counting.
-- **Saving a new course makes none of the logbook's shortfalls larger.** A course's preview is the standing that saving that course gives.
+- **Saving a new course makes none of the logbook's shortfalls larger.** That covers every cycle, with the hours that carry between them. A course's preview is drawn from the standings that saving that course gives.
 - **The hours go where they fill the most need.** No other placement that keeps these rules leaves a smaller shortfall, or fewer hours missing from the minimums.
-- **There's no false comfort.** The shortfall is never less than what the total, or any one minimum, asks beyond the courses that are logged for it.
+- **There's no false comfort.** The shortfall is never less than what any one minimum asks beyond the courses that are logged for it, or what the total asks beyond the courses and the hours carried in.
+
+Between cycles ([history.stet](site/src/rules/history.stet), [carry_promises.stet](site/src/rules/carry_promises.stet)), for a license that passes the checks:
+
+- **The hours carried are just those that "Kept cycles and carry-over" gives.** They fill no minimum and use no cap.
+- **Only spare hours carry, and only once.** The ended cycle would be complete without them, and they're no more than its own courses counted outside its minimums.
+- **No course counts in two cycles of a license,** and a license's credit is just what its courses count in each, with no carried hour added.
+- **Nothing in a later cycle changes an earlier one's counted hours or shortfall,** whether that's its terms, its courses, or whether it's there at all.
 
 The card and the audit report ([standing.stet](site/src/rules/standing.stet), [report.stet](site/src/rules/report.stet)):
 
 - **The hours left in a card's rows add up to its shortfall,** "Any subject" included. A cap's "used" is the smaller of the cap and the hours taken, and its "not counted" is the rest.
-- **The report lists each hour of the license's courses once,** with its course's title, date, sponsor and format. Its counted hours add up to the card's, in all and for each cap, so none is over a cap. They do for each subject too, unless the license fails the form's checks.
+- **The report lists each hour of the license's courses once,** with its course's title, date, sponsor and format. Any hours carried in are one more entry, with their cycle's dates. Its counted hours add up to the card's, in all and for each cap, so none is over a cap. They do for each subject too, unless the license fails the form's checks.
 
 The plan (`Logbook.plan`, in the terms of [planbook.stet](site/src/rules/planbook.stet)):
 
@@ -49,7 +56,9 @@ Shares and free days ([pace.stet](site/src/rules/pace.stet), [free_days.stet](si
 
 The logbook ([logbook.stet](site/src/rules/logbook.stet), [checks.stet](site/src/rules/checks.stet)):
 
-- **It saves a license or a course just if it passes the checks, and would overwrite only the version that you opened.** A license needs a name of its own, a deadline that isn't before its start, and a total above 0. Its minimums each need a different subject and some hours, and have to fit in the total. None may be named "Any subject" or "Over a cap". A course needs hours, and a title that no other has on that day.
+- **It saves a license or a course just if it passes the checks, and would overwrite only the version that you opened.** A license needs a name of its own. Each of its cycles needs a start after the deadline of the one before, a deadline that isn't before its start, and a total above 0. Its minimums each need a different subject and some hours, and have to fit in the total. None may be named "Any subject" or "Over a cap". A course needs hours, and a title that no other has on that day.
+- **A license with kept cycles is the one exception, while a backup has left a fault in its cycles.** So that you can correct those one at a time, the logbook then checks only its name. The form still accepts only a cycle that passes the checks, and a kept one only if its deadline has passed.
+- **Removing a cycle leaves the others as they were,** and is refused if the license has changed since you opened it.
 - **No change gives a sound log a fault,** a repeated id, or two spellings of one subject. That includes Undo, which puts a course back where it was and keeps the others.
 - **A log that's read has no repeated id, and one spelling of each subject.** Nothing else in the decoded log is changed. Faults are found in it just if something fails the checks.
 - **The course form never accepts a day that hasn't come.**
@@ -58,18 +67,20 @@ The logbook ([logbook.stet](site/src/rules/logbook.stet), [checks.stet](site/src
 
 ### Where the proofs stop
 
-They cover any answer that's returned, and don't rule out a panic. That the search for a placement always ends with an answer is only tested, on generated logs against a brute-force answer, and on a log of 600 courses.
+They cover any answer that's returned, and don't rule out a panic. That the search for a placement always ends with an answer is only tested, on generated logs against a brute-force answer, on a log of 600 courses, and on one of 48 cycles.
 
-These are checked at run time: that each move of the search is allowed, that hours and dates are in range, and that no license caps courses taken in person.
+These are checked at run time: that each move of the search is allowed, that hours, dates and a cycle's position are in range, and that no license caps courses taken in person.
 
 These are only tested:
 
 - A new course leaves no single minimum emptier than it was, and one that Undo puts back makes no shortfall larger.
 - Taking the plan's courses, in person and on each month's first day (or today), completes every license that has a free month.
 - Just which month each hour goes to, ties and hours that licenses share included, and how many days are free. Both are compared with slow models.
+- "Start next cycle" keeps the ended cycle as it was, a form changes only its own cycle, and Undo puts a cycle back in its place.
+- Settling changes no figure, and when a kept cycle has its warning.
 - Which names are the same, such as "ethics" and "Ethics", and which are blank. The proofs take that from [names.stet](site/src/rules/names.stet).
-- The page gives the rules its saved log, that log's standings and today's local date. A form gives them what was typed, and the version that it opened.
-- All that's drawn or downloaded: the cards, the warnings, the list of faults, the diagram, and the report's table, printout and CSV.
+- The page gives the rules its saved log, the standings of its current cycles and today's local date. A form gives them what was typed, and the version that it opened.
+- All that's drawn or downloaded: the cards, the totals, the warnings, the preview, the list of faults, the diagram, and the report's table, printout and CSV.
 - Saving, that a backup reads back whole, what Undo is given to restore, two tabs at once, and asking before unsaved work is lost.
 
 ## Kept cycles and carry-over
@@ -112,6 +123,7 @@ Carry-over:
 - A refused form covers the repair screen. To keep what you typed, restore the log in another tab, and press Save again.
 - A saved course that's dated in the future still counts, under a warning, since it may be the clock that's wrong.
 - A saved kept cycle whose deadline hasn't passed is treated as ended, under a warning, for the same reason.
+- A version of the page from before cycles were kept drops them if it saves. Reload any tab that was open before the update.
 - A subject's capitals stay as they were first saved.
 
 ## What the brief left open
@@ -121,9 +133,9 @@ Carry-over:
 - A cycle includes its first day and its deadline. A course counts on the day that it was finished, which can't be in the future. The same title can't be logged twice on one day.
 - A saved log or a backup that fails the checks is still opened, so that nothing is lost. The page lists what to correct in place of the cards and the plan.
 - A log that's damaged, or has a repeated id, can't be read. If it's the saved one, the page offers it as a download, and asks before replacing it. Until then Save, Delete, Undo and every other change is withdrawn, or refused with the reason. A refused form keeps what you typed. A log with no licenses or courses is replaced without a question, busy months and all.
-- A subject keeps the spelling that the log already has for it. In a backup with several, the first wins, and licenses come before courses.
+- A subject keeps the spelling that the log already has for it. In a backup with several, the first wins, and licenses come before courses, and a current cycle before its kept ones.
 - Undo is refused, with the reason, if what it would bring back fails the checks, as when you've logged that course again.
-- An edit is refused if another tab has changed that license or course since you opened it. If that tab deleted it, it's saved anew.
+- An edit is refused if another tab has changed that license or course since you opened it. If that tab deleted it, it's saved anew, though removing or settling one of its cycles is refused.
 - Cancel drops a form's changes, while Escape and a reload ask first. A reload also asks if the browser had no room for the last save.
 - In a course's subjects, a comma ends each one. Pick a subject that has a comma in it from the list.
 - Courses taken in person can't be capped, so there's always a way to earn what's missing.
@@ -132,7 +144,7 @@ Carry-over:
 
 ## The code
 
-- site/src/rules has the rules, with no vars or views. Start at tally.stet, whose type keeps the first two rules, and go on to allocate.stet, standing.stet, plan.stet and logbook.stet.
+- site/src/rules has the rules, with no vars or views. Start at tally.stet, whose type keeps the first two rules, and go on to allocate.stet, standing.stet, history.stet, plan.stet and logbook.stet.
 - site/src/state.stet has the saved logbook, and what follows from it.
 - site/src/views has each part of the page, with its styles and its tests.
 
