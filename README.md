@@ -83,6 +83,23 @@ These are only tested:
 - All that's drawn or downloaded: the cards, the totals, the warnings, the preview, the list of faults, the diagram, and the report's table, printout and CSV.
 - Saving, that a backup reads back whole, what Undo is given to restore, two tabs at once, and asking before unsaved work is lost.
 
+## How a cap is filled
+
+**A question for the owner:** should date order win even where it would cost her a minimum? For now it doesn't. Say that she's complete, her only Ethics is 4 h of self-study in August, and the cap is 10 h. Then she logs 10 h of other self-study from March. By date alone she'd be 4 h short, and the spec says that logging a course never makes a shortfall larger. So August's 4 h still count, and 4 h of March are over the cap, which an auditor who reads by date may ask about.
+
+Two rules always hold:
+
+- If your courses were all finished on different days, the order that you logged them in never changes which hours are over a cap.
+- A cycle's report lists each hour once, and adds up to its card.
+
+The order:
+
+- Within a cycle, courses use their format's cap in the order that they were finished, and those of one day in the order that they were logged. The course that reaches the cap is split. The rest of it is "Over a cap", as are that format's later courses.
+- Each cap of each cycle, kept or current, is filled by itself. A course that the license refused uses none of it.
+- **The one exception** is where that would leave more hours missing from the minimums, since hours go where they fill the most need. A later course then keeps just the hours that the minimums can't get from any other, and the latest hours that they can spare go over the cap instead. If either of two courses would do, even under different caps, the earlier counts.
+- The hours that count are given their subjects in the order that they were logged, so a cycle with nothing over a cap doesn't depend on its courses' dates.
+- A course's preview names each other course whose hours it would move over a cap, in any cycle, with how many.
+
 ## Kept cycles and carry-over
 
 Three rules always hold:
