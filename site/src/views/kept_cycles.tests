@@ -280,3 +280,24 @@ test "a license has one tick, which covers its kept cycles" {
   tab.click("Save")
   expect kept_cycles(tab)[1] == "{in_2025}: 10 h short, 0 of 10 h counted"
 }
+
+// How far the first card's pace and buttons are below its rows.
+fn gaps_under_rows(tab: BrowserTab) -> List<F64> {
+  rows = tab.bounding_box(css("[aria-label='CPA'] > ul"))
+  [tab.bounding_box(css("[aria-label='CPA'] .pace")), tab.bounding_box("Edit CPA")].map(
+    box => (box.y - rows.y - rows.height).round()
+  )
+}
+
+test "nine kept cycles don't push down the pace and buttons of the card beside them" {
+  set_time_limit(120s)
+  cpa = license_with([year_of(2027, 40, [("Ethics", 4)])])
+  agent = license_with(List.filled_by(10, at => year_of(2018 + at, 20)), "Agent")
+  tab = open_with([cpa])
+  tab.resize(1280, 800)
+  alone = gaps_under_rows(tab)
+  tab.store(:unsent, "logbook", saved_log([cpa, agent]))
+  cards = tab.bounding_boxes(css(".license"))
+  expect cards[0].y == cards[1].y and cards[0].height < cards[1].height
+  expect gaps_under_rows(tab) == alone
+}

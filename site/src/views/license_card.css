@@ -8,7 +8,7 @@ h3 { font-size: 1.2rem }
 .remaining { display: flex; flex-wrap: wrap; align-items: baseline; justify-content: space-between; gap: 0 0.75rem }
 .remaining strong { font: 700 1.85rem / 1.1 var(--font-heading) }
 
-ul { display: grid; gap: 0.75rem; margin: 0 0 auto; padding: 0 }
+ul { display: grid; gap: 0.75rem; margin: 0; padding: 0 }
 .subject { display: grid; grid-template-columns: auto 1fr auto; align-items: baseline; gap: 0.25rem 0.5rem; margin: 0 }
 .subject small, .subject b { white-space: nowrap }
 .subject b { font-size: 0.85rem; font-weight: 600 }
