@@ -109,7 +109,7 @@ test "an overlap or a limit that can't be read is refused, and nothing carries o
   tab = open_next_cpa()
   tab.click("Edit CPA")
   tab.type("Cycle starts", "2026-12-31")
-  expect refusal(tab).starts_with("This cycle has to start after 2026-12-31")
+  expect refusal(tab).starts_with("This cycle has to start after Dec 31, 2026")
   tab.type("Cycle starts", "2027-01-02")
   tab.type("Most hours carried in", "abc")
   expect refusal(tab)

@@ -1,4 +1,5 @@
 // The checks on a license, its cycles and a course. The forms make them, and so does the logbook.
+import locale
 import time { Date }
 import ./course { Course }
 import ./hours { in_hours }
@@ -116,15 +117,13 @@ pub fn check_cycle(license: License, at: Int) {
   cycle = license.cycle(at)
   check_terms(cycle)
   if at > 0 and cycle.starts_on <= license.cycle(at - 1).due_on {
-    fail Problem {
-      message: "This cycle has to start after {license.cycle(at - 1).due_on}, when the one before it ends.",
-    }
+    day = locale.date(license.cycle(at - 1).due_on)
+    fail Problem { message: "This cycle has to start after {day}, when the one before it ends." }
   }
 
   if at < license.kept.size and license.cycle(at + 1).starts_on <= cycle.due_on {
-    fail Problem {
-      message: "This cycle has to end before {license.cycle(at + 1).starts_on}, when the next one starts.",
-    }
+    day = locale.date(license.cycle(at + 1).starts_on)
+    fail Problem { message: "This cycle has to end before {day}, when the next one starts." }
   }
 }
 

@@ -1,4 +1,7 @@
+import messages
 import ./samples { course_of, day, license_for, license_with, year_of }
+
+with Intl = messages.English {}
 
 test "a cycle may last one day, and its minimums may be all of its total" {
   license = License { ..license_for(5, [("Ethics", 4), ("Tax", 1)]), due_on: day("2027-01-01") }
@@ -25,11 +28,11 @@ test "cycles may have a gap between them, but can't overlap or be out of order" 
 
   overlapping = license_with([first, Cycle { ..second, starts_on: first.due_on }])
   expect check_cycle(overlapping, 0) fails Problem {
-    message: "This cycle has to end before 2025-12-31, when the next one starts.",
+    message: "This cycle has to end before Dec 31, 2025, when the next one starts.",
   }
 
   expect check_cycle(overlapping, 1) fails Problem {
-    message: "This cycle has to start after 2025-12-31, when the one before it ends.",
+    message: "This cycle has to start after Dec 31, 2025, when the one before it ends.",
   }
 }
 

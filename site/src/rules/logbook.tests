@@ -1,7 +1,10 @@
+import messages
 import ./faults
 import ./samples {
   SmallCourse, SmallLicense, course_of, license_for, license_with, saved_log, year_of,
 }
+
+with Intl = messages.English {}
 
 test "saving a course again replaces it where it was" {
   var book = Logbook()

@@ -73,8 +73,8 @@ test "a backup whose cycles overlap is opened for correction, and she may correc
   visits.choose_backup(tab, saved_log([license_with([ended, year_of(2027, 20)])]))
   kept = "License “CPA”, Jan 1, 2026 to Jan 2, 2027"
   expect complaints(tab) == [
-    "{kept}: This cycle has to end before 2027-01-01, when the next one starts.",
-    "License “CPA”: This cycle has to start after 2027-01-02, when the one before it ends.",
+    "{kept}: This cycle has to end before Jan 1, 2027, when the next one starts.",
+    "License “CPA”: This cycle has to start after Jan 2, 2027, when the one before it ends.",
   ]
   expect remaining(tab).is_empty()
   if each(true, false) {

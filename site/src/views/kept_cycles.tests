@@ -96,7 +96,8 @@ test "neither the next cycle nor an edit of it can overlap the ended one" {
   for opener in ["Start next cycle of CPA", "Edit CPA"] {
     tab.click(opener)
     tab.type("Cycle starts", "2026-12-31")
-    expect refusal(tab) == "This cycle has to start after 2026-12-31, when the one before it ends."
+    expect refusal(tab)
+      == "This cycle has to start after Dec 31, 2026, when the one before it ends."
     tab.type("Cycle starts", "2027-01-01")
     expect refusal(tab) == "" and kept_cycles(tab).size == 1
   }
@@ -125,7 +126,7 @@ test "a kept cycle is corrected under the usual checks, and the others stay as t
   expect refusal(tab) == "The minimums add up to 4 h, which is more than the total."
   tab.type("Total hours", "25")
   tab.type("Deadline", "2027-01-01")
-  expect refusal(tab) == "This cycle has to end before 2027-01-01, when the next one starts."
+  expect refusal(tab) == "This cycle has to end before Jan 1, 2027, when the next one starts."
   tab.type("Deadline", "2026-12-30")
   expect refusal(tab) == "" and remaining(tab) == ["28 h to go"]
   expect kept_cycles(tab) == [
