@@ -1,5 +1,6 @@
 // Puts each course's hours wherever they fill the most need. This is a maximum flow, from formats
 // through courses to minimums, and a chain of moves is one of its augmenting paths.
+import ./caps { cut_to_caps }
 import ./chains { Move, search }
 import ./course { Course }
 import ./hours { Hundredths }
@@ -8,9 +9,23 @@ import ./optimality { has_no_electives }
 import ./rulebook { courses_of, is_best, is_eligible, only_caps_hold_back, unmet }
 import ./tally { Tally }
 
+// The courses' dates decide which hours count, and the order of the log which subjects those get.
+pub fn allocate(license: License, courses: [Course]) -> Tally {
+  claim identical(result.license, license)
+  claim is_best(license, courses, result.credits), only_caps_hold_back(license, result.credits)
+
+  accepted = courses.filter(course => license.accepts(course))
+  var tally = place_as_logged(license, cut_to_caps(license, accepted))
+
+  // The hours that were cut come back uncounted.
+  for at, course in accepted { tally.resize(at, course.hours) }
+
+  tally
+}
+
 // The courses go in one at a time, as they were logged. So a new course only moves earlier hours if
 // that fills more need, and a minimum that has been met stays met.
-pub fn allocate(license: License, courses: [Course]) -> Tally {
+fn place_as_logged(license: License, courses: [Course]) -> Tally {
   claim identical(result.license, license)
   claim is_best(license, courses, result.credits), only_caps_hold_back(license, result.credits)
 
@@ -33,7 +48,7 @@ spec fn is_same_log(a: Tally, b: Tally) -> Bool {
   identical(a.license, b.license) and courses_of(a.credits) == courses_of(b.credits)
 }
 
-fn fill_minimums(edit tally: Tally) {
+pub fn fill_minimums(edit tally: Tally) {
   proved require has_no_electives(tally.credits)
   claim has_no_electives(tally.credits)
   claim is_same_log(tally, old tally), optimality.fills_most(tally.license, tally.credits)

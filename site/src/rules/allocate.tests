@@ -40,7 +40,7 @@ test "a cap of zero shuts a format out" {
 }
 
 // Tries every group of minimums, and returns the most that one asks for beyond what could serve it.
-fn worst_gap(license: License, courses: [Course]) -> Int {
+pub fn worst_gap(license: License, courses: [Course]) -> Int {
   var worst = 0
   for bits in 0..(1 << license.minimums.size) {
     var subjects = List<Text>(), gap = 0
@@ -72,7 +72,7 @@ test "the search ends, and leaves only the gaps that nothing could fill" (
   expect missing.sum() == worst_gap(license, courses)
 }
 
-test "a new course leaves no minimum emptier than it was" (
+test "among the courses of one day, a new one leaves no minimum emptier than it was" (
   rules: SmallLicense,
   log: [SmallCourse; 6],
 ) {

@@ -21,7 +21,7 @@ const usual_subjects: List<Text> = [
 // Only this file can change a Logbook.
 pub type Logbook {
   pub readonly licenses: List<License>,
-  // In the order they were logged, which decides ties between subjects.
+  // In the order they were logged, which decides ties between subjects, and within a day for a cap.
   pub readonly courses: List<Course>,
   // January is 1. At first these are the months of tax season.
   pub readonly busy_months: List<Int> = [2, 3, 4],

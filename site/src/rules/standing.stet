@@ -107,8 +107,7 @@ fn cap_use(tally: Tally, format: Format) -> CapUse? {
   }
 
   cap = try tally.license.caps.get(format)
-  taken =
-    tally.credits.sum(it => if it.course.format == format { it.course.hours.units } else { 0 })
+  taken = tally.taken_as(format)
   used = tally.counted_as(format)
   CapUse { format, cap: cap.units, used, over: taken - used }
 }

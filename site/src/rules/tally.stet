@@ -1,6 +1,6 @@
 // How one license counts a log of courses. Courses and minimums are known here by their positions.
 import ./course { Course, Format }
-import ./hours { Hundredths }
+import ./hours { Hours, Hundredths }
 import ./license { License }
 import ./rulebook
 
@@ -28,6 +28,17 @@ pub fn Tally.add(edit self, course: Course) {
   @credits.push(Credit { course, placed: List.filled(@license.minimums.size, 0) })
 }
 
+// Gives a course another length. If it's less than the hours that were counted, none of them are.
+pub fn Tally.resize(edit self, course: Int, hours: Hours) {
+  var credit = copy @credits[course]
+  credit.course.hours = hours
+  if credit.counted() > hours.units {
+    credit = Credit { course: credit.course, placed: List.filled(@license.minimums.size, 0) }
+  }
+
+  @credits[course] = credit
+}
+
 pub fn Tally.fits(self, course: Int, minimum: Int) -> Bool {
   @credits[course].course.subjects.has(@license.minimums[minimum].subject)
 }
@@ -42,6 +53,20 @@ pub fn Tally.missing(self, minimum: Int) -> Hundredths {
   claim result == rulebook.missing(@license, @credits, minimum)
 
   @license.minimums[minimum].hours.units - @credits.sum(credit => credit.placed[minimum])
+}
+
+// The hours that are missing from all of the minimums.
+pub fn Tally.unmet(self) -> Hundredths {
+  claim result == rulebook.unmet(@license, @credits)
+
+  var sum = 0
+  for minimum in 0..@license.minimums.size { sum += @missing(minimum) }
+
+  sum
+}
+
+pub fn Tally.taken_as(self, format: Format) -> Hundredths {
+  @credits.sum(it => if it.course.format == format { it.course.hours.units } else { 0 })
 }
 
 pub fn Tally.counted_as(self, format: Format) -> Hundredths {
