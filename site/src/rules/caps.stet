@@ -38,8 +38,11 @@ fn cut(edit tally: Tally, at: Int, least_unmet: Hundredths) {
   fits = max(hours - excess(tally, tally.credits[at].course.format), 0)
   if fits >= hours { return }
 
-  // Other courses stand in for it where they can, and it keeps the hours that they can't make up.
+  is_all_spare = tally.credits[at].counted() <= fits
   tally.resize(at, Figure.units(fits))
+  if is_all_spare { return }
+
+  // Other courses stand in for it where they can, and it keeps the hours that they can't make up.
   fill_minimums(edit tally)
   needed = tally.unmet() - least_unmet
   if needed > 0 {

@@ -76,6 +76,8 @@ fn find_spare_hours(tally: Tally, minimum: Int) -> Move? {
 fn find_trade(tally: Tally, giver: Int, taker: Int) -> Move? {
   claim if result is none { has_no_trade(tally.license, tally.credits, giver, taker) }
 
+  // Each format is only searched once, since a log may have hundreds of courses in one.
+  var used_up = List<Format>()
   for at, credit in tally.credits {
     if credit.placed[giver] == 0 { continue }
     from = Place { course: at, minimum: giver }
@@ -83,9 +85,12 @@ fn find_trade(tally: Tally, giver: Int, taker: Int) -> Move? {
       return Move { to: Place { course: at, minimum: taker }, from }
     }
 
+    if used_up.has(credit.course.format) { continue }
     if find_course(tally, credit.course.format, taker) is some(course) {
       return Move { to: Place { course, minimum: taker }, from }
     }
+
+    used_up.push(credit.course.format)
   }
 
   none
