@@ -33,7 +33,7 @@ pub view CoursePreview(edit draft: CourseDraft) {
 }
 
 // This shows the cycle that the course falls in, or else the current one, and any other whose
-// shortfall or carried hours it changes.
+// shortfall or carried hours it changes, or where it moves hours over a cap.
 view Effects(before: History, course: Course) {
   live after = state.book.history_with(before.license, course)
   current = before.license.kept.size
@@ -41,7 +41,10 @@ view Effects(before: History, course: Course) {
 
   for at, was in reverse before.cycles key at {
     now = @after.cycles[at]
-    if at == home or now.shortfall != was.shortfall or now.carried != was.carried {
+    if at == home
+        or now.shortfall != was.shortfall
+        or now.carried != was.carried
+        or not shares.losses(was, now, course.id).is_empty() {
       if at < current {
         <span class="cycle">"Kept cycle, {cycle_dates(was.license.current())}"</span>
       }
@@ -71,6 +74,9 @@ view Effect(before: Standing, after: Standing, course: Course, is_home: Bool) {
     }
     for at, shift in shares.shifts(before, after, course.id) key at {
       " " <mark>"Moves {in_hours(shift.hours)} of “{shift.title}” to {shift.subject}."</mark>
+    }
+    for at, loss in shares.losses(before, after, course.id) key at {
+      " " <mark>"Moves {in_hours(loss.hours)} of “{loss.title}” over a cap."</mark>
     }
     if after.carried != before.carried {
       " " <mark>"Carried in: {figure(before.carried)} → {in_hours(after.carried)}."</mark>
