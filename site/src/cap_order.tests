@@ -3,6 +3,7 @@ import test_tabs { BrowserTab, css }
 import ./rules/course { Course }
 import ./rules/hours { Hours }
 import ./rules/license { Cycle, License }
+import ./rules/logbook
 import ./rules/samples { carrying, day, license_for, license_with, taken, year_of }
 import ./visits { csv_of, open_with, preview, refusal, remaining, subjects_of }
 
@@ -203,4 +204,20 @@ test "the preview names hours that move over a cap in the cycle that a course le
     "No change",
     "Moves 4 h of “Rules” to Ethics. Moves 4 h of “Basis” over a cap.",
   ]
+}
+
+test "courses of one day keep their order, however their deletions are undone" {
+  log: List<Course> = [taken("Update", "2026-01-05", 1), trusts, estates]
+  tab = open_with([cpa], log)
+  first = each(0..3)
+  for course in [log[first], log[(first + each(1, 2)) % 3]] {
+    tab.click("Edit {course.title}")
+    tab.click("Delete")
+  }
+
+  tab.click(css(".toast:nth-child({each(1, 2)}) button", text: "Undo"))
+  tab.click("Undo")
+
+  expect uses(tab).has("Estates, CPA: 3 h any subject, 4 h over a cap")
+  expect logbook.read(tab.stored(:unsent, "logbook") else "")?.courses == log
 }

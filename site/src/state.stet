@@ -21,6 +21,9 @@ live saved = storage.slot(log_key, Logbook(), from_text: logbook.read, area: :un
 var was_found_unreadable = false
 live other_tabs = storage.watch(log_key, on.outside_change: _ = catch_up())
 
+// For each deleted course whose Undo is on offer, the ids of those that were logged before it.
+var logged_before = Map<Text, Set<Text>>()
+
 pub var today = local_today()
 
 pub live book = @saved.value
@@ -74,6 +77,7 @@ pub fn replace_book(next: Logbook, seen: Text?) -> Bool {
   offer_license_back.stop()
   offer_cycle_back.stop()
   offer_course_back.stop()
+  @logged_before.clear()
   @saved.set(next)
 
   // The slot doesn't write its default over text that it can't read.
@@ -132,14 +136,28 @@ pub fn save_course(course: Course, seen: Course?) {
 
 pub fn delete_course(id: Text) {
   (course, at) = change_book(it => it.delete_course(id)) else return
-  offer_course_back(course, at)
+
+  // Other courses may go or come back before its Undo, so its position alone wouldn't place it.
+  var earlier = Set.of(@book.courses[..at].map(it => it.id))
+  for deleted, before_that in @logged_before {
+    if not before_that.has(id) { earlier.add(deleted) }
+  }
+
+  @logged_before[id] = earlier
+  offer_course_back(course, earlier)
 }
 
-action offer_course_back(course: Course, at: Size) {
+action offer_course_back(course: Course, earlier: Set<Text>) {
   overlap if running
 
-  if await toasts.show_with_button("Deleted {course.title}.", "Undo") {
-    change_book(it => it.put_back(course, at)) catch problem { refuse_undo(problem) }
+  is_wanted = await toasts.show_with_button("Deleted {course.title}.", "Undo")
+  _ = @logged_before.swap_remove(course.id)
+  if is_wanted {
+    change_book(
+      it => it.put_back(course, it.courses.count(other => earlier.has(other.id)))
+    ) catch problem {
+      refuse_undo(problem)
+    }
   }
 }
 
