@@ -7,19 +7,36 @@ import ./hours { Hundredths }
 import ./license { License }
 import ./optimality { has_no_electives }
 import ./rulebook { courses_of, is_best, is_eligible, only_caps_hold_back, unmet }
-import ./tally { Tally }
+import ./tally { Credit, Tally }
 
 // The courses' dates decide which hours count, and the order of the log which subjects those get.
 pub fn allocate(license: License, courses: [Course]) -> Tally {
   claim identical(result.license, license)
   claim is_best(license, courses, result.credits), only_caps_hold_back(license, result.credits)
+  claim rulebook.fills_caps_by_date(license, result.credits)
 
   accepted = courses.filter(course => license.accepts(course))
-  var tally = place_as_logged(license, cut_to_caps(license, accepted))
+  cut = cut_to_caps(license, accepted) else {
+    uncut = place_as_logged(license, courses)
+    proof caps.nothing_over_is_by_date(license, uncut.credits)
+    return uncut
+  }
+
+  var tally = place_as_logged(license, cut.credits.map(credit => credit.course))
+  spec placed = tally.credits
 
   // The hours that were cut come back uncounted.
-  for at, course in accepted { tally.resize(at, course.hours) }
+  for at, course in accepted {
+    invariant identical(tally.license, license), tally.credits.size == accepted.size
+    invariant every it, credit in tally.credits {
+      credit == if it < at { Credit { ..placed[it], course: accepted[it] } } else { placed[it] }
+    }
 
+    tally.resize(at, course.hours)
+  }
+
+  prove courses_of(tally.credits) == accepted
+  proof caps.cut_is_best(license, cut.credits, placed, tally.credits)
   tally
 }
 
@@ -52,12 +69,14 @@ pub fn fill_minimums(edit tally: Tally) {
   proved require has_no_electives(tally.credits)
   claim has_no_electives(tally.credits)
   claim is_same_log(tally, old tally), optimality.fills_most(tally.license, tally.credits)
+  claim optimality.lacks_only_a_gap(tally.license, tally.credits)
 
   loop {
     match search(tally) {
       :found(chain) => follow(edit tally, chain)
       :stuck(tried) => {
         proof optimality.stuck_fills_most(tally.license, tally.credits, tried)
+        proof optimality.stuck_lacks_only_a_gap(tally.license, tally.credits, tried)
         return
       }
     }

@@ -4,49 +4,111 @@ import ./allocate { fill_minimums }
 import ./course { Course, Format }
 import ./hours { Figure, Hundredths }
 import ./license { License }
-import ./tally { Tally }
+import ./optimality { are_alike, differ_only_at, gap, has_no_electives, hours_as, lacks_only_a_gap }
+import ./rulebook {
+  comes_before, counted, counted_as, courses_of, fills_caps_by_date, is_allowed, is_best, is_peer,
+  is_rival, only_caps_hold_back, unmet,
+}
+import ./tally { Credit, Tally }
 
-// Gives each course with just the hours that count. Pass those that the license accepts.
-pub fn cut_to_caps(license: License, courses: [Course]) -> List<Course> {
+part proofs/caps
+
+// Gives a tally whose courses have just the hours that count, or none if they all do.
+pub fn cut_to_caps(license: License, courses: [Course]) -> Tally? {
+  proved require every course in courses { license.accepts(course) }
+  claim (result is none) == is_under_caps(license, courses)
+  claim if result is some(it) {
+    identical(it.license, license) and is_best_cut(license, courses, it.credits)
+  }
+
   var tally = Tally(license)
-  for course in courses { tally.add(course) }
+  for at, course in courses {
+    invariant identical(tally.license, license), has_no_electives(tally.credits)
+    invariant courses_of(tally.credits) == courses[..at]
 
-  if Format.all.all(format => excess(tally, format) <= 0) { return courses }
+    tally.add(course)
+  }
+
+  if Format.all.all(format => excess(tally, format) == 0) { return none }
 
   fill_minimums(edit tally)
   least_unmet = tally.unmet()
-  for at in reverse by_date(courses) { cut(edit tally, at, least_unmet) }
+  order = by_date(courses)
+  spec filled = tally.credits
+  for turn, at in reverse order {
+    invariant identical(tally.license, license), has_no_electives(tally.credits)
+    invariant unmet(license, tally.credits) <= least_unmet
+    invariant has_cut(license, courses, courses_of(tally.credits), order[turn..], least_unmet)
 
-  tally.credits.map(credit => credit.course)
+    spec before = courses_of(tally.credits)
+    cut(edit tally, at, least_unmet)
+    proof cuts_the_next(
+      license,
+      courses,
+      before,
+      courses_of(tally.credits),
+      order[turn + 1..],
+      at,
+      least_unmet,
+    )
+  }
+
+  tally
 }
 
 // The courses' positions, from the first that was finished. Those of one day go as they were
 // logged.
 fn by_date(courses: [Course]) -> List<Int> {
+  claim every at in result { 0 <= at < courses.size }
+  claim every at in 0..courses.size { result.has(at) }
+  claim every turn, at in result {
+    every later in turn + 1..result.size { comes_before(courses, at, result[later]) }
+  }
+
   List.filled_by(courses.size, at => at).sorted_by(at => (courses[at].taken_on, at))
 }
 
-// How many hours the tally's courses have beyond this format's cap. It's negative if there's room.
+// How many hours the tally's courses have beyond this format's cap.
 fn excess(tally: Tally, format: Format) -> Hundredths {
+  spec courses = courses_of(tally.credits)
+  claim result == taken(courses, format) - countable(tally.license, courses, format)
+
   cap = tally.license.caps.get(format) else return 0
-  tally.taken_as(format) - cap.units
+  max(tally.taken_as(format) - cap.units, 0)
 }
 
 // Takes as much of its format's excess out of a course as the minimums can spare.
 fn cut(edit tally: Tally, at: Int, least_unmet: Hundredths) {
+  proved require has_no_electives(tally.credits), unmet(tally.license, tally.credits) <= least_unmet
+  proved require 0 <= at < tally.credits.size
+
+  spec before = courses_of(old tally.credits)
+  claim identical(tally.license, old tally.license), has_no_electives(tally.credits)
+  claim differ_only_at(courses_of(tally.credits), before, at)
+  claim is_cut_from(tally.license, courses_of(tally.credits), before)
+  claim unmet(tally.license, tally.credits) <= least_unmet
+  claim is_least(tally.license, before, at, tally.credits[at].course.hours.units, least_unmet)
+
   hours = tally.credits[at].course.hours.units
   fits = max(hours - excess(tally, tally.credits[at].course.format), 0)
-  if fits >= hours { return }
-
+  proof cutting_excess_is_least(tally.license, before, at, fits, least_unmet)
   is_all_spare = tally.credits[at].counted() <= fits
   tally.resize(at, Figure.units(fits))
-  if is_all_spare { return }
+  proof cutting_excess_fills_caps(tally.license, before, courses_of(tally.credits), at)
+  if is_all_spare {
+    proof optimality.electives_meet_nothing(tally.license, tally.credits, old tally.credits)
+    return
+  }
 
   // Other courses stand in for it where they can, and it keeps the hours that they can't make up.
   fill_minimums(edit tally)
   needed = tally.unmet() - least_unmet
   if needed > 0 {
+    spec short = tally.credits
+    proof needed_is_least(tally.license, old tally.credits, short, at, least_unmet)
     tally.resize(at, Figure.units(fits + needed))
     fill_minimums(edit tally)
+    proof needed_is_enough(tally.license, old tally.credits, short, tally.credits, at, least_unmet)
+    proof cutting_excess_fills_caps(tally.license, before, courses_of(tally.credits), at)
   }
 }

@@ -11,34 +11,36 @@ fn dated(
   Course { ..course_of(hours, subjects, format), taken_on: day("2027-{month.zero_pad(2)}-01") }
 }
 
-fn counted(license: License, courses: [Course]) -> List<Int> {
+fn counts_of(license: License, courses: [Course]) -> List<Int> {
   allocate(license, courses).credits.map(credit => credit.counted())
 }
 
 const needs_ethics = license_for(40, [("Ethics", 4)], [(:self_study, 10), (:webinar, 5)])
 
 test "a cap is filled by date, and within a day as the courses were logged" {
-  expect counted(needs_ethics, [dated(9, 1), dated(6, 8), dated(3, 6)]) == [0, 400, 600]
-  expect counted(needs_ethics, [dated(5, 7), dated(5, 6), dated(5, 8)]) == [700, 300, 0]
+  expect counts_of(needs_ethics, [dated(9, 1), dated(6, 8), dated(3, 6)]) == [0, 400, 600]
+  expect counts_of(needs_ethics, [dated(5, 7), dated(5, 6), dated(5, 8)]) == [700, 300, 0]
 }
 
 test "a later course keeps just the hours that a minimum can't get elsewhere" {
   log = [dated(8, 6, ["Ethics"]), dated(1, 8), dated(3, 3)]
-  expect counted(needs_ethics, log) == [400, 600, 0]
-  expect counted(needs_ethics, log + [dated(12, 3, ["Ethics"], :live)]) == [100, 800, 100, 300]
-  expect counted(needs_ethics, log + [dated(12, 4, ["Ethics"], :live)]) == [0, 800, 200, 400]
+  expect counts_of(needs_ethics, log) == [400, 600, 0]
+  expect counts_of(needs_ethics, log + [dated(12, 3, ["Ethics"], :live)]) == [100, 800, 100, 300]
+  expect counts_of(needs_ethics, log + [dated(12, 4, ["Ethics"], :live)]) == [0, 800, 200, 400]
 }
 
 test "hours change subjects, if that lets a cap be filled by date" {
   license = license_for(40, [("Tax", 4), ("Ethics", 4)], [(:self_study, 8)])
   log = [dated(8, 4, ["Ethics"]), dated(1, 8, ["Tax"]), dated(9, 4, ["Tax", "Ethics"], :live)]
-  expect counted(license, log) == [0, 800, 400]
+  expect counts_of(license, log) == [0, 800, 400]
 }
 
 test "of two courses that a minimum could use, the earlier counts, whatever their formats" {
   early = [dated(1, 10), dated(2, 5, [], :webinar)]
-  expect counted(needs_ethics, early + [dated(9, 4, ["Ethics"]), dated(8, 4, ["Ethics"], :webinar)])
-    == [1000, 100, 0, 400]
+  expect counts_of(
+    needs_ethics,
+    early + [dated(9, 4, ["Ethics"]), dated(8, 4, ["Ethics"], :webinar)],
+  ) == [1000, 100, 0, 400]
 }
 
 // These are small enough to try every way of counting them, and most are over a cap.
@@ -108,10 +110,10 @@ test "it counts what an auditor would, or else the earliest hours that fill as m
   least = worst_gap(license, courses)
   usual = audited(license, courses)
   if worst_gap(license, shortened(courses, usual)) == least {
-    expect counted(license, courses) == usual
+    expect counts_of(license, courses) == usual
   } else {
     newest_first = oldest_first(courses).reversed()
-    expect counted(license, courses)
+    expect counts_of(license, courses)
       == fillings(license, courses)
         .filter(counts => worst_gap(license, shortened(courses, counts)) == least)
         .min_by(counts => newest_first.map(at => counts[at]))
@@ -128,8 +130,8 @@ test "courses of different days count the same in any order" (
   })
 
   order = oldest_first(courses)
-  as_logged = counted(rules.license(), courses)
-  expect counted(rules.license(), order.map(at => courses[at])) == order.map(at => as_logged[at])
+  as_logged = counts_of(rules.license(), courses)
+  expect counts_of(rules.license(), order.map(at => courses[at])) == order.map(at => as_logged[at])
 }
 
 test "with nothing over a cap, hours get their subjects as they were logged" {

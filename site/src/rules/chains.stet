@@ -79,6 +79,13 @@ fn find_trade(tally: Tally, giver: Int, taker: Int) -> Move? {
   // Each format is only searched once, since a log may have hundreds of courses in one.
   var used_up = List<Format>()
   for at, credit in tally.credits {
+    invariant every format in used_up { is_used_up(tally.license, tally.credits, format, taker) }
+    invariant every it in tally.credits[..at] {
+      it.placed[giver] == 0
+        or (used_up.has(it.course.format)
+          and not it.course.subjects.has(tally.license.minimums[taker].subject))
+    }
+
     if credit.placed[giver] == 0 { continue }
     from = Place { course: at, minimum: giver }
     if tally.fits(at, taker) {

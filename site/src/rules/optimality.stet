@@ -101,6 +101,139 @@ pub proof fn stuck_fills_most(license: License, credits: [Credit], group: [Int])
   }
 }
 
+// What the group's minimums ask beyond all that these courses could give them.
+pub spec fn gap(license: License, courses: [Course], group: [Int]) -> Int {
+  opaque
+  demand(license, group)
+    - can_give(license, courses, group, :live)
+    - can_give(license, courses, group, :webinar)
+    - can_give(license, courses, group, :self_study)
+    - can_give(license, courses, group, :teaching)
+}
+
+// All that's missing is the gap of some group.
+pub spec fn lacks_only_a_gap(license: License, credits: [Credit]) -> Bool {
+  any group: List<Int> {
+    unmet(license, credits) <= gap(license, courses_of(credits), group)
+  }
+}
+
+// They're the same courses, apart from their hours.
+pub spec fn are_alike(a: [Course], b: [Course]) -> Bool {
+  a.size == b.size and every at, course in a { course == Course { ..b[at], hours: course.hours } }
+}
+
+pub spec fn differ_only_at(a: [Course], b: [Course], at: Int) -> Bool {
+  are_alike(a, b)
+    and 0 <= at < a.size
+    and every other, course in a { other == at or course.hours == b[other].hours }
+}
+
+pub proof fn stuck_lacks_only_a_gap(license: License, credits: [Credit], group: [Int]) {
+  require is_allowed(license, credits), is_stuck(license, credits, group)
+  claim unmet(license, credits) <= gap(license, courses_of(credits), group)
+  claim lacks_only_a_gap(license, credits)
+
+  prove every format: Format {
+    given_as(credits, group, format) >= can_give(license, courses_of(credits), group, format)
+  } by {
+    stuck_gives_supply(license, credits, group, format)
+  }
+
+  sum_by_format(credits, credit => given(credit, group), format => given_as(credits, group, format))
+  unmet_by_group(license, credits, group)
+}
+
+// Credits that count no more than these courses have, but for `extra` hours of one, can close a gap
+// by no more than that.
+pub proof fn gap_is_unmet(
+  license: License,
+  credits: [Credit],
+  courses: [Course],
+  group: [Int],
+  at: Int,
+  extra: Int,
+) {
+  require is_allowed(license, credits), are_alike(courses_of(credits), courses)
+  require 0 <= at < courses.size, extra >= 0
+  require every it, credit in credits {
+    counted(credit) <= courses[it].hours.units + if it == at { extra } else { 0 }
+  }
+
+  claim gap(license, courses, group) <= unmet(license, credits) + extra
+
+  prove every format: Format {
+    given_as(credits, group, format)
+      <= can_give(license, courses, group, format)
+        + if courses[at].format == format { extra } else { 0 }
+  } by {
+    gives_at_most(license, credits, courses, group, format, at, extra)
+  }
+
+  sum_by_format(credits, credit => given(credit, group), format => given_as(credits, group, format))
+  unmet_by_group(license, credits, group)
+}
+
+// As a course gets longer, each of its hours closes a gap by as much, until none does.
+pub proof fn gap_closes_evenly(
+  license: License,
+  short: [Course],
+  middle: [Course],
+  long: [Course],
+  group: [Int],
+  at: Int,
+) {
+  require differ_only_at(middle, short, at), differ_only_at(middle, long, at)
+  require short[at].hours <= middle[at].hours <= long[at].hours
+
+  spec added = middle[at].hours.units - short[at].hours.units
+  claim gap(license, middle, group)
+    <= max(gap(license, short, group) - added, gap(license, long, group))
+
+  prove every format: Format {
+    supplied(license, middle, group, format) - supply(license, middle[at], group, format)
+        == supplied(license, short, group, format) - supply(license, short[at], group, format)
+      and supplied(license, middle, group, format) - supply(license, middle[at], group, format)
+        == supplied(license, long, group, format) - supply(license, long[at], group, format)
+  } by {
+    one_differs(middle, short, at, course => supply(license, course, group, format))
+    one_differs(middle, long, at, course => supply(license, course, group, format))
+  }
+
+  prove serves(license, short[at], group) == serves(license, middle[at], group)
+  prove serves(license, long[at], group) == serves(license, middle[at], group)
+}
+
+pub proof fn one_differs(a: [Course], b: [Course], at: Int, worth: fn(Course) -> Int) {
+  require differ_only_at(a, b, at)
+  claim a.sum(worth) - worth(a[at]) == b.sum(worth) - worth(b[at])
+
+  prove a == b.with_item_at(at, a[at])
+
+  sum_with(b, at, a[at], worth)
+}
+
+// Two sums compare as their items do, where one item may be off by `extra`.
+pub proof fn sum_le_but_one<A, B>(
+  a: [A],
+  b: [B],
+  of_a: fn(A) -> Int,
+  of_b: fn(B) -> Int,
+  at: Int,
+  extra: Int,
+) {
+  require a.size == b.size
+  require every it in 0..a.size {
+    of_a(a[it]) <= of_b(b[it]) + if it == at { extra } else { 0 }
+  }
+
+  claim a.sum(of_a) <= b.sum(of_b) + if 0 <= at < a.size { extra } else { 0 }
+
+  if a.size > 0 {
+    sum_le_but_one(a[..a.size - 1], b[..a.size - 1], of_a, of_b, at, extra)
+  }
+}
+
 pub proof fn spent_counts_most(license: License, credits: [Credit]) {
   require is_allowed(license, credits),
     every credit in credits { is_spent(license, credits, credit) }

@@ -113,3 +113,33 @@ pub spec fn is_best(license: License, log: [Course], credits: [Credit]) -> Bool 
       }
     }
 }
+
+// Of the courses at these two positions, the first was finished earlier, or logged earlier that
+// day.
+pub spec fn comes_before(courses: [Course], first: Int, second: Int) -> Bool {
+  courses[first].taken_on < courses[second].taken_on
+    or (courses[first].taken_on == courses[second].taken_on and first < second)
+}
+
+// A peer is another allowed way to count the same courses, which fills the caps and as much need.
+pub spec fn is_peer(license: License, peer: [Credit], credits: [Credit]) -> Bool {
+  is_allowed(license, peer)
+    and courses_of(peer) == courses_of(credits)
+    and only_caps_hold_back(license, peer)
+    and unmet(license, peer) <= unmet(license, credits)
+}
+
+// The hours that count are the earliest that will do. A peer can only count less of one course by
+// counting more of a later one.
+pub spec fn fills_caps_by_date(license: License, credits: [Credit]) -> Bool {
+  opaque
+  every peer: List<Credit> {
+    if is_peer(license, peer, credits) {
+      every at, credit in credits {
+        counted(peer[at]) >= counted(credit) or any later, other in credits {
+          comes_before(courses_of(credits), at, later) and counted(peer[later]) > counted(other)
+        }
+      }
+    }
+  }
+}

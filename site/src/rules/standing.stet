@@ -24,6 +24,7 @@ pub type Standing {
   pub readonly shortfall: Hundredths,
 }
   claim rulebook.is_allowed(@license, @credits), rulebook.only_caps_hold_back(@license, @credits)
+  claim rulebook.fills_caps_by_date(@license, @credits)
   claim 0 <= @carried <= rulebook.any_subject(@license), @carried == 0 or @license.kept.size > 0
   claim @counted == @carried + @credits.sum(rulebook.counted)
   claim @shortfall == rulebook.shortfall(@license, @credits, @carried)

@@ -30,6 +30,15 @@ pub fn Tally.add(edit self, course: Course) {
 
 // Gives a course another length. If it's less than the hours that were counted, none of them are.
 pub fn Tally.resize(edit self, course: Int, hours: Hours) {
+  spec was = (old @credits)[course]
+  spec resized = Course { ..was.course, hours }
+  claim identical(@license, old @license)
+  claim @credits == (old @credits).with_item_at(course, @credits[course])
+  claim @credits[course].course == resized, @credits[course].elective <= was.elective
+  claim if rulebook.counted(was) <= hours.units {
+    @credits[course] == Credit { ..was, course: resized }
+  }
+
   var credit = copy @credits[course]
   credit.course.hours = hours
   if credit.counted() > hours.units {

@@ -17,6 +17,15 @@ spec fn supply(license: License, course: Course, group: [Int], format: Format) -
   if course.format == format and serves(license, course, group) { course.hours.units } else { 0 }
 }
 
+spec fn supplied(license: License, courses: [Course], group: [Int], format: Format) -> Int {
+  courses.sum(course => supply(license, course, group, format))
+}
+
+spec fn can_give(license: License, courses: [Course], group: [Int], format: Format) -> Int {
+  all = supplied(license, courses, group, format)
+  if license.caps.get(format) is some(cap) { min(all, cap.units) } else { all }
+}
+
 spec fn demand(license: License, group: [Int]) -> Int {
   range_list(0, license.minimums.size)
     .sum(at => if group.has(at) { license.minimums[at].hours.units } else { 0 })
@@ -75,6 +84,42 @@ proof fn gives_at_most_supply(license: License, credits: [Credit], group: [Int],
   }
 }
 
+proof fn gives_at_most(
+  license: License,
+  credits: [Credit],
+  courses: [Course],
+  group: [Int],
+  format: Format,
+  at: Int,
+  extra: Int,
+) {
+  require is_allowed(license, credits), are_alike(courses_of(credits), courses)
+  require 0 <= at < courses.size, extra >= 0
+  require every it, credit in credits {
+    counted(credit) <= courses[it].hours.units + if it == at { extra } else { 0 }
+  }
+
+  spec more = if courses[at].format == format { extra } else { 0 }
+  claim given_as(credits, group, format) <= can_give(license, courses, group, format) + more
+
+  gives_at_most_supply(license, credits, group, format)
+  prove every it, credit in credits {
+    given(credit, group) <= counted(credit)
+      and (serves(license, courses[it], group) or given(credit, group) == 0)
+  } by {
+    prove credit.course.subjects == courses[it].subjects
+  }
+
+  sum_le_but_one(
+    credits,
+    courses,
+    credit => if credit.course.format == format { given(credit, group) } else { 0 },
+    course => supply(license, course, group, format),
+    at,
+    more,
+  )
+}
+
 proof fn stuck_gives_supply(license: License, credits: [Credit], group: [Int], format: Format) {
   require is_allowed(license, credits), is_stuck(license, credits, group)
   claim given_as(credits, group, format)
@@ -104,7 +149,7 @@ proof fn stuck_gives_supply(license: License, credits: [Credit], group: [Int], f
   }
 }
 
-spec fn hours_as(course: Course, format: Format) -> Int {
+pub spec fn hours_as(course: Course, format: Format) -> Int {
   if course.format == format { course.hours.units } else { 0 }
 }
 
