@@ -12,7 +12,7 @@ spec fn countable(license: License, courses: [Course], format: Format) -> Int {
   }
 }
 
-spec fn fills_each_cap(license: License, credits: [Credit], courses: [Course]) -> Bool {
+pub spec fn fills_each_cap(license: License, credits: [Credit], courses: [Course]) -> Bool {
   every format: Format {
     counted_as(credits, format) == countable(license, courses, format)
   }
@@ -265,7 +265,7 @@ proof fn cuts_the_next(
   }
 }
 
-proof fn held_back_fills_each_cap(license: License, credits: [Credit]) {
+pub proof fn held_back_fills_each_cap(license: License, credits: [Credit]) {
   require is_allowed(license, credits), only_caps_hold_back(license, credits)
   claim fills_each_cap(license, credits, courses_of(credits))
 

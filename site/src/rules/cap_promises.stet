@@ -1,0 +1,116 @@
+// What must hold of the hours that are over a cap. The rule is rulebook.fills_caps_by_date, which
+// every standing keeps. These say what that means for her and for an auditor.
+import ./course { Course }
+import ./history { History }
+import ./license { License }
+import ./rulebook {
+  comes_before, counted, counted_as, courses_of, fills_caps_by_date, is_allowed, is_best,
+  is_eligible, is_peer, is_rival, only_caps_hold_back, unmet,
+}
+import ./standing { Standing }
+import ./tally { Credit }
+
+part proofs/cap_promises
+
+import ./caps
+import ./optimality
+
+// An auditor reads by date, and counts nothing more of a format once some of it hasn't fitted.
+spec fn is_strictly_by_date(credits: [Credit]) -> Bool {
+  every at, credit in credits {
+    every later, other in credits {
+      if comes_before(courses_of(credits), at, later)
+          and other.course.format == credit.course.format {
+        counted(credit) == credit.course.hours.units or counted(other) == 0
+      }
+    }
+  }
+}
+
+// If the auditor's count can leave as little missing from the minimums, it's the page's count.
+pub proof fn an_auditor_counts_the_same(standing: Standing, audit: [Credit]) {
+  require is_peer(standing.license, audit, standing.credits), is_strictly_by_date(audit)
+  claim every at, credit in standing.credits { counted(credit) == counted(audit[at]) }
+
+  spec credits = standing.credits
+  caps.held_back_fills_each_cap(standing.license, credits)
+  caps.held_back_fills_each_cap(standing.license, audit)
+  one_is_latest(credits, audit, credits.size)
+  prove every last in 0..credits.size {
+    not is_latest_difference(credits, audit, last, credits.size)
+  } by {
+    if is_latest_difference(credits, audit, last, credits.size) {
+      peer_has_more_of_the_latest(standing.license, credits, audit, last)
+      spec format = credits[last].course.format
+      optimality.sum_le_but_one(
+        credits,
+        audit,
+        it => if it.course.format == format { counted(it) } else { 0 },
+        it => if it.course.format == format { counted(it) } else { 0 },
+        last,
+        -1,
+      )
+      prove counted_as(credits, format) < counted_as(audit, format)
+    }
+  }
+}
+
+// An hour only counts ahead of an earlier course's if it's under a minimum.
+pub proof fn only_a_minimum_goes_first(standing: Standing, at: Int, later: Int) {
+  spec credits = standing.credits
+
+  require 0 <= at < credits.size, 0 <= later < credits.size
+  require comes_before(courses_of(credits), at, later)
+  require credits[at].course.format == credits[later].course.format
+
+  claim counted(credits[at]) == credits[at].course.hours.units or credits[later].elective == 0
+
+  if counted(credits[at]) < credits[at].course.hours.units and credits[later].elective > 0 {
+    // Otherwise the later course could hand some of its room back.
+    spec less = Credit { ..credits[later], elective: credits[later].elective - 1 }
+    spec more = Credit { ..credits[at], elective: credits[at].elective + 1 }
+    spec peer = credits.with_item_at(later, less).with_item_at(at, more)
+    prove courses_of(peer) == courses_of(credits)
+    prove every format: course.Format { counted_as(peer, format) == counted_as(credits, format) }
+    prove every minimum in 0..standing.license.minimums.size {
+      rulebook.placed_in(peer, minimum) == rulebook.placed_in(credits, minimum)
+    }
+
+    optimality.electives_meet_nothing(standing.license, peer, credits)
+    prove is_peer(standing.license, peer, credits)
+    prove is_latest_difference(credits, peer, later, credits.size)
+    peer_has_more_of_the_latest(standing.license, credits, peer, later)
+  }
+}
+
+// Two logs have the same courses, all of different days. Each course counts as much in both.
+pub proof fn the_order_of_logging_changes_no_cap(
+  license: License,
+  log: [Course],
+  other_log: [Course],
+) {
+  require is_permutation(log, other_log), log.all_distinct(course => course.taken_on)
+  claim if History(license, log) returns one {
+    if History(license, other_log) returns other {
+      every at, standing in one.cycles { count_alike(standing.credits, other.cycles[at].credits) }
+    }
+  }
+
+  if History(license, log) returns one {
+    if History(license, other_log) returns other {
+      prove every at, standing in one.cycles {
+        count_alike(standing.credits, other.cycles[at].credits)
+      } by {
+        prove identical(standing.license, other.cycles[at].license)
+        permutation_filter(log, other_log, course => is_eligible(standing.license, course))
+        cycles_count_alike(standing, other.cycles[at], log, other_log)
+      }
+    }
+  }
+}
+
+spec fn count_alike(one: [Credit], other: [Credit]) -> Bool {
+  is_permutation(courses_of(one), courses_of(other)) and every a in one {
+    every b in other { a.course != b.course or counted(a) == counted(b) }
+  }
+}
