@@ -71,14 +71,7 @@ pub proof fn only_a_minimum_goes_first(standing: Standing, at: Int, later: Int) 
     spec more = Credit { ..credits[at], elective: credits[at].elective + 1 }
     spec peer = credits.with_item_at(later, less).with_item_at(at, more)
     prove courses_of(peer) == courses_of(credits)
-    prove every format: course.Format { counted_as(peer, format) == counted_as(credits, format) }
-    prove every minimum in 0..standing.license.minimums.size {
-      rulebook.placed_in(peer, minimum) == rulebook.placed_in(credits, minimum)
-    }
 
-    optimality.electives_meet_nothing(standing.license, peer, credits)
-    prove is_peer(standing.license, peer, credits)
-    prove is_latest_difference(credits, peer, later, credits.size)
     peer_has_more_of_the_latest(standing.license, credits, peer, later)
   }
 }

@@ -23,7 +23,6 @@ pub fn cut_to_caps(license: License, courses: [Course]) -> Tally? {
 
   var tally = Tally(license)
   for at, course in courses {
-    invariant identical(tally.license, license), has_no_electives(tally.credits)
     invariant courses_of(tally.credits) == courses[..at]
 
     tally.add(course)
@@ -34,9 +33,7 @@ pub fn cut_to_caps(license: License, courses: [Course]) -> Tally? {
   fill_minimums(edit tally)
   least_unmet = tally.unmet()
   order = by_date(courses)
-  spec filled = tally.credits
   for turn, at in reverse order {
-    invariant identical(tally.license, license), has_no_electives(tally.credits)
     invariant unmet(license, tally.credits) <= least_unmet
     invariant has_cut(license, courses, courses_of(tally.credits), order[turn..], least_unmet)
 
@@ -95,10 +92,7 @@ fn cut(edit tally: Tally, at: Int, least_unmet: Hundredths) {
   is_all_spare = tally.credits[at].counted() <= fits
   tally.resize(at, Figure.units(fits))
   proof cutting_excess_fills_caps(tally.license, before, courses_of(tally.credits), at)
-  if is_all_spare {
-    proof optimality.electives_meet_nothing(tally.license, tally.credits, old tally.credits)
-    return
-  }
+  if is_all_spare { return }
 
   // Other courses stand in for it where they can, and it keeps the hours that they can't make up.
   fill_minimums(edit tally)
@@ -109,6 +103,5 @@ fn cut(edit tally: Tally, at: Int, least_unmet: Hundredths) {
     tally.resize(at, Figure.units(fits + needed))
     fill_minimums(edit tally)
     proof needed_is_enough(tally.license, old tally.credits, short, tally.credits, at, least_unmet)
-    proof cutting_excess_fills_caps(tally.license, before, courses_of(tally.credits), at)
   }
 }

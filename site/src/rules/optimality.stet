@@ -207,10 +207,6 @@ pub proof fn gap_closes_evenly(
 pub proof fn one_differs(a: [Course], b: [Course], at: Int, worth: fn(Course) -> Int) {
   require differ_only_at(a, b, at)
   claim a.sum(worth) - worth(a[at]) == b.sum(worth) - worth(b[at])
-
-  prove a == b.with_item_at(at, a[at])
-
-  sum_with(b, at, a[at], worth)
 }
 
 // Two sums compare as their items do, where one item may be off by `extra`.

@@ -11,15 +11,12 @@ proof fn cycles_count_alike(one: Standing, other: Standing, log: [Course], other
   spec a = one.credits
   spec b = other.credits
   prove courses_of(a).all_distinct(course => course.taken_on)
-  permutation_distinct(courses_of(a), courses_of(b), course => course.taken_on)
 
   // Each is a peer of the other once it's in the other's order.
   spec b_as_a = in_order_of(a, b)
   spec a_as_b = in_order_of(b, a)
   reordering_keeps_the_rules(license, a, b)
   reordering_keeps_the_rules(license, b, a)
-  prove is_rival(license, b_as_a, courses_of(a)) and is_rival(license, a_as_b, courses_of(b))
-  prove is_peer(license, b_as_a, a) and is_peer(license, a_as_b, b)
   peers_of_each_other(license, a, b, a_as_b, b_as_a)
 }
 
@@ -50,6 +47,8 @@ proof fn peers_of_each_other(
           }
 
           prove is_latest_difference(b, a_as_b, there, b.size)
+
+          // This says that `a` has more of that course, where the call above said that `b` has.
           peer_has_more_of_the_latest(license, b, a_as_b, there)
         }
       }
@@ -110,15 +109,7 @@ proof fn one_is_latest(credits: [Credit], peer: [Credit], size: Int) {
   claim (every at in 0..size { counted(peer[at]) == counted(credits[at]) })
     or any last in 0..size { is_latest_difference(credits, peer, last, size) }
 
-  if size > 0 {
-    one_is_latest(credits, peer, size - 1)
-    prove every last in 0..size - 1 {
-      if is_latest_difference(credits, peer, last, size - 1) {
-        is_latest_difference(credits, peer, last, size)
-          or is_latest_difference(credits, peer, size - 1, size)
-      }
-    }
-  }
+  if size > 0 { one_is_latest(credits, peer, size - 1) }
 }
 
 proof fn peer_has_more_of_the_latest(

@@ -1,3 +1,8 @@
+// Why cutting the latest course first leaves the earliest hours that will do. None of this runs.
+//
+// Each cut leaves a course the least that it could have in any count that's as good, given what the
+// later ones were left. That's what the earlier ones can't put under the cap, or else what it takes
+// to close the gap that cutting it opened in the minimums.
 part of caps
 
 spec fn taken(courses: [Course], format: Format) -> Int {
@@ -108,17 +113,6 @@ proof fn cutting_excess_is_least(
     if is_as_good(license, peer, courses, most_unmet) and has_no_more(peer, courses, at) {
       counted(peer[at]) >= fits
     }
-  } by {
-    optimality.sum_le_but_one(
-      peer,
-      courses,
-      credit => if credit.course.format == format { counted(credit) } else { 0 },
-      course => hours_as(course, format),
-      at,
-      counted(peer[at]) - courses[at].hours.units,
-    )
-    prove counted_as(peer, format) == countable(license, courses, format)
-    prove counted(peer[at]) >= 0
   }
 }
 
@@ -134,8 +128,6 @@ proof fn cutting_excess_fills_caps(license: License, before: [Course], after: [C
 
   prove every it: Format {
     countable(license, after, it) == countable(license, before, it)
-  } by {
-    optimality.one_differs(after, before, at, course => hours_as(course, it))
   }
 }
 
@@ -173,9 +165,6 @@ proof fn needed_is_least(
       optimality.gap_is_unmet(license, peer, courses_of(short), group, at, extra)
     }
   }
-
-  prove has_no_more(before, courses_of(before), at)
-  prove counted(before[at]) >= hours
 }
 
 proof fn needed_is_enough(
@@ -254,7 +243,6 @@ proof fn cuts_the_next(
     prove has_no_more(peer, before, at)
   }
 
-  prove is_needed(license, whole, after, at, most_unmet)
   prove every it in 0..whole.size {
     if done.has(it) { is_needed(license, whole, after, it, most_unmet) }
   } by {
@@ -271,9 +259,6 @@ pub proof fn held_back_fills_each_cap(license: License, credits: [Credit]) {
 
   prove every format: Format {
     counted_as(credits, format) == countable(license, courses_of(credits), format)
-  } by {
-    prove taken(courses_of(credits), format) == rulebook.taken_as(credits, format)
-    prove counted_as(credits, format) <= rulebook.taken_as(credits, format)
   }
 }
 
@@ -349,7 +334,6 @@ pub proof fn cut_is_best(license: License, cut: [Credit], placed: [Credit], cred
 
   full_caps_hold_back(license, credits)
   optimality.spent_counts_most(license, credits)
-  prove every at, credit in credits { counted(credit) <= courses_of(cut)[at].hours.units }
   needed_is_by_date(license, courses_of(cut), credits, unmet(license, cut))
 }
 
@@ -374,7 +358,6 @@ proof fn needed_is_by_date(license: License, cut: [Course], credits: [Credit], m
     }
   } by {
     held_back_fills_each_cap(license, peer)
-    prove is_as_good(license, peer, whole, most_unmet)
     prove every at, credit in credits {
       if has_no_more_after(peer, whole, cut, at) { counted(peer[at]) >= counted(credit) }
     }

@@ -109,15 +109,6 @@ proof fn gives_at_most(
   } by {
     prove credit.course.subjects == courses[it].subjects
   }
-
-  sum_le_but_one(
-    credits,
-    courses,
-    credit => if credit.course.format == format { given(credit, group) } else { 0 },
-    course => supply(license, course, group, format),
-    at,
-    more,
-  )
 }
 
 proof fn stuck_gives_supply(license: License, credits: [Credit], group: [Int], format: Format) {
