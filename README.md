@@ -12,7 +12,7 @@ It runs in the browser, with no server. It's written in Stet, whose pages are ex
 ## Using it
 
 1. **Add a license,** with its cycle, total hours, subject minimums, any caps on self-study, webinars or teaching, and the most hours that its board lets you carry in. Or explore the example, whose requirements are made up.
-2. **Log a course,** with every subject that it could count as. Before you save, the form shows what it does for each license, and which earlier hours it moves. Untick any license whose board won't accept it.
+2. **Log a course,** with every subject that it could count as. Before you save, the form shows what it does for each license, and which other courses' hours it moves to a subject or over a cap. Untick any license whose board won't accept it.
 3. **Mark your busy months,** which start out as February to April. The plan says how many hours to take in each of the others, and on what.
 4. **Where the hours went** lists each course of a cycle with its sponsor, and draws its hours from courses to subjects. Print it, or download it as a CSV for an audit.
 5. After a deadline, **Start next cycle** keeps the ended one on the license's card, with its own report, and carries its spare hours into the new one.
@@ -29,6 +29,13 @@ These are proved for each cycle of any license, kept or current, and for any log
 - **Saving a new course makes none of the logbook's shortfalls larger.** That covers every cycle, with the hours that carry between them. A course's preview is drawn from the standings that saving that course gives.
 - **The hours go where they fill the most need.** No other placement that keeps these rules leaves a smaller shortfall, or fewer hours missing from the minimums.
 - **There's no false comfort.** The shortfall is never less than what any one minimum asks beyond the courses that are logged for it, or what the total asks beyond the courses and the hours carried in.
+
+The order in which a cap is filled ([cap_promises.stet](site/src/rules/cap_promises.stet)), which "How a cap is filled" explains:
+
+- **The page counts what an auditor would,** who reads by date and stops at each cap, wherever that count can leave as few hours missing from the minimums.
+- **Otherwise it counts the earliest hours that will do.** Any other count that fills the caps and as much need can only have less of one course by having more of a later one.
+- **An hour only counts ahead of an earlier course's in its format if it's under a minimum.**
+- **If your courses were all finished on different days,** each has the same hours counted, and so the same over a cap, in any order of logging.
 
 Between cycles ([history.stet](site/src/rules/history.stet), [carry_promises.stet](site/src/rules/carry_promises.stet)), for a license that passes the checks:
 
@@ -73,7 +80,8 @@ These are checked at run time: that each move of the search is allowed, that hou
 
 These are only tested:
 
-- A new course leaves no single minimum emptier than it was, and one that Undo puts back makes no shortfall larger.
+- A new course leaves no single minimum emptier than it was, unless it moves other hours over a cap. One that Undo puts back makes no shortfall larger.
+- That the hours which count get their subjects in the order that they were logged.
 - Taking the plan's courses, in person and on each month's first day (or today), completes every license that has a free month.
 - Just which month each hour goes to, ties and hours that licenses share included, and how many days are free. Both are compared with slow models.
 - "Start next cycle" keeps the ended cycle as it was, a form changes only its own cycle, and Undo puts a cycle back in its place.
@@ -81,7 +89,7 @@ These are only tested:
 - Which names are the same, such as "ethics" and "Ethics", and which are blank. The proofs take that from [names.stet](site/src/rules/names.stet).
 - The page gives the rules its saved log, the standings of its current cycles and today's local date. A form gives them what was typed, and the version that it opened.
 - All that's drawn or downloaded: the cards, the totals, the warnings, the preview, the list of faults, the diagram, and the report's table, printout and CSV.
-- Saving, that a backup reads back whole, what Undo is given to restore, two tabs at once, and asking before unsaved work is lost.
+- Saving, that a backup reads back whole, what Undo is given to restore and where, two tabs at once, and asking before unsaved work is lost.
 
 ## How a cap is filled
 
@@ -141,12 +149,14 @@ Carry-over:
 - A saved course that's dated in the future still counts, under a warning, since it may be the clock that's wrong.
 - A saved kept cycle whose deadline hasn't passed is treated as ended, under a warning, for the same reason.
 - A version of the page from before cycles were kept drops them if it saves. Reload any tab that was open before the update.
+- The report doesn't point out a course that counts ahead of an earlier one for a minimum's sake.
+- An earlier course may take a full cap's room from one minimum for another, so that one that was met is short again. The shortfall is no larger.
 - A subject's capitals stay as they were first saved.
 
 ## What the brief left open
 
 - A license's minimums are part of its total. Its shortfall is the larger of the hours missing from the total and those missing from the minimums.
-- A course's hours may be split between subjects. If two placements fill the same need, earlier hours stay where they are.
+- A course's hours may be split between subjects. If two placements of the hours that count fill the same need, those that were logged earlier stay where they are.
 - A cycle includes its first day and its deadline. A course counts on the day that it was finished, which can't be in the future. The same title can't be logged twice on one day.
 - A saved log or a backup that fails the checks is still opened, so that nothing is lost. The page lists what to correct in place of the cards and the plan.
 - A log that's damaged, or has a repeated id, can't be read. If it's the saved one, the page offers it as a download, and asks before replacing it. Until then Save, Delete, Undo and every other change is withdrawn, or refused with the reason. A refused form keeps what you typed. A log with no licenses or courses is replaced without a question, busy months and all.
@@ -161,7 +171,7 @@ Carry-over:
 
 ## The code
 
-- site/src/rules has the rules, with no vars or views. Start at tally.stet, whose type keeps the first two rules, and go on to allocate.stet, standing.stet, history.stet, plan.stet and logbook.stet.
+- site/src/rules has the rules, with no vars or views. Start at tally.stet, whose type keeps the first two rules, and go on to allocate.stet, caps.stet, standing.stet, history.stet, plan.stet and logbook.stet.
 - site/src/state.stet has the saved logbook, and what follows from it.
 - site/src/views has each part of the page, with its styles and its tests.
 
