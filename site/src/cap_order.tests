@@ -221,3 +221,22 @@ test "courses of one day keep their order, however their deletions are undone" {
   expect uses(tab).has("Estates, CPA: 3 h any subject, 4 h over a cap")
   expect logbook.read(tab.stored(:unsent, "logbook") else "")?.courses == log
 }
+
+test "a cap is filled from 600 courses that were logged newest first" {
+  set_time_limit(120s)
+
+  // Only the last hundred cover Ethics, so the first twenty of those count, and thirty others.
+  log = List.filled_by(600, at => {
+    date = cpa.starts_on.plus_days(1 + at / 2) else panic("it's in 2026")
+    studied("Lesson {at}", "{date}", 0.2, if at < 500 { [] } else { ["Ethics"] })
+  })
+
+  tab = open_with([cpa], log.reversed())
+  counted = csv_of(tab, "CPA").filter(line => not line.contains("Over a cap"))
+  expect counted.size == 50 and remaining(tab) == ["30 h to go"]
+  expect counted[29] == "2026-01-16,Lesson 28,,Self-study,Any subject,0.20,0.20"
+  expect counted[49] == "2026-09-18,Lesson 518,,Self-study,Ethics,0.20,0.20"
+  fill_in(tab, studied("Payroll", "2026-01-01", 0.3))
+  expect tab.texts(css("form mark"))
+    == ["Moves 0.1 h of “Lesson 29” over a cap.", "Moves 0.2 h of “Lesson 28” over a cap."]
+}
