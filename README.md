@@ -21,75 +21,86 @@ The log is kept only in this browser, so download a backup now and then.
 
 ## The rules, and what's proved
 
-These are proved for each cycle of any license, kept or current, and for any log. [promises.stet](site/src/rules/promises.stet) has the main ones, in the terms of [rulebook.stet](site/src/rules/rulebook.stet).
+The rules below are proved for any log, and for each cycle of any license, kept or current. The proofs cover the figures that the page works out. How it shows, prints and stores them is only tested, as "Where the proofs stop" explains.
 
-- **Each license appears once, and is given the whole log.** Each of its cycles considers all the courses in its dates that the license hasn't refused, and no others.
+Counting hours ([promises.stet](site/src/rules/promises.stet), in the terms of [rulebook.stet](site/src/rules/rulebook.stet)):
+
+- **No license or course is left out.** Each license appears once. Each of its cycles considers all the courses in its dates, except those that you unticked for that license.
 - **An hour may serve several licenses, but only one subject within each,** and only a subject that its course covers.
 - **Hours beyond a cap never count** toward that license. Nothing but a full cap keeps an accepted course's hours from counting.
-- **Saving a new course makes none of the logbook's shortfalls larger.** That covers every cycle, with the hours that carry between them. A course's preview is drawn from the standings that saving that course gives.
+- **Logging a new course never makes a shortfall larger,** in any cycle, even through the hours that carry. That's the cycle's total shortfall: a single minimum can become short again (see "Limits").
+- **A preview counts a course just as saving it would.**
 - **The hours go where they fill the most need.** No other placement that keeps these rules leaves a smaller shortfall, or fewer hours missing from the minimums.
-- **There's no false comfort.** The shortfall is never less than what any one minimum asks beyond the courses that are logged for it, or what the total asks beyond the courses and the hours carried in.
+- **There's no false comfort.** The shortfall is at least what any one minimum lacks: 3 h, if it asks for 4 h and you've logged 1 h in its subject. It's also at least what the total lacks, after any hours carried in.
 
 The order in which a cap is filled ([cap_promises.stet](site/src/rules/cap_promises.stet)), which "How a cap is filled" explains:
 
-- **The page counts what an auditor would,** who reads by date and stops at each cap, wherever that count can leave as few hours missing from the minimums.
-- **Otherwise it counts the earliest hours that will do.** Any other count that fills the caps and as much need can only have less of one course by having more of a later one.
-- **An hour only counts ahead of an earlier course's in its format if it's under a minimum.**
-- **If your courses were all finished on different days,** each has the same hours counted, and so the same over a cap, in any order of logging.
+- **A cap is filled by date, unless that would leave more hours missing from the minimums.** In that case the page counts differently from an auditor who reads by date, and may say "Complete" where the auditor wouldn't.
+- **Even then, it counts the earliest hours that fill as much need.** A later course's hours go ahead of an earlier one's, under the same cap, only if they count toward a minimum.
+- **The order of logging doesn't change which hours are over a cap,** if your courses were all finished on different days.
 
 Between cycles ([history.stet](site/src/rules/history.stet), [carry_promises.stet](site/src/rules/carry_promises.stet)), for a license that passes the checks:
 
-- **The hours carried are just those that "Kept cycles and carry-over" gives.** They fill no minimum and use no cap.
+- **Hours carry exactly as "Kept cycles and carry-over" says.** They fill no minimum and use no cap.
 - **Only spare hours carry, and only once.** The ended cycle would be complete without them, and they're no more than its own courses counted outside its minimums.
-- **No course counts in two cycles of a license,** and a license's credit is just what its courses count in each, with no carried hour added.
+- **No course counts in two cycles of a license.** In your total credit, a carried hour isn't counted a second time.
 - **Nothing in a later cycle changes an earlier one's counted hours or shortfall,** whether that's its terms, its courses, or whether it's there at all.
 
 The card and the audit report ([standing.stet](site/src/rules/standing.stet), [report.stet](site/src/rules/report.stet)):
 
 - **The hours left in a card's rows add up to its shortfall,** "Any subject" included. A cap's "used" is the smaller of the cap and the hours taken, and its "not counted" is the rest.
-- **The report lists each hour of the license's courses once,** with its course's title, date, sponsor and format. Any hours carried in are one more entry, with their cycle's dates. Its counted hours add up to the card's, in all and for each cap, so none is over a cap. They do for each subject too, unless the license fails the form's checks.
+- **The report lists each hour of the license's courses once,** with its course's title, date, sponsor and format. Any hours carried in are one more entry, with their cycle's dates.
+- **The report's counted hours add up to the card's:** in all, for each cap and, if the license passes the checks, for each minimum.
 
-The plan (`Logbook.plan`, in the terms of [planbook.stet](site/src/rules/planbook.stet)):
+The plan (`Logbook.plan`, in the terms of [planbook.stet](site/src/rules/planbook.stet)). A month is free for a license if it isn't busy, and its first day (today, for this month) is in the license's current cycle.
 
 - **Each month from this one to the last deadline appears once,** in order. The busy ones are just those that you chose, and they get no hours.
-- **It's enough.** If a license has free months, they hold its shortfall, and the hours that each of its minimums lacks. No hour is set aside for two subjects.
-- **It asks only for what some license lacks.** A month has hours, or a subject, only if it's free for a license that lacks them, so nothing is planned once every license is complete. The total is at most the sum of the shortfalls, and each license in its turn adds just enough to cover the rows on its card.
+- **If a license has free months, they hold its shortfall,** and the hours that each of its minimums lacks. No hour is set aside for two subjects. This counts all the hours of a deadline's month, even if the deadline is the 1st. It's up to you to take them in time, in courses that the license accepts and that fit under its caps.
+- **It asks only for what some license lacks.** A month has hours, or a subject, only if it's free for a license that lacks them. Each license adds only what isn't already planned in its free months, so the total is at most the sum of the shortfalls. It isn't always the smallest plan (see "Limits").
 
-Shares and free days ([pace.stet](site/src/rules/pace.stet), [free_days.stet](site/src/rules/free_days.stet)), which "How the plan is made" explains:
+The pace and the free days ([pace.stet](site/src/rules/pace.stet), [free_days.stet](site/src/rules/free_days.stet)), which "How the plan is made" explains:
 
-- **Hours are spread by share.** When a license's hours are spread, no month that gets some is left fuller, for its share, than another of its free months would be with one hour more.
-- **A card's pace** is its shortfall over the sum of its shares, rounded up to a tenth. Its months and days add up to those shares.
-- **A license's first and last free day** are free, and no day of the plan's months before or after them is. It's found to have none only if no day is free.
+- **The hours that a license adds go to its least full free months,** to within an hour. Hours that are already logged or planned count toward how full a month is, and the deadline's month is only a part month.
+- **A card's pace is its shortfall divided by its free months,** a part month included, and rounded up to a tenth of an hour.
+- **A license's first and last free day are right.** It's said to have none only if no day is free.
 
 The logbook ([logbook.stet](site/src/rules/logbook.stet), [checks.stet](site/src/rules/checks.stet)):
 
-- **It saves a license or a course just if it passes the checks, and would overwrite only the version that you opened.** A license needs a name of its own. Each of its cycles needs a start after the deadline of the one before, a deadline that isn't before its start, and a total above 0. Its minimums each need a different subject and some hours, and have to fit in the total. None may be named "Any subject" or "Over a cap". A course needs hours, and a title that no other has on that day.
-- **A license with kept cycles is the one exception, while a backup has left a fault in its cycles.** So that you can correct those one at a time, the logbook then checks only its name. The form still accepts only a cycle that passes the checks, and a kept one only if its deadline has passed.
+- **A license or a course is saved if it passes the checks, and refused if it doesn't.** It's also refused if it would overwrite a version other than the one that you opened. The checks are:
+  - A license needs a name of its own.
+  - A cycle needs a total above 0, a deadline that isn't before its start, and a start after the deadline of the cycle before.
+  - Its minimums each need a different subject and some hours, and have to fit in the total. None may be named "Any subject" or "Over a cap".
+  - A course needs hours, and a title that no other has on that day.
+- **The one exception lets you correct a backup's faulty cycles one at a time.** A license with kept cycles can be saved while its other cycles still have faults. The form accepts the cycle that you're editing only if it passes the checks and, if it's a kept one, its deadline has passed.
 - **Removing a cycle leaves the others as they were,** and is refused if the license has changed since you opened it.
-- **No change gives a sound log a fault,** a repeated id, or two spellings of one subject. That includes Undo, which puts a course back where it was and keeps the others.
-- **A log that's read has no repeated id, and one spelling of each subject.** Nothing else in the decoded log is changed. Faults are found in it just if something fails the checks.
+- **No edit, deletion or Undo gives a sound log a fault,** a repeated id, or two spellings of one subject.
+- **Undo brings back a course if it passes the checks, and leaves the others as they were.** Whether it returns to its old place in the order of logging is only tested. That place decides which of one day's courses is over a cap.
+- **Once a saved log or a backup is read, only the spelling of its subjects is changed,** so that each has just one. A log with a repeated id isn't opened. You're asked to correct a log exactly when something in it fails the checks.
 - **The course form never accepts a day that hasn't come.**
-- **No handler calls `replace_book`,** as Restore, Erase and the example do, unless you've said yes in a dialog, or it has read the stored log and found none of your own work. What counts as your own work is only tested, as is keeping a log that changes while you're asked. This proof assumes Stet's model of a page.
-- **Only `replace_book` and `change_book` write the log.** It's only tested that `change_book` refuses an unreadable log, and that each control which uses it changes just its own part. So add any new one to `Writer` in state.tests.
+- **Restore, Erase and the example replace your log only after you've said yes,** or after the page has read the stored log and found none of your own work in it. What counts as your own work is only tested. This proof assumes Stet's model of a page.
 
 ### Where the proofs stop
 
-They cover any answer that's returned, and don't rule out a panic. That the search for a placement always ends with an answer is only tested, on generated logs against a brute-force answer, on a log of 600 courses, and on one of 48 cycles.
+The proofs say that any answer the page reaches keeps these rules, but not that it always reaches one. That it doesn't hang or stop with an error is only tested: on generated logs against a brute-force answer, on a log of 600 courses, and on one of 48 cycles.
 
 These are checked at run time: that each move of the search is allowed, that hours, dates and a cycle's position are in range, and that no license caps courses taken in person.
 
 These are only tested:
 
-- A new course leaves no single minimum emptier than it was, unless it moves other hours over a cap. One that Undo puts back makes no shortfall larger.
-- That the hours which count get their subjects in the order that they were logged.
+- A new course leaves no single minimum emptier than it was, unless it moves other hours over a cap.
+- Undoing a course's deletion makes no shortfall larger.
+- The hours that count get their subjects in the order that they were logged.
 - Taking the plan's courses, in person and on each month's first day (or today), completes every license that has a free month.
 - Just which month each hour goes to, ties and hours that licenses share included, and how many days are free. Both are compared with slow models.
 - "Start next cycle" keeps the ended cycle as it was, a form changes only its own cycle, and Undo puts a cycle back in its place.
-- Settling changes no figure, and when a kept cycle has its warning.
+- "Settled with the board" changes no figure, and a kept cycle's warning comes and goes as it should.
 - Which names are the same, such as "ethics" and "Ethics", and which are blank. The proofs take that from [names.stet](site/src/rules/names.stet).
-- The page gives the rules its saved log, the standings of its current cycles and today's local date. A form gives them what was typed, and the version that it opened.
-- All that's drawn or downloaded: the cards, the totals, the warnings, the preview, the list of faults, the diagram, and the report's table, printout and CSV.
-- Saving, that a backup reads back whole, what Undo is given to restore and where, two tabs at once, and asking before unsaved work is lost.
+- The page gives the rules the right things to work on: your saved log, the current cycles for the plan, today's local date, what you typed in a form, and the version that you opened. A form previews the same course that it saves.
+- All that's drawn or downloaded: the cards, the totals, the warnings, the preview, the list of faults, the diagram, and the report's table, printout and CSV, with the order of their rows.
+- Your work is stored, and a backup reads back whole. Each control changes just its own part of the log, and none changes a log that can't be read.
+- Undo brings back the right thing, two tabs keep each other's changes, and you're asked before unsaved work is lost. A log that changes while you're asked about replacing it is kept.
+
+[REVIEWS.md](REVIEWS.md) has the bugs that reviews have found.
 
 ## How a cap is filled
 
@@ -172,7 +183,7 @@ Carry-over:
 ## The code
 
 - site/src/rules has the rules, with no vars or views. Start at tally.stet, whose type keeps the first two rules, and go on to allocate.stet, caps.stet, standing.stet, history.stet, plan.stet and logbook.stet.
-- site/src/state.stet has the saved logbook, and what follows from it.
+- site/src/state.stet has the saved logbook, and what follows from it. It's proved that only `replace_book` and `change_book` write the log. Add any new control that uses `change_book` to `Writer` in state.tests.
 - site/src/views has each part of the page, with its styles and its tests.
 
 It uses Stet's look, icons, data_table, dialog, toasts, combobox and uploads. It leaves out tabs, since the licenses, the pace and the log are read together, and menus and tooltips, since its few actions and hints fit on the page. The plan and the diagram are drawn by hand, as there's no part for charts.
