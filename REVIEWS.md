@@ -43,3 +43,52 @@ README.md names each of these, or the gap that it falls in.
 3. **The plan can put 40 h on one day, with no warning.** A 40 h cycle from Jan 15 to May 1, 2027, with February to April busy, has 0 h in January and 40 h in May. It stays so until the cycle starts.
 4. **Deleting a license that has a fault can't be undone.** Restore a backup whose cycles overlap, press Correct, and then "Delete license". It asks nothing and offers Undo, which is then refused. Only the backup still has the license and its cycles.
 5. **Names that differ by a doubled space are different, and look the same.** "Tax Update" can be logged again on the same day with two spaces in it, and both count. A course in "Professional Ethics" with two spaces fills none of that minimum, under the hint that none of her licenses has a minimum in “Professional Ethics”.
+
+## January 8, 2027, a second review, of commit 5c80a67
+
+I drove the built page in Chromium, where the first review hadn't looked, and found four bugs. Only the first can change a shortfall, and it needs unlucky timing. The code is the same as in the first review, whose bugs I didn't try again.
+
+What I tried, and found sound:
+
+- 167 random logs with kept cycles, carry and caps, each with a course that I added or edited in the form. The preview matched the cards and the course's row after Save. In 85 more logs with faults, the forms still opened, and a course could be saved.
+- The forms by mouse and keys: subjects with commas and quotes, half-typed subjects and dates, Escape again and again, double clicks, and a phone's width.
+- Killing the browser just after a save or an Erase, blocked storage, and a tab that's open over midnight.
+- Backups with another encoding, a repeated key or text after the end, which are refused whole.
+- Searching, sorting and filtering the courses, the report's order within one day, printing in dark mode, and taking the example's plan for January.
+
+Below, CPA runs from Jan 1, 2026, to Dec 31, 2027, and needs 40 h.
+
+### Bugs
+
+**1. For up to a minute after the clock jumps ahead, a new course gets the old date.**
+
+- Input: Agent needs 20 h in 2026, and has 12 h. The tab is open on Dec 31, 2026, and the clock jumps to Jan 8, 2027, as when a laptop wakes. Five seconds later, press "Log a course", enter Leases and 8 h, and save, leaving the date as it is. I moved the page's clock, and didn't put a real machine to sleep.
+- Right: the form starts with today's date, Jan 8. Agent ended 8 h short.
+- Seen: the form has Dec 31, 2026, and still has it a minute later. Leases counts in the ended cycle, and the page says "Agent is complete". If she types Jan 8 in that first minute, it's refused with "That day hasn't come."
+
+**2. Deleting a license and pressing Undo changes the plan.**
+
+- Input: add Agent (Jul 1 to Dec 31, 2027, 40 h), and then CPA, with no courses. Delete Agent, and press Undo.
+- Right: the page is as it was, with 40 h planned in all and 0 h left this month. Her requirements and courses are the same.
+- Seen: 55 h planned in all, and 5 h left this month. The two cards have swapped places, and it stays so after a reload.
+- Two cycles that are under way and share a deadline show it too. CPA needs 4 h of Ethics, and Agent, added second with the same dates and total, needs 10 h of Taxes. Deleting CPA and undoing that changes January from 4 h of Ethics and 1 h of Taxes to 5 h of Taxes.
+
+**3. "Erase everything" can leave a copy of her log in the browser.**
+
+- Input: CPA, with a course named Private matter. Damage the saved log, by cutting five characters off `stet-account/:unsent/logbook` in localStorage, and reload. Restore a backup, as the page suggests. Then press "Erase everything", agree, and reload.
+- Right: nothing of her log is left. The question says that it's removed "from this browser", which she'd rely on before handing the computer on.
+- Seen: the page looks empty, but `stet-account/:unsent/logbook.unread` still has CPA and Private matter, as plain text. The page doesn't mention it, and no longer has an Erase button.
+
+**4. The report's diagram cuts the start off a title in capitals.**
+
+- Input: log "2025 GOVERNMENT AUDIT WORKSHOP" and "2026 GOVERNMENT AUDIT WORKSHOP" for CPA, and open "Where the hours went".
+- Right: each title is whole, or is shortened with "…", as other long ones are.
+- Seen: both read "GOVERNMENT AUDIT WORKSHOP", with part of the G gone and no sign of the year. The printout cuts them off too. The table above is right.
+
+### For the owner to decide
+
+README.md names each of these, or the gap that it falls in.
+
+1. **The plan can ask for more than a day holds, with no warning,** in two more ways than the first review found. On Jan 31, a license that lacks 80 h by May 31 has 40 h "Left this month". On Jan 8, two licenses that are due on Jan 10 and lack 24 h of Taxes and 24 h of Fraud have 48 h planned in three days. Should the warning look at the plan's months, as well as at each license?
+2. **The plan can be much larger than it has to be.** With CPA, and Agent needing 40 h from Jul 1, 2027, to Jun 30, 2028, it asks for 55 h. Taking 40 h from July to December completes both. README.md says that the plan isn't always the smallest, but the page doesn't.
+3. **A misspelled field in a backup is dropped without a word.** With `"cap"` for `"caps"`, the page says "Restored", and the license has no caps. This takes editing by hand, which is how the page suggests that a damaged log be repaired.
