@@ -159,6 +159,23 @@ def a_report_is_printed_alone(tab, url):
     assert all(it in page for it in others + [squeezed("32 h to go")]), page
 
 
+def a_report_of_any_length_has_only_its_own_sheets(tab, url):
+    others = [course(f"Other {at}", "2025-03-01", 1) for at in range(25)]
+    for count in [*range(24), 120]:
+        own = [course(f"Lesson {at}.", "2026-06-01", 1) for at in range(count)]
+        printouts = []
+        for licenses, courses in [([CPA], own), ([AGENT, CPA], others + own)]:
+            tab.open_with(url, licenses, courses)
+            tab.open_report("CPA")
+            printouts.append(sheets_of(tab.print()))
+
+        alone, among_others = printouts
+        assert among_others == alone and all(alone), (count, printouts)
+
+        # Each course is in the table, and in the diagram.
+        assert all("".join(alone).count(squeezed(it["title"])) >= 2 for it in own), (count, alone)
+
+
 class Files(http.server.SimpleHTTPRequestHandler):
     def log_message(self, *_):
         pass
@@ -171,8 +188,10 @@ def main():
     with tempfile.TemporaryDirectory(ignore_cleanup_errors=True) as folder:
         tab = Tab(folder)
         threading.Thread(target=server.serve_forever, daemon=True).start()
+        url = f"http://127.0.0.1:{server.server_port}"
         try:
-            a_report_is_printed_alone(tab, f"http://127.0.0.1:{server.server_port}")
+            a_report_is_printed_alone(tab, url)
+            a_report_of_any_length_has_only_its_own_sheets(tab, url)
         finally:
             tab.close()
 

@@ -130,3 +130,25 @@ test "an old log of 45 courses has its figures, and its report starts with the b
   // One course is split between two subjects.
   expect rows.size == 46 and rows[45].y < tab.bounding_box(css("dialog > svg")).y
 }
+
+test "with any report open, the whole page has only that report's text to print" {
+  set_time_limit(120s)
+  tab = visits.open_next_cpa()
+
+  // This leaves a toast on the screen, and the current cycle with no course or with one.
+  tab.click("Edit Conduct")
+  if each(false, true) { tab.type("Finished on", "2027-01-04") }
+  tab.click("Save")
+  tab.click("Edit Update")
+  tab.click("Delete")
+  tab.click("Where the hours went for {each("CPA", "CPA, {visits.ended_dates}")}")
+  tab.set_printing(true)
+  expect tab.texts(css("body")) == tab.texts(css("dialog.ledger"))
+  expect not tab.has_text(css("body"), "Deleted Update")
+
+  tab.set_printing(false)
+  expect tab.has_text(css("body"), "Deleted Update")
+  tab.click("Close")
+  tab.set_printing(true)
+  expect tab.is_visible("Monthly pace") and visits.remaining(tab).size == 1
+}
