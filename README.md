@@ -5,7 +5,7 @@ An accountant's continuing education log. Log a course once, and it counts towar
 It runs in the browser, with no server. It's written in Stet, whose pages are experimental, and has been tried only in Chromium.
 
     stet run --watch    # serves it at http://127.0.0.1:8080, and needs Node 22.15 or later
-    stet test
+    stet test --scripts # its script needs Python 3.10 or later, and Chromium
     stet prove
     stet release        # writes the site to site/dist
 
@@ -14,7 +14,7 @@ It runs in the browser, with no server. It's written in Stet, whose pages are ex
 1. **Add a license,** with its cycle, total hours, subject minimums, any caps on self-study, webinars or teaching, and the most hours that its board lets you carry in. Or explore the example, whose requirements are made up.
 2. **Log a course,** with every subject that it could count as. Before you save, the form shows what it does for each license, and which other courses' hours it moves to a subject or over a cap. Untick any license whose board won't accept it.
 3. **Mark your busy months,** which start out as February to April. The plan says how many hours to take in each of the others, and on what.
-4. **Where the hours went** lists each course of a cycle with its sponsor, and draws its hours from courses to subjects. Print it, or download it as a CSV for an audit.
+4. **Where the hours went** lists each course of a cycle with its sponsor, and draws its hours from courses to subjects. Print it, or download it as a CSV for an audit. While it's open, a printout holds that report and nothing else, however you start the printing.
 5. After a deadline, **Start next cycle** keeps the ended one on the license's card, with its own report, and carries its spare hours into the new one.
 
 The log is kept only in this browser, so download a backup now and then.
@@ -97,6 +97,7 @@ These are only tested:
 - Which names are the same, such as "ethics" and "Ethics", and which are blank. The proofs take that from [names.stet](site/src/rules/names.stet).
 - The page gives the rules the right things to work on: your saved log, the current cycles for the plan, today's local date, what you typed in a form, and the version that you opened. A form previews the same course that it saves.
 - All that's drawn or downloaded: the cards, the totals, the warnings, the preview, the list of faults, the diagram, and the report's table, printout and CSV, with the order of their rows.
+- A printed report has no other text, hidden or not, and no extra sheet. [printout.py](test/printout.py) reads back Chromium's PDFs.
 - Your work is stored, and a backup reads back whole. Each control changes just its own part of the log, and none changes a log that can't be read.
 - Undo brings back the right thing, two tabs keep each other's changes, and you're asked before unsaved work is lost. A log that changes while you're asked about replacing it is kept.
 

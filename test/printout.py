@@ -3,7 +3,7 @@
 
 A page test has no sheets of paper, and can't see the text that a PDF holds under the white.
 """
-import base64, fcntl, functools, http.server, json, os, re, shutil, signal, subprocess
+import base64, fcntl, functools, http.server, json, os, re, shutil, subprocess
 import tempfile, threading, time, zlib
 
 CLOCK = """{
@@ -66,21 +66,27 @@ class Tab:
         self.call("Runtime.callFunctionOn", objectId=button["objectId"],
                   functionDeclaration="function () { this.click() }")
 
-    def open_with(self, url, licenses, courses):
+    def restore(self, licenses, courses):
         """Restores a backup into an empty log, which leaves a toast on the screen."""
-        self.call("Page.navigate", url="about:blank")
-        self.call("Storage.clearDataForOrigin", origin=url, storageTypes="all")
-        self.call("Page.navigate", url=url)
         path = f"{self.folder}/backup.json"
         with open(path, "w") as backup:
             json.dump({"licenses": licenses, "courses": courses}, backup)
         field = self.wait_for("document.querySelector('input[type=file]')")
         self.call("DOM.setFileInputFiles", files=[path], objectId=field["objectId"])
-        self.wait_for("document.querySelector('.toast')")
+        self.wait_for("document.querySelector('#licenses')")
+
+    def erase(self):
+        self.click("Erase everything")
+        self.click("Erase")
+        self.wait_for("document.querySelector('.welcome')")
 
     def open_report(self, name):
         self.click(f"Where the hours went for {name}")
         self.wait_for("document.querySelector('dialog:modal')")
+
+    def close_report(self):
+        self.click("Close")
+        self.wait_for("!document.querySelector('dialog:modal')")
 
     def print(self):
         return base64.b64decode(self.call("Page.printToPDF")["data"])
@@ -95,7 +101,8 @@ def sheets_of(pdf):
     objects = dict(re.findall(r"(\d+) 0 obj\n(.*?)\nendobj", pdf.decode("latin-1"), re.S))
 
     def stream(number):
-        return zlib.decompress(objects[number].split("stream\n", 1)[1].encode("latin-1")).decode("latin-1")
+        head, body = objects[number].split("stream\n", 1)
+        return zlib.decompress(body.encode("latin-1")).decode("latin-1") if "/FlateDecode" in head else body
 
     def linked(owner, key):
         return re.search(key + r" (\d+) 0 R", owner)[1]
@@ -145,29 +152,33 @@ CPA, AGENT = license("CPA", "2027-12-31", 40), license("Agent", "2026-12-31", 20
 LEASES, PRIVATE = course("Leases", "2026-06-01", 8), course("Private matter", "2025-03-01", 2)
 
 
-def a_report_is_printed_alone(tab, url):
-    tab.open_with(url, [CPA, AGENT], [LEASES, PRIVATE])
+def a_report_is_printed_alone(tab):
+    tab.restore([CPA, AGENT], [LEASES, PRIVATE])
     tab.open_report("CPA")
     sheets = sheets_of(tab.print())
     assert len(sheets) == 1 and "CPA" in sheets[0] and "Leases" in sheets[0], sheets
     others = [squeezed(it) for it in ("Agent", "Private matter", "Monthly pace")]
     assert not any(it in sheets[0] for it in others), sheets
 
-    tab.click("Close")
-    tab.wait_for("!document.querySelector('dialog:modal')")
+    tab.close_report()
     page = "".join(sheets_of(tab.print()))
     assert all(it in page for it in others + [squeezed("32 h to go")]), page
+    tab.erase()
 
 
-def a_report_of_any_length_has_only_its_own_sheets(tab, url):
+def a_report_of_any_length_has_only_its_own_sheets(tab):
     others = [course(f"Other {at}", "2025-03-01", 1) for at in range(25)]
-    for count in [*range(24), 120]:
+
+    # With 31 courses, the diagram just fills a sheet.
+    for count in [*range(24), 31, 120]:
         own = [course(f"Lesson {at}.", "2026-06-01", 1) for at in range(count)]
         printouts = []
         for licenses, courses in [([CPA], own), ([AGENT, CPA], others + own)]:
-            tab.open_with(url, licenses, courses)
+            tab.restore(licenses, courses)
             tab.open_report("CPA")
             printouts.append(sheets_of(tab.print()))
+            tab.close_report()
+            tab.erase()
 
         alone, among_others = printouts
         assert among_others == alone and all(alone), (count, printouts)
@@ -182,16 +193,15 @@ class Files(http.server.SimpleHTTPRequestHandler):
 
 
 def main():
-    signal.alarm(300)
     files = functools.partial(Files, directory=os.environ["SITE"])
     server = http.server.ThreadingHTTPServer(("127.0.0.1", 0), files)
     with tempfile.TemporaryDirectory(ignore_cleanup_errors=True) as folder:
         tab = Tab(folder)
         threading.Thread(target=server.serve_forever, daemon=True).start()
-        url = f"http://127.0.0.1:{server.server_port}"
         try:
-            a_report_is_printed_alone(tab, url)
-            a_report_of_any_length_has_only_its_own_sheets(tab, url)
+            tab.call("Page.navigate", url=f"http://127.0.0.1:{server.server_port}")
+            a_report_is_printed_alone(tab)
+            a_report_of_any_length_has_only_its_own_sheets(tab)
         finally:
             tab.close()
 

@@ -48,7 +48,9 @@ pub fn Diagram.new(standing: Standing) -> Diagram {
 
   var left_end = 0.0
   sources = sources_of(standing, sinks, scale, edit left_end)
-  Diagram { sources, sinks, height: max(left_end, right_end) }
+
+  // It ends with its last bar, since a gap below that could print as a blank sheet.
+  Diagram { sources, sinks, height: max(left_end, right_end) - gap }
 }
 
 // Adds a bar to the end of a column, with room for its label, and returns the bar's top.

@@ -7,4 +7,10 @@ header { flex-wrap: nowrap; align-items: start; overflow-wrap: anywhere }
 
 @media print {
   button { display: none }
+
+  /* Blank space at the end could spill onto a sheet of its own. */
+  .ledger { padding-bottom: 0 }
+
+  /* A dialog only covers the page, whose text would still be in a PDF, and would add sheets. */
+  :global(.page > :has(~ .ledger)), .ledger ~ :global(*) { display: none }
 }
