@@ -67,6 +67,27 @@ class Tab:
         self.call("Runtime.callFunctionOn", objectId=button["objectId"],
                   functionDeclaration="function () { this.click() }")
 
+    def evaluate(self, expression):
+        reply = self.call("Runtime.evaluate", expression=expression, returnByValue=True)
+        assert "exceptionDetails" not in reply, reply
+        return reply["result"].get("value")
+
+    def texts(self, selector):
+        self.wait_for(f"document.querySelector({json.dumps(selector)})")
+        return self.evaluate(f"[...document.querySelectorAll({json.dumps(selector)})].map(it => it.textContent)")
+
+    def field(self, label):
+        found = f"[...document.forms[0]?.elements ?? []].find(it => it.labels?.[0]?.textContent.trim() == {json.dumps(label)})"
+        self.wait_for(found)
+        return found
+
+    def value(self, label):
+        return self.evaluate(f"{self.field(label)}.value")
+
+    def type(self, label, text):
+        self.evaluate(f"(it => {{ it.value = {json.dumps(text)};"
+                      f" it.dispatchEvent(new Event('input', {{bubbles: true}})) }})({self.field(label)})")
+
     def restore(self, licenses, courses):
         """Restores a backup into an empty log, which leaves a toast on the screen."""
         path = f"{self.folder}/backup.json"
