@@ -1,6 +1,8 @@
 import icons { Icon }
 import widgets/dialog
 import widgets/toasts
+import ./rules/checks
+import ./rules/course_draft { CourseDraft }
 import ./state
 import ./views/backup { BackupButtons, ExampleNotice, UnreadableLog }
 import ./views/corrections { Corrections, PostdatedCourses, UnendedCycles }
@@ -23,6 +25,10 @@ claim before backup.has_own_work() { state.catch_up called }
 
 // The only other way to write the log is the one that leaves an unreadable log alone.
 claim never uses Storage.set except [state.replace_book, state.change_book]
+
+// Whether a day has come is judged by the clock as she acts, and not by the date that was drawn.
+claim before CourseDraft.finish(_, _, today) { state.local_today returned today }
+claim before checks.check_ended(_, today) { state.local_today returned today }
 
 view Page() {
   <div class="page">
