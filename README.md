@@ -5,7 +5,7 @@ An accountant's continuing education log. Log a course once, and it counts towar
 It runs in the browser, with no server. It's written in Stet, whose pages are experimental, and has been tried only in Chromium.
 
     stet run --watch    # serves it at http://127.0.0.1:8080, and needs Node 22.15 or later
-    stet test --scripts # its script needs Python 3.10 or later, and Chromium
+    stet test --scripts # its scripts need Python 3.10 or later, and Chromium
     stet prove
     stet release        # writes the site to site/dist
 
@@ -76,7 +76,7 @@ The logbook ([logbook.stet](site/src/rules/logbook.stet), [checks.stet](site/src
 - **No edit, deletion or Undo gives a sound log a fault,** a repeated id, or two spellings of one subject.
 - **Undo brings back a course if it passes the checks, and leaves the others as they were.** Whether it returns to its old place in the order of logging is only tested. That place decides which of one day's courses is over a cap.
 - **Once a saved log or a backup is read, only the spelling of its subjects is changed,** so that each has just one. A log with a repeated id isn't opened. You're asked to correct a log exactly when something in it fails the checks.
-- **The course form never accepts a day that hasn't come.**
+- **The course form never accepts a day that hasn't come.** Whether a course's day has come, or a kept cycle has ended, is judged by reading the clock as you press Save or Undo. That part assumes Stet's model of a page.
 - **Restore, Erase and the example replace your log only after you've said yes,** or after the page has read the stored log and found none of your own work in it. What counts as your own work is only tested. This proof assumes Stet's model of a page.
 
 ### Where the proofs stop
@@ -98,6 +98,7 @@ These are only tested:
 - The page gives the rules the right things to work on: your saved log, the current cycles for the plan, today's local date, what you typed in a form, and the version that you opened. A form previews the same course that it saves.
 - All that's drawn or downloaded: the cards, the totals, the warnings, the preview, the list of faults, the diagram, and the report's table, printout and CSV, with the order of their rows.
 - A printed report has no other text, hidden or not, and no extra sheet. [printout.py](test/printout.py) reads back Chromium's PDFs.
+- A new course's form starts with the clock's date, and the cards and the plan catch up with the clock.
 - Your work is stored, and a backup reads back whole. Each control changes just its own part of the log, and none changes a log that can't be read.
 - Undo brings back the right thing, two tabs keep each other's changes, and you're asked before unsaved work is lost. A log that changes while you're asked about replacing it is kept.
 
@@ -170,6 +171,7 @@ Carry-over:
 - A license's minimums are part of its total. Its shortfall is the larger of the hours missing from the total and those missing from the minimums.
 - A course's hours may be split between subjects. If two placements of the hours that count fill the same need, those that were logged earlier stay where they are.
 - A cycle includes its first day and its deadline. A course counts on the day that it was finished, which can't be in the future. The same title can't be logged twice on one day.
+- The page reads the clock as you open a form or press Save, and otherwise once a minute. A new course starts with that date, and a date in an open form stays as it is.
 - A saved log or a backup that fails the checks is still opened, so that nothing is lost. The page lists what to correct in place of the cards and the plan.
 - A log that's damaged, or has a repeated id, can't be read. If it's the saved one, the page offers it as a download, and asks before replacing it. Until then Save, Delete, Undo and every other change is withdrawn, or refused with the reason. A refused form keeps what you typed. A log with no licenses or courses is replaced without a question, busy months and all.
 - A subject keeps the spelling that the log already has for it. In a backup with several, the first wins, and licenses come before courses, and a current cycle before its kept ones.

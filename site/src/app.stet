@@ -27,8 +27,8 @@ claim before backup.has_own_work() { state.catch_up called }
 claim never uses Storage.set except [state.replace_book, state.change_book]
 
 // Whether a day has come is judged by the clock as she acts, and not by the date that was drawn.
-claim before CourseDraft.finish(_, _, today) { state.local_today returned today }
-claim before checks.check_ended(_, today) { state.local_today returned today }
+claim before CourseDraft.finish(_, _, today) { state.read_clock returned today }
+claim before checks.check_ended(_, today) { state.read_clock returned today }
 
 view Page() {
   <div class="page">

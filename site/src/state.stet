@@ -24,6 +24,7 @@ live other_tabs = storage.watch(log_key, on.outside_change: _ = catch_up())
 // For each deleted course whose Undo is on offer, the ids of those that were logged before it.
 var logged_before = Map<Text, Set<Text>>()
 
+// This is the date to draw. It may be a minute behind the clock, so a handler calls read_clock.
 pub var today = local_today()
 
 pub live book = @saved.value
@@ -39,11 +40,18 @@ fn local_today() -> Date {
   locale.local_date(Clock.now()) else panic("the clock has a date")
 }
 
+// Returns the clock's date, and brings the page up to it.
+pub fn read_clock() -> Date {
+  date = local_today()
+  if date != @today { @today = date }
+  date
+}
+
 // A tab may stay open for weeks.
 task follow_the_date {
   loop {
     await sleep(1m)
-    if local_today() != @today { @today = local_today() }
+    _ = read_clock()
   }
 }
 
@@ -123,7 +131,7 @@ action offer_cycle_back(license: License, cycle: Cycle) {
 
   removed = "Removed the cycle of {license.name} that's due {locale.date(cycle.due_on)}."
   if await toasts.show_with_button(removed, "Undo") {
-    day = @today
+    day = read_clock()
     change_book(it => it.put_cycle_back(license.id, cycle, day)) catch problem {
       refuse_undo(problem)
     }

@@ -10,7 +10,7 @@ import ../rules/logbook { Logbook }
 import ../state
 
 fn download() {
-  Files.download(File([json.encode(state.book)], "credit-log-{state.today}.json"))
+  Files.download(File([json.encode(state.book)], "credit-log-{state.read_clock()}.json"))
 }
 
 fn contents(book: Logbook) -> Text {
@@ -37,7 +37,7 @@ fn own_work() -> Text {
 
 pub fn explore_example() {
   seen = state.catch_up()
-  if not has_own_work() { _ = state.replace_book(example.logbook(state.today), seen) }
+  if not has_own_work() { _ = state.replace_book(example.logbook(state.read_clock()), seen) }
 }
 
 fn restore(file: File) {
@@ -116,7 +116,7 @@ pub view BackupButtons() {
 pub view UnreadableLog() {
   fn download_text() {
     text = state.stored_text() else return
-    Files.download(File([text], "credit-log-{state.today}-unreadable.json"))
+    Files.download(File([text], "credit-log-{state.read_clock()}-unreadable.json"))
   }
 
   <section class="stack">

@@ -1,5 +1,6 @@
 import router
 import widgets/dialog
+import ../state
 
 // The frame that both forms share. Only Cancel drops her changes without a question, so a click
 // outside it does nothing, and Escape or a reload asks first.
@@ -15,6 +16,8 @@ pub view FormDialog(
   on.close,
   children: view(),
 ) {
+  task catch_up_with_the_clock { _ = state.read_clock() }
+
   task guard_changes {
     run while is_changed
 

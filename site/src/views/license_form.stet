@@ -33,7 +33,7 @@ view LicenseForm(first: LicenseDraft) {
   }
 
   fn save() {
-    state.save_license(@draft.finish(state.book, state.today), @draft.seen) catch found {
+    state.save_license(@draft.finish(state.book, state.read_clock()), @draft.seen) catch found {
       @problem = found.message
       return
     }
