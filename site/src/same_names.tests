@@ -1,9 +1,10 @@
 // Names that are typed differently, but are the same to her.
-import test_tabs { BrowserTab, css, open_tab }
+import test_tabs { BrowserTab, css, open_tab, role }
 import ./rules/license { License }
 import ./rules/logbook
 import ./rules/samples { day, license_for, saved_log, taken }
 import ./visits { choose_backup, open_with, refusal, remaining, subjects_of, warnings }
+import ./rules/course { Course }
 
 with test_tabs, Clock = visits.noon_on_january_8()
 
@@ -52,4 +53,22 @@ test "a backup or a saved log with such a repeat opens for correction, with both
   tab.click(css(".correction button"))
   tab.click("Delete")
   expect remaining(tab) == ["32 h to go"]
+}
+
+test "a subject is offered, and a course is found, however either is spaced" {
+  (saved, typed) =
+    each(("Professional Ethics", "professional  eth"), ("Professional  Ethics", "professional eth"))
+
+  courses: List<Course> = [tax_update, taken(saved, "2026-05-05", 1)]
+  tab = open_with([license_for(40, [(saved, 4)])], courses)
+  tab.type("Search", typed)
+  expect tab.texts(css("#courses .course b")) == ["Professional Ethics"]
+  for (form, field) in [("Log a course", "Could count as"), ("Add a license", "Subject 1")] {
+    tab.click(form)
+    tab.type(field, typed)
+    expect tab.texts(role(:option, "Professional Ethics")) == ["Professional Ethics"]
+    tab.type(field, "")
+    tab.focus(if form == "Log a course" { "Title" } else { "Name" })
+    tab.click("Cancel")
+  }
 }

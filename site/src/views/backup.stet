@@ -37,7 +37,9 @@ fn own_work() -> Text {
 
 pub fn explore_example() {
   seen = state.catch_up()
-  if not has_own_work() { _ = state.replace_book(example.logbook(state.read_clock()), seen) }
+  if not has_own_work() {
+    _ = state.replace_book(example.logbook(state.read_clock()), seen)
+  }
 }
 
 fn restore(file: File) {
