@@ -94,7 +94,7 @@ These are only tested:
 - Just which month each hour goes to, ties and hours that licenses share included, and how many days are free. Both are compared with slow models.
 - "Start next cycle" keeps the ended cycle as it was, a form changes only its own cycle, and Undo puts a cycle back in its place.
 - "Settled with the board" changes no figure, and a kept cycle's warning comes and goes as it should.
-- Which names are the same, such as "ethics" and "Ethics", and which are blank. The proofs take that from [names.stet](site/src/rules/names.stet).
+- Which names are the same, such as "tax  update" and "Tax Update", and which are blank. The proofs take that from [names.stet](site/src/rules/names.stet).
 - The page gives the rules the right things to work on: your saved log, the current cycles for the plan, today's local date, what you typed in a form, and the version that you opened. A form previews the same course that it saves.
 - All that's drawn or downloaded: the cards, the totals, the warnings, the preview, the list of faults, the diagram, and the report's table, printout and CSV, with the order of their rows.
 - A printed report has no other text, hidden or not, and no extra sheet. [printout.py](test/printout.py) reads back Chromium's PDFs.
@@ -164,7 +164,7 @@ Carry-over:
 - A version of the page from before cycles were kept drops them if it saves. Reload any tab that was open before the update.
 - The report doesn't point out a course that counts ahead of an earlier one for a minimum's sake.
 - An earlier course may take a full cap's room from one minimum for another, so that one that was met is short again. The shortfall is no larger.
-- A subject's capitals stay as they were first saved.
+- A subject's capitals and spaces stay as they were first saved.
 
 ## What the brief left open
 
@@ -174,6 +174,7 @@ Carry-over:
 - The page reads the clock as you open a form or press Save, and otherwise once a minute. A new course starts with that date, and a date in an open form stays as it is.
 - A saved log or a backup that fails the checks is still opened, so that nothing is lost. The page lists what to correct in place of the cards and the plan.
 - A log that's damaged, or has a repeated id, can't be read. If it's the saved one, the page offers it as a download, and asks before replacing it. Until then Save, Delete, Undo and every other change is withdrawn, or refused with the reason. A refused form keeps what you typed. A log with no licenses or courses is replaced without a question, busy months and all.
+- Wherever titles, subjects or license names are compared, capitals and spaces at the ends make no difference, and a run of spaces counts as one. So does a no-break space or a tab.
 - A subject keeps the spelling that the log already has for it. In a backup with several, the first wins, and licenses come before courses, and a current cycle before its kept ones.
 - Undo is refused, with the reason, if what it would bring back fails the checks, as when you've logged that course again.
 - An edit is refused if another tab has changed that license or course since you opened it. If that tab deleted it, it's saved anew, though removing or settling one of its cycles is refused.

@@ -1,10 +1,10 @@
 // What's wrong with a log that didn't come through the forms, such as a backup edited by hand.
 import time { Date }
-import unicode
 import ./checks
 import ./course { Course }
 import ./license { License }
 import ./logbook { Logbook }
+import ./names { name_key }
 
 pub type Item = cycle(license: License, at: Int) | course(Course)
 pub data Fault { item: Item, message: Text }
@@ -22,10 +22,10 @@ pub fn faults_in(book: Logbook) -> List<Fault> {
 
   var seen = Set<(Date, Text)>()
   for at, course in book.courses {
-    invariant every it in book.courses[..at] { seen.has((it.taken_on, unicode.name_key(it.title))) }
+    invariant every it in book.courses[..at] { seen.has((it.taken_on, name_key(it.title))) }
 
     // This runs after every change, so a course is only compared with the others if it may clash.
-    is_new = seen.add((course.taken_on, unicode.name_key(course.title)))
+    is_new = seen.add((course.taken_on, name_key(course.title)))
     others = book.courses[..if is_new { 0 } else { at }]
     prove checks.is_valid_course(course, others)
       == checks.is_valid_course(course, book.courses[..at])

@@ -7,7 +7,7 @@ import ./course { Course }
 import ./history { History }
 import ./hours { Hours }
 import ./license { Cycle, License, cycle_of }
-import ./names { is_same_name }
+import ./names { is_same_name, name_key }
 import ./pace
 import ./plan { Plan }
 import ./planbook { all_planned, is_all_needed, is_covered }
@@ -371,7 +371,7 @@ pub fn spelling(typed: Str, known: [Text]) -> Text {
 pub fn tidy_subjects(typed: [Text], known: [Text]) -> List<Text> {
   var seen = Set<Text>(), subjects = List<Text>()
   for subject in typed {
-    key = unicode.name_key(subject)
+    key = name_key(subject)
     if key.is_empty() or seen.has(key) { continue }
     seen.add(key)
     subjects.push(spelling(subject, known))

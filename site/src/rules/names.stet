@@ -1,4 +1,5 @@
 // How the names, titles and subjects that she types are compared.
+import text_search
 import unicode
 
 // What the page calls the hours that are under no minimum.
@@ -8,6 +9,18 @@ pub const over_cap_label = "Over a cap"
 // What a report calls the hours that came from the cycle before.
 pub const carried_label = "Carried over"
 
-pub fn is_same_name(a: Str, b: Str) -> Bool { a == b or unicode.name_key(a) == unicode.name_key(b) }
+// A page draws a run of spaces as one, so she can't tell them apart.
+fn single_spaced(name: Str) -> Text { unicode.words(name).join(" ") }
 
-pub fn is_blank(name: Str) -> Bool { unicode.name_key(name).is_empty() }
+// Two names are the same if they have the same key.
+pub fn name_key(name: Str) -> Text { unicode.name_key(single_spaced(name)) }
+
+pub fn is_same_name(a: Str, b: Str) -> Bool { a == b or name_key(a) == name_key(b) }
+
+pub fn is_blank(name: Str) -> Bool { name_key(name).is_empty() }
+
+// The names to offer for what she has typed so far.
+pub fn containing(names: [Text], typed: Str) -> List<Text> {
+  wanted = single_spaced(typed)
+  names.filter(name => text_search.contains(single_spaced(name), wanted))
+}

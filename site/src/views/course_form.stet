@@ -1,9 +1,9 @@
 import page
-import text_search
 import widgets/combobox
 import ../rules/course { Course, Day, Format }
 import ../rules/course_draft { CourseDraft }
 import ../rules/logbook
+import ../rules/names
 import ../state
 import ./course_preview { CoursePreview }
 import ./form_dialog { FormDialog }
@@ -89,7 +89,7 @@ view Subjects(edit chosen: List<Text>) {
       id="subjects"
       allows_custom={true}
       chosen={@chosen.map(as_option)}
-      options={@known.filter(subject => text_search.contains(subject, @typed)).map(as_option)}
+      options={names.containing(@known, @typed).map(as_option)}
       on.search={@typed = value}
       on.change={@chosen = logbook.tidy_subjects(value.map(option => option.value), @known)}
     />

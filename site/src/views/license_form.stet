@@ -1,9 +1,9 @@
 import icons { Icon }
 import page
-import text_search
 import widgets/combobox
 import ../rules/license { License }
 import ../rules/license_draft { LicenseDraft, MinimumDraft }
+import ../rules/names
 import ../state
 import ./form_dialog { FormDialog }
 
@@ -125,7 +125,7 @@ view Minimums(edit rows: List<MinimumDraft>) {
           aria-label="Subject {at + 1}"
           placeholder="Subject"
           text={minimum.subject}
-          options={@subjects.filter(subject => text_search.contains(subject, minimum.subject))}
+          options={names.containing(@subjects, minimum.subject)}
           on.input={@rows[at].subject = value}
           on.pick={@rows[at].subject = value}
         >
