@@ -240,3 +240,64 @@ test "a cap is filled from 600 courses that were logged newest first" {
   expect tab.texts(css("form mark"))
     == ["Moves 0.1 h of “Lesson 29” over a cap.", "Moves 0.2 h of “Lesson 28” over a cap."]
 }
+
+fn note_for(hours: Str) -> Text {
+  "{hours} h count ahead of earlier courses under this cap, to fill a minimum."
+}
+
+fn self_study_line(tab: BrowserTab) -> Text { tab.texts(css(".cap"))[1] }
+
+const conference = taken("Conference", "2026-10-01", 30)
+
+test "a course that counts ahead has a note on screen, in print and in the CSV" {
+  set_time_limit(120s)
+  ended = Cycle { ..cpa.current(), due_on: day("2026-12-31") }
+  (license, name) = each(
+    (cpa, "CPA"),
+    (license_with([ended, year_of(2027, 40)]), "CPA, Jan 1, 2026 to Dec 31, 2026"),
+  )
+
+  tab = open_with([license], [Course { ..payroll, hours: 10 }, rules, conference])
+  if license == cpa {
+    expect remaining(tab) == ["Complete"]
+    expect self_study_line(tab)
+      == "Self-study cap: 10 of 10 h used, 4 h not counted, 4 h counted out of date order"
+  } else {
+    expect not tab.has_text(css("#licenses"), "out of date order")
+  }
+
+  expect csv_of(tab, name) == [
+    "2026-03-01,Payroll,,Self-study,Any subject,6.00,6.00,",
+    "2026-03-01,Payroll,,Self-study,Over a cap,4.00,0.00,",
+    "2026-08-01,Rules,,Self-study,Ethics,4.00,4.00,\"{note_for("4")}\"",
+    "2026-10-01,Conference,,In person,Any subject,30.00,30.00,",
+  ]
+  tab.click("Where the hours went for {name}")
+  tab.set_printing(each(false, true))
+  expect tab.texts(css("dialog tbody tr")) == [
+    "Payroll Mar 1, 2026 Self-study Any subject 6",
+    "Payroll Mar 1, 2026 Self-study Over a cap 4",
+    "Rules {note_for("4")} Aug 1, 2026 Self-study Ethics 4",
+    "Conference Oct 1, 2026 In person Any subject 30",
+  ]
+}
+
+test "the note has just the hours beyond date order, and goes when there are none" {
+  tab = open_with([cpa], [Course { ..payroll, hours: 8 }, Course { ..rules, hours: 6 }, conference])
+  expect self_study_line(tab)
+    == "Self-study cap: 10 of 10 h used, 4 h not counted, 2 h counted out of date order"
+  expect csv_of(tab, "CPA")[..4] == [
+    "2026-03-01,Payroll,,Self-study,Any subject,6.00,6.00,",
+    "2026-03-01,Payroll,,Self-study,Over a cap,2.00,0.00,",
+    "2026-08-01,Rules,,Self-study,Ethics,4.00,4.00,\"{note_for("2")}\"",
+    "2026-08-01,Rules,,Self-study,Over a cap,2.00,0.00,",
+  ]
+
+  tab.click("Edit Payroll")
+  tab.type("Credit hours", "6")
+  tab.click("Save")
+  expect self_study_line(tab) == "Self-study cap: 10 of 10 h used, 2 h not counted"
+  expect csv_of(tab, "CPA").all(line => line.ends_with(".00,"))
+  tab.click("Where the hours went for CPA")
+  expect tab.texts(css("dialog tbody .course")) == ["Payroll", "Rules", "Rules", "Conference"]
+}
