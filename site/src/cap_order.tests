@@ -301,3 +301,22 @@ test "the note has just the hours beyond date order, and goes when there are non
   tab.click("Where the hours went for CPA")
   expect tab.texts(css("dialog tbody .course")) == ["Payroll", "Rules", "Rules", "Conference"]
 }
+
+test "each cap's line has the sum of its own courses that count ahead" {
+  license = License { ..cpa, minimums: license_for(40, [("Ethics", 4), ("Tax", 3)]).minimums }
+  tab = open_with(
+    [license],
+    [
+      studied("Conduct", "2026-09-01", 2.5, ["Ethics"]),
+      studied("Basis", "2026-05-05", 12),
+      studied("Trusts", "2026-05-05", 3, ["Tax"]),
+      Course { ..taken("Briefing", "2026-02-02", 4.5), format: :webinar },
+      Course { ..taken("Independence", "2026-03-02", 1.5, ["Ethics"]), format: :webinar },
+    ],
+  )
+
+  expect tab.texts(css(".cap")) == [
+    "Webinar cap: 5 of 5 h used, 1 h not counted, 1 h counted out of date order",
+    "Self-study cap: 10 of 10 h used, 7.5 h not counted, 5.5 h counted out of date order",
+  ]
+}

@@ -1,6 +1,8 @@
 import ./allocate { allocate, worst_gap }
-import ./hours { Hours }
+import ./hours { Hours, in_hours }
+import ./report
 import ./samples { Topic, course_of, day, license_for }
+import ./standing { Standing }
 
 fn dated(
   month: Int,
@@ -152,4 +154,23 @@ test "a new course leaves no minimum emptier, unless it moves other hours over a
       for at in 0..license.minimums.size { expect after.missing(at) <= before.missing(at) }
     }
   }
+}
+
+test "a CSV says just where it counts more than an auditor would, and how much" (
+  rules: TinyLicense,
+  log: [TinyCourse; 6],
+) {
+  license = rules.license()
+  courses = List.filled_by(6, at => Course { ..log[at].course(), id: "{at}", title: "Lesson {at}" })
+  (counts, usual) = (counts_of(license, courses), audited(license, courses))
+  lines = report.to_csv(Standing(license, courses)).lines()
+  for at, course in courses {
+    ahead = counts[at] - usual[at]
+    note = "{in_hours(ahead)} count ahead of earlier courses under this cap, to fill a minimum."
+    for row, line in lines.filter(it => it.contains(course.title)) {
+      expect line.ends_with(if row == 0 and ahead > 0 { ",\"{note}\"" } else { "," })
+    }
+  }
+
+  expect lines.any(line => line.contains("count ahead")) == (counts != usual)
 }
