@@ -106,12 +106,11 @@ These are only tested:
 
 ## How a cap is filled
 
-**A question for the owner:** should date order win even where it would cost her a minimum? For now it doesn't. Say that she's complete, her only Ethics is 4 h of self-study in August, and the cap is 10 h. Then she logs 10 h of other self-study from March. By date alone she'd be 4 h short, and the spec says that logging a course never makes a shortfall larger. So August's 4 h still count, and 4 h of March are over the cap, which an auditor who reads by date may ask about.
-
-Two rules always hold:
+Three rules always hold:
 
 - If your courses were all finished on different days, the order that you logged them in never changes which hours are over a cap.
 - A cycle's report lists each hour once, and adds up to its card.
+- Wherever a cap isn't filled by date alone, the report says which course counts ahead, and by how much.
 
 The order:
 
@@ -120,6 +119,12 @@ The order:
 - **The one exception** is where that would leave more hours missing from the minimums, since hours go where they fill the most need. A later course then keeps just the hours that the minimums can't get from any other, and the latest hours that they can spare go over the cap instead. If either of two courses would do, even under different caps, the earlier counts.
 - The hours that count are given their subjects in the order that they were logged, so a cycle with nothing over a cap doesn't depend on its courses' dates.
 - A course's preview names each other course whose hours it would move over a cap, in any cycle, with how many.
+
+Hours that count ahead:
+
+- A course's hours count ahead by as much as its counted hours exceed those that date order alone would give it. Say that the cap is 10 h, and you have 10 h of self-study from March and your only 4 h of Ethics, also self-study, from August. August's 4 h count ahead, and 4 h of March are over the cap.
+- In any cycle's report, that course's first row has a note, on screen, in print and in the CSV's last column, "Note". If you sort the table another way, the note stays on that row.
+- The current cycle's card adds their sum to that cap's line, as "4 h counted out of date order".
 
 ## Kept cycles and carry-over
 
@@ -162,7 +167,6 @@ Carry-over:
 - A saved course that's dated in the future still counts, under a warning, since it may be the clock that's wrong.
 - A saved kept cycle whose deadline hasn't passed is treated as ended, under a warning, for the same reason.
 - A version of the page from before cycles were kept drops them if it saves. Reload any tab that was open before the update.
-- The report doesn't point out a course that counts ahead of an earlier one for a minimum's sake.
 - An earlier course may take a full cap's room from one minimum for another, so that one that was met is short again. The shortfall is no larger.
 - A subject's capitals and spaces stay as they were first saved.
 

@@ -75,9 +75,9 @@ test "the report is the same in either order of logging, and from an old backup"
   tab = open_and_log(log, licenses: if log.is_empty() { [] } else { [cpa] })
   if log.is_empty() { visits.choose_backup(tab, old_backup) }
   expect csv_of(tab, "CPA") == [
-    "2026-03-01,Payroll,,Self-study,Any subject,6.00,6.00",
-    "2026-06-01,Leases,,Self-study,Any subject,4.00,4.00",
-    "2026-06-01,Leases,,Self-study,Over a cap,4.00,0.00",
+    "2026-03-01,Payroll,,Self-study,Any subject,6.00,6.00,",
+    "2026-06-01,Leases,,Self-study,Any subject,4.00,4.00,",
+    "2026-06-01,Leases,,Self-study,Over a cap,4.00,0.00,",
   ]
 }
 
@@ -234,8 +234,8 @@ test "a cap is filled from 600 courses that were logged newest first" {
   tab = open_with([cpa], log.reversed())
   counted = csv_of(tab, "CPA").filter(line => not line.contains("Over a cap"))
   expect counted.size == 50 and remaining(tab) == ["30 h to go"]
-  expect counted[29] == "2026-01-16,Lesson 28,,Self-study,Any subject,0.20,0.20"
-  expect counted[49] == "2026-09-18,Lesson 518,,Self-study,Ethics,0.20,0.20"
+  expect counted[29] == "2026-01-16,Lesson 28,,Self-study,Any subject,0.20,0.20,"
+  expect counted[49] == "2026-09-18,Lesson 518,,Self-study,Ethics,0.20,0.20,\"{note_for("0.2")}\""
   fill_in(tab, studied("Payroll", "2026-01-01", 0.3))
   expect tab.texts(css("form mark"))
     == ["Moves 0.1 h of “Lesson 29” over a cap.", "Moves 0.2 h of “Lesson 28” over a cap."]

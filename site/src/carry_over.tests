@@ -138,7 +138,7 @@ test "they go with a cycle that's removed, and come back with Undo" {
 
 test "the new cycle's table, diagram and CSV have one entry for them" {
   tab = open_next_cpa()
-  expect csv_of(tab, "CPA") == ["2025-01-01 to 2026-12-31,Carried over,,,Any subject,12.00,12.00"]
+  expect csv_of(tab, "CPA") == ["2025-01-01 to 2026-12-31,Carried over,,,Any subject,12.00,12.00,"]
   tab.click("Where the hours went for CPA")
   tab.set_printing(each(false, true))
   expect tab.texts(css("dialog hgroup p")) == ["12 h counted from Jan 1, 2027 to Dec 31, 2028"]
@@ -152,9 +152,9 @@ test "a kept cycle's report lists what came in ahead of its courses, and says wh
   tab = open_examiner()
   name = "Examiner, Jan 1, 2026 to Dec 31, 2026"
   expect csv_of(tab, name) == [
-    "2025-01-01 to 2025-12-31,Carried over,,,Any subject,10.00,10.00",
-    "2026-05-05,Flags,,In person,Fraud,10.00,10.00",
-    "2026-05-05,Flags,,In person,Any subject,4.00,4.00",
+    "2025-01-01 to 2025-12-31,Carried over,,,Any subject,10.00,10.00,",
+    "2026-05-05,Flags,,In person,Fraud,10.00,10.00,",
+    "2026-05-05,Flags,,In person,Any subject,4.00,4.00,",
   ]
   tab.click("Where the hours went for {name}")
   expect tab.texts(css("dialog hgroup p"))

@@ -4,7 +4,7 @@ import fields
 import time { Date }
 import ./checks
 import ./course { Course, Format }
-import ./hours { Figure }
+import ./hours { Figure, Hundredths, in_hours }
 import ./license { License }
 import ./names
 import ./rulebook
@@ -24,9 +24,16 @@ pub data Entry {
   use: Text,
   hours: Figure,
   counted: Figure,
+  // A course's first entry has all of its hours that count ahead of date order.
+  ahead: Hundredths = 0,
 }
 
 pub Entry is fields.Fields
+
+pub fn Entry.note(self) -> Text? {
+  if @ahead == 0 { return none }
+  "{in_hours(@ahead)} count ahead of earlier courses under this cap, to fill a minimum."
+}
 
 pub spec fn listed_for(entries: [Entry], course_id: Text) -> Int {
   entries.sum(entry => if entry.course_id == course_id { entry.hours.units } else { 0 })
@@ -137,17 +144,16 @@ fn course_entries(standing: Standing) -> List<Entry> {
   }
 
   var all = List<Entry>()
-  credits = standing.credits.sorted_by(it => it.course.taken_on)
-  for at, credit in credits {
-    invariant adds_up(all, standing.license, credits[..at])
+  for at, credit in standing.credits {
+    invariant adds_up(all, standing.license, standing.credits[..at])
     invariant every entry in all {
       any it in standing.credits { is_true_of(entry, it.course) }
     }
 
-    all.append(entries_of(standing.license, credit))
+    all.append(entries_of(standing.license, credit, standing.ahead(at)))
   }
 
-  all
+  all.sorted_by(entry => entry.date)
 }
 
 spec fn adds_up(entries: [Entry], license: License, credits: [Credit]) -> Bool {
@@ -164,7 +170,7 @@ spec fn adds_up(entries: [Entry], license: License, credits: [Credit]) -> Bool {
     }
 }
 
-fn entries_of(license: License, credit: Credit) -> List<Entry> {
+fn entries_of(license: License, credit: Credit, ahead: Hundredths) -> List<Entry> {
   proved require rulebook.counts_once(license, credit)
   claim every entry in result { is_true_of(entry, credit.course) }
   claim adds_up(result, license, [credit])
@@ -194,6 +200,7 @@ fn entries_of(license: License, credit: Credit) -> List<Entry> {
       use: share.use.label(),
       hours: Figure.units(share.hours),
       counted: Figure.units(if share.use is :over_cap { 0 } else { share.hours }),
+      ahead: if at == 0 { ahead } else { 0 },
     })
   }
 
@@ -205,7 +212,9 @@ fn entries_of(license: License, credit: Credit) -> List<Entry> {
 
 pub fn to_csv(standing: Standing) -> Text {
   var sheet = csv.Writer.for_people(',')
-  sheet.write_row(["Finished", "Course", "Sponsor", "Format", "Counts as", "Hours", "Counted"])
+  sheet.write_row([
+    "Finished", "Course", "Sponsor", "Format", "Counts as", "Hours", "Counted", "Note",
+  ])
   for it in entries(standing) {
     sheet.write_row([
       if it.since is some(since) { "{since} to {it.date}" } else { "{it.date}" },
@@ -215,6 +224,7 @@ pub fn to_csv(standing: Standing) -> Text {
       it.use,
       "{it.hours}",
       "{it.counted}",
+      it.note() else "",
     ])
   }
 

@@ -7,10 +7,10 @@ test "the CSV lists the oldest course first, and keeps an awkward title in its c
   standing = Standing(license_for(9, [("Ethics", 1)], [(:webinar, 2)]), [newer, refused, older])
   expect to_csv(standing).starts_with("\u{feff}")
   expect to_csv(standing).lines() == [
-    "Finished,Course,Sponsor,Format,Counts as,Hours,Counted",
-    `"2027-01-01","'=1+1","Lee, Wu","In person","Any subject","1.00","1.00"`,
-    `2027-01-04,"Say ""No"", Politely",,Webinar,Ethics,1.00,1.00`,
-    `2027-01-04,"Say ""No"", Politely",,Webinar,Any subject,1.00,1.00`,
-    `2027-01-04,"Say ""No"", Politely",,Webinar,Over a cap,0.25,0.00`,
+    "Finished,Course,Sponsor,Format,Counts as,Hours,Counted,Note",
+    `"2027-01-01","'=1+1","Lee, Wu","In person","Any subject","1.00","1.00",""`,
+    `2027-01-04,"Say ""No"", Politely",,Webinar,Ethics,1.00,1.00,`,
+    `2027-01-04,"Say ""No"", Politely",,Webinar,Any subject,1.00,1.00,`,
+    `2027-01-04,"Say ""No"", Politely",,Webinar,Over a cap,0.25,0.00,`,
   ]
 }

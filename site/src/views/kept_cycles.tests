@@ -37,8 +37,8 @@ test "one card lists the kept cycles, newest first, and only the current one is 
 
 test "each cycle has its own report, printout and CSV" {
   tab = open_three_cycles()
-  expect csv_of(tab, "CPA") == ["2027-01-01,Basis,,In person,Any subject,2.00,2.00"]
-  expect csv_of(tab, "CPA, {in_2025}") == ["2025-12-31,Leases,,In person,Any subject,12.00,12.00"]
+  expect csv_of(tab, "CPA") == ["2027-01-01,Basis,,In person,Any subject,2.00,2.00,"]
+  expect csv_of(tab, "CPA, {in_2025}") == ["2025-12-31,Leases,,In person,Any subject,12.00,12.00,"]
   expect tab.downloads().map(it => it.name) == ["CPA.csv", "CPA 2025-01-01 to 2025-12-31.csv"]
   tab.click("Where the hours went for CPA, {in_2026}")
   tab.set_printing(each(false, true))
@@ -58,7 +58,7 @@ test "the ended cycle is kept on its own terms, after a reload or a restore too"
   set_time_limit(120s)
   tab = open_ended_cpa()
   csv = csv_of(tab, "CPA")
-  expect csv.has("2026-06-01,Reading,,Self-study,Over a cap,10.00,0.00")
+  expect csv.has("2026-06-01,Reading,,Self-study,Over a cap,10.00,0.00,")
   tab.click("Start next cycle of CPA")
   expect tab.texts(css("dialog h2")) == ["Next cycle"]
   expect tab.texts(css("dialog footer button")) == ["Cancel", "Save"]

@@ -4,6 +4,7 @@ header { flex-wrap: nowrap; align-items: start; overflow-wrap: anywhere }
 
 .course { display: grid; overflow-wrap: anywhere }
 .course small { color: var(--muted-foreground); font-weight: 400 }
+.course .note { color: var(--foreground); font-style: italic }
 
 @media print {
   button { display: none }

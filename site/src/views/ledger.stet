@@ -95,6 +95,7 @@ view Entries(standing: Standing) {
       match field {
         "title" => <div class="course">
           <span>{entry.title}</span><small>{entry.sponsor}</small>
+          if entry.note() is some(note) { <small class="note">{note}</small> }
         </div>
         "date" => {
           if entry.since is some(since) { "{locale.date(since)} to " <br/> }

@@ -37,10 +37,10 @@ test "the table and its CSV account for every hour" {
   expect tab.texts(css("dialog tbody tr > :nth-child(5)")) == ["3", "2", "4", "2"]
   tab.click("Download CSV")
   expect tab.downloads()[0].text().lines()[1..] == [
-    "2027-01-04,Reading,,Self-study,Any subject,3.00,3.00",
-    "2027-01-04,Reading,,Self-study,Over a cap,2.00,0.00",
-    "2027-01-04,Summit,Guild,In person,Ethics,4.00,4.00",
-    "2027-01-04,Summit,Guild,In person,Tax,2.00,2.00",
+    "2027-01-04,Reading,,Self-study,Any subject,3.00,3.00,",
+    "2027-01-04,Reading,,Self-study,Over a cap,2.00,0.00,",
+    "2027-01-04,Summit,Guild,In person,Ethics,4.00,4.00,",
+    "2027-01-04,Summit,Guild,In person,Tax,2.00,2.00,",
   ]
 }
 

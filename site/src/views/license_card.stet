@@ -41,7 +41,7 @@ pub view LicenseCard(standing: Standing, months: [Month], children: view()) {
           "{in_hours(standing.carried)} carried in from the last cycle"
         </p>
       }
-      for cap in standing.caps { <Cap use={cap}/> }
+      for cap in standing.caps { <Cap use={cap} ahead={standing.ahead_as(cap.format)}/> }
       if standing.shortfall > 0 and state.today <= license.due_on {
         <OwnPace standing={standing} months={months}/>
       }
@@ -94,12 +94,13 @@ fn percent(part: Hundredths, whole: Hundredths) -> Int {
   if whole == 0 { 100 } else { part * 100 / whole }
 }
 
-view Cap(use: CapUse) {
+view Cap(use: CapUse, ahead: Hundredths) {
   <p class="cap">
     <Icon name={icons.arrow_up_to_line}/>
     <span>
       "{use.format.label} cap: {figure(use.used)} of {in_hours(use.cap)} used"
       if use.over > 0 { ", " <b>"{in_hours(use.over)} not counted"</b> }
+      if ahead > 0 { ", " <b>"{in_hours(ahead)} counted out of date order"</b> }
     </span>
   </p>
 }
