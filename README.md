@@ -38,6 +38,8 @@ The order in which a cap is filled ([cap_promises.stet](site/src/rules/cap_promi
 - **A cap is filled by date, unless that would leave more hours missing from the minimums.** In that case the page counts differently from an auditor who reads by date, and may say "Complete" where the auditor wouldn't.
 - **Even then, it counts the earliest hours that fill as much need.** A later course's hours go ahead of an earlier one's, under the same cap, only if they count toward a minimum.
 - **The order of logging doesn't change which hours are over a cap,** if your courses were all finished on different days.
+- **A course is said to count ahead by just as much as it has beyond that auditor's count.** If any course's count differs from the auditor's, one under that cap counts ahead.
+- **Hours that count ahead are under a minimum,** as their note says.
 
 Between cycles ([history.stet](site/src/rules/history.stet), [carry_promises.stet](site/src/rules/carry_promises.stet)), for a license that passes the checks:
 
@@ -51,6 +53,7 @@ The card and the audit report ([standing.stet](site/src/rules/standing.stet), [r
 - **The hours left in a card's rows add up to its shortfall,** "Any subject" included. A cap's "used" is the smaller of the cap and the hours taken, and its "not counted" is the rest.
 - **The report lists each hour of the license's courses once,** with its course's title, date, sponsor and format. Any hours carried in are one more entry, with their cycle's dates.
 - **The report's counted hours add up to the card's:** in all, for each cap and, if the license passes the checks, for each minimum.
+- **The report notes each course that counts ahead, with its hours,** and the notes add up to the card's figure for each cap. Their words, and that each is on its course's first row, are only tested.
 
 The plan (`Logbook.plan`, in the terms of [planbook.stet](site/src/rules/planbook.stet)). A month is free for a license if it isn't busy, and its first day (today, for this month) is in the license's current cycle.
 

@@ -4,8 +4,8 @@ import ./course { Course }
 import ./history { History }
 import ./license { License }
 import ./rulebook {
-  comes_before, counted, counted_as, courses_of, fills_caps_by_date, is_allowed, is_best,
-  is_eligible, is_peer, is_rival, only_caps_hold_back, unmet,
+  ahead, is_earlier_under_cap, comes_before, counted, counted_as, courses_of, fills_caps_by_date,
+  is_allowed, is_best, is_eligible, is_peer, is_rival, only_caps_hold_back, unmet,
 }
 import ./standing { Standing }
 import ./tally { Credit }
@@ -73,6 +73,61 @@ pub proof fn only_a_minimum_goes_first(standing: Standing, at: Int, later: Int) 
     prove courses_of(peer) == courses_of(credits)
 
     peer_has_more_of_the_latest(standing.license, credits, peer, later)
+  }
+}
+
+// A course is said to count ahead by just as much as it has beyond the auditor's count.
+pub proof fn what_counts_ahead_is_beyond_an_audit(standing: Standing, audit: [Credit]) {
+  spec license = standing.license
+  spec credits = standing.credits
+
+  require is_allowed(license, audit), only_caps_hold_back(license, audit)
+  require courses_of(audit) == courses_of(credits), is_strictly_by_date(audit)
+
+  claim every at, credit in credits {
+    ahead(license, credits, at) == max(counted(credit) - counted(audit[at]), 0)
+  } by {
+    cap_around(license, credits, audit, at, credits.size)
+    prove counted(audit[at]) == 0 or are_earlier_whole(audit, at)
+    prove counted(audit[at]) == credit.course.hours.units or are_later_over(audit, at)
+  }
+}
+
+// The harm to avoid is a difference from the auditor's count that nothing explains.
+pub proof fn no_cap_is_out_of_order_unnoted(standing: Standing, audit: [Credit], at: Int) {
+  spec license = standing.license
+  spec credits = standing.credits
+
+  require is_allowed(license, audit), only_caps_hold_back(license, audit)
+  require courses_of(audit) == courses_of(credits), is_strictly_by_date(audit)
+  require 0 <= at < credits.size, counted(credits[at]) != counted(audit[at])
+
+  claim any other, credit in credits {
+    credit.course.format == credits[at].course.format and ahead(license, credits, other) > 0
+  }
+
+  what_counts_ahead_is_beyond_an_audit(standing, audit)
+  one_has_more(license, credits, audit, at, credits[at].course.format)
+}
+
+// Hours that count ahead do fill a minimum, as their note says.
+pub proof fn what_counts_ahead_fills_a_minimum(standing: Standing, at: Int) {
+  spec credits = standing.credits
+
+  require 0 <= at < credits.size
+
+  claim ahead(standing.license, credits, at) <= credits[at].placed.sum()
+
+  if credits[at].elective > 0 {
+    prove every earlier, it in credits {
+      if is_earlier_under_cap(credits, earlier, at) { counted(it) == it.course.hours.units }
+    } by {
+      if is_earlier_under_cap(credits, earlier, at) {
+        only_a_minimum_goes_first(standing, earlier, at)
+      }
+    }
+
+    cap_around(standing.license, credits, credits, at, credits.size)
   }
 }
 

@@ -9,7 +9,7 @@ import ./license { License }
 import ./names
 import ./rulebook
 import ./shares { hours_for }
-import ./standing { Standing }
+import ./standing { Standing, ahead_among }
 import ./tally { Credit }
 
 pub data Entry {
@@ -47,6 +47,10 @@ pub spec fn counted_as(entries: [Entry], format: Format) -> Int {
   entries.sum(entry => if entry.format == format.label { entry.counted.units } else { 0 })
 }
 
+spec fn noted_as(entries: [Entry], format: Format) -> Int {
+  entries.sum(entry => if entry.format == format.label { entry.ahead } else { 0 })
+}
+
 pub spec fn counted_under(entries: [Entry], subject: Text) -> Int {
   entries.sum(entry => if entry.use == subject { entry.counted.units } else { 0 })
 }
@@ -68,6 +72,20 @@ pub spec fn is_true_of(entry: Entry, course: Course) -> Bool {
     } else {
       entry.counted == entry.hours
         and (entry.use == "Any subject" or course.subjects.has(entry.use))
+    }
+}
+
+// Of the first `size` courses, those that count ahead are noted, and nothing else is.
+spec fn notes_what_is_ahead(entries: [Entry], standing: Standing, size: Int) -> Bool {
+  (every entry in entries { entry.ahead >= 0 })
+    and (every at in 0..size {
+      ahead = rulebook.ahead(standing.license, standing.credits, at)
+      ahead == 0 or any entry in entries {
+        entry.course_id == standing.credits[at].course.id and entry.ahead == ahead
+      }
+    })
+    and every format: Format {
+      noted_as(entries, format) == ahead_among(standing, format, size)
     }
 }
 
@@ -98,6 +116,9 @@ pub fn entries(standing: Standing) -> List<Entry> {
   claim result.sum(entry => entry.counted.units) == standing.counted
   claim every use in standing.caps { counted_as(result, use.format) == use.used }
   claim every format, cap in standing.license.caps { counted_as(result, format) <= cap.units }
+
+  // Each course that counts ahead has a note of how much, and the notes add up to the card's.
+  claim notes_what_is_ahead(result, standing, standing.credits.size)
 
   // Each subject has the hours that the card says it has earned.
   claim if checks.has_valid_terms(standing.license.current()) {
@@ -139,6 +160,7 @@ fn carried_entries(standing: Standing) -> List<Entry> {
 
 fn course_entries(standing: Standing) -> List<Entry> {
   claim adds_up(result, standing.license, standing.credits)
+  claim notes_what_is_ahead(result, standing, standing.credits.size)
   claim every entry in result {
     any credit in standing.credits { is_true_of(entry, credit.course) }
   }
@@ -146,6 +168,7 @@ fn course_entries(standing: Standing) -> List<Entry> {
   var all = List<Entry>()
   for at, credit in standing.credits {
     invariant adds_up(all, standing.license, standing.credits[..at])
+    invariant notes_what_is_ahead(all, standing, at)
     invariant every entry in all {
       any it in standing.credits { is_true_of(entry, it.course) }
     }
@@ -171,14 +194,23 @@ spec fn adds_up(entries: [Entry], license: License, credits: [Credit]) -> Bool {
 }
 
 fn entries_of(license: License, credit: Credit, ahead: Hundredths) -> List<Entry> {
-  proved require rulebook.counts_once(license, credit)
+  proved require rulebook.counts_once(license, credit), 0 <= ahead <= credit.course.hours.units
   claim every entry in result { is_true_of(entry, credit.course) }
   claim adds_up(result, license, [credit])
+  claim every at, entry in result {
+    entry.ahead == if at == 0 { ahead } else { 0 }
+  }
+
+  claim ahead == 0 or result.size > 0
+  claim every format: Format {
+    noted_as(result, format) == if credit.course.format == format { ahead } else { 0 }
+  }
 
   course = credit.course
   var all = List<Entry>()
   parts = shares.shares(license, credit)
   for at, share in parts {
+    invariant all.sum(entry => entry.ahead) == if at == 0 { 0 } else { ahead }
     invariant all.sum(entry => entry.hours.units) == parts[..at].sum(it => it.hours)
     invariant all.sum(entry => entry.counted.units)
       == parts[..at].sum(it => it.hours)
@@ -244,5 +276,9 @@ proof fn all_of_one_course(all: [Entry], course: Course) {
   claim every format: Format {
     counted_as(all, format)
       == if course.format == format { all.sum(entry => entry.counted.units) } else { 0 }
+  }
+
+  claim every format: Format {
+    noted_as(all, format) == if course.format == format { all.sum(entry => entry.ahead) } else { 0 }
   }
 }

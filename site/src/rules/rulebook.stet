@@ -143,3 +143,25 @@ pub spec fn fills_caps_by_date(license: License, credits: [Credit]) -> Bool {
     }
   }
 }
+
+pub spec fn is_earlier_under_cap(credits: [Credit], first: Int, second: Int) -> Bool {
+  credits[first].course.format == credits[second].course.format
+    and comes_before(courses_of(credits), first, second)
+}
+
+// The hours of a course's format that come before it, among the first `size` courses.
+pub spec fn taken_before(credits: [Credit], at: Int, size: Int) -> Int {
+  range_list(0, size).sum(other => if is_earlier_under_cap(credits, other, at) {
+    credits[other].course.hours.units
+  } else {
+    0
+  })
+}
+
+// A course counts ahead by as much as its counted hours exceed those that date order would give it.
+pub spec fn ahead(license: License, credits: [Credit], at: Int) -> Int {
+  course = credits[at].course
+  cap = license.caps.get(course.format) else return 0
+  by_date = min(course.hours.units, max(cap.units - taken_before(credits, at, credits.size), 0))
+  max(counted(credits[at]) - by_date, 0)
+}

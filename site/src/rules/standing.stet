@@ -143,33 +143,38 @@ pub fn Standing.electives(self) -> Progress {
 // How many more of a course's hours count than date order alone would give it.
 pub fn Standing.ahead(self, at: Int) -> Hundredths {
   require 0 <= at < @credits.size
+  claim result == rulebook.ahead(@license, @credits, at)
 
   credit = @credits[at]
   cap = @license.caps.get(credit.course.format) else return 0
 
   // This spares a look at the whole cycle for each course that's all over its cap.
   if credit.counted() == 0 { return 0 }
-  room = max(cap.units - taken_before(@credits, at), 0)
-  max(credit.counted() - room, 0)
+  Course { format, taken_on, .. } = credit.course
+  var taken = 0
+  for other, it in @credits {
+    invariant taken == rulebook.taken_before(@credits, at, other)
+
+    if it.course.format == format and (it.course.taken_on, other) < (taken_on, at) {
+      taken += it.course.hours.units
+    }
+  }
+
+  max(credit.counted() - max(cap.units - taken, 0), 0)
 }
 
-// The hours of its format that were finished before a course, or logged before it on its day.
-fn taken_before(credits: [Credit], at: Int) -> Hundredths {
-  Course { format, taken_on, .. } = credits[at].course
-  credits[..at].sum(it => if it.course.taken_on <= taken_on { hours_as(it, format) } else { 0 })
-    + credits[at + 1..].sum(it => if it.course.taken_on < taken_on {
-      hours_as(it, format)
-    } else {
-      0
-    })
-}
-
-fn hours_as(credit: Credit, format: Format) -> Hundredths {
-  if credit.course.format == format { credit.course.hours.units } else { 0 }
+pub spec fn ahead_among(standing: Standing, format: Format, size: Int) -> Int {
+  range_list(0, size).sum(at => if standing.credits[at].course.format == format {
+    rulebook.ahead(standing.license, standing.credits, at)
+  } else {
+    0
+  })
 }
 
 // The hours that count ahead under one cap.
 pub fn Standing.ahead_as(self, format: Format) -> Hundredths {
+  claim result == ahead_among(self, format, @credits.size)
+
   var sum = 0
   for at, credit in @credits {
     if credit.course.format == format { sum += @ahead(at) }

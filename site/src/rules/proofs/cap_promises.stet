@@ -122,3 +122,56 @@ proof fn peer_has_more_of_the_latest(
   require 0 <= last < credits.size, is_latest_difference(credits, peer, last, credits.size)
   claim counted(peer[last]) > counted(credits[last])
 }
+
+// `count` is a way to count the same courses. Among the first `size`, this compares what it has
+// under one course's cap with the hours that were taken before that course.
+proof fn cap_around(license: License, credits: [Credit], count: [Credit], at: Int, size: Int) {
+  require is_allowed(license, count), courses_of(count) == courses_of(credits)
+  require 0 <= at < credits.size, 0 <= size <= credits.size
+
+  spec so_far = rulebook.taken_before(credits, at, size)
+    + if at < size { counted(count[at]) } else { 0 }
+  spec used = counted_as(count[..size], credits[at].course.format)
+  claim if are_earlier_whole(count, at) { so_far <= used }
+  claim if are_later_over(count, at) { used <= so_far }
+
+  if size > 0 { cap_around(license, credits, count, at, size - 1) }
+}
+
+spec fn are_earlier_whole(credits: [Credit], at: Int) -> Bool {
+  every earlier, it in credits {
+    if is_earlier_under_cap(credits, earlier, at) { counted(it) == it.course.hours.units }
+  }
+}
+
+spec fn are_later_over(credits: [Credit], at: Int) -> Bool {
+  every later, it in credits {
+    if is_earlier_under_cap(credits, at, later) { counted(it) == 0 }
+  }
+}
+
+// Both fill the cap, so where one has less of a course, it has more of another.
+proof fn one_has_more(license: License, a: [Credit], b: [Credit], at: Int, format: course.Format) {
+  require is_allowed(license, a), only_caps_hold_back(license, a), courses_of(a) == courses_of(b)
+  require is_allowed(license, b), only_caps_hold_back(license, b)
+  require 0 <= at < a.size, format == a[at].course.format, counted(a[at]) != counted(b[at])
+  claim any other, it in a {
+    it.course.format == format and counted(it) > counted(b[other])
+  }
+
+  caps.held_back_fills_each_cap(license, a)
+  caps.held_back_fills_each_cap(license, b)
+  if every other, it in a {
+    it.course.format != format or counted(it) <= counted(b[other])
+  } {
+    optimality.sum_le_but_one(
+      a,
+      b,
+      it => if it.course.format == format { counted(it) } else { 0 },
+      it => if it.course.format == format { counted(it) } else { 0 },
+      at,
+      -1,
+    )
+    prove counted_as(a, format) < counted_as(b, format)
+  }
+}
