@@ -1,0 +1,49 @@
+// Undo puts a license back in its place, which decides the order of those that are due on one day.
+import test_tabs { BrowserTab, css }
+import ./rules/license { License }
+import ./rules/samples { day, license_due, license_for }
+import ./visits { open_with }
+
+with test_tabs, Clock = visits.noon_on_january_8()
+
+const cpa = license_due(40, "2027-12-31")
+const agent = license_due(40, "2027-12-31", "Agent")
+
+fn cards(tab: BrowserTab) -> List<Text> { tab.texts(css(".license h3")) }
+
+fn delete(tab: BrowserTab, name: Str) {
+  tab.click("Edit {name}")
+  tab.click("Delete")
+}
+
+fn undo(tab: BrowserTab, name: Str) {
+  at = tab.texts(css(".toast")).find_where(it => it.starts_with("Deleted {name}."))
+    else panic("its Undo is on offer")
+  tab.click(css(".toast:nth-child({at + 1}) button", text: "Undo"))
+}
+
+// The hours that are left this month, and those planned in all.
+fn planned(tab: BrowserTab) -> List<Text> { tab.texts(css(".summary dd:first-of-type"))[..2] }
+
+test "deleting a license and undoing that leaves the plan as it was, after a reload too" {
+  tab = open_with([License { ..agent, starts_on: day("2027-07-01") }, cpa])
+  expect planned(tab) == ["0 h", "40 h"] and cards(tab) == ["Agent", "CPA"]
+  delete(tab, "Agent")
+  tab.click("Undo")
+  expect planned(tab) == ["0 h", "40 h"] and cards(tab) == ["Agent", "CPA"]
+  tab.reload()
+  expect planned(tab) == ["0 h", "40 h"] and cards(tab) == ["Agent", "CPA"]
+}
+
+test "January keeps its subjects when two deletions are undone in either order" {
+  tab = open_with([
+    License { ..cpa, minimums: license_for(40, [("Ethics", 4)]).minimums },
+    License { ..agent, minimums: license_for(40, [("Taxes", 10)]).minimums },
+  ])
+
+  for name in ["CPA", "Agent"] { delete(tab, name) }
+  for name in each(["CPA", "Agent"], ["Agent", "CPA"]) { undo(tab, name) }
+
+  expect tab.texts(css(".month:first-child .details span")) == ["4 h Ethics", "1 h Taxes"]
+  expect cards(tab) == ["CPA", "Agent"]
+}
