@@ -1,7 +1,9 @@
 // Undo puts a license back in its place, which decides the order of those that are due on one day.
 import test_tabs { BrowserTab, css }
+import ./rules/course { Course }
 import ./rules/license { License }
-import ./rules/samples { day, license_due, license_for }
+import ./rules/logbook { Logbook }
+import ./rules/samples { day, license_due, license_for, taken }
 import ./visits { open_with }
 
 with test_tabs, Clock = visits.noon_on_january_8()
@@ -46,4 +48,44 @@ test "January keeps its subjects when two deletions are undone in either order" 
 
   expect tab.texts(css(".month:first-child .details span")) == ["4 h Ethics", "1 h Taxes"]
   expect cards(tab) == ["CPA", "Agent"]
+}
+
+fn stored_log(tab: BrowserTab) -> Logbook {
+  logbook.read(tab.stored(:unsent, "logbook") else "") else panic("it can be read")
+}
+
+// A backup may give a license and a course the same id, as these have.
+table Item | title: Str | id: Str {
+  cpa      | "CPA"      | "1"
+  agent    | "Agent"    | "2"
+  examiner | "Examiner" | "3"
+  leases   | "Leases"   | "3"
+  trusts   | "Trusts"   | "1"
+}
+
+test "any deletions, undone in any order, leave the page and its log as they were" (
+  turns: [Item; 6],
+) {
+  set_time_limit(120s)
+  tab = open_with(
+    Item.all[..3].map(it => License { ..cpa, id: it.id, name: it.title }),
+    Item.all[3..].map(it => Course { ..taken(it.title, "2026-05-05", 1), id: it.id }),
+  )
+
+  (screen, log) = (tab.screen(), stored_log(tab))
+
+  // An item's turn deletes it, or undoes that.
+  var gone = List<Item>()
+  for item in turns {
+    if gone.find(item) is some(at) {
+      undo(tab, gone.remove(at).title)
+    } else {
+      delete(tab, item.title)
+      gone.push(item)
+    }
+  }
+
+  for item in gone { undo(tab, item.title) }
+
+  expect stored_log(tab) == log and tab.screen() == screen
 }
