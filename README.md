@@ -78,6 +78,7 @@ The logbook ([logbook.stet](site/src/rules/logbook.stet), [checks.stet](site/src
 - **Removing a cycle leaves the others as they were,** and is refused if the license has changed since you opened it.
 - **No edit, deletion or Undo gives a sound log a fault,** a repeated id, or two spellings of one subject.
 - **Undo brings back a course if it passes the checks, and leaves the others as they were.** Whether it returns to its old place in the order of logging is only tested. That place decides which of one day's courses is over a cap.
+- **Undo brings back a license if it passes the checks and hasn't been saved again, and leaves the others as they were.** That it returns to its old place among them is only tested. That place decides the order of licenses with one deadline, on the cards and in the plan.
 - **Once a saved log or a backup is read, only the spelling of its subjects is changed,** so that each has just one. A log with a repeated id isn't opened. You're asked to correct a log exactly when something in it fails the checks.
 - **The course form never accepts a day that hasn't come.** Whether a course's day has come, or a kept cycle has ended, is judged by reading the clock as you press Save or Undo. That part assumes Stet's model of a page.
 - **Restore, Erase and the example replace your log only after you've said yes,** or after the page has read the stored log and found none of your own work in it. What counts as your own work is only tested. This proof assumes Stet's model of a page.
@@ -156,7 +157,7 @@ Carry-over:
 ## How the plan is made
 
 - A deadline's month gets a part share of that license's hours: the deadline's day, over the days in that month. Its other free months get a whole share. That includes this month, so that your target doesn't shift from day to day.
-- Each hour, and any last fraction of one, goes to the month that would then be least full for its share, and a tie to the earlier. Logged hours weigh on their month, and the nearest deadline comes first.
+- Each hour, and any last fraction of one, goes to the month that would then be least full for its share, and a tie to the earlier. Logged hours weigh on their month, and the nearest deadline comes first, or the license that was added first if there's a tie.
 - A card's pace gives a part month in days. If the plan has only that part for it, the card gives the shortfall and the deadline instead.
 - A free day is a day of the license's cycle, from today on, outside your busy months. The page warns you if a planned license lacks more than 8 h for each.
 - Until it starts, a cycle that starts mid-month is planned from the next month, though its earlier days are free days. If it has no others, it's left out of the plan, and its card and its warning give the hours and the first and last day to take them, with the year if it isn't this one.
@@ -166,6 +167,7 @@ Carry-over:
 
 - The plan errs toward enough, and isn't always the smallest, since one license never rearranges another's card. It may ask for 4 h of Ethics and 4 h of Taxes where 4 h of Ethics would do.
 - A cycle that starts mid-month is planned from the next month until it starts. So on Jan 8, one from Jan 15 to May 1 has all its hours in May, if February to April are busy.
+- Undo keeps the order of licenses and of courses only within one tab. If you delete in two tabs and undo in both, two may change places. That can change the plan, if they're licenses with one deadline, or which is over a cap, if they're courses of one day.
 - A refused form covers the repair screen. To keep what you typed, restore the log in another tab, and press Save again.
 - A saved course that's dated in the future still counts, under a warning, since it may be the clock that's wrong.
 - A saved kept cycle whose deadline hasn't passed is treated as ended, under a warning, for the same reason.
@@ -183,6 +185,7 @@ Carry-over:
 - A log that's damaged, or has a repeated id, can't be read. If it's the saved one, the page offers it as a download, and asks before replacing it. Until then Save, Delete, Undo and every other change is withdrawn, or refused with the reason. A refused form keeps what you typed. A log with no licenses or courses is replaced without a question, busy months and all.
 - Wherever titles, subjects or license names are compared, capitals and spaces at the ends make no difference, and a run of spaces counts as one. So does a no-break space or a tab.
 - A subject keeps the spelling that the log already has for it. In a backup with several, the first wins, and licenses come before courses, and a current cycle before its kept ones.
+- Undo puts a license or a course back in its place among the others, in whatever order you undo several deletions. Deleting a license and undoing it, with nothing else changed, leaves every card, report and month of the plan as it was.
 - Undo is refused, with the reason, if what it would bring back fails the checks, as when you've logged that course again.
 - An edit is refused if another tab has changed that license or course since you opened it. If that tab deleted it, it's saved anew, though removing or settling one of its cycles is refused.
 - Cancel drops a form's changes, while Escape and a reload ask first. A reload also asks if the browser had no room for the last save.

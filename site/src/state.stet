@@ -10,6 +10,7 @@ import ./rules/faults { faults_in }
 import ./rules/hours { Hours }
 import ./rules/license { Cycle, License }
 import ./rules/logbook { Logbook }
+import ./rules/places { Places }
 
 const log_key = "logbook"
 
@@ -21,8 +22,8 @@ live saved = storage.slot(log_key, Logbook(), from_text: logbook.read, area: :un
 var was_found_unreadable = false
 live other_tabs = storage.watch(log_key, on.outside_change: _ = catch_up())
 
-// For each deleted course whose Undo is on offer, the ids of those that were logged before it.
-var logged_before = Map<Text, Set<Text>>()
+var license_places = Places()
+var course_places = Places()
 
 // This is the date to draw. It may be a minute behind the clock, so a handler calls read_clock.
 pub var today = local_today()
@@ -85,7 +86,8 @@ pub fn replace_book(next: Logbook, seen: Text?) -> Bool {
   offer_license_back.stop()
   offer_cycle_back.stop()
   offer_course_back.stop()
-  @logged_before.clear()
+  @license_places = Places()
+  @course_places = Places()
   @saved.set(next)
 
   // The slot doesn't write its default over text that it can't read.
@@ -110,14 +112,22 @@ pub fn save_license(license: License, seen: License?) {
 }
 
 pub fn delete_license(id: Text) {
-  offer_license_back(change_book(it => it.delete_license(id)) else return)
+  (license, at) = change_book(it => it.delete_license(id)) else return
+  earlier = @license_places.hold(id, @book.licenses[..at].map(it => it.id))
+  offer_license_back(license, earlier)
 }
 
-action offer_license_back(license: License) {
+action offer_license_back(license: License, earlier: Set<Text>) {
   overlap if running
 
-  if await toasts.show_with_button("Deleted {license.name}.", "Undo") {
-    save_license(license, none) catch problem { refuse_undo(problem) }
+  is_wanted = await toasts.show_with_button("Deleted {license.name}.", "Undo")
+  @license_places.release(license.id)
+  if is_wanted {
+    change_book(
+      it => it.put_license_back(license, it.licenses.count(other => earlier.has(other.id)))
+    ) catch problem {
+      refuse_undo(problem)
+    }
   }
 }
 
@@ -144,14 +154,7 @@ pub fn save_course(course: Course, seen: Course?) {
 
 pub fn delete_course(id: Text) {
   (course, at) = change_book(it => it.delete_course(id)) else return
-
-  // Other courses may go or come back before its Undo, so its position alone wouldn't place it.
-  var earlier = Set.of(@book.courses[..at].map(it => it.id))
-  for deleted, before_that in @logged_before {
-    if not before_that.has(id) { earlier.add(deleted) }
-  }
-
-  @logged_before[id] = earlier
+  earlier = @course_places.hold(id, @book.courses[..at].map(it => it.id))
   offer_course_back(course, earlier)
 }
 
@@ -159,7 +162,7 @@ action offer_course_back(course: Course, earlier: Set<Text>) {
   overlap if running
 
   is_wanted = await toasts.show_with_button("Deleted {course.title}.", "Undo")
-  _ = @logged_before.swap_remove(course.id)
+  @course_places.release(course.id)
   if is_wanted {
     change_book(
       it => it.put_back(course, it.courses.count(other => earlier.has(other.id)))

@@ -20,6 +20,7 @@ const usual_subjects: List<Text> = [
 
 // Only this file can change a Logbook.
 pub type Logbook {
+  // In the order they were added, which decides ties between deadlines, for the cards and the plan.
   pub readonly licenses: List<License>,
   // In the order they were logged, which decides ties between subjects, and within a day for a cap.
   pub readonly courses: List<Course>,
@@ -261,10 +262,7 @@ pub fn Logbook.save_license(edit self, license: License, seen: License? = none) 
     fail out_of_date("license")
   }
 
-  var known = Spellings(@licenses, @courses)
-  saved = known.respell_license(license)
-  proof spellings.respelling_keeps_cycles_valid(saved, license)
-  checks.check_save(saved, @licenses)
+  saved = @checked(license)
   if @licenses.find_where(other => other.id == license.id) is some(at) {
     @licenses[at] = saved
   } else {
@@ -272,15 +270,48 @@ pub fn Logbook.save_license(edit self, license: License, seen: License? = none) 
   }
 }
 
-// Courses go on naming a deleted license that refused them, so that Undo brings all of it back.
-pub fn Logbook.delete_license(edit self, id: Str) -> License? {
-  claim result == (old @licenses).first_where(license => license.id == id)
+// The license with the log's spellings, if it passes the checks.
+fn Logbook.checked(self, license: License) -> License {
+  var known = Spellings(@licenses, @courses)
+  saved = known.respell_license(license)
+  proof spellings.respelling_keeps_cycles_valid(saved, license)
+  checks.check_save(saved, @licenses)
+  saved
+}
+
+// Returns the license and its position, for Undo. Courses go on naming a deleted license that
+// refused them, so that Undo brings all of it back.
+pub fn Logbook.delete_license(edit self, id: Str) -> (License, Size)? {
+  claim result?.0 == (old @licenses).first_where(license => license.id == id)
   claim identical(@licenses, (old @licenses).filter(license => license.id != id))
   claim identical(self, Logbook { ..old self, licenses: @licenses })
 
-  deleted = copy @licenses.first_where(license => license.id == id)
+  at = try @licenses.find_where(license => license.id == id)
+  deleted = copy @licenses[at]
   @licenses.retain(license => license.id != id)
-  deleted
+  (deleted, at)
+}
+
+// A deleted license returns to its old position, so that the cards and the plan are as they were.
+// It's refused if another tab has saved it meanwhile.
+pub fn Logbook.put_license_back(edit self, license: License, at: Size) {
+  spec is_gone = every other in old @licenses { other.id != license.id }
+  claim succeeds == (is_gone and checks.is_valid_license(license, old @licenses))
+  claim if succeeds {
+    @licenses.size == (old @licenses).size + 1
+      and is_respelled_license(@licenses[min(at, (old @licenses).size)], license)
+  } else {
+    identical(self, old self)
+  }
+
+  claim every index, other in old @licenses {
+    identical(@licenses[if succeeds and index >= at { index + 1 } else { index }], other)
+  }
+
+  claim identical(self, Logbook { ..old self, licenses: @licenses })
+
+  if @licenses.any(other => other.id == license.id) { fail out_of_date("license") }
+  @licenses.insert(min(at, @licenses.size), @checked(license))
 }
 
 // If the current cycle goes, the newest kept one takes its place. `seen` is the license as it was
