@@ -78,7 +78,8 @@ The logbook ([logbook.stet](site/src/rules/logbook.stet), [checks.stet](site/src
 - **Removing a cycle leaves the others as they were,** and is refused if the license has changed since you opened it.
 - **No edit, deletion or Undo gives a sound log a fault,** a repeated id, or two spellings of one subject.
 - **Undo brings back a course if it passes the checks, and leaves the others as they were.** Whether it returns to its old place in the order of logging is only tested. That place decides which of one day's courses is over a cap.
-- **Undo brings back a license if it passes the checks and hasn't been saved again, and leaves the others as they were.** That it returns to its old place among them is only tested. That place decides the order of licenses with one deadline, on the cards and in the plan.
+- **Undo brings back a license if it passes the checks and hasn't been saved again, and leaves the others as they were.**
+- **Deleting a license from a sound log, and putting it back at its old position, gives the very same log.** That position decides the order of licenses with one deadline, on the cards and in the plan. That the page finds it, after one deletion or several, is only tested.
 - **Once a saved log or a backup is read, only the spelling of its subjects is changed,** so that each has just one. A log with a repeated id isn't opened. You're asked to correct a log exactly when something in it fails the checks.
 - **The course form never accepts a day that hasn't come.** Whether a course's day has come, or a kept cycle has ended, is judged by reading the clock as you press Save or Undo. That part assumes Stet's model of a page.
 - **Restore, Erase and the example replace your log only after you've said yes,** or after the page has read the stored log and found none of your own work in it. What counts as your own work is only tested. This proof assumes Stet's model of a page.

@@ -272,8 +272,19 @@ pub fn Logbook.save_license(edit self, license: License, seen: License? = none) 
 
 // The license with the log's spellings, if it passes the checks.
 fn Logbook.checked(self, license: License) -> License {
+  claim succeeds == is_savable(license, @licenses)
+  claim if succeeds {
+    is_respelled_license(result, license) and is_savable(result, @licenses)
+  }
+
+  claim if succeeds and spellings.agree(@licenses, @courses) {
+    spellings.fits(result, @licenses, @courses)
+      and (identical(result, license) or not spellings.fits(license, @licenses, @courses))
+  }
+
   var known = Spellings(@licenses, @courses)
   saved = known.respell_license(license)
+  proof spellings.respelling_alike_changes_nothing(saved, license)
   proof spellings.respelling_keeps_cycles_valid(saved, license)
   checks.check_save(saved, @licenses)
   saved
@@ -284,6 +295,12 @@ fn Logbook.checked(self, license: License) -> License {
 pub fn Logbook.delete_license(edit self, id: Str) -> (License, Size)? {
   claim result?.0 == (old @licenses).first_where(license => license.id == id)
   claim identical(@licenses, (old @licenses).filter(license => license.id != id))
+  claim if result is some((license, at)) and has_unique_ids(old self) {
+    at < (old @licenses).size
+      and identical(license, (old @licenses)[at])
+      and identical(@licenses, (old @licenses).without(at))
+  }
+
   claim identical(self, Logbook { ..old self, licenses: @licenses })
 
   at = try @licenses.find_where(license => license.id == id)
@@ -302,6 +319,12 @@ pub fn Logbook.put_license_back(edit self, license: License, at: Size) {
       and is_respelled_license(@licenses[min(at, (old @licenses).size)], license)
   } else {
     identical(self, old self)
+  }
+
+  claim if succeeds
+      and spellings.agree(old @licenses, @courses)
+      and spellings.fits(license, old @licenses, @courses) {
+    identical(@licenses[min(at, (old @licenses).size)], license)
   }
 
   claim every index, other in old @licenses {

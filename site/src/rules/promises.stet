@@ -1,11 +1,13 @@
 // The specification's rules, stated of any license and log, and then of the logbook's histories,
 // which are what the page shows.
 import ./carry_promises { more_is_no_worse }
+import ./checks
 import ./course { Course }
 import ./history { History, is_best_in_each }
 import ./license { License }
 import ./logbook { Logbook }
 import ./rulebook { counts_once, courses_of, is_eligible, is_rival, is_within_caps, unmet }
+import ./spellings
 import ./standing { Standing, can_carry_in }
 import ./tally { Credit }
 
@@ -84,8 +86,8 @@ spec fn keeps_the_rules(standing: Standing, log: [Course]) -> Bool {
     and is_honest(license, taken, standing.carried, standing.shortfall)
 }
 
-// A claim can't call a method that edits, so this and the next make the calls themselves. They're
-// never run.
+// A claim can't call a method that edits, so this and the next two make the calls themselves.
+// They're never run.
 pub fn saving_a_new_course_grows_no_shortfall(book: Logbook, course: Course) -> ProofOnly<Bool> {
   require not book.courses.any(other => other.id == course.id)
   claim if succeeds { result }
@@ -117,6 +119,17 @@ pub fn the_preview_is_what_gets_saved(
   next.save_course(course, seen: seen)
   (preview, saved) = (book.history_with(license, course), History(license, next.courses))
   proof_only(identical(preview, saved))
+}
+
+// The cards, the reports and the plan all follow from the log, so they're as they were too.
+pub fn undo_brings_a_license_back(book: Logbook, id: Str) -> ProofOnly<Bool> {
+  proved require logbook.has_unique_ids(book), checks.all_pass(book.licenses, book.courses)
+  proved require spellings.agree(book.licenses, book.courses)
+  claim succeeds and result
+
+  var next = copy book
+  if next.delete_license(id) is some((license, at)) { next.put_license_back(license, at) }
+  proof_only(identical(next, book))
 }
 
 spec fn is_no_worse(before: History, after: History) -> Bool {

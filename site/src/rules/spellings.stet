@@ -25,6 +25,19 @@ pub spec fn agree(licenses: [License], courses: [Course]) -> Bool {
   }
 }
 
+// The license spells each of its subjects in one way, which is the log's if that has one.
+pub spec fn fits(license: License, licenses: [License], courses: [Course]) -> Bool {
+  every a: Text {
+    every b: Text {
+      if requires(license, a)
+          and (requires(license, b) or mentions(licenses, courses, b))
+          and is_same_name(a, b) {
+        a == b
+      }
+    }
+  }
+}
+
 // The first spelling of each subject that it has been shown.
 pub type Spellings { pub readonly known: List<Text> }
   claim every a in @known {
@@ -100,6 +113,10 @@ pub spec fn is_respelled_cycle(after: Cycle, before: Cycle) -> Bool {
 
 fn Spellings.respell_cycle(edit self, cycle: Cycle) -> Cycle {
   claim is_respelled_cycle(result, cycle)
+  claim every subject in @known {
+    (old @known).has(subject) or any it in cycle.minimums { it.subject == subject }
+  }
+
   claim every minimum in result.minimums { @known.has(minimum.subject) }
   claim every subject in old @known { @known.has(subject) }
 
@@ -122,6 +139,7 @@ pub spec fn is_respelled_license(after: License, before: License) -> Bool {
 
 pub fn Spellings.respell_license(edit self, license: License) -> License {
   claim is_respelled_license(result, license)
+  claim every subject in @known { (old @known).has(subject) or requires(license, subject) }
   claim every subject: Text {
     if requires(result, subject) { @known.has(subject) }
   }
@@ -149,4 +167,13 @@ pub proof fn respelling_keeps_cycles_valid(after: License, before: License) {
 proof fn respelling_keeps_terms_valid(after: Cycle, before: Cycle) {
   require is_respelled_cycle(after, before)
   claim checks.has_valid_terms(after) == checks.has_valid_terms(before)
+}
+
+pub proof fn respelling_alike_changes_nothing(after: License, before: License) {
+  require is_respelled_license(after, before)
+  claim identical(after, before) or any a: Text {
+    any b: Text {
+      requires(after, a) and requires(before, b) and is_same_name(a, b) and a != b
+    }
+  }
 }
