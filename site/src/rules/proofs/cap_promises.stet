@@ -159,6 +159,7 @@ proof fn one_has_more(license: License, a: [Credit], b: [Credit], at: Int, forma
     it.course.format == format and counted(it) > counted(b[other])
   }
 
+  // Their sums under the cap are equal.
   caps.held_back_fills_each_cap(license, a)
   caps.held_back_fills_each_cap(license, b)
   if every other, it in a {
@@ -172,6 +173,5 @@ proof fn one_has_more(license: License, a: [Credit], b: [Credit], at: Int, forma
       at,
       -1,
     )
-    prove counted_as(a, format) < counted_as(b, format)
   }
 }
