@@ -63,10 +63,10 @@ table Item | title: Str | id: Str {
   trusts   | "Trusts"   | "1"
 }
 
-test "any deletions, undone in any order, leave the page and its log as they were" (
-  turns: [Item; 6],
-) {
+// places.tests draws longer mixes, which are too slow to click through.
+test "deletions that are undone in any order leave the page and its log as they were" {
   set_time_limit(120s)
+  turns = [each(0..5), each(0..5), 0, 1, 2, 3, 4].map(at => Item.all[at])
   tab = open_with(
     Item.all[..3].map(it => License { ..cpa, id: it.id, name: it.title }),
     Item.all[3..].map(it => Course { ..taken(it.title, "2026-05-05", 1), id: it.id }),
