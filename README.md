@@ -81,7 +81,7 @@ The logbook ([logbook.stet](site/src/rules/logbook.stet), [checks.stet](site/src
 - **Undo brings back a license if it passes the checks and hasn't been saved again, and leaves the others as they were.**
 - **Deleting a license from a sound log, and putting it back at its old position, gives the very same log.** That position decides the order of licenses with one deadline, on the cards and in the plan. That the page finds it, after one deletion or several, is only tested.
 - **Once a saved log or a backup is read, only the spelling of its subjects is changed,** so that each has just one. A log with a repeated id isn't opened. You're asked to correct a log exactly when something in it fails the checks.
-- **The course form never accepts a day that hasn't come.** Whether a course's day has come, or a kept cycle has ended, is judged by reading the clock as you press Save or Undo. That part assumes Stet's model of a page.
+- **The course form never accepts a day that hasn't come.** Save reads the clock to judge whether a course's day has come, or a kept cycle has ended. That part assumes Stet's model of a page. That Undo reads it as you press, and not earlier, is only tested.
 - **Restore, Erase and the example replace your log only after you've said yes,** or after the page has read the stored log and found none of your own work in it. What counts as your own work is only tested. This proof assumes Stet's model of a page.
 
 ### Where the proofs stop
@@ -186,7 +186,7 @@ Carry-over:
 - A log that's damaged, or has a repeated id, can't be read. If it's the saved one, the page offers it as a download, and asks before replacing it. Until then Save, Delete, Undo and every other change is withdrawn, or refused with the reason. A refused form keeps what you typed. A log with no licenses or courses is replaced without a question, busy months and all.
 - Wherever titles, subjects or license names are compared, capitals and spaces at the ends make no difference, and a run of spaces counts as one. So does a no-break space or a tab.
 - A subject keeps the spelling that the log already has for it. In a backup with several, the first wins, and licenses come before courses, and a current cycle before its kept ones.
-- Undo puts a license or a course back in its place among the others, in whatever order you undo several deletions. Deleting a license and undoing it, with nothing else changed, leaves every card, report and month of the plan as it was.
+- Undo puts a license or a course back in its place among the others, in whatever order you undo several deletions. Deleting a license from a log with no faults and undoing it, with nothing else changed, leaves every card, report and month of the plan as it was.
 - Undo is refused, with the reason, if what it would bring back fails the checks, as when you've logged that course again.
 - An edit is refused if another tab has changed that license or course since you opened it. If that tab deleted it, it's saved anew, though removing or settling one of its cycles is refused.
 - Cancel drops a form's changes, while Escape and a reload ask first. A reload also asks if the browser had no room for the last save.
