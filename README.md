@@ -107,8 +107,6 @@ These are only tested:
 - Your work is stored, and a backup reads back whole. Each control changes just its own part of the log, and none changes a log that can't be read.
 - Undo brings back the right thing, two tabs keep each other's changes, and you're asked before unsaved work is lost. A log that changes while you're asked about replacing it is kept.
 
-[REVIEWS.md](REVIEWS.md) has the bugs that reviews have found.
-
 ## How a cap is filled
 
 Three rules always hold:
@@ -175,6 +173,13 @@ Carry-over:
 - A version of the page from before cycles were kept drops them if it saves. Reload any tab that was open before the update.
 - An earlier course may take a full cap's room from one minimum for another, so that one that was met is short again. The shortfall is no larger.
 - A subject's capitals and spaces stay as they were first saved.
+- "Erase everything" leaves a readable copy of a damaged log in the browser, if a backup was restored over it.
+- Deleting a license that has a fault can't be undone.
+- The plan can ask for more than a day holds, with no warning: on a month's last day, before a mid-month start, or for two licenses together.
+- After you delete the example by hand, your own license is still called an example.
+- The diagram cuts the start off a long title in capitals.
+- A diagram that just overruns its sheet can add a blank one.
+- A misspelled field in a backup is dropped without a word.
 
 ## What the brief left open
 
