@@ -3,9 +3,11 @@ import test_tabs { BrowserTab, css }
 import ./rules/course { Course }
 import ./rules/hours { Hours }
 import ./rules/license { Cycle, License }
-import ./rules/logbook
 import ./rules/samples { carrying, day, license_for, license_with, taken, year_of }
-import ./visits { csv_of, open_with, preview, refusal, remaining, subjects_of }
+import ./visits {
+  csv_of, delete, fill_in_course, open_with, preview, read_log, refusal, remaining, subjects_of,
+  undo,
+}
 
 with test_tabs, Clock = visits.noon_on_january_8()
 
@@ -22,21 +24,10 @@ const leases = studied("Leases", "2026-06-01", 8)
 const payroll = studied("Payroll", "2026-03-01", 6)
 const rules = studied("Rules", "2026-08-01", 4, ["Ethics"])
 
-fn fill_in(tab: BrowserTab, course: Course) {
-  tab.click("Log a course")
-  tab.type("Title", course.title)
-  tab.type("Finished on", "{course.taken_on}")
-  tab.type("Credit hours", "{course.hours}")
-  tab.type("Taken as", course.format.label)
-  for subject in course.subjects { tab.type("Could count as", "{subject},") }
-
-  tab.focus("Title")
-}
-
 fn open_and_log(courses: [Course], licenses: List<License> = [cpa]) -> BrowserTab {
   tab = open_with(licenses)
   for course in courses {
-    fill_in(tab, course)
+    fill_in_course(tab, course)
     tab.click("Save")
   }
 
@@ -56,7 +47,7 @@ const leases_split: List<Text> = [
 
 test "an old certificate moves a later course over the cap, as its preview said" {
   tab = open_and_log([leases])
-  fill_in(tab, payroll)
+  fill_in_course(tab, payroll)
   expect preview(tab) == ["32 → 30 h to go", "6 h any subject. Moves 4 h of “Leases” over a cap."]
   tab.click("Save")
   expect uses(tab) == leases_split and remaining(tab) == ["30 h to go"]
@@ -106,8 +97,7 @@ test "the cap follows a date that's changed" {
 
 test "the cap follows a deletion and its Undo" {
   tab = open_and_log([leases, payroll])
-  tab.click("Edit Payroll")
-  tab.click("Delete")
+  delete(tab, "Payroll")
   expect uses(tab) == ["Leases, CPA: 8 h any subject"] and remaining(tab) == ["32 h to go"]
   tab.click("Undo")
   expect uses(tab) == leases_split and remaining(tab) == ["30 h to go"]
@@ -138,7 +128,7 @@ test "a course that a license refused uses none of its cap" {
   terms = license_for(20, [], [(:self_study, 7)])
   agent = License { ..terms, id: "agent", name: "Agent", starts_on: cpa.starts_on }
   tab = open_and_log([leases], licenses: [cpa, agent])
-  fill_in(tab, payroll)
+  fill_in_course(tab, payroll)
   tab.click("Accepted by Agent")
   expect preview(tab)[2..] == ["No change", "Not counted."]
   tab.click("Save")
@@ -170,20 +160,20 @@ test "a kept cycle's cap is filled by date, and its spare hours carry" {
 test "the preview names each course that loses hours, with only those that it hadn't lost" {
   log = [studied("Audit", "2026-11-03", 1), studied("Basis", "2026-09-01", 5), leases]
   tab = open_with([cpa], log)
-  fill_in(tab, payroll)
+  fill_in_course(tab, payroll)
   expect tab.texts(css("form mark"))
     == ["Moves 4 h of “Leases” over a cap.", "Moves 2 h of “Basis” over a cap."]
 }
 
 test "an old certificate doesn't take the cap from the only course that meets a minimum" {
   tab = open_and_log([rules, taken("Update", "2026-09-01", 36)])
-  fill_in(tab, studied("Payroll", "2026-03-01", 10))
+  fill_in_course(tab, studied("Payroll", "2026-03-01", 10))
   expect preview(tab) == ["No change", "6 h any subject, 4 h over a cap."]
   tab.click("Save")
   expect remaining(tab) == ["Complete"] and uses(tab)[1] == "Rules, CPA: 4 h Ethics"
 
   // Once another course meets it, the cap is filled by date.
-  fill_in(tab, taken("Conduct", "2026-12-01", 4, ["Ethics"]))
+  fill_in_course(tab, taken("Conduct", "2026-12-01", 4, ["Ethics"]))
   expect tab.texts(css("form mark")) == ["Moves 4 h of “Rules” over a cap."]
   tab.click("Save")
   expect uses(tab)[2..] == ["Rules, CPA: 4 h over a cap", "Payroll, CPA: 10 h any subject"]
@@ -210,16 +200,14 @@ test "courses of one day keep their order, however their deletions are undone" {
   log: List<Course> = [taken("Update", "2026-01-05", 1), trusts, estates]
   tab = open_with([cpa], log)
   first = each(0..3)
-  for course in [log[first], log[(first + each(1, 2)) % 3]] {
-    tab.click("Edit {course.title}")
-    tab.click("Delete")
-  }
+  deleted = [log[first], log[(first + each(1, 2)) % 3]]
+  for course in deleted { delete(tab, course.title) }
 
-  tab.click(css(".toast:nth-child({each(1, 2)}) button", text: "Undo"))
+  undo(tab, deleted[each(0, 1)].title)
   tab.click("Undo")
 
   expect uses(tab).has("Estates, CPA: 3 h any subject, 4 h over a cap")
-  expect logbook.read(tab.stored(:unsent, "logbook") else "")?.courses == log
+  expect read_log(tab).courses == log
 }
 
 test "a cap is filled from 600 courses that were logged newest first" {
@@ -236,7 +224,7 @@ test "a cap is filled from 600 courses that were logged newest first" {
   expect counted.size == 50 and remaining(tab) == ["30 h to go"]
   expect counted[29] == "2026-01-16,Lesson 28,,Self-study,Any subject,0.20,0.20,"
   expect counted[49] == "2026-09-18,Lesson 518,,Self-study,Ethics,0.20,0.20,\"{note_for("0.2")}\""
-  fill_in(tab, studied("Payroll", "2026-01-01", 0.3))
+  fill_in_course(tab, studied("Payroll", "2026-01-01", 0.3))
   expect tab.texts(css("form mark"))
     == ["Moves 0.1 h of “Lesson 29” over a cap.", "Moves 0.2 h of “Lesson 28” over a cap."]
 }

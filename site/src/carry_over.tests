@@ -1,9 +1,10 @@
 // Carry-over, as she meets it on the page.
 import test_tabs { BrowserTab, css }
+import ./rules/course { Course }
 import ./rules/samples { carrying, license_with, taken, year_of }
 import ./visits {
-  csv_of, ended_dates, kept_cycles, open_next_cpa, open_with, preview, refusal, remaining,
-  remove_cycle, subjects_of, warnings,
+  csv_of, delete, ended_dates, fill_in_course, kept_cycles, open_next_cpa, open_with, preview,
+  refusal, remaining, remove_cycle, subjects_of, warnings,
 }
 
 with test_tabs, Clock = visits.noon_on_january_8()
@@ -13,14 +14,7 @@ fn carried(tab: BrowserTab) -> Text {
   tab.texts(css(".carried")).join("").replace(" carried in from the last cycle", "")
 }
 
-fn log_ethics(tab: BrowserTab, date: Str) {
-  tab.click("Log a course")
-  tab.type("Title", "Independence")
-  tab.type("Finished on", date)
-  tab.type("Credit hours", "1")
-  tab.type("Could count as", "Ethics,")
-  tab.focus("Title")
-}
+fn independence(date: Str) -> Course { taken("Independence", date, 1, ["Ethics"]) }
 
 test "spare hours lower the new cycle's shortfall, its pace and the plan, after a reload too" {
   tab = open_next_cpa()
@@ -46,7 +40,7 @@ test "nothing carries from a cycle that's short, until a late course completes i
   expect kept_cycles(tab) == [short] and warnings(tab).size == 1
   expect carried(tab) == "" and remaining(tab) == ["80 h to go"]
   is_in_time = each(true, false)
-  log_ethics(tab, if is_in_time { "2026-12-31" } else { "2027-01-01" })
+  fill_in_course(tab, independence(if is_in_time { "2026-12-31" } else { "2027-01-01" }))
   lines = preview(tab)
   tab.click("Save")
   if is_in_time {
@@ -69,8 +63,7 @@ test "nothing carries from a cycle that's only settled" {
   tab.click("Settled with the board for CPA, {ended_dates}")
   expect warnings(tab).is_empty() and remaining(tab) == ["80 h to go"]
   expect tab.texts(css(".kept b")) == ["1 h short"]
-  tab.click("Edit Conduct")
-  tab.click("Delete")
+  delete(tab, "Conduct")
   expect warnings(tab)
     == ["CPA ended 4 h short on Dec 31, 2026. Log any courses you left out, or ask its board."]
 }
@@ -89,8 +82,7 @@ test "hours carry once, never fill a minimum, and follow a course that's deleted
   expect kept_cycles(tab)[0] == "{dates}: Complete, 24 of 20 h counted, 10 h carried in"
   expect carried(tab) == "4 h" and remaining(tab) == ["16 h to go"]
   expect tab.is_visible("worth 59 h of credit")
-  tab.click("Edit Flags")
-  tab.click("Delete")
+  delete(tab, "Flags")
   expect kept_cycles(tab)[0]
     == "{dates}: 10 h short, 10 of 20 h counted, 10 h carried in, 10 h of Fraud missing"
   expect carried(tab) == "" and remaining(tab) == ["20 h to go"]
@@ -189,7 +181,7 @@ test "kept cycles, their forms and a preview of them fit a phone" {
   tab.click("Edit CPA")
   expect not tab.overflows_horizontally(css("dialog"))
   tab.click("Cancel")
-  log_ethics(tab, "2026-12-31")
+  fill_in_course(tab, independence("2026-12-31"))
   expect not tab.overflows_horizontally(css("dialog"))
   tab.click("Save")
   tab.click("Where the hours went for CPA")

@@ -1,9 +1,11 @@
 // Names that are typed differently, but are the same to her.
 import test_tabs { BrowserTab, css, open_tab, role }
 import ./rules/license { License }
-import ./rules/logbook
 import ./rules/samples { day, license_for, saved_log, taken }
-import ./visits { choose_backup, open_with, refusal, remaining, subjects_of, warnings }
+import ./visits {
+  choose_backup, fill_in_course, open_with, read_log, refusal, remaining, store_log, subjects_of,
+  warnings,
+}
 import ./rules/course { Course }
 
 with test_tabs, Clock = visits.noon_on_january_8()
@@ -16,26 +18,19 @@ const cpa = License {
 const tax_update = taken("Tax Update", "2026-05-05", 8)
 const already_logged = "You've already logged that course on that day."
 
-fn fill_in(tab: BrowserTab, title: Str, hours: Str) {
-  tab.click("Log a course")
-  tab.type("Title", title)
-  tab.type("Finished on", "2026-05-05")
-  tab.type("Credit hours", hours)
-}
-
 test "a doubled space makes no new title or subject, though a missing one does" {
   tab = open_with([cpa], [tax_update])
-  fill_in(tab, "Tax  Update", "8")
+  fill_in_course(tab, taken("Tax  Update", "2026-05-05", 8))
   expect refusal(tab) == already_logged and remaining(tab) == ["32 h to go"]
   tab.click("Cancel")
 
-  fill_in(tab, "Rules", "4")
+  fill_in_course(tab, taken("Rules", "2026-05-05", 4))
   tab.type("Could count as", "Professional  Ethics")
   tab.focus("Title")
   expect refusal(tab) == "" and remaining(tab) == ["28 h to go"]
   expect subjects_of(tab, "CPA")[0] == "Professional Ethics 4 of 4: Met"
 
-  fill_in(tab, "TaxUpdate", "8")
+  fill_in_course(tab, taken("TaxUpdate", "2026-05-05", 8))
   expect refusal(tab) == "" and remaining(tab) == ["20 h to go"]
 }
 
@@ -45,11 +40,11 @@ test "a backup or a saved log with such a repeat opens for correction, with both
   if each(true, false) {
     choose_backup(tab, saved_log([cpa], log))
   } else {
-    tab.store(:unsent, "logbook", saved_log([cpa], log))
+    store_log(tab, saved_log([cpa], log))
   }
 
   expect warnings(tab) == ["Course “Tax Update”: {already_logged} Correct"]
-  expect logbook.read(tab.stored(:unsent, "logbook") else "")?.courses == log
+  expect read_log(tab).courses == log
   tab.click(css(".correction button"))
   tab.click("Delete")
   expect remaining(tab) == ["32 h to go"]

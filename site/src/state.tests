@@ -1,20 +1,17 @@
 import json
 import test_tabs { BrowserTab, css, open_tab }
 import ./rules/samples { course_of, license_for, license_with, saved_log, year_of }
-import ./visits { click_if_shown, open_example, open_with, refusal, remaining }
+import ./visits {
+  click_each, click_if_shown, delete, open_example, open_with, refusal, remaining, start_course,
+  store_log, stored_log,
+}
 
 with test_tabs, Clock = visits.noon_on_january_8()
 
 const half_a_log = "half a log"
 
-fn fill_in_course(tab: BrowserTab, title: Str) {
-  tab.click("Log a course")
-  tab.type("Title", title)
-  tab.type("Credit hours", "2")
-}
-
 fn expect_half_a_log(tab: BrowserTab) {
-  expect tab.stored(:unsent, log_key) == half_a_log
+  expect stored_log(tab) == half_a_log
   click_if_shown(tab, "Cancel")
   tab.click("Download it as it is")
   expect tab.downloads().last()?.text() == half_a_log
@@ -22,8 +19,8 @@ fn expect_half_a_log(tab: BrowserTab) {
 
 test "a course form isn't saved over a log that has turned unreadable" {
   tab = open_with([license_for(10)])
-  fill_in_course(tab, "Leases")
-  tab.store(:unsent, log_key, half_a_log)
+  start_course(tab, "Leases", "2")
+  store_log(tab, half_a_log)
   expect refusal(tab).contains("can't be read")
   expect tab.value("Title") == "Leases" and tab.value("Credit hours") == "2"
   expect_half_a_log(tab)
@@ -33,17 +30,16 @@ test "a license form is refused while the log is unreadable, and saved once it's
   tab = open_with([license_for(10)])
   tab.click("Edit CPA")
   tab.type("Total hours", "40")
-  tab.store(:unsent, log_key, half_a_log)
-  expect refusal(tab).contains("can't be read") and tab.stored(:unsent, log_key) == half_a_log
-  tab.store(:unsent, log_key, saved_log([license_for(10)], [course_of(3)]))
+  store_log(tab, half_a_log)
+  expect refusal(tab).contains("can't be read") and stored_log(tab) == half_a_log
+  store_log(tab, saved_log([license_for(10)], [course_of(3)]))
   expect refusal(tab) == "" and remaining(tab) == ["37 h to go"]
 }
 
 test "Undo doesn't write over a log that has turned unreadable" {
   tab = open_with([license_for(10)], [Course { ..course_of(3), title: "Leases" }])
-  tab.click("Edit Leases")
-  tab.click("Delete")
-  tab.store(:unsent, log_key, half_a_log)
+  delete(tab, "Leases")
+  store_log(tab, half_a_log)
   tab.click("Undo")
   expect_half_a_log(tab)
 }
@@ -51,14 +47,14 @@ test "Undo doesn't write over a log that has turned unreadable" {
 test "the example can't be kept in place of a log that has turned unreadable" {
   tab = open_example()
   expect tab.is_visible("Keep it")
-  tab.store(:unsent, log_key, half_a_log)
+  store_log(tab, half_a_log)
   expect not tab.is_visible("Keep it")
   expect_half_a_log(tab)
 }
 
 test "keeping the example keeps a course that she added to it" {
   tab = open_example()
-  fill_in_course(tab, "My own course")
+  start_course(tab, "My own course", "2")
   tab.click("Save")
   tab.click("Keep it")
   expect tab.is_visible("My own course")
@@ -67,19 +63,19 @@ test "keeping the example keeps a course that she added to it" {
 }
 
 // Each way to change a part of the log. She presses `first`, and then `last` makes the change.
-table Writer     | first: Str                              | last: Str {
-  save_license   | "Edit CPA"                              | "Save"
-  delete_license | "Edit CPA"                              | "Delete license"
-  undo_license   | "Edit CPA;Delete license"               | "Undo"
-  correct_cycle  | "Edit CPA, Jan 1, 2026 to Dec 31, 2026" | "Save"
-  remove_cycle   | "Edit CPA"                              | "Remove this cycle"
-  undo_cycle     | "Edit CPA;Remove this cycle"            | "Undo"
-  settle         | ""                                      | "Settled with the board for CPA, Jan 1, 2026 to Dec 31, 2026"
-  save_course    | "Edit Leases"                           | "Save"
-  delete_course  | "Edit Leases"                           | "Delete"
-  undo_course    | "Edit Leases;Delete"                    | "Undo"
-  set_busy       | ""                                      | "July"
-  keep_example   | ""                                      | "Keep it"
+table Writer     | first: List<Text>                         | last: Str {
+  save_license   | ["Edit CPA"]                              | "Save"
+  delete_license | ["Edit CPA"]                              | "Delete license"
+  undo_license   | ["Edit CPA", "Delete license"]            | "Undo"
+  correct_cycle  | ["Edit CPA, Jan 1, 2026 to Dec 31, 2026"] | "Save"
+  remove_cycle   | ["Edit CPA"]                              | "Remove this cycle"
+  undo_cycle     | ["Edit CPA", "Remove this cycle"]         | "Undo"
+  settle         | []                                        | "Settled with the board for CPA, Jan 1, 2026 to Dec 31, 2026"
+  save_course    | ["Edit Leases"]                           | "Save"
+  delete_course  | ["Edit Leases"]                           | "Delete"
+  undo_course    | ["Edit Leases", "Delete"]                 | "Undo"
+  set_busy       | []                                        | "July"
+  keep_example   | []                                        | "Keep it"
 }
 
 // It began as the example, but all that's in it is now hers.
@@ -95,12 +91,10 @@ fn her_log() -> Logbook {
 
 fn open_ready_for(writer: Writer, was_full: Bool = false) -> BrowserTab {
   tab = open_tab("/")
-  tab.store(:unsent, log_key, json.encode(her_log()))
+  store_log(tab, json.encode(her_log()))
   tab.set_storage_full(was_full)
   if was_full { tab.click("June") }
-  for label in writer.first.split(';') {
-    if not label.is_empty() { tab.click(label) }
-  }
+  click_each(tab, writer.first)
 
   if writer is :save_license | :correct_cycle { tab.type("Total hours", "40") }
   if writer == :save_course { tab.type("Credit hours", "4") }
@@ -130,7 +124,7 @@ test "each change stores her log with just that part changed" {
 
   tab = open_ready_for(writer)
   tab.click(writer.last)
-  expect tab.stored(:unsent, log_key) == json.encode(log)
+  expect stored_log(tab) == json.encode(log)
 }
 
 test "each change to an unreadable log is withdrawn, or refused with the reason" {
@@ -138,10 +132,10 @@ test "each change to an unreadable log is withdrawn, or refused with the reason"
   writer = Writer.all[each(0..Writer.all.size)]
   tab = open_ready_for(writer, was_full: each(false, true))
   forms = tab.count(css("dialog form"))
-  tab.store(:unsent, log_key, half_a_log, is_heard: each(true, false))
+  store_log(tab, half_a_log, is_heard: each(true, false))
   if tab.is_visible(writer.last) {
     tab.click(writer.last)
-    expect tab.stored(:unsent, log_key) == half_a_log
+    expect stored_log(tab) == half_a_log
     expect tab.has_text(css("form .alert, .toast"), "can't be read")
   }
 
@@ -153,7 +147,7 @@ test "looking at the stored log before a change keeps the work that there was no
   tab = open_with([license_for(10)])
   tab.set_storage_full(true)
   for title in ["Leases", "Trusts"] {
-    fill_in_course(tab, title)
+    start_course(tab, title, "2")
     tab.click("Save")
   }
 

@@ -2,9 +2,8 @@
 import test_tabs { BrowserTab, css }
 import ./rules/course { Course }
 import ./rules/license { License }
-import ./rules/logbook { Logbook }
 import ./rules/samples { day, license_due, license_for, taken }
-import ./visits { open_with }
+import ./visits { delete, open_with, read_log, undo }
 
 with test_tabs, Clock = visits.noon_on_january_8()
 
@@ -12,17 +11,6 @@ const cpa = license_due(40, "2027-12-31")
 const agent = license_due(40, "2027-12-31", "Agent")
 
 fn cards(tab: BrowserTab) -> List<Text> { tab.texts(css(".license h3")) }
-
-fn delete(tab: BrowserTab, name: Str) {
-  tab.click("Edit {name}")
-  tab.click("Delete")
-}
-
-fn undo(tab: BrowserTab, name: Str) {
-  at = tab.texts(css(".toast")).find_where(it => it.starts_with("Deleted {name}."))
-    else panic("its Undo is on offer")
-  tab.click(css(".toast:nth-child({at + 1}) button", text: "Undo"))
-}
 
 // The hours that are left this month, and those planned in all.
 fn planned(tab: BrowserTab) -> List<Text> { tab.texts(css(".summary dd:first-of-type"))[..2] }
@@ -50,10 +38,6 @@ test "January keeps its subjects when two deletions are undone in either order" 
   expect cards(tab) == ["CPA", "Agent"]
 }
 
-fn stored_log(tab: BrowserTab) -> Logbook {
-  logbook.read(tab.stored(:unsent, "logbook") else "") else panic("it can be read")
-}
-
 // A backup may give a license and a course the same id, as these have.
 table Item | title: Str | id: Str {
   cpa      | "CPA"      | "1"
@@ -72,7 +56,7 @@ test "deletions that are undone in any order leave the page and its log as they 
     Item.all[3..].map(it => Course { ..taken(it.title, "2026-05-05", 1), id: it.id }),
   )
 
-  (screen, log) = (tab.screen(), stored_log(tab))
+  (screen, log) = (tab.screen(), read_log(tab))
 
   // An item's turn deletes it, or undoes that.
   var gone = List<Item>()
@@ -87,5 +71,5 @@ test "deletions that are undone in any order leave the page and its log as they 
 
   for item in gone { undo(tab, item.title) }
 
-  expect stored_log(tab) == log and tab.screen() == screen
+  expect read_log(tab) == log and tab.screen() == screen
 }

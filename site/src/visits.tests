@@ -1,9 +1,10 @@
-// Ways for page tests to open the page and read it.
+// Ways for page tests to open the page, use it and read it.
 import clock { FakeClock }
 import test_tabs { BrowserTab, css, open_tab, wait }
 import ./rules/course { Course }
 import ./rules/hours { Hours }
 import ./rules/license { License }
+import ./rules/logbook { Logbook }
 import ./rules/samples { day, license_for, saved_log, taken }
 
 pub fn noon_on_january_8() -> FakeClock {
@@ -18,8 +19,22 @@ pub fn open_example() -> BrowserTab {
 
 pub fn open_with(licenses: List<License>, courses: List<Course> = []) -> BrowserTab {
   tab = open_tab("/")
-  tab.store(:unsent, "logbook", saved_log(licenses, courses))
+  store_log(tab, saved_log(licenses, courses))
   tab
+}
+
+// This is spelled out, so that a test fails if the page stops finding the logs that it has saved.
+const log_key = "logbook"
+
+// Writes the saved log as another tab would. A tab that's asleep doesn't hear of it.
+pub fn store_log(tab: BrowserTab, text: Str, is_heard: Bool = true) {
+  tab.store(:unsent, log_key, text, is_heard: is_heard)
+}
+
+pub fn stored_log(tab: BrowserTab) -> Text? { tab.stored(:unsent, log_key) }
+
+pub fn read_log(tab: BrowserTab) -> Logbook {
+  logbook.read(stored_log(tab) else "") else panic("it can be read")
 }
 
 pub const ended_dates = "Jan 1, 2025 to Dec 31, 2026"
@@ -55,6 +70,41 @@ pub fn click_if_shown(tab: BrowserTab, label: Str) {
   if tab.count(css("button", text: label)) > 0 { tab.click(label) }
 }
 
+pub fn click_each(tab: BrowserTab, labels: List<Text>) {
+  for label in labels { tab.click(label) }
+}
+
+// Opens a new course's form, and types the two fields that it needs.
+pub fn start_course(tab: BrowserTab, title: Str, hours: Str) {
+  tab.click("Log a course")
+  tab.type("Title", title)
+  tab.type("Credit hours", hours)
+}
+
+// This types its date, format and subjects too, and leaves the form open.
+pub fn fill_in_course(tab: BrowserTab, course: Course) {
+  start_course(tab, course.title, "{course.hours}")
+  tab.type("Finished on", "{course.taken_on}")
+  tab.type("Taken as", course.format.label)
+  for subject in course.subjects { tab.type("Could count as", "{subject},") }
+
+  tab.focus("Title")
+}
+
+// Deletes a course, or a license that has one cycle.
+pub fn delete(tab: BrowserTab, name: Str) { click_each(tab, ["Edit {name}", "Delete"]) }
+
+pub fn remove_cycle(tab: BrowserTab, name: Str) {
+  click_each(tab, ["Edit {name}", "Remove this cycle"])
+}
+
+// Picks the Undo of one deletion, among several that are on offer.
+pub fn undo(tab: BrowserTab, name: Str) {
+  at = tab.texts(css(".toast")).find_where(it => it.starts_with("Deleted {name}."))
+    else panic("its Undo is on offer")
+  tab.click(css(".toast:nth-child({at + 1}) button", text: "Undo"))
+}
+
 pub fn remaining(tab: BrowserTab) -> List<Text> { tab.texts(css("#licenses .remaining strong")) }
 
 // Each of a license's subjects, as in "Ethics 1 of 4: 3 h left".
@@ -69,11 +119,6 @@ pub fn subjects_of(tab: BrowserTab, license: Str) -> List<Text> {
 pub fn refusal(tab: BrowserTab) -> Text {
   tab.click("Save")
   tab.texts(css("form .alert")).join("")
-}
-
-pub fn remove_cycle(tab: BrowserTab, name: Str) {
-  tab.click("Edit {name}")
-  tab.click("Remove this cycle")
 }
 
 // The lines of a course's preview.

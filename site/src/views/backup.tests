@@ -1,15 +1,16 @@
 import clock { FakeClock }
 import test_tabs { BrowserTab, css, open_tab }
 import ../rules/samples { course_of, license_for, saved_log }
-import ../visits { choose_backup, click_if_shown, open_example, open_with, remaining }
+import ../visits {
+  choose_backup, click_each, click_if_shown, delete, open_example, open_with, remaining, store_log,
+  stored_log,
+}
 
 with test_tabs, Clock = visits.noon_on_january_8()
 
 test "a backup brings back a log that was erased" {
   tab = open_with([license_for(10)], [course_of(2.25)])
-  tab.click("Download a backup")
-  tab.click("Erase everything")
-  tab.click("Erase")
+  click_each(tab, ["Download a backup", "Erase everything", "Erase"])
   expect remaining(tab).is_empty()
   choose_backup(tab, tab.downloads()[0].text())
   expect remaining(tab) == ["7.75 h to go"]
@@ -46,8 +47,7 @@ test "leaving the example asks first only if she has changed it, and withdraws a
   tab = open_example()
   tab.click("Start my own log")
   tab.click("Explore an example")
-  tab.click(each("Edit State CPA", "Edit Red Flags in the Ledger"))
-  tab.click("Delete")
+  delete(tab, each("State CPA", "Red Flags in the Ledger"))
   expect tab.is_visible("Undo")
   tab.click("Start my own log")
   tab.click("Erase")
@@ -63,13 +63,13 @@ test "an example that she keeps is no longer called one" {
 test "a saved log that can't be read is reported" {
   tab = open_tab("/")
   doubled = saved_log([license_for(1), license_for(2)])
-  tab.store(:unsent, "logbook", ["\{", doubled][each(0..2)])
+  store_log(tab, ["\{", doubled][each(0..2)])
   expect tab.has_text(css(".alert"), "couldn't be read")
 }
 
 test "the example doesn't replace a log that this tab hadn't heard of" {
   tab = open_tab("/")
-  tab.store(:unsent, "logbook", saved_log([license_for(10)]), is_heard: false)
+  store_log(tab, saved_log([license_for(10)]), is_heard: false)
   tab.click("Explore an example")
   expect remaining(tab) == ["10 h to go"]
 }
@@ -110,24 +110,22 @@ test "her log is replaced only if she agrees to a question about that log" {
     else => open_with([license_for(20)])
   }
 
-  if arrival != :during_the_question {
-    tab.store(:unsent, "logbook", hers, is_heard: arrival == :heard)
-  }
+  if arrival != :during_the_question { store_log(tab, hers, is_heard: arrival == :heard) }
 
   start_replacing(tab, replacers[each(0..replacers.size)])
-  if arrival == :during_the_question { tab.store(:unsent, "logbook", hers) }
+  if arrival == :during_the_question { store_log(tab, hers) }
 
   // She declines a question about her log, and agrees to one about the log before it.
   is_about_hers =
     ["1 course", "unreadable"].any(words => tab.count(css("dialog"), showing: words) > 0)
   answers: List<Text> = if is_about_hers { ["Cancel"] } else { ["Replace", "Erase"] }
   for answer in answers { click_if_shown(tab, answer) }
-  expect tab.stored(:unsent, "logbook") == hers
+  expect stored_log(tab) == hers
 }
 
 test "a log that can't be read can be downloaded, and is kept until she agrees to start again" {
   tab = if each(true, false) { open_tab("/") } else { open_with([license_for(10)]) }
-  tab.store(:unsent, "logbook", "half a log")
+  store_log(tab, "half a log")
   expect not tab.is_visible("Add a license") and not tab.is_visible("Log a course")
   tab.click("Download it as it is")
   expect tab.downloads()[0].text() == "half a log"
@@ -157,9 +155,9 @@ fn open_unsaved_example() -> BrowserTab {
 
 test "a tab whose last save failed still notices that the log has turned unreadable" {
   tab = open_unsaved_example()
-  tab.store(:unsent, "logbook", "half a log")
+  store_log(tab, "half a log")
   click_if_shown(tab, "Start my own log")
-  expect tab.stored(:unsent, "logbook") == "half a log"
+  expect stored_log(tab) == "half a log"
   tab.click("Start again")
   tab.click("Erase")
   expect tab.is_visible("Add a license")
@@ -172,12 +170,12 @@ test "after a failed save, it's still the stored log that she's asked about" {
     (Text("half a log"), "your unreadable log"),
   ][each(0..2)]
   tab = open_unsaved_example()
-  tab.store(:unsent, "logbook", hers, is_heard: each(true, false))
+  store_log(tab, hers, is_heard: each(true, false))
   for control in replacers {
     start_replacing(tab, control)
     expect tab.texts(css("dialog")).all(question => question.contains(words))
     click_if_shown(tab, "Cancel")
-    expect tab.stored(:unsent, "logbook") == hers
+    expect stored_log(tab) == hers
   }
 }
 

@@ -1,13 +1,7 @@
 import test_tabs { BrowserTab, css, open_tab }
-import ../visits { open_example, remaining, subjects_of }
+import ../visits { open_example, remaining, start_course, subjects_of }
 
 with test_tabs, Clock = visits.noon_on_january_8()
-
-fn start_course(tab: BrowserTab, title: Str, hours: Str) {
-  tab.click("Log a course")
-  tab.type("Title", title)
-  tab.type("Credit hours", hours)
-}
 
 test "a new course moves an earlier one's hours, just as its preview said" {
   tab = open_example()

@@ -1,6 +1,6 @@
 import test_tabs { css }
 import ../rules/samples { course_of, license_for }
-import ../visits { open_example, open_with, remaining }
+import ../visits { delete, open_example, open_with, remaining, start_course, store_log, stored_log }
 
 with test_tabs, Clock = visits.noon_on_january_8()
 
@@ -27,12 +27,11 @@ test "a course that's edited out of the cycle stays in the log, and counts for n
 
 test "Undo puts a deleted course back just as it was" {
   tab = open_example()
-  before = tab.stored(:unsent, "logbook")
-  tab.click("Edit Red Flags in the Ledger")
-  tab.click("Delete")
+  before = stored_log(tab)
+  delete(tab, "Red Flags in the Ledger")
   expect remaining(tab) == ["27.5 h to go", "11 h to go", "35 h to go"]
   tab.click("Undo")
-  expect before is not none and tab.stored(:unsent, "logbook") == before
+  expect before is not none and stored_log(tab) == before
 }
 
 test "correcting a course's hours keeps the rest of it" {
@@ -47,11 +46,8 @@ test "correcting a course's hours keeps the rest of it" {
 
 test "Undo doesn't count a course twice, if she has logged it again" {
   tab = open_with([license_for(10)], [course_of(4, ["Tax"])])
-  tab.click("Edit In person Tax")
-  tab.click("Delete")
-  tab.click("Log a course")
-  tab.type("Title", "In person Tax")
-  tab.type("Credit hours", "4")
+  delete(tab, "In person Tax")
+  start_course(tab, "In person Tax", "4")
   tab.type("Finished on", "2027-01-04")
   tab.click("Save")
   tab.click("Undo")
@@ -72,9 +68,8 @@ test "a course that a board had refused counts once she ticks it" {
 test "Undo brings back what was deleted, even in a tab that had missed a change to it" {
   tab = open_with([license_for(10)], [course_of(4, ["Tax"])])
   newer = samples.saved_log([license_for(40)], [course_of(1, ["Tax"])])
-  tab.store(:unsent, "logbook", newer, is_heard: false)
-  tab.click(each("Edit CPA", "Edit In person Tax"))
-  tab.click("Delete")
+  store_log(tab, newer, is_heard: false)
+  delete(tab, each("CPA", "In person Tax"))
   tab.click("Undo")
   expect remaining(tab) == ["39 h to go"]
 }

@@ -1,6 +1,6 @@
 // What both forms have to do, in each of their fields.
 import test_tabs { BrowserTab, css }
-import ../visits { open_example }
+import ../visits { open_example, start_course, stored_log }
 
 with test_tabs, Clock = visits.noon_on_january_8()
 
@@ -19,13 +19,13 @@ test "a form with hours that can't be read isn't saved, whatever she clicks firs
   set_time_limit(120s)
   (opener, other, field) = hours_fields[each(0..hours_fields.size)]
   tab = open_example()
-  before = tab.stored(:unsent, "logbook")
+  before = stored_log(tab)
   tab.click(opener)
   for typo in ["4 h", "50%", "-1", "1001", "1.234"] {
     tab.type(field, typo)
     tab.click(other)
     tab.click("Save")
-    expect tab.count(css("dialog")) == 1 and tab.stored(:unsent, "logbook") == before
+    expect tab.count(css("dialog")) == 1 and stored_log(tab) == before
   }
 }
 
@@ -50,9 +50,7 @@ test "one Escape too many, to close the list of subjects, doesn't lose a new lic
 test "the browser asks before a reload loses a course that it had no room to save" {
   tab = open_example()
   tab.set_storage_full(true)
-  tab.click("Log a course")
-  tab.type("Title", "Leases")
-  tab.type("Credit hours", "2")
+  start_course(tab, "Leases", "2")
   tab.click("Save")
   tab.reload()
   expect tab.browser_messages() == ["Leave site?"]

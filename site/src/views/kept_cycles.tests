@@ -2,8 +2,8 @@ import test_tabs { BrowserTab, css }
 import ../rules/license { Cycle }
 import ../rules/samples { license_with, saved_log, taken, year_of }
 import ../visits {
-  csv_of, ended_dates, kept_cycles, open_ended_cpa, open_with, preview, refusal, remaining,
-  remove_cycle, warnings,
+  click_each, csv_of, ended_dates, kept_cycles, open_ended_cpa, open_with, preview, refusal,
+  remaining, remove_cycle, store_log, stored_log, warnings,
 }
 
 with test_tabs, Clock = visits.noon_on_january_8()
@@ -50,7 +50,7 @@ test "each cycle has its own report, printout and CSV" {
 test "a kept cycle's report stays on that cycle when another tab removes an earlier one" {
   tab = open_three_cycles()
   tab.click("Where the hours went for CPA, {in_2026}")
-  tab.store(:unsent, "logbook", saved_log([license_with([year_of(2026, 20), year_of(2027, 30)])]))
+  store_log(tab, saved_log([license_with([year_of(2026, 20), year_of(2027, 30)])]))
   expect tab.texts(css("dialog hgroup p")) == ["0 h counted from {in_2026}"]
 }
 
@@ -68,7 +68,7 @@ test "the ended cycle is kept on its own terms, after a reload or a restore too"
   match each("saved", "reloaded", "restored") {
     "reloaded" => tab.reload()
     "restored" => {
-      for label in ["Download a backup", "Erase everything", "Erase"] { tab.click(label) }
+      click_each(tab, ["Download a backup", "Erase everything", "Erase"])
       visits.choose_backup(tab, tab.downloads()[1].text())
     }
     else => {}
@@ -152,12 +152,12 @@ test "any cycle can be removed, and Undo puts the log back just as it was" {
   )
   tab = open_three_cycles()
   tab.click("July")
-  before = tab.stored(:unsent, "logbook")
+  before = stored_log(tab)
   remove_cycle(tab, name)
   expect remaining(tab) == [left] and tab.texts(css(".kept .dates")) == [kept]
   expect tab.count(css("#courses .course")) == 4
   tab.click("Undo")
-  expect tab.stored(:unsent, "logbook") == before
+  expect stored_log(tab) == before
 }
 
 test "removing the current cycle makes the ended one current, and that can't be removed" {
@@ -177,12 +177,12 @@ test "Undo doesn't put back a cycle whose dates have been taken, or whose licens
   tab.click("Start next cycle of CPA")
   tab.click("Save")
   is_gone = each(false, true)
-  if is_gone { tab.store(:unsent, "logbook", saved_log([])) }
-  before = tab.stored(:unsent, "logbook")
+  if is_gone { store_log(tab, saved_log([])) }
+  before = stored_log(tab)
   tab.click("Undo")
   reason = if is_gone { "Its license has been deleted." } else { "This cycle has to end before" }
   expect tab.has_text(css(".toast"), "That can't be undone. {reason}")
-  expect tab.stored(:unsent, "logbook") == before
+  expect stored_log(tab) == before
 }
 
 test "a form that was left open doesn't remove a cycle that has since taken its place" {
@@ -199,7 +199,7 @@ test "erasing the log withdraws a cycle's Undo" {
   tab = open_three_cycles()
   remove_cycle(tab, "CPA")
   expect tab.is_visible("Undo")
-  for label in ["Erase everything", "Erase"] { tab.click(label) }
+  click_each(tab, ["Erase everything", "Erase"])
   expect not tab.is_visible("Undo")
 }
 
@@ -241,13 +241,13 @@ test "a settlement stays with its own cycle, and applies only while that's kept"
 
 test "a tab that slept settles no more than it showed, and brings back no deleted license" {
   tab = open_three_cycles()
-  stored = tab.stored(:unsent, "logbook") else ""
+  stored = stored_log(tab) else ""
   is_deleted = each(false, true)
   newer = if is_deleted { saved_log([]) } else { stored.replace("15.00", "14.00") }
-  tab.store(:unsent, "logbook", newer, is_heard: false)
+  store_log(tab, newer, is_heard: false)
   tab.click(settled_2026)
   if is_deleted {
-    expect tab.stored(:unsent, "logbook") == newer
+    expect stored_log(tab) == newer
     expect tab.has_text(css(".toast"), "Another tab has changed this license.")
   } else {
     expect warnings(tab)[0].contains("5 h short") and not tab.is_checked(settled_2026)
@@ -297,7 +297,7 @@ test "nine kept cycles don't push down the pace and buttons of the card beside t
   tab = open_with([cpa])
   tab.resize(1280, 800)
   alone = gaps_under_rows(tab)
-  tab.store(:unsent, "logbook", saved_log([cpa, agent]))
+  store_log(tab, saved_log([cpa, agent]))
   cards = tab.bounding_boxes(css(".license"))
   expect cards[0].y == cards[1].y and cards[0].height < cards[1].height
   expect gaps_under_rows(tab) == alone

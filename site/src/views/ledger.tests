@@ -1,7 +1,7 @@
 import test_tabs { BrowserTab, css }
 import ../rules/course { Course, Format }
 import ../rules/samples { course_of, license_for }
-import ../visits { open_with }
+import ../visits { delete, open_with, store_log }
 
 with test_tabs, Clock = visits.noon_on_january_8()
 
@@ -119,7 +119,7 @@ fn old_log_of_45_courses() -> Text {
 test "an old log of 45 courses has its figures, and its report starts with the buttons and table" {
   tab = test_tabs.open_tab("/")
   tab.resize(1280, 800)
-  tab.store(:unsent, "logbook", old_log_of_45_courses())
+  store_log(tab, old_log_of_45_courses())
   expect tab.texts(css(".remaining > *")) == ["20 h to go", "60 of 80 h counted"]
   tab.click("Where the hours went for CPA")
   rows = tab.bounding_boxes(css("dialog tbody .course"))
@@ -139,8 +139,7 @@ test "with any report open, the whole page has only that report's text to print"
   tab.click("Edit Conduct")
   if each(false, true) { tab.type("Finished on", "2027-01-04") }
   tab.click("Save")
-  tab.click("Edit Update")
-  tab.click("Delete")
+  delete(tab, "Update")
   tab.click("Where the hours went for {each("CPA", "CPA, {visits.ended_dates}")}")
   tab.set_printing(true)
   expect tab.texts(css("body")) == tab.texts(css("dialog.ledger"))

@@ -1,7 +1,9 @@
 import test_tabs { BrowserTab, css, open_tab }
 import ../rules/course { Course }
 import ../rules/samples { course_of, day, license_for }
-import ../visits { open_example, open_with, refusal, remaining, subjects_of }
+import ../visits {
+  delete, open_example, open_with, refusal, remaining, start_course, store_log, subjects_of,
+}
 
 with test_tabs, Clock = visits.noon_on_january_8()
 
@@ -63,8 +65,7 @@ test "lifting a cap and removing a minimum recount the same courses" {
 
 test "a deleted license comes back with Undo, and still refuses what it did" {
   tab = open_example()
-  tab.click("Edit Enrolled Agent")
-  tab.click("Delete")
+  delete(tab, "Enrolled Agent")
   expect remaining(tab) == ["19.5 h to go", "3 h to go"]
   tab.click("Undo")
   expect tab.is_visible("37 of 72 h counted")
@@ -72,8 +73,7 @@ test "a deleted license comes back with Undo, and still refuses what it did" {
 
 test "Undo doesn't bring back a license whose name has been taken" {
   tab = open_example()
-  tab.click("Edit Enrolled Agent")
-  tab.click("Delete")
+  delete(tab, "Enrolled Agent")
   tab.click("Edit State CPA")
   tab.type("Name", "enrolled agent")
   tab.click("Save")
@@ -84,11 +84,8 @@ test "Undo doesn't bring back a license whose name has been taken" {
 
 test "a license that comes back with Undo counts a subject that was spelled another way meanwhile" {
   tab = open_with([license_for(4, [("Yellow Book", 4)])], [course_of(1)])
-  tab.click("Edit CPA")
-  tab.click("Delete")
-  tab.click("Log a course")
-  tab.type("Title", "Government Audits")
-  tab.type("Credit hours", "4")
+  delete(tab, "CPA")
+  start_course(tab, "Government Audits", "4")
   tab.type("Could count as", "yellow book")
   tab.focus("Title")
   tab.click("Save")
@@ -142,7 +139,7 @@ test "Undo doesn't replace a license that another tab has saved since" {
 
 test "a tab that had missed a change to a license can edit it once she has opened it again" {
   tab = open_with([license_for(10)])
-  tab.store(:unsent, "logbook", samples.saved_log([license_for(40)]), is_heard: false)
+  store_log(tab, samples.saved_log([license_for(40)]), is_heard: false)
   tab.click("Edit CPA")
   expect refusal(tab) == "Another tab has changed this license. Open it again to see what's saved."
   tab.click("Cancel")

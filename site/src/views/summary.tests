@@ -3,7 +3,7 @@ import zone
 import ../rules/hours { Figure, Hours }
 import ../rules/license { License }
 import ../rules/samples { course_of, day, license_due, license_for }
-import ../visits { open_example, open_with }
+import ../visits { delete, open_example, open_with }
 
 with test_tabs, Clock = visits.noon_on_january_8()
 
@@ -24,8 +24,7 @@ test "a finished license isn't what's next" {
   done = License { ..license_for(2), id: "done", name: "Done", due_on: day("2027-06-30") }
   tab = open_with([done, license_for(5)], [course_of(2)])
   expect tab.texts(css("h1")) == ["CPA needs 3 h more by December 31, 2027."]
-  tab.click("Edit CPA")
-  tab.click("Delete")
+  delete(tab, "CPA")
   expect tab.texts(css("h1")) == ["You have the hours for every coming deadline."]
 }
 
