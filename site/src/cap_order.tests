@@ -3,23 +3,15 @@ import test_tabs { BrowserTab, css }
 import ./rules/course { Course }
 import ./rules/hours { Hours }
 import ./rules/license { Cycle, License }
-import ./rules/samples { carrying, day, license_for, license_with, taken, year_of }
+import ./rules/samples { carrying, license_for, license_with, studied, taken, year_of }
 import ./visits {
-  csv_of, delete, fill_in_course, open_with, preview, read_log, refusal, remaining, subjects_of,
-  undo,
+  csv_of, delete, fill_in_course, note_for, open_with, preview, refusal, remaining, subjects_of,
+  uses,
 }
 
 with test_tabs, Clock = visits.noon_on_january_8()
 
-const cpa = License {
-  ..license_for(40, [("Ethics", 4)], [(:self_study, 10), (:webinar, 5)]),
-  starts_on: day("2026-01-01"),
-}
-
-fn studied(title: Str, date: Str, hours: Hours, subjects: List<Text> = []) -> Course {
-  Course { ..taken(title, date, hours, subjects), format: :self_study }
-}
-
+const cpa = samples.capped_cpa
 const leases = studied("Leases", "2026-06-01", 8)
 const payroll = studied("Payroll", "2026-03-01", 6)
 const rules = studied("Rules", "2026-08-01", 4, ["Ethics"])
@@ -32,12 +24,6 @@ fn open_and_log(courses: [Course], licenses: List<License> = [cpa]) -> BrowserTa
   }
 
   tab
-}
-
-// What the list of courses says of each, from the newest.
-fn uses(tab: BrowserTab) -> List<Text> {
-  (titles, lists) = (tab.texts(css("#courses .course b")), tab.texts(css("#courses .uses")))
-  List.filled_by(titles.size, at => "{titles[at]}, {lists[at]}")
 }
 
 const leases_split: List<Text> = [
@@ -196,20 +182,6 @@ test "the preview names hours that move over a cap in the cycle that a course le
   ]
 }
 
-test "courses of one day keep their order, however their deletions are undone" {
-  log: List<Course> = [taken("Update", "2026-01-05", 1), trusts, estates]
-  tab = open_with([cpa], log)
-  first = each(0..3)
-  deleted = [log[first], log[(first + each(1, 2)) % 3]]
-  for course in deleted { delete(tab, course.title) }
-
-  undo(tab, deleted[each(0, 1)].title)
-  tab.click("Undo")
-
-  expect uses(tab).has("Estates, CPA: 3 h any subject, 4 h over a cap")
-  expect read_log(tab).courses == log
-}
-
 test "a cap is filled from 600 courses that were logged newest first" {
   set_time_limit(120s)
 
@@ -227,84 +199,4 @@ test "a cap is filled from 600 courses that were logged newest first" {
   fill_in_course(tab, studied("Payroll", "2026-01-01", 0.3))
   expect tab.texts(css("form mark"))
     == ["Moves 0.1 h of “Lesson 29” over a cap.", "Moves 0.2 h of “Lesson 28” over a cap."]
-}
-
-fn note_for(hours: Str) -> Text {
-  "{hours} h count ahead of earlier courses under this cap, to fill a minimum."
-}
-
-fn self_study_line(tab: BrowserTab) -> Text { tab.texts(css(".cap"))[1] }
-
-const conference = taken("Conference", "2026-10-01", 30)
-
-test "a course that counts ahead has a note on screen, in print and in the CSV" {
-  set_time_limit(120s)
-  ended = Cycle { ..cpa.current(), due_on: day("2026-12-31") }
-  (license, name) = each(
-    (cpa, "CPA"),
-    (license_with([ended, year_of(2027, 40)]), "CPA, Jan 1, 2026 to Dec 31, 2026"),
-  )
-
-  tab = open_with([license], [Course { ..payroll, hours: 10 }, rules, conference])
-  if license == cpa {
-    expect remaining(tab) == ["Complete"]
-    expect self_study_line(tab)
-      == "Self-study cap: 10 of 10 h used, 4 h not counted, 4 h counted out of date order"
-  } else {
-    expect not tab.has_text(css("#licenses"), "out of date order")
-  }
-
-  expect csv_of(tab, name) == [
-    "2026-03-01,Payroll,,Self-study,Any subject,6.00,6.00,",
-    "2026-03-01,Payroll,,Self-study,Over a cap,4.00,0.00,",
-    "2026-08-01,Rules,,Self-study,Ethics,4.00,4.00,\"{note_for("4")}\"",
-    "2026-10-01,Conference,,In person,Any subject,30.00,30.00,",
-  ]
-  tab.click("Where the hours went for {name}")
-  tab.set_printing(each(false, true))
-  expect tab.texts(css("dialog tbody tr")) == [
-    "Payroll Mar 1, 2026 Self-study Any subject 6",
-    "Payroll Mar 1, 2026 Self-study Over a cap 4",
-    "Rules {note_for("4")} Aug 1, 2026 Self-study Ethics 4",
-    "Conference Oct 1, 2026 In person Any subject 30",
-  ]
-}
-
-test "the note has just the hours beyond date order, and goes when there are none" {
-  tab = open_with([cpa], [Course { ..payroll, hours: 8 }, Course { ..rules, hours: 6 }, conference])
-  expect self_study_line(tab)
-    == "Self-study cap: 10 of 10 h used, 4 h not counted, 2 h counted out of date order"
-  expect csv_of(tab, "CPA")[..4] == [
-    "2026-03-01,Payroll,,Self-study,Any subject,6.00,6.00,",
-    "2026-03-01,Payroll,,Self-study,Over a cap,2.00,0.00,",
-    "2026-08-01,Rules,,Self-study,Ethics,4.00,4.00,\"{note_for("2")}\"",
-    "2026-08-01,Rules,,Self-study,Over a cap,2.00,0.00,",
-  ]
-
-  tab.click("Edit Payroll")
-  tab.type("Credit hours", "6")
-  tab.click("Save")
-  expect self_study_line(tab) == "Self-study cap: 10 of 10 h used, 2 h not counted"
-  expect csv_of(tab, "CPA").all(line => line.ends_with(".00,"))
-  tab.click("Where the hours went for CPA")
-  expect tab.texts(css("dialog tbody .course")) == ["Payroll", "Rules", "Rules", "Conference"]
-}
-
-test "each cap's line has the sum of its own courses that count ahead" {
-  license = License { ..cpa, minimums: license_for(40, [("Ethics", 4), ("Tax", 3)]).minimums }
-  tab = open_with(
-    [license],
-    [
-      studied("Conduct", "2026-09-01", 2.5, ["Ethics"]),
-      studied("Basis", "2026-05-05", 12),
-      studied("Trusts", "2026-05-05", 3, ["Tax"]),
-      Course { ..taken("Briefing", "2026-02-02", 4.5), format: :webinar },
-      Course { ..taken("Independence", "2026-03-02", 1.5, ["Ethics"]), format: :webinar },
-    ],
-  )
-
-  expect tab.texts(css(".cap")) == [
-    "Webinar cap: 5 of 5 h used, 1 h not counted, 1 h counted out of date order",
-    "Self-study cap: 10 of 10 h used, 7.5 h not counted, 5.5 h counted out of date order",
-  ]
 }

@@ -99,7 +99,7 @@ pub fn remove_cycle(tab: BrowserTab, name: Str) {
 }
 
 // Picks the Undo of one deletion, among several that are on offer.
-pub fn undo(tab: BrowserTab, name: Str) {
+pub fn undo_deletion(tab: BrowserTab, name: Str) {
   at = tab.texts(css(".toast")).find_where(it => it.starts_with("Deleted {name}."))
     else panic("its Undo is on offer")
   tab.click(css(".toast:nth-child({at + 1}) button", text: "Undo"))
@@ -142,4 +142,15 @@ pub fn csv_of(tab: BrowserTab, name: Str) -> List<Text> {
   tab.click("Close")
   file = tab.downloads().last() else panic("it was downloaded")
   file.text().lines()[1..].map(line => Text(line))
+}
+
+// What a report says of a course that counts ahead.
+pub fn note_for(hours: Str) -> Text {
+  "{hours} h count ahead of earlier courses under this cap, to fill a minimum."
+}
+
+// What the list of courses says of each, from the newest.
+pub fn uses(tab: BrowserTab) -> List<Text> {
+  (titles, lists) = (tab.texts(css("#courses .course b")), tab.texts(css("#courses .uses")))
+  List.filled_by(titles.size, at => "{titles[at]}, {lists[at]}")
 }

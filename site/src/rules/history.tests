@@ -29,7 +29,8 @@ data SmallYear {
   cap: Halves,
 }
 
-// The ticket's rule in half hours, with no search. It gives the carried, the counted and the short.
+// A slow model of carry-over, in half hours and with no search. For each year, it gives the hours
+// that are carried in, counted and short.
 fn plain_history(years: [SmallYear]) -> List<(Int, Int, Int)> {
   var all = List<(Int, Int, Int)>(), spare = 0
   for year in years {

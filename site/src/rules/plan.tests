@@ -55,9 +55,11 @@ test "a license's own pace is rounded up" {
 }
 
 type MonthNumber = Int where 1 <= it <= 6
-data Cycle { rules: SmallLicense, from: MonthNumber, to: MonthNumber }
 
-fn Cycle.license(self) -> License {
+// A license whose cycle is within the first half of 2027.
+data SpringLicense { rules: SmallLicense, from: MonthNumber, to: MonthNumber }
+
+fn SpringLicense.license(self) -> License {
   License {
     ..@rules.license(),
     starts_on: day("2027-0{min(@from, @to)}-01"),
@@ -79,11 +81,11 @@ fn courses_to_take(plan: Plan) -> List<Course> {
 }
 
 test "following the plan completes every license that has a free month" (
-  cycles: [Cycle; 3],
+  drawn: [SpringLicense; 3],
   taken: [SmallCourse; 2],
   busy: [MonthNumber; 2],
 ) {
-  (licenses, log) = (cycles.map(cycle => cycle.license()), taken.map(small => small.course()))
+  (licenses, log) = (drawn.map(spring => spring.license()), taken.map(small => small.course()))
   plan = plan_for(licenses, busy, log)
   for license in licenses {
     if plan.months.any(month => month.is_free_for(license)) {

@@ -24,6 +24,12 @@ pub fn license_for(
   }
 }
 
+// Its cycle is 2026 and 2027.
+pub const capped_cpa = License {
+  ..license_for(40, [("Ethics", 4)], [(:self_study, 10), (:webinar, 5)]),
+  starts_on: day("2026-01-01"),
+}
+
 // A license whose cycle began with 2026.
 pub fn license_due(required: Hours, due_on: Str, name: Str = "CPA") -> License {
   License { id: name, name, starts_on: day("2026-01-01"), due_on: day(due_on), required }
@@ -52,6 +58,10 @@ pub fn course_of(hours: Hours, subjects: List<Text> = [], format: Format = :live
 
 pub fn taken(title: Str, date: Str, hours: Hours, subjects: List<Text> = []) -> Course {
   Course { id: title, title, taken_on: day(date), hours, format: :live, subjects }
+}
+
+pub fn studied(title: Str, date: Str, hours: Hours, subjects: List<Text> = []) -> Course {
+  Course { ..taken(title, date, hours, subjects), format: :self_study }
 }
 
 data SavedLog is Json { licenses: List<License>, courses: List<Course> }

@@ -1,7 +1,10 @@
 import test_tabs { BrowserTab, css }
 import ../rules/course { Course, Format }
-import ../rules/samples { course_of, license_for }
-import ../visits { delete, open_with, store_log }
+import ../rules/license { Cycle }
+import ../rules/samples {
+  capped_cpa, course_of, day, license_for, license_with, studied, taken, year_of,
+}
+import ../visits { csv_of, delete, note_for, open_with, remaining, store_log }
 
 with test_tabs, Clock = visits.noon_on_january_8()
 
@@ -150,4 +153,66 @@ test "with any report open, the whole page has only that report's text to print"
   tab.click("Close")
   tab.set_printing(true)
   expect tab.is_visible("Monthly pace") and visits.remaining(tab).size == 1
+}
+
+const payroll = studied("Payroll", "2026-03-01", 6)
+const rules = studied("Rules", "2026-08-01", 4, ["Ethics"])
+const conference = taken("Conference", "2026-10-01", 30)
+
+fn self_study_line(tab: BrowserTab) -> Text { tab.texts(css(".cap"))[1] }
+
+test "a course that counts ahead has a note on screen, in print and in the CSV" {
+  set_time_limit(120s)
+  ended = Cycle { ..capped_cpa.current(), due_on: day("2026-12-31") }
+  (license, name) = each(
+    (capped_cpa, "CPA"),
+    (license_with([ended, year_of(2027, 40)]), "CPA, Jan 1, 2026 to Dec 31, 2026"),
+  )
+
+  tab = open_with([license], [Course { ..payroll, hours: 10 }, rules, conference])
+  if license == capped_cpa {
+    expect remaining(tab) == ["Complete"]
+    expect self_study_line(tab)
+      == "Self-study cap: 10 of 10 h used, 4 h not counted, 4 h counted out of date order"
+  } else {
+    expect not tab.has_text(css("#licenses"), "out of date order")
+  }
+
+  expect csv_of(tab, name) == [
+    "2026-03-01,Payroll,,Self-study,Any subject,6.00,6.00,",
+    "2026-03-01,Payroll,,Self-study,Over a cap,4.00,0.00,",
+    "2026-08-01,Rules,,Self-study,Ethics,4.00,4.00,\"{note_for("4")}\"",
+    "2026-10-01,Conference,,In person,Any subject,30.00,30.00,",
+  ]
+  tab.click("Where the hours went for {name}")
+  tab.set_printing(each(false, true))
+  expect tab.texts(css("dialog tbody tr")) == [
+    "Payroll Mar 1, 2026 Self-study Any subject 6",
+    "Payroll Mar 1, 2026 Self-study Over a cap 4",
+    "Rules {note_for("4")} Aug 1, 2026 Self-study Ethics 4",
+    "Conference Oct 1, 2026 In person Any subject 30",
+  ]
+}
+
+test "the note has just the hours beyond date order, and goes when there are none" {
+  tab = open_with(
+    [capped_cpa],
+    [Course { ..payroll, hours: 8 }, Course { ..rules, hours: 6 }, conference],
+  )
+  expect self_study_line(tab)
+    == "Self-study cap: 10 of 10 h used, 4 h not counted, 2 h counted out of date order"
+  expect csv_of(tab, "CPA")[..4] == [
+    "2026-03-01,Payroll,,Self-study,Any subject,6.00,6.00,",
+    "2026-03-01,Payroll,,Self-study,Over a cap,2.00,0.00,",
+    "2026-08-01,Rules,,Self-study,Ethics,4.00,4.00,\"{note_for("2")}\"",
+    "2026-08-01,Rules,,Self-study,Over a cap,2.00,0.00,",
+  ]
+
+  tab.click("Edit Payroll")
+  tab.type("Credit hours", "6")
+  tab.click("Save")
+  expect self_study_line(tab) == "Self-study cap: 10 of 10 h used, 2 h not counted"
+  expect csv_of(tab, "CPA").all(line => line.ends_with(".00,"))
+  tab.click("Where the hours went for CPA")
+  expect tab.texts(css("dialog tbody .course")) == ["Payroll", "Rules", "Rules", "Conference"]
 }

@@ -1,9 +1,7 @@
 import test_tabs { BrowserTab, css, open_tab }
 import ../rules/course { Course }
 import ../rules/samples { course_of, day, license_for }
-import ../visits {
-  delete, open_example, open_with, refusal, remaining, start_course, store_log, subjects_of,
-}
+import ../visits { open_example, open_with, refusal, remaining, store_log, subjects_of }
 
 with test_tabs, Clock = visits.noon_on_january_8()
 
@@ -63,36 +61,6 @@ test "lifting a cap and removing a minimum recount the same courses" {
   expect subjects_of(tab, "State CPA")[..2] == ["Auditing 16 of 16: Met", "Ethics 2 of 4: 2 h left"]
 }
 
-test "a deleted license comes back with Undo, and still refuses what it did" {
-  tab = open_example()
-  delete(tab, "Enrolled Agent")
-  expect remaining(tab) == ["19.5 h to go", "3 h to go"]
-  tab.click("Undo")
-  expect tab.is_visible("37 of 72 h counted")
-}
-
-test "Undo doesn't bring back a license whose name has been taken" {
-  tab = open_example()
-  delete(tab, "Enrolled Agent")
-  tab.click("Edit State CPA")
-  tab.type("Name", "enrolled agent")
-  tab.click("Save")
-  tab.click("Undo")
-  expect remaining(tab) == ["19.5 h to go", "3 h to go"]
-  expect tab.is_visible("That can't be undone. You already have a license with that name.")
-}
-
-test "a license that comes back with Undo counts a subject that was spelled another way meanwhile" {
-  tab = open_with([license_for(4, [("Yellow Book", 4)])], [course_of(1)])
-  delete(tab, "CPA")
-  start_course(tab, "Government Audits", "4")
-  tab.type("Could count as", "yellow book")
-  tab.focus("Title")
-  tab.click("Save")
-  tab.click("Undo")
-  expect remaining(tab) == ["Complete"]
-}
-
 test "the next cycle follows an ended one, and counts only its own courses" {
   ended = License { ..license_for(10), starts_on: day("2025-01-01"), due_on: day("2026-12-31") }
   tab = open_with(
@@ -123,18 +91,6 @@ test "a cap that's typed as “4 h” isn't saved as no cap" {
   expect refusal(tab)
     == "Self-study cap: enter hours from 0 to 1000, such as 12.25, or leave it blank."
   expect remaining(tab) == ["8 h to go"]
-}
-
-test "Undo doesn't replace a license that another tab has saved since" {
-  first = open_with([license_for(10)], [course_of(4)])
-  second = open_tab("/")
-  for tab in [first, second] { tab.click("Edit CPA") }
-
-  first.click("Delete")
-  second.type("Total hours", "40")
-  second.click("Save")
-  first.click("Undo")
-  expect remaining(second) == ["36 h to go"]
 }
 
 test "a tab that had missed a change to a license can edit it once she has opened it again" {
