@@ -1,6 +1,6 @@
 import clock { FakeClock }
 import test_tabs { BrowserTab, css, open_tab }
-import ../rules/samples { course_of, license_for, saved_log }
+import ../rules/samples { course_of, license_due, license_for, saved_log, taken }
 import ../visits {
   choose_backup, click_each, click_if_shown, delete, open_example, open_with, remaining, store_log,
   stored_log,
@@ -25,6 +25,21 @@ test "a restore replaces her own work only once she agrees" {
   choose_backup(tab, backup)
   tab.click("Replace")
   expect remaining(tab) == ["30 h to go"]
+}
+
+test "a restore says what it replaces and what it brought, and withdraws any Undo" {
+  tab = open_with([license_due(40, "2027-12-31")], [taken("Leases", "2026-06-01", 8)])
+  tab.click("Download a backup")
+  expect tab.downloads().map(it => it.name) == ["credit-log-2027-01-08.json"]
+  delete(tab, "Leases")
+  choose_backup(tab, tab.downloads()[0].text())
+  expect tab.is_visible("Undo")
+  expect tab.is_visible(
+    "Its 1 license and 1 course will take the place of your 1 license and 0 courses."
+  )
+  tab.click("Replace")
+  expect tab.is_visible("Restored 1 license and 1 course.") and not tab.is_visible("Undo")
+  expect remaining(tab) == ["32 h to go"]
 }
 
 test "a file that isn't a backup changes nothing" {

@@ -1,6 +1,6 @@
 import test_tabs { BrowserTab, css }
-import ../rules/license { Cycle }
-import ../rules/samples { license_with, saved_log, taken, year_of }
+import ../rules/license { Cycle, License }
+import ../rules/samples { day, license_due, license_with, saved_log, taken, year_of }
 import ../visits {
   click_each, csv_of, ended_dates, kept_cycles, open_ended_cpa, open_with, preview, refusal,
   remaining, remove_cycle, store_log, stored_log, warnings,
@@ -52,6 +52,36 @@ test "a kept cycle's report stays on that cycle when another tab removes an earl
   tab.click("Where the hours went for CPA, {in_2026}")
   store_log(tab, saved_log([license_with([year_of(2026, 20), year_of(2027, 30)])]))
   expect tab.texts(css("dialog hgroup p")) == ["0 h counted from {in_2026}"]
+}
+
+test "the current cycle's report follows whichever is current" {
+  cpa = License { ..license_due(40, "2027-12-31"), kept: [year_of(2025, 20)] }
+  first = open_with([cpa], [taken("Leases", "2026-06-01", 8)])
+  first.click("Where the hours went for CPA")
+  second = test_tabs.open_tab("/")
+  remove_cycle(second, "CPA")
+  expect second.is_visible("Removed the cycle of CPA that's due Dec 31, 2027.")
+  expect first.texts(css("dialog hgroup p")) == ["0 h counted from {in_2025}"]
+  second.click("Undo")
+  expect first.texts(css("dialog hgroup p")) == ["8 h counted from Jan 1, 2026 to Dec 31, 2027"]
+}
+
+test "a kept cycle's report is shown only while that cycle is kept" {
+  first = open_three_cycles()
+  first.click("Where the hours went for CPA, {in_2026}")
+  second = test_tabs.open_tab("/")
+  remove_cycle(second, each("CPA", "CPA, {in_2026}"))
+  expect first.count(css("dialog")) == 0
+  second.click("Undo")
+  expect first.texts(css("dialog hgroup p")) == ["16 h counted from {in_2026}"]
+}
+
+test "a cycle of less than a month is followed by a whole one" {
+  tab = open_with([License { ..license_due(4, "2026-12-31"), starts_on: day("2026-12-20") }])
+  click_each(tab, ["Start next cycle of CPA", "Save"])
+  expect tab.texts(css(".license header small")) == ["Jan 1, 2027 to Jan 31, 2027"]
+  expect remaining(tab) == ["4 h to go"]
+  expect kept_cycles(tab) == ["Dec 20, 2026 to Dec 31, 2026: 4 h short, 0 of 4 h counted"]
 }
 
 test "the ended cycle is kept on its own terms, after a reload or a restore too" {

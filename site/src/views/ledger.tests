@@ -216,3 +216,15 @@ test "the note has just the hours beyond date order, and goes when there are non
   tab.click("Where the hours went for CPA")
   expect tab.texts(css("dialog tbody .course")) == ["Payroll", "Rules", "Rules", "Conference"]
 }
+
+test "the note stays on its row when the table is sorted another way" {
+  tab = open_with([capped_cpa], [Course { ..payroll, hours: 8 }, Course { ..rules, hours: 6 }])
+  tab.click("Where the hours went for CPA")
+  tab.click(css("dialog th button", text: "Hours"))
+  expect tab.texts(css("dialog tbody tr")) == [
+    "Payroll Mar 1, 2026 Self-study Over a cap 2",
+    "Rules Aug 1, 2026 Self-study Over a cap 2",
+    "Rules {note_for("2")} Aug 1, 2026 Self-study Ethics 4",
+    "Payroll Mar 1, 2026 Self-study Any subject 6",
+  ]
+}

@@ -1,7 +1,7 @@
 import test_tabs { css, wait }
 import ../rules/course { Course }
 import ../rules/license { License }
-import ../rules/samples { capped_cpa, course_of, day, license_for, studied, taken }
+import ../rules/samples { capped_cpa, course_of, day, license_due, license_for, studied, taken }
 import ../visits { open_example, open_with, remaining, subjects_of }
 
 with test_tabs, Clock = visits.noon_on_january_8()
@@ -43,6 +43,11 @@ test "a deadline arrives and passes while the tab is open" {
   expect tab.texts(css(".license .badge")) == ["Due today"] and remaining(tab) == ["4 h to go"]
   wait(24h)
   expect tab.texts(css(".license .badge")) == ["Ended"] and remaining(tab) == ["4 h short"]
+}
+
+test "a deadline is counted in days from 90 days before, and in months until then" {
+  (due_on, badge) = each(("2027-04-08", "90 days left"), ("2027-04-09", "3 months left"))
+  expect open_with([license_due(40, due_on)]).texts(css(".license .badge")) == [badge]
 }
 
 test "a deadline is highlighted from 60 days before, and has a pace to its last day" {

@@ -1,6 +1,6 @@
 import test_tabs { BrowserTab, css, open_tab }
 import ../rules/course { Course }
-import ../rules/samples { course_of, day, license_for }
+import ../rules/samples { course_of, day, license_for, license_with, saved_log, year_of }
 import ../visits { open_example, open_with, refusal, remaining, store_log, subjects_of }
 
 with test_tabs, Clock = visits.noon_on_january_8()
@@ -113,4 +113,43 @@ test "a minimum can't be called “Any subject”, which only courses of that na
   tab.type("Hours for subject 1", "8")
   expect refusal(tab).starts_with("“any subject” can't be a minimum.")
   expect remaining(tab) == ["Complete"]
+}
+
+// The open form's title, and its buttons that remove something.
+fn title_and_removals(tab: BrowserTab) -> Text {
+  tab.texts(css("dialog h2, dialog button.danger")).join(", ")
+}
+
+test "each form has its own title and buttons, before and after another tab deletes its license" {
+  (opener, before, after) = each(
+    ("Add a license", "New license", "New license"),
+    ("Edit Agent", "Edit license, Delete", "New license"),
+    (
+      "Edit CPA",
+      "Edit license, Remove this cycle, Delete license",
+      "New license, Remove this cycle",
+    ),
+    (
+      "Edit CPA, Jan 1, 2025 to Dec 31, 2025",
+      "Edit kept cycle, Remove this cycle",
+      "Edit kept cycle, Remove this cycle",
+    ),
+    ("Start next cycle of CPA", "Next cycle", "Next cycle"),
+  )
+  cpa = license_with([year_of(2025, 10), year_of(2026, 10)])
+  tab = open_with([cpa, license_with([year_of(2027, 10)], "Agent")])
+  tab.click(opener)
+  expect title_and_removals(tab) == before
+  store_log(tab, saved_log([]))
+  expect title_and_removals(tab) == after
+}
+
+test "a new subject that's typed twice is named as its second row has it" {
+  tab = open_tab("/")
+  start_license(tab)
+  tab.type("Subject 1", "Law")
+  tab.type("Hours for subject 1", "1")
+  tab.click("Add a minimum")
+  tab.type("Subject 2", " LAW ")
+  expect refusal(tab) == "LAW is listed twice."
 }

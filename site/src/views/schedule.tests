@@ -1,7 +1,7 @@
 import test_tabs { BrowserTab, css }
 import ../rules/course { Course }
 import ../rules/license { License }
-import ../rules/samples { course_of, day, license_due, license_for }
+import ../rules/samples { course_of, day, license_due, license_for, taken }
 import ../visits { open_example, open_with }
 
 with test_tabs, Clock = visits.noon_on_january_8()
@@ -28,6 +28,14 @@ test "changing the busy months moves the hours, and is remembered" {
   tab.reload()
   expect monthly(tab) == "Busy, 3 h, Busy, 3 h, 3 h"
   expect tab.texts(css(".busy-months [aria-pressed=true]")) == ["Jan", "Mar"]
+}
+
+test "a busy month asks for nothing, and still shows what she logged in it" {
+  tab = open_with([license_due(40, "2027-12-31")], [taken("Leases", "2027-01-05", 8)])
+  tab.click("January")
+  expect tab.texts(css("dt, dd"))[..3] == ["Left this month", "0 h", "it's a busy month"]
+  expect monthly(tab).starts_with("Busy, ") and details(tab, 1) == ["8 h logged"]
+  expect tab.texts(css(".pace")) == ["By itself, 4 h a month for 8 free months"]
 }
 
 test "the nearest deadline is planned first, whichever license was entered first" {

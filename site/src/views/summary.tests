@@ -2,7 +2,7 @@ import test_tabs { css }
 import zone
 import ../rules/hours { Figure, Hours }
 import ../rules/license { License }
-import ../rules/samples { course_of, day, license_due, license_for }
+import ../rules/samples { course_of, day, license_due, license_for, taken }
 import ../visits { delete, open_example, open_with }
 
 with test_tabs, Clock = visits.noon_on_january_8()
@@ -18,6 +18,16 @@ test "the summary names the next deadline, and adds up the hours" {
     "63.5 h",
     "worth 114.5 h of credit",
   ]
+}
+
+test "with no license, her courses are logged and are worth nothing yet" {
+  tab = open_with([], [taken("Leases", "2026-06-01", 8)])
+  expect tab.texts(css("h1")) == ["No cycle is under way."]
+  expect tab.is_visible("Add a license to see what your courses count toward.")
+  expect tab.texts(css("dd"))
+    == ["0 h", "0 h done so far", "0 h", "fills 0 h of need", "8 h", "worth 0 h of credit"]
+  tab.click("Log a course")
+  expect tab.texts(css("dialog h2, dialog legend")) == ["New course"]
 }
 
 test "a finished license isn't what's next" {
