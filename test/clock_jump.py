@@ -1,7 +1,7 @@
 #!/usr/bin/env python3
 """Moves the built page's clock from Dec 31 to Jan 8, as when a laptop wakes.
 
-A page test's clock can't jump, so site/src/midnight.tests only lets a day end.
+A page test's clock can't jump, so site/src/today.tests only lets a day end.
 """
 import time
 from chromium import course, license, open_page

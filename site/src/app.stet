@@ -4,6 +4,7 @@ import widgets/toasts
 import ./rules/checks
 import ./rules/course_draft { CourseDraft }
 import ./state
+import ./today
 import ./views/backup { BackupButtons, ExampleNotice, UnreadableLog }
 import ./views/corrections { Corrections, PostdatedCourses, UnendedCycles }
 import ./views/course_form { CourseDialog }
@@ -27,8 +28,8 @@ claim before backup.has_own_work() { state.catch_up called }
 claim never uses Storage.set except [state.replace_book, state.change_book]
 
 // Whether a day has come is judged by the clock as she acts, and not by the date that was drawn.
-claim before CourseDraft.finish(_, _, today) { state.read_clock returned today }
-claim before checks.check_ended(_, today) { state.read_clock returned today }
+claim before CourseDraft.finish(_, _, day) { today.read_clock returned day }
+claim before checks.check_ended(_, day) { today.read_clock returned day }
 
 view Page() {
   <div class="page">

@@ -1,8 +1,7 @@
-// The saved logbook, today's date, and what follows from them.
+// The saved logbook, and what follows from it.
 import locale
 import router
 import storage
-import time { Date }
 import widgets/toasts
 import ./rules/checks { Problem }
 import ./rules/course { Course }
@@ -11,6 +10,7 @@ import ./rules/hours { Hours }
 import ./rules/license { Cycle, License }
 import ./rules/logbook { Logbook }
 import ./rules/places { Places }
+import ./today
 
 const log_key = "logbook"
 
@@ -25,9 +25,6 @@ live other_tabs = storage.watch(log_key, on.outside_change: _ = catch_up())
 var license_places = Places()
 var course_places = Places()
 
-// This is the date to draw. It may be a minute behind the clock, so a handler calls read_clock.
-pub var today = local_today()
-
 pub live book = @saved.value
 pub live is_unreadable = @saved.is_unreadable or @was_found_unreadable
 pub live faults = faults_in(@book)
@@ -35,26 +32,7 @@ pub live histories = @book.histories()
 
 // These are of the current cycles, which are the only ones that are planned.
 pub live standings = @histories.map(history => copy history.current())
-pub live schedule = @book.plan(@today, @standings)
-
-fn local_today() -> Date {
-  locale.local_date(Clock.now()) else panic("the clock has a date")
-}
-
-// Returns the clock's date, and brings the page up to it.
-pub fn read_clock() -> Date {
-  date = local_today()
-  if date != @today { @today = date }
-  date
-}
-
-// A tab may stay open for weeks.
-task follow_the_date {
-  loop {
-    await sleep(1m)
-    _ = read_clock()
-  }
-}
+pub live schedule = @book.plan(today.date, @standings)
 
 // After a save has failed, the newest log is only in this tab.
 task guard_unsaved_log {
@@ -141,7 +119,7 @@ action offer_cycle_back(license: License, cycle: Cycle) {
 
   removed = "Removed the cycle of {license.name} that's due {locale.date(cycle.due_on)}."
   if await toasts.show_with_button(removed, "Undo") {
-    day = read_clock()
+    day = today.read_clock()
     change_book(it => it.put_cycle_back(license.id, cycle, day)) catch problem {
       refuse_undo(problem)
     }

@@ -8,9 +8,10 @@ import widgets/toasts
 import ../rules/example
 import ../rules/logbook { Logbook }
 import ../state
+import ../today
 
 fn download() {
-  Files.download(File([json.encode(state.book)], "credit-log-{state.read_clock()}.json"))
+  Files.download(File([json.encode(state.book)], "credit-log-{today.read_clock()}.json"))
 }
 
 fn contents(book: Logbook) -> Text {
@@ -22,7 +23,7 @@ fn contents(book: Logbook) -> Text {
 // After a failed save, this tab's log isn't the stored one, and either may be hers.
 fn own_book() -> Logbook? {
   books = [state.book, state.stored_book() else Logbook()]
-  books.first_where(book => not book.is_empty() and book != example.logbook(state.today))
+  books.first_where(book => not book.is_empty() and book != example.logbook(today.date))
 }
 
 fn has_own_work() -> Bool { state.is_unreadable or own_book() is not none }
@@ -38,7 +39,7 @@ fn own_work() -> Text {
 pub fn explore_example() {
   seen = state.catch_up()
   if not has_own_work() {
-    _ = state.replace_book(example.logbook(state.read_clock()), seen)
+    _ = state.replace_book(example.logbook(today.read_clock()), seen)
   }
 }
 
@@ -118,7 +119,7 @@ pub view BackupButtons() {
 pub view UnreadableLog() {
   fn download_text() {
     text = state.stored_text() else return
-    Files.download(File([text], "credit-log-{state.read_clock()}-unreadable.json"))
+    Files.download(File([text], "credit-log-{today.read_clock()}-unreadable.json"))
   }
 
   <section class="stack">

@@ -2,6 +2,7 @@
 import locale
 import ../rules/faults { Fault }
 import ../state
+import ../today
 import ./course_form
 import ./license_card { cycle_dates }
 import ./license_form
@@ -16,7 +17,7 @@ pub view Corrections() {
 }
 
 pub view PostdatedCourses() {
-  for course in faults.postdated(state.book, state.today) {
+  for course in faults.postdated(state.book, today.date) {
     message = "It's dated {locale.date(course.taken_on)}, which hasn't come. The figures below treat it as taken."
     <Correction fault={Fault { item: :course(course), message }}/>
   }
@@ -26,7 +27,7 @@ pub view PostdatedCourses() {
 pub view UnendedCycles() {
   for license in state.book.licenses {
     for at, cycle in license.kept key at {
-      if cycle.due_on < state.today { continue }
+      if cycle.due_on < today.date { continue }
       message = "Its deadline hasn't passed. The figures below treat it as ended."
       <Correction fault={Fault { item: :cycle(license, at), message }}/>
     }

@@ -5,13 +5,14 @@ import ../rules/course_draft { CourseDraft }
 import ../rules/logbook
 import ../rules/names
 import ../state
+import ../today
 import ./course_preview { CoursePreview }
 import ./form_dialog { FormDialog }
 
 var opened: CourseDraft? = none
 
 pub fn open_new() {
-  @opened = CourseDraft { id: page.uuid(), taken_on: Day.of(state.read_clock()) }
+  @opened = CourseDraft { id: page.uuid(), taken_on: Day.of(today.read_clock()) }
 }
 
 pub fn open_existing(course: Course) { @opened = CourseDraft.from_course(course) }
@@ -26,7 +27,7 @@ view CourseForm(first: CourseDraft) {
   live is_saved = state.book.courses.any(course => course.id == first.id)
 
   fn save() {
-    state.save_course(@draft.finish(state.book, state.read_clock()), @draft.seen) catch found {
+    state.save_course(@draft.finish(state.book, today.read_clock()), @draft.seen) catch found {
       @problem = found.message
       return
     }

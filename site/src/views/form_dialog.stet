@@ -1,6 +1,6 @@
 import router
 import widgets/dialog
-import ../state
+import ../today
 
 // The frame that both forms share. Only Cancel drops her changes without a question, so a click
 // outside it does nothing, and Escape or a reload asks first.
@@ -16,7 +16,7 @@ pub view FormDialog(
   on.close,
   children: view(),
 ) {
-  task catch_up_with_the_clock { _ = state.read_clock() }
+  task catch_up_with_the_clock { _ = today.read_clock() }
 
   task guard_changes {
     run while is_changed

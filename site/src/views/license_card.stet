@@ -7,7 +7,7 @@ import ../rules/hours { Hundredths, figure, in_hours }
 import ../rules/license { Cycle }
 import ../rules/pace { Month, Pace }
 import ../rules/standing { CapUse, Progress, Standing }
-import ../state
+import ../today
 
 const days_that_are_soon = 60
 
@@ -24,7 +24,7 @@ pub view LicenseCard(standing: Standing, months: [Month], children: view()) {
     <p class="remaining">
       if standing.shortfall == 0 {
         <strong class="success">"Complete"</strong>
-      } else if license.due_on < state.today {
+      } else if license.due_on < today.date {
         <strong class="danger">"{in_hours(standing.shortfall)} short"</strong>
       } else {
         <strong>"{in_hours(standing.shortfall)} to go"</strong>
@@ -42,7 +42,7 @@ pub view LicenseCard(standing: Standing, months: [Month], children: view()) {
         </p>
       }
       for cap in standing.caps { <Cap use={cap} ahead={standing.ahead_as(cap.format)}/> }
-      if standing.shortfall > 0 and state.today <= license.due_on {
+      if standing.shortfall > 0 and today.date <= license.due_on {
         <OwnPace standing={standing} months={months}/>
       }
     </div>
@@ -55,7 +55,7 @@ pub fn cycle_dates(cycle: Cycle) -> Text {
 }
 
 view Countdown(standing: Standing) {
-  days = time.days_between(state.today, standing.license.due_on)
+  days = time.days_between(today.date, standing.license.due_on)
   is_short = standing.shortfall > 0
 
   <span
@@ -63,16 +63,16 @@ view Countdown(standing: Standing) {
     class.danger={is_short and days < 0}
     class.warning={is_short and 0 <= days <= days_that_are_soon}
   >
-    {time_left(state.today, standing.license.due_on)}
+    {time_left(standing.license.due_on)}
   </span>
 }
 
-fn time_left(today: Date, deadline: Date) -> Text {
-  days = time.days_between(today, deadline)
+fn time_left(deadline: Date) -> Text {
+  days = time.days_between(today.date, deadline)
   if days < 0 { return "Ended" }
   if days == 0 { return "Due today" }
   if days <= 90 { return "{days.with_noun("day", "days")} left" }
-  "{today.months_until(deadline)} months left"
+  "{today.date.months_until(deadline)} months left"
 }
 
 view Subject(progress: Progress) {
@@ -133,9 +133,7 @@ fn describe(own: Pace, standing: Standing) -> Text {
 // For a license that isn't in the plan yet, whose free days are all in one month.
 pub fn when_to_take(standing: Standing, free: FreeDays) -> Text {
   first = locale.date(free.first, :month_and_day)
-  last = locale.date(
-    free.last,
-    if free.last.year == state.today.year { :month_and_day } else { :medium },
-  )
+  last =
+    locale.date(free.last, if free.last.year == today.date.year { :month_and_day } else { :medium })
   "Take {in_hours(standing.shortfall)} from {first} to {last}"
 }

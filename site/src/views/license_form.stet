@@ -5,6 +5,7 @@ import ../rules/license { License }
 import ../rules/license_draft { LicenseDraft, MinimumDraft }
 import ../rules/names
 import ../state
+import ../today
 import ./form_dialog { FormDialog }
 
 var opened: LicenseDraft? = none
@@ -33,7 +34,7 @@ view LicenseForm(first: LicenseDraft) {
   }
 
   fn save() {
-    state.save_license(@draft.finish(state.book, state.read_clock()), @draft.seen) catch found {
+    state.save_license(@draft.finish(state.book, today.read_clock()), @draft.seen) catch found {
       @problem = found.message
       return
     }

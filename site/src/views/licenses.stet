@@ -1,5 +1,6 @@
 import icons { Icon }
 import ../state
+import ../today
 import ./kept_cycles { KeptCycles }
 import ./license_card { LicenseCard }
 import ./ledger
@@ -29,7 +30,7 @@ pub view Licenses() {
 }
 
 view Buttons(license: License) {
-  if license.due_on < state.today {
+  if license.due_on < today.date {
     <button
       aria-label="Start next cycle of {license.name}"
       on.click={license_form.open_next_cycle(license)}

@@ -5,9 +5,10 @@ import ../rules/hours { in_hours }
 import ../rules/pace
 import ../rules/standing { Standing }
 import ../state
+import ../today
 import ./license_card { when_to_take }
 
-live running = state.standings.filter(standing => standing.license.due_on >= state.today)
+live running = state.standings.filter(standing => standing.license.due_on >= today.date)
 live unfinished = @running.filter(standing => standing.shortfall > 0)
 
 fn is_planned(standing: Standing) -> Bool {
@@ -36,7 +37,7 @@ pub view Summary() {
       standing = history.current()
       if standing.shortfall > 0 and not is_planned(standing) {
         <Warning standing={standing}/>
-      } else if standing.license.due_on < state.today {
+      } else if standing.license.due_on < today.date {
         <p class="alert warning">
           "{standing.license.name} is complete, but its next cycle isn't being counted yet."
         </p>
@@ -86,7 +87,7 @@ view Warning(standing: Standing) {
   deadline = locale.date(standing.license.due_on)
 
   <p class="alert danger">
-    if standing.license.due_on < state.today {
+    if standing.license.due_on < today.date {
       {ended_short(standing)}
     } else if free_days(state.schedule.months, standing.license) is some(free) {
       "The plan leaves out {name} until its cycle starts. {when_to_take(standing, free)}."

@@ -1,15 +1,15 @@
 // The first screen, which shows a license from the example.
 import ../rules/example
 import ../rules/pace
-import ../state
+import ../today
 import ./backup
 import ./license_card { LicenseCard }
 import ./license_form
 
 pub view Welcome() {
-  live sample = example.logbook(state.today)
+  live sample = example.logbook(today.date)
   live standing = @sample.histories()[0].current()
-  live months = pace.calendar(state.today, @standing.license.due_on, @sample.busy_months, [])
+  live months = pace.calendar(today.date, @standing.license.due_on, @sample.busy_months, [])
 
   <section class="welcome">
     <div class="stack">
