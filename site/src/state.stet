@@ -1,5 +1,4 @@
 // The saved logbook, and what follows from it.
-import locale
 import router
 import storage
 import widgets/toasts
@@ -7,10 +6,10 @@ import ./rules/checks { Problem }
 import ./rules/course { Course }
 import ./rules/faults { faults_in }
 import ./rules/hours { Hours }
-import ./rules/license { Cycle, License }
+import ./rules/license { License }
 import ./rules/logbook { Logbook }
-import ./rules/places { Places }
 import ./today
+import ./undo
 
 const log_key = "logbook"
 
@@ -21,9 +20,6 @@ live saved = storage.slot(log_key, Logbook(), from_text: logbook.read, area: :un
 // read. So catch_up finds that out.
 var was_found_unreadable = false
 live other_tabs = storage.watch(log_key, on.outside_change: _ = catch_up())
-
-var license_places = Places()
-var course_places = Places()
 
 pub live book = @saved.value
 pub live is_unreadable = @saved.is_unreadable or @was_found_unreadable
@@ -60,12 +56,7 @@ pub fn replace_book(next: Logbook, seen: Text?) -> Bool {
     return false
   }
 
-  // An Undo that's still on offer belongs to the old logbook, so it's withdrawn.
-  offer_license_back.stop()
-  offer_cycle_back.stop()
-  offer_course_back.stop()
-  @license_places = Places()
-  @course_places = Places()
+  undo.withdraw_offers()
   @saved.set(next)
 
   // The slot doesn't write its default over text that it can't read.
@@ -76,7 +67,7 @@ pub fn replace_book(next: Logbook, seen: Text?) -> Bool {
 
 // Every other write goes through here. An unreadable log may hold her newest courses, and the slot
 // would replace it with the last one that it could read.
-fn change_book<R: Owned>(change: pure fn(edit Logbook) -> R fails Problem) -> R {
+pub fn change_book<R: Owned>(change: pure fn(edit Logbook) -> R fails Problem) -> R {
   _ = catch_up()
   if @is_unreadable {
     fail Problem { message: "Your saved log can't be read, so nothing was changed." }
@@ -89,69 +80,8 @@ pub fn save_license(license: License, seen: License?) {
   change_book(it => it.save_license(license, seen: seen))
 }
 
-pub fn delete_license(id: Text) {
-  (license, at) = change_book(it => it.delete_license(id)) else return
-  earlier = @license_places.hold(id, @book.licenses[..at].map(it => it.id))
-  offer_license_back(license, earlier)
-}
-
-action offer_license_back(license: License, earlier: Set<Text>) {
-  overlap if running
-
-  is_wanted = await toasts.show_with_button("Deleted {license.name}.", "Undo")
-  @license_places.release(license.id)
-  if is_wanted {
-    change_book(
-      it => it.put_license_back(license, it.licenses.count(other => earlier.has(other.id)))
-    ) catch problem {
-      refuse_undo(problem)
-    }
-  }
-}
-
-pub fn remove_cycle(seen: License, at: Int) {
-  change_book(it => it.remove_cycle(seen, at))
-  offer_cycle_back(seen, seen.cycle(at))
-}
-
-action offer_cycle_back(license: License, cycle: Cycle) {
-  overlap if running
-
-  removed = "Removed the cycle of {license.name} that's due {locale.date(cycle.due_on)}."
-  if await toasts.show_with_button(removed, "Undo") {
-    day = today.read_clock()
-    change_book(it => it.put_cycle_back(license.id, cycle, day)) catch problem {
-      refuse_undo(problem)
-    }
-  }
-}
-
 pub fn save_course(course: Course, seen: Course?) {
   change_book(it => it.save_course(course, seen: seen))
-}
-
-pub fn delete_course(id: Text) {
-  (course, at) = change_book(it => it.delete_course(id)) else return
-  earlier = @course_places.hold(id, @book.courses[..at].map(it => it.id))
-  offer_course_back(course, earlier)
-}
-
-action offer_course_back(course: Course, earlier: Set<Text>) {
-  overlap if running
-
-  is_wanted = await toasts.show_with_button("Deleted {course.title}.", "Undo")
-  @course_places.release(course.id)
-  if is_wanted {
-    change_book(
-      it => it.put_back(course, it.courses.count(other => earlier.has(other.id)))
-    ) catch problem {
-      refuse_undo(problem)
-    }
-  }
-}
-
-fn refuse_undo(problem: Problem) {
-  toasts.show("That can't be undone. {problem.message}", kind: :error)
 }
 
 fn refuse(problem: Problem) { toasts.show(problem.message, kind: :error) }

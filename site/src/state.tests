@@ -1,5 +1,6 @@
 import json
 import test_tabs { BrowserTab, css, open_tab }
+import ./rules/license { Cycle }
 import ./rules/samples { course_of, license_for, license_with, saved_log, year_of }
 import ./visits {
   click_each, click_if_shown, delete, open_example, open_with, refusal, remaining, start_course,

@@ -218,7 +218,7 @@ pub fn Logbook.delete_course(edit self, id: Str) -> (Course, Size)? {
 
 // A deleted course returns to its old position, so that its hours are placed as they were. It's
 // refused if she has logged it again meanwhile.
-pub fn Logbook.put_back(edit self, course: Course, at: Size) {
+pub fn Logbook.put_course_back(edit self, course: Course, at: Size) {
   spec is_gone = every other in old @courses { other.id != course.id }
   claim succeeds == (not is_gone or is_valid_course(course, old @courses))
   claim if succeeds and is_gone {

@@ -83,7 +83,7 @@ fn take_step(edit book: Logbook, edit deleted: List<(Course, Size)>, step: Step)
     }
     :delete_course(id) => if book.delete_course(id.name) is some(gone) { deleted.push(gone) }
     :delete_license(id) => _ = book.delete_license(id.name)
-    :undo => if deleted.pop() is some((course, at)) { book.put_back(course, at) }
+    :undo => if deleted.pop() is some((course, at)) { book.put_course_back(course, at) }
     :add_cycle(id, year, rules, is_shouted) => {
       var cycle = Cycle { ..year_of(year, 20), minimums: rules.license().minimums }
       for edit it in cycle.minimums {

@@ -6,6 +6,7 @@ import ../rules/logbook
 import ../rules/names
 import ../state
 import ../today
+import ../undo
 import ./course_preview { CoursePreview }
 import ./form_dialog { FormDialog }
 
@@ -36,7 +37,7 @@ view CourseForm(first: CourseDraft) {
   }
 
   fn delete() {
-    state.delete_course(first.id) catch found {
+    undo.delete_course(first.id) catch found {
       @problem = found.message
       return
     }

@@ -6,6 +6,7 @@ import ../rules/license_draft { LicenseDraft, MinimumDraft }
 import ../rules/names
 import ../state
 import ../today
+import ../undo
 import ./form_dialog { FormDialog }
 
 var opened: LicenseDraft? = none
@@ -43,7 +44,7 @@ view LicenseForm(first: LicenseDraft) {
   }
 
   fn delete() {
-    state.delete_license(first.id) catch found {
+    undo.delete_license(first.id) catch found {
       @problem = found.message
       return
     }
@@ -52,7 +53,7 @@ view LicenseForm(first: LicenseDraft) {
   }
 
   fn remove_cycle(seen: License) {
-    state.remove_cycle(seen, first.earlier.size) catch found {
+    undo.remove_cycle(seen, first.earlier.size) catch found {
       @problem = found.message
       return
     }
