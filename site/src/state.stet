@@ -8,13 +8,15 @@ import ./rules/faults { faults_in }
 import ./rules/hours { Hours }
 import ./rules/license { License }
 import ./rules/logbook { Logbook }
+import ./rules/plan
+import ./rules/saved_text
 import ./today
 import ./undo
 
 const log_key = "logbook"
 
 // A training record should outlast a browser's crash, which is what this area is for.
-live saved = storage.slot(log_key, Logbook(), from_text: logbook.read, area: :unsent)
+live saved = storage.slot(log_key, Logbook(), from_text: saved_text.read, area: :unsent)
 
 // After a failed save the slot keeps this tab's log, and no longer says if the stored one can be
 // read. So catch_up finds that out.
@@ -28,7 +30,7 @@ pub live histories = @book.histories()
 
 // These are of the current cycles, which are the only ones that are planned.
 pub live standings = @histories.map(history => copy history.current())
-pub live schedule = @book.plan(today.date, @standings)
+pub live schedule = plan.for_log(@book, today.date, @standings)
 
 // After a save has failed, the newest log is only in this tab.
 task guard_unsaved_log {
@@ -40,7 +42,7 @@ task guard_unsaved_log {
 pub fn stored_text() -> Text? { Storage.get(:unsent, log_key) }
 
 // It's none if the stored log can't be read.
-pub fn stored_book() -> Logbook? { logbook.read(stored_text() else return Logbook()) }
+pub fn stored_book() -> Logbook? { saved_text.read(stored_text() else return Logbook()) }
 
 // A tab that was asleep may have missed another's saves. Returns the text that's stored now.
 pub fn catch_up() -> Text? {

@@ -6,6 +6,7 @@ import ./rules/hours { Hours }
 import ./rules/license { License }
 import ./rules/logbook { Logbook }
 import ./rules/samples { day, license_for, saved_log, taken }
+import ./rules/saved_text
 
 pub fn noon_on_january_8() -> FakeClock {
   FakeClock { ms: (day("2027-01-08").start_of_day() + 12h).ms() }
@@ -34,7 +35,7 @@ pub fn store_log(tab: BrowserTab, text: Str, is_heard: Bool = true) {
 pub fn stored_log(tab: BrowserTab) -> Text? { tab.stored(:unsent, log_key) }
 
 pub fn read_log(tab: BrowserTab) -> Logbook {
-  logbook.read(stored_log(tab) else "") else panic("it can be read")
+  saved_text.read(stored_log(tab) else "") else panic("it can be read")
 }
 
 pub const ended_dates = "Jan 1, 2025 to Dec 31, 2026"

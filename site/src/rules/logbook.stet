@@ -8,11 +8,7 @@ import ./history { History }
 import ./hours { Hours }
 import ./license { Cycle, License, cycle_of }
 import ./names { is_same_name, name_key }
-import ./pace
-import ./plan { Plan }
-import ./planbook { all_planned, is_all_needed, is_covered }
 import ./spellings { Spellings, is_respelled_course, is_respelled_cycle, is_respelled_license }
-import ./standing { Standing }
 
 const usual_subjects: List<Text> = [
   "Accounting", "Auditing", "Ethics", "Fraud", "Taxes", "Technology",
@@ -53,27 +49,7 @@ pub spec fn has_unique_ids(book: Logbook) -> Bool {
 
 pub fn Logbook.new() -> Logbook { Logbook { licenses: [], courses: [] } }
 
-// Reads a backup, or what the browser has saved. Either may have been edited by hand, and a
-// repeated id would count one course twice.
-pub fn read(text: Str) -> Logbook? {
-  claim if result is some(book) {
-    has_unique_ids(book) and spellings.agree(book.licenses, book.courses)
-  }
-
-  // A log that decodes is refused only for a repeated id, and only its spellings are changed.
-  claim if json.try_decode<Logbook>(text) is some(stored) and has_unique_ids(stored) {
-    result is some(book) and identical(book, stored.respelled())
-  }
-
-  book = try json.try_decode<Logbook>(text)
-  if has_repeat(book.licenses.map(it => it.id)) or has_repeat(book.courses.map(it => it.id)) {
-    return none
-  }
-
-  book.respelled()
-}
-
-fn Logbook.respelled(self) -> Logbook {
+pub fn Logbook.respelled(self) -> Logbook {
   claim spellings.agree(result.licenses, result.courses)
   claim result.busy_months == @busy_months, result.is_example == @is_example
   claim result.licenses.size == @licenses.size, result.courses.size == @courses.size
@@ -85,19 +61,6 @@ fn Logbook.respelled(self) -> Logbook {
   for course in @courses { courses.push(known.respell_course(course)) }
 
   Logbook { ..self, licenses, courses }
-}
-
-fn has_repeat(ids: [Text]) -> Bool {
-  claim result == any at, id in ids {
-    any earlier in 0..at { ids[earlier] == id }
-  }
-
-  var seen = Set<Text>()
-  for id in ids {
-    if not seen.add(id) { return true }
-  }
-
-  false
 }
 
 pub fn Logbook.is_empty(self) -> Bool { @licenses.is_empty() and @courses.is_empty() }
@@ -117,35 +80,6 @@ pub fn Logbook.histories(self) -> List<History> {
 }
 
 fn by_deadline(licenses: [License]) -> List<License> { licenses.sorted_by(it => it.due_on) }
-
-// It's today if there are no licenses.
-pub fn Logbook.last_deadline(self, today: Date) -> Date {
-  claim every license in @licenses { license.due_on <= result }
-  claim if @licenses.is_empty() {
-    result == today
-  } else {
-    any license in @licenses { license.due_on == result }
-  }
-
-  @licenses.map(license => license.due_on).max() else today
-}
-
-// Pass the standings of the logbook's current cycles, which the page has already worked out.
-pub fn Logbook.plan(self, today: Date, standings: [Standing]) -> Plan {
-  claim pace.lists_each_month(result.months, today, @last_deadline(today), @busy_months)
-  claim every month in result.months { month.logged == pace.logged_in(month, @courses) }
-
-  // She's never asked for hours in a month that she chose as busy.
-  claim every month in result.months {
-    if @busy_months.has(month.opens_on.month) { month.planned == 0 }
-  }
-
-  claim every standing in standings { is_covered(result.months, standing) }
-  claim is_all_needed(result.months, standings)
-  claim all_planned(result.months) <= standings.sum(standing => standing.shortfall)
-
-  Plan(pace.calendar(today, @last_deadline(today), @busy_months, @courses), standings)
-}
 
 // Replaces the course that has this id, or else logs a new one. For an edit, `seen` is the course
 // as it was when she opened it.

@@ -1,9 +1,10 @@
 import ./checks { Problem }
+import ./course { Course }
 import ./faults { faults_in }
 import ./license { License }
 import ./logbook { Logbook }
 import ./samples { license_for, saved_log, taken }
-import ./course { Course }
+import ./saved_text
 
 // What may be between two words, or around them, in a name that was pasted.
 table Gap  | text: Str {
@@ -24,7 +25,7 @@ fn Typed.text(self) -> Text {
   if @is_shouted { padded.upper_ascii() } else { padded }
 }
 
-fn opened(text: Str) -> Logbook { logbook.read(text) else panic("it can be read") }
+fn opened(text: Str) -> Logbook { saved_text.read(text) else panic("it can be read") }
 
 test "two names clash, in a form or a backup, just if they have the same words" (
   one: Typed,

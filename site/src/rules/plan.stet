@@ -1,8 +1,10 @@
 // Says how many hours to take in each month, and which of them have to be on a certain subject.
 // A planned hour serves every license whose cycle it falls in, as a logged one does, so the plan is
 // usually far less than the sum of their shortfalls.
+import time { Date }
 import ./hours { Hundredths }
 import ./license { License }
+import ./logbook { Logbook }
 import ./pace { Month, has_free_month, only_adds_when_free, only_spreads, planned_in }
 import ./planbook {
   all_planned, is_all_needed, is_covered, needs_hours, needs_subject, reserved_in, reserved_on,
@@ -12,6 +14,43 @@ import ./standing { Progress, Standing }
 part proofs/plan
 
 pub data Plan { months: List<Month> }
+
+// Pass the standings of the logbook's current cycles, which the page has already worked out.
+pub fn for_log(book: Logbook, today: Date, standings: [Standing]) -> Plan {
+  claim pace.lists_each_month(
+    result.months,
+    today,
+    last_deadline(book.licenses, today),
+    book.busy_months,
+  )
+  claim every month in result.months { month.logged == pace.logged_in(month, book.courses) }
+
+  // She's never asked for hours in a month that she chose as busy.
+  claim every month in result.months {
+    if book.busy_months.has(month.opens_on.month) { month.planned == 0 }
+  }
+
+  claim every standing in standings { is_covered(result.months, standing) }
+  claim is_all_needed(result.months, standings)
+  claim all_planned(result.months) <= standings.sum(standing => standing.shortfall)
+
+  Plan(
+    pace.calendar(today, last_deadline(book.licenses, today), book.busy_months, book.courses),
+    standings,
+  )
+}
+
+// It's today if there are no licenses.
+fn last_deadline(licenses: [License], today: Date) -> Date {
+  claim every license in licenses { license.due_on <= result }
+  claim if licenses.is_empty() {
+    result == today
+  } else {
+    any license in licenses { license.due_on == result }
+  }
+
+  licenses.map(license => license.due_on).max() else today
+}
 
 // Pass the standings with the nearest deadline first, so that each builds on the hours that the
 // more urgent ones need anyway.

@@ -1,4 +1,4 @@
-import time { Date, YearMonth }
+import time { YearMonth }
 import ./course { Course }
 import ./hours { Figure }
 import ./samples {

@@ -7,6 +7,7 @@ import widgets/dialog
 import widgets/toasts
 import ../rules/example
 import ../rules/logbook { Logbook }
+import ../rules/saved_text
 import ../state
 import ../today
 
@@ -45,7 +46,7 @@ pub fn explore_example() {
 
 fn restore(file: File) {
   text = await Files.read_text(file)
-  book = logbook.read(text else "") else {
+  book = saved_text.read(text else "") else {
     toasts.show("That file isn't a Credit Log backup. Nothing was changed.", kind: :error)
     return
   }
