@@ -5,6 +5,7 @@ import ./checks { Problem }
 import ./course { Course, Day, Format }
 import ./hours { Hours }
 import ./logbook { Logbook }
+import ./spellings
 
 pub data CourseDraft {
   id: Text,
@@ -23,7 +24,7 @@ pub fn CourseDraft.from_course(course: Course) -> CourseDraft {
   Course { id, title, sponsor, taken_on, hours, format, subjects, refused_by } = course
 
   // A backup may list one subject twice.
-  once_each = logbook.tidy_subjects(subjects, subjects)
+  once_each = spellings.once_each(subjects)
   CourseDraft {
     id,
     title,

@@ -7,6 +7,8 @@ import ./hours { Hours, figure, read_hours }
 import ./license { Cycle, License, Minimum }
 import ./logbook { Logbook }
 import ./names { is_blank }
+import ./spellings { Spellings }
+import ./subjects
 
 pub data MinimumDraft { subject: Text = "", hours: Hours? = none }
 
@@ -99,7 +101,7 @@ pub fn LicenseDraft.finish(self, book: Logbook, today: Date) -> License {
   starts_on = @starts_on else fail Problem { message: "Enter the day that the cycle starts." }
   due_on = @due_on else fail Problem { message: "Enter the deadline." }
   if @is_kept() { checks.check_ended(due_on, today) }
-  minimums = finish_minimums(@minimums, book.subjects())
+  minimums = finish_minimums(@minimums, subjects.offered(book))
   caps = finish_caps(@caps)
   carry_limit = finish_limit("Most hours carried in", @carry_limit)
   required = @required else 0
@@ -110,9 +112,9 @@ pub fn LicenseDraft.finish(self, book: Logbook, today: Date) -> License {
 }
 
 // A row that's wholly blank is left out.
-fn finish_minimums(rows: [MinimumDraft], known: [Text]) -> List<Minimum> {
+fn finish_minimums(rows: [MinimumDraft], offered: Spellings) -> List<Minimum> {
   rows.filter_map(row => {
-    subject = logbook.spelling(row.subject, known)
+    subject = offered.spell(row.subject)
     if subject.is_empty() and row.hours is none { return none }
     Minimum { subject, hours: row.hours else 0 }
   })

@@ -1,18 +1,12 @@
 // Everything that the page saves.
 import json { Json }
 import time { Date }
-import unicode
 import ./checks { Problem, is_savable, is_valid_course }
 import ./course { Course }
 import ./history { History }
 import ./hours { Hours }
 import ./license { Cycle, License, cycle_of }
-import ./names { is_same_name, name_key }
 import ./spellings { Spellings, is_respelled_course, is_respelled_cycle, is_respelled_license }
-
-const usual_subjects: List<Text> = [
-  "Accounting", "Auditing", "Ethics", "Fraud", "Taxes", "Technology",
-]
 
 // Only this file can change a Logbook.
 pub type Logbook {
@@ -56,7 +50,7 @@ pub fn Logbook.respelled(self) -> Logbook {
   claim every at, license in result.licenses { is_respelled_license(license, @licenses[at]) }
   claim every at, course in result.courses { is_respelled_course(course, @courses[at]) }
 
-  var known = Spellings([], []), licenses = List<License>(), courses = List<Course>()
+  var known = Spellings([]), licenses = List<License>(), courses = List<Course>()
   for license in @licenses { licenses.push(known.respell_license(license)) }
   for course in @courses { courses.push(known.respell_course(course)) }
 
@@ -110,7 +104,7 @@ fn out_of_date(noun: Str) -> Problem {
 }
 
 fn Logbook.respell(self, course: Course) -> Course {
-  var known = Spellings(@licenses, @courses)
+  var known = Spellings.in_log(@licenses, @courses)
   known.respell_course(course)
 }
 
@@ -216,7 +210,7 @@ fn Logbook.checked(self, license: License) -> License {
       and (identical(result, license) or not spellings.fits(license, @licenses, @courses))
   }
 
-  var known = Spellings(@licenses, @courses)
+  var known = Spellings.in_log(@licenses, @courses)
   saved = known.respell_license(license)
   proof spellings.respelling_alike_changes_nothing(saved, license)
   proof spellings.respelling_keeps_cycles_valid(saved, license)
@@ -339,31 +333,3 @@ pub fn Logbook.set_busy(edit self, month: Int, is_busy: Bool) {
 }
 
 pub fn Logbook.set_example(edit self, is_example: Bool) { @is_example = is_example }
-
-pub fn Logbook.required_subjects(self) -> List<Text> {
-  @licenses.flat_map(license => spellings.subjects_of(license))
-}
-
-// The subjects to offer, beginning with those that some license requires.
-pub fn Logbook.subjects(self) -> List<Text> {
-  logged = @courses.flat_map(course => course.subjects)
-  tidy_subjects(@required_subjects() + logged + usual_subjects, [])
-}
-
-// In a form, a typed "ethics " becomes the known "Ethics".
-pub fn spelling(typed: Str, known: [Text]) -> Text {
-  known.first_where(subject => is_same_name(subject, typed)) else unicode.trim(typed)
-}
-
-// Respells the subjects, and drops those that are blank or repeated.
-pub fn tidy_subjects(typed: [Text], known: [Text]) -> List<Text> {
-  var seen = Set<Text>(), subjects = List<Text>()
-  for subject in typed {
-    key = name_key(subject)
-    if key.is_empty() or seen.has(key) { continue }
-    seen.add(key)
-    subjects.push(spelling(subject, known))
-  }
-
-  subjects
-}

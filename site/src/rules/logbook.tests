@@ -1,6 +1,6 @@
 import messages
 import ./faults
-import ./samples { SmallCourse, SmallLicense, course_of, license_for, license_with, year_of }
+import ./samples { SmallCourse, SmallLicense, course_of, license_with, year_of }
 import ./saved_text
 
 with Intl = messages.English {}
@@ -11,15 +11,6 @@ test "saving a course again replaces it where it was" {
 
   book.save_course(course_of(3, ["Tax"]), seen: course_of(1, ["Tax"]))
   expect book.courses == [course_of(3, ["Tax"]), course_of(2, ["Ethics"])]
-}
-
-test "a subject has one spelling" {
-  expect tidy_subjects([" ethics ", "ETHICS", " ", "Yellow Book "], ["Ethics"])
-    == ["Ethics", "Yellow Book"]
-
-  book = Logbook { licenses: [license_for(9, [("FRAUD", 1)])], courses: [course_of(1, ["Crypto"])] }
-  expect book.subjects()
-    == ["FRAUD", "Crypto", "Accounting", "Auditing", "Ethics", "Taxes", "Technology"]
 }
 
 // With only three, ids and names often clash.

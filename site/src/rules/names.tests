@@ -5,6 +5,7 @@ import ./license { License }
 import ./logbook { Logbook }
 import ./samples { license_for, saved_log, taken }
 import ./saved_text
+import ./spellings { Spellings }
 
 // What may be between two words, or around them, in a name that was pasted.
 table Gap  | text: Str {
@@ -58,7 +59,7 @@ test "a subject fills a minimum just if they have the same words" (one: Typed, o
     expect book.histories()[0].current().shortfall == if is_same { 0 } else { 400 }
   }
 
-  expect logbook.tidy_subjects([one.text(), other.text()], []).size == if is_same { 1 } else { 2 }
+  expect Spellings([]).tidy([one.text(), other.text()]).size == if is_same { 1 } else { 2 }
 }
 
 test "no spacing lets a minimum have the label of other hours" (gap: Gap) {

@@ -1,6 +1,7 @@
 import ./course { Course }
 import ./license { License }
 import ./samples { course_of, license_for, license_with, saved_log, year_of }
+import ./subjects
 
 test "a backup from the first release is read in full" {
   text = `{"licenses":[{"id":"cpa","name":"CPA","starts_on":"2027-01-01","due_on":"2027-12-31",`
@@ -19,7 +20,7 @@ test "a saved log takes its first license's spelling" {
   other = License { ..license_for(4, [("ETHICS ", 4)]), id: "other", name: "Other" }
   text = saved_log([license_for(4, [("Ethics", 4)]), other], [course_of(3, ["ethics"])])
   book = read(text) else panic("it can be read")
-  expect book.required_subjects() == ["Ethics", "Ethics"]
+  expect subjects.required(book) == ["Ethics", "Ethics"]
   expect book.histories().map(it => it.current().shortfall) == [100, 100]
 }
 
@@ -27,6 +28,6 @@ test "a kept cycle's subjects are offered, and have the log's one spelling" {
   kept = year_of(2026, 9, [("ethics", 1), ("Yellow Book", 1)])
   license = license_with([kept, year_of(2027, 9, [("Ethics", 1)])])
   book = read(saved_log([license], [course_of(3, ["yellow book"])])) else panic("it can be read")
-  expect book.required_subjects() == ["Ethics", "Ethics", "Yellow Book"]
+  expect subjects.required(book) == ["Ethics", "Ethics", "Yellow Book"]
   expect book.courses[0].subjects == ["Yellow Book"]
 }

@@ -1,8 +1,9 @@
 // The rules compare subjects exactly, so a logbook has to spell each in just one way.
+import unicode
 import ./checks
 import ./course { Course }
 import ./license { Cycle, License, Minimum, cycle_of }
-import ./names { is_same_name }
+import ./names { is_blank, is_same_name, name_key }
 
 pub spec fn mentions(licenses: [License], courses: [Course], subject: Text) -> Bool {
   (any license in licenses { requires(license, subject) })
@@ -38,25 +39,36 @@ pub spec fn fits(license: License, licenses: [License], courses: [Course]) -> Bo
   }
 }
 
-// The first spelling of each subject that it has been shown.
-pub type Spellings { pub readonly known: List<Text> }
+// The first spelling of each subject that it has been shown, in the order that they came.
+pub type Spellings { pub readonly known: List<Text> = [], by_key: Map<Text, Text> = Map() }
   claim every a in @known {
     every b in @known {
       if is_same_name(a, b) { a == b }
     }
   }
+  claim every subject in @known { @by_key.get(name_key(subject)) == subject }
+  claim every key, subject in @by_key { key == name_key(subject) and @known.has(subject) }
 
-pub fn Spellings.new(licenses: [License], courses: [Course]) -> Spellings {
+pub fn Spellings.new(subjects: [Text]) -> Spellings {
+  claim every subject in result.known { subjects.has(subject) }
+  claim every subject in subjects {
+    any first in result.known { is_same_name(first, subject) }
+  }
+
+  var spellings = Spellings {}
+  for subject in subjects { _ = spellings.adopt(subject) }
+
+  spellings
+}
+
+pub fn Spellings.in_log(licenses: [License], courses: [Course]) -> Spellings {
   claim if agree(licenses, courses) {
     every subject: Text {
       result.known.has(subject) == mentions(licenses, courses, subject)
     }
   }
 
-  var spellings = Spellings { known: [] }
-  for subject in subjects_in(licenses, courses) { _ = spellings.settle(subject) }
-
-  spellings
+  Spellings(subjects_in(licenses, courses))
 }
 
 fn subjects_in(licenses: [License], courses: [Course]) -> List<Text> {
@@ -73,16 +85,34 @@ pub fn subjects_of(license: License) -> List<Text> {
     + license.kept.flat_map(cycle => cycle.minimums.map(minimum => minimum.subject))
 }
 
-fn Spellings.settle(edit self, subject: Text) -> Text {
+// Returns the first spelling of this subject, which is this one if it's new.
+fn Spellings.adopt(edit self, subject: Text) -> Text {
   claim is_same_name(result, subject), (old @known).has(result) or result == subject
   claim every other: Text {
     @known.has(other) == ((old @known).has(other) or other == result)
   }
 
   if @known.has(subject) { return subject }
-  if @known.first_where(other => is_same_name(other, subject)) is some(first) { return first }
+  key = name_key(subject)
+  if @by_key.get(key) is some(first) { return first }
+  @by_key[key] = subject
   @known.push(subject)
   subject
+}
+
+// In a form, a typed "ethics " becomes the known "Ethics".
+pub fn Spellings.spell(self, typed: Str) -> Text {
+  @by_key.get(name_key(typed)) else unicode.trim(typed)
+}
+
+// Spells each of a form's subjects, and drops those that are blank or repeated.
+pub fn Spellings.tidy(self, typed: [Text]) -> List<Text> {
+  once_each(typed).map(subject => @spell(subject))
+}
+
+// The first spelling of each subject that isn't blank.
+pub fn once_each(subjects: [Text]) -> List<Text> {
+  Spellings(subjects).known.filter(subject => not is_blank(subject))
 }
 
 pub spec fn is_respelled_course(after: Course, before: Course) -> Bool {
@@ -97,7 +127,7 @@ pub fn Spellings.respell_course(edit self, course: Course) -> Course {
   claim every subject in old @known { @known.has(subject) }
 
   var subjects = List<Text>()
-  for subject in course.subjects { subjects.push(@settle(subject)) }
+  for subject in course.subjects { subjects.push(@adopt(subject)) }
 
   Course { ..course, subjects }
 }
@@ -122,7 +152,7 @@ fn Spellings.respell_cycle(edit self, cycle: Cycle) -> Cycle {
 
   var minimums = List<Minimum>()
   for minimum in cycle.minimums {
-    minimums.push(Minimum { ..minimum, subject: @settle(minimum.subject) })
+    minimums.push(Minimum { ..minimum, subject: @adopt(minimum.subject) })
   }
 
   Cycle { ..cycle, minimums }

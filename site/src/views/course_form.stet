@@ -2,8 +2,8 @@ import page
 import widgets/combobox
 import ../rules/course { Course, Day, Format }
 import ../rules/course_draft { CourseDraft }
-import ../rules/logbook
 import ../rules/names
+import ../rules/subjects
 import ../state
 import ../today
 import ../undo
@@ -80,10 +80,10 @@ fn as_option(subject: Text) -> combobox.Option {
 
 view Subjects(edit chosen: List<Text>) {
   var typed = ""
-  live known = state.book.subjects()
+  live offered = subjects.offered(state.book)
 
   // This is how she finds out that her "Tax" isn't her license's "Taxes".
-  live unmatched = @chosen.filter(subject => not state.book.required_subjects().has(subject))
+  live unmatched = @chosen.filter(subject => not subjects.required(state.book).has(subject))
 
   <div class="stack" style.gap="0.35rem">
     <label for="subjects">"Could count as"</label>
@@ -91,9 +91,9 @@ view Subjects(edit chosen: List<Text>) {
       id="subjects"
       allows_custom={true}
       chosen={@chosen.map(as_option)}
-      options={names.containing(@known, @typed).map(as_option)}
+      options={names.containing(@offered.known, @typed).map(as_option)}
       on.search={@typed = value}
-      on.change={@chosen = logbook.tidy_subjects(value.map(option => option.value), @known)}
+      on.change={@chosen = @offered.tidy(value.map(option => option.value))}
     />
     <p class="hint">
       if @unmatched.is_empty() {

@@ -4,6 +4,7 @@ import widgets/combobox
 import ../rules/license { License }
 import ../rules/license_draft { LicenseDraft, MinimumDraft }
 import ../rules/names
+import ../rules/subjects
 import ../state
 import ../today
 import ../undo
@@ -110,7 +111,7 @@ view LicenseForm(first: LicenseDraft) {
 }
 
 view Minimums(edit rows: List<MinimumDraft>) {
-  live subjects = state.book.subjects()
+  live offered = subjects.offered(state.book)
 
   fn add_row() {
     @rows.push(MinimumDraft {})
@@ -127,7 +128,7 @@ view Minimums(edit rows: List<MinimumDraft>) {
           aria-label="Subject {at + 1}"
           placeholder="Subject"
           text={minimum.subject}
-          options={names.containing(@subjects, minimum.subject)}
+          options={names.containing(@offered.known, minimum.subject)}
           on.input={@rows[at].subject = value}
           on.pick={@rows[at].subject = value}
         >
