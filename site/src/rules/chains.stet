@@ -7,11 +7,11 @@ import ./optimality {
 import ./tally { Tally }
 
 // The hours that one course has under one minimum.
-pub data Place { course: Int, minimum: Int }
+pub data Slot { course: Int, minimum: Int }
 
-// A move adds hours in one place. It may first have to free them, or their room under a cap, by
+// A move adds hours to one slot. It may first have to free them, or their room under a cap, by
 // taking hours out of another.
-pub data Move { to: Place, from: Place? }
+pub data Move { to: Slot, from: Slot? }
 
 // Each move in a chain refills the minimum that the move before it took hours from. When there's no
 // chain, `tried` has the minimums that are short, and all that could have passed hours to them.
@@ -64,7 +64,7 @@ fn find_spare_hours(tally: Tally, minimum: Int) -> Move? {
 
   for format in Format.all {
     if find_course(tally, format, minimum) is some(course) and tally.room(format) != 0 {
-      return Move { to: Place { course, minimum }, from: none }
+      return Move { to: Slot { course, minimum }, from: none }
     }
   }
 
@@ -87,14 +87,14 @@ fn find_trade(tally: Tally, giver: Int, taker: Int) -> Move? {
     }
 
     if credit.placed[giver] == 0 { continue }
-    from = Place { course: at, minimum: giver }
+    from = Slot { course: at, minimum: giver }
     if tally.fits(at, taker) {
-      return Move { to: Place { course: at, minimum: taker }, from }
+      return Move { to: Slot { course: at, minimum: taker }, from }
     }
 
     if used_up.has(credit.course.format) { continue }
     if find_course(tally, credit.course.format, taker) is some(course) {
-      return Move { to: Place { course, minimum: taker }, from }
+      return Move { to: Slot { course, minimum: taker }, from }
     }
 
     used_up.push(credit.course.format)

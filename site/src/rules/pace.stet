@@ -1,4 +1,4 @@
-// Spreads hours over the months that are free, by the share that each has.
+// Spreads hours over the months that are free, by the weight that each has.
 import time { Date }
 import ./course { Course }
 import ./hours { Hundredths }
@@ -131,41 +131,41 @@ pub spec fn only_spreads(before: [Month], after: [Month], license: License) -> B
   }
 }
 
-// Shares are counted in days of the deadline's month. So for May 1, May has 1 and the others 31.
-spec fn whole_share(license: License) -> Int {
+// Weights are counted in days of the deadline's month. So for May 1, May has 1 and the others 31.
+spec fn whole_weight(license: License) -> Int {
   time.days_in_month(license.due_on.year, license.due_on.month)
 }
 
-spec fn share_of(month: Month, license: License) -> Int {
+spec fn weight_of(month: Month, license: License) -> Int {
   if not month.is_free_for(license) { return 0 }
   if month_count(month.opens_on) == month_count(license.due_on) { return license.due_on.day }
-  whole_share(license)
+  whole_weight(license)
 }
 
-// No month that was given hours is fuller, for its share, than another would be with an hour more.
-spec fn spreads_by_share(before: [Month], after: [Month], license: License) -> Bool {
+// No month that was given hours is fuller, for its weight, than another would be with an hour more.
+spec fn spreads_by_weight(before: [Month], after: [Month], license: License) -> Bool {
   after.size == before.size and every at, month in after {
     month.planned == before[at].planned or every other in after {
       if other.is_free_for(license) {
-        (month.logged + month.planned) * share_of(other, license)
-          <= (other.logged + other.planned + one_hour) * share_of(month, license)
+        (month.logged + month.planned) * weight_of(other, license)
+          <= (other.logged + other.planned + one_hour) * weight_of(month, license)
       }
     }
   }
 }
 
 // Adds an hour at a time to the least full of the license's free months, until they hold the goal.
-// What's already logged weighs on a month too, so doing this month's share clears it.
+// What's already logged fills a month too, so taking this month's hours clears it.
 pub fn spread(edit months: List<Month>, license: License, goal: Hundredths) {
   claim only_spreads(old months, months, license), reaches(months, license, goal)
-  claim spreads_by_share(old months, months, license)
+  claim spreads_by_weight(old months, months, license)
   claim planned_in(months, license) <= max(goal, planned_in(old months, license))
   claim if goal <= planned_in(old months, license) { identical(months, old months) }
 
   var left = goal - planned_for(months, license)
   while left > 0 {
     invariant only_spreads(old months, months, license), planned_in(months, license) == goal - left
-    invariant spreads_by_share(old months, months, license)
+    invariant spreads_by_weight(old months, months, license)
 
     hours = min(left, one_hour)
     at = least_full(months, license, hours) else return
@@ -176,12 +176,12 @@ pub fn spread(edit months: List<Month>, license: License, goal: Hundredths) {
 
 spec fn is_no_fuller(month: Month, other: Month, license: License, added: Int) -> Bool {
   if other.is_free_for(license) {
-    (month.logged + month.planned + added) * share_of(other, license)
-      <= (other.logged + other.planned + added) * share_of(month, license)
+    (month.logged + month.planned + added) * weight_of(other, license)
+      <= (other.logged + other.planned + added) * weight_of(month, license)
   }
 }
 
-// The month that would be least full for its share, with these hours. A tie goes to the earlier.
+// The month that would be least full for its weight, with these hours. A tie goes to the earlier.
 fn least_full(months: [Month], license: License, hours: Hundredths) -> Int? {
   claim if result is some(at) { 0 <= at < months.size and months[at].is_free_for(license) }
   claim if result is none {
@@ -197,8 +197,8 @@ fn least_full(months: [Month], license: License, hours: Hundredths) -> Int? {
     invariant every other in months[..at] { is_no_fuller(months[best], other, license, hours) }
 
     if not month.is_free_for(license) { continue }
-    (share, best_share) = (month.share_for(license), months[best].share_for(license))
-    if (month.load() + hours) * best_share < (months[best].load() + hours) * share {
+    (weight, best_weight) = (month.weight_for(license), months[best].weight_for(license))
+    if (month.load() + hours) * best_weight < (months[best].load() + hours) * weight {
       prove every other in months[..at] { is_no_fuller(month, other, license, hours) } by {
         no_fuller_is_transitive(month, months[best], other, license, hours)
       }
@@ -218,8 +218,8 @@ proof fn no_fuller_is_transitive(a: Month, b: Month, c: Month, license: License,
 
 pub fn Month.load(self) -> Hundredths { @logged + @planned }
 
-fn Month.share_for(self, license: License) -> Int {
-  claim result == share_of(self, license)
+fn Month.weight_for(self, license: License) -> Int {
+  claim result == weight_of(self, license)
 
   if not @is_free_for(license) { return 0 }
   due_on = license.due_on
@@ -234,20 +234,22 @@ pub data Pace { monthly: Hundredths, months: Int, days: Int = 0 }
 // The pace for one license by itself, rounded up to a tenth of an hour. It's none if the license
 // has no free month left.
 pub fn pace_alone(months: [Month], standing: Standing) -> Pace? {
-  spec whole = whole_share(standing.license)
-  spec all_shares = months.sum(month => share_of(month, standing.license))
+  spec whole = whole_weight(standing.license)
+  spec all_weights = months.sum(month => weight_of(month, standing.license))
   claim if result is some(pace) {
     pace.monthly % 10 == 0
-      and (pace.monthly - 10) * all_shares < standing.shortfall * whole <= pace.monthly * all_shares
+      and (pace.monthly - 10) * all_weights
+        < standing.shortfall * whole
+        <= pace.monthly * all_weights
   }
 
   claim if result is some(pace) {
-    0 <= pace.days < whole and pace.months * whole + pace.days == all_shares
+    0 <= pace.days < whole and pace.months * whole + pace.days == all_weights
   }
 
   claim (result is not none) == has_free_month(months, standing.license)
 
-  days = months.sum(month => month.share_for(standing.license))
+  days = months.sum(month => month.weight_for(standing.license))
   if days == 0 { return none }
   length = days_in_month(standing.license.due_on)
   monthly = (standing.shortfall * length).ceil_div(days * 10) * 10

@@ -168,10 +168,10 @@ fn reserve(edit months: List<Month>, license: License, subject: Text, hours: Hun
     invariant every later in at..months.size { identical(months[later], (old months)[later]) }
     invariant left == max(hours - (old months)[..at].sum(it => room_in(it, license)), 0)
 
-    share = min(left, months[at].on_anything())
-    if share > 0 and months[at].is_free_for(license) {
-      months[at].set_aside(subject, share)
-      left -= share
+    portion = min(left, months[at].on_anything())
+    if portion > 0 and months[at].is_free_for(license) {
+      months[at].set_aside(subject, portion)
+      left -= portion
     }
   }
 }

@@ -29,7 +29,7 @@ test "licenses share hours on the same subject, but not on different ones" {
   expect plan_for([ethics, license_for(5, [("Tax", 3)])]).total() == 700
 }
 
-test "doing this month's share clears this month" {
+test "taking this month's hours clears this month" {
   expect planned(plan_for([license_for(12)], log: [course_of(2)])) == [0, 200, 200, 200, 200, 200]
 }
 
@@ -124,7 +124,7 @@ fn plain_plan(standings: [Standing], today: Date, busy: [Int], logged: Int) -> M
   hours
 }
 
-test "each hour goes to the month that would then be least full for its share" (
+test "each hour goes to the month that would then be least full for its weight" (
   cycles: [WinterCycle; 3],
   days_on: DaysOn,
   busy: [AnyMonth; 2],

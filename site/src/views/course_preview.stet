@@ -3,6 +3,7 @@ import ../rules/course { Course }
 import ../rules/course_draft { CourseDraft }
 import ../rules/history { History }
 import ../rules/hours { Hundredths, figure, in_hours }
+import ../rules/preview
 import ../rules/shares
 import ../rules/standing { Standing }
 import ../state
@@ -44,7 +45,7 @@ view Effects(before: History, course: Course) {
     if at == home
         or now.shortfall != was.shortfall
         or now.carried != was.carried
-        or not shares.losses(was, now, course.id).is_empty() {
+        or not preview.losses(was, now, course.id).is_empty() {
       if at < current {
         <span class="cycle">"Kept cycle, {cycle_dates(was.license.current())}"</span>
       }
@@ -72,10 +73,10 @@ view Effect(before: Standing, after: Standing, course: Course, is_home: Bool) {
     } else if is_home {
       "Outside this license's {if before.license.kept.is_empty() { "cycle" } else { "cycles" }}."
     }
-    for at, shift in shares.shifts(before, after, course.id) key at {
+    for at, shift in preview.shifts(before, after, course.id) key at {
       " " <mark>"Moves {in_hours(shift.hours)} of “{shift.title}” to {shift.subject}."</mark>
     }
-    for at, loss in shares.losses(before, after, course.id) key at {
+    for at, loss in preview.losses(before, after, course.id) key at {
       " " <mark>"Moves {in_hours(loss.hours)} of “{loss.title}” over a cap."</mark>
     }
     if after.carried != before.carried {

@@ -67,13 +67,13 @@ test "a deadline that passed earlier this month isn't flagged" {
   expect details(tab, 1) == ["6 h any subject", "Jan 20: CPA"]
 }
 
-test "a deadline on the first of a month gives that month one day's share" {
+test "a deadline on the first of a month gives that month one day's weight" {
   tab = open_with([license_due(40, "2027-05-01")])
   expect monthly(tab) == "39 h, Busy, Busy, Busy, 1 h" and tab.count(css(".alert")) == 0
   expect tab.texts(css(".pace")) == ["By itself, 38.8 h a month for 1 free month and 1 day"]
 }
 
-test "half a month gets half a share, and doing January's leaves the others as they were" {
+test "half a month gets half the weight, and taking January's hours leaves the others as they were" {
   license = license_due(25, "2027-06-15")
   tab = open_with([license])
   expect monthly(tab) == "10 h, Busy, Busy, Busy, 10 h, 5 h"
