@@ -9,10 +9,10 @@ import ./views/backup { BackupButtons, ExampleNotice, UnreadableLog }
 import ./views/corrections { Corrections, PostdatedCourses, UnendedCycles }
 import ./views/course_form { CourseDialog }
 import ./views/courses { Courses }
-import ./views/ledger { LedgerDialog }
 import ./views/license_form { LicenseDialog }
 import ./views/licenses { Licenses }
-import ./views/schedule { Schedule }
+import ./views/plan_chart { PlanChart }
+import ./views/report_dialog { ReportDialog }
 import ./views/summary { Summary }
 import ./views/welcome { Welcome }
 
@@ -56,7 +56,7 @@ view Page() {
         <UnendedCycles/>
         <Summary/>
         <Licenses/>
-        if not state.schedule.months.is_empty() { <Schedule/> }
+        if not state.plan.months.is_empty() { <PlanChart/> }
         <Courses/>
       }
     </main>
@@ -66,7 +66,7 @@ view Page() {
     </footer>
     <LicenseDialog/>
     <CourseDialog/>
-    <LedgerDialog/>
+    <ReportDialog/>
     <dialog.ConfirmDialog/>
     <toasts.ToastList/>
   </div>

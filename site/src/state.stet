@@ -8,7 +8,7 @@ import ./rules/faults { faults_in }
 import ./rules/hours { Hours }
 import ./rules/license { License }
 import ./rules/logbook { Logbook }
-import ./rules/plan
+import ./rules/plan { Plan }
 import ./rules/saved_text
 import ./today
 import ./undo
@@ -30,7 +30,7 @@ pub live histories = @book.histories()
 
 // These are of the current cycles, which are the only ones that are planned.
 pub live standings = @histories.map(history => copy history.current())
-pub live schedule = plan.for_log(@book, today.date, @standings)
+pub live plan = Plan.for_log(@book, today.date, @standings)
 
 // After a save has failed, the newest log is only in this tab.
 task guard_unsaved_log {

@@ -16,7 +16,7 @@ part proofs/plan
 pub data Plan { months: List<Month> }
 
 // Pass the standings of the logbook's current cycles, which the page has already worked out.
-pub fn for_log(book: Logbook, today: Date, standings: [Standing]) -> Plan {
+pub fn Plan.for_log(book: Logbook, today: Date, standings: [Standing]) -> Plan {
   claim pace.lists_each_month(
     result.months,
     today,

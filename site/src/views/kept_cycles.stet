@@ -5,9 +5,9 @@ import ../rules/hours { Figure, figure, in_hours }
 import ../rules/license { License }
 import ../rules/standing { Standing }
 import ../state
-import ./ledger
 import ./license_card { cycle_dates }
 import ./license_form
+import ./report_dialog
 
 pub view KeptCycles(history: History) {
   <section>
@@ -51,7 +51,7 @@ view KeptCycle(license: License, at: Int, standing: Standing) {
       <button
         class="small"
         aria-label="Where the hours went for {name}"
-        on.click={ledger.open_kept(standing.license)}
+        on.click={report_dialog.open_kept(standing.license)}
       >
         "Where the hours went"
       </button>

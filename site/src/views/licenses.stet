@@ -1,11 +1,11 @@
 import icons { Icon }
+import ../rules/license { License }
 import ../state
 import ../today
 import ./kept_cycles { KeptCycles }
 import ./license_card { LicenseCard }
-import ./ledger
 import ./license_form
-import ../rules/license { License }
+import ./report_dialog
 
 pub view Licenses() {
   <section id="licenses" class="stack" tabindex="-1">
@@ -20,7 +20,7 @@ pub view Licenses() {
     }
     <div class="cards">
       for history in state.histories key history.license.id {
-        <LicenseCard standing={history.current()} months={state.schedule.months}>
+        <LicenseCard standing={history.current()} months={state.plan.months}>
           <Buttons license={history.license}/>
           if not history.kept().is_empty() { <KeptCycles history={history}/> }
         </LicenseCard>
@@ -42,7 +42,7 @@ view Buttons(license: License) {
     <button
       class="small"
       aria-label="Where the hours went for {license.name}"
-      on.click={ledger.open_current(license)}
+      on.click={report_dialog.open_current(license)}
     >
       "Where the hours went"
     </button>

@@ -12,7 +12,7 @@ live running = state.standings.filter(standing => standing.license.due_on >= tod
 live unfinished = @running.filter(standing => standing.shortfall > 0)
 
 fn is_planned(standing: Standing) -> Bool {
-  pace.pace_alone(state.schedule.months, standing) is not none
+  pace.pace_alone(state.plan.months, standing) is not none
 }
 
 pub view Summary() {
@@ -54,7 +54,7 @@ view Totals() {
   live covered = @unfinished.filter(it => is_planned(it)).sum(standing => standing.shortfall)
 
   <dl>
-    if state.schedule.months.first() is some(month) {
+    if state.plan.months.first() is some(month) {
       <div>
         <dt>"Left this month"</dt>
         <dd>{in_hours(month.planned)}</dd>
@@ -64,7 +64,7 @@ view Totals() {
       </div>
       <div>
         <dt>"Planned in all"</dt>
-        <dd>{in_hours(state.schedule.total())}</dd>
+        <dd>{in_hours(state.plan.total())}</dd>
         <dd>"fills {in_hours(@covered)} of need"</dd>
       </div>
     }
@@ -89,7 +89,7 @@ view Warning(standing: Standing) {
   <p class="alert danger">
     if standing.license.due_on < today.date {
       {ended_short(standing)}
-    } else if free_days(state.schedule.months, standing.license) is some(free) {
+    } else if free_days(state.plan.months, standing.license) is some(free) {
       "The plan leaves out {name} until its cycle starts. {when_to_take(standing, free)}."
     } else {
       "The plan leaves out {gap} for {name}, since no month is free before {deadline}. "
@@ -99,7 +99,7 @@ view Warning(standing: Standing) {
 }
 
 view TooFewDays(standing: Standing) {
-  free = free_days(state.schedule.months, standing.license) else return
+  free = free_days(state.plan.months, standing.license) else return
 
   if not free.can_hold(standing.shortfall) {
     <p class="alert danger">

@@ -1,4 +1,4 @@
-// Where each hour went within one cycle of a license, as a table and as a diagram.
+// The report: where each hour went within one cycle of a license, as a table and as a diagram.
 import browser
 import icons { Icon }
 import locale
@@ -11,8 +11,8 @@ import ../rules/license { License }
 import ../rules/report { Entry }
 import ../rules/standing { Standing }
 import ../state
-import ./flow { Flow }
 import ./license_card { cycle_dates }
+import ./report_diagram { ReportDiagram }
 
 // A kept cycle is known by its first day, since another tab may remove one that's before it.
 data Opened { license_id: Text, kept_from: Date? = none }
@@ -26,18 +26,18 @@ pub fn open_kept(license: License) {
   @opened = Opened { license_id: license.id, kept_from: license.starts_on }
 }
 
-pub view LedgerDialog() {
+pub view ReportDialog() {
   wanted = @opened else return
   history = state.histories.first_where(it => it.license.id == wanted.license_id) else return
 
   if wanted.kept_from is none {
-    <Ledger history={history} at={history.license.kept.size}/>
+    <Report history={history} at={history.license.kept.size}/>
   } else if history.license.kept.find_where(it => it.starts_on == wanted.kept_from) is some(at) {
-    <Ledger history={history} at={at}/>
+    <Report history={history} at={at}/>
   }
 }
 
-view Ledger(history: History, at: Int) {
+view Report(history: History, at: Int) {
   standing = history.cycles[at]
   license = standing.license
   file_name = if at == history.license.kept.size {
@@ -46,7 +46,7 @@ view Ledger(history: History, at: Int) {
     "{license.name} {license.starts_on} to {license.due_on}.csv"
   }
 
-  <dialog.Dialog class="ledger" aria-label="Hours for {license.name}" on.close={@opened = none}>
+  <dialog.Dialog class="report" aria-label="Hours for {license.name}" on.close={@opened = none}>
     <header class="row">
       <hgroup>
         <h2>{license.name}</h2>
@@ -69,7 +69,7 @@ view Ledger(history: History, at: Int) {
         </button>
       </div>
       <Entries standing={standing}/>
-      <Flow standing={standing}/>
+      <ReportDiagram standing={standing}/>
     }
   </dialog.Dialog>
 }

@@ -9,7 +9,7 @@ import ../visits { csv_of, delete, note_for, open_with, remaining, store_log }
 with test_tabs, Clock = visits.noon_on_january_8()
 
 // With the hours over the cap, the bars stand for 30 hours, so each hour is 10 units high.
-fn open_ledger() -> BrowserTab {
+fn open_report() -> BrowserTab {
   license = license_for(28, [("Ethics", 4), ("Tax", 6)], [(:self_study, 3)])
   reading = Course { ..course_of(5, [], :self_study), title: "Reading" }
   summit = Course { ..course_of(6, ["Ethics", "Tax"]), title: "Summit", sponsor: "Guild" }
@@ -19,7 +19,7 @@ fn open_ledger() -> BrowserTab {
 }
 
 test "the diagram's labels and bars agree with the hours" {
-  tab = open_ledger()
+  tab = open_report()
   expect tab.texts(css(".source text")) == ["Summit", "6 h", "Reading", "5 h"]
   expect tab.texts(css(".sink text")).join(" | ")
     == "Ethics | 4 h | Tax | 2 h, 4 h left | Any subject | 3 h, 15 h left | Over a cap | 2 h"
@@ -34,7 +34,7 @@ test "the diagram's labels and bars agree with the hours" {
 }
 
 test "the table and its CSV account for every hour" {
-  tab = open_ledger()
+  tab = open_report()
   expect tab.texts(css("dialog tbody tr > :nth-child(4)"))
     == ["Any subject", "Over a cap", "Ethics", "Tax"]
   expect tab.texts(css("dialog tbody tr > :nth-child(5)")) == ["3", "2", "4", "2"]
@@ -47,7 +47,7 @@ test "the table and its CSV account for every hour" {
   ]
 }
 
-test "the ledger is for the license that she chose, with its dates and its total" {
+test "the report is for the license that she chose, with its dates and its total" {
   tab = visits.open_example()
   tab.click("Where the hours went for Fraud Examiner")
   expect tab.texts(css("dialog hgroup > *"))
@@ -145,7 +145,7 @@ test "with any report open, the whole page has only that report's text to print"
   delete(tab, "Update")
   tab.click("Where the hours went for {each("CPA", "CPA, {visits.ended_dates}")}")
   tab.set_printing(true)
-  expect tab.texts(css("body")) == tab.texts(css("dialog.ledger"))
+  expect tab.texts(css("body")) == tab.texts(css("dialog.report"))
   expect not tab.has_text(css("body"), "Deleted Update")
 
   tab.set_printing(false)

@@ -1,6 +1,6 @@
-// Draws the diagram that rules/ribbons lays out.
+// Draws the diagram that rules/diagram lays out.
+import ../rules/diagram { Diagram, Ribbon, Sink, Source }
 import ../rules/hours { in_hours }
-import ../rules/ribbons { Diagram, Ribbon, Sink, Source }
 import ../rules/shares { Use }
 import ../rules/standing { Standing }
 import ./license_card { cycle_dates }
@@ -17,7 +17,7 @@ table tone(use: Use) -> Literal {
   :over_cap   => "over-cap"
 }
 
-pub view Flow(standing: Standing) {
+pub view ReportDiagram(standing: Standing) {
   live diagram = Diagram(standing)
 
   <svg viewBox="0 0 {width} {@diagram.height}" role="img" aria-label="A diagram of the table above">

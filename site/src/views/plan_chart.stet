@@ -7,9 +7,9 @@ import ../state
 
 const months_at_first = 12
 
-pub view Schedule() {
+pub view PlanChart() {
   var shows_all = false
-  live months = state.schedule.months
+  live months = state.plan.months
   live shown = if @shows_all { @months.size } else { min(@months.size, months_at_first) }
   live tallest = max(@months.map(month => month.load()).max() else 0, 1)
 

@@ -1,5 +1,5 @@
-.ledger { width: min(54rem, 100vw - 1.5rem); max-width: none }
-.ledger > :global(*) { flex: none }
+.report { width: min(54rem, 100vw - 1.5rem); max-width: none }
+.report > :global(*) { flex: none }
 header { flex-wrap: nowrap; align-items: start; overflow-wrap: anywhere }
 
 .course { display: grid; overflow-wrap: anywhere }
@@ -10,8 +10,8 @@ header { flex-wrap: nowrap; align-items: start; overflow-wrap: anywhere }
   button { display: none }
 
   /* Blank space at the end could spill onto a sheet of its own. */
-  .ledger { padding-bottom: 0 }
+  .report { padding-bottom: 0 }
 
   /* A dialog only covers the page, whose text would still be in a PDF, and would add sheets. */
-  :global(.page > :has(~ .ledger)), .ledger ~ :global(*) { display: none }
+  :global(.page > :has(~ .report)), .report ~ :global(*) { display: none }
 }
