@@ -54,7 +54,7 @@ pub fn History.kept(self) -> [Standing] { @cycles[..@license.kept.size] }
 
 // The hours that went from this cycle into the next.
 pub fn History.carried_on(self, at: Int) -> Hundredths {
-  if at == @license.kept.size { 0 } else { @cycles[at + 1].carried }
+  if @license.is_kept(at) { @cycles[at + 1].carried } else { 0 }
 }
 
 // The hours of her courses that count, in all of the cycles. A carried hour counts only where it

@@ -18,7 +18,9 @@ pub data Cycle is Json {
   settled: Hours = 0,
 } where not caps.has(:live)
 
-// A license has its current cycle's terms, and keeps the cycles before that.
+// A license has its current cycle's terms, and keeps the cycles before that. It repeats the fields
+// of Cycle because this is the shape of every saved log and backup, some of them from before cycles
+// were kept. So a new term goes in both types, and in `new` and `current` below.
 // Courses taken in person have no cap, so there's always a way to earn the hours that are missing.
 pub data License is Json {
   key id: Text,
@@ -48,12 +50,17 @@ pub fn License.current(self) -> Cycle {
   Cycle { starts_on, due_on, required, minimums, caps, carry_limit, settled }
 }
 
-// A cycle is known by its position. The oldest is 0, and the current one comes after the kept ones.
+// A cycle is known by its position, which the code calls `at`. The oldest is 0, and the current one
+// comes after the kept ones.
+pub fn License.current_at(self) -> Int { @kept.size }
+
+pub fn License.is_kept(self, at: Int) -> Bool { at < @kept.size }
+
 pub fn License.cycle(self, at: Int) -> Cycle {
   require 0 <= at <= @kept.size
   claim identical(result, cycle_of(self, at))
 
-  if at == @kept.size { @current() } else { @kept[at] }
+  if @is_kept(at) { @kept[at] } else { @current() }
 }
 
 // Claims use this, since it can't panic.
@@ -68,6 +75,21 @@ pub fn License.from_cycles(id: Str, name: Str, cycles: [Cycle]) -> License {
   require not cycles.is_empty()
 
   License(id, name, cycles[..cycles.size - 1], cycles[cycles.size - 1])
+}
+
+// Positions shift when another tab removes a cycle, so a bookmark finds the position again.
+pub type Bookmark = current | kept(starts_on: time.Date)
+
+pub fn License.bookmark(self, at: Int) -> Bookmark {
+  if @is_kept(at) { :kept(@kept[at].starts_on) } else { :current }
+}
+
+// It's none if the bookmark's cycle is no longer kept.
+pub fn License.position_of(self, bookmark: Bookmark) -> Int? {
+  match bookmark {
+    :current => @current_at()
+    :kept(starts_on) => @kept.find_where(cycle => cycle.starts_on == starts_on)
+  }
 }
 
 // The license as it was while that cycle was the current one. It knows nothing of the later ones.

@@ -4,8 +4,8 @@ import ../rules/faults { Fault }
 import ../state
 import ../today
 import ./course_form
-import ./license_card { cycle_dates }
 import ./license_form
+import ./wording { dates_if_kept }
 
 // This takes the place of the figures, which can't be trusted until the faults are gone.
 pub view Corrections() {
@@ -36,10 +36,7 @@ pub view UnendedCycles() {
 
 view Correction(fault: Fault) {
   live name = match fault.item {
-    :cycle(license, at) if at < license.kept.size => {
-      "License “{license.name}”, {cycle_dates(license.kept[at])}"
-    }
-    :cycle(license, _) => "License “{license.name}”"
+    :cycle(license, at) => "License “{license.name}”{dates_if_kept(license, at)}"
     :course(course) => "Course “{course.title}”"
   }
 

@@ -7,7 +7,7 @@ import ../rules/preview
 import ../rules/shares
 import ../rules/standing { Standing }
 import ../state
-import ./license_card { cycle_dates }
+import ./wording { cycle_dates }
 
 pub view CoursePreview(edit draft: CourseDraft) {
   live untitled = @draft.untitled()
@@ -37,8 +37,9 @@ pub view CoursePreview(edit draft: CourseDraft) {
 // shortfall or carried hours it changes, or where it moves hours over a cap.
 view Effects(before: History, course: Course) {
   live after = state.book.history_with(before.license, course)
-  current = before.license.kept.size
-  home = before.cycles.find_where(it => it.license.covers(course.taken_on)) else current
+  license = before.license
+  home = before.cycles.find_where(it => it.license.covers(course.taken_on))
+    else license.current_at()
 
   for at, was in reverse before.cycles key at {
     now = @after.cycles[at]
@@ -46,11 +47,11 @@ view Effects(before: History, course: Course) {
         or now.shortfall != was.shortfall
         or now.carried != was.carried
         or not preview.losses(was, now, course.id).is_empty() {
-      if at < current {
-        <span class="cycle">"Kept cycle, {cycle_dates(was.license.current())}"</span>
+      if license.is_kept(at) {
+        <span class="cycle">"Kept cycle, {cycle_dates(license.cycle(at))}"</span>
       }
       <b class="change" class.success={now.shortfall < was.shortfall}>
-        {change(was.shortfall, now.shortfall, at < current)}
+        {change(was.shortfall, now.shortfall, license.is_kept(at))}
       </b>
       <Effect before={was} after={now} course={course} is_home={at == home}/>
     }

@@ -10,7 +10,7 @@ import ../rules/hours { Figure, figure }
 import ../rules/shares
 import ../state
 import ./course_form
-import ./license_card { cycle_dates }
+import ./wording { cycle_name }
 
 data Row { id: Text, date: time.Date, title: Text, details: Text, format: Text, hours: Figure }
 Row is fields.Fields
@@ -67,10 +67,8 @@ pub view Courses() {
 // The license that counts the course, with the cycle if that's a kept one, and what it counts as.
 fn use_in(history: History, id: Str) -> (Text, Text)? {
   for at, standing in history.cycles {
-    license = standing.license
-    use = shares.describe(license, shares.credit_for(standing, id) else continue)
-    if at == history.license.kept.size { return (license.name, use) }
-    return ("{license.name}, {cycle_dates(license.current())}", use)
+    credit = shares.credit_for(standing, id) else continue
+    return (cycle_name(history.license, at), shares.describe(standing.license, credit))
   }
 
   none

@@ -5,9 +5,9 @@ import ../rules/hours { Figure, figure, in_hours }
 import ../rules/license { License }
 import ../rules/standing { Standing }
 import ../state
-import ./license_card { cycle_dates }
 import ./license_form
 import ./report_dialog
+import ./wording { cycle_dates, cycle_name }
 
 pub view KeptCycles(history: History) {
   <section>
@@ -21,11 +21,10 @@ pub view KeptCycles(history: History) {
 }
 
 view KeptCycle(license: License, at: Int, standing: Standing) {
-  dates = cycle_dates(standing.license.current())
-  name = "{license.name}, {dates}"
+  name = cycle_name(license, at)
 
   <li class="kept">
-    <span class="dates">{dates}</span>
+    <span class="dates">{cycle_dates(license.cycle(at))}</span>
     if standing.shortfall == 0 {
       <b class="success">"Complete"</b>
     } else {
@@ -51,7 +50,7 @@ view KeptCycle(license: License, at: Int, standing: Standing) {
       <button
         class="small"
         aria-label="Where the hours went for {name}"
-        on.click={report_dialog.open_kept(standing.license)}
+        on.click={report_dialog.open(license, at)}
       >
         "Where the hours went"
       </button>

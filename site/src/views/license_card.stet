@@ -4,10 +4,10 @@ import locale
 import time { Date }
 import ../rules/free_days { FreeDays, free_days }
 import ../rules/hours { Hundredths, figure, in_hours }
-import ../rules/license { Cycle }
 import ../rules/pace { Month, Pace }
 import ../rules/standing { CapUse, Progress, Standing }
 import ../today
+import ./wording { cycle_dates }
 
 const days_that_are_soon = 60
 
@@ -48,10 +48,6 @@ pub view LicenseCard(standing: Standing, months: [Month], children: view()) {
     </div>
     children()
   </article>
-}
-
-pub fn cycle_dates(cycle: Cycle) -> Text {
-  "{locale.date(cycle.starts_on)} to {locale.date(cycle.due_on)}"
 }
 
 view Countdown(standing: Standing) {

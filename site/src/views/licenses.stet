@@ -42,7 +42,7 @@ view Buttons(license: License) {
     <button
       class="small"
       aria-label="Where the hours went for {license.name}"
-      on.click={report_dialog.open_current(license)}
+      on.click={report_dialog.open(license, license.current_at())}
     >
       "Where the hours went"
     </button>

@@ -3,7 +3,7 @@ import ../rules/diagram { Diagram, Ribbon, Sink, Source }
 import ../rules/hours { in_hours }
 import ../rules/shares { Use }
 import ../rules/standing { Standing }
-import ./license_card { cycle_dates }
+import ./wording { cycle_dates }
 
 const width = 800
 const left_edge = 232

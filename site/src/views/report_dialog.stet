@@ -2,55 +2,48 @@
 import browser
 import icons { Icon }
 import locale
-import time { Date }
 import extra/data_table
 import widgets/dialog
 import ../rules/history { History }
 import ../rules/hours { Figure, figure, in_hours }
-import ../rules/license { License }
+import ../rules/license { Bookmark, License }
 import ../rules/report { Entry }
 import ../rules/standing { Standing }
 import ../state
-import ./license_card { cycle_dates }
 import ./report_diagram { ReportDiagram }
+import ./wording { cycle_dates }
 
-// A kept cycle is known by its first day, since another tab may remove one that's before it.
-data Opened { license_id: Text, kept_from: Date? = none }
+// The report stays open while other tabs change the license.
+data Opened { license_id: Text, cycle: Bookmark }
 
 var opened: Opened? = none
 
-pub fn open_current(license: License) { @opened = Opened { license_id: license.id } }
-
-// Pass the license as of that cycle.
-pub fn open_kept(license: License) {
-  @opened = Opened { license_id: license.id, kept_from: license.starts_on }
+pub fn open(license: License, at: Int) {
+  @opened = Opened { license_id: license.id, cycle: license.bookmark(at) }
 }
 
 pub view ReportDialog() {
   wanted = @opened else return
   history = state.histories.first_where(it => it.license.id == wanted.license_id) else return
+  at = history.license.position_of(wanted.cycle) else return
 
-  if wanted.kept_from is none {
-    <Report history={history} at={history.license.kept.size}/>
-  } else if history.license.kept.find_where(it => it.starts_on == wanted.kept_from) is some(at) {
-    <Report history={history} at={at}/>
-  }
+  <Report history={history} at={at}/>
 }
 
 view Report(history: History, at: Int) {
-  standing = history.cycles[at]
-  license = standing.license
-  file_name = if at == history.license.kept.size {
-    "{license.name}.csv"
+  (license, standing) = (history.license, history.cycles[at])
+  cycle = license.cycle(at)
+  file_name = if license.is_kept(at) {
+    "{license.name} {cycle.starts_on} to {cycle.due_on}.csv"
   } else {
-    "{license.name} {license.starts_on} to {license.due_on}.csv"
+    "{license.name}.csv"
   }
 
   <dialog.Dialog class="report" aria-label="Hours for {license.name}" on.close={@opened = none}>
     <header class="row">
       <hgroup>
         <h2>{license.name}</h2>
-        <p>"{in_hours(standing.counted)} counted from {cycle_dates(license.current())}"</p>
+        <p>"{in_hours(standing.counted)} counted from {cycle_dates(cycle)}"</p>
         if history.carried_on(at) > 0 {
           <p>"{in_hours(history.carried_on(at))} carried on to the next cycle"</p>
         }
