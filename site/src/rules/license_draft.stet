@@ -26,22 +26,16 @@ pub data LicenseDraft {
   carry_limit: Text = "",
   // The form has no field for this, and only keeps it.
   settled: Hours = 0,
-  // The license's cycles before and after this one, which the form leaves as they are.
-  earlier: List<Cycle> = [],
-  later: List<Cycle> = [],
-  // The saved license, as it was when she opened it.
+  // The saved license, as it was when she opened it. The form leaves its other cycles as they are.
   seen: License? = none,
+  // This cycle's position. The next cycle has the one after the current cycle's.
+  at: Int = 0,
 }
 
 pub fn LicenseDraft.new(id: Str) -> LicenseDraft { LicenseDraft { id, caps: cap_drafts(Map()) } }
 
-pub fn LicenseDraft.from_license(license: License) -> LicenseDraft {
-  LicenseDraft.for_cycle(license, license.kept.size)
-}
-
 pub fn LicenseDraft.for_cycle(license: License, at: Int) -> LicenseDraft {
-  cycles = license.cycles()
-  cycle = cycles[at]
+  cycle = license.cycle(at)
   LicenseDraft {
     id: license.id,
     name: license.name,
@@ -52,9 +46,8 @@ pub fn LicenseDraft.for_cycle(license: License, at: Int) -> LicenseDraft {
     caps: cap_drafts(cycle.caps),
     carry_limit: typed_limit(cycle.carry_limit),
     settled: cycle.settled,
-    earlier: cycles[..at],
-    later: cycles[at + 1..],
     seen: license,
+    at,
   }
 }
 
@@ -64,18 +57,22 @@ pub fn LicenseDraft.for_next_cycle(license: License) -> LicenseDraft {
   months = max(license.starts_on.months_until(start), 1)
   end = start.plus_months(months)?.plus_days(-1) else panic("a Day is far from the calendar's end")
   LicenseDraft {
-    ..LicenseDraft.from_license(license),
+    ..LicenseDraft.for_cycle(license, license.current_at()),
     starts_on: Day.of(start),
     due_on: Day.of(end),
     settled: 0,
-    earlier: license.cycles(),
+    at: license.current_at() + 1,
   }
 }
 
-pub fn LicenseDraft.is_kept(self) -> Bool { not @later.is_empty() }
+// Which of its license's cycles a draft is for.
+pub type Target = only_cycle | current_cycle | kept_cycle | next_cycle
 
-pub fn LicenseDraft.is_next_cycle(self) -> Bool {
-  @seen is some(license) and @earlier.size > license.kept.size
+pub fn LicenseDraft.target(self) -> Target {
+  license = @seen else return :only_cycle
+  if license.is_kept(@at) { return :kept_cycle }
+  if @at > license.current_at() { return :next_cycle }
+  if license.kept.is_empty() { :only_cycle } else { :current_cycle }
 }
 
 fn cap_drafts(caps: Map<Format, Hours>) -> List<CapDraft> {
@@ -89,25 +86,25 @@ fn typed_limit(limit: Hours?) -> Text { limit.map(it => figure(it.units)) else "
 pub fn LicenseDraft.finish(self, book: Logbook, today: Date) -> License {
   claim if succeeds {
     checks.is_free_name(result.id, result.name, book.licenses)
-      and checks.is_valid_cycle(result, @earlier.size)
+      and checks.is_valid_cycle(result, @at)
   }
 
-  claim if succeeds and @earlier.size < result.kept.size {
-    result.kept[@earlier.size].due_on < today
-  }
+  claim if succeeds and @at < result.kept.size { result.kept[@at].due_on < today }
 
   name = unicode.trim(@name)
   checks.check_name(@id, name, book.licenses)
   starts_on = @starts_on else fail Problem { message: "Enter the day that the cycle starts." }
   due_on = @due_on else fail Problem { message: "Enter the deadline." }
-  if @is_kept() { checks.check_ended(due_on, today) }
+  if @target() == :kept_cycle { checks.check_ended(due_on, today) }
   minimums = finish_minimums(@minimums, subjects.offered(book))
   caps = finish_caps(@caps)
   carry_limit = finish_limit("Most hours carried in", @carry_limit)
   required = @required else 0
   cycle = Cycle { starts_on, due_on, required, minimums, caps, carry_limit, settled: @settled }
-  license = License.from_cycles(@id, name, @earlier + [cycle] + @later)
-  checks.check_cycle(license, @earlier.size)
+  var cycles: List<Cycle> = @seen?.cycles() else []
+  if @at == cycles.size { cycles.push(cycle) } else { cycles[@at] = cycle }
+  license = License.from_cycles(@id, name, cycles)
+  checks.check_cycle(license, @at)
   license
 }
 

@@ -3,7 +3,7 @@ import ./samples { carrying, day, license_for, license_with, year_of }
 test "a license that's opened and saved again keeps its minimums, and each kind of cap" {
   caps: List<(Format, Hours)> = [(:webinar, 1.5), (:self_study, 0), (:teaching, 20)]
   license = license_for(40, [("Tax", 6), ("Ethics", 0.25)], caps)
-  expect LicenseDraft.from_license(license).finish(Logbook(), day("2027-01-08")) == license
+  expect LicenseDraft.for_cycle(license, 0).finish(Logbook(), day("2027-01-08")) == license
 }
 
 test "the next cycle has the ended one's terms, and keeps it after the others" {

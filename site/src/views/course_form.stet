@@ -48,7 +48,7 @@ view CourseForm(first: CourseDraft) {
   <FormDialog
     title={if @is_saved { "Edit course" } else { "New course" }}
     problem={@problem}
-    can_delete={@is_saved}
+    delete_label={if @is_saved { "Delete" } else { none }}
     is_changed={@draft != first}
     on.input={@problem = none}
     on.save={save()}

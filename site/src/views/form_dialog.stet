@@ -7,8 +7,8 @@ import ../today
 pub view FormDialog(
   title: Str,
   problem: Str?,
-  can_delete: Bool,
-  delete_label: Str = "Delete",
+  // With none, there's no such button.
+  delete_label: Str?,
   is_changed: Bool,
   on.input,
   on.save,
@@ -44,8 +44,8 @@ pub view FormDialog(
       children()
       if problem is some(message) { <Complaint message={message}/> }
       <footer>
-        if can_delete {
-          <button type="button" class="ghost danger" on.click={on.delete()}>{delete_label}</button>
+        if delete_label is some(label) {
+          <button type="button" class="ghost danger" on.click={on.delete()}>{label}</button>
         }
         <button type="button" on.click={on.close()}>"Cancel"</button>
         <button class="primary">"Save"</button>

@@ -2,7 +2,7 @@ import icons { Icon }
 import page
 import widgets/combobox
 import ../rules/license { License }
-import ../rules/license_draft { LicenseDraft, MinimumDraft }
+import ../rules/license_draft { LicenseDraft, MinimumDraft, Target }
 import ../rules/names
 import ../rules/subjects
 import ../state
@@ -13,7 +13,6 @@ import ./form_dialog { FormDialog }
 var opened: LicenseDraft? = none
 
 pub fn open_new() { @opened = LicenseDraft(page.uuid()) }
-pub fn open_existing(license: License) { @opened = LicenseDraft.from_license(license) }
 pub fn open_cycle(license: License, at: Int) { @opened = LicenseDraft.for_cycle(license, at) }
 pub fn open_next_cycle(license: License) { @opened = LicenseDraft.for_next_cycle(license) }
 
@@ -21,19 +20,24 @@ pub view LicenseDialog() {
   if @opened is some(first) { <LicenseForm key={first.id} first={first}/> }
 }
 
+// How a form looks. One with no `delete_label` can't delete the license.
+data Kind { title: Text, delete_label: Text? = none, can_remove_cycle: Bool = false }
+
+// Another tab may delete the license while its form is open, and Save then adds it anew.
+table kind_of(target: Target, is_saved: Bool) -> Kind {
+  :only_cycle    | false => Kind { title: "New license" }
+  :only_cycle    | true  => Kind { title: "Edit license", delete_label: "Delete" }
+  :current_cycle | false => Kind { title: "New license", can_remove_cycle: true }
+  :current_cycle | true  => Kind { title: "Edit license", delete_label: "Delete license", can_remove_cycle: true }
+  :kept_cycle    | _     => Kind { title: "Edit kept cycle", can_remove_cycle: true }
+  :next_cycle    | _     => Kind { title: "Next cycle" }
+}
+
 view LicenseForm(first: LicenseDraft) {
   var draft = first
   var problem: Text? = none
   live is_saved = state.book.licenses.any(license => license.id == first.id)
-  live title = if first.is_next_cycle() {
-    "Next cycle"
-  } else if first.is_kept() {
-    "Edit kept cycle"
-  } else if @is_saved {
-    "Edit license"
-  } else {
-    "New license"
-  }
+  live kind = kind_of(first.target(), @is_saved)
 
   fn save() {
     state.save_license(@draft.finish(state.book, today.read_clock()), @draft.seen) catch found {
@@ -54,7 +58,7 @@ view LicenseForm(first: LicenseDraft) {
   }
 
   fn remove_cycle(seen: License) {
-    undo.remove_cycle(seen, first.earlier.size) catch found {
+    undo.remove_cycle(seen, first.at) catch found {
       @problem = found.message
       return
     }
@@ -63,10 +67,9 @@ view LicenseForm(first: LicenseDraft) {
   }
 
   <FormDialog
-    title={@title}
+    title={@kind.title}
     problem={@problem}
-    can_delete={@is_saved and not first.is_next_cycle() and not first.is_kept()}
-    delete_label={if first.earlier.is_empty() { "Delete" } else { "Delete license" }}
+    delete_label={@kind.delete_label}
     is_changed={@draft != first}
     on.input={@problem = none}
     on.save={save()}
@@ -102,7 +105,7 @@ view LicenseForm(first: LicenseDraft) {
         <input inputmode="decimal" placeholder="None" value={edit @draft.carry_limit}/>
       </label>
     </fieldset>
-    if first.seen is some(seen) and seen.kept.size > 0 and not first.is_next_cycle() {
+    if @kind.can_remove_cycle and first.seen is some(seen) {
       <button type="button" class="ghost danger remove" on.click={remove_cycle(seen)}>
         "Remove this cycle"
       </button>

@@ -49,7 +49,7 @@ view Buttons(license: License) {
     <button
       class="ghost small end"
       aria-label="Edit {license.name}"
-      on.click={license_form.open_existing(license)}
+      on.click={license_form.open_cycle(license, license.current_at())}
     >
       <Icon name={icons.pencil}/>"Edit"
     </button>
