@@ -8,7 +8,7 @@ import ../state
 import ../today
 import ../undo
 import ./course_preview { CoursePreview }
-import ./form_dialog { FormDialog }
+import ./form_dialog { FormDialog, form_state }
 
 var opened: CourseDraft? = none
 
@@ -24,36 +24,24 @@ pub view CourseDialog() {
 
 view CourseForm(first: CourseDraft) {
   var draft = first
-  var problem: Text? = none
+  live form = form_state(on.close: @opened = none)
   live is_saved = state.book.courses.any(course => course.id == first.id)
 
   fn save() {
-    state.save_course(@draft.finish(state.book, today.read_clock()), @draft.seen) catch found {
-      @problem = found.message
-      return
-    }
-
-    @opened = none
+    @form.attempt(
+      () => state.save_course(@draft.finish(state.book, today.read_clock()), @draft.seen)
+    )
   }
 
-  fn delete() {
-    undo.delete_course(first.id) catch found {
-      @problem = found.message
-      return
-    }
-
-    @opened = none
-  }
+  fn delete() { @form.attempt(() => undo.delete_course(first.id)) }
 
   <FormDialog
+    form={@form}
     title={if @is_saved { "Edit course" } else { "New course" }}
-    problem={@problem}
     delete_label={if @is_saved { "Delete" } else { none }}
     is_changed={@draft != first}
-    on.input={@problem = none}
     on.save={save()}
     on.delete={delete()}
-    on.close={@opened = none}
   >
     <div class="fields">
       <label>"Title" <input autofocus value={edit @draft.title}/></label>

@@ -1,19 +1,35 @@
 import router
 import widgets/dialog
+import ../rules/checks { Problem }
 import ../today
+
+// A form closes once its change is made, and otherwise stays open and says what's wrong.
+pub helper form_state(on.close) {
+  pub var problem: Text? = none
+
+  pub fn close() { on.close() }
+  pub fn clear_problem() { @problem = none }
+
+  pub fn attempt(change: fn() fails Problem) {
+    change() catch found {
+      @problem = found.message
+      return
+    }
+
+    close()
+  }
+}
 
 // The frame that both forms share. Only Cancel drops her changes without a question, so a click
 // outside it does nothing, and Escape or a reload asks first.
 pub view FormDialog(
+  form: form_state,
   title: Str,
-  problem: Str?,
   // With none, there's no such button.
   delete_label: Str?,
   is_changed: Bool,
-  on.input,
   on.save,
   on.delete,
-  on.close,
   children: view(),
 ) {
   task catch_up_with_the_clock { _ = today.read_clock() }
@@ -34,20 +50,20 @@ pub view FormDialog(
           decline: "Keep editing",
           is_destructive: true,
         ) {
-      await on.close()
+      form.close()
     }
   }
 
   <dialog.AlertDialog class="form-dialog" aria-label={title} on.close={escape()}>
-    <form on.input={on.input()} on.submit={on.save()}>
+    <form on.input={form.clear_problem()} on.submit={on.save()}>
       <h2>{title}</h2>
       children()
-      if problem is some(message) { <Complaint message={message}/> }
+      if form.problem is some(message) { <Complaint message={message}/> }
       <footer>
         if delete_label is some(label) {
           <button type="button" class="ghost danger" on.click={on.delete()}>{label}</button>
         }
-        <button type="button" on.click={on.close()}>"Cancel"</button>
+        <button type="button" on.click={form.close()}>"Cancel"</button>
         <button class="primary">"Save"</button>
       </footer>
     </form>

@@ -8,7 +8,7 @@ import ../rules/subjects
 import ../state
 import ../today
 import ../undo
-import ./form_dialog { FormDialog }
+import ./form_dialog { FormDialog, form_state }
 
 var opened: LicenseDraft? = none
 
@@ -35,46 +35,27 @@ table kind_of(target: Target, is_saved: Bool) -> Kind {
 
 view LicenseForm(first: LicenseDraft) {
   var draft = first
-  var problem: Text? = none
+  live form = form_state(on.close: @opened = none)
   live is_saved = state.book.licenses.any(license => license.id == first.id)
   live kind = kind_of(first.target(), @is_saved)
 
   fn save() {
-    state.save_license(@draft.finish(state.book, today.read_clock()), @draft.seen) catch found {
-      @problem = found.message
-      return
-    }
-
-    @opened = none
+    @form.attempt(
+      () => state.save_license(@draft.finish(state.book, today.read_clock()), @draft.seen)
+    )
   }
 
-  fn delete() {
-    undo.delete_license(first.id) catch found {
-      @problem = found.message
-      return
-    }
+  fn delete() { @form.attempt(() => undo.delete_license(first.id)) }
 
-    @opened = none
-  }
-
-  fn remove_cycle(seen: License) {
-    undo.remove_cycle(seen, first.at) catch found {
-      @problem = found.message
-      return
-    }
-
-    @opened = none
-  }
+  fn remove_cycle(seen: License) { @form.attempt(() => undo.remove_cycle(seen, first.at)) }
 
   <FormDialog
+    form={@form}
     title={@kind.title}
-    problem={@problem}
     delete_label={@kind.delete_label}
     is_changed={@draft != first}
-    on.input={@problem = none}
     on.save={save()}
     on.delete={delete()}
-    on.close={@opened = none}
   >
     <label>"Name" <input autofocus placeholder="Ohio CPA" value={edit @draft.name}/></label>
     <div class="fields">
