@@ -5,9 +5,11 @@ import widgets/toasts
 import ./rules/checks { Problem }
 import ./rules/course { Course }
 import ./rules/faults { faults_in }
+import ./rules/history { History }
 import ./rules/hours { Hours }
 import ./rules/license { License }
 import ./rules/logbook { Logbook }
+import ./rules/outlook { Outlook }
 import ./rules/plan { Plan }
 import ./rules/saved_text
 import ./today
@@ -29,8 +31,12 @@ pub live faults = faults_in(@book)
 pub live histories = @book.histories()
 
 // These are of the current cycles, which are the only ones that are planned.
-pub live standings = @histories.map(history => copy history.current())
+live standings = @histories.map(history => copy history.current())
 pub live plan = Plan.for_log(@book, today.date, @standings)
+
+pub fn outlook_of(history: History) -> Outlook {
+  Outlook(history.current(), @plan.months, today.date)
+}
 
 // After a save has failed, the newest log is only in this tab.
 task guard_unsaved_log {

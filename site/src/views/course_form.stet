@@ -58,7 +58,7 @@ view CourseForm(first: CourseDraft) {
       </label>
     </div>
     <Subjects chosen={edit @draft.subjects}/>
-    if not state.standings.is_empty() { <CoursePreview draft={edit @draft}/> }
+    if not state.histories.is_empty() { <CoursePreview draft={edit @draft}/> }
   </FormDialog>
 }
 

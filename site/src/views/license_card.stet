@@ -2,32 +2,31 @@
 import icons { Icon }
 import locale
 import time { Date }
-import ../rules/free_days { FreeDays, free_days }
+import ../rules/history { History }
 import ../rules/hours { Hundredths, figure, in_hours }
-import ../rules/pace { Month, Pace }
+import ../rules/outlook { Outlook }
+import ../rules/pace { Pace }
 import ../rules/standing { CapUse, Progress, Standing }
 import ../today
-import ./wording { cycle_dates }
+import ./wording { cycle_dates, when_to_take }
 
 const days_that_are_soon = 60
 
 // The children are the card's buttons, and its kept cycles.
-pub view LicenseCard(standing: Standing, months: [Month], children: view()) {
-  license = standing.license
+pub view LicenseCard(history: History, outlook: Outlook, children: view()) {
+  (license, standing) = (history.license, history.current())
 
   <article class="card license" aria-label={license.name}>
     <header>
       <h3>{license.name}</h3>
-      <Countdown standing={standing}/>
+      <Countdown deadline={license.due_on} outlook={outlook}/>
       <small>{cycle_dates(license.current())}</small>
     </header>
     <p class="remaining">
-      if standing.shortfall == 0 {
-        <strong class="success">"Complete"</strong>
-      } else if license.due_on < today.date {
-        <strong class="danger">"{in_hours(standing.shortfall)} short"</strong>
-      } else {
-        <strong>"{in_hours(standing.shortfall)} to go"</strong>
+      match outlook {
+        :complete | :ended_complete => <strong class="success">"Complete"</strong>
+        :ended_short => <strong class="danger">"{in_hours(standing.shortfall)} short"</strong>
+        else => <strong>"{in_hours(standing.shortfall)} to go"</strong>
       }
       <small>"{figure(standing.counted)} of {in_hours(license.required.units)} counted"</small>
     </p>
@@ -42,30 +41,26 @@ pub view LicenseCard(standing: Standing, months: [Month], children: view()) {
         </p>
       }
       for cap in standing.caps { <Cap use={cap} ahead={standing.ahead_as(cap.format)}/> }
-      if standing.shortfall > 0 and today.date <= license.due_on {
-        <OwnPace standing={standing} months={months}/>
-      }
+      <OwnPace standing={standing} outlook={outlook}/>
     </div>
     children()
   </article>
 }
 
-view Countdown(standing: Standing) {
-  days = time.days_between(today.date, standing.license.due_on)
-  is_short = standing.shortfall > 0
+view Countdown(deadline: Date, outlook: Outlook) {
+  days = time.days_between(today.date, deadline)
 
   <span
     class="badge"
-    class.danger={is_short and days < 0}
-    class.warning={is_short and 0 <= days <= days_that_are_soon}
+    class.danger={outlook is :ended_short}
+    class.warning={outlook.needs_hours() and days <= days_that_are_soon}
   >
-    {time_left(standing.license.due_on)}
+    if outlook.has_ended() { "Ended" } else { {time_left(deadline)} }
   </span>
 }
 
 fn time_left(deadline: Date) -> Text {
   days = time.days_between(today.date, deadline)
-  if days < 0 { return "Ended" }
   if days == 0 { return "Due today" }
   if days <= 90 { return "{days.with_noun("day", "days")} left" }
   "{today.date.months_until(deadline)} months left"
@@ -101,18 +96,18 @@ view Cap(use: CapUse, ahead: Hundredths) {
   </p>
 }
 
-view OwnPace(standing: Standing, months: [Month]) {
-  if pace.pace_alone(months, standing) is some(own) {
-    <p class="pace">
-      <Icon name={icons.footprints}/>
-      "By itself, {describe(own, standing)}"
+view OwnPace(standing: Standing, outlook: Outlook) {
+  match outlook {
+    :planned(own, _) => <p class="pace">
+      <Icon name={icons.footprints}/>"By itself, {describe(own, standing)}"
     </p>
-  } else if free_days(months, standing.license) is some(free) {
-    <p class="pace"><Icon name={icons.footprints}/>{when_to_take(standing, free)}</p>
-  } else {
-    <p class="pace danger">
+    :waiting(free) => <p class="pace">
+      <Icon name={icons.footprints}/>{when_to_take(standing.shortfall, free)}
+    </p>
+    :no_free_day => <p class="pace danger">
       <Icon name={icons.triangle_alert}/>"No free month before the deadline"
     </p>
+    :complete | :ended_complete | :ended_short => {}
   }
 }
 
@@ -124,12 +119,4 @@ fn describe(own: Pace, standing: Standing) -> Text {
 
   whole = "{in_hours(own.monthly)} a month for {own.months.with_noun("free month", "free months")}"
   if own.days == 0 { whole } else { "{whole} and {own.days.with_noun("day", "days")}" }
-}
-
-// For a license that isn't in the plan yet, whose free days are all in one month.
-pub fn when_to_take(standing: Standing, free: FreeDays) -> Text {
-  first = locale.date(free.first, :month_and_day)
-  last =
-    locale.date(free.last, if free.last.year == today.date.year { :month_and_day } else { :medium })
-  "Take {in_hours(standing.shortfall)} from {first} to {last}"
 }

@@ -1,7 +1,6 @@
 import icons { Icon }
 import ../rules/license { License }
 import ../state
-import ../today
 import ./kept_cycles { KeptCycles }
 import ./license_card { LicenseCard }
 import ./license_form
@@ -15,13 +14,14 @@ pub view Licenses() {
         <Icon name={icons.plus}/>"Add a license"
       </button>
     </header>
-    if state.standings.is_empty() {
+    if state.histories.is_empty() {
       <p class="empty">"Add a license to see what your courses count toward."</p>
     }
     <div class="cards">
       for history in state.histories key history.license.id {
-        <LicenseCard standing={history.current()} months={state.plan.months}>
-          <Buttons license={history.license}/>
+        outlook = state.outlook_of(history)
+        <LicenseCard history={history} outlook={outlook}>
+          <Buttons license={history.license} has_ended={outlook.has_ended()}/>
           if not history.kept().is_empty() { <KeptCycles history={history}/> }
         </LicenseCard>
       }
@@ -29,8 +29,8 @@ pub view Licenses() {
   </section>
 }
 
-view Buttons(license: License) {
-  if license.due_on < today.date {
+view Buttons(license: License, has_ended: Bool) {
+  if has_ended {
     <button
       aria-label="Start next cycle of {license.name}"
       on.click={license_form.open_next_cycle(license)}

@@ -1,28 +1,22 @@
 // The top of the page: what's next, a few totals, and whatever the plan can't fix.
 import locale
-import ../rules/free_days { free_days, full_day }
-import ../rules/hours { in_hours }
-import ../rules/pace
+import ../rules/free_days { full_day }
+import ../rules/history { History }
+import ../rules/hours { Hundredths, in_hours }
 import ../rules/standing { Standing }
 import ../state
-import ../today
-import ./license_card { when_to_take }
-
-live running = state.standings.filter(standing => standing.license.due_on >= today.date)
-live unfinished = @running.filter(standing => standing.shortfall > 0)
-
-fn is_planned(standing: Standing) -> Bool {
-  pace.pace_alone(state.plan.months, standing) is not none
-}
+import ./wording { when_to_take }
 
 pub view Summary() {
+  live urgent = state.histories.first_where(it => state.outlook_of(it).needs_hours())
+
   <section class="stack">
     <div class="summary">
       <h1>
-        if @unfinished.first() is some(next) {
-          "{next.license.name} needs " <em>"{in_hours(next.shortfall)} more"</em>
+        if @urgent is some(next) {
+          "{next.license.name} needs " <em>"{in_hours(next.current().shortfall)} more"</em>
           " by {locale.date(next.license.due_on, :long)}."
-        } else if @running.is_empty() {
+        } else if state.histories.all(it => state.outlook_of(it).has_ended()) {
           "No cycle is under way."
         } else {
           "You have the hours for every coming deadline."
@@ -32,18 +26,11 @@ pub view Summary() {
     </div>
     for history in state.histories key history.license.id {
       for at, kept in history.kept() key at {
-        if kept.is_unsettled() { <p class="alert danger">{ended_short(kept)}</p> }
+        if kept.is_unsettled() {
+          <p class="alert danger">{ended_short(history.license.name, kept)}</p>
+        }
       }
-      standing = history.current()
-      if standing.shortfall > 0 and not is_planned(standing) {
-        <Warning standing={standing}/>
-      } else if standing.license.due_on < today.date {
-        <p class="alert warning">
-          "{standing.license.name} is complete, but its next cycle isn't being counted yet."
-        </p>
-      } else {
-        <TooFewDays standing={standing}/>
-      }
+      <Warning history={history}/>
     }
   </section>
 }
@@ -51,7 +38,7 @@ pub view Summary() {
 view Totals() {
   live logged = state.book.courses.sum(course => course.hours.units)
   live counted = state.histories.sum(history => history.earned())
-  live covered = @unfinished.filter(it => is_planned(it)).sum(standing => standing.shortfall)
+  live covered = state.histories.sum(history => planned_shortfall(history))
 
   <dl>
     if state.plan.months.first() is some(month) {
@@ -76,36 +63,37 @@ view Totals() {
   </dl>
 }
 
-fn ended_short(standing: Standing) -> Text {
+fn planned_shortfall(history: History) -> Hundredths {
+  if state.outlook_of(history) is :planned(_, _) { history.current().shortfall } else { 0 }
+}
+
+fn ended_short(name: Str, standing: Standing) -> Text {
   (gap, deadline) = (in_hours(standing.shortfall), locale.date(standing.license.due_on))
-  "{standing.license.name} ended {gap} short on {deadline}. "
-    + "Log any courses you left out, or ask its board."
+  "{name} ended {gap} short on {deadline}. Log any courses you left out, or ask its board."
 }
 
-view Warning(standing: Standing) {
-  (name, gap) = (standing.license.name, in_hours(standing.shortfall))
-  deadline = locale.date(standing.license.due_on)
+// What she should know of a license's current cycle, if anything.
+view Warning(history: History) {
+  (name, standing) = (history.license.name, history.current())
+  gap = standing.shortfall
 
-  <p class="alert danger">
-    if standing.license.due_on < today.date {
-      {ended_short(standing)}
-    } else if free_days(state.plan.months, standing.license) is some(free) {
-      "The plan leaves out {name} until its cycle starts. {when_to_take(standing, free)}."
-    } else {
-      "The plan leaves out {gap} for {name}, since no month is free before {deadline}. "
-      "Free a month below, or fit them in anyway."
-    }
-  </p>
-}
-
-view TooFewDays(standing: Standing) {
-  free = free_days(state.plan.months, standing.license) else return
-
-  if not free.can_hold(standing.shortfall) {
-    <p class="alert danger">
-      "{standing.license.name} needs {in_hours(standing.shortfall)} "
-      "in {free.count.with_noun("free day", "free days")}, "
+  match state.outlook_of(history) {
+    :ended_complete => <p class="alert warning">
+      "{name} is complete, but its next cycle isn't being counted yet."
+    </p>
+    :ended_short => <p class="alert danger">{ended_short(name, standing)}</p>
+    :planned(_, free) if not free.can_hold(gap) => <p class="alert danger">
+      "{name} needs {in_hours(gap)} in {free.count.with_noun("free day", "free days")}, "
       "which is more than {in_hours(full_day)} a day."
     </p>
+    :waiting(free) => <p class="alert danger">
+      "The plan leaves out {name} until its cycle starts. {when_to_take(gap, free)}."
+    </p>
+    :no_free_day => <p class="alert danger">
+      "The plan leaves out {in_hours(gap)} for {name}, "
+      "since no month is free before {locale.date(history.license.due_on)}. "
+      "Free a month below, or fit them in anyway."
+    </p>
+    :complete | :planned(_, _) => {}
   }
 }

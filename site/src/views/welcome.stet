@@ -1,5 +1,6 @@
 // The first screen, which shows a license from the example.
 import ../rules/example
+import ../rules/outlook { Outlook }
 import ../rules/pace
 import ../today
 import ./backup
@@ -8,8 +9,9 @@ import ./license_form
 
 pub view Welcome() {
   live sample = example.logbook(today.date)
-  live standing = @sample.histories()[0].current()
-  live months = pace.calendar(today.date, @standing.license.due_on, @sample.busy_months, [])
+  live history = @sample.histories()[0]
+  live months = pace.calendar(today.date, @history.license.due_on, @sample.busy_months, [])
+  live outlook = Outlook(@history.current(), @months, today.date)
 
   <section class="welcome">
     <div class="stack">
@@ -29,7 +31,7 @@ pub view Welcome() {
       </div>
     </div>
     <figure>
-      <LicenseCard standing={@standing} months={@months}/>
+      <LicenseCard history={@history} outlook={@outlook}/>
       <figcaption>"An example, with made-up requirements."</figcaption>
     </figure>
   </section>
