@@ -8,7 +8,7 @@ test "the free days are those that a walk through the cycle finds" (
   (license, today) = (cycle.license(), winter_day(days_on))
   days =
     license.starts_on.through(license.due_on).filter(it => it >= today and not busy.has(it.month))
-  free = free_days(pace.calendar(today, winter_day(160), busy, []), license)
+  free = free_days(pace.calendar(today, winter_day(160), busy, []), license.current())
   expect free?.first == days.first() and free?.last == days.last()
   expect (free?.count else 0) == days.size
 }

@@ -113,8 +113,8 @@ pub fn License.any_subject(self) -> Hundredths {
 }
 
 // A cycle includes both its first day and its deadline.
-pub fn License.covers(self, day: time.Date) -> Bool { @starts_on <= day <= @due_on }
+pub fn Cycle.covers(self, day: time.Date) -> Bool { @starts_on <= day <= @due_on }
 
 pub fn License.accepts(self, course: Course) -> Bool {
-  @covers(course.taken_on) and not course.refused_by.has(@id)
+  @current().covers(course.taken_on) and not course.refused_by.has(@id)
 }

@@ -14,15 +14,15 @@ pub type Outlook =
   | no_free_day
 
 pub fn Outlook.new(standing: Standing, months: [Month], today: Date) -> Outlook {
-  claim result.has_ended() == (standing.license.due_on < today)
+  claim result.has_ended() == (standing.cycle.due_on < today)
   claim (result is :complete | :ended_complete) == (standing.shortfall == 0)
   claim (result is :planned(_, _))
-    == (result.needs_hours() and has_free_month(months, standing.license))
+    == (result.needs_hours() and has_free_month(months, standing.cycle))
 
   is_short = standing.shortfall > 0
-  if standing.license.due_on < today { return if is_short { :ended_short } else { :ended_complete } }
+  if standing.cycle.due_on < today { return if is_short { :ended_short } else { :ended_complete } }
   if not is_short { return :complete }
-  free = free_days(months, standing.license) else return :no_free_day
+  free = free_days(months, standing.cycle) else return :no_free_day
   :planned(pace.pace_alone(months, standing) else return :waiting(free), free)
 }
 

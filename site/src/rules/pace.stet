@@ -2,7 +2,7 @@
 import time { Date }
 import ./course { Course }
 import ./hours { Hundredths }
-import ./license { License }
+import ./license { Cycle }
 import ./standing { Standing }
 
 const one_hour = 100
@@ -38,15 +38,15 @@ pub fn Month.set_aside(edit self, subject: Str, hours: Hundredths) {
   @earmarks.get_or_insert(subject, 0) += hours
 }
 
-// Whether hours in this month can be planned for the license.
-pub fn Month.is_free_for(self, license: License) -> Bool {
-  claim result == (not @is_busy and license.starts_on <= @opens_on <= license.due_on)
+// Whether hours in this month can be planned for the cycle.
+pub fn Month.is_free_for(self, cycle: Cycle) -> Bool {
+  claim result == (not @is_busy and cycle.starts_on <= @opens_on <= cycle.due_on)
 
-  not @is_busy and license.covers(@opens_on)
+  not @is_busy and cycle.covers(@opens_on)
 }
 
-pub fn planned_for(months: [Month], license: License) -> Hundredths {
-  months.sum(month => if month.is_free_for(license) { month.planned } else { 0 })
+pub fn planned_for(months: [Month], cycle: Cycle) -> Hundredths {
+  months.sum(month => if month.is_free_for(cycle) { month.planned } else { 0 })
 }
 
 pub spec fn month_count(day: Date) -> Int { Int(day.year) * 12 + day.month }
@@ -111,96 +111,96 @@ pub spec fn only_adds_when_free(before: [Month], after: [Month]) -> Bool {
   }
 }
 
-pub spec fn has_free_month(months: [Month], license: License) -> Bool {
-  any month in months { month.is_free_for(license) }
+pub spec fn has_free_month(months: [Month], cycle: Cycle) -> Bool {
+  any month in months { month.is_free_for(cycle) }
 }
 
-pub spec fn planned_in(months: [Month], license: License) -> Int {
-  months.sum(month => if month.is_free_for(license) { month.planned } else { 0 })
+pub spec fn planned_in(months: [Month], cycle: Cycle) -> Int {
+  months.sum(month => if month.is_free_for(cycle) { month.planned } else { 0 })
 }
 
-pub spec fn reaches(months: [Month], license: License, goal: Int) -> Bool {
-  if has_free_month(months, license) { planned_in(months, license) >= goal }
+pub spec fn reaches(months: [Month], cycle: Cycle, goal: Int) -> Bool {
+  if has_free_month(months, cycle) { planned_in(months, cycle) >= goal }
 }
 
-// No subject has changed, and nor has any month but the license's free ones.
-pub spec fn only_spreads(before: [Month], after: [Month], license: License) -> Bool {
+// No subject has changed, and nor has any month but the cycle's free ones.
+pub spec fn only_spreads(before: [Month], after: [Month], cycle: Cycle) -> Bool {
   only_adds_when_free(before, after) and every at, month in before {
     identical(after[at].earmarks, month.earmarks)
-      and (month.is_free_for(license) or after[at].planned == month.planned)
+      and (month.is_free_for(cycle) or after[at].planned == month.planned)
   }
 }
 
 // Weights are counted in days of the deadline's month. So for May 1, May has 1 and the others 31.
-spec fn whole_weight(license: License) -> Int {
-  time.days_in_month(license.due_on.year, license.due_on.month)
+spec fn whole_weight(cycle: Cycle) -> Int {
+  time.days_in_month(cycle.due_on.year, cycle.due_on.month)
 }
 
-spec fn weight_of(month: Month, license: License) -> Int {
-  if not month.is_free_for(license) { return 0 }
-  if month_count(month.opens_on) == month_count(license.due_on) { return license.due_on.day }
-  whole_weight(license)
+spec fn weight_of(month: Month, cycle: Cycle) -> Int {
+  if not month.is_free_for(cycle) { return 0 }
+  if month_count(month.opens_on) == month_count(cycle.due_on) { return cycle.due_on.day }
+  whole_weight(cycle)
 }
 
 // No month that was given hours is fuller, for its weight, than another would be with an hour more.
-spec fn spreads_by_weight(before: [Month], after: [Month], license: License) -> Bool {
+spec fn spreads_by_weight(before: [Month], after: [Month], cycle: Cycle) -> Bool {
   after.size == before.size and every at, month in after {
     month.planned == before[at].planned or every other in after {
-      if other.is_free_for(license) {
-        (month.logged + month.planned) * weight_of(other, license)
-          <= (other.logged + other.planned + one_hour) * weight_of(month, license)
+      if other.is_free_for(cycle) {
+        (month.logged + month.planned) * weight_of(other, cycle)
+          <= (other.logged + other.planned + one_hour) * weight_of(month, cycle)
       }
     }
   }
 }
 
-// Adds an hour at a time to the least full of the license's free months, until they hold the goal.
+// Adds an hour at a time to the least full of the cycle's free months, until they hold the goal.
 // What's already logged fills a month too, so taking this month's hours clears it.
-pub fn spread(edit months: List<Month>, license: License, goal: Hundredths) {
-  claim only_spreads(old months, months, license), reaches(months, license, goal)
-  claim spreads_by_weight(old months, months, license)
-  claim planned_in(months, license) <= max(goal, planned_in(old months, license))
-  claim if goal <= planned_in(old months, license) { identical(months, old months) }
+pub fn spread(edit months: List<Month>, cycle: Cycle, goal: Hundredths) {
+  claim only_spreads(old months, months, cycle), reaches(months, cycle, goal)
+  claim spreads_by_weight(old months, months, cycle)
+  claim planned_in(months, cycle) <= max(goal, planned_in(old months, cycle))
+  claim if goal <= planned_in(old months, cycle) { identical(months, old months) }
 
-  var left = goal - planned_for(months, license)
+  var left = goal - planned_for(months, cycle)
   while left > 0 {
-    invariant only_spreads(old months, months, license), planned_in(months, license) == goal - left
-    invariant spreads_by_weight(old months, months, license)
+    invariant only_spreads(old months, months, cycle), planned_in(months, cycle) == goal - left
+    invariant spreads_by_weight(old months, months, cycle)
 
     hours = min(left, one_hour)
-    at = least_full(months, license, hours) else return
+    at = least_full(months, cycle, hours) else return
     months[at].planned += hours
     left -= hours
   }
 }
 
-spec fn is_no_fuller(month: Month, other: Month, license: License, added: Int) -> Bool {
-  if other.is_free_for(license) {
-    (month.logged + month.planned + added) * weight_of(other, license)
-      <= (other.logged + other.planned + added) * weight_of(month, license)
+spec fn is_no_fuller(month: Month, other: Month, cycle: Cycle, added: Int) -> Bool {
+  if other.is_free_for(cycle) {
+    (month.logged + month.planned + added) * weight_of(other, cycle)
+      <= (other.logged + other.planned + added) * weight_of(month, cycle)
   }
 }
 
 // The month that would be least full for its weight, with these hours. A tie goes to the earlier.
-fn least_full(months: [Month], license: License, hours: Hundredths) -> Int? {
-  claim if result is some(at) { 0 <= at < months.size and months[at].is_free_for(license) }
+fn least_full(months: [Month], cycle: Cycle, hours: Hundredths) -> Int? {
+  claim if result is some(at) { 0 <= at < months.size and months[at].is_free_for(cycle) }
   claim if result is none {
-    every month in months { not month.is_free_for(license) }
+    every month in months { not month.is_free_for(cycle) }
   }
 
   claim if result is some(at) {
-    every other in months { is_no_fuller(months[at], other, license, hours) }
+    every other in months { is_no_fuller(months[at], other, cycle, hours) }
   }
 
-  var best = try months.find_where(month => month.is_free_for(license))
+  var best = try months.find_where(month => month.is_free_for(cycle))
   for at, month in months {
-    invariant every other in months[..at] { is_no_fuller(months[best], other, license, hours) }
+    invariant every other in months[..at] { is_no_fuller(months[best], other, cycle, hours) }
 
-    if not month.is_free_for(license) { continue }
-    (weight, best_weight) = (month.weight_for(license), months[best].weight_for(license))
+    if not month.is_free_for(cycle) { continue }
+    (weight, best_weight) = (month.weight_for(cycle), months[best].weight_for(cycle))
     if (month.load() + hours) * best_weight < (months[best].load() + hours) * weight {
-      prove every other in months[..at] { is_no_fuller(month, other, license, hours) } by {
-        no_fuller_is_transitive(month, months[best], other, license, hours)
+      prove every other in months[..at] { is_no_fuller(month, other, cycle, hours) } by {
+        no_fuller_is_transitive(month, months[best], other, cycle, hours)
       }
 
       best = at
@@ -210,19 +210,19 @@ fn least_full(months: [Month], license: License, hours: Hundredths) -> Int? {
   best
 }
 
-proof fn no_fuller_is_transitive(a: Month, b: Month, c: Month, license: License, added: Int) {
-  require a.is_free_for(license), b.is_free_for(license)
-  require is_no_fuller(a, b, license, added), is_no_fuller(b, c, license, added)
-  claim is_no_fuller(a, c, license, added)
+proof fn no_fuller_is_transitive(a: Month, b: Month, c: Month, cycle: Cycle, added: Int) {
+  require a.is_free_for(cycle), b.is_free_for(cycle)
+  require is_no_fuller(a, b, cycle, added), is_no_fuller(b, c, cycle, added)
+  claim is_no_fuller(a, c, cycle, added)
 }
 
 pub fn Month.load(self) -> Hundredths { @logged + @planned }
 
-fn Month.weight_for(self, license: License) -> Int {
-  claim result == weight_of(self, license)
+fn Month.weight_for(self, cycle: Cycle) -> Int {
+  claim result == weight_of(self, cycle)
 
-  if not @is_free_for(license) { return 0 }
-  due_on = license.due_on
+  if not @is_free_for(cycle) { return 0 }
+  due_on = cycle.due_on
   if @opens_on.year_month() == due_on.year_month() { due_on.day } else { days_in_month(due_on) }
 }
 
@@ -231,11 +231,11 @@ fn days_in_month(day: Date) -> Int { time.days_in_month(day.year, day.month) }
 // The hours to take each month, for so many whole months and the days of a part month.
 pub data Pace { monthly: Hundredths, months: Int, days: Int = 0 }
 
-// The pace for one license by itself, rounded up to a tenth of an hour. It's none if the license
+// The pace for one cycle by itself, rounded up to a tenth of an hour. It's none if the cycle
 // has no free month left.
 pub fn pace_alone(months: [Month], standing: Standing) -> Pace? {
-  spec whole = whole_weight(standing.license)
-  spec all_weights = months.sum(month => weight_of(month, standing.license))
+  spec whole = whole_weight(standing.cycle)
+  spec all_weights = months.sum(month => weight_of(month, standing.cycle))
   claim if result is some(pace) {
     pace.monthly % 10 == 0
       and (pace.monthly - 10) * all_weights
@@ -247,11 +247,11 @@ pub fn pace_alone(months: [Month], standing: Standing) -> Pace? {
     0 <= pace.days < whole and pace.months * whole + pace.days == all_weights
   }
 
-  claim (result is not none) == has_free_month(months, standing.license)
+  claim (result is not none) == has_free_month(months, standing.cycle)
 
-  days = months.sum(month => month.weight_for(standing.license))
+  days = months.sum(month => month.weight_for(standing.cycle))
   if days == 0 { return none }
-  length = days_in_month(standing.license.due_on)
+  length = days_in_month(standing.cycle.due_on)
   monthly = (standing.shortfall * length).ceil_div(days * 10) * 10
   Pace { monthly, months: days / length, days: days % length }
 }

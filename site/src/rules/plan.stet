@@ -3,7 +3,7 @@
 // usually far less than the sum of their shortfalls.
 import time { Date }
 import ./hours { Hundredths }
-import ./license { License }
+import ./license { Cycle, License }
 import ./logbook { Logbook }
 import ./pace { Month, has_free_month, only_adds_when_free, only_spreads, planned_in }
 import ./planbook {
@@ -82,94 +82,94 @@ pub fn Plan.total(self) -> Hundredths {
   @months.sum(month => month.planned)
 }
 
-// Adds what one license needs beyond the hours that are already planned in its months.
+// Adds what one cycle needs beyond the hours that are already planned in its months.
 fn cover(edit months: List<Month>, standing: Standing) {
   claim only_adds_for(old months, months, standing), is_covered(months, standing)
   claim all_planned(months) <= all_planned(old months) + standing.shortfall
 
   // It adds no more than it must. With any less, its months would miss its shortfall, or have no
   // room for their subjects.
-  claim planned_in(months, standing.license) <= max(
-    planned_in(old months, standing.license),
-    max(standing.shortfall, reserved_in(months, standing.license)),
+  claim planned_in(months, standing.cycle) <= max(
+    planned_in(old months, standing.cycle),
+    max(standing.shortfall, reserved_in(months, standing.cycle)),
   )
   claim every subject: Text {
-    reserved_on(months, standing.license, subject)
-      <= max(reserved_on(old months, standing.license, subject), gap_in(standing.subjects, subject))
+    reserved_on(months, standing.cycle, subject)
+      <= max(reserved_on(old months, standing.cycle, subject), gap_in(standing.subjects, subject))
   }
 
-  license = standing.license
-  if not months.any(month => month.is_free_for(license)) { return }
+  cycle = standing.cycle
+  if not months.any(month => month.is_free_for(cycle)) { return }
   wanted = unreserved_gaps(months, standing)
-  reserved = months.sum(it => if it.is_free_for(license) { it.earmarks.values().sum() } else { 0 })
-  prove reserved == reserved_in(months, license)
-  proof within_planned(months, license)
-  pace.spread(edit months, license, max(standing.shortfall, reserved + wanted.sum()))
-  proof after_spreading(old months, months, license)
+  reserved = months.sum(it => if it.is_free_for(cycle) { it.earmarks.values().sum() } else { 0 })
+  prove reserved == reserved_in(months, cycle)
+  proof within_planned(months, cycle)
+  pace.spread(edit months, cycle, max(standing.shortfall, reserved + wanted.sum()))
+  proof after_spreading(old months, months, cycle)
   spec spread = months
   prove only_adds_for(old months, months, standing)
   reserve_each(edit months, standing, wanted)
-  proof same_hours(spread, months, license)
+  proof same_hours(spread, months, cycle)
 }
 
-// What each of the license's minimums lacks, beyond the hours already set aside in its months.
+// What each of the cycle's minimums lacks, beyond the hours already set aside in its months.
 fn unreserved_gaps(months: [Month], standing: Standing) -> List<Hundredths> {
   claim are_unreserved_gaps(result, months, standing), 0 <= result.sum() <= standing.shortfall
 
   gaps = standing.subjects.map(
-    it => max(it.missing - reserved_for(months, standing.license, it.subject), 0)
+    it => max(it.missing - reserved_for(months, standing.cycle, it.subject), 0)
   )
   proof gaps_within_shortfall(gaps, months, standing)
   gaps
 }
 
-fn reserved_for(months: [Month], license: License, subject: Text) -> Hundredths {
-  claim result == reserved_on(months, license, subject)
+fn reserved_for(months: [Month], cycle: Cycle, subject: Text) -> Hundredths {
+  claim result == reserved_on(months, cycle, subject)
 
-  months.sum(month => if month.is_free_for(license) { month.hours_on(subject) } else { 0 })
+  months.sum(month => if month.is_free_for(cycle) { month.hours_on(subject) } else { 0 })
 }
 
 fn reserve_each(edit months: List<Month>, standing: Standing, wanted: [Hundredths]) {
   proved require are_unreserved_gaps(wanted, months, standing)
-  proved require has_room(months, standing.license, wanted.sum())
+  proved require has_room(months, standing.cycle, wanted.sum())
   claim has_same_hours(old months, months), only_adds_for(old months, months, standing)
-  claim reserved_in(months, standing.license)
-    == reserved_in(old months, standing.license) + wanted.sum()
-  claim fills(old months, months, standing.license, standing.subjects)
+  claim reserved_in(months, standing.cycle)
+    == reserved_in(old months, standing.cycle) + wanted.sum()
+  claim fills(old months, months, standing.cycle, standing.subjects)
 
-  license = standing.license
+  cycle = standing.cycle
   for at, progress in standing.subjects {
     invariant has_same_hours(old months, months), only_adds_for(old months, months, standing)
-    invariant reserved_in(months, license) == reserved_in(old months, license) + wanted[..at].sum()
+    invariant reserved_in(months, cycle) == reserved_in(old months, cycle) + wanted[..at].sum()
 
     // The subjects so far have what they lack, and no more.
-    invariant fills(old months, months, license, standing.subjects[..at])
+    invariant fills(old months, months, cycle, standing.subjects[..at])
 
-    proof within_planned(old months, license)
+    proof within_planned(old months, cycle)
     prove wanted[..at].sum() + wanted[at] <= wanted.sum()
     spec before = months
-    reserve(edit months, license, progress.subject, wanted[at])
+    reserve(edit months, cycle, progress.subject, wanted[at])
     proof fills_one_more(old months, before, months, standing, at)
   }
 }
 
 // Subjects go in the earliest months, since a course on one is harder to find at the last minute.
-fn reserve(edit months: List<Month>, license: License, subject: Text, hours: Hundredths) {
-  proved require hours >= 0, has_room(months, license, hours)
-  claim only_reserves(old months, months, license, subject)
-  claim has_reserved(old months, months, license, subject, hours)
+fn reserve(edit months: List<Month>, cycle: Cycle, subject: Text, hours: Hundredths) {
+  proved require hours >= 0, has_room(months, cycle, hours)
+  claim only_reserves(old months, months, cycle, subject)
+  claim has_reserved(old months, months, cycle, subject, hours)
   claim if hours == 0 { identical(months, old months) }
 
   var left = hours
-  proof room_is_by_month(months, license)
+  proof room_is_by_month(months, cycle)
   for at in 0..months.size {
-    invariant only_reserves(old months, months, license, subject)
-    invariant has_reserved(old months, months, license, subject, hours - left)
+    invariant only_reserves(old months, months, cycle, subject)
+    invariant has_reserved(old months, months, cycle, subject, hours - left)
     invariant every later in at..months.size { identical(months[later], (old months)[later]) }
-    invariant left == max(hours - (old months)[..at].sum(it => room_in(it, license)), 0)
+    invariant left == max(hours - (old months)[..at].sum(it => room_in(it, cycle)), 0)
 
     portion = min(left, months[at].on_anything())
-    if portion > 0 and months[at].is_free_for(license) {
+    if portion > 0 and months[at].is_free_for(cycle) {
       months[at].set_aside(subject, portion)
       left -= portion
     }

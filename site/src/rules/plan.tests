@@ -88,7 +88,7 @@ test "following the plan completes every license that has a free month" (
   (licenses, log) = (drawn.map(spring => spring.license()), taken.map(small => small.course()))
   plan = plan_for(licenses, busy, log)
   for license in licenses {
-    if plan.months.any(month => month.is_free_for(license)) {
+    if plan.months.any(month => month.is_free_for(license.current())) {
       expect Standing(license, log + courses_to_take(plan)).shortfall == 0
     }
   }
@@ -98,9 +98,9 @@ test "following the plan completes every license that has a free month" (
 fn plain_plan(standings: [Standing], today: Date, busy: [Int], logged: Int) -> Map<YearMonth, Int> {
   var hours = Map<YearMonth, Int>()
   for standing in standings {
-    due_on = standing.license.due_on
+    due_on = standing.cycle.due_on
     free = today.through(due_on)
-      .filter(it => (it == today or it.day == 1) and it >= standing.license.starts_on)
+      .filter(it => (it == today or it.day == 1) and it >= standing.cycle.starts_on)
       .filter(it => not busy.has(it.month))
       .map(it => it.year_month())
     var left = standing.shortfall - free.sum(month => hours.get(month) else 0)
@@ -132,7 +132,7 @@ test "each hour goes to the month that would then be least full for its weight" 
 ) {
   today = winter_day(days_on / 2)
   course = Course { ..course_of(halves(length)), taken_on: today }
-  standings = cycles.map(it => Standing(it.license(), [course])).sorted_by(it => it.license.due_on)
+  standings = cycles.map(it => Standing(it.license(), [course])).sorted_by(it => it.cycle.due_on)
   expected = plain_plan(standings, today, busy, course.hours.units)
   for month in Plan(pace.calendar(today, winter_day(160), busy, [course]), standings).months {
     expect month.planned == (expected.get(month.opens_on.year_month()) else 0)

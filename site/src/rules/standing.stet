@@ -15,6 +15,7 @@ pub data CapUse { key format: Format, cap: Hundredths, used: Hundredths, over: H
 
 pub type Standing {
   pub readonly license: License,
+  pub readonly cycle: Cycle,
   pub readonly credits: List<Credit>,
   pub readonly subjects: List<Progress>,
   pub readonly caps: List<CapUse>,
@@ -24,6 +25,7 @@ pub type Standing {
   pub readonly shortfall: Hundredths,
 }
   claim rulebook.is_allowed(@license, @credits), rulebook.only_caps_hold_back(@license, @credits)
+  claim identical(@cycle, @license.current())
   claim rulebook.fills_caps_by_date(@license, @credits)
   claim 0 <= @carried <= rulebook.any_subject(@license), @carried == 0 or @license.kept.size > 0
   claim @counted == @carried + @credits.sum(rulebook.counted)
@@ -47,7 +49,8 @@ pub fn Standing.new(license: License, courses: [Course], carried: Hundredths = 0
 
   shortfall = max(license.required.units - counted, subjects.sum(progress => progress.missing))
   caps = cap_uses(tally)
-  Standing { license, credits: tally.credits, subjects, caps, carried, counted, shortfall }
+  cycle = license.current()
+  Standing { license, cycle, credits: tally.credits, subjects, caps, carried, counted, shortfall }
 }
 
 spec fn lists_each_gap(license: License, credits: [Credit], subjects: [Progress]) -> Bool {

@@ -38,7 +38,7 @@ pub view CoursePreview(edit draft: CourseDraft) {
 view Effects(before: History, course: Course) {
   live after = state.book.history_with(before.license, course)
   license = before.license
-  home = before.cycles.find_where(it => it.license.covers(course.taken_on))
+  home = before.cycles.find_where(it => it.cycle.covers(course.taken_on))
     else license.current_at()
 
   for at, was in reverse before.cycles key at {
@@ -69,7 +69,7 @@ view Effect(before: Standing, after: Standing, course: Course, is_home: Bool) {
   <small>
     if shares.credit_for(after, course.id) is some(credit) {
       "{shares.describe(before.license, credit)}."
-    } else if before.license.covers(course.taken_on) {
+    } else if before.cycle.covers(course.taken_on) {
       "Not counted."
     } else if is_home {
       "Outside this license's {if before.license.kept.is_empty() { "cycle" } else { "cycles" }}."

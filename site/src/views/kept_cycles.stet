@@ -67,7 +67,7 @@ view KeptCycle(license: License, at: Int, standing: Standing) {
 
 // A cycle can be short with all of its total counted, so this names the minimums that it lacks.
 fn details(standing: Standing) -> Text {
-  var text = "{figure(standing.counted)} of {in_hours(standing.license.required.units)} counted"
+  var text = "{figure(standing.counted)} of {in_hours(standing.cycle.required.units)} counted"
   if standing.carried > 0 { text.add(", {in_hours(standing.carried)} carried in") }
   for it in standing.subjects {
     if it.missing > 0 { text.add(", {in_hours(it.missing)} of {it.subject} missing") }

@@ -113,7 +113,7 @@ view OwnPace(standing: Standing, outlook: Outlook) {
 
 fn describe(own: Pace, standing: Standing) -> Text {
   if own.months == 0 {
-    deadline = locale.date(standing.license.due_on, :month_and_day)
+    deadline = locale.date(standing.cycle.due_on, :month_and_day)
     return "{in_hours(standing.shortfall)} by {deadline}"
   }
 

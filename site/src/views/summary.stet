@@ -68,7 +68,7 @@ fn planned_shortfall(history: History) -> Hundredths {
 }
 
 fn ended_short(name: Str, standing: Standing) -> Text {
-  (gap, deadline) = (in_hours(standing.shortfall), locale.date(standing.license.due_on))
+  (gap, deadline) = (in_hours(standing.shortfall), locale.date(standing.cycle.due_on))
   "{name} ended {gap} short on {deadline}. Log any courses you left out, or ask its board."
 }
 

@@ -1,6 +1,6 @@
 part of plan
 
-// Nothing was taken away, and nothing was added that this license doesn't need.
+// Nothing was taken away, and nothing was added that this cycle doesn't need.
 spec fn only_adds_for(before: [Month], after: [Month], standing: Standing) -> Bool {
   only_adds_when_free(before, after) and every at, month in before {
     (after[at].planned == month.planned or needs_hours(standing, month)) and every subject: Text {
@@ -17,7 +17,7 @@ spec fn gap_in(subjects: [Progress], subject: Text) -> Int {
 
 spec fn are_unreserved_gaps(gaps: [Int], months: [Month], standing: Standing) -> Bool {
   gaps.size == standing.subjects.size and every at, it in standing.subjects {
-    gaps[at] == max(it.missing - reserved_on(months, standing.license, it.subject), 0)
+    gaps[at] == max(it.missing - reserved_on(months, standing.cycle, it.subject), 0)
   }
 }
 
@@ -26,23 +26,23 @@ spec fn has_same_hours(before: [Month], after: [Month]) -> Bool {
     and every at, month in before { after[at].planned == month.planned }
 }
 
-spec fn has_room(months: [Month], license: License, hours: Int) -> Bool {
-  reserved_in(months, license) + hours <= planned_in(months, license)
+spec fn has_room(months: [Month], cycle: Cycle, hours: Int) -> Bool {
+  reserved_in(months, cycle) + hours <= planned_in(months, cycle)
 }
 
 // Each of these subjects has what it lacks, and none was given more.
-spec fn fills(before: [Month], after: [Month], license: License, subjects: [Progress]) -> Bool {
-  (every it in subjects { reserved_on(after, license, it.subject) >= it.missing })
+spec fn fills(before: [Month], after: [Month], cycle: Cycle, subjects: [Progress]) -> Bool {
+  (every it in subjects { reserved_on(after, cycle, it.subject) >= it.missing })
     and every subject: Text {
-      had = reserved_on(before, license, subject)
-      had <= reserved_on(after, license, subject) <= max(had, gap_in(subjects, subject))
+      had = reserved_on(before, cycle, subject)
+      had <= reserved_on(after, cycle, subject) <= max(had, gap_in(subjects, subject))
     }
 }
 
-spec fn only_reserves(before: [Month], after: [Month], license: License, subject: Text) -> Bool {
+spec fn only_reserves(before: [Month], after: [Month], cycle: Cycle, subject: Text) -> Bool {
   has_same_hours(before, after) and every at, month in before {
     every other: Text {
-      if other == subject and month.is_free_for(license) {
+      if other == subject and month.is_free_for(cycle) {
         after[at].hours_on(other) >= month.hours_on(other)
       } else {
         after[at].hours_on(other) == month.hours_on(other)
@@ -54,48 +54,48 @@ spec fn only_reserves(before: [Month], after: [Month], license: License, subject
 spec fn has_reserved(
   before: [Month],
   after: [Month],
-  license: License,
+  cycle: Cycle,
   subject: Text,
   hours: Int,
 ) -> Bool {
-  reserved_in(after, license) == reserved_in(before, license) + hours and every other: Text {
-    reserved_on(after, license, other)
-      == reserved_on(before, license, other) + if other == subject { hours } else { 0 }
+  reserved_in(after, cycle) == reserved_in(before, cycle) + hours and every other: Text {
+    reserved_on(after, cycle, other)
+      == reserved_on(before, cycle, other) + if other == subject { hours } else { 0 }
   }
 }
 
-spec fn room_in(month: Month, license: License) -> Int {
-  if month.is_free_for(license) { month.planned - month.earmarks.values().sum() } else { 0 }
+spec fn room_in(month: Month, cycle: Cycle) -> Int {
+  if month.is_free_for(cycle) { month.planned - month.earmarks.values().sum() } else { 0 }
 }
 
-proof fn room_is_by_month(months: [Month], license: License) {
-  claim months.sum(it => room_in(it, license))
-    == planned_in(months, license) - reserved_in(months, license)
+proof fn room_is_by_month(months: [Month], cycle: Cycle) {
+  claim months.sum(it => room_in(it, cycle))
+    == planned_in(months, cycle) - reserved_in(months, cycle)
 }
 
-proof fn within_planned(months: [Month], license: License) {
-  claim 0 <= reserved_in(months, license) <= planned_in(months, license)
-  claim every subject: Text { reserved_on(months, license, subject) >= 0 }
+proof fn within_planned(months: [Month], cycle: Cycle) {
+  claim 0 <= reserved_in(months, cycle) <= planned_in(months, cycle)
+  claim every subject: Text { reserved_on(months, cycle, subject) >= 0 }
 }
 
-proof fn after_spreading(before: [Month], after: [Month], license: License) {
-  require only_spreads(before, after, license)
-  claim has_free_month(after, license) == has_free_month(before, license)
-  claim reserved_in(after, license) == reserved_in(before, license)
+proof fn after_spreading(before: [Month], after: [Month], cycle: Cycle) {
+  require only_spreads(before, after, cycle)
+  claim has_free_month(after, cycle) == has_free_month(before, cycle)
+  claim reserved_in(after, cycle) == reserved_in(before, cycle)
   claim every subject: Text {
-    reserved_on(after, license, subject) == reserved_on(before, license, subject)
+    reserved_on(after, cycle, subject) == reserved_on(before, cycle, subject)
   }
 
-  claim all_planned(after) - planned_in(after, license)
-    == all_planned(before) - planned_in(before, license)
+  claim all_planned(after) - planned_in(after, cycle)
+    == all_planned(before) - planned_in(before, cycle)
 
-  prove after.sum(it => if it.is_free_for(license) { 0 } else { it.planned })
-    == before.sum(it => if it.is_free_for(license) { 0 } else { it.planned })
+  prove after.sum(it => if it.is_free_for(cycle) { 0 } else { it.planned })
+    == before.sum(it => if it.is_free_for(cycle) { 0 } else { it.planned })
 }
 
-proof fn same_hours(before: [Month], after: [Month], license: License) {
+proof fn same_hours(before: [Month], after: [Month], cycle: Cycle) {
   require has_same_hours(before, after)
-  claim planned_in(after, license) == planned_in(before, license),
+  claim planned_in(after, cycle) == planned_in(before, cycle),
     all_planned(after) == all_planned(before)
 }
 
@@ -103,7 +103,7 @@ proof fn gaps_within_shortfall(gaps: [Int], months: [Month], standing: Standing)
   require are_unreserved_gaps(gaps, months, standing)
   claim 0 <= gaps.sum() <= standing.shortfall
 
-  within_planned(months, standing.license)
+  within_planned(months, standing.cycle)
   prove every at, it in standing.subjects { 0 <= gaps[at] <= it.missing }
   prove gaps.sum() <= standing.subjects.sum(it => it.missing)
 }
@@ -116,21 +116,21 @@ proof fn fills_one_more(
   at: Int,
 ) {
   require 0 <= at < standing.subjects.size
-  require fills(first, before, standing.license, standing.subjects[..at])
+  require fills(first, before, standing.cycle, standing.subjects[..at])
   require has_reserved(
     before,
     after,
-    standing.license,
+    standing.cycle,
     standing.subjects[at].subject,
     max(
       standing.subjects[at].missing
-        - reserved_on(first, standing.license, standing.subjects[at].subject),
+        - reserved_on(first, standing.cycle, standing.subjects[at].subject),
       0,
     ),
   )
-  claim fills(first, after, standing.license, standing.subjects[..at + 1])
+  claim fills(first, after, standing.cycle, standing.subjects[..at + 1])
 
-  within_planned(first, standing.license)
+  within_planned(first, standing.cycle)
   prove every it in standing.subjects { it.missing >= 0 }
 }
 
@@ -138,5 +138,5 @@ proof fn still_covered(before: [Month], after: [Month], added: Standing, done: S
   require only_adds_for(before, after, added), is_covered(before, done)
   claim is_covered(after, done)
 
-  prove has_free_month(after, done.license) == has_free_month(before, done.license)
+  prove has_free_month(after, done.cycle) == has_free_month(before, done.cycle)
 }
