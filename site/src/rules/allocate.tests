@@ -1,50 +1,50 @@
-import ./samples { SmallCourse, SmallLicense, course_of, license_for }
+import ./samples { SmallCourse, SmallCycle, course_of, cycle_for }
 
 fn placed(tally: Tally) -> List<List<Int>> { tally.credits.map(credit => credit.placed) }
 
 test "a course is split between its subjects, and the rest is elective" {
-  tally = allocate(license_for(40, [("Ethics", 2), ("Tax", 3)]), [course_of(8, ["Tax", "Ethics"])])
+  tally = allocate(cycle_for(40, [("Ethics", 2), ("Tax", 3)]), [course_of(8, ["Tax", "Ethics"])])
   expect placed(tally) == [[200, 300]] and tally.credits[0].elective == 300
 }
 
 test "a flexible course moves over for one that fits only one subject" {
-  license = license_for(8, [("Ethics", 4), ("Tax", 4)])
+  cycle = cycle_for(8, [("Ethics", 4), ("Tax", 4)])
   flexible = course_of(4, ["Ethics", "Tax"])
-  expect placed(allocate(license, [flexible])) == [[400, 0]]
-  expect placed(allocate(license, [flexible, course_of(3, ["Ethics"])])) == [[100, 300], [300, 0]]
+  expect placed(allocate(cycle, [flexible])) == [[400, 0]]
+  expect placed(allocate(cycle, [flexible, course_of(3, ["Ethics"])])) == [[100, 300], [300, 0]]
 }
 
 test "hours are passed along a chain of subjects" {
-  license = license_for(6, [("Ethics", 2), ("Tax", 2), ("Audit", 2)])
+  cycle = cycle_for(6, [("Ethics", 2), ("Tax", 2), ("Audit", 2)])
   courses = [
     course_of(2, ["Tax", "Audit"]),
     course_of(2, ["Ethics", "Tax"]),
     course_of(2, ["Ethics"]),
   ]
-  expect placed(allocate(license, courses)) == [[0, 0, 200], [0, 200, 0], [200, 0, 0]]
+  expect placed(allocate(cycle, courses)) == [[0, 0, 200], [0, 200, 0], [200, 0, 0]]
 }
 
 test "the room under a cap goes to the subject that nothing else covers" {
-  license = license_for(8, [("Tax", 4), ("Ethics", 4)], [(:self_study, 4)])
+  cycle = cycle_for(8, [("Tax", 4), ("Ethics", 4)], [(:self_study, 4)])
   courses = [
     course_of(4, ["Tax"], :self_study),
     course_of(4, ["Ethics"], :self_study),
     course_of(4, ["Tax"], :teaching),
   ]
-  expect placed(allocate(license, courses)) == [[0, 0], [0, 400], [400, 0]]
+  expect placed(allocate(cycle, courses)) == [[0, 0], [0, 400], [400, 0]]
 }
 
 test "a cap of zero shuts a format out" {
-  license = license_for(8, [("Tax", 4)], [(:self_study, 0)])
-  expect allocate(license, [course_of(4, ["Tax"], :self_study)]).credits[0].counted() == 0
+  cycle = cycle_for(8, [("Tax", 4)], [(:self_study, 0)])
+  expect allocate(cycle, [course_of(4, ["Tax"], :self_study)]).credits[0].counted() == 0
 }
 
 // Tries every group of minimums, and returns the most that one asks for beyond what could serve it.
-pub fn worst_gap(license: License, courses: [Course]) -> Int {
+pub fn worst_gap(cycle: Cycle, courses: [Course]) -> Int {
   var worst = 0
-  for bits in 0..(1 << license.minimums.size) {
+  for bits in 0..(1 << cycle.minimums.size) {
     var subjects = List<Text>(), gap = 0
-    for at, minimum in license.minimums {
+    for at, minimum in cycle.minimums {
       if (bits >> at) & 1 == 0 { continue }
       subjects.push(minimum.subject)
       gap += minimum.hours.units
@@ -53,7 +53,7 @@ pub fn worst_gap(license: License, courses: [Course]) -> Int {
     useful = courses.filter(course => course.subjects.any(subject => subjects.has(subject)))
     for format in course.Format.all {
       supply = useful.filter(course => course.format == format).sum(course => course.hours.units)
-      gap -= min(supply, license.caps.get(format)?.units else supply)
+      gap -= min(supply, cycle.caps.get(format)?.units else supply)
     }
 
     worst = max(worst, gap)
@@ -63,22 +63,22 @@ pub fn worst_gap(license: License, courses: [Course]) -> Int {
 }
 
 test "the search ends, and leaves only the gaps that nothing could fill" (
-  rules: SmallLicense,
+  rules: SmallCycle,
   log: [SmallCourse; 6],
 ) {
-  (license, courses) = (rules.license(), log.map(small => small.course()))
-  tally = allocate(license, courses)
-  missing = List.filled_by(license.minimums.size, at => tally.missing(at))
-  expect missing.sum() == worst_gap(license, courses)
+  (cycle, courses) = (rules.cycle(), log.map(small => small.course()))
+  tally = allocate(cycle, courses)
+  missing = List.filled_by(cycle.minimums.size, at => tally.missing(at))
+  expect missing.sum() == worst_gap(cycle, courses)
 }
 
 test "among the courses of one day, a new one leaves no minimum emptier than it was" (
-  rules: SmallLicense,
+  rules: SmallCycle,
   log: [SmallCourse; 6],
 ) {
-  (license, courses) = (rules.license(), log.map(small => small.course()))
+  (cycle, courses) = (rules.cycle(), log.map(small => small.course()))
   for count in 1..courses.size {
-    (before, after) = (allocate(license, courses[..count]), allocate(license, courses[..count + 1]))
-    for at in 0..license.minimums.size { expect after.missing(at) <= before.missing(at) }
+    (before, after) = (allocate(cycle, courses[..count]), allocate(cycle, courses[..count + 1]))
+    for at in 0..cycle.minimums.size { expect after.missing(at) <= before.missing(at) }
   }
 }

@@ -2,10 +2,10 @@
 // every standing keeps. These say what that means for her and for an auditor.
 import ./course { Course }
 import ./history { History }
-import ./license { License }
+import ./license { Cycle, License }
 import ./rulebook {
   ahead, is_earlier_under_cap, comes_before, counted, counted_as, courses_of, fills_caps_by_date,
-  is_allowed, is_best, is_eligible, is_peer, is_rival, only_caps_hold_back, unmet,
+  is_allowed, is_best, is_in, is_peer, is_rival, only_caps_hold_back, unmet,
 }
 import ./standing { Standing }
 import ./tally { Credit }
@@ -29,18 +29,18 @@ spec fn is_strictly_by_date(credits: [Credit]) -> Bool {
 
 // If the auditor's count can leave as little missing from the minimums, it's the page's count.
 pub proof fn an_auditor_counts_the_same(standing: Standing, audit: [Credit]) {
-  require is_peer(standing.license, audit, standing.credits), is_strictly_by_date(audit)
+  require is_peer(standing.cycle, audit, standing.credits), is_strictly_by_date(audit)
   claim every at, credit in standing.credits { counted(credit) == counted(audit[at]) }
 
   spec credits = standing.credits
-  caps.held_back_fills_each_cap(standing.license, credits)
-  caps.held_back_fills_each_cap(standing.license, audit)
+  caps.held_back_fills_each_cap(standing.cycle, credits)
+  caps.held_back_fills_each_cap(standing.cycle, audit)
   one_is_latest(credits, audit, credits.size)
   prove every last in 0..credits.size {
     not is_latest_difference(credits, audit, last, credits.size)
   } by {
     if is_latest_difference(credits, audit, last, credits.size) {
-      peer_has_more_of_the_latest(standing.license, credits, audit, last)
+      peer_has_more_of_the_latest(standing.cycle, credits, audit, last)
       spec format = credits[last].course.format
       optimality.sum_le_but_one(
         credits,
@@ -72,22 +72,22 @@ pub proof fn only_a_minimum_goes_first(standing: Standing, at: Int, later: Int) 
     spec peer = credits.with_item_at(later, less).with_item_at(at, more)
     prove courses_of(peer) == courses_of(credits)
 
-    peer_has_more_of_the_latest(standing.license, credits, peer, later)
+    peer_has_more_of_the_latest(standing.cycle, credits, peer, later)
   }
 }
 
 // A course is said to count ahead by just as much as it has beyond the auditor's count.
 pub proof fn what_counts_ahead_is_beyond_an_audit(standing: Standing, audit: [Credit]) {
-  spec license = standing.license
+  spec cycle = standing.cycle
   spec credits = standing.credits
 
-  require is_allowed(license, audit), only_caps_hold_back(license, audit)
+  require is_allowed(cycle, audit), only_caps_hold_back(cycle, audit)
   require courses_of(audit) == courses_of(credits), is_strictly_by_date(audit)
 
   claim every at, credit in credits {
-    ahead(license, credits, at) == max(counted(credit) - counted(audit[at]), 0)
+    ahead(cycle, credits, at) == max(counted(credit) - counted(audit[at]), 0)
   } by {
-    cap_around(license, credits, audit, at, credits.size)
+    cap_around(cycle, credits, audit, at, credits.size)
     prove counted(audit[at]) == 0 or are_earlier_whole(audit, at)
     prove counted(audit[at]) == credit.course.hours.units or are_later_over(audit, at)
   }
@@ -95,19 +95,19 @@ pub proof fn what_counts_ahead_is_beyond_an_audit(standing: Standing, audit: [Cr
 
 // The harm to avoid is a difference from the auditor's count that nothing explains.
 pub proof fn no_cap_is_out_of_order_unnoted(standing: Standing, audit: [Credit], at: Int) {
-  spec license = standing.license
+  spec cycle = standing.cycle
   spec credits = standing.credits
 
-  require is_allowed(license, audit), only_caps_hold_back(license, audit)
+  require is_allowed(cycle, audit), only_caps_hold_back(cycle, audit)
   require courses_of(audit) == courses_of(credits), is_strictly_by_date(audit)
   require 0 <= at < credits.size, counted(credits[at]) != counted(audit[at])
 
   claim any other, credit in credits {
-    credit.course.format == credits[at].course.format and ahead(license, credits, other) > 0
+    credit.course.format == credits[at].course.format and ahead(cycle, credits, other) > 0
   }
 
   what_counts_ahead_is_beyond_an_audit(standing, audit)
-  one_has_more(license, credits, audit, at, credits[at].course.format)
+  one_has_more(cycle, credits, audit, at, credits[at].course.format)
 }
 
 // Hours that count ahead do fill a minimum, as their note says.
@@ -116,7 +116,7 @@ pub proof fn what_counts_ahead_fills_a_minimum(standing: Standing, at: Int) {
 
   require 0 <= at < credits.size
 
-  claim ahead(standing.license, credits, at) <= credits[at].placed.sum()
+  claim ahead(standing.cycle, credits, at) <= credits[at].placed.sum()
 
   if credits[at].elective > 0 {
     prove every earlier, it in credits {
@@ -127,7 +127,7 @@ pub proof fn what_counts_ahead_fills_a_minimum(standing: Standing, at: Int) {
       }
     }
 
-    cap_around(standing.license, credits, credits, at, credits.size)
+    cap_around(standing.cycle, credits, credits, at, credits.size)
   }
 }
 
@@ -144,14 +144,17 @@ pub proof fn the_order_of_logging_changes_no_cap(
     }
   }
 
+  spec accepted = rulebook.accepted_by(license, log)
+  spec other_accepted = rulebook.accepted_by(license, other_log)
+  permutation_filter(log, other_log, course => not course.refused_by.has(license.id))
   if History(license, log) returns one {
     if History(license, other_log) returns other {
       prove every at, standing in one.cycles {
         count_alike(standing.credits, other.cycles[at].credits)
       } by {
-        prove identical(standing.license, other.cycles[at].license)
-        permutation_filter(log, other_log, course => is_eligible(standing.license, course))
-        cycles_count_alike(standing, other.cycles[at], log, other_log)
+        prove identical(standing.cycle, other.cycles[at].cycle)
+        permutation_filter(accepted, other_accepted, course => is_in(standing.cycle, course))
+        cycles_count_alike(standing, other.cycles[at], accepted, other_accepted)
       }
     }
   }

@@ -3,7 +3,7 @@
 import ./allocate { fill_minimums }
 import ./course { Course, Format }
 import ./hours { Figure, Hundredths }
-import ./license { License }
+import ./license { Cycle }
 import ./optimality { are_alike, differ_only_at, gap, has_no_electives, hours_as, lacks_only_a_gap }
 import ./rulebook {
   comes_before, counted, counted_as, courses_of, fills_caps_by_date, is_allowed, is_best, is_peer,
@@ -14,14 +14,14 @@ import ./tally { Credit, Tally }
 part proofs/caps
 
 // Gives a tally whose courses have just the hours that count, or none if they all do.
-pub fn cut_to_caps(license: License, courses: [Course]) -> Tally? {
-  proved require every course in courses { license.accepts(course) }
-  claim (result is none) == is_under_caps(license, courses)
+pub fn cut_to_caps(cycle: Cycle, courses: [Course]) -> Tally? {
+  proved require every course in courses { cycle.covers(course.taken_on) }
+  claim (result is none) == is_under_caps(cycle, courses)
   claim if result is some(it) {
-    identical(it.license, license) and is_best_cut(license, courses, it.credits)
+    identical(it.cycle, cycle) and is_best_cut(cycle, courses, it.credits)
   }
 
-  var tally = Tally(license)
+  var tally = Tally(cycle)
   for at, course in courses {
     invariant courses_of(tally.credits) == courses[..at]
 
@@ -34,13 +34,13 @@ pub fn cut_to_caps(license: License, courses: [Course]) -> Tally? {
   least_unmet = tally.unmet()
   order = by_date(courses)
   for turn, at in reverse order {
-    invariant unmet(license, tally.credits) <= least_unmet
-    invariant has_cut(license, courses, courses_of(tally.credits), order[turn..], least_unmet)
+    invariant unmet(cycle, tally.credits) <= least_unmet
+    invariant has_cut(cycle, courses, courses_of(tally.credits), order[turn..], least_unmet)
 
     spec before = courses_of(tally.credits)
     cut(edit tally, at, least_unmet)
     proof cuts_the_next(
-      license,
+      cycle,
       courses,
       before,
       courses_of(tally.credits),
@@ -68,30 +68,30 @@ fn by_date(courses: [Course]) -> List<Int> {
 // How many hours the tally's courses have beyond this format's cap.
 fn excess(tally: Tally, format: Format) -> Hundredths {
   spec courses = courses_of(tally.credits)
-  claim result == taken(courses, format) - countable(tally.license, courses, format)
+  claim result == taken(courses, format) - countable(tally.cycle, courses, format)
 
-  cap = tally.license.caps.get(format) else return 0
+  cap = tally.cycle.caps.get(format) else return 0
   max(tally.taken_as(format) - cap.units, 0)
 }
 
 // Takes as much of its format's excess out of a course as the minimums can spare.
 fn cut(edit tally: Tally, at: Int, least_unmet: Hundredths) {
-  proved require has_no_electives(tally.credits), unmet(tally.license, tally.credits) <= least_unmet
+  proved require has_no_electives(tally.credits), unmet(tally.cycle, tally.credits) <= least_unmet
   proved require 0 <= at < tally.credits.size
 
   spec before = courses_of(old tally.credits)
-  claim identical(tally.license, old tally.license), has_no_electives(tally.credits)
+  claim identical(tally.cycle, old tally.cycle), has_no_electives(tally.credits)
   claim differ_only_at(courses_of(tally.credits), before, at)
-  claim is_cut_from(tally.license, courses_of(tally.credits), before)
-  claim unmet(tally.license, tally.credits) <= least_unmet
-  claim is_least(tally.license, before, at, tally.credits[at].course.hours.units, least_unmet)
+  claim is_cut_from(tally.cycle, courses_of(tally.credits), before)
+  claim unmet(tally.cycle, tally.credits) <= least_unmet
+  claim is_least(tally.cycle, before, at, tally.credits[at].course.hours.units, least_unmet)
 
   hours = tally.credits[at].course.hours.units
   fits = max(hours - excess(tally, tally.credits[at].course.format), 0)
-  proof cutting_excess_is_least(tally.license, before, at, fits, least_unmet)
+  proof cutting_excess_is_least(tally.cycle, before, at, fits, least_unmet)
   is_all_spare = tally.credits[at].counted() <= fits
   tally.resize(at, Figure.units(fits))
-  proof cutting_excess_fills_caps(tally.license, before, courses_of(tally.credits), at)
+  proof cutting_excess_fills_caps(tally.cycle, before, courses_of(tally.credits), at)
   if is_all_spare { return }
 
   // Other courses stand in for it where they can, and it keeps the hours that they can't make up.
@@ -99,9 +99,9 @@ fn cut(edit tally: Tally, at: Int, least_unmet: Hundredths) {
   needed = tally.unmet() - least_unmet
   if needed > 0 {
     spec short = tally.credits
-    proof needed_is_least(tally.license, old tally.credits, short, at, least_unmet)
+    proof needed_is_least(tally.cycle, old tally.credits, short, at, least_unmet)
     tally.resize(at, Figure.units(fits + needed))
     fill_minimums(edit tally)
-    proof needed_is_enough(tally.license, old tally.credits, short, tally.credits, at, least_unmet)
+    proof needed_is_enough(tally.cycle, old tally.credits, short, tally.credits, at, least_unmet)
   }
 }

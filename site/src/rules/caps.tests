@@ -1,7 +1,7 @@
 import ./allocate { allocate, worst_gap }
 import ./hours { Hours, in_hours }
 import ./report
-import ./samples { Topic, course_of, day, license_for }
+import ./samples { Topic, course_of, day, cycle_for }
 import ./standing { Standing }
 
 fn dated(
@@ -13,11 +13,11 @@ fn dated(
   Course { ..course_of(hours, subjects, format), taken_on: day("2027-{month.zero_pad(2)}-01") }
 }
 
-fn counts_of(license: License, courses: [Course]) -> List<Int> {
-  allocate(license, courses).credits.map(credit => credit.counted())
+fn counts_of(cycle: Cycle, courses: [Course]) -> List<Int> {
+  allocate(cycle, courses).credits.map(credit => credit.counted())
 }
 
-const needs_ethics = license_for(40, [("Ethics", 4)], [(:self_study, 10), (:webinar, 5)])
+const needs_ethics = cycle_for(40, [("Ethics", 4)], [(:self_study, 10), (:webinar, 5)])
 
 test "a cap is filled by date, and within a day as the courses were logged" {
   expect counts_of(needs_ethics, [dated(9, 1), dated(6, 8), dated(3, 6)]) == [0, 400, 600]
@@ -32,9 +32,9 @@ test "a later course keeps just the hours that a minimum can't get elsewhere" {
 }
 
 test "hours change subjects, if that lets a cap be filled by date" {
-  license = license_for(40, [("Tax", 4), ("Ethics", 4)], [(:self_study, 8)])
+  cycle = cycle_for(40, [("Tax", 4), ("Ethics", 4)], [(:self_study, 8)])
   log = [dated(8, 4, ["Ethics"]), dated(1, 8, ["Tax"]), dated(9, 4, ["Tax", "Ethics"], :live)]
-  expect counts_of(license, log) == [0, 800, 400]
+  expect counts_of(cycle, log) == [0, 800, 400]
 }
 
 test "of two courses that a minimum could use, the earlier counts, whatever their formats" {
@@ -49,7 +49,7 @@ test "of two courses that a minimum could use, the earlier counts, whatever thei
 type Few = Int where 0 <= it <= 3
 type Way = live | webinar | self_study
 data TinyCourse { month: Few, length: Few, topics: [Topic; 2], way: Way }
-data TinyLicense { minimums: [Few; 3], webinars: Few, self_study: Few }
+data TinyCycle { minimums: [Few; 3], webinars: Few, self_study: Few }
 
 fn quarters(count: Int) -> Hours { Figure.units(count * 25) }
 
@@ -58,9 +58,9 @@ fn TinyCourse.course(self) -> Course {
   dated(@month + 1, quarters(@length), @topics.map(topic => topic.name), format)
 }
 
-fn TinyLicense.license(self) -> License {
+fn TinyCycle.cycle(self) -> Cycle {
   minimums = List.filled_by(3, at => (Topic.all[at].name, quarters(@minimums[at])))
-  license_for(3, minimums, [(:webinar, quarters(@webinars)), (:self_study, quarters(@self_study))])
+  cycle_for(3, minimums, [(:webinar, quarters(@webinars)), (:self_study, quarters(@self_study))])
 }
 
 fn shortened(courses: [Course], counts: [Int]) -> List<Course> {
@@ -72,9 +72,9 @@ fn oldest_first(courses: [Course]) -> List<Int> {
 }
 
 // What an auditor counts, who reads by date and stops at each cap.
-fn audited(license: License, courses: [Course]) -> List<Int> {
+fn audited(cycle: Cycle, courses: [Course]) -> List<Int> {
   var counts = courses.map(course => course.hours.units)
-  for format, cap in license.caps {
+  for format, cap in cycle.caps {
     var room = cap.units
     for at in oldest_first(courses) {
       if courses[at].format != format { continue }
@@ -87,15 +87,15 @@ fn audited(license: License, courses: [Course]) -> List<Int> {
 }
 
 // Every way to count quarters of an hour that fills the caps.
-fn fillings(license: License, courses: [Course]) -> List<List<Int>> {
+fn fillings(cycle: Cycle, courses: [Course]) -> List<List<Int>> {
   var all: List<List<Int>> = [[]]
   for course in courses {
     most = course.hours.units / 25
-    least = if license.caps.has(course.format) { 0 } else { most }
+    least = if cycle.caps.has(course.format) { 0 } else { most }
     all = all.flat_map(it => List.filled_by(most - least + 1, more => it + [(least + more) * 25]))
   }
 
-  usual = audited(license, courses)
+  usual = audited(cycle, courses)
   all.filter(counts => Format.all.all(format => {
     List
         .filled_by(courses.size, at => at)
@@ -105,25 +105,25 @@ fn fillings(license: License, courses: [Course]) -> List<List<Int>> {
 }
 
 test "it counts what an auditor would, or else the earliest hours that fill as much need" (
-  rules: TinyLicense,
+  rules: TinyCycle,
   log: [TinyCourse; 6],
 ) {
-  (license, courses) = (rules.license(), log.map(tiny => tiny.course()))
-  least = worst_gap(license, courses)
-  usual = audited(license, courses)
-  if worst_gap(license, shortened(courses, usual)) == least {
-    expect counts_of(license, courses) == usual
+  (cycle, courses) = (rules.cycle(), log.map(tiny => tiny.course()))
+  least = worst_gap(cycle, courses)
+  usual = audited(cycle, courses)
+  if worst_gap(cycle, shortened(courses, usual)) == least {
+    expect counts_of(cycle, courses) == usual
   } else {
     newest_first = oldest_first(courses).reversed()
-    expect counts_of(license, courses)
-      == fillings(license, courses)
-        .filter(counts => worst_gap(license, shortened(courses, counts)) == least)
+    expect counts_of(cycle, courses)
+      == fillings(cycle, courses)
+        .filter(counts => worst_gap(cycle, shortened(courses, counts)) == least)
         .min_by(counts => newest_first.map(at => counts[at]))
   }
 }
 
 test "courses of different days count the same in any order" (
-  rules: TinyLicense,
+  rules: TinyCycle,
   log: [TinyCourse; 6],
 ) {
   courses = List.filled_by(6, at => Course {
@@ -132,38 +132,38 @@ test "courses of different days count the same in any order" (
   })
 
   order = oldest_first(courses)
-  as_logged = counts_of(rules.license(), courses)
-  expect counts_of(rules.license(), order.map(at => courses[at])) == order.map(at => as_logged[at])
+  as_logged = counts_of(rules.cycle(), courses)
+  expect counts_of(rules.cycle(), order.map(at => courses[at])) == order.map(at => as_logged[at])
 }
 
 test "with nothing over a cap, hours get their subjects as they were logged" {
-  license = license_for(40, [("Ethics", 4)], [(:self_study, each(8, 10))])
-  tally = allocate(license, [dated(8, 4, ["Ethics"]), dated(1, 4, ["Ethics"])])
+  cycle = cycle_for(40, [("Ethics", 4)], [(:self_study, each(8, 10))])
+  tally = allocate(cycle, [dated(8, 4, ["Ethics"]), dated(1, 4, ["Ethics"])])
   expect tally.credits.map(credit => (credit.placed[0], credit.elective)) == [(400, 0), (0, 400)]
 }
 
 test "a new course leaves no minimum emptier, unless it moves other hours over a cap" (
-  rules: TinyLicense,
+  rules: TinyCycle,
   log: [TinyCourse; 6],
 ) {
-  (license, courses) = (rules.license(), log.map(tiny => tiny.course()))
+  (cycle, courses) = (rules.cycle(), log.map(tiny => tiny.course()))
   for count in 1..courses.size {
-    (before, after) = (allocate(license, courses[..count]), allocate(license, courses[..count + 1]))
+    (before, after) = (allocate(cycle, courses[..count]), allocate(cycle, courses[..count + 1]))
     expect after.unmet() <= before.unmet()
     if before.credits.map(it => it.counted()) == after.credits[..count].map(it => it.counted()) {
-      for at in 0..license.minimums.size { expect after.missing(at) <= before.missing(at) }
+      for at in 0..cycle.minimums.size { expect after.missing(at) <= before.missing(at) }
     }
   }
 }
 
 test "a CSV says just where it counts more than an auditor would, and how much" (
-  rules: TinyLicense,
+  rules: TinyCycle,
   log: [TinyCourse; 6],
 ) {
-  license = rules.license()
+  cycle = rules.cycle()
   courses = List.filled_by(6, at => Course { ..log[at].course(), id: "{at}", title: "Lesson {at}" })
-  (counts, usual) = (counts_of(license, courses), audited(license, courses))
-  lines = report.to_csv(Standing(license, courses)).lines()
+  (counts, usual) = (counts_of(cycle, courses), audited(cycle, courses))
+  lines = report.to_csv(Standing(cycle, courses)).lines()
   for at, course in courses {
     ahead = counts[at] - usual[at]
     note = "{in_hours(ahead)} count ahead of earlier courses under this cap, to fill a minimum."

@@ -4,8 +4,8 @@ import time
 import ./checks { has_valid_cycles }
 import ./course { Course }
 import ./history { History, is_best_in_each }
-import ./license { License, cycle_of }
-import ./rulebook { courses_of, is_eligible, is_rival, unmet }
+import ./license { Cycle, License, cycle_of }
+import ./rulebook { accepted_by, courses_of, is_in, is_rival, unmet }
 import ./standing { Standing }
 
 // The hours that a cycle counted from its own courses, and put under no minimum.
@@ -19,13 +19,13 @@ pub proof fn only_spare_hours_carry(history: History, at: Int) {
 
   // The ended cycle would still be complete without them.
   claim if hours > 0 {
-    rulebook.shortfall(ended.license, ended.credits, ended.carried - hours) == 0
+    rulebook.shortfall(ended.cycle, ended.credits, ended.carried - hours) == 0
   }
 
   // Its own courses earned them, so no hour carries twice, and none was over a cap.
-  claim if checks.has_valid_terms(ended.license.current()) { hours <= own_electives(ended) }
+  claim if checks.has_valid_terms(ended.cycle) { hours <= own_electives(ended) }
 
-  standing.counted_by_subject(ended.license, ended.credits)
+  standing.counted_by_subject(ended.cycle, ended.credits)
 }
 
 pub proof fn no_course_counts_in_two_cycles(history: History, earlier: Int, later: Int) {
@@ -48,7 +48,11 @@ pub proof fn later_cycles_change_nothing(
 ) {
   require is_best_in_each(one, log), is_best_in_each(other, other_log)
   require 0 <= last <= min(one.license.kept.size, other.license.kept.size)
-  require identical(one.cycles[last].license, other.cycles[last].license)
+  require one.license.id == other.license.id
+  require every at in 0..=last {
+    identical(cycle_of(one.license, at), cycle_of(other.license, at))
+  }
+
   require has_valid_cycles(one.license)
 
   spec deadline = cycle_of(one.license, last).due_on
@@ -61,19 +65,19 @@ pub proof fn later_cycles_change_nothing(
       and one.cycles[at].shortfall == other.cycles[at].shortfall
   }
 
-  prove every at in 0..=last { identical(one.cycles[at].license, other.cycles[at].license) }
+  prove every at in 0..=last { identical(one.cycles[at].cycle, other.cycles[at].cycle) }
   prove every at in 0..=last {
     courses_of(one.cycles[at].credits) == courses_of(other.cycles[at].credits)
   } by {
     if at < last { cycles_are_in_order(one.license, at, last) }
-    only_ended_courses_count(one.cycles[at].license, log, deadline)
-    only_ended_courses_count(one.cycles[at].license, other_log, deadline)
+    only_ended_courses_count(one.license, one.cycles[at].cycle, log, deadline)
+    only_ended_courses_count(one.license, one.cycles[at].cycle, other_log, deadline)
   }
 
   prove every at in 0..=last {
-    is_rival(one.cycles[at].license, other.cycles[at].credits, courses_of(one.cycles[at].credits))
+    is_rival(one.cycles[at].cycle, other.cycles[at].credits, courses_of(one.cycles[at].credits))
       and is_rival(
-        one.cycles[at].license,
+        one.cycles[at].cycle,
         one.cycles[at].credits,
         courses_of(other.cycles[at].credits),
       )
@@ -83,10 +87,16 @@ pub proof fn later_cycles_change_nothing(
   more_is_no_worse(other, one, last)
 }
 
-proof fn only_ended_courses_count(license: License, log: [Course], deadline: time.Date) {
-  require license.due_on <= deadline
-  claim log.filter(it => is_eligible(license, it))
-    == log.filter(it => it.taken_on <= deadline).filter(it => is_eligible(license, it))
+proof fn only_ended_courses_count(
+  license: License,
+  cycle: Cycle,
+  log: [Course],
+  deadline: time.Date,
+) {
+  require cycle.due_on <= deadline
+  claim accepted_by(license, log).filter(it => is_in(cycle, it))
+    == accepted_by(license, log.filter(it => it.taken_on <= deadline))
+      .filter(it => is_in(cycle, it))
 }
 
 proof fn cycles_are_in_order(license: License, earlier: Int, later: Int) {
@@ -99,9 +109,9 @@ proof fn cycles_are_in_order(license: License, earlier: Int, later: Int) {
 
 // The terms are the same, and the cycle's own courses do at least as much after as before.
 pub spec fn earns_as_much(before: Standing, after: Standing) -> Bool {
-  identical(after.license, before.license)
+  identical(after.cycle, before.cycle)
     and after.credits.sum(rulebook.counted) >= before.credits.sum(rulebook.counted)
-    and unmet(after.license, after.credits) <= unmet(before.license, before.credits)
+    and unmet(after.cycle, after.credits) <= unmet(before.cycle, before.credits)
 }
 
 // A cycle that's no worse off carries no less into the next, and so on down the line.

@@ -20,9 +20,9 @@ pub type Search = found(chain: List<Move>) | stuck(tried: List<Int>)
 // The search is breadth first, since the shortest chain never needs the same spare hours twice.
 pub fn search(tally: Tally) -> Search {
   proved require has_no_electives(tally.credits)
-  claim if result is :stuck(group) { is_stuck(tally.license, tally.credits, group) }
+  claim if result is :stuck(group) { is_stuck(tally.cycle, tally.credits, group) }
 
-  count = tally.license.minimums.size
+  count = tally.cycle.minimums.size
   var tried = List<Int>()
   for minimum in 0..count {
     if tally.missing(minimum) > 0 { tried.push(minimum) }
@@ -31,19 +31,19 @@ pub fn search(tally: Tally) -> Search {
   var chains = List.filled(count, List<Move>()), next = 0
   while next < tried.size {
     // Each minimum that has had its turn can only get hours from others that are in `tried`.
-    invariant every at in 0..next { is_dead_end(tally.license, tally.credits, tried, tried[at]) }
+    invariant every at in 0..next { is_dead_end(tally.cycle, tally.credits, tried, tried[at]) }
 
     // The short minimums stay in `tried`, since it only grows.
-    invariant 0 <= next <= tried.size, has_all_short(tally.license, tally.credits, tried)
+    invariant 0 <= next <= tried.size, has_all_short(tally.cycle, tally.credits, tried)
 
     minimum = tried[next]
     if find_spare_hours(tally, minimum) is some(move) { return :found(chains[minimum] + [move]) }
     for other in 0..count {
       // Without this, the proof needs the longer search.
-      invariant has_all_short(tally.license, tally.credits, tried)
+      invariant has_all_short(tally.cycle, tally.credits, tried)
 
       invariant every giver in 0..other {
-        tried.has(giver) or has_no_trade(tally.license, tally.credits, giver, minimum)
+        tried.has(giver) or has_no_trade(tally.cycle, tally.credits, giver, minimum)
       }
 
       if not tried.has(other) and find_trade(tally, other, minimum) is some(move) {
@@ -60,7 +60,7 @@ pub fn search(tally: Tally) -> Search {
 
 // Finds hours for a minimum that aren't counted yet, and that no cap holds back.
 fn find_spare_hours(tally: Tally, minimum: Int) -> Move? {
-  claim if result is none { has_no_spare_hours(tally.license, tally.credits, minimum) }
+  claim if result is none { has_no_spare_hours(tally.cycle, tally.credits, minimum) }
 
   for format in Format.all {
     if find_course(tally, format, minimum) is some(course) and tally.room(format) != 0 {
@@ -74,16 +74,16 @@ fn find_spare_hours(tally: Tally, minimum: Int) -> Move? {
 // Finds a way to pass hours from one minimum to another. Either a course covers both subjects, or
 // it gives up its room under a cap to a course that covers the other.
 fn find_trade(tally: Tally, giver: Int, taker: Int) -> Move? {
-  claim if result is none { has_no_trade(tally.license, tally.credits, giver, taker) }
+  claim if result is none { has_no_trade(tally.cycle, tally.credits, giver, taker) }
 
   // Each format is only searched once, since a log may have hundreds of courses in one.
   var used_up = List<Format>()
   for at, credit in tally.credits {
-    invariant every format in used_up { is_used_up(tally.license, tally.credits, format, taker) }
+    invariant every format in used_up { is_used_up(tally.cycle, tally.credits, format, taker) }
     invariant every it in tally.credits[..at] {
       it.placed[giver] == 0
         or (used_up.has(it.course.format)
-          and not it.course.subjects.has(tally.license.minimums[taker].subject))
+          and not it.course.subjects.has(tally.cycle.minimums[taker].subject))
     }
 
     if credit.placed[giver] == 0 { continue }
@@ -105,7 +105,7 @@ fn find_trade(tally: Tally, giver: Int, taker: Int) -> Move? {
 
 // Finds a course of this format that has spare hours, and covers the minimum's subject.
 fn find_course(tally: Tally, format: Format, minimum: Int) -> Int? {
-  claim if result is none { is_used_up(tally.license, tally.credits, format, minimum) }
+  claim if result is none { is_used_up(tally.cycle, tally.credits, format, minimum) }
 
   for at, credit in tally.credits {
     if credit.course.format == format and tally.fits(at, minimum) and tally.spare(at) > 0 {

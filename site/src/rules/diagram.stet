@@ -1,4 +1,4 @@
-// Lays out a diagram of where a license's hours went. Courses are stacked on the left, their uses
+// Lays out a diagram of where a cycle's hours went. Courses are stacked on the left, their uses
 // on the right, and a ribbon as thick as its hours joins each pair. Lengths are in the drawing's
 // units.
 import ./hours { Hundredths }
@@ -99,20 +99,20 @@ fn sources_of(standing: Standing, sinks: [Sink], scale: F64, edit end: F64) -> L
 // Carried hours come ahead of the courses.
 fn shares_by_source(standing: Standing, sinks: [Sink]) -> List<(Source, List<Share>)> {
   var all = List<(Source, List<Share>)>()
-  if standing.carried_from() is some(cycle) {
-    source = Source { title: names.carried_label, carried_from: cycle, hours: standing.carried }
+  if standing.carried_from() is some(ended) {
+    source = Source { title: names.carried_label, carried_from: ended, hours: standing.carried }
     all.push((source, [Share { use: :elective, hours: standing.carried }]))
   }
 
   // Few ribbons cross if the courses are in the same order as their uses.
   credits = standing.credits.sorted_by(credit => {
-    shares.shares(standing.license, credit)
+    shares.shares(standing.cycle, credit)
       .filter_map(share => sinks.find_where(sink => sink.use == share.use))
   })
 
   for credit in credits {
     source = Source { title: credit.course.title, hours: credit.course.hours.units }
-    all.push((source, shares.shares(standing.license, credit)))
+    all.push((source, shares.shares(standing.cycle, credit)))
   }
 
   all

@@ -1,15 +1,13 @@
-import ./license { License }
-import ./samples { Halves, SmallCourse, SmallLicense, year_of }
+import ./samples { Halves, SmallCourse, SmallCycle, year_of }
 
 test "the diagram draws each hour once, and lacks just the shortfall" (
-  rules: SmallLicense,
+  rules: SmallCycle,
   log: [SmallCourse; 5],
   spare: Halves,
 ) {
   courses = log.map(small => small.course())
-  license = License { ..rules.license(), kept: [year_of(2026, 1)] }
   carried = min(spare, rules.electives) * 50
-  standing = Standing(license, courses, carried: carried)
+  standing = Standing(rules.cycle(), courses, previous: year_of(2026, 1), carried: carried)
   diagram = Diagram(standing)
   expect diagram.sinks.sum(sink => sink.missing) == standing.shortfall
   expect diagram.sinks.sum(sink => sink.hours)

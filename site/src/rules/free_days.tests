@@ -1,14 +1,13 @@
 import ./samples { AnyMonth, DaysOn, WinterCycle, winter_day }
 
 test "the free days are those that a walk through the cycle finds" (
-  cycle: WinterCycle,
+  winter: WinterCycle,
   days_on: DaysOn,
   busy: [AnyMonth; 3],
 ) {
-  (license, today) = (cycle.license(), winter_day(days_on))
-  days =
-    license.starts_on.through(license.due_on).filter(it => it >= today and not busy.has(it.month))
-  free = free_days(pace.calendar(today, winter_day(160), busy, []), license.current())
+  (cycle, today) = (winter.cycle(), winter_day(days_on))
+  days = cycle.starts_on.through(cycle.due_on).filter(it => it >= today and not busy.has(it.month))
+  free = free_days(pace.calendar(today, winter_day(160), busy, []), cycle)
   expect free?.first == days.first() and free?.last == days.last()
   expect (free?.count else 0) == days.size
 }

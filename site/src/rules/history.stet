@@ -1,53 +1,72 @@
 // Where a license stands in each of its cycles, and the hours that carry from one to the next.
 import ./course { Course }
 import ./hours { Hundredths }
-import ./license { License, is_as_of }
+import ./license { Cycle, License, cycle_of }
 import ./rulebook
 import ./standing { Standing }
 
-// The oldest cycle comes first, and the current one last.
+// Each standing is at its cycle's position, so the oldest comes first and the current one last.
 pub type History { pub readonly license: License, pub readonly cycles: List<Standing> }
   claim @cycles.size == @license.kept.size + 1
-  claim every at, standing in @cycles { is_as_of(standing.license, @license, at) }
+  claim every at, standing in @cycles { is_cycle_at(standing, @license, at) }
+  claim every standing in @cycles {
+    every credit in standing.credits { not credit.course.refused_by.has(@license.id) }
+  }
   claim every at, standing in @cycles { standing.carried == carried_into(@cycles, at) }
+
+spec fn is_cycle_at(standing: Standing, license: License, at: Int) -> Bool {
+  identical(standing.cycle, cycle_of(license, at))
+    and if at == 0 {
+      standing.previous is none
+    } else {
+      standing.previous is some(previous) and identical(previous, cycle_of(license, at - 1))
+    }
+}
 
 pub spec fn carried_into(cycles: [Standing], at: Int) -> Int {
   if at == 0 { return 0 }
   ended = cycles[at - 1]
-  rulebook.carry(ended.license, ended.counted, ended.shortfall, cycles[at].license)
+  rulebook.carry(ended.cycle, ended.counted, ended.shortfall, cycles[at].cycle)
 }
 
-// Each cycle is given the whole log, and makes the best of the courses that fall in it.
+// Each cycle is given all that the license accepts, and makes the best of those that fall in it.
 pub spec fn is_best_in_each(history: History, log: [Course]) -> Bool {
-  every standing in history.cycles { rulebook.is_best(standing.license, log, standing.credits) }
+  accepted = rulebook.accepted_by(history.license, log)
+  every standing in history.cycles { rulebook.is_best(standing.cycle, accepted, standing.credits) }
 }
 
 pub fn History.new(license: License, courses: [Course]) -> History {
   claim identical(result.license, license), is_best_in_each(result, courses)
 
+  accepted = courses.filter(course => license.accepts(course))
   var cycles = List<Standing>()
-  for at in 0..=license.kept.size {
-    terms = license.as_of(at)
-    carried = if at == 0 { 0 } else { carry(cycles[at - 1], terms) }
-    cycles.push(Standing(terms, courses, carried: carried))
+  for at in 0..=license.current_at() {
+    cycle = license.cycle(at)
+    cycles.push(
+      if cycles.last() is some(ended) {
+        Standing(cycle, accepted, previous: ended.cycle, carried: carry(ended, cycle))
+      } else {
+        Standing(cycle, accepted)
+      }
+    )
   }
 
   History { license, cycles }
 }
 
-fn carry(ended: Standing, next: License) -> Hundredths {
-  claim result == rulebook.carry(ended.license, ended.counted, ended.shortfall, next)
+fn carry(ended: Standing, next: Cycle) -> Hundredths {
+  claim result == rulebook.carry(ended.cycle, ended.counted, ended.shortfall, next)
 
   limit = next.carry_limit else return 0
-  if ended.shortfall > 0 or ended.license.due_on.plus_days(1) != next.starts_on { return 0 }
-  spare = ended.counted - ended.license.required.units
+  if ended.shortfall > 0 or ended.cycle.due_on.plus_days(1) != next.starts_on { return 0 }
+  spare = ended.counted - ended.cycle.required.units
   min(spare, min(limit.units, next.any_subject()))
 }
 
 pub fn History.current(self) -> read Standing {
-  claim identical(result.license, @license)
+  claim identical(result.cycle, @license.current())
 
-  @cycles[@license.kept.size]
+  @cycles[@license.current_at()]
 }
 
 pub fn History.kept(self) -> [Standing] { @cycles[..@license.kept.size] }

@@ -1,4 +1,3 @@
-import ./license { Cycle }
 import ./samples { Halves, carrying, day, halves, license_with, taken, year_of }
 
 test "a course counts in the cycle that its date falls in, unless the license refuses it" {
@@ -15,7 +14,8 @@ test "a course counts in the cycle that its date falls in, unless the license re
   history = History(license, log)
   expect history.cycles.map(it => (it.counted, it.shortfall))
     == [(1600, 0), (600, 1400), (100, 2900)]
-  expect history.earned() == 2300 and history.current().license == license
+  expect history.earned() == 2300 and history.current().cycle == license.current()
+  expect history.license == license
 }
 
 // A year that needs 1 h of Ethics or none, and may start a day late. She takes two courses in it.

@@ -18,6 +18,14 @@ pub data Cycle is Json {
   settled: Hours = 0,
 } where not caps.has(:live)
 
+// The hours that no minimum claims. A saved cycle with a fault may have minimums over its total.
+pub fn Cycle.any_subject(self) -> Hundredths {
+  max(@required.units - @minimums.sum(minimum => minimum.hours.units), 0)
+}
+
+// A cycle includes both its first day and its deadline.
+pub fn Cycle.covers(self, day: time.Date) -> Bool { @starts_on <= day <= @due_on }
+
 // A license has its current cycle's terms, and keeps the cycles before that. It repeats the fields
 // of Cycle because this is the shape of every saved log and backup, some of them from before cycles
 // were kept. So a new term goes in both types, and in `new` and `current` below.
@@ -92,29 +100,5 @@ pub fn License.position_of(self, bookmark: Bookmark) -> Int? {
   }
 }
 
-// The license as it was while that cycle was the current one. It knows nothing of the later ones.
-pub fn License.as_of(self, at: Int) -> License {
-  claim is_as_of(result, self, at)
-
-  License(@id, @name, @kept[..at], @cycle(at))
-}
-
-pub spec fn is_as_of(then: License, license: License, at: Int) -> Bool {
-  0 <= at <= license.kept.size
-    and then.id == license.id
-    and then.name == license.name
-    and identical(then.kept, license.kept[..at])
-    and identical(then.current(), cycle_of(license, at))
-}
-
-// The hours that no minimum claims. A saved license with a fault may have minimums over its total.
-pub fn License.any_subject(self) -> Hundredths {
-  max(@required.units - @minimums.sum(minimum => minimum.hours.units), 0)
-}
-
-// A cycle includes both its first day and its deadline.
-pub fn Cycle.covers(self, day: time.Date) -> Bool { @starts_on <= day <= @due_on }
-
-pub fn License.accepts(self, course: Course) -> Bool {
-  @current().covers(course.taken_on) and not course.refused_by.has(@id)
-}
+// She unticks a course for a whole license, whichever cycle it falls in.
+pub fn License.accepts(self, course: Course) -> Bool { not course.refused_by.has(@id) }

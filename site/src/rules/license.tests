@@ -1,10 +1,8 @@
-import ./samples { course_of, day, license_for, license_with }
+import ./samples { course_of, cycle_for, day, license_for, license_with }
 
 test "a cycle includes its first and last days, and no others" {
   days = ["2026-12-31", "2027-01-01", "2027-12-31", "2028-01-01"]
-  accepted =
-    days.map(text => license_for(40).accepts(Course { ..course_of(1), taken_on: day(text) }))
-  expect accepted == [false, true, true, false]
+  expect days.map(text => cycle_for(40).covers(day(text))) == [false, true, true, false]
 }
 
 test "a course that one board refuses is still accepted by another" {

@@ -1,6 +1,6 @@
 import messages
 import ./faults
-import ./samples { SmallCourse, SmallLicense, course_of, license_with, year_of }
+import ./samples { SmallCourse, SmallCycle, course_of, license_with, year_of }
 import ./saved_text
 
 with Intl = messages.English {}
@@ -18,11 +18,11 @@ type Label = one | two | three
 
 type Step =
   | save_course(id: Label, title: Label, small: SmallCourse, is_shouted: Bool)
-  | save_license(id: Label, name: Label, rules: SmallLicense)
+  | save_license(id: Label, name: Label, rules: SmallCycle)
   | delete_course(id: Label)
   | delete_license(id: Label)
   | undo
-  | add_cycle(id: Label, year: Year, rules: SmallLicense, is_shouted: Bool)
+  | add_cycle(id: Label, year: Year, rules: SmallCycle, is_shouted: Bool)
   | remove_cycle(id: Label, at: u8)
 
 type Year = Int where 2024 <= it <= 2029
@@ -37,13 +37,13 @@ fn take_step(edit book: Logbook, edit deleted: List<(Course, Size)>, step: Step)
     }
     :save_license(id, name, rules) => {
       seen = copy book.licenses.first_where(it => it.id == id.name)
-      book.save_license(License { ..rules.license(), id: id.name, name: name.name }, seen: seen)
+      book.save_license(License(id.name, name.name, [], rules.cycle()), seen: seen)
     }
     :delete_course(id) => if book.delete_course(id.name) is some(gone) { deleted.push(gone) }
     :delete_license(id) => _ = book.delete_license(id.name)
     :undo => if deleted.pop() is some((course, at)) { book.put_course_back(course, at) }
     :add_cycle(id, year, rules, is_shouted) => {
-      var cycle = Cycle { ..year_of(year, 20), minimums: rules.license().minimums }
+      var cycle = Cycle { ..year_of(year, 20), minimums: rules.cycle().minimums }
       for edit it in cycle.minimums {
         if is_shouted { it.subject = it.subject.upper_ascii() }
       }

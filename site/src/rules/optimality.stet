@@ -4,7 +4,7 @@
 // give that group more than its supply, which is the hours of the courses that serve it, within
 // each cap. The stuck tally gives it all of that, and has met every other minimum.
 import ./course { Course, Format }
-import ./license { License }
+import ./license { Cycle }
 import ./rulebook {
   counted, counted_as, counts_once, courses_of, is_allowed, is_rival, missing, placed_in, unmet,
 }
@@ -12,69 +12,67 @@ import ./tally { Credit }
 
 part proofs/optimality
 
-pub spec fn fills_most(license: License, credits: [Credit]) -> Bool {
+pub spec fn fills_most(cycle: Cycle, credits: [Credit]) -> Bool {
   every rival: List<Credit> {
-    if is_rival(license, rival, courses_of(credits)) {
-      unmet(license, credits) <= unmet(license, rival)
-    }
+    if is_rival(cycle, rival, courses_of(credits)) { unmet(cycle, credits) <= unmet(cycle, rival) }
   }
 }
 
-pub spec fn counts_most(license: License, credits: [Credit]) -> Bool {
+pub spec fn counts_most(cycle: Cycle, credits: [Credit]) -> Bool {
   every rival: List<Credit> {
-    if is_rival(license, rival, courses_of(credits)) { credits.sum(counted) >= rival.sum(counted) }
+    if is_rival(cycle, rival, courses_of(credits)) { credits.sum(counted) >= rival.sum(counted) }
   }
 }
 
-spec fn fits(license: License, course: Course, minimum: Int) -> Bool {
-  0 <= minimum < license.minimums.size and course.subjects.has(license.minimums[minimum].subject)
+spec fn fits(cycle: Cycle, course: Course, minimum: Int) -> Bool {
+  0 <= minimum < cycle.minimums.size and course.subjects.has(cycle.minimums[minimum].subject)
 }
 
 spec fn is_all_counted(credit: Credit) -> Bool { counted(credit) >= credit.course.hours.units }
 
-spec fn is_at_cap(license: License, credits: [Credit], format: Format) -> Bool {
-  license.caps.get(format) is some(cap) and counted_as(credits, format) >= cap.units
+spec fn is_at_cap(cycle: Cycle, credits: [Credit], format: Format) -> Bool {
+  cycle.caps.get(format) is some(cap) and counted_as(credits, format) >= cap.units
 }
 
 // No more of this course's hours could count.
-pub spec fn is_spent(license: License, credits: [Credit], credit: Credit) -> Bool {
-  is_all_counted(credit) or is_at_cap(license, credits, credit.course.format)
+pub spec fn is_spent(cycle: Cycle, credits: [Credit], credit: Credit) -> Bool {
+  is_all_counted(credit) or is_at_cap(cycle, credits, credit.course.format)
 }
 
 // No course of this format has spare hours for the minimum.
-pub spec fn is_used_up(license: License, credits: [Credit], format: Format, minimum: Int) -> Bool {
+pub spec fn is_used_up(cycle: Cycle, credits: [Credit], format: Format, minimum: Int) -> Bool {
   every credit in credits {
-    if credit.course.format == format and fits(license, credit.course, minimum) {
+    if credit.course.format == format and fits(cycle, credit.course, minimum) {
       is_all_counted(credit)
     }
   }
 }
 
-pub spec fn has_no_spare_hours(license: License, credits: [Credit], minimum: Int) -> Bool {
+pub spec fn has_no_spare_hours(cycle: Cycle, credits: [Credit], minimum: Int) -> Bool {
   every format: Format {
-    is_used_up(license, credits, format, minimum) or is_at_cap(license, credits, format)
+    is_used_up(cycle, credits, format, minimum) or is_at_cap(cycle, credits, format)
   }
 }
 
-pub spec fn has_no_trade(license: License, credits: [Credit], giver: Int, taker: Int) -> Bool {
+pub spec fn has_no_trade(cycle: Cycle, credits: [Credit], giver: Int, taker: Int) -> Bool {
   every credit in credits {
     if credit.placed[giver] != 0 {
-      not fits(license, credit.course, taker)
-        and is_used_up(license, credits, credit.course.format, taker)
+      not fits(cycle, credit.course, taker)
+        and is_used_up(cycle, credits, credit.course.format, taker)
     }
   }
 }
 
-pub spec fn has_all_short(license: License, credits: [Credit], group: [Int]) -> Bool {
-  every minimum in 0..license.minimums.size {
-    group.has(minimum) or missing(license, credits, minimum) <= 0
+pub spec fn has_all_short(cycle: Cycle, credits: [Credit], group: [Int]) -> Bool {
+  every minimum in 0..cycle.minimums.size {
+    group.has(minimum) or missing(cycle, credits, minimum) <= 0
   }
 }
 
 // The minimum can only get more hours by taking them from the rest of its group.
-pub spec fn is_dead_end(license: License, credits: [Credit], group: [Int], minimum: Int) -> Bool {
-  has_no_spare_hours(license, credits, minimum) and every giver in 0..license.minimums.size {
-    group.has(giver) or has_no_trade(license, credits, giver, minimum)
+pub spec fn is_dead_end(cycle: Cycle, credits: [Credit], group: [Int], minimum: Int) -> Bool {
+  has_no_spare_hours(cycle, credits, minimum) and every giver in 0..cycle.minimums.size {
+    group.has(giver) or has_no_trade(cycle, credits, giver, minimum)
   }
 }
 
@@ -82,39 +80,37 @@ pub spec fn has_no_electives(credits: [Credit]) -> Bool {
   every credit in credits { credit.elective == 0 }
 }
 
-pub spec fn is_stuck(license: License, credits: [Credit], group: [Int]) -> Bool {
+pub spec fn is_stuck(cycle: Cycle, credits: [Credit], group: [Int]) -> Bool {
   has_no_electives(credits)
-    and has_all_short(license, credits, group)
-    and every minimum in group { is_dead_end(license, credits, group, minimum) }
+    and has_all_short(cycle, credits, group)
+    and every minimum in group { is_dead_end(cycle, credits, group, minimum) }
 }
 
-pub proof fn stuck_fills_most(license: License, credits: [Credit], group: [Int]) {
-  require is_allowed(license, credits), is_stuck(license, credits, group)
-  claim fills_most(license, credits)
+pub proof fn stuck_fills_most(cycle: Cycle, credits: [Credit], group: [Int]) {
+  require is_allowed(cycle, credits), is_stuck(cycle, credits, group)
+  claim fills_most(cycle, credits)
 
   prove every rival: List<Credit> {
-    if is_rival(license, rival, courses_of(credits)) {
-      unmet(license, credits) <= unmet(license, rival)
-    }
+    if is_rival(cycle, rival, courses_of(credits)) { unmet(cycle, credits) <= unmet(cycle, rival) }
   } by {
-    stuck_beats(license, credits, group, rival)
+    stuck_beats(cycle, credits, group, rival)
   }
 }
 
 // What the group's minimums ask beyond all that these courses could give them.
-pub spec fn gap(license: License, courses: [Course], group: [Int]) -> Int {
+pub spec fn gap(cycle: Cycle, courses: [Course], group: [Int]) -> Int {
   opaque
-  demand(license, group)
-    - can_give(license, courses, group, :live)
-    - can_give(license, courses, group, :webinar)
-    - can_give(license, courses, group, :self_study)
-    - can_give(license, courses, group, :teaching)
+  demand(cycle, group)
+    - can_give(cycle, courses, group, :live)
+    - can_give(cycle, courses, group, :webinar)
+    - can_give(cycle, courses, group, :self_study)
+    - can_give(cycle, courses, group, :teaching)
 }
 
 // All that's missing is the gap of some group.
-pub spec fn lacks_only_a_gap(license: License, credits: [Credit]) -> Bool {
+pub spec fn lacks_only_a_gap(cycle: Cycle, credits: [Credit]) -> Bool {
   any group: List<Int> {
-    unmet(license, credits) <= gap(license, courses_of(credits), group)
+    unmet(cycle, credits) <= gap(cycle, courses_of(credits), group)
   }
 }
 
@@ -129,54 +125,54 @@ pub spec fn differ_only_at(a: [Course], b: [Course], at: Int) -> Bool {
     and every other, course in a { other == at or course.hours == b[other].hours }
 }
 
-pub proof fn stuck_lacks_only_a_gap(license: License, credits: [Credit], group: [Int]) {
-  require is_allowed(license, credits), is_stuck(license, credits, group)
-  claim unmet(license, credits) <= gap(license, courses_of(credits), group)
-  claim lacks_only_a_gap(license, credits)
+pub proof fn stuck_lacks_only_a_gap(cycle: Cycle, credits: [Credit], group: [Int]) {
+  require is_allowed(cycle, credits), is_stuck(cycle, credits, group)
+  claim unmet(cycle, credits) <= gap(cycle, courses_of(credits), group)
+  claim lacks_only_a_gap(cycle, credits)
 
   prove every format: Format {
-    given_as(credits, group, format) >= can_give(license, courses_of(credits), group, format)
+    given_as(credits, group, format) >= can_give(cycle, courses_of(credits), group, format)
   } by {
-    stuck_gives_supply(license, credits, group, format)
+    stuck_gives_supply(cycle, credits, group, format)
   }
 
   sum_by_format(credits, credit => given(credit, group), format => given_as(credits, group, format))
-  unmet_by_group(license, credits, group)
+  unmet_by_group(cycle, credits, group)
 }
 
 // Credits that count no more than these courses have, but for `extra` hours of one, can close a gap
 // by no more than that.
 pub proof fn gap_is_unmet(
-  license: License,
+  cycle: Cycle,
   credits: [Credit],
   courses: [Course],
   group: [Int],
   at: Int,
   extra: Int,
 ) {
-  require is_allowed(license, credits), are_alike(courses_of(credits), courses)
+  require is_allowed(cycle, credits), are_alike(courses_of(credits), courses)
   require 0 <= at < courses.size, extra >= 0
   require every it, credit in credits {
     counted(credit) <= courses[it].hours.units + if it == at { extra } else { 0 }
   }
 
-  claim gap(license, courses, group) <= unmet(license, credits) + extra
+  claim gap(cycle, courses, group) <= unmet(cycle, credits) + extra
 
   prove every format: Format {
     given_as(credits, group, format)
-      <= can_give(license, courses, group, format)
+      <= can_give(cycle, courses, group, format)
         + if courses[at].format == format { extra } else { 0 }
   } by {
-    gives_at_most(license, credits, courses, group, format, at, extra)
+    gives_at_most(cycle, credits, courses, group, format, at, extra)
   }
 
   sum_by_format(credits, credit => given(credit, group), format => given_as(credits, group, format))
-  unmet_by_group(license, credits, group)
+  unmet_by_group(cycle, credits, group)
 }
 
 // As a course gets longer, each of its hours closes a gap by as much, until none does.
 pub proof fn gap_closes_evenly(
-  license: License,
+  cycle: Cycle,
   short: [Course],
   middle: [Course],
   long: [Course],
@@ -187,21 +183,20 @@ pub proof fn gap_closes_evenly(
   require short[at].hours <= middle[at].hours <= long[at].hours
 
   spec added = middle[at].hours.units - short[at].hours.units
-  claim gap(license, middle, group)
-    <= max(gap(license, short, group) - added, gap(license, long, group))
+  claim gap(cycle, middle, group) <= max(gap(cycle, short, group) - added, gap(cycle, long, group))
 
   prove every format: Format {
-    supplied(license, middle, group, format) - supply(license, middle[at], group, format)
-        == supplied(license, short, group, format) - supply(license, short[at], group, format)
-      and supplied(license, middle, group, format) - supply(license, middle[at], group, format)
-        == supplied(license, long, group, format) - supply(license, long[at], group, format)
+    supplied(cycle, middle, group, format) - supply(cycle, middle[at], group, format)
+        == supplied(cycle, short, group, format) - supply(cycle, short[at], group, format)
+      and supplied(cycle, middle, group, format) - supply(cycle, middle[at], group, format)
+        == supplied(cycle, long, group, format) - supply(cycle, long[at], group, format)
   } by {
-    one_differs(middle, short, at, course => supply(license, course, group, format))
-    one_differs(middle, long, at, course => supply(license, course, group, format))
+    one_differs(middle, short, at, course => supply(cycle, course, group, format))
+    one_differs(middle, long, at, course => supply(cycle, course, group, format))
   }
 
-  prove serves(license, short[at], group) == serves(license, middle[at], group)
-  prove serves(license, long[at], group) == serves(license, middle[at], group)
+  prove serves(cycle, short[at], group) == serves(cycle, middle[at], group)
+  prove serves(cycle, long[at], group) == serves(cycle, middle[at], group)
 }
 
 pub proof fn one_differs(a: [Course], b: [Course], at: Int, worth: fn(Course) -> Int) {
@@ -230,19 +225,18 @@ pub proof fn sum_le_but_one<A, B>(
   }
 }
 
-pub proof fn spent_counts_most(license: License, credits: [Credit]) {
-  require is_allowed(license, credits),
-    every credit in credits { is_spent(license, credits, credit) }
-  claim counts_most(license, credits)
+pub proof fn spent_counts_most(cycle: Cycle, credits: [Credit]) {
+  require is_allowed(cycle, credits), every credit in credits { is_spent(cycle, credits, credit) }
+  claim counts_most(cycle, credits)
 
   prove every rival: List<Credit> {
-    if is_rival(license, rival, courses_of(credits)) { credits.sum(counted) >= rival.sum(counted) }
+    if is_rival(cycle, rival, courses_of(credits)) { credits.sum(counted) >= rival.sum(counted) }
   } by {
-    spent_beats(license, credits, rival)
+    spent_beats(cycle, credits, rival)
   }
 }
 
-pub proof fn electives_meet_nothing(license: License, a: [Credit], b: [Credit]) {
+pub proof fn electives_meet_nothing(cycle: Cycle, a: [Credit], b: [Credit]) {
   require a.size == b.size, every at, credit in a { credit.placed == b[at].placed }
-  claim unmet(license, a) == unmet(license, b)
+  claim unmet(cycle, a) == unmet(cycle, b)
 }

@@ -20,7 +20,10 @@ pub fn Outlook.new(standing: Standing, months: [Month], today: Date) -> Outlook 
     == (result.needs_hours() and has_free_month(months, standing.cycle))
 
   is_short = standing.shortfall > 0
-  if standing.cycle.due_on < today { return if is_short { :ended_short } else { :ended_complete } }
+  if standing.cycle.due_on < today {
+    return if is_short { :ended_short } else { :ended_complete }
+  }
+
   if not is_short { return :complete }
   free = free_days(months, standing.cycle) else return :no_free_day
   :planned(pace.pace_alone(months, standing) else return :waiting(free), free)

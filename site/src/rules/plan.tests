@@ -2,66 +2,66 @@ import time { YearMonth }
 import ./course { Course }
 import ./hours { Figure }
 import ./samples {
-  AnyMonth, DaysOn, Halves, SmallCourse, SmallLicense, WinterCycle, course_of, day, halves,
-  license_for, winter_day,
+  AnyMonth, DaysOn, Halves, SmallCourse, SmallCycle, WinterCycle, course_of, day, halves, cycle_for,
+  winter_day,
 }
 
 // Plans the first half of 2027, from January 8.
-fn plan_for(licenses: [License], busy: [Int] = [], log: [Course] = []) -> Plan {
+fn plan_for(cycles: [Cycle], busy: [Int] = [], log: [Course] = []) -> Plan {
   calendar = pace.calendar(day("2027-01-08"), day("2027-06-30"), busy, log)
-  Plan(calendar, licenses.map(license => Standing(license, log)))
+  Plan(calendar, cycles.map(cycle => Standing(cycle, log)))
 }
 
 fn planned(plan: Plan) -> List<Int> { plan.months.map(month => month.planned) }
 
 test "the hours are spread evenly over the months that aren't busy" {
-  expect planned(plan_for([license_for(10.5)], busy: [2, 3, 4])) == [400, 0, 0, 0, 350, 300]
+  expect planned(plan_for([cycle_for(10.5)], busy: [2, 3, 4])) == [400, 0, 0, 0, 350, 300]
 }
 
 test "hours for a near deadline count toward a later one" {
-  soon = License { ..license_for(8), due_on: day("2027-02-15") }
-  expect planned(plan_for([soon, license_for(12)])) == [500, 300, 100, 100, 100, 100]
+  soon = Cycle { ..cycle_for(8), due_on: day("2027-02-15") }
+  expect planned(plan_for([soon, cycle_for(12)])) == [500, 300, 100, 100, 100, 100]
 }
 
 test "licenses share hours on the same subject, but not on different ones" {
-  ethics = license_for(4, [("Ethics", 4)])
-  expect plan_for([ethics, license_for(5, [("Ethics", 2)])]).total() == 500
-  expect plan_for([ethics, license_for(5, [("Tax", 3)])]).total() == 700
+  ethics = cycle_for(4, [("Ethics", 4)])
+  expect plan_for([ethics, cycle_for(5, [("Ethics", 2)])]).total() == 500
+  expect plan_for([ethics, cycle_for(5, [("Tax", 3)])]).total() == 700
 }
 
 test "taking this month's hours clears this month" {
-  expect planned(plan_for([license_for(12)], log: [course_of(2)])) == [0, 200, 200, 200, 200, 200]
+  expect planned(plan_for([cycle_for(12)], log: [course_of(2)])) == [0, 200, 200, 200, 200, 200]
 }
 
 test "nothing is planned before a cycle starts, after it ends, or if every month is busy" {
-  later = License { ..license_for(4), starts_on: day("2027-04-02") }
+  later = Cycle { ..cycle_for(4), starts_on: day("2027-04-02") }
   expect planned(plan_for([later])) == [0, 0, 0, 0, 200, 200]
-  expect plan_for([License { ..license_for(4), due_on: day("2027-01-07") }]).total() == 0
-  expect plan_for([License { ..license_for(4), due_on: day("2027-01-08") }]).total() == 400
-  expect plan_for([license_for(4)], busy: [1, 2, 3, 4, 5, 6]).total() == 0
+  expect plan_for([Cycle { ..cycle_for(4), due_on: day("2027-01-07") }]).total() == 0
+  expect plan_for([Cycle { ..cycle_for(4), due_on: day("2027-01-08") }]).total() == 400
+  expect plan_for([cycle_for(4)], busy: [1, 2, 3, 4, 5, 6]).total() == 0
 }
 
 test "nothing is planned for a license that's complete, beside one that isn't" {
-  (done, log) = (license_for(2, [("Ethics", 2)]), [course_of(2, ["Ethics"])])
+  (done, log) = (cycle_for(2, [("Ethics", 2)]), [course_of(2, ["Ethics"])])
   expect plan_for([done], log: log).total() == 0
-  later = License { ..license_for(2), starts_on: day("2027-06-01") }
+  later = Cycle { ..cycle_for(2), starts_on: day("2027-06-01") }
   expect planned(plan_for([done, later], log: log)) == [0, 0, 0, 0, 0, 200]
 }
 
 test "a license's own pace is rounded up" {
   months = plan_for([], busy: [2, 3, 4]).months
-  expect pace.pace_alone(months, Standing(license_for(10), []))
+  expect pace.pace_alone(months, Standing(cycle_for(10), []))
     == pace.Pace { monthly: 340, months: 3 }
 }
 
 type MonthNumber = Int where 1 <= it <= 6
 
-// A license whose cycle is within the first half of 2027.
-data SpringLicense { rules: SmallLicense, from: MonthNumber, to: MonthNumber }
+// A cycle within the first half of 2027.
+data SpringCycle { rules: SmallCycle, from: MonthNumber, to: MonthNumber }
 
-fn SpringLicense.license(self) -> License {
-  License {
-    ..@rules.license(),
+fn SpringCycle.cycle(self) -> Cycle {
+  Cycle {
+    ..@rules.cycle(),
     starts_on: day("2027-0{min(@from, @to)}-01"),
     due_on: day("2027-0{max(@from, @to)}-15"),
   }
@@ -81,15 +81,15 @@ fn courses_to_take(plan: Plan) -> List<Course> {
 }
 
 test "following the plan completes every license that has a free month" (
-  drawn: [SpringLicense; 3],
+  drawn: [SpringCycle; 3],
   taken: [SmallCourse; 2],
   busy: [MonthNumber; 2],
 ) {
-  (licenses, log) = (drawn.map(spring => spring.license()), taken.map(small => small.course()))
-  plan = plan_for(licenses, busy, log)
-  for license in licenses {
-    if plan.months.any(month => month.is_free_for(license.current())) {
-      expect Standing(license, log + courses_to_take(plan)).shortfall == 0
+  (cycles, log) = (drawn.map(spring => spring.cycle()), taken.map(small => small.course()))
+  plan = plan_for(cycles, busy, log)
+  for cycle in cycles {
+    if plan.months.any(month => month.is_free_for(cycle)) {
+      expect Standing(cycle, log + courses_to_take(plan)).shortfall == 0
     }
   }
 }
@@ -132,7 +132,7 @@ test "each hour goes to the month that would then be least full for its weight" 
 ) {
   today = winter_day(days_on / 2)
   course = Course { ..course_of(halves(length)), taken_on: today }
-  standings = cycles.map(it => Standing(it.license(), [course])).sorted_by(it => it.cycle.due_on)
+  standings = cycles.map(it => Standing(it.cycle(), [course])).sorted_by(it => it.cycle.due_on)
   expected = plain_plan(standings, today, busy, course.hours.units)
   for month in Plan(pace.calendar(today, winter_day(160), busy, [course]), standings).months {
     expect month.planned == (expected.get(month.opens_on.year_month()) else 0)

@@ -11,7 +11,7 @@ pub fn shifts(before: Standing, after: Standing, saved_id: Str) -> List<Shift> {
   for credit in after.credits {
     if credit.course.id == saved_id { continue }
     earlier = placed_before.get(credit.course.id) else continue
-    for at, minimum in after.license.minimums {
+    for at, minimum in after.cycle.minimums {
       gained = credit.placed[at] - earlier[at]
       if gained > 0 {
         found.push(Shift { title: credit.course.title, subject: minimum.subject, hours: gained })

@@ -1,29 +1,39 @@
-// The specification's rules, stated of any license and log, and then of the logbook's histories,
+// The specification's rules, stated of any cycle and log, and then of the logbook's histories,
 // which are what the page shows.
 import ./carry_promises { more_is_no_worse }
 import ./checks
 import ./course { Course }
 import ./history { History, is_best_in_each }
-import ./license { License }
+import ./license { Cycle, License }
 import ./logbook { Logbook }
-import ./rulebook { counts_once, courses_of, is_eligible, is_rival, is_within_caps, unmet }
+import ./rulebook { accepted_by, counts_once, courses_of, is_in, is_rival, is_within_caps, unmet }
 import ./spellings
 import ./standing { Standing, can_carry_in }
 import ./tally { Credit }
 
-// Each license is given the whole log, so an hour can serve several of them.
-pub proof fn an_hour_serves_one_subject(license: License, log: [Course], carried: Int) {
-  require can_carry_in(license, carried)
-  claim if Standing(license, log, carried: carried) returns standing {
-    courses_of(standing.credits) == log.filter(course => is_eligible(license, course))
-      and every credit in standing.credits { counts_once(license, credit) }
+// No cycle knows what another has counted, so an hour can serve several licenses.
+pub proof fn an_hour_serves_one_subject(
+  cycle: Cycle,
+  log: [Course],
+  previous: Cycle?,
+  carried: Int,
+) {
+  require can_carry_in(cycle, previous, carried)
+  claim if Standing(cycle, log, previous: previous, carried: carried) returns standing {
+    courses_of(standing.credits) == log.filter(course => is_in(cycle, course))
+      and every credit in standing.credits { counts_once(cycle, credit) }
   }
 }
 
-pub proof fn hours_beyond_a_cap_never_count(license: License, log: [Course], carried: Int) {
-  require can_carry_in(license, carried)
-  claim if Standing(license, log, carried: carried) returns standing {
-    is_within_caps(license, standing.credits)
+pub proof fn hours_beyond_a_cap_never_count(
+  cycle: Cycle,
+  log: [Course],
+  previous: Cycle?,
+  carried: Int,
+) {
+  require can_carry_in(cycle, previous, carried)
+  claim if Standing(cycle, log, previous: previous, carried: carried) returns standing {
+    is_within_caps(cycle, standing.credits)
   }
 }
 
@@ -41,49 +51,44 @@ pub proof fn logging_never_grows_a_shortfall(license: License, log: [Course], lo
 // The harm to avoid is false comfort. However the hours are placed, she's never told that she needs
 // less than a requirement asks beyond the courses that she really took for it. Carried hours lower
 // the total, and never a minimum.
-pub proof fn no_false_comfort(license: License, log: [Course], carried: Int) {
-  require can_carry_in(license, carried)
+pub proof fn no_false_comfort(cycle: Cycle, log: [Course], previous: Cycle?, carried: Int) {
+  require can_carry_in(cycle, previous, carried)
 
-  spec taken = log.filter(course => is_eligible(license, course))
-  claim if Standing(license, log, carried: carried) returns standing {
-    is_honest(license, taken, carried, standing.shortfall)
+  spec taken = log.filter(course => is_in(cycle, course))
+  claim if Standing(cycle, log, previous: previous, carried: carried) returns standing {
+    is_honest(cycle, taken, carried, standing.shortfall)
   }
 
   prove every credits: List<Credit> {
-    if rulebook.is_allowed(license, credits) {
-      is_honest(
-        license,
-        courses_of(credits),
-        carried,
-        rulebook.shortfall(license, credits, carried),
-      )
+    if rulebook.is_allowed(cycle, credits) {
+      is_honest(cycle, courses_of(credits), carried, rulebook.shortfall(cycle, credits, carried))
     }
   } by {
-    allowed_is_honest(license, credits, carried)
+    allowed_is_honest(cycle, credits, carried)
   }
 }
 
 pub proof fn every_card_keeps_the_rules(book: Logbook) {
   claim if book.histories() returns histories {
     every history in histories {
-      every standing in history.cycles { keeps_the_rules(standing, book.courses) }
+      every standing in history.cycles { keeps_the_rules(history.license, standing, book.courses) }
     }
   }
 
   prove every standing: Standing {
-    is_honest(standing.license, courses_of(standing.credits), standing.carried, standing.shortfall)
+    is_honest(standing.cycle, courses_of(standing.credits), standing.carried, standing.shortfall)
   } by {
-    allowed_is_honest(standing.license, standing.credits, standing.carried)
+    allowed_is_honest(standing.cycle, standing.credits, standing.carried)
   }
 }
 
-spec fn keeps_the_rules(standing: Standing, log: [Course]) -> Bool {
-  license = standing.license
-  taken = log.filter(course => is_eligible(license, course))
+spec fn keeps_the_rules(license: License, standing: Standing, log: [Course]) -> Bool {
+  cycle = standing.cycle
+  taken = log.filter(course => is_in(cycle, course) and not course.refused_by.has(license.id))
   courses_of(standing.credits) == taken
-    and (every credit in standing.credits { counts_once(license, credit) })
-    and is_within_caps(license, standing.credits)
-    and is_honest(license, taken, standing.carried, standing.shortfall)
+    and (every credit in standing.credits { counts_once(cycle, credit) })
+    and is_within_caps(cycle, standing.credits)
+    and is_honest(cycle, taken, standing.carried, standing.shortfall)
 }
 
 // A claim can't call a method that edits, so this and the next two make the calls themselves.
@@ -145,16 +150,18 @@ proof fn longer_is_no_worse(log: [Course], longer: [Course], before: History, af
 
   // Each old tally is one of the rivals that the new one is at least as good as.
   prove longer == log + longer[log.size..]
+  prove accepted_by(after.license, longer)
+    == accepted_by(before.license, log) + accepted_by(after.license, longer[log.size..])
   prove every at, standing in after.cycles {
-    is_rival(standing.license, before.cycles[at].credits, courses_of(standing.credits))
+    is_rival(standing.cycle, before.cycles[at].credits, courses_of(standing.credits))
   }
 
   more_is_no_worse(before, after, before.license.kept.size)
 }
 
-spec fn is_honest(license: License, taken: [Course], carried: Int, shortfall: Int) -> Bool {
-  shortfall >= license.required.units - carried - taken.sum(course => course.hours.units)
-    and every minimum in license.minimums {
+spec fn is_honest(cycle: Cycle, taken: [Course], carried: Int, shortfall: Int) -> Bool {
+  shortfall >= cycle.required.units - carried - taken.sum(course => course.hours.units)
+    and every minimum in cycle.minimums {
       shortfall >= minimum.hours.units - taken.sum(course => hours_on(course, minimum.subject))
     }
 }
@@ -163,17 +170,12 @@ spec fn hours_on(course: Course, subject: Str) -> Int {
   if course.subjects.has(subject) { course.hours.units } else { 0 }
 }
 
-proof fn allowed_is_honest(license: License, credits: [Credit], carried: Int) {
-  require rulebook.is_allowed(license, credits)
-  claim is_honest(
-    license,
-    courses_of(credits),
-    carried,
-    rulebook.shortfall(license, credits, carried),
-  )
+proof fn allowed_is_honest(cycle: Cycle, credits: [Credit], carried: Int) {
+  require rulebook.is_allowed(cycle, credits)
+  claim is_honest(cycle, courses_of(credits), carried, rulebook.shortfall(cycle, credits, carried))
 
-  prove every at, minimum in license.minimums {
-    unmet(license, credits)
+  prove every at, minimum in cycle.minimums {
+    unmet(cycle, credits)
       >= minimum.hours.units - credits.sum(it => hours_on(it.course, minimum.subject))
   } by {
     prove rulebook.placed_in(credits, at) <= credits.sum(it => hours_on(it.course, minimum.subject))

@@ -5,7 +5,7 @@ import time { Date }
 import ./checks
 import ./course { Course, Format }
 import ./hours { Figure, Hundredths, in_hours }
-import ./license { License }
+import ./license { Cycle }
 import ./names
 import ./rulebook
 import ./shares { hours_for }
@@ -79,7 +79,7 @@ pub spec fn is_true_of(entry: Entry, course: Course) -> Bool {
 spec fn notes_what_is_ahead(entries: [Entry], standing: Standing, size: Int) -> Bool {
   (every entry in entries { entry.ahead >= 0 })
     and (every at in 0..size {
-      ahead = rulebook.ahead(standing.license, standing.credits, at)
+      ahead = rulebook.ahead(standing.cycle, standing.credits, at)
       ahead == 0 or any entry in entries {
         entry.course_id == standing.credits[at].course.id and entry.ahead == ahead
       }
@@ -91,7 +91,7 @@ spec fn notes_what_is_ahead(entries: [Entry], standing: Standing, size: Int) -> 
 
 // The entry has all the hours that were carried in, and the dates of the cycle before.
 spec fn is_carried_entry(entry: Entry, standing: Standing) -> Bool {
-  standing.license.kept.last() is some(ended)
+  standing.previous is some(ended)
     and entry.course_id is none
     and entry.since == ended.starts_on
     and entry.date == ended.due_on
@@ -115,25 +115,25 @@ pub fn entries(standing: Standing) -> List<Entry> {
   // What's counted adds up to the card's figure, and is within each cap.
   claim result.sum(entry => entry.counted.units) == standing.counted
   claim every use in standing.caps { counted_as(result, use.format) == use.used }
-  claim every format, cap in standing.license.caps { counted_as(result, format) <= cap.units }
+  claim every format, cap in standing.cycle.caps { counted_as(result, format) <= cap.units }
 
   // Each course that counts ahead has a note of how much, and the notes add up to the card's.
   claim notes_what_is_ahead(result, standing, standing.credits.size)
 
   // Each subject has the hours that the card says it has earned.
-  claim if checks.has_valid_terms(standing.license.current()) {
+  claim if checks.has_valid_terms(standing.cycle) {
     every row in standing.subjects {
       counted_under(result, row.subject) == row.required - row.missing
     }
   }
 
-  prove if checks.has_valid_terms(standing.license.current()) {
+  prove if checks.has_valid_terms(standing.cycle) {
     every row in standing.subjects {
-      standing.credits.sum(it => hours_for(standing.license, it, :minimum(row.subject)))
+      standing.credits.sum(it => hours_for(standing.cycle, it, :minimum(row.subject)))
         == row.required - row.missing
     }
   } by {
-    shares.subjects_are_minimums(standing.license, standing.credits)
+    shares.subjects_are_minimums(standing.cycle, standing.credits)
   }
 
   carried_entries(standing) + course_entries(standing)
@@ -159,7 +159,7 @@ fn carried_entries(standing: Standing) -> List<Entry> {
 }
 
 fn course_entries(standing: Standing) -> List<Entry> {
-  claim adds_up(result, standing.license, standing.credits)
+  claim adds_up(result, standing.cycle, standing.credits)
   claim notes_what_is_ahead(result, standing, standing.credits.size)
   claim every entry in result {
     any credit in standing.credits { is_true_of(entry, credit.course) }
@@ -167,25 +167,25 @@ fn course_entries(standing: Standing) -> List<Entry> {
 
   var all = List<Entry>()
   for at, credit in standing.credits {
-    invariant adds_up(all, standing.license, standing.credits[..at])
+    invariant adds_up(all, standing.cycle, standing.credits[..at])
     invariant notes_what_is_ahead(all, standing, at)
     invariant every entry in all {
       any it in standing.credits { is_true_of(entry, it.course) }
     }
 
-    all.append(entries_of(standing.license, credit, standing.ahead(at)))
+    all.append(entries_of(standing.cycle, credit, standing.ahead(at)))
   }
 
   all.sorted_by(entry => entry.date)
 }
 
-spec fn adds_up(entries: [Entry], license: License, credits: [Credit]) -> Bool {
+spec fn adds_up(entries: [Entry], cycle: Cycle, credits: [Credit]) -> Bool {
   entries.sum(entry => entry.counted.units) == credits.sum(rulebook.counted)
     and (every id: Text { listed_for(entries, id) == earned_by(credits, id) })
     and (every subject: Text {
       if is_subject(subject) {
         counted_under(entries, subject)
-          == credits.sum(it => hours_for(license, it, :minimum(subject)))
+          == credits.sum(it => hours_for(cycle, it, :minimum(subject)))
       }
     })
     and every format: Format {
@@ -193,10 +193,10 @@ spec fn adds_up(entries: [Entry], license: License, credits: [Credit]) -> Bool {
     }
 }
 
-fn entries_of(license: License, credit: Credit, ahead: Hundredths) -> List<Entry> {
-  proved require rulebook.counts_once(license, credit), 0 <= ahead <= credit.course.hours.units
+fn entries_of(cycle: Cycle, credit: Credit, ahead: Hundredths) -> List<Entry> {
+  proved require rulebook.counts_once(cycle, credit), 0 <= ahead <= credit.course.hours.units
   claim every entry in result { is_true_of(entry, credit.course) }
-  claim adds_up(result, license, [credit])
+  claim adds_up(result, cycle, [credit])
   claim every at, entry in result {
     entry.ahead == if at == 0 { ahead } else { 0 }
   }
@@ -208,7 +208,7 @@ fn entries_of(license: License, credit: Credit, ahead: Hundredths) -> List<Entry
 
   course = credit.course
   var all = List<Entry>()
-  parts = shares.shares(license, credit)
+  parts = shares.shares(cycle, credit)
   for at, share in parts {
     invariant all.sum(entry => entry.ahead) == if at == 0 { 0 } else { ahead }
     invariant all.sum(entry => entry.hours.units) == parts[..at].sum(it => it.hours)
@@ -237,7 +237,7 @@ fn entries_of(license: License, credit: Credit, ahead: Hundredths) -> List<Entry
   }
 
   prove parts.sum(it => if it.use == :over_cap { it.hours } else { 0 })
-    == hours_for(license, credit, :over_cap)
+    == hours_for(cycle, credit, :over_cap)
   proof all_of_one_course(all, course)
   all
 }

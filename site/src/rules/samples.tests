@@ -24,6 +24,15 @@ pub fn license_for(
   }
 }
 
+// That license's cycle.
+pub fn cycle_for(
+  required: Hours,
+  minimums: [(Str, Hours)] = [],
+  caps: [(Format, Hours)] = [],
+) -> Cycle {
+  license_for(required, minimums, caps).current()
+}
+
 // Its cycle is 2026 and 2027.
 pub const capped_cpa = License {
   ..license_for(40, [("Ethics", 4)], [(:self_study, 10), (:webinar, 5)]),
@@ -38,7 +47,7 @@ pub fn license_due(required: Hours, due_on: Str, name: Str = "CPA") -> License {
 // A cycle of one calendar year.
 pub fn year_of(year: Int, required: Hours, minimums: [(Str, Hours)] = []) -> Cycle {
   Cycle {
-    ..license_for(required, minimums).current(),
+    ..cycle_for(required, minimums),
     starts_on: day("{year}-01-01"),
     due_on: day("{year}-12-31"),
   }
@@ -86,9 +95,9 @@ pub fn winter_day(days: DaysOn) -> Day {
 
 pub data WinterCycle { from: DaysOn, to: DaysOn, quarter_hours: u8 }
 
-pub fn WinterCycle.license(self) -> License {
-  License {
-    ..license_for(Figure.units(Int(@quarter_hours) * 25)),
+pub fn WinterCycle.cycle(self) -> Cycle {
+  Cycle {
+    ..cycle_for(Figure.units(Int(@quarter_hours) * 25)),
     starts_on: winter_day(min(@from, @to)),
     due_on: winter_day(max(@from, @to)),
   }
@@ -106,11 +115,11 @@ pub fn SmallCourse.course(self) -> Course {
   )
 }
 
-pub data SmallLicense { electives: Halves, minimums: Map<Topic, Halves>, caps: Map<Format, Halves> }
+pub data SmallCycle { electives: Halves, minimums: Map<Topic, Halves>, caps: Map<Format, Halves> }
 
-pub fn SmallLicense.license(self) -> License {
+pub fn SmallCycle.cycle(self) -> Cycle {
   minimums = @minimums.map((topic, length) => (topic.name, halves(length)))
   required = halves(@electives) + minimums.sum(minimum => minimum.1)
   caps = @caps.map((format, length) => (format, halves(length)))
-  license_for(required, minimums, caps.filter(cap => cap.0 != :live))
+  cycle_for(required, minimums, caps.filter(cap => cap.0 != :live))
 }

@@ -1,7 +1,7 @@
-// Where a course's hours went within one license, in terms that can be shown.
+// Where a course's hours went within one cycle, in terms that can be shown.
 import ./checks
 import ./hours { Hundredths, in_hours }
-import ./license { License }
+import ./license { Cycle }
 import ./names
 import ./rulebook
 import ./standing { Standing }
@@ -20,10 +20,10 @@ pub fn Use.label(self) -> Text {
 pub data Share { use: Use, hours: Hundredths }
 
 // The hours that a credit has under one use.
-pub spec fn hours_for(license: License, credit: Credit, use: Use) -> Int {
+pub spec fn hours_for(cycle: Cycle, credit: Credit, use: Use) -> Int {
   match use {
-    :minimum(subject) => range_list(0, license.minimums.size)
-      .sum(at => if license.minimums[at].subject == subject {
+    :minimum(subject) => range_list(0, cycle.minimums.size)
+      .sum(at => if cycle.minimums[at].subject == subject {
         credit.placed.get(at) else 0
       } else {
         0
@@ -34,23 +34,23 @@ pub spec fn hours_for(license: License, credit: Credit, use: Use) -> Int {
 }
 
 // The shares add up to the course's hours, and none is empty.
-pub fn shares(license: License, credit: Credit) -> List<Share> {
+pub fn shares(cycle: Cycle, credit: Credit) -> List<Share> {
   claim every share in result { share.hours > 0 }
-  claim if rulebook.counts_once(license, credit) {
+  claim if rulebook.counts_once(cycle, credit) {
     result.sum(share => share.hours) == credit.course.hours.units and every use: Use {
       result.sum(share => if share.use == use { share.hours } else { 0 })
-        == hours_for(license, credit, use)
+        == hours_for(cycle, credit, use)
     }
   }
 
-  claim if rulebook.counts_once(license, credit) {
+  claim if rulebook.counts_once(cycle, credit) {
     every share in result {
       if share.use is :minimum(subject) { credit.course.subjects.has(subject) }
     }
   }
 
   var all = List<Share>()
-  for at, minimum in license.minimums {
+  for at, minimum in cycle.minimums {
     all.push(Share { use: :minimum(minimum.subject), hours: credit.placed[at] })
   }
 
@@ -60,8 +60,8 @@ pub fn shares(license: License, credit: Credit) -> List<Share> {
 }
 
 // Such as "2 h Ethics, 1.5 h over a cap".
-pub fn describe(license: License, credit: Credit) -> Text {
-  parts = shares(license, credit).map(share => {
+pub fn describe(cycle: Cycle, credit: Credit) -> Text {
+  parts = shares(cycle, credit).map(share => {
     label = share.use.label()
     "{in_hours(share.hours)} {if share.use is :minimum(_) { label } else { label.lower_ascii() }}"
   })
@@ -74,26 +74,26 @@ pub fn credit_for(standing: Standing, course_id: Str) -> Credit? {
 }
 
 // Where no subject has two minimums, a subject's hours are those of its one minimum.
-pub proof fn subjects_are_minimums(license: License, credits: [Credit]) {
-  require checks.has_valid_terms(license.current())
-  claim every at, minimum in license.minimums {
-    credits.sum(it => hours_for(license, it, :minimum(minimum.subject)))
+pub proof fn subjects_are_minimums(cycle: Cycle, credits: [Credit]) {
+  require checks.has_valid_terms(cycle)
+  claim every at, minimum in cycle.minimums {
+    credits.sum(it => hours_for(cycle, it, :minimum(minimum.subject)))
       == rulebook.placed_in(credits, at)
   } by {
     prove every it in credits {
-      hours_for(license, it, :minimum(minimum.subject)) == (it.placed.get(at) else 0)
+      hours_for(cycle, it, :minimum(minimum.subject)) == (it.placed.get(at) else 0)
     } by {
-      is_only_minimum(license, it, at)
+      is_only_minimum(cycle, it, at)
     }
   }
 }
 
-proof fn is_only_minimum(license: License, credit: Credit, at: Int) {
-  require checks.has_valid_terms(license.current()), 0 <= at < license.minimums.size
-  claim hours_for(license, credit, :minimum(license.minimums[at].subject))
+proof fn is_only_minimum(cycle: Cycle, credit: Credit, at: Int) {
+  require checks.has_valid_terms(cycle), 0 <= at < cycle.minimums.size
+  claim hours_for(cycle, credit, :minimum(cycle.minimums[at].subject))
     == (credit.placed.get(at) else 0)
 
-  prove every other, minimum in license.minimums {
-    (minimum.subject == license.minimums[at].subject) == (other == at)
+  prove every other, minimum in cycle.minimums {
+    (minimum.subject == cycle.minimums[at].subject) == (other == at)
   }
 }

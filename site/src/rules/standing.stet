@@ -3,7 +3,7 @@ import ./allocate { allocate }
 import ./checks
 import ./course { Course, Format }
 import ./hours { Hundredths }
-import ./license { Cycle, License }
+import ./license { Cycle }
 import ./names
 import ./rulebook
 import ./tally { Credit, Tally }
@@ -14,59 +14,66 @@ pub data Progress { subject: Text, required: Hundredths, missing: Hundredths }
 pub data CapUse { key format: Format, cap: Hundredths, used: Hundredths, over: Hundredths }
 
 pub type Standing {
-  pub readonly license: License,
   pub readonly cycle: Cycle,
+  // The cycle before it, which any carried hours came from.
+  pub readonly previous: Cycle?,
   pub readonly credits: List<Credit>,
   pub readonly subjects: List<Progress>,
   pub readonly caps: List<CapUse>,
-  // The hours that came from the cycle before. They're part of those counted.
+  // These are part of the hours counted.
   pub readonly carried: Hundredths,
   pub readonly counted: Hundredths,
   pub readonly shortfall: Hundredths,
 }
-  claim rulebook.is_allowed(@license, @credits), rulebook.only_caps_hold_back(@license, @credits)
-  claim identical(@cycle, @license.current())
-  claim rulebook.fills_caps_by_date(@license, @credits)
-  claim 0 <= @carried <= rulebook.any_subject(@license), @carried == 0 or @license.kept.size > 0
+  claim rulebook.is_allowed(@cycle, @credits), rulebook.only_caps_hold_back(@cycle, @credits)
+  claim rulebook.fills_caps_by_date(@cycle, @credits)
+  claim 0 <= @carried <= rulebook.any_subject(@cycle), @carried == 0 or @previous is not none
   claim @counted == @carried + @credits.sum(rulebook.counted)
-  claim @shortfall == rulebook.shortfall(@license, @credits, @carried)
-  claim lists_each_gap(@license, @credits, @subjects), lists_each_cap(@license, @credits, @caps)
+  claim @shortfall == rulebook.shortfall(@cycle, @credits, @carried)
+  claim lists_each_gap(@cycle, @credits, @subjects), lists_each_cap(@cycle, @credits, @caps)
 
 // Carried hours need a cycle to come from, and have to fit outside the minimums.
-pub fn can_carry_in(license: License, hours: Hundredths) -> Bool {
-  hours == 0 or (license.kept.size > 0 and 0 < hours <= license.any_subject())
+pub fn can_carry_in(cycle: Cycle, previous: Cycle?, hours: Hundredths) -> Bool {
+  hours == 0 or (previous is not none and 0 < hours <= cycle.any_subject())
 }
 
-pub fn Standing.new(license: License, courses: [Course], carried: Hundredths = 0) -> Standing {
-  require can_carry_in(license, carried)
-  claim identical(result.license, license), result.carried == carried
-  claim rulebook.is_best(license, courses, result.credits)
+// Pass the courses that the cycle's license accepts, as History does.
+pub fn Standing.new(
+  cycle: Cycle,
+  courses: [Course],
+  previous: Cycle? = none,
+  carried: Hundredths = 0,
+) -> Standing {
+  require can_carry_in(cycle, previous, carried)
+  claim identical(result.cycle, cycle),
+    identical(result.previous, previous),
+    result.carried == carried
+  claim rulebook.is_best(cycle, courses, result.credits)
 
-  tally = allocate(license, courses)
+  tally = allocate(cycle, courses)
   subjects = progress_by_subject(tally)
   var counted = carried
   for credit in tally.credits { counted += credit.counted() }
 
-  shortfall = max(license.required.units - counted, subjects.sum(progress => progress.missing))
+  shortfall = max(cycle.required.units - counted, subjects.sum(progress => progress.missing))
   caps = cap_uses(tally)
-  cycle = license.current()
-  Standing { license, cycle, credits: tally.credits, subjects, caps, carried, counted, shortfall }
+  Standing { cycle, previous, credits: tally.credits, subjects, caps, carried, counted, shortfall }
 }
 
-spec fn lists_each_gap(license: License, credits: [Credit], subjects: [Progress]) -> Bool {
-  subjects.size == license.minimums.size and every at, progress in subjects {
-    progress.subject == license.minimums[at].subject
-      and progress.required == license.minimums[at].hours.units
-      and progress.missing == rulebook.missing(license, credits, at)
+spec fn lists_each_gap(cycle: Cycle, credits: [Credit], subjects: [Progress]) -> Bool {
+  subjects.size == cycle.minimums.size and every at, progress in subjects {
+    progress.subject == cycle.minimums[at].subject
+      and progress.required == cycle.minimums[at].hours.units
+      and progress.missing == rulebook.missing(cycle, credits, at)
   }
 }
 
 fn progress_by_subject(tally: Tally) -> List<Progress> {
-  claim lists_each_gap(tally.license, tally.credits, result)
-  claim result.sum(progress => progress.missing) == rulebook.unmet(tally.license, tally.credits)
+  claim lists_each_gap(tally.cycle, tally.credits, result)
+  claim result.sum(progress => progress.missing) == rulebook.unmet(tally.cycle, tally.credits)
 
   var subjects = List<Progress>()
-  for at, minimum in tally.license.minimums {
+  for at, minimum in tally.cycle.minimums {
     subjects.push(Progress {
       subject: minimum.subject,
       required: minimum.hours.units,
@@ -78,22 +85,22 @@ fn progress_by_subject(tally: Tally) -> List<Progress> {
 }
 
 // Each cap is listed once, and any hours that it doesn't count are beyond it.
-spec fn lists_each_cap(license: License, credits: [Credit], caps: [CapUse]) -> Bool {
-  caps.map(use => use.format) == Format.all.filter(format => license.caps.has(format))
-    and every use in caps { is_true_of_cap(license, credits, use) }
+spec fn lists_each_cap(cycle: Cycle, credits: [Credit], caps: [CapUse]) -> Bool {
+  caps.map(use => use.format) == Format.all.filter(format => cycle.caps.has(format))
+    and every use in caps { is_true_of_cap(cycle, credits, use) }
 }
 
-spec fn is_true_of_cap(license: License, credits: [Credit], use: CapUse) -> Bool {
+spec fn is_true_of_cap(cycle: Cycle, credits: [Credit], use: CapUse) -> Bool {
   taken = rulebook.taken_as(credits, use.format)
-  license.caps.get(use.format)?.units == use.cap
+  cycle.caps.get(use.format)?.units == use.cap
     and use.used == rulebook.counted_as(credits, use.format)
     and use.used == min(taken, use.cap)
     and use.over == taken - use.used
 }
 
 fn cap_uses(tally: Tally) -> List<CapUse> {
-  proved require rulebook.only_caps_hold_back(tally.license, tally.credits)
-  claim lists_each_cap(tally.license, tally.credits, result)
+  proved require rulebook.only_caps_hold_back(tally.cycle, tally.credits)
+  claim lists_each_cap(tally.cycle, tally.credits, result)
 
   var caps = List<CapUse>()
   for format in Format.all {
@@ -104,13 +111,13 @@ fn cap_uses(tally: Tally) -> List<CapUse> {
 }
 
 fn cap_use(tally: Tally, format: Format) -> CapUse? {
-  proved require rulebook.only_caps_hold_back(tally.license, tally.credits)
-  claim (result is not none) == tally.license.caps.has(format)
+  proved require rulebook.only_caps_hold_back(tally.cycle, tally.credits)
+  claim (result is not none) == tally.cycle.caps.has(format)
   claim if result is some(use) {
-    use.format == format and is_true_of_cap(tally.license, tally.credits, use)
+    use.format == format and is_true_of_cap(tally.cycle, tally.credits, use)
   }
 
-  cap = try tally.license.caps.get(format)
+  cap = try tally.cycle.caps.get(format)
   taken = tally.taken_as(format)
   used = tally.counted_as(format)
   CapUse { format, cap: cap.units, used, over: taken - used }
@@ -120,8 +127,8 @@ fn cap_use(tally: Tally, format: Format) -> CapUse? {
 pub fn Standing.rows(self) -> List<Progress> {
   claim result.sum(row => row.missing) == @shortfall
   claim every row in result { 0 <= row.missing <= row.required }
-  claim if checks.has_valid_terms(@license.current()) {
-    result.sum(row => row.required) == @license.required.units
+  claim if checks.has_valid_terms(@cycle) {
+    result.sum(row => row.required) == @cycle.required.units
   }
 
   electives = @electives()
@@ -130,15 +137,15 @@ pub fn Standing.rows(self) -> List<Progress> {
 
 // The part of the total that no minimum claims.
 pub fn Standing.electives(self) -> Progress {
-  claim result.required == rulebook.any_subject(@license)
+  claim result.required == rulebook.any_subject(@cycle)
   claim result.missing
     == max(result.required - @carried - @credits.sum(credit => credit.elective), 0)
   claim result.missing + @subjects.sum(progress => progress.missing) == @shortfall
 
-  proof counted_by_subject(@license, @credits)
+  proof counted_by_subject(@cycle, @credits)
   Progress {
     subject: names.elective_label,
-    required: @license.any_subject(),
+    required: @cycle.any_subject(),
     missing: @shortfall - @subjects.sum(progress => progress.missing),
   }
 }
@@ -146,10 +153,10 @@ pub fn Standing.electives(self) -> Progress {
 // How many more of a course's hours count than date order alone would give it.
 pub fn Standing.ahead(self, at: Int) -> Hundredths {
   require 0 <= at < @credits.size
-  claim result == rulebook.ahead(@license, @credits, at)
+  claim result == rulebook.ahead(@cycle, @credits, at)
 
   credit = @credits[at]
-  cap = @license.caps.get(credit.course.format) else return 0
+  cap = @cycle.caps.get(credit.course.format) else return 0
 
   // This spares a look at the whole cycle for each course that's all over its cap.
   if credit.counted() == 0 { return 0 }
@@ -168,7 +175,7 @@ pub fn Standing.ahead(self, at: Int) -> Hundredths {
 
 pub spec fn ahead_among(standing: Standing, format: Format, size: Int) -> Int {
   range_list(0, size).sum(at => if standing.credits[at].course.format == format {
-    rulebook.ahead(standing.license, standing.credits, at)
+    rulebook.ahead(standing.cycle, standing.credits, at)
   } else {
     0
   })
@@ -188,27 +195,27 @@ pub fn Standing.ahead_as(self, format: Format) -> Hundredths {
 
 // It's none if no hours were carried in.
 pub fn Standing.carried_from(self) -> Cycle? {
-  if @carried == 0 { none } else { @license.kept[@license.kept.size - 1] }
+  if @carried == 0 { none } else { @previous }
 }
 
 // Whether it's short by more than she has settled with the board.
-pub fn Standing.is_unsettled(self) -> Bool { @shortfall > @license.settled.units }
+pub fn Standing.is_unsettled(self) -> Bool { @shortfall > @cycle.settled.units }
 
 pub fn Progress.earned(self) -> Hundredths { @required - @missing }
 
-pub proof fn counted_by_subject(license: License, credits: [Credit]) {
-  require rulebook.is_allowed(license, credits)
+pub proof fn counted_by_subject(cycle: Cycle, credits: [Credit]) {
+  require rulebook.is_allowed(cycle, credits)
   claim credits.sum(rulebook.counted) - credits.sum(credit => credit.elective)
-    == license.minimums.sum(it => it.hours.units) - rulebook.unmet(license, credits)
+    == cycle.minimums.sum(it => it.hours.units) - rulebook.unmet(cycle, credits)
 
   prove credits.sum(rulebook.counted)
     == credits.sum(it => it.placed.sum()) + credits.sum(it => it.elective)
 
-  minimums = range_list(0, license.minimums.size)
-  prove minimums.sum(at => license.minimums[at].hours.units)
-    == license.minimums.sum(it => it.hours.units)
-  prove rulebook.unmet(license, credits)
-    == minimums.sum(at => license.minimums[at].hours.units)
+  minimums = range_list(0, cycle.minimums.size)
+  prove minimums.sum(at => cycle.minimums[at].hours.units)
+    == cycle.minimums.sum(it => it.hours.units)
+  prove rulebook.unmet(cycle, credits)
+    == minimums.sum(at => cycle.minimums[at].hours.units)
       - minimums.sum(at => rulebook.placed_in(credits, at))
   sum_by_rows_or_columns(
     credits,

@@ -1,38 +1,38 @@
-// How one license counts a log of courses. Courses and minimums are known here by their positions.
+// How one cycle counts a log of courses. Courses and minimums are known here by their positions.
 import ./course { Course, Format }
 import ./hours { Hours, Hundredths }
-import ./license { License }
+import ./license { Cycle }
 import ./rulebook
 
-// What one course gives to one license.
+// What one course gives to one cycle.
 pub data Credit {
   course: Course,
-  // The hours under each of the license's minimums.
+  // The hours under each of the cycle's minimums.
   placed: List<Hundredths>,
-  // The hours that only count toward the license's total.
+  // The hours that only count toward the cycle's total.
   elective: Hundredths = 0,
 }
 
 pub fn Credit.counted(self) -> Hundredths { @placed.sum() + @elective }
 
 // Only this file can change a Tally, so no search for a better one can break the rules.
-pub type Tally { pub readonly license: License, pub readonly credits: List<Credit> }
-  claim rulebook.is_allowed(@license, @credits)
+pub type Tally { pub readonly cycle: Cycle, pub readonly credits: List<Credit> }
+  claim rulebook.is_allowed(@cycle, @credits)
 
-pub fn Tally.new(license: License) -> Tally { Tally { license, credits: [] } }
+pub fn Tally.new(cycle: Cycle) -> Tally { Tally { cycle, credits: [] } }
 
 // None of the course's hours count until they're placed.
 pub fn Tally.add(edit self, course: Course) {
-  proved require @license.accepts(course)
+  proved require @cycle.covers(course.taken_on)
 
-  @credits.push(Credit { course, placed: List.filled(@license.minimums.size, 0) })
+  @credits.push(Credit { course, placed: List.filled(@cycle.minimums.size, 0) })
 }
 
 // Gives a course another length. If it's less than the hours that were counted, none of them are.
 pub fn Tally.resize(edit self, course: Int, hours: Hours) {
   spec was = (old @credits)[course]
   spec resized = Course { ..was.course, hours }
-  claim identical(@license, old @license)
+  claim identical(@cycle, old @cycle)
   claim @credits == (old @credits).with_item_at(course, @credits[course])
   claim @credits[course].course == resized, @credits[course].elective <= was.elective
   claim if rulebook.counted(was) <= hours.units {
@@ -42,14 +42,14 @@ pub fn Tally.resize(edit self, course: Int, hours: Hours) {
   var credit = copy @credits[course]
   credit.course.hours = hours
   if credit.counted() > hours.units {
-    credit = Credit { course: credit.course, placed: List.filled(@license.minimums.size, 0) }
+    credit = Credit { course: credit.course, placed: List.filled(@cycle.minimums.size, 0) }
   }
 
   @credits[course] = credit
 }
 
 pub fn Tally.fits(self, course: Int, minimum: Int) -> Bool {
-  @credits[course].course.subjects.has(@license.minimums[minimum].subject)
+  @credits[course].course.subjects.has(@cycle.minimums[minimum].subject)
 }
 
 // The hours of a course that don't count yet.
@@ -59,17 +59,17 @@ pub fn Tally.spare(self, course: Int) -> Hundredths {
 }
 
 pub fn Tally.missing(self, minimum: Int) -> Hundredths {
-  claim result == rulebook.missing(@license, @credits, minimum)
+  claim result == rulebook.missing(@cycle, @credits, minimum)
 
-  @license.minimums[minimum].hours.units - @credits.sum(credit => credit.placed[minimum])
+  @cycle.minimums[minimum].hours.units - @credits.sum(credit => credit.placed[minimum])
 }
 
 // The hours that are missing from all of the minimums.
 pub fn Tally.unmet(self) -> Hundredths {
-  claim result == rulebook.unmet(@license, @credits)
+  claim result == rulebook.unmet(@cycle, @credits)
 
   var sum = 0
-  for minimum in 0..@license.minimums.size { sum += @missing(minimum) }
+  for minimum in 0..@cycle.minimums.size { sum += @missing(minimum) }
 
   sum
 }
@@ -91,7 +91,7 @@ pub fn Tally.counted_as(self, format: Format) -> Hundredths {
 
 // How many more hours of this format could count, or none if it has no cap.
 pub fn Tally.room(self, format: Format) -> Hundredths? {
-  cap = try @license.caps.get(format)
+  cap = try @cycle.caps.get(format)
   cap.units - @counted_as(format)
 }
 

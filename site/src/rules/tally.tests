@@ -1,7 +1,7 @@
-import ./samples { course_of, license_for }
+import ./samples { course_of, cycle_for }
 
 test "an hour that's under one subject isn't there for another" {
-  var tally = Tally(license_for(40, [("Ethics", 4), ("Tax", 4)]))
+  var tally = Tally(cycle_for(40, [("Ethics", 4), ("Tax", 4)]))
   tally.add(course_of(5, ["Ethics", "Tax"]))
   tally.place(0, 0, 400)
   expect tally.usable(0) == 100 and tally.missing(0) == 0
@@ -11,7 +11,7 @@ test "an hour that's under one subject isn't there for another" {
 }
 
 test "minimums and electives share a cap" {
-  var tally = Tally(license_for(40, [("Ethics", 4)], [(:self_study, 6)]))
+  var tally = Tally(cycle_for(40, [("Ethics", 4)], [(:self_study, 6)]))
   tally.add(course_of(3, ["Ethics"], :self_study))
   tally.add(course_of(5, [], :self_study))
   tally.place(0, 0, 300)

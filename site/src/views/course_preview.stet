@@ -3,6 +3,7 @@ import ../rules/course { Course }
 import ../rules/course_draft { CourseDraft }
 import ../rules/history { History }
 import ../rules/hours { Hundredths, figure, in_hours }
+import ../rules/license { License }
 import ../rules/preview
 import ../rules/shares
 import ../rules/standing { Standing }
@@ -38,8 +39,7 @@ pub view CoursePreview(edit draft: CourseDraft) {
 view Effects(before: History, course: Course) {
   live after = state.book.history_with(before.license, course)
   license = before.license
-  home = before.cycles.find_where(it => it.cycle.covers(course.taken_on))
-    else license.current_at()
+  home = before.cycles.find_where(it => it.cycle.covers(course.taken_on)) else license.current_at()
 
   for at, was in reverse before.cycles key at {
     now = @after.cycles[at]
@@ -53,7 +53,7 @@ view Effects(before: History, course: Course) {
       <b class="change" class.success={now.shortfall < was.shortfall}>
         {change(was.shortfall, now.shortfall, license.is_kept(at))}
       </b>
-      <Effect before={was} after={now} course={course} is_home={at == home}/>
+      <Effect license={license} before={was} after={now} course={course} is_home={at == home}/>
     }
   }
 }
@@ -65,14 +65,14 @@ fn change(before: Hundredths, after: Hundredths, is_kept: Bool) -> Text {
   "{if before == 0 { "Complete" } else { figure(before) }} → {in_hours(after)} short"
 }
 
-view Effect(before: Standing, after: Standing, course: Course, is_home: Bool) {
+view Effect(license: License, before: Standing, after: Standing, course: Course, is_home: Bool) {
   <small>
     if shares.credit_for(after, course.id) is some(credit) {
-      "{shares.describe(before.license, credit)}."
+      "{shares.describe(before.cycle, credit)}."
     } else if before.cycle.covers(course.taken_on) {
       "Not counted."
     } else if is_home {
-      "Outside this license's {if before.license.kept.is_empty() { "cycle" } else { "cycles" }}."
+      "Outside this license's {if license.kept.is_empty() { "cycle" } else { "cycles" }}."
     }
     for at, shift in preview.shifts(before, after, course.id) key at {
       " " <mark>"Moves {in_hours(shift.hours)} of “{shift.title}” to {shift.subject}."</mark>

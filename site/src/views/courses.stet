@@ -68,7 +68,7 @@ pub view Courses() {
 fn use_in(history: History, id: Str) -> (Text, Text)? {
   for at, standing in history.cycles {
     credit = shares.credit_for(standing, id) else continue
-    return (cycle_name(history.license, at), shares.describe(standing.license, credit))
+    return (cycle_name(history.license, at), shares.describe(standing.cycle, credit))
   }
 
   none

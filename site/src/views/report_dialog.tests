@@ -95,7 +95,7 @@ test "each row says all that its entry does, with nothing cut off, on a screen o
   (width, is_printing) = each((1280, false), (360, false), (718, true))
   tab.resize(width, 4000)
   tab.set_printing(is_printing)
-  rows = report.entries(Standing(license, courses)).map(it => {
+  rows = report.entries(Standing(license.current(), courses)).map(it => {
     "{it.title} {it.sponsor} Jan 4, 2027 {it.format} {it.use} {figure(it.hours.units)}"
   })
 

@@ -9,47 +9,41 @@ spec fn taken(courses: [Course], format: Format) -> Int {
   courses.sum(course => hours_as(course, format))
 }
 
-spec fn countable(license: License, courses: [Course], format: Format) -> Int {
-  if license.caps.get(format) is some(cap) {
+spec fn countable(cycle: Cycle, courses: [Course], format: Format) -> Int {
+  if cycle.caps.get(format) is some(cap) {
     min(taken(courses, format), cap.units)
   } else {
     taken(courses, format)
   }
 }
 
-pub spec fn fills_each_cap(license: License, credits: [Credit], courses: [Course]) -> Bool {
+pub spec fn fills_each_cap(cycle: Cycle, credits: [Credit], courses: [Course]) -> Bool {
   every format: Format {
-    counted_as(credits, format) == countable(license, courses, format)
+    counted_as(credits, format) == countable(cycle, courses, format)
   }
 }
 
 // The cut courses are no longer than the whole ones, and still fill each cap that those do.
-spec fn is_cut_from(license: License, cut: [Course], whole: [Course]) -> Bool {
+spec fn is_cut_from(cycle: Cycle, cut: [Course], whole: [Course]) -> Bool {
   are_alike(cut, whole)
     and (every at, course in cut { course.hours <= whole[at].hours })
     and every format: Format {
-      countable(license, cut, format) == countable(license, whole, format)
+      countable(cycle, cut, format) == countable(cycle, whole, format)
     }
 }
 
-spec fn is_as_good(license: License, peer: [Credit], courses: [Course], most_unmet: Int) -> Bool {
-  is_allowed(license, peer)
+spec fn is_as_good(cycle: Cycle, peer: [Credit], courses: [Course], most_unmet: Int) -> Bool {
+  is_allowed(cycle, peer)
     and are_alike(courses_of(peer), courses)
-    and fills_each_cap(license, peer, courses)
-    and unmet(license, peer) <= most_unmet
+    and fills_each_cap(cycle, peer, courses)
+    and unmet(cycle, peer) <= most_unmet
 }
 
 // A course has to have so many hours, if no other is to have more than it does.
-spec fn is_least(
-  license: License,
-  courses: [Course],
-  at: Int,
-  hours: Int,
-  most_unmet: Int,
-) -> Bool {
+spec fn is_least(cycle: Cycle, courses: [Course], at: Int, hours: Int, most_unmet: Int) -> Bool {
   opaque
   every peer: List<Credit> {
-    if is_as_good(license, peer, courses, most_unmet) and has_no_more(peer, courses, at) {
+    if is_as_good(cycle, peer, courses, most_unmet) and has_no_more(peer, courses, at) {
       counted(peer[at]) >= hours
     }
   }
@@ -66,16 +60,10 @@ spec fn has_no_more_after(peer: [Credit], whole: [Course], cut: [Course], at: In
 }
 
 // A course has to have its cut hours, if no later one is to have more than its own.
-spec fn is_needed(
-  license: License,
-  whole: [Course],
-  cut: [Course],
-  at: Int,
-  most_unmet: Int,
-) -> Bool {
+spec fn is_needed(cycle: Cycle, whole: [Course], cut: [Course], at: Int, most_unmet: Int) -> Bool {
   opaque
   every peer: List<Credit> {
-    if is_as_good(license, peer, whole, most_unmet)
+    if is_as_good(cycle, peer, whole, most_unmet)
         and courses_of(peer) == whole
         and has_no_more_after(peer, whole, cut, at) {
       counted(peer[at]) >= cut[at].hours.units
@@ -83,18 +71,18 @@ spec fn is_needed(
   }
 }
 
-pub spec fn is_best_cut(license: License, whole: [Course], credits: [Credit]) -> Bool {
-  is_cut_from(license, courses_of(credits), whole)
+pub spec fn is_best_cut(cycle: Cycle, whole: [Course], credits: [Credit]) -> Bool {
+  is_cut_from(cycle, courses_of(credits), whole)
     and (every at in 0..whole.size {
-      is_needed(license, whole, courses_of(credits), at, unmet(license, credits))
+      is_needed(cycle, whole, courses_of(credits), at, unmet(cycle, credits))
     })
     and every rival: List<Credit> {
-      if is_rival(license, rival, whole) { unmet(license, credits) <= unmet(license, rival) }
+      if is_rival(cycle, rival, whole) { unmet(cycle, credits) <= unmet(cycle, rival) }
     }
 }
 
 proof fn cutting_excess_is_least(
-  license: License,
+  cycle: Cycle,
   courses: [Course],
   at: Int,
   fits: Int,
@@ -103,93 +91,91 @@ proof fn cutting_excess_is_least(
   require 0 <= at < courses.size
 
   spec format = courses[at].format
-  spec over = taken(courses, format) - countable(license, courses, format)
+  spec over = taken(courses, format) - countable(cycle, courses, format)
 
   require fits <= max(courses[at].hours.units - over, 0)
 
-  claim is_least(license, courses, at, fits, most_unmet)
+  claim is_least(cycle, courses, at, fits, most_unmet)
 
   prove every peer: List<Credit> {
-    if is_as_good(license, peer, courses, most_unmet) and has_no_more(peer, courses, at) {
+    if is_as_good(cycle, peer, courses, most_unmet) and has_no_more(peer, courses, at) {
       counted(peer[at]) >= fits
     }
   }
 }
 
-proof fn cutting_excess_fills_caps(license: License, before: [Course], after: [Course], at: Int) {
+proof fn cutting_excess_fills_caps(cycle: Cycle, before: [Course], after: [Course], at: Int) {
   require differ_only_at(after, before, at)
 
   spec format = before[at].format
-  spec over = taken(before, format) - countable(license, before, format)
+  spec over = taken(before, format) - countable(cycle, before, format)
 
   require before[at].hours.units - over <= after[at].hours.units <= before[at].hours.units
 
-  claim is_cut_from(license, after, before)
+  claim is_cut_from(cycle, after, before)
 
-  prove every it: Format {
-    countable(license, after, it) == countable(license, before, it)
-  }
+  prove every it: Format { countable(cycle, after, it) == countable(cycle, before, it) }
 }
 
 // `short` has made the best of the courses with one of them cut, and `needed` more hours are
 // missing.
 proof fn needed_is_least(
-  license: License,
+  cycle: Cycle,
   before: [Credit],
   short: [Credit],
   at: Int,
   most_unmet: Int,
 ) {
-  require is_allowed(license, before), unmet(license, before) <= most_unmet
+  require is_allowed(cycle, before), unmet(cycle, before) <= most_unmet
   require differ_only_at(courses_of(short), courses_of(before), at)
   require short[at].course.hours <= before[at].course.hours
-  require lacks_only_a_gap(license, short), unmet(license, short) > most_unmet
+  require lacks_only_a_gap(cycle, short), unmet(cycle, short) > most_unmet
 
   spec fits = short[at].course.hours.units
-  spec hours = fits + unmet(license, short) - most_unmet
+  spec hours = fits + unmet(cycle, short) - most_unmet
   claim hours <= before[at].course.hours.units
-  claim is_least(license, courses_of(before), at, hours, most_unmet)
+  claim is_least(cycle, courses_of(before), at, hours, most_unmet)
 
   prove every peer: List<Credit> {
-    if is_allowed(license, peer)
+    if is_allowed(cycle, peer)
         and are_alike(courses_of(peer), courses_of(before))
-        and unmet(license, peer) <= most_unmet
+        and unmet(cycle, peer) <= most_unmet
         and has_no_more(peer, courses_of(before), at) {
       counted(peer[at]) >= hours
     }
   } by {
     spec extra = max(counted(peer[at]) - fits, 0)
     prove every group: List<Int> {
-      gap(license, courses_of(short), group) <= unmet(license, peer) + extra
+      gap(cycle, courses_of(short), group) <= unmet(cycle, peer) + extra
     } by {
-      optimality.gap_is_unmet(license, peer, courses_of(short), group, at, extra)
+      optimality.gap_is_unmet(cycle, peer, courses_of(short), group, at, extra)
     }
   }
 }
 
 proof fn needed_is_enough(
-  license: License,
+  cycle: Cycle,
   before: [Credit],
   short: [Credit],
   after: [Credit],
   at: Int,
   most_unmet: Int,
 ) {
-  require is_allowed(license, before), is_allowed(license, short), lacks_only_a_gap(license, after)
+  require is_allowed(cycle, before), is_allowed(cycle, short), lacks_only_a_gap(cycle, after)
   require differ_only_at(courses_of(after), courses_of(short), at)
   require differ_only_at(courses_of(after), courses_of(before), at)
   require short[at].course.hours <= after[at].course.hours <= before[at].course.hours
-  require unmet(license, before) <= most_unmet
+  require unmet(cycle, before) <= most_unmet
   require after[at].course.hours.units - short[at].course.hours.units
-    == unmet(license, short) - most_unmet
+    == unmet(cycle, short) - most_unmet
 
-  claim unmet(license, after) <= most_unmet
+  claim unmet(cycle, after) <= most_unmet
 
-  prove every group: List<Int> { gap(license, courses_of(after), group) <= most_unmet } by {
-    optimality.gap_is_unmet(license, before, courses_of(before), group, at, 0)
-    optimality.gap_is_unmet(license, short, courses_of(short), group, at, 0)
+  prove every group: List<Int> { gap(cycle, courses_of(after), group) <= most_unmet } by {
+    optimality.gap_is_unmet(cycle, before, courses_of(before), group, at, 0)
+    optimality.gap_is_unmet(cycle, short, courses_of(short), group, at, 0)
     optimality.gap_closes_evenly(
-      license,
+      cycle,
       courses_of(short),
       courses_of(after),
       courses_of(before),
@@ -201,15 +187,15 @@ proof fn needed_is_enough(
 
 // The courses at these positions have been cut, and the others are whole.
 spec fn has_cut(
-  license: License,
+  cycle: Cycle,
   whole: [Course],
   cut: [Course],
   done: [Int],
   most_unmet: Int,
 ) -> Bool {
-  is_cut_from(license, cut, whole) and every at, course in cut {
+  is_cut_from(cycle, cut, whole) and every at, course in cut {
     if done.has(at) {
-      is_needed(license, whole, cut, at, most_unmet)
+      is_needed(cycle, whole, cut, at, most_unmet)
     } else {
       course.hours == whole[at].hours
     }
@@ -217,7 +203,7 @@ spec fn has_cut(
 }
 
 proof fn cuts_the_next(
-  license: License,
+  cycle: Cycle,
   whole: [Course],
   before: [Course],
   after: [Course],
@@ -225,46 +211,46 @@ proof fn cuts_the_next(
   at: Int,
   most_unmet: Int,
 ) {
-  require has_cut(license, whole, before, done, most_unmet)
-  require differ_only_at(after, before, at), is_cut_from(license, after, before)
-  require is_least(license, before, at, after[at].hours.units, most_unmet)
+  require has_cut(cycle, whole, before, done, most_unmet)
+  require differ_only_at(after, before, at), is_cut_from(cycle, after, before)
+  require is_least(cycle, before, at, after[at].hours.units, most_unmet)
   require every it in 0..whole.size { done.has(it) == comes_before(whole, at, it) }
-  claim has_cut(license, whole, after, [at] + done, most_unmet)
+  claim has_cut(cycle, whole, after, [at] + done, most_unmet)
 
-  prove is_cut_from(license, after, whole)
+  prove is_cut_from(cycle, after, whole)
   prove every peer: List<Credit> {
-    if is_as_good(license, peer, whole, most_unmet)
+    if is_as_good(cycle, peer, whole, most_unmet)
         and courses_of(peer) == whole
         and has_no_more_after(peer, whole, after, at) {
       counted(peer[at]) >= after[at].hours.units
     }
   } by {
-    prove is_as_good(license, peer, before, most_unmet)
+    prove is_as_good(cycle, peer, before, most_unmet)
     prove has_no_more(peer, before, at)
   }
 
   prove every it in 0..whole.size {
-    if done.has(it) { is_needed(license, whole, after, it, most_unmet) }
+    if done.has(it) { is_needed(cycle, whole, after, it, most_unmet) }
   } by {
-    prove is_needed(license, whole, before, it, most_unmet)
+    prove is_needed(cycle, whole, before, it, most_unmet)
     prove every peer: List<Credit> {
       if has_no_more_after(peer, whole, after, it) { has_no_more_after(peer, whole, before, it) }
     }
   }
 }
 
-pub proof fn held_back_fills_each_cap(license: License, credits: [Credit]) {
-  require is_allowed(license, credits), only_caps_hold_back(license, credits)
-  claim fills_each_cap(license, credits, courses_of(credits))
+pub proof fn held_back_fills_each_cap(cycle: Cycle, credits: [Credit]) {
+  require is_allowed(cycle, credits), only_caps_hold_back(cycle, credits)
+  claim fills_each_cap(cycle, credits, courses_of(credits))
 
   prove every format: Format {
-    counted_as(credits, format) == countable(license, courses_of(credits), format)
+    counted_as(credits, format) == countable(cycle, courses_of(credits), format)
   }
 }
 
-proof fn full_caps_hold_back(license: License, credits: [Credit]) {
-  require is_allowed(license, credits), fills_each_cap(license, credits, courses_of(credits))
-  claim only_caps_hold_back(license, credits)
+proof fn full_caps_hold_back(cycle: Cycle, credits: [Credit]) {
+  require is_allowed(cycle, credits), fills_each_cap(cycle, credits, courses_of(credits))
+  claim only_caps_hold_back(cycle, credits)
   claim every credit in credits {
     counted(credit) == credit.course.hours.units
       or counted_as(credits, credit.course.format)
@@ -288,68 +274,66 @@ proof fn full_caps_hold_back(license: License, credits: [Credit]) {
   }
 }
 
-pub spec fn is_under_caps(license: License, courses: [Course]) -> Bool {
-  every format: Format {
-    countable(license, courses, format) == taken(courses, format)
-  }
+pub spec fn is_under_caps(cycle: Cycle, courses: [Course]) -> Bool {
+  every format: Format { countable(cycle, courses, format) == taken(courses, format) }
 }
 
-pub proof fn nothing_over_is_by_date(license: License, credits: [Credit]) {
-  require is_allowed(license, credits), is_under_caps(license, courses_of(credits))
-  claim fills_caps_by_date(license, credits)
+pub proof fn nothing_over_is_by_date(cycle: Cycle, credits: [Credit]) {
+  require is_allowed(cycle, credits), is_under_caps(cycle, courses_of(credits))
+  claim fills_caps_by_date(cycle, credits)
 
   prove every peer: List<Credit> {
-    if is_peer(license, peer, credits) {
+    if is_peer(cycle, peer, credits) {
       every at, credit in credits { counted(peer[at]) >= counted(credit) }
     }
   } by {
-    held_back_fills_each_cap(license, peer)
-    full_caps_hold_back(license, peer)
+    held_back_fills_each_cap(cycle, peer)
+    full_caps_hold_back(cycle, peer)
   }
 }
 
 // `placed` has made the best of the cut courses, and `credits` is that with each course whole
 // again.
-pub proof fn cut_is_best(license: License, cut: [Credit], placed: [Credit], credits: [Credit]) {
-  require is_allowed(license, cut), is_allowed(license, credits)
-  require is_best_cut(license, courses_of(credits), cut)
-  require is_best(license, courses_of(cut), placed), only_caps_hold_back(license, placed)
+pub proof fn cut_is_best(cycle: Cycle, cut: [Credit], placed: [Credit], credits: [Credit]) {
+  require is_allowed(cycle, cut), is_allowed(cycle, credits)
+  require is_best_cut(cycle, courses_of(credits), cut)
+  require is_best(cycle, courses_of(cut), placed), only_caps_hold_back(cycle, placed)
   require placed.size == credits.size,
     every at, credit in credits {
       credit.placed == placed[at].placed and credit.elective == placed[at].elective
     }
 
-  claim optimality.fills_most(license, credits), optimality.counts_most(license, credits)
-  claim only_caps_hold_back(license, credits), fills_caps_by_date(license, credits)
+  claim optimality.fills_most(cycle, credits), optimality.counts_most(cycle, credits)
+  claim only_caps_hold_back(cycle, credits), fills_caps_by_date(cycle, credits)
 
   spec whole = courses_of(credits)
   prove courses_of(placed) == courses_of(cut)
-  prove is_rival(license, cut, courses_of(placed))
-  optimality.electives_meet_nothing(license, credits, placed)
-  prove unmet(license, credits) <= unmet(license, cut)
-  held_back_fills_each_cap(license, placed)
+  prove is_rival(cycle, cut, courses_of(placed))
+  optimality.electives_meet_nothing(cycle, credits, placed)
+  prove unmet(cycle, credits) <= unmet(cycle, cut)
+  held_back_fills_each_cap(cycle, placed)
   prove every format: Format { counted_as(credits, format) == counted_as(placed, format) } by {
     prove every at, credit in credits { credit.course.format == placed[at].course.format }
   }
 
-  full_caps_hold_back(license, credits)
-  optimality.spent_counts_most(license, credits)
-  needed_is_by_date(license, courses_of(cut), credits, unmet(license, cut))
+  full_caps_hold_back(cycle, credits)
+  optimality.spent_counts_most(cycle, credits)
+  needed_is_by_date(cycle, courses_of(cut), credits, unmet(cycle, cut))
 }
 
-proof fn needed_is_by_date(license: License, cut: [Course], credits: [Credit], most_unmet: Int) {
+proof fn needed_is_by_date(cycle: Cycle, cut: [Course], credits: [Credit], most_unmet: Int) {
   spec whole = courses_of(credits)
 
-  require cut.size == whole.size, unmet(license, credits) <= most_unmet
-  require is_allowed(license, credits), only_caps_hold_back(license, credits)
+  require cut.size == whole.size, unmet(cycle, credits) <= most_unmet
+  require is_allowed(cycle, credits), only_caps_hold_back(cycle, credits)
   require every at, credit in credits {
-    is_needed(license, whole, cut, at, most_unmet) and counted(credit) <= cut[at].hours.units
+    is_needed(cycle, whole, cut, at, most_unmet) and counted(credit) <= cut[at].hours.units
   }
 
-  claim fills_caps_by_date(license, credits)
+  claim fills_caps_by_date(cycle, credits)
 
   prove every peer: List<Credit> {
-    if is_peer(license, peer, credits) {
+    if is_peer(cycle, peer, credits) {
       every at, credit in credits {
         counted(peer[at]) >= counted(credit) or any later, other in credits {
           comes_before(whole, at, later) and counted(peer[later]) > counted(other)
@@ -357,7 +341,7 @@ proof fn needed_is_by_date(license: License, cut: [Course], credits: [Credit], m
       }
     }
   } by {
-    held_back_fills_each_cap(license, peer)
+    held_back_fills_each_cap(cycle, peer)
     prove every at, credit in credits {
       if has_no_more_after(peer, whole, cut, at) { counted(peer[at]) >= counted(credit) }
     }

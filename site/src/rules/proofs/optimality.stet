@@ -9,55 +9,55 @@ spec fn given_as(credits: [Credit], group: [Int], format: Format) -> Int {
   credits.sum(credit => if credit.course.format == format { given(credit, group) } else { 0 })
 }
 
-spec fn serves(license: License, course: Course, group: [Int]) -> Bool {
-  any minimum in group { fits(license, course, minimum) }
+spec fn serves(cycle: Cycle, course: Course, group: [Int]) -> Bool {
+  any minimum in group { fits(cycle, course, minimum) }
 }
 
-spec fn supply(license: License, course: Course, group: [Int], format: Format) -> Int {
-  if course.format == format and serves(license, course, group) { course.hours.units } else { 0 }
+spec fn supply(cycle: Cycle, course: Course, group: [Int], format: Format) -> Int {
+  if course.format == format and serves(cycle, course, group) { course.hours.units } else { 0 }
 }
 
-spec fn supplied(license: License, courses: [Course], group: [Int], format: Format) -> Int {
-  courses.sum(course => supply(license, course, group, format))
+spec fn supplied(cycle: Cycle, courses: [Course], group: [Int], format: Format) -> Int {
+  courses.sum(course => supply(cycle, course, group, format))
 }
 
-spec fn can_give(license: License, courses: [Course], group: [Int], format: Format) -> Int {
-  all = supplied(license, courses, group, format)
-  if license.caps.get(format) is some(cap) { min(all, cap.units) } else { all }
+spec fn can_give(cycle: Cycle, courses: [Course], group: [Int], format: Format) -> Int {
+  all = supplied(cycle, courses, group, format)
+  if cycle.caps.get(format) is some(cap) { min(all, cap.units) } else { all }
 }
 
-spec fn demand(license: License, group: [Int]) -> Int {
-  range_list(0, license.minimums.size)
-    .sum(at => if group.has(at) { license.minimums[at].hours.units } else { 0 })
+spec fn demand(cycle: Cycle, group: [Int]) -> Int {
+  range_list(0, cycle.minimums.size)
+    .sum(at => if group.has(at) { cycle.minimums[at].hours.units } else { 0 })
 }
 
-proof fn stuck_beats(license: License, credits: [Credit], group: [Int], rival: [Credit]) {
-  require is_allowed(license, credits), is_stuck(license, credits, group)
-  require is_rival(license, rival, courses_of(credits))
-  claim unmet(license, credits) <= unmet(license, rival)
+proof fn stuck_beats(cycle: Cycle, credits: [Credit], group: [Int], rival: [Credit]) {
+  require is_allowed(cycle, credits), is_stuck(cycle, credits, group)
+  require is_rival(cycle, rival, courses_of(credits))
+  claim unmet(cycle, credits) <= unmet(cycle, rival)
 
   prove every format: Format {
     given_as(rival, group, format) <= given_as(credits, group, format)
   } by {
-    gives_at_most_supply(license, rival, group, format)
-    stuck_gives_supply(license, credits, group, format)
-    fewer_courses(rival, credits, course => supply(license, course, group, format))
+    gives_at_most_supply(cycle, rival, group, format)
+    stuck_gives_supply(cycle, credits, group, format)
+    fewer_courses(rival, credits, course => supply(cycle, course, group, format))
   }
 
   sum_by_format(rival, credit => given(credit, group), format => given_as(rival, group, format))
   sum_by_format(credits, credit => given(credit, group), format => given_as(credits, group, format))
-  unmet_by_group(license, rival, group)
-  unmet_by_group(license, credits, group)
+  unmet_by_group(cycle, rival, group)
+  unmet_by_group(cycle, credits, group)
 }
 
-proof fn unmet_by_group(license: License, credits: [Credit], group: [Int]) {
-  require is_allowed(license, credits)
+proof fn unmet_by_group(cycle: Cycle, credits: [Credit], group: [Int]) {
+  require is_allowed(cycle, credits)
 
-  spec left = demand(license, group) - credits.sum(credit => given(credit, group))
-  claim unmet(license, credits) >= left
-  claim if has_all_short(license, credits, group) { unmet(license, credits) == left }
+  spec left = demand(cycle, group) - credits.sum(credit => given(credit, group))
+  claim unmet(cycle, credits) >= left
+  claim if has_all_short(cycle, credits, group) { unmet(cycle, credits) == left }
 
-  minimums = range_list(0, license.minimums.size)
+  minimums = range_list(0, cycle.minimums.size)
   sum_by_rows_or_columns(
     credits,
     minimums,
@@ -72,20 +72,20 @@ spec fn is_devoted(credit: Credit, group: [Int]) -> Bool {
   every at, hours in credit.placed { hours == 0 or group.has(at) }
 }
 
-proof fn gives_at_most_supply(license: License, credits: [Credit], group: [Int], format: Format) {
-  require is_allowed(license, credits)
+proof fn gives_at_most_supply(cycle: Cycle, credits: [Credit], group: [Int], format: Format) {
+  require is_allowed(cycle, credits)
   claim given_as(credits, group, format) <= counted_as(credits, format)
   claim given_as(credits, group, format)
-    <= credits.sum(credit => supply(license, credit.course, group, format))
+    <= credits.sum(credit => supply(cycle, credit.course, group, format))
 
   prove every credit in credits {
     given(credit, group) <= counted(credit)
-      and (serves(license, credit.course, group) or given(credit, group) == 0)
+      and (serves(cycle, credit.course, group) or given(credit, group) == 0)
   }
 }
 
 proof fn gives_at_most(
-  license: License,
+  cycle: Cycle,
   credits: [Credit],
   courses: [Course],
   group: [Int],
@@ -93,34 +93,34 @@ proof fn gives_at_most(
   at: Int,
   extra: Int,
 ) {
-  require is_allowed(license, credits), are_alike(courses_of(credits), courses)
+  require is_allowed(cycle, credits), are_alike(courses_of(credits), courses)
   require 0 <= at < courses.size, extra >= 0
   require every it, credit in credits {
     counted(credit) <= courses[it].hours.units + if it == at { extra } else { 0 }
   }
 
   spec more = if courses[at].format == format { extra } else { 0 }
-  claim given_as(credits, group, format) <= can_give(license, courses, group, format) + more
+  claim given_as(credits, group, format) <= can_give(cycle, courses, group, format) + more
 
-  gives_at_most_supply(license, credits, group, format)
+  gives_at_most_supply(cycle, credits, group, format)
   prove every it, credit in credits {
     given(credit, group) <= counted(credit)
-      and (serves(license, courses[it], group) or given(credit, group) == 0)
+      and (serves(cycle, courses[it], group) or given(credit, group) == 0)
   } by {
     prove credit.course.subjects == courses[it].subjects
   }
 }
 
-proof fn stuck_gives_supply(license: License, credits: [Credit], group: [Int], format: Format) {
-  require is_allowed(license, credits), is_stuck(license, credits, group)
+proof fn stuck_gives_supply(cycle: Cycle, credits: [Credit], group: [Int], format: Format) {
+  require is_allowed(cycle, credits), is_stuck(cycle, credits, group)
   claim given_as(credits, group, format)
-      >= credits.sum(credit => supply(license, credit.course, group, format))
-    or (is_at_cap(license, credits, format)
+      >= credits.sum(credit => supply(cycle, credit.course, group, format))
+    or (is_at_cap(cycle, credits, format)
       and given_as(credits, group, format) == counted_as(credits, format))
 
-  if group.first_where(it => not is_used_up(license, credits, format, it)) is some(minimum) {
+  if group.first_where(it => not is_used_up(cycle, credits, format, it)) is some(minimum) {
     // Only the cap holds a course back, and it would have traded with any hours outside the group.
-    prove is_dead_end(license, credits, group, minimum)
+    prove is_dead_end(cycle, credits, group, minimum)
     prove every credit in credits {
       if credit.course.format == format { given(credit, group) == counted(credit) }
     } by {
@@ -130,10 +130,10 @@ proof fn stuck_gives_supply(license: License, credits: [Credit], group: [Int], f
     // Each course that serves the group is all counted, and would have moved its other hours there.
     prove every credit in credits {
       if credit.course.format == format {
-        given(credit, group) >= supply(license, credit.course, group, format)
+        given(credit, group) >= supply(cycle, credit.course, group, format)
       }
     } by {
-      prove if serves(license, credit.course, group) {
+      prove if serves(cycle, credit.course, group) {
         is_devoted(credit, group) and is_all_counted(credit)
       }
     }
@@ -144,13 +144,13 @@ pub spec fn hours_as(course: Course, format: Format) -> Int {
   if course.format == format { course.hours.units } else { 0 }
 }
 
-proof fn spent_beats(license: License, credits: [Credit], rival: [Credit]) {
-  require every credit in credits { is_spent(license, credits, credit) }
-  require is_rival(license, rival, courses_of(credits))
+proof fn spent_beats(cycle: Cycle, credits: [Credit], rival: [Credit]) {
+  require every credit in credits { is_spent(cycle, credits, credit) }
+  require is_rival(cycle, rival, courses_of(credits))
   claim rival.sum(counted) <= credits.sum(counted)
 
   prove every format: Format { counted_as(rival, format) <= counted_as(credits, format) } by {
-    if not is_at_cap(license, credits, format) {
+    if not is_at_cap(cycle, credits, format) {
       fewer_courses(rival, credits, course => hours_as(course, format))
     }
   }
