@@ -9,9 +9,7 @@ import ./standing { Standing }
 pub type History { pub readonly license: License, pub readonly cycles: List<Standing> }
   claim @cycles.size == @license.kept.size + 1
   claim every at, standing in @cycles { is_cycle_at(standing, @license, at) }
-  claim every standing in @cycles {
-    every credit in standing.credits { not credit.course.refused_by.has(@license.id) }
-  }
+  claim every standing in @cycles { has_none_refused(standing, @license) }
   claim every at, standing in @cycles { standing.carried == carried_into(@cycles, at) }
 
 spec fn is_cycle_at(standing: Standing, license: License, at: Int) -> Bool {
@@ -21,6 +19,10 @@ spec fn is_cycle_at(standing: Standing, license: License, at: Int) -> Bool {
     } else {
       standing.previous is some(previous) and identical(previous, cycle_of(license, at - 1))
     }
+}
+
+spec fn has_none_refused(standing: Standing, license: License) -> Bool {
+  every credit in standing.credits { not credit.course.refused_by.has(license.id) }
 }
 
 pub spec fn carried_into(cycles: [Standing], at: Int) -> Int {
@@ -39,8 +41,11 @@ pub fn History.new(license: License, courses: [Course]) -> History {
   claim identical(result.license, license), is_best_in_each(result, courses)
 
   accepted = courses.filter(course => license.accepts(course))
+  prove identical(accepted, rulebook.accepted_by(license, courses))
   var cycles = List<Standing>()
   for at in 0..=license.current_at() {
+    invariant every it in cycles { rulebook.is_best(it.cycle, accepted, it.credits) }
+
     cycle = license.cycle(at)
     cycles.push(
       if cycles.last() is some(ended) {
@@ -51,7 +56,16 @@ pub fn History.new(license: License, courses: [Course]) -> History {
     )
   }
 
+  prove every it in cycles { has_none_refused(it, license) } by {
+    counts_only_accepted(it, license, courses)
+  }
+
   History { license, cycles }
+}
+
+proof fn counts_only_accepted(standing: Standing, license: License, log: [Course]) {
+  require rulebook.is_best(standing.cycle, rulebook.accepted_by(license, log), standing.credits)
+  claim has_none_refused(standing, license)
 }
 
 fn carry(ended: Standing, next: Cycle) -> Hundredths {

@@ -80,11 +80,31 @@ pub proof fn every_card_keeps_the_rules(book: Logbook) {
   } by {
     allowed_is_honest(standing.cycle, standing.credits, standing.carried)
   }
+
+  prove every license: License {
+    every cycle: Cycle {
+      accepted_by(license, book.courses).filter(course => is_in(cycle, course))
+        == taken_for(license, cycle, book.courses)
+    }
+  } by {
+    two_filters_are_one(license, cycle, book.courses)
+  }
+}
+
+proof fn two_filters_are_one(license: License, cycle: Cycle, log: [Course]) {
+  claim accepted_by(license, log).filter(course => is_in(cycle, course))
+    == taken_for(license, cycle, log)
+
+  if log.size > 0 { two_filters_are_one(license, cycle, log[..log.size - 1]) }
+}
+
+spec fn taken_for(license: License, cycle: Cycle, log: [Course]) -> [Course] {
+  log.filter(course => is_in(cycle, course) and not course.refused_by.has(license.id))
 }
 
 spec fn keeps_the_rules(license: License, standing: Standing, log: [Course]) -> Bool {
   cycle = standing.cycle
-  taken = log.filter(course => is_in(cycle, course) and not course.refused_by.has(license.id))
+  taken = taken_for(license, cycle, log)
   courses_of(standing.credits) == taken
     and (every credit in standing.credits { counts_once(cycle, credit) })
     and is_within_caps(cycle, standing.credits)

@@ -46,6 +46,8 @@ pub type Spellings { pub readonly known: List<Text> = [], by_key: Map<Text, Text
       if is_same_name(a, b) { a == b }
     }
   }
+  // The map has just the known subjects, each under its key.
+  claim every subject in @known { name_key(subject) returns _ }
   claim every subject in @known { @by_key.get(name_key(subject)) == subject }
   claim every key, subject in @by_key { key == name_key(subject) and @known.has(subject) }
 
@@ -56,7 +58,13 @@ pub fn Spellings.new(subjects: [Text]) -> Spellings {
   }
 
   var spellings = Spellings {}
-  for subject in subjects { _ = spellings.adopt(subject) }
+  for at, subject in subjects {
+    invariant every done in subjects[..at] {
+      any first in spellings.known { is_same_name(first, done) }
+    }
+
+    _ = spellings.adopt(subject)
+  }
 
   spellings
 }
