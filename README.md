@@ -1,209 +1,234 @@
 # Credit Log
 
-An accountant's continuing education log. Log a course once, and it counts toward every license that accepts it, under whichever subject needs it most. The page shows what remains for each deadline, and one monthly pace that skips your busy months.
+Credit Log keeps track of an accountant's continuing education. You enter what each of your licenses requires, and you log each course once. The page counts the course toward every license that accepts it, under whichever subject needs it most. It shows what you still lack for each deadline, and plans those hours over the months when you aren't busy.
 
-It runs in the browser, with no server. It's written in Stet, whose pages are experimental, and has been tried only in Chromium.
+It's a web page with no server. Your log is kept only in your browser, so press "Download a backup" now and then.
 
-    stet run --watch    # serves it at http://127.0.0.1:8080, and needs Node 22.15 or later
-    stet test --scripts # its scripts need Python 3.10 or later, and Chromium
-    stet prove
-    stet release        # writes the site to site/dist
+## Run it
 
-## Using it
+You need Stet, and Node 22.15 or later. Run this in the project's folder, and open http://127.0.0.1:8080.
 
-1. **Add a license,** with its cycle, total hours, subject minimums, any caps on self-study, webinars or teaching, and the most hours that its board lets you carry in. Or explore the example, whose requirements are made up.
-2. **Log a course,** with every subject that it could count as. Before you save, the form shows what it does for each license, and which other courses' hours it moves to a subject or over a cap. Untick any license whose board won't accept it.
-3. **Mark your busy months,** which start out as February to April. The plan says how many hours to take in each of the others, and on what.
-4. **Where the hours went** lists each course of a cycle with its sponsor, and draws its hours from courses to subjects. Print it, or download it as a CSV for an audit. While it's open, a printout holds that report and nothing else, however you start the printing.
-5. After a deadline, **Start next cycle** keeps the ended one on the license's card, with its own report, and carries its spare hours into the new one.
+    stet run --watch
 
-The log is kept only in this browser, so download a backup now and then.
+Stet's pages are experimental, and this one has been tried only in Chromium.
 
-## The rules, and what's proved
+## An example
 
-The rules below are proved for any log, and for each cycle of any license, kept or current. The proofs cover the figures that the page works out. How it shows, prints and stores them is only tested, as "Where the proofs stop" explains.
+This works on any day. Press **Add a license**, enter these, and save. "Add a minimum" gives you the second subject's row.
 
-Counting hours ([promises.stet](site/src/rules/promises.stet), in the terms of [rulebook.stet](site/src/rules/rulebook.stet)):
+| Field | What to enter |
+|-|-|
+| Name | CPA |
+| Cycle starts | January 1 of this year |
+| Deadline | December 31 of next year |
+| Total hours | 40 |
+| Subject minimums | Ethics with 4 hours, and Taxes with 8 |
+| Self-study cap | 10 |
 
-- **No license or course is left out.** Each license appears once. Each of its cycles considers all the courses in its dates, except those that you unticked for that license.
-- **An hour may serve several licenses, but only one subject within each,** and only a subject that its course covers.
-- **Hours beyond a cap never count** toward that license. Nothing but a full cap keeps an accepted course's hours from counting.
-- **Logging a new course never makes a shortfall larger,** in any cycle, even through the hours that carry. That's the cycle's total shortfall: a single minimum can become short again (see "Limits").
-- **A preview counts a course just as saving it would.**
-- **The hours go where they fill the most need.** No other placement that keeps these rules leaves a smaller shortfall, or fewer hours missing from the minimums.
-- **There's no false comfort.** The shortfall is at least what any one minimum lacks: 3 h, if it asks for 4 h and you've logged 1 h in its subject. It's also at least what the total lacks, after any hours carried in.
+Then press **Log a course** for each of these, in this order. Leave "Finished on" as today, and type a comma after each subject. Leave CPA ticked under "Accepted by", and untick a license only if its board won't accept the course. The last column is what the form shows before you save.
 
-The order in which a cap is filled ([cap_promises.stet](site/src/rules/cap_promises.stet)), which "How a cap is filled" explains:
+| Title | Credit hours | Taken as | Could count as | The form shows |
+|-|-|-|-|-|
+| Tax Ethics | 6 | In person | Ethics, Taxes | 40 → 34 h to go. 4 h Ethics, 2 h Taxes. |
+| Conduct | 4 | Webinar | Ethics | 34 → 30 h to go. 4 h Ethics. Moves 4 h of “Tax Ethics” to Taxes. |
+| Leases | 12 | Self-study | Accounting | 30 → 20 h to go. 10 h any subject, 2 h over a cap. |
 
-- **A cap is filled by date, unless that would leave more hours missing from the minimums.** In that case the page counts differently from an auditor who reads by date, and may say "Complete" where the auditor wouldn't.
-- **Even then, it counts the earliest hours that fill as much need.** A later course's hours go ahead of an earlier one's, under the same cap, only if they count toward a minimum.
-- **The order of logging doesn't change which hours are over a cap,** if your courses were all finished on different days.
-- **A course is said to count ahead by just as much as it has beyond that auditor's count.** If any course's count differs from the auditor's, one under that cap counts ahead.
-- **Hours that count ahead are under a minimum,** as their note says.
+Conduct can only count as Ethics, so the page moves Tax Ethics to Taxes. Leases is 2 h longer than the cap allows. CPA's card now says:
 
-Between cycles ([history.stet](site/src/rules/history.stet), [carry_promises.stet](site/src/rules/carry_promises.stet)), for a license that passes the checks:
+    20 h to go      20 of 40 h counted
+    Ethics          4 of 4       Met
+    Taxes           6 of 8       2 h left
+    Any subject     10 of 28     18 h left
+    Self-study cap: 10 of 10 h used, 2 h not counted
 
-- **Hours carry exactly as "Kept cycles and carry-over" says.** They fill no minimum and use no cap.
-- **Only spare hours carry, and only once.** The ended cycle would be complete without them, and they're no more than its own courses counted outside its minimums.
-- **No course counts in two cycles of a license.** In your total credit, a carried hour isn't counted a second time.
-- **Nothing in a later cycle changes an earlier one's counted hours or shortfall,** whether that's its terms, its courses, or whether it's there at all.
+"Monthly pace" spreads those 20 h over the months ahead, and skips February to April until you choose other busy months. **Where the hours went** opens a report for an audit, with a table and a diagram, which you can print or download as a CSV. Once the deadline has passed, **Start next cycle** keeps the ended cycle on the card and begins a new one.
 
-The card and the audit report ([standing.stet](site/src/rules/standing.stet), [report.stet](site/src/rules/report.stet)):
+To see a fuller log, with made-up requirements, press "Explore an example" on the first screen.
 
-- **The hours left in a card's rows add up to its shortfall,** "Any subject" included. A cap's "used" is the smaller of the cap and the hours taken, and its "not counted" is the rest.
-- **The report lists each hour of the license's courses once,** with its course's title, date, sponsor and format. Any hours carried in are one more entry, with their cycle's dates.
-- **The report's counted hours add up to the card's:** in all, for each cap and, if the license passes the checks, for each minimum.
-- **The report notes each course that counts ahead, with its hours,** and the notes add up to the card's figure for each cap. Their words, and that each is on its course's first row, are only tested.
+## What is proved, and what is only tested
 
-The plan (`Logbook.plan`, in the terms of [planbook.stet](site/src/rules/planbook.stet)). A month is free for a license if it isn't busy, and its first day (today, for this month) is in the license's current cycle.
+The counting is proved: how hours are placed, capped and carried over, that the card and the report add up, and that the plan covers what you lack. So are the checks on what you save. A proof holds for any log, and for each cycle of any license.
 
-- **Each month from this one to the last deadline appears once,** in order. The busy ones are just those that you chose, and they get no hours.
-- **If a license has free months, they hold its shortfall,** and the hours that each of its minimums lacks. No hour is set aside for two subjects. This counts all the hours of a deadline's month, even if the deadline is the 1st. It's up to you to take them in time, in courses that the license accepts and that fit under its caps.
-- **It asks only for what some license lacks.** A month has hours, or a subject, only if it's free for a license that lacks them. Each license adds only what isn't already planned in its free months, so the total is at most the sum of the shortfalls. It isn't always the smallest plan (see "Limits").
+The page around that is only tested. This includes its totals and warnings, and all that it draws, prints, downloads and stores. It also includes giving the rules the right things to work on: your saved log, the current cycles, today's local date, what you typed, and the version that you opened.
 
-The pace and the free days ([pace.stet](site/src/rules/pace.stet), [free_days.stet](site/src/rules/free_days.stet)), which "How the plan is made" explains:
+A proof says that any answer is right, but not that the page always reaches one. That it doesn't hang or stop with an error is tested on generated logs against a brute-force answer, on a log of 600 courses, and on one of 48 cycles. The page also checks, as it runs, that each move of its search is allowed, and that hours, dates and a cycle's position are in range.
 
-- **The hours that a license adds go to its least full free months,** to within an hour. Hours that are already logged or planned count toward how full a month is, and the deadline's month is only a part month.
-- **A card's pace is its shortfall divided by its free months,** a part month included, and rounded up to a tenth of an hour.
-- **A license's first and last free day are right.** It's said to have none only if no day is free.
+You don't need the rest of this file to use the page. It gives each rule with how it's checked, and then the [limits](#limits) and a guide to [the code](#the-code).
 
-The logbook ([logbook.stet](site/src/rules/logbook.stet), [checks.stet](site/src/rules/checks.stet)):
+## The rules
 
-- **A license or a course is saved if it passes the checks, and refused if it doesn't.** It's also refused if it would overwrite a version other than the one that you opened. The checks are:
-  - A license needs a name of its own.
-  - A cycle needs a total above 0, a deadline that isn't before its start, and a start after the deadline of the cycle before.
-  - Its minimums each need a different subject and some hours, and have to fit in the total. None may be named "Any subject" or "Over a cap".
-  - A course needs hours, and a title that no other has on that day.
-- **The one exception lets you correct a backup's faulty cycles one at a time.** A license with kept cycles can be saved while its other cycles still have faults. The form accepts the cycle that you're editing only if it passes the checks and, if it's a kept one, its deadline has passed.
-- **Removing a cycle leaves the others as they were,** and is refused if the license has changed since you opened it.
-- **No edit, deletion or Undo gives a sound log a fault,** a repeated id, or two spellings of one subject.
-- **Undo brings back a course if it passes the checks, and leaves the others as they were.** Whether it returns to its old place in the order of logging is only tested. That place decides which of one day's courses is over a cap.
-- **Undo brings back a license if it passes the checks and hasn't been saved again, and leaves the others as they were.**
-- **Deleting a license from a sound log, and putting it back at its old position, gives the very same log.** That position decides the order of licenses with one deadline, on the cards and in the plan. That the page finds it, after one deletion or several, is only tested.
-- **Once a saved log or a backup is read, only the spelling of its subjects is changed,** so that each has just one. A log with a repeated id isn't opened. You're asked to correct a log exactly when something in it fails the checks.
-- **The course form never accepts a day that hasn't come.** Save reads the clock to judge whether a course's day has come, or a kept cycle has ended. That part assumes Stet's model of a page. That Undo reads it as you press, and not earlier, is only tested.
-- **Restore, Erase and the example replace your log only after you've said yes,** or after the page has read the stored log and found none of your own work in it. What counts as your own work is only tested. This proof assumes Stet's model of a page.
+A *cycle* is the period in which a license's hours have to be earned. It has its own dates, total, subject *minimums* and *caps* on webinars, self-study or teaching. The minimums are part of the total. A cycle's *shortfall* is the larger of the hours missing from its total and those missing from its minimums.
 
-### Where the proofs stop
+### Counting hours
 
-The proofs say that any answer the page reaches keeps these rules, but not that it always reaches one. That it doesn't hang or stop with an error is only tested: on generated logs against a brute-force answer, on a log of 600 courses, and on one of 48 cycles.
+These are proved, in [promises.stet](site/src/rules/promises.stet):
 
-These are checked at run time: that each move of the search is allowed, that hours, dates and a cycle's position are in range, and that no license caps courses taken in person.
+- Each license appears once. A cycle considers every course that was finished from its first day to its deadline, even if it was logged late, unless you unticked the course for that license.
+- An hour may serve several licenses, but only one subject within each, and only a subject that its course covers. A course's hours may be split between subjects.
+- Hours beyond a cap never count toward that license. Nothing but a full cap keeps an accepted course's hours from counting.
+- The hours go where they fill the most need. No other placement leaves a smaller shortfall, or fewer hours missing from the minimums.
+- Logging a new course never makes any cycle's shortfall larger, even through the hours that carry over.
+- The shortfall is at least what any one minimum lacks, and at least what the total lacks after any hours carried in.
+- A preview counts a course just as saving it would.
 
 These are only tested:
 
-- A new course leaves no single minimum emptier than it was, unless it moves other hours over a cap.
-- Undoing a course's deletion makes no shortfall larger.
-- The hours that count get their subjects in the order that they were logged.
-- Taking the plan's courses, in person and on each month's first day (or today), completes every license that has a free month.
-- Just which month each hour goes to, ties and hours that licenses share included, and how many days are free. Both are compared with slow models.
-- "Start next cycle" keeps the ended cycle as it was, a form changes only its own cycle, and Undo puts a cycle back in its place.
-- "Settled with the board" changes no figure, and a kept cycle's warning comes and goes as it should.
-- Which names are the same, such as "tax  update" and "Tax Update", and which are blank. The proofs take that from [names.stet](site/src/rules/names.stet).
-- The page gives the rules the right things to work on: your saved log, the current cycles for the plan, today's local date, what you typed in a form, and the version that you opened. A form previews the same course that it saves.
-- All that's drawn or downloaded: the cards, the totals, the warnings, the preview, the list of faults, the diagram, and the report's table, printout and CSV, with the order of their rows.
-- A printed report has no other text, hidden or not, and no extra sheet. [printout.py](test/printout.py) reads back Chromium's PDFs.
-- A new course's form starts with the clock's date, and the cards and the plan catch up with the clock.
-- Your work is stored, and a backup reads back whole. Each control changes just its own part of the log, and none changes a log that can't be read.
-- Undo brings back the right thing, two tabs keep each other's changes, and you're asked before unsaved work is lost. A log that changes while you're asked about replacing it is kept.
+- The hours that count get their subjects in the order that they were logged, and move only if that fills more need. So with nothing over a cap, the dates within a cycle make no difference.
+- A new course leaves no single minimum emptier, unless it moves other hours over a cap.
+- The form previews the course that it saves. It names each other course whose hours would move to a subject or over a cap, in any cycle, with how many.
 
-## How a cap is filled
+### Caps
 
-Three rules always hold:
+Each cap of each cycle is filled by itself. Filling it *by date* means that courses use it in the order that they were finished, and those of one day in the order that they were logged. The course that reaches the cap is split, and the later ones are "Over a cap". These are proved, in [cap_promises.stet](site/src/rules/cap_promises.stet):
 
-- If your courses were all finished on different days, the order that you logged them in never changes which hours are over a cap.
-- A cycle's report lists each hour once, and adds up to its card.
-- Wherever a cap isn't filled by date alone, the report says which course counts ahead, and by how much.
+- A cap is filled by date, unless that would leave more hours missing from the minimums. The page may then say "Complete" where an auditor who reads by date wouldn't.
+- Even then, it counts the earliest hours that fill as much need, under any cap. A later course keeps just the hours that the minimums can't get from any other.
+- Those hours *count ahead*, by as much as the course's count exceeds that auditor's, and they're always under a minimum. If any count differs from the auditor's, some course under that cap counts ahead.
+- If your courses were all finished on different days, the order of logging doesn't change which hours are over a cap.
 
-The order:
+Say that the cap is 10 h, and you have 10 h of self-study from March and your only 4 h of Ethics, also self-study, from August. August's 4 h count ahead, and 4 h of March are over the cap.
 
-- Within a cycle, courses use their format's cap in the order that they were finished, and those of one day in the order that they were logged. The course that reaches the cap is split. The rest of it is "Over a cap", as are that format's later courses.
-- Each cap of each cycle, kept or current, is filled by itself. A course that the license refused uses none of it.
-- **The one exception** is where that would leave more hours missing from the minimums, since hours go where they fill the most need. A later course then keeps just the hours that the minimums can't get from any other, and the latest hours that they can spare go over the cap instead. If either of two courses would do, even under different caps, the earlier counts.
-- The hours that count are given their subjects in the order that they were logged, so a cycle with nothing over a cap doesn't depend on its courses' dates.
-- A course's preview names each other course whose hours it would move over a cap, in any cycle, with how many.
+### Kept cycles and carry-over
 
-Hours that count ahead:
+An ended cycle is *kept* when you start the next. These are proved, in [history.stet](site/src/rules/history.stet) and [carry_promises.stet](site/src/rules/carry_promises.stet), for a license that passes the checks under "Saving":
 
-- A course's hours count ahead by as much as its counted hours exceed those that date order alone would give it. Say that the cap is 10 h, and you have 10 h of self-study from March and your only 4 h of Ethics, also self-study, from August. August's 4 h count ahead, and 4 h of March are over the cap.
-- In any cycle's report, that course's first row has a note, on screen, in print and in the CSV's last column, "Note". If you sort the table another way, the note stays on that row.
-- The current cycle's card adds their sum to that cap's line, as "4 h counted out of date order".
-
-## Kept cycles and carry-over
-
-Three rules always hold:
-
-- An hour carries only if its own cycle counted it and didn't need it. It carries once, and never fills a subject minimum.
-- Nothing in a later cycle changes an earlier one's counted hours or shortfall.
-- Logging another course never makes any cycle's shortfall larger.
-
-Kept cycles:
-
-- Each cycle has its own dates, total, minimums, caps and "Most hours carried in". The name is the license's, and unticking a license covers all its cycles. Only the current cycle is planned.
-- A course counts in the cycle that its date falls in, even if it's logged late.
-- A license's cycles stay in order and never overlap, though there may be a gap between them. A form that breaks this is refused. A backup that does is opened for correction, with both cycles listed, since either may be the wrong one.
-- You can correct a kept cycle, but its deadline has to stay in the past.
-- "Remove this cycle", in a cycle's form, removes any but a license's only one. Removing the current one makes the newest kept one current. Undo puts the cycle back by its dates, and is refused if it no longer fits. "Delete license" takes all the cycles.
-- A kept cycle that's short has a warning until you mark it "Settled with the board", which changes no figure. The warning returns, and the mark shows as unticked, while the shortfall is larger than the one that you settled. A cycle that becomes current again has its warning, and its mark applies again once it's kept.
-
-Carry-over:
-
-- Hours carry only from a complete cycle, into one that starts the day after its deadline. Its spare hours are those it counted, including any carried in, beyond its total.
+- Hours carry only from a complete cycle, into one that starts the day after its deadline. Its spare hours are those that it counted, including any carried in, beyond its total.
 - The hours carried are the least of the spare hours, the new cycle's "Most hours carried in", and its total less its minimums. If that field is blank, none are.
-- They count as "Any subject", ahead of the new cycle's own courses, and use none of its caps. They aren't saved, so they follow every change to a course or a cycle.
-- The report lists them first, as "Carried over", with their cycle's dates under "Finished". The credit at the top of the page counts them only in the cycle that earned them.
+- They count as "Any subject", ahead of the new cycle's own courses, so they fill no minimum and use no cap.
+- An hour carries only once. The ended cycle would be complete without the carried hours, and they're no more than its own courses counted outside its minimums.
+- No course counts in two cycles of a license, and your total credit doesn't count a carried hour again.
+- Nothing in a later cycle changes an earlier one's counted hours or shortfall.
 
-## How the plan is made
+These are only tested:
 
-- A deadline's month gets a part share of that license's hours: the deadline's day, over the days in that month. Its other free months get a whole share. That includes this month, so that your target doesn't shift from day to day.
-- Each hour, and any last fraction of one, goes to the month that would then be least full for its share, and a tie to the earlier. Logged hours weigh on their month, and the nearest deadline comes first, or the license that was added first if there's a tie.
-- A card's pace gives a part month in days. If the plan has only that part for it, the card gives the shortfall and the deadline instead.
-- A free day is a day of the license's cycle, from today on, outside your busy months. The page warns you if a planned license lacks more than 8 h for each.
-- Until it starts, a cycle that starts mid-month is planned from the next month, though its earlier days are free days. If it has no others, it's left out of the plan, and its card and its warning give the hours and the first and last day to take them, with the year if it isn't this one.
-- If no day is free, the page warns that no month is, and doesn't plan in a busy one.
+- Carried hours aren't saved, so they follow every change to a course or a cycle.
+- "Start next cycle" keeps the ended cycle as it was. A form changes only its own cycle, apart from the name, which is the license's.
+- A kept cycle that's short has a warning until you mark it "Settled with the board", which changes no figure. The warning returns, and the mark shows as unticked, while the shortfall is larger than the one that you settled. The mark applies only while its cycle is kept.
+
+### The card and the report
+
+These are proved, in [standing.stet](site/src/rules/standing.stet) and [report.stet](site/src/rules/report.stet):
+
+- The hours left in a card's rows add up to its shortfall. A cap's "used" is the smaller of the cap and the hours taken, and its "not counted" is the rest.
+- A cycle's report lists each hour of its courses once, with the course's title, date, sponsor and format. Any hours carried in come first, as "Carried over", with their cycle's dates.
+- The report's counted hours add up to the card's: in all, for each cap and, if the license passes the checks, for each minimum.
+- The report notes each course that counts ahead, with its hours, and the notes add up to the card's figure for each cap.
+
+These are only tested:
+
+- The note is on its course's first row, on screen, in print and in the CSV's last column, "Note". It stays on that row if you sort the table another way. The current cycle's card gives the sum, as in "4 h counted out of date order".
+- While a report is open, a printout holds that report and nothing else, not even hidden text, however you start the printing.
+
+### The plan
+
+Only a license's current cycle is planned. A *free day* is a day of that cycle, from today on, outside your busy months. A month is *free* if its first day is, or today for this month. The deadline's month has a *weight* of the deadline's day over the days in that month. Each other free month has a weight of 1, even this one, so that your target doesn't shift from day to day.
+
+These are proved, in [plan.stet](site/src/rules/plan.stet), [pace.stet](site/src/rules/pace.stet) and [free_days.stet](site/src/rules/free_days.stet):
+
+- Each month from this one to the last deadline appears once, in order. The busy ones are just those that you chose, and they get no hours.
+- If a license has free months, they hold its shortfall and the hours that each of its minimums lacks. No hour is set aside for two subjects. This counts all the hours of a deadline's month, so it's up to you to take them in time, in courses that the license accepts and that fit under its caps.
+- A month has hours, or a subject, only if it's free for a license that lacks them. Each license adds only what isn't already planned in its free months, so the total is at most the sum of the shortfalls.
+- A license adds its hours to the free months that are least full for their weight, to within an hour. Hours that are logged or planned both fill a month.
+- A card's pace is its shortfall divided by the weight of its free months, rounded up to a tenth of an hour.
+- A license's first and last free day are right, and it's said to have none only if no day is free.
+
+These are only tested:
+
+- The nearest deadline is planned first, and of two on one day, the license that was added first. Each hour, and any last fraction of one, goes to the month that would then be least full, or to the earlier if there's a tie.
+- Taking the plan's courses, in person and on each month's first day (or today), completes every license that has a free month.
+- A card's pace gives a part month in days. If that part is all it has, the card gives the shortfall and the deadline instead.
+- The page counts a planned license's free days, and warns you if it lacks more than 8 h for each. If no day is free, it warns that no month is.
+- A cycle that starts mid-month is planned from the next month until it starts. So on Jan 8, one from Jan 15 to May 1 has all its hours in May, if February to April are busy. If it has no later free month, it's left out of the plan. Its card and a warning then give the hours and the first and last day to take them, with the year if it isn't this one.
+
+### Saving
+
+A log is *sound* if all of it passes these checks:
+
+- A license needs a name of its own.
+- A cycle needs a total above 0, and a deadline that isn't before its start. It has to start after the deadline of the cycle before, though there may be a gap.
+- Its minimums each need a different subject and some hours, and have to fit in the total. None may be named "Any subject" or "Over a cap".
+- A course needs hours, and a title that no other has on that day.
+
+These are proved, in [logbook.stet](site/src/rules/logbook.stet) and its [edits](site/src/rules/edits), and in the two drafts beside it:
+
+- A license or a course is saved if it passes the checks, and refused if it doesn't. It's also refused if another tab has changed it since you opened it. If that tab deleted it, it's saved anew.
+- The one exception lets you correct a backup's faulty cycles one at a time. A license with kept cycles can be saved while its other cycles still have faults, but the form checks the one that you're editing.
+- No edit, deletion or Undo gives a sound log a fault, a repeated id, or two spellings of one subject.
+- A form refuses a course whose day hasn't come, and a kept cycle whose deadline hasn't passed. Save reads the clock to judge that. This last part assumes Stet's model of a page.
+
+These are only tested:
+
+- Each control changes just its own part of the log, and two tabs keep each other's changes.
+- The page reads the clock as you open a form, and otherwise once a minute. A new course starts with that date, and a date in an open form stays as it is.
+- Wherever titles, subjects or license names are compared, capitals and spaces at the ends make no difference. A run of spaces counts as one, and so does a no-break space or a tab. The proofs take this, and which names are blank, from [names.stet](site/src/rules/names.stet).
+- A subject keeps the spelling that the log already has for it. In a backup with several, the first wins. Licenses come before courses, and a current cycle before its kept ones.
+- A blank cap means no cap. A cap or a limit on hours carried in that can't be read is refused.
+- Cancel drops a form's changes, while Escape and a reload ask first. A reload also asks if the browser had no room for the last save.
+
+### Deleting and Undo
+
+You can delete a course, or a license with all its cycles. "Remove this cycle", in a cycle's form, removes any but a license's only one. Each of these offers Undo. These are proved:
+
+- Removing a cycle leaves the others as they were, so if the current one goes, the newest kept one takes its place. Removing or settling a cycle is refused if its license has been changed or deleted since you saw it.
+- Undo brings back a course if it passes the checks, and a license if it passes them and hasn't been saved again. It leaves the others as they were.
+- Deleting a license from a sound log, and putting it back at its old position, gives the very same log. So every card, report and month of the plan is as it was.
+
+These are only tested:
+
+- Undo brings back the right thing, and finds its old position in whatever order you undo several deletions. If it's refused, as when you've logged that course again, it says why.
+- Undoing a course's deletion makes no shortfall larger.
+- A cycle goes back by its dates, and is refused if it no longer fits, by the clock as you press Undo.
+- Replacing the log withdraws every Undo.
+
+That order holds only within one tab. If you delete in two tabs and undo in both, two may change places. That can change the plan, if they're licenses with one deadline, or which is over a cap, if they're courses of one day.
+
+### Backups and damaged logs
+
+These are proved, in [saved_text.stet](site/src/rules/saved_text.stet), [faults.stet](site/src/rules/faults.stet) and [app.stet](site/src/app.stet):
+
+- Once a saved log or a backup is read, only the spelling of its subjects is changed. One with a repeated id can't be read.
+- One that fails the checks is still opened, so that nothing is lost. You're asked to correct a log exactly when something in it fails them.
+- Restore, Erase and the example replace your log only after you've said yes, or after the page has read the stored log and found none of your own work in it. This assumes Stet's model of a page.
+
+These are only tested:
+
+- A backup reads back whole.
+- An untouched example isn't your own work, and nor is a log with no licenses or courses, whatever its busy months. A log that changes while you're asked about replacing it is kept.
+- The list of what to correct takes the place of the cards and the plan. Two cycles that overlap are both listed, since either may be the wrong one.
+- A saved course that's dated in the future still counts, and a saved kept cycle whose deadline hasn't passed is treated as ended. Each has a warning, since it may be the clock that's wrong.
+- If the saved log can't be read, the page offers it as a download, and asks before replacing it. Until then every change is withdrawn, or refused with the reason. A refused form keeps what you typed.
 
 ## Limits
 
-- The plan errs toward enough, and isn't always the smallest, since one license never rearranges another's card. It may ask for 4 h of Ethics and 4 h of Taxes where 4 h of Ethics would do.
-- A cycle that starts mid-month is planned from the next month until it starts. So on Jan 8, one from Jan 15 to May 1 has all its hours in May, if February to April are busy.
-- Undo keeps the order of licenses and of courses only within one tab. If you delete in two tabs and undo in both, two may change places. That can change the plan, if they're licenses with one deadline, or which is over a cap, if they're courses of one day.
-- A refused form covers the repair screen. To keep what you typed, restore the log in another tab, and press Save again.
-- A saved course that's dated in the future still counts, under a warning, since it may be the clock that's wrong.
-- A saved kept cycle whose deadline hasn't passed is treated as ended, under a warning, for the same reason.
-- A version of the page from before cycles were kept drops them if it saves. Reload any tab that was open before the update.
-- An earlier course may take a full cap's room from one minimum for another, so that one that was met is short again. The shortfall is no larger.
+- Hours have two decimal places, and go up to 1,000. Dates run from 1980 to 2099.
+- Courses taken in person can't be capped, so there's always a way to earn what's missing. That's checked as the page runs.
+- A cycle has no yearly minimums. For one, add the year as a license of its own.
+- In a course's subjects, a comma ends each one. Pick a subject that has a comma in it from the list.
 - A subject's capitals and spaces stay as they were first saved.
+- An earlier course may take a full cap's room from one minimum for another, so that one that was met is short again.
+- The plan errs toward enough, and isn't always the smallest, since one license never rearranges another's card. It may ask for 4 h of Ethics and 4 h of Taxes where 4 h of Ethics would do.
+- A refused form covers the screen for repairing a damaged log. To keep what you typed, restore the log in another tab, and press Save again.
+- A version of the page from before cycles were kept drops them if it saves. Reload any tab that was open before the update.
+
+These faults are known, and haven't been fixed:
+
 - "Erase everything" leaves a readable copy of a damaged log in the browser, if a backup was restored over it.
 - Deleting a license that has a fault can't be undone.
 - The plan can ask for more than a day holds, with no warning: on a month's last day, before a mid-month start, or for two licenses together.
 - After you delete the example by hand, your own license is still called an example.
-- The diagram cuts the start off a long title in capitals.
+- The report's diagram cuts the start off a long title in capitals.
 - A diagram that just overruns its sheet can add a blank one.
 - A misspelled field in a backup is dropped without a word.
 
-## What the brief left open
-
-- A license's minimums are part of its total. Its shortfall is the larger of the hours missing from the total and those missing from the minimums.
-- A course's hours may be split between subjects. If two placements of the hours that count fill the same need, those that were logged earlier stay where they are.
-- A cycle includes its first day and its deadline. A course counts on the day that it was finished, which can't be in the future. The same title can't be logged twice on one day.
-- The page reads the clock as you open a form or press Save, and otherwise once a minute. A new course starts with that date, and a date in an open form stays as it is.
-- A saved log or a backup that fails the checks is still opened, so that nothing is lost. The page lists what to correct in place of the cards and the plan.
-- A log that's damaged, or has a repeated id, can't be read. If it's the saved one, the page offers it as a download, and asks before replacing it. Until then Save, Delete, Undo and every other change is withdrawn, or refused with the reason. A refused form keeps what you typed. A log with no licenses or courses is replaced without a question, busy months and all.
-- Wherever titles, subjects or license names are compared, capitals and spaces at the ends make no difference, and a run of spaces counts as one. So does a no-break space or a tab.
-- A subject keeps the spelling that the log already has for it. In a backup with several, the first wins, and licenses come before courses, and a current cycle before its kept ones.
-- Undo puts a license or a course back in its place among the others, in whatever order you undo several deletions. Deleting a license from a log with no faults and undoing it, with nothing else changed, leaves every card, report and month of the plan as it was.
-- Undo is refused, with the reason, if what it would bring back fails the checks, as when you've logged that course again.
-- An edit is refused if another tab has changed that license or course since you opened it. If that tab deleted it, it's saved anew, though removing or settling one of its cycles is refused.
-- Cancel drops a form's changes, while Escape and a reload ask first. A reload also asks if the browser had no room for the last save.
-- In a course's subjects, a comma ends each one. Pick a subject that has a comma in it from the list.
-- Courses taken in person can't be capped, so there's always a way to earn what's missing.
-- Hours have two decimal places, and go up to 1,000. A blank cap means no cap. A cap or a limit on hours carried in that can't be read is refused. Dates run from 1980 to 2099.
-- For a yearly minimum within a longer cycle, add the year as a license of its own.
-
 ## The code
 
-- site/src/rules has the rules, with no vars or views. Start at tally.stet, whose type keeps the first two rules, and go on to allocate.stet, caps.stet, standing.stet, history.stet, plan.stet and logbook.stet.
-- site/src/state.stet has the saved logbook, and what follows from it. It's proved that only `replace_book` and `change_book` write the log. Add any new control that uses `change_book` to `Writer` in state.tests.
-- site/src/views has each part of the page, with its styles and its tests.
+    stet test --scripts  # its scripts need Python 3.10 or later, and Chromium
+    stet prove
+    stet release         # writes the site to site/dist
 
-It uses Stet's look, icons, data_table, dialog, toasts, combobox and uploads. It leaves out tabs, since the licenses, the pace and the log are read together, and menus and tooltips, since its few actions and hints fit on the page. The plan and the diagram are drawn by hand, as there's no part for charts.
+- site/src/rules has the rules, with no vars or views. Start at license.stet, and go on to tally.stet, allocate.stet, caps.stet and standing.stet, which count one cycle. Then read history.stet, which joins a license's cycles, and plan.stet and logbook.stet. The claims use the plain definitions in rulebook.stet and planbook.stet.
+- site/src/state.stet has the saved logbook, today.stet the clock, and undo.stet the deletions. It's proved that only `replace_book` and `change_book` write the log. Add any new control that uses `change_book` to `Writer` in state.tests.
+- site/src/views has each part of the page, with its styles and its tests. The page tests share the helpers in site/src/visits.tests.
+- test/ has what needs a real Chromium: reading back its PDFs, and making its clock jump.
+
+The page uses Stet's look, icons, data_table, dialog, toasts, combobox and uploads. It leaves out tabs, since the licenses, the pace and the log are read together, and menus and tooltips, since its few actions and hints fit on the page. The plan and the diagram are drawn by hand, as there's no part for charts.

@@ -1,11 +1,60 @@
 // The page as a whole. Each part has its tests beside it, in views/.
+import clock { FakeClock }
 import test_tabs { css }
 import ./rules/course { Course }
 import ./rules/hours { Hours }
-import ./rules/samples { carrying, course_of, license_for, license_with, taken, year_of }
-import ./visits { open_example, open_with, remaining }
+import ./rules/samples {
+  carrying, course_of, day, license_for, license_with, studied, taken, year_of,
+}
+import ./visits { fill_in_course, open_example, open_with, preview, remaining, subjects_of }
 
 with test_tabs, Clock = visits.noon_on_january_8()
+
+test "the example in README.md runs as shown, on any day" {
+  set_time_limit(120s)
+  date = day(each("2027-01-01", "2027-01-08", "2028-02-29", "2031-12-31"))
+  with Clock = FakeClock { ms: (date.start_of_day() + 12h).ms() } {
+    tab = test_tabs.open_tab("/")
+    tab.click("Add a license")
+    tab.click("Add a minimum")
+    for (field, text) in [
+      ("Name", "CPA"),
+      ("Cycle starts", "{date.year}-01-01"),
+      ("Deadline", "{date.year + 1}-12-31"),
+      ("Subject 1", "Ethics"),
+      ("Hours for subject 1", "4"),
+      ("Subject 2", "Taxes"),
+      ("Hours for subject 2", "8"),
+      ("Total hours", "40"),
+      ("Self-study cap", "10"),
+    ] {
+      tab.type(field, text)
+    }
+
+    tab.click("Save")
+    var previews = List<Text>()
+    for course in [
+      taken("Tax Ethics", "{date}", 6, ["Ethics", "Taxes"]),
+      Course { ..taken("Conduct", "{date}", 4, ["Ethics"]), format: :webinar },
+      studied("Leases", "{date}", 12, ["Accounting"]),
+    ] {
+      fill_in_course(tab, course)
+      previews.push(preview(tab).join(". "))
+      tab.click("Save")
+    }
+
+    expect previews == [
+      "40 → 34 h to go. 4 h Ethics, 2 h Taxes.",
+      "34 → 30 h to go. 4 h Ethics. Moves 4 h of “Tax Ethics” to Taxes.",
+      "30 → 20 h to go. 10 h any subject, 2 h over a cap.",
+    ]
+    expect tab.texts(css(".remaining > *")) == ["20 h to go", "20 of 40 h counted"]
+    expect subjects_of(tab, "CPA")
+      == ["Ethics 4 of 4: Met", "Taxes 6 of 8: 2 h left", "Any subject 10 of 28: 18 h left"]
+    expect tab.texts(css(".cap")) == ["Self-study cap: 10 of 10 h used, 2 h not counted"]
+    expect tab.texts(css("dd"))[2] == "20 h"
+  }
+}
 
 test "today is the date where she is" {
   tab = test_tabs.open_blank_tab()
